@@ -1,0 +1,27 @@
+// How the equipment is connected for one direction of flow.
+import json { Json }
+
+// A flow of gas in kWh/h. The largest German sites move a few percent of this.
+pub type Rating = Int where 1 <= it <= 1_000_000_000
+
+pub type UnitName = Text where 1 <= it.char_count() <= 64
+
+pub data RatedUnit { name: UnitName, rate: Rating }
+
+pub type Network = unit(RatedUnit) | series(List<Network>) | parallel(List<Network>)
+pub Network is Json
+
+pub fn Network.unit_names(self) -> List<Text> {
+  match self {
+    :unit(unit) => [unit.name]
+    :series(parts) | :parallel(parts) => parts.flat_map(part => part.unit_names())
+  }
+}
+
+pub fn Network.has_empty_group(self) -> Bool {
+  match self {
+    :unit(_) => false
+    :series(parts) | :parallel(parts) =>
+      parts.is_empty() or parts.any(part => part.has_empty_group())
+  }
+}

@@ -1,0 +1,36 @@
+// The site's equipment, and how it's connected.
+import json { Json }
+import ./network { Network, UnitName }
+
+pub type UnitKind = compressor | dryer | well
+pub data Unit { name: UnitName, kind: UnitKind }
+pub type Units = List<Unit> where it.size <= 500
+
+// A unit that serves both directions, as a well does, is in both networks with a rate for each.
+pub data Plant is Json { units: Units, injection: Network, withdrawal: Network }
+
+pub table Flaw     | message: Literal {
+  empty_group      | "a series or a parallel group has no parts"
+  listed_twice     | "two units have the same name"
+  connected_twice  | "a unit is connected twice in one direction"
+  unlisted_unit    | "a connected unit isn't among the units"
+  unconnected_unit | "a unit isn't connected in either direction"
+}
+
+// A misspelled name would let a unit run on through its own outage, so the names have to match up.
+pub fn Plant.flaw(self) -> Flaw? {
+  if @injection.has_empty_group() or @withdrawal.has_empty_group() { return :empty_group }
+
+  listed = @units.map(unit => Text(unit.name))
+  (injecting, withdrawing) = (@injection.unit_names(), @withdrawal.unit_names())
+  if has_repeats(listed) { return :listed_twice }
+  if has_repeats(injecting) or has_repeats(withdrawing) { return :connected_twice }
+
+  connected = Set.of(injecting + withdrawing)
+  if not Set.of(listed).has_all(connected) { return :unlisted_unit }
+  if connected.size < listed.size { return :unconnected_unit }
+
+  none
+}
+
+fn has_repeats(names: [Text]) -> Bool { Set.of(names).size < names.size }

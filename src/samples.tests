@@ -1,0 +1,28 @@
+// A small site for the tests. It injects up to 1,000 kWh/h, and withdraws up to 900.
+//
+//   injection:   (K1 600 | K2 600) - (W1 500 | W2 500)
+//   withdrawal:  (W1 700 | W2 700) - D1 900
+import json
+import ./plant { Plant }
+
+pub const plant_json = """
+  \{"units": [
+    \{"name": "K1", "kind": "compressor"}, \{"name": "K2", "kind": "compressor"},
+    \{"name": "D1", "kind": "dryer"},
+    \{"name": "W1", "kind": "well"}, \{"name": "W2", "kind": "well"}],
+  "injection": \{"series": [
+    \{"parallel": [\{"unit": \{"name": "K1", "rate": 600}}, \{"unit": \{"name": "K2", "rate": 600}}]},
+    \{"parallel": [\{"unit": \{"name": "W1", "rate": 500}}, \{"unit": \{"name": "W2", "rate": 500}}]}]},
+  "withdrawal": \{"series": [
+    \{"parallel": [\{"unit": \{"name": "W1", "rate": 700}}, \{"unit": \{"name": "W2", "rate": 700}}]},
+    \{"unit": \{"name": "D1", "rate": 900}}]}}
+  """
+
+pub fn small_plant() -> Plant {
+  json.decode<Plant>(plant_json) catch e { panic("{e}") }
+}
+
+// The start of a day in April 2027.
+pub fn april(day: Int) -> Moment { Moment.from_seconds(1_806_537_600) + 24h * (day - 1) }
+
+expect "{april(1)}" == "2027-04-01T00:00:00.000Z"
