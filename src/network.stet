@@ -25,3 +25,16 @@ pub fn Network.has_empty_group(self) -> Bool {
       parts.is_empty() or parts.any(part => part.has_empty_group())
   }
 }
+
+// The percent of its rate that each unit has left. A unit that isn't listed has all of it.
+pub type Shares = Map<Text, Int>
+
+// Gas has to pass through every part of a series, and is shared among parts in parallel. A unit's
+// share is rounded down, so that no more is offered than it can move.
+pub fn Network.flow(self, shares: Shares) -> Int {
+  match self {
+    :unit(unit) => unit.rate * (shares.get(unit.name) else 100) / 100
+    :series(parts) => parts.map(part => part.flow(shares)).min() else 0
+    :parallel(parts) => parts.sum(part => part.flow(shares))
+  }
+}

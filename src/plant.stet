@@ -34,3 +34,6 @@ pub fn Plant.flaw(self) -> Flaw? {
 }
 
 fn has_repeats(names: [Text]) -> Bool { Set.of(names).size < names.size }
+
+// A plant that's in service from a time on, until a later era begins.
+pub data Era { from: Moment, plant: Plant }

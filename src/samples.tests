@@ -3,7 +3,10 @@
 //   injection:   (K1 600 | K2 600) - (W1 500 | W2 500)
 //   withdrawal:  (W1 700 | W2 700) - D1 900
 import json
+import ./capacity { Outage, Percent }
+import ./network { UnitName }
 import ./plant { Plant }
+import ./timeline { Period, Span }
 
 pub const plant_json = """
   \{"units": [
@@ -26,3 +29,13 @@ pub fn small_plant() -> Plant {
 pub fn april(day: Int) -> Moment { Moment.from_seconds(1_806_537_600) + 24h * (day - 1) }
 
 expect "{april(1)}" == "2027-04-01T00:00:00.000Z"
+
+pub fn days(from: Int, to: Int) -> Span { Span { from: april(from), to: april(to) } }
+
+pub fn period(from: Int, to: Int, injection: Int, withdrawal: Int) -> Period {
+  Period { from: april(from), to: april(to), injection, withdrawal }
+}
+
+pub fn outage(unit: UnitName, from: Int, to: Int, available_percent: Percent = 0) -> Outage {
+  Outage { unit, from: april(from), to: april(to), available_percent }
+}
