@@ -15,8 +15,8 @@ data NewPlant is Json { from: Moment, plant: Plant }
 fn set_plant(officer: DutyOfficer, request: Request, new: NewPlant) -> Response {
   if new.plant.flaw() is some(flaw) { fail error.bad_request("{flaw.message}", code: "{flaw}") }
 
-  database.write(request, officer.caller, (state, _) => {
-    state.board.set_plant(new.from, new.plant)
+  database.write(request, officer.caller, (state, tx) => {
+    _ = state.board.set_plant(new.from, new.plant, tx)
     http.empty(204)
   })
 }

@@ -1,0 +1,32 @@
+// What staff propose to publish, and what is kept once they have.
+import json { Json }
+import ./capacity { Outage }
+import ./plant { UnitKind }
+import ./timeline { Timeline }
+
+pub type Wording = Text where not it.is_blank() and it.char_count() <= 4_000
+
+// One revision of a bulletin. Both numbers count from 1.
+pub data RevisionId { number: Int, revision: Int }
+
+pub data Announcement { outage: Outage, wording: Wording }
+
+pub type Proposal = announce(Announcement)
+pub Proposal is Json { tag = :member("action") }
+
+pub type Reason = announced
+
+pub data Revision {
+  release: Int,
+  reason: Reason,
+  outage: Outage,
+  unit_kind: UnitKind,
+  wording: Wording,
+  losses: Timeline,
+}
+
+// What a duty officer published.
+pub type Cause = bulletin(RevisionId) | plant_change(Moment)
+
+// One act of publishing. All of its revisions become public together.
+pub data Release { at: Moment, officer_id: Text, cause: Cause }
