@@ -1,7 +1,9 @@
 // Everything that has been published. It's all that traders' replies are worked out from.
 import server/saved_state { Tx }
 import server/store
-import ./bulletin { Cause, Proposal, Reason, Release, Revision, RevisionId, Wording }
+import ./bulletin {
+  Cause, Correction, Proposal, Reason, Release, Revision, RevisionId, Withdrawal, Wording,
+}
 import ./capacity { Outage }
 import ./plant { Era, Plant, UnitKind }
 import ./timeline { Span, Timeline }
@@ -13,7 +15,7 @@ pub type Board {
   // By bulletin number and revision. A bulletin's last revision is its current one.
   revisions: store.Table<(Int, Int), Revision, store.InMemory, RevisionIndexes> = store.Table(),
 
-  // The outage of each current bulletin, by its number.
+  // The outage of each current bulletin that hasn't been withdrawn, by its number.
   outages: store.Table<Int, Outage, store.InMemory, OutageIndexes> = store.Table(),
   releases: store.Table<Int, Release> = store.Table(),
 }
@@ -77,56 +79,153 @@ pub fn Board.current_id(self, number: Int) -> RevisionId {
   RevisionId { number, revision: @revisions.count_under(number) }
 }
 
-pub table Refusal | message: Literal {
-  unknown_unit    | "the plant has no such unit at that time"
+pub table Refusal  | message: Literal {
+  unknown_unit     | "the plant has no such unit at that time"
+  unknown_bulletin | "there's no such revision to supersede"
+  withdrawn        | "that bulletin has been withdrawn"
+  outdated         | "that bulletin has been revised since"
 }
 
-// Makes one release, and returns its number. If it's refused, nothing has changed.
-pub fn Board.publish(edit self, proposal: Proposal, tx: Tx) -> Int {
+pub fn Board.refusal(self, proposal: Proposal) -> Refusal? {
   match proposal {
-    :announce(new) => {
-      last_number = @revisions.all().reversed().limit(1).keys().first()?.0 else 0
-      @state_outage(last_number + 1, :announced, new.outage, new.wording, tx)
-    }
+    :announce(new) => @outage_refusal(new.outage)
+    :revise(new) => @superseding_refusal(new.supersedes) else @outage_refusal(new.outage)
+    :withdraw(withdrawal) => @superseding_refusal(withdrawal.supersedes)
   }
 }
 
+fn Board.outage_refusal(self, outage: Outage) -> Refusal? {
+  if @unit_kind(outage) is none { :unknown_unit } else { none }
+}
+
+// A proposal mustn't undo a revision that its author hasn't seen. A linked one doesn't count, since
+// it has nothing that a person wrote.
+fn Board.superseding_refusal(self, id: RevisionId) -> Refusal? {
+  if @revision(id) is none { return :unknown_bulletin }
+  if not @outages.has(id.number) { return :withdrawn }
+
+  since = @revisions.all().under(id.number).after((id.number, id.revision))
+  if since.any(row => row.value().reason is not :linked) { :outdated } else { none }
+}
+
+fn Board.unit_kind(self, outage: Outage) -> UnitKind? {
+  units = @eras_during(outage.span()).flat_map(era => era.plant.units)
+  units.first_where(unit => unit.name == outage.unit)?.kind
+}
+
+// Makes one release, with the proposal and its linked revisions, and returns the release's number.
+pub fn Board.publish(edit self, proposal: Proposal, tx: Tx) -> Int {
+  if @refusal(proposal) is some(refusal) { fail refusal }
+
+  id = match proposal {
+    :announce(new) => @add_outage(@last_number() + 1, :announced, new.outage, new.wording)
+    :revise(new) => @revise(new)
+    :withdraw(withdrawal) => @withdraw(withdrawal)
+  }
+
+  @add_release(:bulletin(id), tx)
+}
+
+// The same for a change of plant, which lasts until the next one that has been published.
 pub fn Board.set_plant(edit self, from: Moment, take plant: Plant, tx: Tx) -> Int {
   @plants.put(from, plant)
+  @add_linked_revisions(0, [timeline.onward(from)])
   @add_release(:plant_change(from), tx)
 }
 
-fn Board.state_outage(
+fn Board.revise(edit self, new: Correction) -> RevisionId {
+  number = new.supersedes.number
+  old_span = @current(number).outage.span()
+  id = @add_outage(number, :revised, new.outage, new.wording)
+  @add_linked_revisions(number, [old_span, new.outage.span()])
+  id
+}
+
+fn Board.withdraw(edit self, withdrawal: Withdrawal) -> RevisionId {
+  number = withdrawal.supersedes.number
+  current = @current(number)
+  id = @add_revision(number, Revision {
+    ..current,
+    release: @next_release(),
+    reason: :withdrawn,
+    wording: withdrawal.wording,
+    losses: [],
+  })
+
+  @outages.remove(number)
+  @add_linked_revisions(number, [current.outage.span()])
+  id
+}
+
+fn Board.add_outage(
   edit self,
   number: Int,
   reason: Reason,
   outage: Outage,
   wording: Wording,
-  tx: Tx,
-) -> Int {
-  eras = @eras_during(outage.span())
-  unit_kind = kind_of(eras, outage.unit) else fail Refusal.unknown_unit
+) -> RevisionId {
+  unit_kind = @unit_kind(outage) else panic("an unknown unit has been refused")
   earlier = @outages_during(outage.span()).filter_map(((other_number, other)) => {
     if other_number < number { other } else { none }
   })
 
-  losses = capacity.extra_loss(eras, earlier, outage)
-  id = @add_revision(number, Revision {
-    release: @last_release() + 1,
+  losses = capacity.extra_loss(@eras_during(outage.span()), earlier, outage)
+  @outages.put(number, outage)
+  @add_revision(number, Revision {
+    release: @next_release(),
     reason,
     outage,
     unit_kind,
     wording,
     losses,
   })
-
-  @outages.put(number, outage)
-  @add_release(:bulletin(id), tx)
 }
 
-fn kind_of(eras: [Era], name: Str) -> UnitKind? {
-  eras.filter_map(era => era.plant.units.first_where(unit => unit.name == name)?.kind).first()
+// A bulletin's losses depend only on the plant and on the lower-numbered outages that it overlaps.
+// So this looks at those above `changed_number` that overlap a changed span, and revises the ones
+// whose losses are now different.
+fn Board.add_linked_revisions(edit self, changed_number: Int, changed_spans: [Span]) {
+  var exposed = Set<Int>(), reach: Span? = none
+  for span in changed_spans {
+    for (number, outage) in @outages_during(span) {
+      if number <= changed_number { continue }
+      exposed.add(number)
+      reach = outage.span().joined(reach else outage.span())
+    }
+  }
+
+  span = reach else return
+  eras = @eras_during(span)
+  var earlier = List<Outage>()
+  for (number, outage) in @outages_during(span) {
+    if exposed.has(number) {
+      @restate_losses(number, capacity.extra_loss(eras, earlier, outage))
+    }
+
+    earlier.push(outage)
+  }
 }
+
+fn Board.restate_losses(edit self, number: Int, take losses: Timeline) {
+  current = @current(number)
+  if losses == current.losses { return }
+  _ = @add_revision(number, Revision {
+    ..current,
+    release: @next_release(),
+    reason: :linked,
+    losses,
+  })
+}
+
+fn Board.current(self, number: Int) -> Revision {
+  @revision(@current_id(number)) else panic("the bulletin has been published")
+}
+
+fn Board.last_number(self) -> Int {
+  @revisions.all().reversed().limit(1).keys().first()?.0 else 0
+}
+
+fn Board.next_release(self) -> Int { @last_release() + 1 }
 
 fn Board.add_revision(edit self, number: Int, take revision: Revision) -> RevisionId {
   @revisions.insert((number, @current_id(number).revision + 1), revision)
@@ -134,7 +233,7 @@ fn Board.add_revision(edit self, number: Int, take revision: Revision) -> Revisi
 }
 
 fn Board.add_release(edit self, cause: Cause, tx: Tx) -> Int {
-  @releases.insert(@last_release() + 1, Release { at: tx.now, officer_id: tx.user_id, cause })
+  @releases.insert(@next_release(), Release { at: tx.now, officer_id: tx.user_id, cause })
   @last_release()
 }
 

@@ -1,5 +1,5 @@
 import ./bulletin { Announcement }
-import ./samples { april, days, outage, period, small_plant }
+import ./samples { april, days, outage, period, plant_with_dryer, small_plant }
 
 fn officer() -> Tx { saved_state.fake_tx("olga", april(1), 2) }
 
@@ -35,4 +35,64 @@ test "an outage needs a unit that's in service at some time during it" {
   expect board.announce(outage("K1", -3, 1)) fails :unknown_unit
   expect board.announce(outage("K1", -3, 2)) == 2
   expect board.losses(1) == [period(-3, 1, 0, 0), period(1, 2, 400, 0)]
+}
+
+fn Board.move(edit self, supersedes: RevisionId, outage: Outage) -> Int {
+  @publish(:revise(Correction { supersedes, outage, wording: "Moved" }), officer())
+}
+
+fn Board.call_off(edit self, supersedes: RevisionId) -> Int {
+  @publish(:withdraw(Withdrawal { supersedes, wording: "Called off" }), officer())
+}
+
+test "a revision brings linked ones where it was and where it goes, if their figures change" {
+  var board =
+    board_with([outage("K1", 1, 3), outage("K2", 2, 4), outage("D1", 1, 9), outage("K2", 7, 9)])
+  release = board.move(id(1, 1), outage("K1", 6, 8))
+  expect board.revisions_in(release) == [id(1, 2), id(2, 2), id(4, 2)]
+  expect board.release(release)?.cause == :bulletin(id(1, 2))
+  expect board.losses(2) == [period(2, 4, 400, 0)]
+  expect board.losses(4) == [period(7, 8, 600, 0), period(8, 9, 400, 0)]
+  expect board.current(2).reason == :linked and board.current(2).wording == "Overhaul"
+  expect board.revision(id(2, 1))?.losses == [period(2, 3, 600, 0), period(3, 4, 400, 0)]
+}
+
+test "a linked revision still counts the outages that the change didn't touch" {
+  var board = board_with([outage("K1", 7, 8), outage("K1", 1, 2), outage("K2", 1, 9)])
+  _ = board.call_off(id(2, 1))
+  expect board.losses(3) == [period(1, 7, 400, 0), period(7, 8, 600, 0), period(8, 9, 400, 0)]
+}
+
+test "new wording alone revises no other bulletin" {
+  var board = board_with([outage("K1", 1, 3), outage("K2", 2, 4)])
+  release = board.move(id(1, 1), outage("K1", 1, 3))
+  expect board.revisions_in(release) == [id(1, 2)]
+}
+
+test "a withdrawal hands its loss to the outage that it hid, and is final" {
+  var board = board_with([outage("D1", 1, 9), outage("D1", 2, 3)])
+  _ = board.call_off(id(1, 1))
+  expect board.losses(1) == [] and board.losses(2) == [period(2, 3, 0, 900)]
+  expect board.move(id(1, 2), outage("D1", 1, 9)) fails :withdrawn
+
+  _ = board.call_off(id(2, 2))
+  release = board.announce(outage("K1", 1, 2))
+  expect board.revisions_in(release) == [id(3, 1)]
+}
+
+test "a proposal is outdated by another person's revision, but not by a linked one" {
+  var board = board_with([outage("K1", 1, 3), outage("K2", 2, 4)])
+  _ = board.call_off(id(1, 1))
+  expect board.current_id(2) == id(2, 2)
+  expect board.move(id(2, 1), outage("K2", 2, 5)) succeeds
+  expect board.move(id(2, 2), outage("K2", 2, 6)) fails :outdated
+  expect board.call_off(id(2, 1)) fails :outdated
+  expect board.call_off(each(id(2, 4), id(2, 0), id(3, 1))) fails :unknown_bulletin
+}
+
+test "a new plant revises the bulletins that it affects, from its first day" {
+  var board = board_with([outage("D1", 1, 3), outage("D1", 4, 8), outage("K1", 4, 8)])
+  release = board.set_plant(april(6), plant_with_dryer(1200), officer())
+  expect board.revisions_in(release) == [id(2, 2)]
+  expect board.losses(2) == [period(4, 6, 0, 900), period(6, 8, 0, 1200)]
 }

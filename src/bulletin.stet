@@ -10,11 +10,14 @@ pub type Wording = Text where not it.is_blank() and it.char_count() <= 4_000
 pub data RevisionId { number: Int, revision: Int }
 
 pub data Announcement { outage: Outage, wording: Wording }
+pub data Correction { supersedes: RevisionId, outage: Outage, wording: Wording }
+pub data Withdrawal { supersedes: RevisionId, wording: Wording }
 
-pub type Proposal = announce(Announcement)
+pub type Proposal = announce(Announcement) | revise(Correction) | withdraw(Withdrawal)
 pub Proposal is Json { tag = :member("action") }
 
-pub type Reason = announced
+// A linked revision has new losses, because of another change in its release, and nothing else new.
+pub type Reason = announced | revised | withdrawn | linked
 
 pub data Revision {
   release: Int,

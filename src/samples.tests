@@ -21,8 +21,10 @@ pub const plant_json = """
     \{"unit": \{"name": "D1", "rate": 900}}]}}
   """
 
-pub fn small_plant() -> Plant {
-  json.decode<Plant>(plant_json) catch e { panic("{e}") }
+pub fn small_plant() -> Plant { plant_with_dryer(900) }
+
+pub fn plant_with_dryer(rate: Int) -> Plant {
+  json.decode<Plant>(plant_json.replace("900", "{rate}")) catch e { panic("{e}") }
 }
 
 // The start of a day in April 2027.

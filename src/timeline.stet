@@ -6,6 +6,14 @@ pub data Span { from: Moment, to: Moment } where from < to
 
 pub fn Span.overlaps(self, other: Span) -> Bool { @from < other.to and other.from < @to }
 
+// The shortest span that covers both.
+pub fn Span.joined(self, other: Span) -> Span {
+  Span { from: min(@from, other.from), to: max(@to, other.to) }
+}
+
+// This ends long after the year 9999, which is the last that a request can name.
+pub fn onward(from: Moment) -> Span { Span { from, to: from + forever } }
+
 // The rates are in kWh/h, and hold from `from` until just before `to`.
 pub data Period is Json { from: Moment, to: Moment, injection: Int, withdrawal: Int }
 
