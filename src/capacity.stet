@@ -1,4 +1,5 @@
 // Works out the capacity that outages leave, and the extra loss that each one causes.
+import json { Json }
 import ./network { Shares, UnitName }
 import ./plant { Era }
 import ./timeline { Period, Span, Timeline }
@@ -8,6 +9,8 @@ pub type Percent = Int where 0 <= it <= 99
 // From `from` until just before `to`, a unit has only this much of its rate, in each direction.
 pub data Outage { unit: UnitName, from: Moment, to: Moment, available_percent: Percent = 0 }
   where from < to, "must end after it begins"
+
+pub Outage is Json
 
 pub fn Outage.span(self) -> Span { Span { from: @from, to: @to } }
 

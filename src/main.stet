@@ -10,12 +10,14 @@ import server/http
 import server/members
 import server/saved_state
 import ./accounts
+import ./draft_routes
 import ./plant_routes
 import ./roles
 import ./state { database }
 
 fn add_routes(edit router: http.Router<Text>) {
   accounts.add_routes(edit router)
+  draft_routes.add_routes(edit router)
   plant_routes.add_routes(edit router)
   router.health("/healthz", () => true)
 }

@@ -1,7 +1,9 @@
 // These tests run the real server on a simulated network, disk and clock.
 import json
 import server/scenarios { Reply, TestClient, anonymous, as_user }
-import ./samples { april, plant_json }
+import ./bulletin { Announcement, Correction, Proposal, RevisionId, Withdrawal, Wording }
+import ./capacity { Outage }
+import ./samples { april, outage, plant_json }
 
 fn with_server(scene: fn()) {
   scenarios.run(main, settings: ["ADMIN_NAME=ada", "ADMIN_PASSWORD=ada password"], scene)
@@ -24,7 +26,7 @@ test "a plant is refused if it's flawed, or comes from a stranger" with scenario
 
     misspelled = set_plant(ada, 1, plant_json.replace(`"D1", "rate"`, `"d1", "rate"`))
     expect misspelled.status() == 400 and misspelled.text_at("error") == "unlisted_unit"
-    expect set_plant(ada, 1).status() == 204
+    expect set_plant(ada, 1).status() == 201
   })
 }
 
@@ -42,7 +44,7 @@ test "an admin adds, promotes and dismisses staff" with scenarios {
     emil = log_in("emil")
     expect set_plant(emil, 1).status() == 403
     expect ada.put("/staff/{id}/role", `{"role":"duty_officer"}`).status() == 204
-    expect set_plant(emil, 1).status() == 204
+    expect set_plant(emil, 1).status() == 201
     expect add_staff(emil, "eve", "engineer").status() == 403
     expect ada.get("/staff").int_at("staff.size") == 2
 
@@ -62,5 +64,83 @@ test "a new password ends the old sessions" with scenarios {
     changed = ada.post("/password", `{"old_password":"ada password","password":"a better one"}`)
     expect ada.get("/staff").status() == 401
     expect as_user("ada").with_login(changed).get("/staff").status() == 200
+  })
+}
+
+// Describes the small plant, and returns an engineer and a duty officer.
+fn open_site() -> (TestClient, TestClient) {
+  ada = log_in("ada")
+  _ = add_staff(ada, "emil", "engineer")
+  _ = add_staff(ada, "olga", "duty_officer")
+  olga = log_in("olga")
+  expect set_plant(olga, 1).status() == 201
+  (log_in("emil"), olga)
+}
+
+fn announcement(outage: Outage, wording: Wording = "Overhaul") -> Text {
+  json.encode(Proposal.announce(Announcement { outage, wording }))
+}
+
+fn correction(number: Int, revision: Int, outage: Outage) -> Text {
+  supersedes = RevisionId { number, revision }
+  json.encode(Proposal.revise(Correction { supersedes, outage, wording: "Moved" }))
+}
+
+fn withdrawal(number: Int, revision: Int) -> Text {
+  supersedes = RevisionId { number, revision }
+  json.encode(Proposal.withdraw(Withdrawal { supersedes, wording: "Called off" }))
+}
+
+fn draft(staff: TestClient, proposal: Str) -> Text { staff.post("/drafts", proposal).text_at("id") }
+
+fn publish_draft(officer: TestClient, id: Str, version: Int = 1) -> Reply {
+  officer.post("/drafts/{id}/publish", "\{\"version\":{version}}")
+}
+
+fn publish(officer: TestClient, proposal: Str) {
+  expect publish_draft(officer, draft(officer, proposal)).status() == 201
+}
+
+test "an officer publishes just the version of a draft that they read, and only once"
+    with scenarios {
+  with_server(() => {
+    (emil, olga) = open_site()
+    id = draft(emil, announcement(outage("K1", 2, 5)))
+    rewrite = "\{\"version\":1,\"proposal\":{announcement(outage("K2", 2, 5))}}"
+    expect emil.put("/drafts/{id}", rewrite).int_at("version") == 2
+    expect emil.put("/drafts/{id}", rewrite).text_at("error") == "draft_changed"
+    expect olga.get("/drafts/{id}").text_at("proposal.outage.unit") == "K2"
+
+    expect publish_draft(emil, id, 2).status() == 403
+    expect publish_draft(olga, id, 1).text_at("error") == "draft_changed"
+    expect publish_draft(olga, id, 2).json_at("revisions") == `[{"number":1,"revision":1}]`
+    expect publish_draft(olga, id, 2).status() == 404
+    expect emil.get("/drafts").int_at("drafts.size") == 0
+  })
+}
+
+test "a draft that can no longer be published stays until it's discarded" with scenarios {
+  with_server(() => {
+    (emil, olga) = open_site()
+    publish(olga, announcement(outage("K1", 2, 5)))
+    id = draft(emil, withdrawal(1, 1))
+    publish(olga, correction(1, 1, outage("K1", 2, 6)))
+    expect publish_draft(olga, id).text_at("error") == "outdated"
+    expect emil.get("/drafts").text_at("drafts.0.id") == id
+    expect emil.delete("/drafts/{id}").status() == 204
+    expect emil.delete("/drafts/{id}").status() == 404
+  })
+}
+
+test "a draft that makes no sense is refused" with scenarios {
+  with_server(() => {
+    (emil, _) = open_site()
+    good = announcement(outage("K1", 2, 5, 50))
+    expect emil.post("/drafts", good.replace("04-05", "04-02")).status() == 400
+    expect emil.post("/drafts", good.replace(":50", ":100")).status() == 400
+    expect emil.post("/drafts", good.replace("Overhaul", " ")).status() == 400
+    expect emil.post("/drafts", good.replace("2027-04-05", "+20000-04-05")).status() == 400
+    expect emil.post("/drafts", good.replace("K1", "K9")).text_at("error") == "unknown_unit"
+    expect emil.post("/drafts", withdrawal(1, 1)).text_at("error") == "unknown_bulletin"
   })
 }

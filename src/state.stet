@@ -2,9 +2,10 @@
 import server/saved_state { Tx }
 import server/store
 import ./board { Board }
+import ./drafts { Drafts }
 import ./roles
 
-pub type State { pub board: Board = Board() }
+pub type State { pub board: Board = Board(), pub drafts: Drafts = Drafts() }
 pub State is store.Tables
 
 pub const database = saved_state.Database<State>.new()
@@ -14,7 +15,7 @@ pub State is saved_state.Stored {
 
   // If a rule is broken, nothing is saved. state.tests breaks each one on purpose.
   fn rules(before: State, after: State, edit tx: Tx) {
-    State { board } = after  // A new field won't compile until it's listed here.
+    State { board, drafts: _ } = after  // A new field won't compile until it's listed here.
 
     by_officer = tx.role >= roles.duty_officer or board.is_unchanged_since(before.board)
     tx.guard_rule("only a duty officer changes what traders see", by_officer)

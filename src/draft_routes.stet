@@ -1,0 +1,87 @@
+// The staff's routes for drafting.
+import error
+import json { Json }
+import server/http { Created, Reply, Request, Response }
+import server/verbs { Verbs }
+import ./board { Board, Refusal }
+import ./bulletin { Proposal }
+import ./drafts { Draft }
+import ./roles { DutyOfficer, Engineer }
+import ./state { database }
+import ./views
+
+// allow(mass-assignment): every field of a Proposal is for its author to set.
+pub fn add_routes(edit router: http.Router<Text>) {
+  router.read("GET /drafts", list)
+  router.write("POST /drafts", create)
+  router.read("GET /drafts/:id", show)
+  router.write("PUT /drafts/:id", rewrite)
+  router.write("DELETE /drafts/:id", discard)
+  router.write("POST /drafts/:id/publish", publish)
+}
+
+data DraftView is Json { id: Text, version: Int, proposal: Proposal }
+
+fn view_of(id: Str, draft: Draft) -> DraftView {
+  DraftView { id, version: draft.version, proposal: draft.proposal }
+}
+
+type PageSize = Int where 1 <= it <= 200
+data Paging is http.Query { cursor: Text = "", limit: PageSize = 50 }
+data DraftPage is Json { drafts: List<DraftView>, next: Text? }
+
+fn list(staff: Engineer, request: Request, paging: Paging) -> DraftPage {
+  database.read(request, state => {
+    page = state.drafts.page(staff, paging.cursor, paging.limit)
+    DraftPage { drafts: page.items.map(((id, draft)) => view_of(id, draft)), next: page.next }
+  })
+}
+
+fn show(staff: Engineer, request: Request, id: Str) -> DraftView {
+  database.read(request, state => view_of(id, state.drafts.get(staff, id)))
+}
+
+fn create(staff: Engineer, request: Request, proposal: Proposal) -> Response {
+  database.write(request, staff, (state, tx) => {
+    check_publishable(state.board, proposal)
+    id = tx.new_id()
+    state.drafts.add(staff, id, proposal)
+    Created(view_of(id, state.drafts.get(staff, id))).respond()
+  })
+}
+
+data Rewrite is Json { version: Int, proposal: Proposal }
+
+fn rewrite(staff: Engineer, request: Request, id: Str, new: Rewrite) -> Response {
+  database.write(request, staff, (state, _) => {
+    state.drafts.rewrite(staff, id, new.version, new.proposal)
+    check_publishable(state.board, new.proposal)
+    http.json_of(200, view_of(id, state.drafts.get(staff, id)))
+  })
+}
+
+fn discard(staff: Engineer, request: Request, id: Str) -> Response {
+  database.write(request, staff, (state, _) => {
+    state.drafts.discard(staff, id)
+    http.empty(204)
+  })
+}
+
+data Approval is Json { version: Int }
+
+fn publish(officer: DutyOfficer, request: Request, id: Str, approval: Approval) -> Response {
+  database.write(request, officer.caller, (state, tx) => {
+    proposal = state.drafts.take_to_publish(officer, id, approval.version)
+    release = state.board.publish(proposal, tx) catch refusal { fail refused(refusal) }
+    Created(views.release(state.board, release)).respond()
+  })
+}
+
+// This only spares the author a surprise. Publishing checks again, as the board may have changed.
+fn check_publishable(board: Board, proposal: Proposal) {
+  if board.refusal(proposal) is some(refusal) { fail refused(refusal) }
+}
+
+fn refused(refusal: Refusal) -> error.Error {
+  error.conflict("{refusal.message}", code: "{refusal}")
+}

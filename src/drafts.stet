@@ -1,0 +1,52 @@
+// The proposals that haven't been published. The table is private, and each method takes a caller
+// that only the server library can vouch for, so a trader's request can't even count the rows.
+import error
+import server/store
+import ./bulletin { Proposal }
+import ./roles { DutyOfficer, Engineer }
+
+const max_drafts = 10_000
+
+// The version goes up with each edit. Whoever edits or publishes a draft names the one they read.
+pub data Draft { version: Int, proposal: Proposal }
+
+pub type Drafts { rows: store.Table<Text, Draft> = store.Table(max_rows: max_drafts) }
+pub Drafts is store.Tables
+
+pub fn Drafts.new() -> Drafts { Drafts {} }
+
+pub fn Drafts.get(self, _staff: Engineer, id: Str) -> Draft { error.found(@rows.get(id)) }
+
+pub fn Drafts.page(self, _staff: Engineer, cursor: Str, limit: Int) -> store.Page<(Text, Draft)> {
+  @rows.all().page(cursor, limit, (id, draft) => (id, draft))
+}
+
+pub fn Drafts.add(edit self, _staff: Engineer, id: Str, proposal: Proposal) {
+  @rows.insert(id, Draft { version: 1, proposal })
+}
+
+pub fn Drafts.rewrite(edit self, _staff: Engineer, id: Str, version: Int, proposal: Proposal) {
+  draft = @get_version(id, version)
+  @rows.put(id, Draft { version: draft.version + 1, proposal })
+}
+
+pub fn Drafts.discard(edit self, staff: Engineer, id: Str) {
+  _ = @get(staff, id)
+  @rows.remove(id)
+}
+
+// Removes the draft, so that it's published only once.
+pub fn Drafts.take_to_publish(edit self, _officer: DutyOfficer, id: Str, version: Int) -> Proposal {
+  draft = @get_version(id, version)
+  @rows.remove(id)
+  draft.proposal
+}
+
+fn Drafts.get_version(self, id: Str, version: Int) -> Draft {
+  draft = error.found(@rows.get(id))
+  if draft.version != version {
+    fail error.conflict("the draft is at version {draft.version}", code: "draft_changed")
+  }
+
+  draft
+}
