@@ -12,6 +12,7 @@ import server/saved_state
 import ./accounts
 import ./draft_routes
 import ./plant_routes
+import ./public_routes
 import ./roles
 import ./state { database }
 
@@ -19,6 +20,7 @@ fn add_routes(edit router: http.Router<Text>) {
   accounts.add_routes(edit router)
   draft_routes.add_routes(edit router)
   plant_routes.add_routes(edit router)
+  public_routes.add_routes(edit router)
   router.health("/healthz", () => true)
 }
 

@@ -1,0 +1,94 @@
+// The routes that traders read. Each reply is worked out from the board at one moment, so it has
+// all of a release or none of it. `as_of_release` lets a trader tell that two replies belong
+// together.
+import error
+import format { Flat }
+import json { Json }
+import server/http { Anyone, Request }
+import server/verbs { Verbs }
+import ./bulletin { RevisionId }
+import ./state { database }
+import ./timeline { Span }
+import ./views { CapacityView, ReleaseView, RevisionView }
+
+pub fn add_routes(edit router: http.Router<Text>) {
+  router.read("GET /capacity", show_capacity)
+  router.read("GET /bulletins", list_bulletins)
+  router.read("GET /bulletins/:number", show_bulletin)
+  router.read("GET /bulletins/:number/revisions/:revision", show_revision)
+  router.read("GET /releases", list_releases)
+  router.read("GET /releases/:number", show_release)
+}
+
+const one_year = 24h * 365
+
+type PageSize = Int where 1 <= it <= 200
+
+data CapacityQuery is http.Query { from: Moment?, to: Moment? }
+data CapacityReply is Json { as_of_release: Int, capacity: Flat<CapacityView> }
+
+fn show_capacity(_: Anyone, request: Request, query: CapacityQuery) -> CapacityReply {
+  from = query.from else Clock.now()
+  span = checked_span(from, query.to else (from + one_year))
+  database.read(request, state => CapacityReply {
+    as_of_release: state.board.last_release(),
+    capacity: Flat(views.capacity_during(state.board, span)),
+  })
+}
+
+fn checked_span(from: Moment, to: Moment) -> Span {
+  if to <= from {
+    fail error.bad_request("`to` must be after `from`", code: "empty_span")
+  }
+
+  Span { from, to }
+}
+
+data BulletinQuery is http.Query {
+  from: Moment?,
+  to: Moment?,
+  after: Size = 0,
+  limit: PageSize = 50,
+}
+
+data BulletinPage is Json { as_of_release: Int, bulletins: List<RevisionView>, has_more: Bool }
+
+fn list_bulletins(_: Anyone, request: Request, query: BulletinQuery) -> BulletinPage {
+  from = query.from else Clock.now()
+  span = if query.to is some(to) { checked_span(from, to) } else { timeline.onward(from) }
+  database.read(request, state => {
+    board = state.board
+    numbers = board.outages_during(span).map(((number, _)) => number).filter(n => n > query.after)
+    BulletinPage {
+      as_of_release: board.last_release(),
+      bulletins: numbers.first_items(query.limit)
+        .map(n => views.revision(board, board.current_id(n))),
+      has_more: numbers.size > query.limit,
+    }
+  })
+}
+
+fn show_bulletin(_: Anyone, request: Request, number: Int) -> RevisionView {
+  database.read(request, state => views.revision(state.board, state.board.current_id(number)))
+}
+
+fn show_revision(_: Anyone, request: Request, number: Int, revision: Int) -> RevisionView {
+  database.read(request, state => views.revision(state.board, RevisionId { number, revision }))
+}
+
+data ReleaseQuery is http.Query { after: Size = 0, limit: PageSize = 50 }
+data ReleasePage is Json { as_of_release: Int, releases: List<ReleaseView>, has_more: Bool }
+
+fn list_releases(_: Anyone, request: Request, query: ReleaseQuery) -> ReleasePage {
+  database.read(request, state => {
+    as_of_release = state.board.last_release()
+    last = min(query.after + query.limit, as_of_release)
+    var releases = List<ReleaseView>()
+    for number in query.after + 1..=last { releases.push(views.release(state.board, number)) }
+    ReleasePage { as_of_release, releases, has_more: last < as_of_release }
+  })
+}
+
+fn show_release(_: Anyone, request: Request, number: Int) -> ReleaseView {
+  database.read(request, state => views.release(state.board, number))
+}
