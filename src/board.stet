@@ -1,8 +1,8 @@
 // Everything that has been published. It's all that traders' replies are worked out from.
-import server/saved_state { Tx }
 import server/store
 import ./bulletin {
-  Cause, Correction, Proposal, Reason, Release, Revision, RevisionId, Withdrawal, Wording,
+  Cause, Correction, Proposal, Reason, Release, Revision, RevisionId, Signature, Withdrawal,
+  Wording,
 }
 import ./capacity { Outage }
 import ./plant { Era, Plant, UnitKind }
@@ -36,6 +36,10 @@ OutageIndexes is store.Indexes<Int, Outage> {
 }
 
 pub fn Board.new() -> Board { Board {} }
+
+pub fn Board.eras(self) -> List<Era> {
+  @plants.all().to_list().map(((from, plant)) => Era { from, plant })
+}
 
 // The eras that overlap the span, in order.
 pub fn Board.eras_during(self, span: Span) -> List<Era> {
@@ -114,7 +118,7 @@ fn Board.unit_kind(self, outage: Outage) -> UnitKind? {
 }
 
 // Makes one release, with the proposal and its linked revisions, and returns the release's number.
-pub fn Board.publish(edit self, proposal: Proposal, tx: Tx) -> Int {
+pub fn Board.publish(edit self, proposal: Proposal, signature: Signature) -> Int {
   if @refusal(proposal) is some(refusal) { fail refusal }
 
   id = match proposal {
@@ -123,14 +127,14 @@ pub fn Board.publish(edit self, proposal: Proposal, tx: Tx) -> Int {
     :withdraw(withdrawal) => @withdraw(withdrawal)
   }
 
-  @add_release(:bulletin(id), tx)
+  @add_release(:bulletin(id), signature)
 }
 
 // The same for a change of plant, which lasts until the next one that has been published.
-pub fn Board.set_plant(edit self, from: Moment, take plant: Plant, tx: Tx) -> Int {
+pub fn Board.set_plant(edit self, from: Moment, take plant: Plant, signature: Signature) -> Int {
   @plants.put(from, plant)
   @add_linked_revisions(0, [timeline.onward(from)])
-  @add_release(:plant_change(from), tx)
+  @add_release(:plant_change(from), signature)
 }
 
 fn Board.revise(edit self, new: Correction) -> RevisionId {
@@ -232,8 +236,8 @@ fn Board.add_revision(edit self, number: Int, take revision: Revision) -> Revisi
   @current_id(number)
 }
 
-fn Board.add_release(edit self, cause: Cause, tx: Tx) -> Int {
-  @releases.insert(@next_release(), Release { at: tx.now, officer_id: tx.user_id, cause })
+fn Board.add_release(edit self, cause: Cause, signature: Signature) -> Int {
+  @releases.insert(@next_release(), Release { signature, cause })
   @last_release()
 }
 

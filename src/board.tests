@@ -1,17 +1,15 @@
 import ./bulletin { Announcement }
-import ./samples { april, days, outage, period, plant_with_dryer, small_plant }
-
-fn officer() -> Tx { saved_state.fake_tx("olga", april(1), 2) }
+import ./samples { april, days, outage, period, plant_with_dryer, signature, small_plant }
 
 fn board_with(outages: [Outage]) -> Board {
   var board = Board()
-  _ = board.set_plant(april(1), small_plant(), officer())
+  _ = board.set_plant(april(1), small_plant(), signature())
   for each_outage in outages { _ = board.announce(each_outage) }
   board
 }
 
 fn Board.announce(edit self, outage: Outage) -> Int {
-  @publish(:announce(Announcement { outage, wording: "Overhaul" }), officer())
+  @publish(:announce(Announcement { outage, wording: "Overhaul" }), signature())
 }
 
 fn Board.losses(self, number: Int) -> Timeline? { @revision(@current_id(number))?.losses }
@@ -38,11 +36,11 @@ test "an outage needs a unit that's in service at some time during it" {
 }
 
 fn Board.move(edit self, supersedes: RevisionId, outage: Outage) -> Int {
-  @publish(:revise(Correction { supersedes, outage, wording: "Moved" }), officer())
+  @publish(:revise(Correction { supersedes, outage, wording: "Moved" }), signature())
 }
 
 fn Board.call_off(edit self, supersedes: RevisionId) -> Int {
-  @publish(:withdraw(Withdrawal { supersedes, wording: "Called off" }), officer())
+  @publish(:withdraw(Withdrawal { supersedes, wording: "Called off" }), signature())
 }
 
 test "a revision brings linked ones where it was and where it goes, if their figures change" {
@@ -92,7 +90,7 @@ test "a proposal is outdated by another person's revision, but not by a linked o
 
 test "a new plant revises the bulletins that it affects, from its first day" {
   var board = board_with([outage("D1", 1, 3), outage("D1", 4, 8), outage("K1", 4, 8)])
-  release = board.set_plant(april(6), plant_with_dryer(1200), officer())
+  release = board.set_plant(april(6), plant_with_dryer(1200), signature())
   expect board.revisions_in(release) == [id(2, 2)]
   expect board.losses(2) == [period(4, 6, 0, 900), period(6, 8, 0, 1200)]
 }

@@ -31,5 +31,8 @@ pub data Revision {
 // What a duty officer published.
 pub type Cause = bulletin(RevisionId) | plant_change(Moment)
 
+// Who published, and when. Traders are shown only the time.
+pub data Signature { officer_id: Text, at: Moment }
+
 // One act of publishing. All of its revisions become public together.
-pub data Release { at: Moment, officer_id: Text, cause: Cause }
+pub data Release { signature: Signature, cause: Cause }

@@ -4,11 +4,11 @@ import json { Json }
 import server/http { Created, Reply, Request, Response }
 import server/verbs { Verbs }
 import ./board { Board, Refusal }
-import ./bulletin { Proposal }
+import ./bulletin { Proposal, Signature }
 import ./drafts { Draft }
 import ./roles { DutyOfficer, Engineer }
 import ./state { database }
-import ./views
+import ./views { CapacityView, RevisionView }
 
 // allow(mass-assignment): every field of a Proposal is for its author to set.
 pub fn add_routes(edit router: http.Router<Text>) {
@@ -17,6 +17,7 @@ pub fn add_routes(edit router: http.Router<Text>) {
   router.read("GET /drafts/:id", show)
   router.write("PUT /drafts/:id", rewrite)
   router.write("DELETE /drafts/:id", discard)
+  router.read("GET /drafts/:id/preview", preview)
   router.write("POST /drafts/:id/publish", publish)
 }
 
@@ -67,12 +68,32 @@ fn discard(staff: Engineer, request: Request, id: Str) -> Response {
   })
 }
 
+data Preview is Json { version: Int, revisions: List<RevisionView>, capacity: CapacityView }
+
+// Publishes the draft on a copy of the board, which is then dropped.
+fn preview(staff: Engineer, request: Request, id: Str) -> Preview {
+  signature = Signature { officer_id: staff.id, at: Clock.now() }
+  database.read(request, state => {
+    draft = state.drafts.get(staff, id)
+    var board = copy state.board
+
+    // allow(lost-edit): this is a dry run.
+    release = board.publish(draft.proposal, signature) catch refusal { fail refused(refusal) }
+
+    // The draft's own revision comes first, since only higher numbers are linked to it.
+    revisions = board.revisions_in(release).map(each_id => views.revision(board, each_id))
+    capacity = views.capacity_during(board, revisions[0].outage.span())
+    Preview { version: draft.version, revisions, capacity }
+  })
+}
+
 data Approval is Json { version: Int }
 
 fn publish(officer: DutyOfficer, request: Request, id: Str, approval: Approval) -> Response {
   database.write(request, officer.caller, (state, tx) => {
     proposal = state.drafts.take_to_publish(officer, id, approval.version)
-    release = state.board.publish(proposal, tx) catch refusal { fail refused(refusal) }
+    signature = Signature { officer_id: tx.user_id, at: tx.now }
+    release = state.board.publish(proposal, signature) catch refusal { fail refused(refusal) }
     Created(views.release(state.board, release)).respond()
   })
 }

@@ -1,9 +1,10 @@
 // These tests run the real server on a simulated network, disk and clock.
 import json
-import server/scenarios { Reply, TestClient, anonymous, as_user, day }
+import server/scenarios { Reply, TestClient, anonymous, as_user, day, kill, start }
 import ./bulletin { Announcement, Correction, Proposal, RevisionId, Withdrawal, Wording }
 import ./capacity { Outage }
-import ./samples { april, outage, period, plant_json }
+import ./plant { Era }
+import ./samples { april, outage, period, plant_json, small_plant }
 
 fn with_server(scene: fn()) {
   scenarios.run(main, settings: ["ADMIN_NAME=ada", "ADMIN_PASSWORD=ada password"], scene)
@@ -27,6 +28,8 @@ test "a plant is refused if it's flawed, or comes from a stranger" with scenario
     misspelled = set_plant(ada, 1, plant_json.replace(`"D1", "rate"`, `"d1", "rate"`))
     expect misspelled.status() == 400 and misspelled.text_at("error") == "unlisted_unit"
     expect set_plant(ada, 1).status() == 201
+    expect ada.get("/plants").json_at("plants")
+      == json.encode_deep([Era { from: april(1), plant: small_plant() }])
   })
 }
 
@@ -211,5 +214,44 @@ test "a trader pages through the bulletins for a span, and through the releases"
     expect releases.json_at("has_more") == "true"
     expect trader.get("/releases?after=3").json_at("has_more") == "false"
     expect trader.get("/releases?after=9").int_at("releases.size") == 0
+  })
+}
+
+test "a preview shows what publishing would, and publishes nothing" with scenarios {
+  with_server(() => {
+    (emil, olga) = open_site()
+    publish(olga, announcement(outage("K1", 1, 2)))
+    publish(olga, announcement(outage("K2", 4, 7)))
+    id = draft(emil, correction(1, 1, outage("K1", 4, 5)))
+
+    preview = emil.get("/drafts/{id}/preview")
+    expect preview.int_at("revisions.size") == 2
+    expect preview.json_at("capacity.available") == json.encode([period(4, 5, 0, 900)])
+    expect anonymous().get("/releases").int_at("as_of_release") == 3
+
+    _ = publish_draft(olga, id)
+    for i in 0..2 {
+      published = anonymous().get("/bulletins/{i + 1}")
+      expect published.json_at("losses") == preview.json_at("revisions.{i}.losses")
+    }
+  })
+}
+
+// The small plant, with its dryer inside `depth` groups.
+fn nested_plant(depth: Int) -> Text {
+  dryer = `{"unit": {"name": "D1", "rate": 900}}`
+  plant_json.replace(dryer, `{"series":[`.repeat(depth - 1) + dryer + "]}".repeat(depth - 1))
+}
+
+test "the deepest plant can be read back after a restart" with scenarios {
+  with_server(() => {
+    ada = log_in("ada")
+    expect set_plant(ada, 1, nested_plant(21)).text_at("error") == "too_deep"
+    expect set_plant(ada, 1, nested_plant(5000)).status() == 400
+    expect set_plant(ada, 1, nested_plant(20)).status() == 201
+
+    kill()
+    start([])
+    expect ada.get("/plants").int_at("plants.size") == 1
   })
 }

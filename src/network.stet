@@ -18,6 +18,14 @@ pub fn Network.unit_names(self) -> List<Text> {
   }
 }
 
+// How many groups there are around the innermost unit.
+pub fn Network.depth(self) -> Int {
+  match self {
+    :unit(_) => 0
+    :series(parts) | :parallel(parts) => 1 + (parts.map(part => part.depth()).max() else 0)
+  }
+}
+
 pub fn Network.has_empty_group(self) -> Bool {
   match self {
     :unit(_) => false

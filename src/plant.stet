@@ -9,8 +9,12 @@ pub type Units = List<Unit> where it.size <= 500
 // A unit that serves both directions, as a well does, is in both networks with a rate for each.
 pub data Plant is Json { units: Units, injection: Network, withdrawal: Network }
 
+// This keeps a plant well within the depth that JSON and the store can read back.
+const max_nesting = 20
+
 pub table Flaw     | message: Literal {
   empty_group      | "a series or a parallel group has no parts"
+  too_deep         | "groups are nested more than 20 deep"
   listed_twice     | "two units have the same name"
   connected_twice  | "a unit is connected twice in one direction"
   unlisted_unit    | "a connected unit isn't among the units"
@@ -20,6 +24,7 @@ pub table Flaw     | message: Literal {
 // A misspelled name would let a unit run on through its own outage, so the names have to match up.
 pub fn Plant.flaw(self) -> Flaw? {
   if @injection.has_empty_group() or @withdrawal.has_empty_group() { return :empty_group }
+  if max(@injection.depth(), @withdrawal.depth()) > max_nesting { return :too_deep }
 
   listed = @units.map(unit => Text(unit.name))
   (injecting, withdrawing) = (@injection.unit_names(), @withdrawal.unit_names())
@@ -36,4 +41,4 @@ pub fn Plant.flaw(self) -> Flaw? {
 fn has_repeats(names: [Text]) -> Bool { Set.of(names).size < names.size }
 
 // A plant that's in service from a time on, until a later era begins.
-pub data Era { from: Moment, plant: Plant }
+pub data Era is Json { from: Moment, plant: Plant }

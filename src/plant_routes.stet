@@ -3,21 +3,31 @@ import error
 import json { Json }
 import server/http { Created, Reply, Request, Response }
 import server/verbs { Verbs }
-import ./plant { Plant }
-import ./roles { DutyOfficer }
+import ./bulletin { Signature }
+import ./plant { Era }
+import ./roles { DutyOfficer, Engineer }
 import ./state { database }
 import ./views
 
 // allow(mass-assignment): every field of a Plant is for the duty officer to set.
-pub fn add_routes(edit router: http.Router<Text>) { router.write("POST /plants", set_plant) }
+pub fn add_routes(edit router: http.Router<Text>) {
+  router.read("GET /plants", list_plants)
+  router.write("POST /plants", set_plant)
+}
 
-data NewPlant is Json { from: Moment, plant: Plant }
+data PlantList is Json { plants: List<Era> }
 
-fn set_plant(officer: DutyOfficer, request: Request, new: NewPlant) -> Response {
+fn list_plants(_: Engineer, request: Request) -> Response {
+  list = database.read(request, state => PlantList { plants: state.board.eras() })
+  http.json(200, json.encode_deep(list) catch _ { panic("a plant that's too deep is refused") })
+}
+
+fn set_plant(officer: DutyOfficer, request: Request, new: Era) -> Response {
   if new.plant.flaw() is some(flaw) { fail error.bad_request("{flaw.message}", code: "{flaw}") }
 
   database.write(request, officer.caller, (state, tx) => {
-    release = state.board.set_plant(new.from, new.plant, tx)
+    signature = Signature { officer_id: tx.user_id, at: tx.now }
+    release = state.board.set_plant(new.from, new.plant, signature)
     Created(views.release(state.board, release)).respond()
   })
 }

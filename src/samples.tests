@@ -3,6 +3,7 @@
 //   injection:   (K1 600 | K2 600) - (W1 500 | W2 500)
 //   withdrawal:  (W1 700 | W2 700) - D1 900
 import json
+import ./bulletin { Signature }
 import ./capacity { Outage, Percent }
 import ./network { UnitName }
 import ./plant { Plant }
@@ -41,3 +42,5 @@ pub fn period(from: Int, to: Int, injection: Int, withdrawal: Int) -> Period {
 pub fn outage(unit: UnitName, from: Int, to: Int, available_percent: Percent = 0) -> Outage {
   Outage { unit, from: april(from), to: april(to), available_percent }
 }
+
+pub fn signature() -> Signature { Signature { officer_id: "olga", at: april(1) } }

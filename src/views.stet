@@ -19,7 +19,7 @@ pub fn release(board: Board, number: Int) -> ReleaseView {
   stored = error.found(board.release(number))
   ReleaseView {
     release: number,
-    published_at: stored.at,
+    published_at: stored.signature.at,
     cause: stored.cause,
     revisions: board.revisions_in(number),
   }
@@ -48,7 +48,7 @@ pub fn revision(board: Board, id: RevisionId) -> RevisionView {
     revision: id.revision,
     reason: stored.reason,
     release: stored.release,
-    published_at: its_release.at,
+    published_at: its_release.signature.at,
     linked_to: if stored.reason is :linked { its_release.cause } else { none },
     superseded_by: if is_current { none } else { RevisionId { ..id, revision: id.revision + 1 } },
     outage: stored.outage,
