@@ -1,4 +1,6 @@
 // Everything that has been published. It's all that traders' replies are worked out from.
+part board_rules
+
 import server/store
 import ./bulletin {
   Cause, Correction, Proposal, Reason, Release, Revision, RevisionId, Signature, Withdrawal,
@@ -239,13 +241,4 @@ fn Board.add_revision(edit self, number: Int, take revision: Revision) -> Revisi
 fn Board.add_release(edit self, cause: Cause, signature: Signature) -> Int {
   @releases.insert(@next_release(), Release { signature, cause })
   @last_release()
-}
-
-pub fn Board.is_unchanged_since(self, before: Board) -> Bool {
-  // A new table won't compile until it's listed here.
-  Board { plants, revisions, outages, releases } = self
-  plants.all_changes(before.plants, (_, _, _) => false)
-    and revisions.all_changes(before.revisions, (_, _, _) => false)
-    and outages.all_changes(before.outages, (_, _, _) => false)
-    and releases.all_changes(before.releases, (_, _, _) => false)
 }

@@ -1,5 +1,11 @@
+import json
+import server/saved_state
 import ./bulletin { Announcement }
-import ./samples { april, days, outage, period, plant_with_dryer, signature, small_plant }
+import ./roles
+import ./samples {
+  april, days, outage, period, plant_json, plant_with_dryer, signature, small_plant,
+}
+import ./state { State }
 
 fn board_with(outages: [Outage]) -> Board {
   var board = Board()
@@ -93,4 +99,72 @@ test "a new plant revises the bulletins that it affects, from its first day" {
   release = board.set_plant(april(6), plant_with_dryer(1200), signature())
   expect board.revisions_in(release) == [id(2, 2)]
   expect board.losses(2) == [period(4, 6, 0, 900), period(6, 8, 0, 1200)]
+}
+
+// The name of the first of `State.rules` that a duty officer would break with this edit, or "".
+fn broken_rule(make_edit: fn(edit Board)) -> Text {
+  before = State { board: board_with([outage("K1", 1, 3), outage("K2", 2, 4)]) }
+  var after = copy before, tx = saved_state.fake_tx("olga", april(1), roles.duty_officer)
+  make_edit(edit after.board)
+  saved_state.run_rules(before, after, edit tx)
+  if tx.broken_rule is some(rule) { "{rule.text()}" } else { "" }
+}
+
+// The same, for an edit that's made in a proper release.
+fn broken_by_release(make_edit: fn(edit Board)) -> Text {
+  broken_rule(board => {
+    make_edit(edit board)
+    _ = board.add_release(:plant_change(april(1)), signature())
+  })
+}
+
+test "the rules allow a revision with its linked ones" {
+  expect broken_rule(board => { _ = board.move(id(1, 1), outage("K1", 6, 8)) }) == ""
+}
+
+test "the rules refuse to change what's published" {
+  rule = "what's published is never changed"
+  expect broken_by_release(board => board.revisions.remove((2, 1))) == rule
+  expect broken_by_release(board => {
+    _ = board.revisions.update((1, 1), row => row.wording = "x")
+  }) == rule
+
+  expect broken_rule(board => {
+    _ = board.releases.update(1, row => row.signature.at = april(2))
+  }) == rule
+}
+
+test "the rules refuse a change that isn't one release" {
+  rule = "a change is one release"
+  expect broken_rule(board => board.plants.put(april(9), small_plant())) == rule
+  expect broken_rule(board => for _ in 0..2 { _ = board.announce(outage("D1", 1, 2)) }) == rule
+  expect broken_by_release(board => { _ = board.add_revision(1, board.current(1)) }) == rule
+}
+
+test "the rules refuse losses that don't add up" {
+  rule = "the losses add up"
+
+  // The linked revisions are forgotten.
+  expect broken_by_release(board => { _ = board.add_outage(1, :revised, outage("K1", 6, 8), "x") })
+    == rule
+  expect broken_by_release(board => board.plants.put(april(3), plant_with_compressor(700))) == rule
+
+  // The outage and its bulletin disagree.
+  expect broken_by_release(board => board.outages.remove(2)) == rule
+  expect broken_by_release(board => board.outages.put(3, outage("D1", 1, 2))) == rule
+
+  wrong_losses: List<Timeline> = [
+    [period(1, 3, 399, 0)],
+    [period(1, 3, 400, 1)],
+    [period(1, 2, 400, 0)],
+  ]
+  expect broken_by_release(board => board.restate_losses(1, wrong_losses[each(0..3)])) == rule
+  expect broken_by_release(board => board.restate_losses(1, [
+    period(1, 3, 400, 0),
+    period(8, 9, 1, 0),
+  ])) == rule
+}
+
+fn plant_with_compressor(rate: Int) -> Plant {
+  json.decode<Plant>(plant_json.replace("600", "{rate}"))
 }

@@ -13,11 +13,15 @@ pub const database = saved_state.Database<State>.new()
 pub State is saved_state.Stored {
   keeps_members = true
 
-  // If a rule is broken, nothing is saved. state.tests breaks each one on purpose.
+  // If a rule is broken, nothing is saved. state.tests and board.tests break each on purpose.
   fn rules(before: State, after: State, edit tx: Tx) {
     State { board, drafts: _ } = after  // A new field won't compile until it's listed here.
 
     by_officer = tx.role >= roles.duty_officer or board.is_unchanged_since(before.board)
     tx.guard_rule("only a duty officer changes what traders see", by_officer)
+
+    tx.guard_rule("what's published is never changed", board.keeps_history_of(before.board))
+    tx.guard_rule("a change is one release", board.is_one_release_after(before.board))
+    tx.guard_rule("the losses add up", board.adds_up_after(before.board))
   }
 }
