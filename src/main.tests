@@ -1,6 +1,10 @@
 // These tests run the real server on a simulated network, disk and clock.
 import json
+import tasks
+import server/access_test { Customer }
+import server/request_search
 import server/scenarios { Reply, TestClient, anonymous, as_user, day, kill, start }
+import server/two_worlds
 import ./bulletin { Announcement, Correction, Proposal, RevisionId, Withdrawal, Wording }
 import ./capacity { Outage }
 import ./plant { Era }
@@ -254,4 +258,133 @@ test "the deepest plant can be read back after a restart" with scenarios {
     start([])
     expect ada.get("/plants").int_at("plants.size") == 1
   })
+}
+
+// This runs in two worlds, and the drafts exist in only one. A trader then tries every route, and
+// the test fails if they're sent anything different. A release follows the drafts, to show that its
+// numbers and figures don't depend on them either.
+test "no trader can tell that there are drafts" with scenarios {
+  two_worlds.run(with_server, worlds => {
+    (emil, olga) = open_site()
+    publish(olga, announcement(outage("K1", 2, 5)))
+    _ = worlds.secretly(owner: emil, outsiders: [anonymous()], () => {
+      _ = emil.get("/drafts/{draft(emil, withdrawal(1, 1))}/preview")
+      emil.post("/drafts", announcement(outage("W1", 1, 9)))
+    })
+
+    publish(olga, announcement(outage("K2", 4, 7)))
+    worlds.also_get([
+      "/bulletins/1", "/bulletins/2", "/bulletins/3", "/bulletins/1/revisions/2", "/releases/4",
+    ])
+  })
+}
+
+test "every route refuses the callers that it isn't for" with scenarios {
+  with_server(() => {
+    (emil, olga) = open_site()
+    for (method, pattern) in scenarios.served_routes() {
+      route = "{method} {pattern}"
+      is_public = [
+        "GET /capacity", "GET /bulletins", "GET /releases", "GET /healthz", "POST /login",
+      ].any(start => route.starts_with(start))
+      path = pattern.replace(":id", "1").replace(":number", "1").replace(":revision", "1")
+      expect (anonymous().call(method, path, "").status() == 401) == not is_public
+      if route == "POST /logout" { continue }
+
+      for_admin = pattern.starts_with("/staff")
+      for_officer = route == "POST /plants" or route == "POST /drafts/:id/publish"
+      expect (emil.call(method, path, "").status() == 403) == (for_admin or for_officer)
+      expect (olga.call(method, path, "").status() == 403) == for_admin
+    }
+  })
+}
+
+// `simulate` runs this many times, with the server's tasks in different orders.
+test "of two rival revisions one is published, and traders see all of it or none" with scenarios {
+  with_server(() => {
+    (_, olga) = open_site()
+    publish(olga, announcement(outage("K1", 2, 5)))
+    publish(olga, announcement(outage("K2", 4, 7)))
+    rivals = [
+      draft(olga, correction(1, 1, outage("K1", 1, 2))),
+      draft(olga, correction(1, 1, outage("K1", 5, 7))),
+    ]
+
+    replies = simulate(only: [], () => tasks.map_index(5, i => {
+      if i % 2 == 1 { publish_draft(olga, rivals[i / 2]) } else { anonymous().get("/bulletins") }
+    }))
+
+    expect [replies[1].status(), replies[3].status()].sorted() == [201, 409]
+    for seen in [replies[0], replies[2], replies[4], anonymous().get("/bulletins")] {
+      revision = seen.int_at("as_of_release") - 2
+      expect seen.int_at("bulletins.0.revision") == revision
+      expect seen.int_at("bulletins.1.revision") == revision
+    }
+  })
+}
+
+test "a draft that's rewritten while it's being published goes out as it was read, or not at all"
+    with scenarios {
+  with_server(() => {
+    (emil, olga) = open_site()
+    id = draft(emil, announcement(outage("K1", 2, 5)))
+    rewrite = "\{\"version\":1,\"proposal\":{announcement(outage("K2", 2, 5))}}"
+    statuses = simulate(only: [], () => tasks.map_index(2, i => {
+      if i == 0 {
+        publish_draft(olga, id).status()
+      } else {
+        emil.put("/drafts/{id}", rewrite).status()
+      }
+    }))
+
+    expect statuses == [201, 404] or statuses == [409, 200]
+    expect anonymous().get("/bulletins").contains("K1") == (statuses[0] == 201)
+    expect not anonymous().get("/bulletins").contains("K2")
+  })
+}
+
+// This runs once for each fault: a crash, a power loss, a full disk or a failed sync.
+test "whatever fails, a release is saved whole or not at all, and a retry doesn't repeat it"
+    with scenarios {
+  with_server(() => {
+    (_, olga) = open_site()
+    publish(olga, announcement(outage("K1", 2, 5)))
+    publish(olga, announcement(outage("K2", 4, 7)))
+    id = draft(olga, withdrawal(1, 1))
+    retrying = olga.with_header("idempotency-key", "k")
+    reply = simulate(() => publish_draft(retrying, id))
+
+    revision = anonymous().get("/bulletins/1").int_at("revision")
+    if reply.end is :status(201) { expect revision == 2 }
+    expect anonymous().get("/bulletins/2").int_at("revision") == revision
+    expect olga.get("/drafts").int_at("drafts.size") == 2 - revision
+
+    expect publish_draft(retrying, id).int_at("release") == 4
+    expect anonymous().get("/releases").int_at("as_of_release") == 4
+  })
+}
+
+// Sends a working request to each route, for the search to start from.
+fn set_up_staff(name: Str) -> Customer {
+  ada = log_in("ada")
+  _ = add_staff(ada, name, "duty_officer")
+  spare = add_staff(ada, "{name}2", "duty_officer").text_at("id")
+  _ = ada.put("/staff/{spare}/role", `{"role":"engineer"}`)
+  officer = log_in(name)
+  _ = set_plant(officer, 1)
+
+  first = publish_draft(officer, draft(officer, announcement(outage("K1", 2, 5))))
+  number = first.int_at("revisions.0.number")
+  publish(officer, announcement(outage("K2", 4, 7)))
+  id = draft(officer, withdrawal(number, 1))
+  _ = officer.put(
+    "/drafts/{id}",
+    "\{\"version\":1,\"proposal\":{correction(number, 1, outage("W1", 1, 9))}}",
+  )
+  Customer { people: [officer, log_in("{name}2"), ada] }
+}
+
+test "no sequence of requests breaks a rule or causes a panic" (seed: request_search.Seed)
+    with scenarios {
+  request_search.run(with_server, seed, set_up_staff)
 }
