@@ -7,7 +7,7 @@ import ./board { Board, Refusal }
 import ./bulletin { Proposal, Signature }
 import ./drafts { Draft }
 import ./roles { DutyOfficer, Engineer }
-import ./state { database }
+import ./state { database, releasing }
 import ./views { CapacityView, RevisionView }
 
 // allow(mass-assignment): every field of a Proposal is for its author to set.
@@ -17,8 +17,10 @@ pub fn add_routes(edit router: http.Router<Text>) {
   router.read("GET /drafts/:id", show)
   router.write("PUT /drafts/:id", rewrite)
   router.write("DELETE /drafts/:id", discard)
-  router.read("GET /drafts/:id/preview", preview)
-  router.write("POST /drafts/:id/publish", publish)
+  router.with(releasing, group => {
+    group.read("GET /drafts/:id/preview", preview)
+    group.write("POST /drafts/:id/publish", publish)
+  })
 }
 
 data DraftView is Json { id: Text, version: Int, proposal: Proposal }

@@ -6,13 +6,13 @@ import server/verbs { Verbs }
 import ./bulletin { Signature }
 import ./plant { Era }
 import ./roles { DutyOfficer, Engineer }
-import ./state { database }
+import ./state { database, releasing }
 import ./views
 
 // allow(mass-assignment): every field of a Plant is for the duty officer to set.
 pub fn add_routes(edit router: http.Router<Text>) {
   router.read("GET /plants", list_plants)
-  router.write("POST /plants", set_plant)
+  router.with(releasing, group => group.write("POST /plants", set_plant))
 }
 
 data PlantList is Json { plants: List<Era> }

@@ -1,4 +1,5 @@
 // The stored data, and the rules that every change to it has to pass.
+import server/http
 import server/saved_state { Tx }
 import server/store
 import ./board { Board }
@@ -9,6 +10,10 @@ pub type State { pub board: Board = Board(), pub drafts: Drafts = Drafts() }
 pub State is store.Tables
 
 pub const database = saved_state.Database<State>.new()
+
+// For the routes that work out a release. Revising an outage that lasts for years can change
+// thousands of bulletins, and they all have to be saved in one change.
+pub const releasing = http.Options { cpu: 25s }
 
 pub State is saved_state.Stored {
   keeps_members = true
