@@ -1,8 +1,10 @@
 // Works out the capacity that outages leave, and the extra loss that each one causes.
+part proofs/capacity
+
 import json { Json }
-import ./network { Shares, UnitName }
-import ./plant { Era }
-import ./timeline { Period, Span, Timeline }
+import ./network { Network, Shares, UnitName, less_share_less_flow }
+import ./plant { Era, Plant }
+import ./timeline { Direction, Period, Span, Timeline, rate_at, runs }
 
 pub type Percent = Int where 0 <= it <= 99
 
@@ -14,12 +16,68 @@ pub Outage is Json
 
 pub fn Outage.span(self) -> Span { Span { from: @from, to: @to } }
 
+pub spec fn Outage.covers(self, at: Moment) -> Bool { @from <= at < @to }
+
+// The percent of its rate that a unit has at a moment, which is what its worst outage leaves.
+pub spec fn share_at(outages: [Outage], unit: Str, at: Moment) -> Int {
+  claim 0 <= result <= 100
+  claim every outage in outages {
+    if outage.unit == unit and outage.covers(at) { result <= outage.available_percent }
+  }
+
+  claim result == 100 or any outage in outages {
+    outage.unit == unit and outage.covers(at) and outage.available_percent == result
+  }
+
+  last = outages.last() else return 100
+  rest = share_at(outages[..outages.size - 1], unit, at)
+  if last.unit == unit and last.covers(at) { min(rest, last.available_percent) } else { rest }
+}
+
+pub spec fn network_for(plant: Plant, direction: Direction) -> Network {
+  match direction {
+    :injection => plant.injection
+    :withdrawal => plant.withdrawal
+  }
+}
+
+// What capacity means, for one moment. With no outages, it's the full capacity.
+pub spec fn capacity_at(eras: [Era], outages: [Outage], direction: Direction, at: Moment) -> Int {
+  opaque
+  index = eras.find_last_where(era => era.from <= at) else return 0
+  network_for(eras[index].plant, direction).flow_with(unit => share_at(outages, unit, at))
+}
+
 // The site's capacity through `span`. The eras are in order, and there's none before the first.
 pub fn available(eras: [Era], outages: [Outage], span: Span) -> Timeline {
+  claim runs(result, span.from, span.to)
+  claim every direction: Direction, moment: Moment {
+    rate_at(result, direction, moment)
+      == if span.from <= moment < span.to {
+        capacity_at(eras, outages, direction, moment)
+      } else {
+        0
+      }
+  }
+
   by_start = outages.sorted_by(outage => outage.from)
   var periods = Timeline(), running = List<Outage>(), begun = 0, at = span.from
   while at < span.to {
+    invariant span.from <= at <= span.to and 0 <= begun <= by_start.size
+    invariant runs(periods, span.from, at)
+    invariant every direction: Direction, moment: Moment {
+      rate_at(periods, direction, moment)
+        == if span.from <= moment < at { capacity_at(eras, outages, direction, moment) } else { 0 }
+    }
+
+    invariant every outage in running { outage.from <= at and outages.has(outage) }
+    invariant every i in 0..begun { by_start[i].to <= at or running.has(by_start[i]) }
+
     while begun < by_start.size and by_start[begun].from <= at {
+      invariant 0 <= begun <= by_start.size
+      invariant every outage in running { outage.from <= at and outages.has(outage) }
+      invariant every i in 0..begun { by_start[i].to <= at or running.has(by_start[i]) }
+
       running.push(by_start[begun])
       begun += 1
     }
@@ -27,7 +85,25 @@ pub fn available(eras: [Era], outages: [Outage], span: Span) -> Timeline {
     running.retain(outage => at < outage.to)
 
     until = next_change(eras, running, by_start[begun..], at, span.to)
-    timeline.extend(edit periods, steady_period(eras, running, at, until))
+    prove every i in begun..by_start.size { by_start[i].from >= until }
+    prove every outage in by_start {
+      outage.to <= at or outage.from >= until or running.has(outage)
+    }
+
+    prove every outage in outages {
+      outage.to <= at or outage.from >= until or running.has(outage)
+    }
+
+    period = steady_period(eras, running, at, until)
+    prove every direction: Direction, moment: Moment {
+      if at <= moment < until {
+        capacity_at(eras, outages, direction, moment) == period.rate(direction)
+      }
+    } by {
+      same_outages_same_capacity(eras, running, at, outages, moment, direction)
+    }
+
+    timeline.extend(edit periods, period)
     at = until
   }
 
@@ -36,10 +112,44 @@ pub fn available(eras: [Era], outages: [Outage], span: Span) -> Timeline {
 
 // The capacity that `outage` takes away, beyond what the earlier ones already have.
 pub fn extra_loss(eras: [Era], earlier: [Outage], outage: Outage) -> Timeline {
+  claim runs(result, outage.from, outage.to)
+  claim every direction: Direction, at: Moment {
+    rate_at(result, direction, at)
+      == capacity_at(eras, earlier, direction, at)
+        - capacity_at(eras, earlier + [outage], direction, at)
+  }
+
   var outages = earlier.filter(other => other.span().overlaps(outage.span()))
   without_it = available(eras, outages, outage.span())
+  spec overlapping = outages
   outages.push(outage)
-  timeline.difference(without_it, available(eras, outages, outage.span()))
+  prove every direction: Direction, at: Moment {
+    if outage.covers(at) {
+      capacity_at(eras, overlapping, direction, at) == capacity_at(eras, earlier, direction, at)
+    }
+  } by {
+    same_outages_same_capacity(eras, overlapping, at, earlier, at, direction)
+  }
+
+  prove every direction: Direction, at: Moment {
+    if outage.covers(at) {
+      capacity_at(eras, outages, direction, at)
+        == capacity_at(eras, earlier + [outage], direction, at)
+    }
+  } by {
+    same_outages_same_capacity(eras, outages, at, earlier + [outage], at, direction)
+  }
+
+  prove every direction: Direction, at: Moment {
+    if not outage.covers(at) {
+      capacity_at(eras, earlier, direction, at)
+        == capacity_at(eras, earlier + [outage], direction, at)
+    }
+  } by {
+    same_outages_same_capacity(eras, earlier, at, earlier + [outage], at, direction)
+  }
+
+  timeline.difference(without_it, available(eras, outages, outage.span()), outage.span())
 }
 
 // The first time after `at` that an outage ends or begins or the plant changes, or else `limit`.
@@ -50,6 +160,15 @@ fn next_change(
   at: Moment,
   limit: Moment,
 ) -> Moment {
+  claim result <= limit and every outage in running { result <= outage.to }
+  claim if to_come.size > 0 { result <= to_come[0].from }
+  claim every era in eras { era.from <= at or result <= era.from }
+  claim if at < limit
+      and (to_come.size == 0 or at < to_come[0].from)
+      and (every outage in running { at < outage.to }) {
+    at < result
+  }
+
   var next = limit
   if to_come.first() is some(outage) { next = min(next, outage.from) }
   for outage in running { next = min(next, outage.to) }
@@ -62,9 +181,27 @@ fn next_change(
 
 // The capacity for a period in which nothing changes.
 fn steady_period(eras: [Era], running: [Outage], from: Moment, to: Moment) -> Period {
-  era = eras.last_where(era => era.from <= from)
+  proved require every outage in running { outage.covers(from) }
+  claim result.from == from and result.to == to
+  claim every direction: Direction {
+    result.rate(direction) == capacity_at(eras, running, direction, from)
+  }
+
+  index = eras.find_last_where(era => era.from <= from)
     else return Period { from, to, injection: 0, withdrawal: 0 }
+  era = eras[index]
   shares = shares_left(running)
+  prove every unit: Text { (shares.get(unit) else 100) == share_at(running, unit, from) }
+  proof same_share_same_flow(
+    era.plant.injection,
+    unit => shares.get(unit) else 100,
+    unit => share_at(running, unit, from),
+  )
+  proof same_share_same_flow(
+    era.plant.withdrawal,
+    unit => shares.get(unit) else 100,
+    unit => share_at(running, unit, from),
+  )
   Period {
     from,
     to,
@@ -75,6 +212,14 @@ fn steady_period(eras: [Era], running: [Outage], from: Moment, to: Moment) -> Pe
 
 // If a unit has several outages at once, the worst one counts.
 fn shares_left(running: [Outage]) -> Shares {
+  claim every outage in running {
+    result.get(outage.unit) is some(share) and share <= outage.available_percent
+  }
+
+  claim every unit, share in result {
+    any outage in running { outage.unit == unit and outage.available_percent == share }
+  }
+
   var shares = Shares()
   for outage in running {
     shares[outage.unit] = min(shares.get(outage.unit) else 100, outage.available_percent)

@@ -1,4 +1,6 @@
 // How the equipment is connected for one direction of flow.
+part proofs/network
+
 import json { Json }
 
 // A flow of gas in kWh/h. The largest German sites move a few percent of this.
@@ -40,9 +42,37 @@ pub type Shares = Map<Text, Int>
 // Gas has to pass through every part of a series, and is shared among parts in parallel. A unit's
 // share is rounded down, so that no more is offered than it can move.
 pub fn Network.flow(self, shares: Shares) -> Int {
+  claim result == @flow_with(name => shares.get(name) else 100)
+
   match self {
     :unit(unit) => unit.rate * (shares.get(unit.name) else 100) / 100
-    :series(parts) => parts.map(part => part.flow(shares)).min() else 0
+    :series(parts) => {
+      flows = parts.map(part => part.flow(shares))
+      prove flows == parts.map(part => part.flow_with(name => shares.get(name) else 100))
+      prove (flows.min() else 0) == least(flows)
+      flows.min() else 0
+    }
     :parallel(parts) => parts.sum(part => part.flow(shares))
   }
+}
+
+// The same for claims, where `percent` gives each unit's share.
+pub spec fn Network.flow_with(self, percent: fn(Str) -> Int) -> Int {
+  match self {
+    :unit(unit) => unit.rate * percent(unit.name) / 100
+    :series(parts) => least(parts.map(part => part.flow_with(percent)))
+    :parallel(parts) => parts.sum(part => part.flow_with(percent))
+  }
+}
+
+pub spec fn least(flows: [Int]) -> Int {
+  claim every flow in flows { result <= flow }
+  claim if flows.size == 0 {
+    result == 0
+  } else {
+    any flow in flows { flow == result }
+  }
+
+  last = flows.last() else return 0
+  if flows.size == 1 { last } else { min(least(flows[..flows.size - 1]), last) }
 }

@@ -1,4 +1,6 @@
 // Rates that change through time.
+part proofs/timeline
+
 import json { Json }
 
 // A stretch of time, which includes `from` and not `to`.
@@ -21,8 +23,51 @@ pub data Period is Json { from: Moment, to: Moment, injection: Int, withdrawal: 
 // two timelines with the same figures are equal.
 pub type Timeline = List<Period>
 
+pub type Direction = injection | withdrawal
+
+pub spec fn Period.rate(self, direction: Direction) -> Int {
+  match direction {
+    :injection => @injection
+    :withdrawal => @withdrawal
+  }
+}
+
+// A period has no rate outside its own time.
+pub spec fn Period.rate_at(self, direction: Direction, at: Moment) -> Int {
+  if @from <= at < @to { @rate(direction) } else { 0 }
+}
+
+// What a trader reads from a list of periods for one moment.
+pub spec fn rate_at(periods: [Period], direction: Direction, at: Moment) -> Int {
+  periods.sum(period => period.rate_at(direction, at))
+}
+
+// Whether the periods run from `from` to `to`, with no gap or overlap.
+pub spec fn runs(periods: [Period], from: Moment, to: Moment) -> Bool {
+  if periods.size == 0 { return from == to }
+
+  periods[0].from == from
+    and periods[periods.size - 1].to == to
+    and (every period in periods { from <= period.from < period.to <= to })
+    and (every i in 1..periods.size { periods[i - 1].to == periods[i].from })
+    and (every j in 0..periods.size {
+      every i in 0..j { periods[i].to <= periods[j].from }
+    })
+}
+
 // Adds a period that begins where the timeline ends.
 pub fn extend(edit timeline: Timeline, period: Period) {
+  proved require period.from < period.to
+  proved require if timeline.last() is some(last) { last.from < last.to and last.to == period.from }
+  claim every from: Moment {
+    if runs(old timeline, from, period.from) { runs(timeline, from, period.to) }
+  }
+
+  claim every direction: Direction, at: Moment {
+    rate_at(timeline, direction, at)
+      == rate_at(old timeline, direction, at) + period.rate_at(direction, at)
+  }
+
   if edit timeline.last() is some(last)
       and last.injection == period.injection
       and last.withdrawal == period.withdrawal {
@@ -33,19 +78,50 @@ pub fn extend(edit timeline: Timeline, period: Period) {
 }
 
 // Subtracts one timeline from another that covers the same span.
-pub fn difference(larger: [Period], smaller: [Period]) -> Timeline {
-  var timeline = Timeline(), i = 0, j = 0
-  while i < larger.size {
+pub fn difference(larger: [Period], smaller: [Period], span: Span) -> Timeline {
+  proved require runs(larger, span.from, span.to) and runs(smaller, span.from, span.to)
+  claim runs(result, span.from, span.to)
+  claim every direction: Direction, at: Moment {
+    rate_at(result, direction, at)
+      == rate_at(larger, direction, at) - rate_at(smaller, direction, at)
+  }
+
+  proof none_outside(larger, span.from, span.to)
+  proof none_outside(smaller, span.from, span.to)
+  var timeline = Timeline(), i = 0, j = 0, reached = span.from
+  while reached < span.to {
+    invariant 0 <= i <= larger.size and 0 <= j <= smaller.size and reached <= span.to
+    invariant if reached < span.to {
+      i < larger.size
+        and larger[i].from <= reached < larger[i].to
+        and j < smaller.size
+        and smaller[j].from <= reached < smaller[j].to
+    }
+
+    invariant runs(timeline, span.from, reached)
+    invariant every direction: Direction, at: Moment {
+      rate_at(timeline, direction, at)
+        == if at < reached {
+          rate_at(larger, direction, at) - rate_at(smaller, direction, at)
+        } else {
+          0
+        }
+    }
+
+    proof only_period(larger, span.from, span.to, i)
+    proof only_period(smaller, span.from, span.to, j)
     (high, low) = (larger[i], smaller[j])
+    until = min(high.to, low.to)
     extend(edit timeline, Period {
-      from: max(high.from, low.from),
-      to: min(high.to, low.to),
+      from: reached,
+      to: until,
       injection: high.injection - low.injection,
       withdrawal: high.withdrawal - low.withdrawal,
     })
 
-    if high.to <= low.to { i += 1 }
-    if low.to <= high.to { j += 1 }
+    if high.to == until { i += 1 }
+    if low.to == until { j += 1 }
+    reached = until
   }
 
   timeline

@@ -8,6 +8,6 @@ test "spans that only touch don't overlap" {
 test "a difference has a new period just where its rates change" {
   larger = [period(1, 3, 10, 10), period(3, 6, 8, 10), period(6, 9, 8, 9)]
   smaller = [period(1, 2, 10, 10), period(2, 3, 7, 10), period(3, 9, 5, 10)]
-  expect difference(larger, smaller)
+  expect difference(larger, smaller, days(1, 9))
     == [period(1, 2, 0, 0), period(2, 6, 3, 0), period(6, 9, 3, -1)]
 }

@@ -62,5 +62,5 @@ pub data CapacityView is Json { full: Timeline, available: Timeline, unavailable
 
 pub fn capacity_during(board: Board, span: Span) -> CapacityView {
   (full, available) = (board.full_capacity(span), board.available_capacity(span))
-  CapacityView { unavailable: timeline.difference(full, available), full, available }
+  CapacityView { unavailable: timeline.difference(full, available, span), full, available }
 }
