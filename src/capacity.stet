@@ -74,10 +74,6 @@ pub fn available(eras: [Era], outages: [Outage], span: Span) -> Timeline {
     invariant every i in 0..begun { by_start[i].to <= at or running.has(by_start[i]) }
 
     while begun < by_start.size and by_start[begun].from <= at {
-      invariant 0 <= begun <= by_start.size
-      invariant every outage in running { outage.from <= at and outages.has(outage) }
-      invariant every i in 0..begun { by_start[i].to <= at or running.has(by_start[i]) }
-
       running.push(by_start[begun])
       begun += 1
     }
@@ -87,10 +83,6 @@ pub fn available(eras: [Era], outages: [Outage], span: Span) -> Timeline {
     until = next_change(eras, running, by_start[begun..], at, span.to)
     prove every i in begun..by_start.size { by_start[i].from >= until }
     prove every outage in by_start {
-      outage.to <= at or outage.from >= until or running.has(outage)
-    }
-
-    prove every outage in outages {
       outage.to <= at or outage.from >= until or running.has(outage)
     }
 
@@ -121,34 +113,8 @@ pub fn extra_loss(eras: [Era], earlier: [Outage], outage: Outage) -> Timeline {
 
   var outages = earlier.filter(other => other.span().overlaps(outage.span()))
   without_it = available(eras, outages, outage.span())
-  spec overlapping = outages
+  proof only_overlaps_count(eras, earlier, outages, outage)
   outages.push(outage)
-  prove every direction: Direction, at: Moment {
-    if outage.covers(at) {
-      capacity_at(eras, overlapping, direction, at) == capacity_at(eras, earlier, direction, at)
-    }
-  } by {
-    same_outages_same_capacity(eras, overlapping, at, earlier, at, direction)
-  }
-
-  prove every direction: Direction, at: Moment {
-    if outage.covers(at) {
-      capacity_at(eras, outages, direction, at)
-        == capacity_at(eras, earlier + [outage], direction, at)
-    }
-  } by {
-    same_outages_same_capacity(eras, outages, at, earlier + [outage], at, direction)
-  }
-
-  prove every direction: Direction, at: Moment {
-    if not outage.covers(at) {
-      capacity_at(eras, earlier, direction, at)
-        == capacity_at(eras, earlier + [outage], direction, at)
-    }
-  } by {
-    same_outages_same_capacity(eras, earlier, at, earlier + [outage], at, direction)
-  }
-
   timeline.difference(without_it, available(eras, outages, outage.span()), outage.span())
 }
 
@@ -191,7 +157,6 @@ fn steady_period(eras: [Era], running: [Outage], from: Moment, to: Moment) -> Pe
     else return Period { from, to, injection: 0, withdrawal: 0 }
   era = eras[index]
   shares = shares_left(running)
-  prove every unit: Text { (shares.get(unit) else 100) == share_at(running, unit, from) }
   proof same_share_same_flow(
     era.plant.injection,
     unit => shares.get(unit) else 100,

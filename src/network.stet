@@ -49,7 +49,6 @@ pub fn Network.flow(self, shares: Shares) -> Int {
     :series(parts) => {
       flows = parts.map(part => part.flow(shares))
       prove flows == parts.map(part => part.flow_with(name => shares.get(name) else 100))
-      prove (flows.min() else 0) == least(flows)
       flows.min() else 0
     }
     :parallel(parts) => parts.sum(part => part.flow(shares))

@@ -87,10 +87,8 @@ pub fn difference(larger: [Period], smaller: [Period], span: Span) -> Timeline {
   }
 
   proof none_outside(larger, span.from, span.to)
-  proof none_outside(smaller, span.from, span.to)
   var timeline = Timeline(), i = 0, j = 0, reached = span.from
   while reached < span.to {
-    invariant 0 <= i <= larger.size and 0 <= j <= smaller.size and reached <= span.to
     invariant if reached < span.to {
       i < larger.size
         and larger[i].from <= reached < larger[i].to

@@ -4,9 +4,6 @@ part of capacity
 proof fn same_share_same_flow(network: Network, a: fn(Str) -> Int, b: fn(Str) -> Int) {
   require every name: Text { 0 <= a(name) and a(name) == b(name) }
   claim network.flow_with(a) == network.flow_with(b)
-
-  less_share_less_flow(network, a, b)
-  less_share_less_flow(network, b, a)
 }
 
 // Whether each outage of `a` at `a_at` is also one of `b` at `b_at`.
@@ -31,10 +28,6 @@ proof fn more_outages_less_capacity(
   require in_same_era(eras, a_at, b_at), is_among(a, a_at, b, b_at)
   claim 0 <= capacity_at(eras, b, direction, b_at) <= capacity_at(eras, a, direction, a_at)
 
-  prove eras.find_last_where(era => era.from <= a_at)
-    == eras.find_last_where(era => era.from <= b_at)
-  prove every unit: Text { share_at(b, unit, b_at) <= share_at(a, unit, a_at) }
-
   if eras.find_last_where(era => era.from <= a_at) is some(index) {
     less_share_less_flow(
       network_for(eras[index].plant, direction),
@@ -57,6 +50,44 @@ proof fn same_outages_same_capacity(
 
   more_outages_less_capacity(eras, a, a_at, b, b_at, direction)
   more_outages_less_capacity(eras, b, b_at, a, a_at, direction)
+}
+
+// An outage makes no difference outside its own time, and within it only those that overlap it do.
+proof fn only_overlaps_count(
+  eras: [Era],
+  earlier: [Outage],
+  overlapping: [Outage],
+  outage: Outage,
+) {
+  require every other in overlapping { earlier.has(other) }
+  require every other in earlier {
+    if other.from < outage.to and outage.from < other.to { overlapping.has(other) }
+  }
+
+  claim every direction: Direction, at: Moment {
+    if outage.covers(at) {
+      capacity_at(eras, overlapping, direction, at) == capacity_at(eras, earlier, direction, at)
+        and capacity_at(eras, overlapping + [outage], direction, at)
+          == capacity_at(eras, earlier + [outage], direction, at)
+    } else {
+      capacity_at(eras, earlier, direction, at)
+        == capacity_at(eras, earlier + [outage], direction, at)
+    }
+  } by {
+    if outage.covers(at) {
+      same_outages_same_capacity(eras, overlapping, at, earlier, at, direction)
+      same_outages_same_capacity(
+        eras,
+        overlapping + [outage],
+        at,
+        earlier + [outage],
+        at,
+        direction,
+      )
+    } else {
+      same_outages_same_capacity(eras, earlier, at, earlier + [outage], at, direction)
+    }
+  }
 }
 
 // Whether these are the figures that `extra_loss` gives each outage, after the ones before it.
@@ -87,8 +118,6 @@ pub proof fn losses_add_up(
 
   if outages.size > 0 {
     last = outages.size - 1
-    prove outages[..last] + [outages[last]] == outages
-    prove every i in 0..last { outages[..last][..i] == outages[..i] }
     losses_add_up(losses[..last], eras, outages[..last], direction, at)
   }
 }

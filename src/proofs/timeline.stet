@@ -14,10 +14,5 @@ proof fn only_period(periods: [Period], from: Moment, to: Moment, i: Int) {
     if periods[i].from <= at < periods[i].to {
       rate_at(periods, direction, at) == periods[i].rate(direction)
     }
-  } by {
-    if periods[i].from <= at < periods[i].to {
-      sum_without(periods, i, period => period.rate_at(direction, at))
-      prove every period in periods.without(i) { period.rate_at(direction, at) == 0 }
-    }
   }
 }
