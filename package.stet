@@ -9,3 +9,4 @@ limits src/main.stet
   // No other route can read a draft, or publish without taking one.
   only src/draft_routes, src/state may use src/drafts.stet
   only src/draft_routes may use src/board.Board.publish
+  nobody may use saved_state.Tx.skip_proof

@@ -37,6 +37,20 @@ OutageIndexes is store.Indexes<Int, Outage> {
   fn add_keys(edit self, _number: Int, outage: Outage) { @end.add(outage.to) }
 }
 
+// Whether each revision and release that was there before still is, just as it was.
+pub spec fn Board.only_adds_to(self, before: Board) -> Bool {
+  (every key: (Int, Int) {
+    if before.revisions.row(key) is not none {
+      identical(@revisions.row(key), before.revisions.row(key))
+    }
+  })
+    and (every key: Int {
+      if before.releases.row(key) is not none {
+        identical(@releases.row(key), before.releases.row(key))
+      }
+    })
+}
+
 pub fn Board.new() -> Board { Board {} }
 
 pub fn Board.eras(self) -> List<Era> {
@@ -121,6 +135,8 @@ fn Board.unit_kind(self, outage: Outage) -> UnitKind? {
 
 // Makes one release, with the proposal and its linked revisions, and returns the release's number.
 pub fn Board.publish(edit self, proposal: Proposal, signature: Signature) -> Int {
+  claim @only_adds_to(old self)
+
   if @refusal(proposal) is some(refusal) { fail refusal }
 
   id = match proposal {
@@ -134,6 +150,8 @@ pub fn Board.publish(edit self, proposal: Proposal, signature: Signature) -> Int
 
 // The same for a change of plant, which lasts until the next one that has been published.
 pub fn Board.set_plant(edit self, from: Moment, take plant: Plant, signature: Signature) -> Int {
+  claim @only_adds_to(old self)
+
   @plants.put(from, plant)
   @add_linked_revisions(0, [timeline.onward(from)])
   @add_release(:plant_change(from), signature)
@@ -170,6 +188,8 @@ fn Board.add_outage(
   outage: Outage,
   wording: Wording,
 ) -> RevisionId {
+  claim @only_adds_to(old self)
+
   unit_kind = @unit_kind(outage) else panic("an unknown unit has been refused")
   earlier = @outages_during(outage.span()).filter_map(((other_number, other)) => {
     if other_number < number { other } else { none }
@@ -191,6 +211,8 @@ fn Board.add_outage(
 // So this looks at those above `changed_number` that overlap a changed span, and revises the ones
 // whose losses are now different.
 fn Board.add_linked_revisions(edit self, changed_number: Int, changed_spans: [Span]) {
+  claim @only_adds_to(old self)
+
   var exposed = Set<Int>(), reach: Span? = none
   for span in changed_spans {
     for (number, outage) in @outages_during(span) {
@@ -204,6 +226,8 @@ fn Board.add_linked_revisions(edit self, changed_number: Int, changed_spans: [Sp
   eras = @eras_during(span)
   var earlier = List<Outage>()
   for (number, outage) in @outages_during(span) {
+    invariant @only_adds_to(old self)
+
     if exposed.has(number) {
       @restate_losses(number, capacity.extra_loss(eras, earlier, outage))
     }
@@ -213,6 +237,8 @@ fn Board.add_linked_revisions(edit self, changed_number: Int, changed_spans: [Sp
 }
 
 fn Board.restate_losses(edit self, number: Int, take losses: Timeline) {
+  claim @only_adds_to(old self)
+
   current = @current(number)
   if losses == current.losses { return }
   _ = @add_revision(number, Revision {

@@ -25,7 +25,10 @@ pub State is saved_state.Stored {
     by_officer = tx.role >= roles.duty_officer or board.is_unchanged_since(before.board)
     tx.guard_rule("only a duty officer changes what traders see", by_officer)
 
-    tx.guard_rule("what's published is never changed", board.keeps_history_of(before.board))
+    history_kept =
+      tx.keeps_rule("what's published is never changed", board.keeps_history_of(before.board))
+    proved require history_kept
+
     tx.guard_rule("a change is one release", board.is_one_release_after(before.board))
     tx.guard_rule("the losses add up", board.adds_up_after(before.board))
   }
