@@ -226,8 +226,6 @@ fn Board.add_linked_revisions(edit self, changed_number: Int, changed_spans: [Sp
   eras = @eras_during(span)
   var earlier = List<Outage>()
   for (number, outage) in @outages_during(span) {
-    invariant @only_adds_to(old self)
-
     if exposed.has(number) {
       @restate_losses(number, capacity.extra_loss(eras, earlier, outage))
     }

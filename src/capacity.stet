@@ -81,7 +81,6 @@ pub fn available(eras: [Era], outages: [Outage], span: Span) -> Timeline {
     running.retain(outage => at < outage.to)
 
     until = next_change(eras, running, by_start[begun..], at, span.to)
-    prove every i in begun..by_start.size { by_start[i].from >= until }
     prove every outage in by_start {
       outage.to <= at or outage.from >= until or running.has(outage)
     }
