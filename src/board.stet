@@ -8,7 +8,7 @@ import ./bulletin {
 }
 import ./capacity { Outage }
 import ./plant { Era, Plant, UnitKind }
-import ./timeline { Span, Timeline }
+import ./timeline { Span, Time, Timeline }
 
 pub type Board {
   // Each plant is in service from its key until the next one.
@@ -149,7 +149,7 @@ pub fn Board.publish(edit self, proposal: Proposal, signature: Signature) -> Int
 }
 
 // The same for a change of plant, which lasts until the next one that has been published.
-pub fn Board.set_plant(edit self, from: Moment, take plant: Plant, signature: Signature) -> Int {
+pub fn Board.set_plant(edit self, from: Time, take plant: Plant, signature: Signature) -> Int {
   claim @only_adds_to(old self)
 
   @plants.put(from, plant)

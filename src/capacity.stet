@@ -4,12 +4,12 @@ part proofs/capacity
 import json { Json }
 import ./network { Network, Shares, UnitName, less_share_less_flow }
 import ./plant { Era, Plant }
-import ./timeline { Direction, Period, Span, Timeline, rate_at, runs }
+import ./timeline { Direction, Period, Span, Time, Timeline, rate_at, runs }
 
 pub type Percent = Int where 0 <= it <= 99
 
 // From `from` until just before `to`, a unit has only this much of its rate, in each direction.
-pub data Outage { unit: UnitName, from: Moment, to: Moment, available_percent: Percent = 0 }
+pub data Outage { unit: UnitName, from: Time, to: Time, available_percent: Percent = 0 }
   where from < to, "must end after it begins"
 
 pub Outage is Json

@@ -388,3 +388,20 @@ test "no sequence of requests breaks a rule or causes a panic" (seed: request_se
     with scenarios {
   request_search.run(with_server, seed, set_up_staff)
 }
+
+test "a time that would be published with a year past 9999 is refused" with scenarios {
+  with_server(() => {
+    (emil, olga) = open_site()
+    good = announcement(outage("K1", 2, 5))
+    end = "2027-04-05T00:00:00.000Z"
+    for late in ["9999-12-31T23:59:59-05:00", "+020000-01-01T00:00:00Z"] {
+      expect emil.post("/drafts", good.replace(end, late)).status() == 400
+      expect olga.post("/plants", "\{\"from\":\"{late}\",\"plant\":{plant_json}}").status() == 400
+      expect anonymous().get("/bulletins?from={late.percent_encode()}").status() == 400
+    }
+
+    publish(olga, good.replace(end, "9999-12-31T23:59:59Z"))
+    last_day = anonymous().get("/capacity?from=9999-12-31T00:00:00Z")
+    expect last_day.text_at("available.0.to") == "9999-12-31T23:59:59.000Z"
+  })
+}

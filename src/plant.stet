@@ -1,6 +1,7 @@
 // The site's equipment, and how it's connected.
 import json { Json }
 import ./network { Network, UnitName }
+import ./timeline { Time }
 
 pub type UnitKind = compressor | dryer | well
 pub data Unit { name: UnitName, kind: UnitKind }
@@ -41,4 +42,4 @@ pub fn Plant.flaw(self) -> Flaw? {
 fn has_repeats(names: [Text]) -> Bool { Set.of(names).size < names.size }
 
 // A plant that's in service from a time on, until a later era begins.
-pub data Era is Json { from: Moment, plant: Plant }
+pub data Era is Json { from: Time, plant: Plant }

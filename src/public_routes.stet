@@ -8,7 +8,7 @@ import server/http { Anyone, Request }
 import server/verbs { Verbs }
 import ./bulletin { RevisionId }
 import ./state { database }
-import ./timeline { Span }
+import ./timeline { Span, Time }
 import ./views { CapacityView, ReleaseView, RevisionView }
 
 pub fn add_routes(edit router: http.Router<Text>) {
@@ -24,12 +24,12 @@ const one_year = 24h * 365
 
 type PageSize = Int where 1 <= it <= 200
 
-data CapacityQuery is http.Query { from: Moment?, to: Moment? }
+data CapacityQuery is http.Query { from: Time?, to: Time? }
 data CapacityReply is Json { as_of_release: Int, capacity: Flat<CapacityView> }
 
 fn show_capacity(_: Anyone, request: Request, query: CapacityQuery) -> CapacityReply {
   from = query.from else Clock.now()
-  span = checked_span(from, query.to else (from + one_year))
+  span = checked_span(from, query.to else min(from + one_year, timeline.last_time))
   database.read(request, state => CapacityReply {
     as_of_release: state.board.last_release(),
     capacity: Flat(views.capacity_during(state.board, span)),
@@ -44,12 +44,7 @@ fn checked_span(from: Moment, to: Moment) -> Span {
   Span { from, to }
 }
 
-data BulletinQuery is http.Query {
-  from: Moment?,
-  to: Moment?,
-  after: Size = 0,
-  limit: PageSize = 50,
-}
+data BulletinQuery is http.Query { from: Time?, to: Time?, after: Size = 0, limit: PageSize = 50 }
 
 data BulletinPage is Json { as_of_release: Int, bulletins: List<RevisionView>, has_more: Bool }
 

@@ -3,6 +3,13 @@ part proofs/timeline
 
 import json { Json }
 
+// A time that RFC 3339 can write in UTC, which is in the years 0 to 9999. Traders' programs may not
+// be able to read any other, and a published one can't be taken back.
+pub type Time = Moment where first_time <= it <= last_time, "must be in the years 0 to 9999, in UTC"
+
+const first_time = Moment.from_seconds(-62_167_219_200)
+pub const last_time = Moment.from_seconds(253_402_300_799)
+
 // A stretch of time, which includes `from` and not `to`.
 pub data Span { from: Moment, to: Moment } where from < to
 
@@ -13,7 +20,7 @@ pub fn Span.joined(self, other: Span) -> Span {
   Span { from: min(@from, other.from), to: max(@to, other.to) }
 }
 
-// This ends long after the year 9999, which is the last that a request can name.
+// This ends long after the last Time.
 pub fn onward(from: Moment) -> Span { Span { from, to: from + forever } }
 
 // The rates are in kWh/h, and hold from `from` until just before `to`.

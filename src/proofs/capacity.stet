@@ -134,16 +134,14 @@ pub proof fn no_outage_adds_capacity(
   more_outages_less_capacity(eras, earlier, at, earlier + [outage], at, direction)
 }
 
+// `available` is proved to give `capacity_at`, so this is true of what it returns.
 pub proof fn available_is_within_full(
   eras: [Era],
   outages: [Outage],
-  span: Span,
   direction: Direction,
   at: Moment,
 ) {
-  claim 0
-    <= rate_at(available(eras, outages, span), direction, at)
-    <= rate_at(available(eras, [], span), direction, at)
+  claim 0 <= capacity_at(eras, outages, direction, at) <= capacity_at(eras, [], direction, at)
 
   more_outages_less_capacity(eras, [], at, outages, at, direction)
 }
