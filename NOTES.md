@@ -20,3 +20,27 @@
 5. A revision and the linked revisions of just those bulletins whose figures it changes reach all
    traders at the same moment.
 6. Only a duty officer publishes, and what goes out is the draft that they read.
+
+## Other rules
+- A series carries the least of its parts, and a parallel group their sum. Injection and withdrawal
+  are separate networks, and a unit is in each at most once.
+- A slowed unit keeps 1 to 99 percent of its rate in both directions, rounded down to a whole kWh/h.
+  If a unit has several outages at once, the worst one counts.
+- Times are shown in UTC, are kept to the microsecond, and have to be in the years 0 to 9999.
+- An outage is of one unit and has an end, which is revised if it was only an estimate. Its unit has
+  to be in the plant at some time during it.
+- A plant lasts until the next one's `from`, and replaces one with the same `from`. Before the first
+  there's no capacity. A plant has no draft, so it shows in the public figures at once.
+- An outage follows its unit's name. While a plant has no unit of that name, it causes no loss.
+- A withdrawal is a last revision with no losses. The bulletin leaves the list of current ones, but
+  stays readable, and its number isn't used again.
+- A linked revision keeps the wording, so figures that were typed into the wording aren't updated.
+- A draft to revise or withdraw is refused once someone has published another for that bulletin.
+  A linked revision doesn't count.
+- All staff share the drafts, and an officer may publish their own. A published draft is removed.
+- Traders aren't shown the plant's layout, or who published.
+- An admin chooses a new person's first password, and can't change their own role or dismiss
+  themselves. A dismissed person's name can't be used again.
+- Sizes: 500 units nested 20 groups deep, 1,000,000,000 kWh/h for a unit, 64 characters in its name,
+  4,000 in a wording, and 10,000 drafts. A release that takes over 25 s to work out, or over 64 MiB
+  to save, is refused whole.
