@@ -42,10 +42,27 @@ pub spec fn network_for(plant: Plant, direction: Direction) -> Network {
 }
 
 // What capacity means, for one moment. With no outages, it's the full capacity.
-pub spec fn capacity_at(eras: [Era], outages: [Outage], direction: Direction, at: Moment) -> Int {
+pub spec fn capacity_at(plant: Plant?, outages: [Outage], direction: Direction, at: Moment) -> Int {
   opaque
-  index = eras.find_last_where(era => era.from <= at) else return 0
-  network_for(eras[index].plant, direction).flow_with(unit => share_at(outages, unit, at))
+  in_service = plant else return 0
+  network_for(in_service, direction).flow_with(unit => share_at(outages, unit, at))
+}
+
+// What an outage's extra loss means, for one moment.
+pub spec fn loss_at(
+  plant: Plant?,
+  earlier: [Outage],
+  outage: Outage,
+  direction: Direction,
+  at: Moment,
+) -> Int {
+  capacity_at(plant, earlier, direction, at) - capacity_at(plant, earlier + [outage], direction, at)
+}
+
+// The plant that's in service at a moment, if the eras are in order.
+pub spec fn plant_at(eras: [Era], at: Moment) -> Plant? {
+  index = eras.find_last_where(era => era.from <= at) else return none
+  eras[index].plant
 }
 
 // The site's capacity through `span`. The eras are in order, and there's none before the first.
@@ -54,7 +71,7 @@ pub fn available(eras: [Era], outages: [Outage], span: Span) -> Timeline {
   claim every direction: Direction, moment: Moment {
     rate_at(result, direction, moment)
       == if span.from <= moment < span.to {
-        capacity_at(eras, outages, direction, moment)
+        capacity_at(plant_at(eras, moment), outages, direction, moment)
       } else {
         0
       }
@@ -67,7 +84,11 @@ pub fn available(eras: [Era], outages: [Outage], span: Span) -> Timeline {
     invariant runs(periods, span.from, at)
     invariant every direction: Direction, moment: Moment {
       rate_at(periods, direction, moment)
-        == if span.from <= moment < at { capacity_at(eras, outages, direction, moment) } else { 0 }
+        == if span.from <= moment < at {
+          capacity_at(plant_at(eras, moment), outages, direction, moment)
+        } else {
+          0
+        }
     }
 
     invariant every outage in running { outage.from <= at and outages.has(outage) }
@@ -88,10 +109,11 @@ pub fn available(eras: [Era], outages: [Outage], span: Span) -> Timeline {
     period = steady_period(eras, running, at, until)
     prove every direction: Direction, moment: Moment {
       if at <= moment < until {
-        capacity_at(eras, outages, direction, moment) == period.rate(direction)
+        capacity_at(plant_at(eras, moment), outages, direction, moment) == period.rate(direction)
       }
     } by {
-      same_outages_same_capacity(eras, running, at, outages, moment, direction)
+      same_era_same_plant(eras, at, moment)
+      same_outages_same_capacity(plant_at(eras, at), running, at, outages, moment, direction)
     }
 
     timeline.extend(edit periods, period)
@@ -105,14 +127,23 @@ pub fn available(eras: [Era], outages: [Outage], span: Span) -> Timeline {
 pub fn extra_loss(eras: [Era], earlier: [Outage], outage: Outage) -> Timeline {
   claim runs(result, outage.from, outage.to)
   claim every direction: Direction, at: Moment {
-    rate_at(result, direction, at)
-      == capacity_at(eras, earlier, direction, at)
-        - capacity_at(eras, earlier + [outage], direction, at)
+    rate_at(result, direction, at) == loss_at(plant_at(eras, at), earlier, outage, direction, at)
   }
 
   var outages = earlier.filter(other => other.span().overlaps(outage.span()))
   without_it = available(eras, outages, outage.span())
-  proof only_overlaps_count(eras, earlier, outages, outage)
+  prove every direction: Direction, at: Moment {
+    loss_at(plant_at(eras, at), earlier, outage, direction, at)
+      == if outage.covers(at) {
+        loss_at(plant_at(eras, at), outages, outage, direction, at)
+      } else {
+        0
+      }
+  } by {
+    no_loss_outside(plant_at(eras, at), earlier, outage, direction, at)
+    only_overlaps_count(plant_at(eras, at), earlier, outages, outage, direction, at)
+  }
+
   outages.push(outage)
   timeline.difference(without_it, available(eras, outages, outage.span()), outage.span())
 }
@@ -149,7 +180,7 @@ fn steady_period(eras: [Era], running: [Outage], from: Moment, to: Moment) -> Pe
   proved require every outage in running { outage.covers(from) }
   claim result.from == from and result.to == to
   claim every direction: Direction {
-    result.rate(direction) == capacity_at(eras, running, direction, from)
+    result.rate(direction) == capacity_at(plant_at(eras, from), running, direction, from)
   }
 
   index = eras.find_last_where(era => era.from <= from)

@@ -7,141 +7,135 @@ proof fn same_share_same_flow(network: Network, a: fn(Str) -> Int, b: fn(Str) ->
 }
 
 // Whether each outage of `a` at `a_at` is also one of `b` at `b_at`.
-spec fn is_among(a: [Outage], a_at: Moment, b: [Outage], b_at: Moment) -> Bool {
+pub spec fn is_among(a: [Outage], a_at: Moment, b: [Outage], b_at: Moment) -> Bool {
   every outage in a {
     if outage.covers(a_at) { b.has(outage) and outage.covers(b_at) }
   }
 }
 
-spec fn in_same_era(eras: [Era], a_at: Moment, b_at: Moment) -> Bool {
-  every era in eras { (era.from <= a_at) == (era.from <= b_at) }
+proof fn same_era_same_plant(eras: [Era], a_at: Moment, b_at: Moment) {
+  require every era in eras { (era.from <= a_at) == (era.from <= b_at) }
+  claim identical(plant_at(eras, a_at), plant_at(eras, b_at))
 }
 
 proof fn more_outages_less_capacity(
-  eras: [Era],
+  plant: Plant?,
   a: [Outage],
   a_at: Moment,
   b: [Outage],
   b_at: Moment,
   direction: Direction,
 ) {
-  require in_same_era(eras, a_at, b_at), is_among(a, a_at, b, b_at)
-  claim 0 <= capacity_at(eras, b, direction, b_at) <= capacity_at(eras, a, direction, a_at)
+  require is_among(a, a_at, b, b_at)
+  claim 0 <= capacity_at(plant, b, direction, b_at) <= capacity_at(plant, a, direction, a_at)
 
-  if eras.find_last_where(era => era.from <= a_at) is some(index) {
+  if plant is some(in_service) {
     less_share_less_flow(
-      network_for(eras[index].plant, direction),
+      network_for(in_service, direction),
       unit => share_at(b, unit, b_at),
       unit => share_at(a, unit, a_at),
     )
   }
 }
 
-proof fn same_outages_same_capacity(
-  eras: [Era],
+pub proof fn same_outages_same_capacity(
+  plant: Plant?,
   a: [Outage],
   a_at: Moment,
   b: [Outage],
   b_at: Moment,
   direction: Direction,
 ) {
-  require in_same_era(eras, a_at, b_at), is_among(a, a_at, b, b_at), is_among(b, b_at, a, a_at)
-  claim capacity_at(eras, a, direction, a_at) == capacity_at(eras, b, direction, b_at)
+  require is_among(a, a_at, b, b_at), is_among(b, b_at, a, a_at)
+  claim capacity_at(plant, a, direction, a_at) == capacity_at(plant, b, direction, b_at)
 
-  more_outages_less_capacity(eras, a, a_at, b, b_at, direction)
-  more_outages_less_capacity(eras, b, b_at, a, a_at, direction)
+  more_outages_less_capacity(plant, a, a_at, b, b_at, direction)
+  more_outages_less_capacity(plant, b, b_at, a, a_at, direction)
 }
 
-// An outage makes no difference outside its own time, and within it only those that overlap it do.
-proof fn only_overlaps_count(
-  eras: [Era],
+pub proof fn no_loss_outside(
+  plant: Plant?,
   earlier: [Outage],
-  overlapping: [Outage],
   outage: Outage,
-) {
-  require every other in overlapping { earlier.has(other) }
-  require every other in earlier {
-    if other.from < outage.to and outage.from < other.to { overlapping.has(other) }
-  }
-
-  claim every direction: Direction, at: Moment {
-    if outage.covers(at) {
-      capacity_at(eras, overlapping, direction, at) == capacity_at(eras, earlier, direction, at)
-        and capacity_at(eras, overlapping + [outage], direction, at)
-          == capacity_at(eras, earlier + [outage], direction, at)
-    } else {
-      capacity_at(eras, earlier, direction, at)
-        == capacity_at(eras, earlier + [outage], direction, at)
-    }
-  } by {
-    if outage.covers(at) {
-      same_outages_same_capacity(eras, overlapping, at, earlier, at, direction)
-      same_outages_same_capacity(
-        eras,
-        overlapping + [outage],
-        at,
-        earlier + [outage],
-        at,
-        direction,
-      )
-    } else {
-      same_outages_same_capacity(eras, earlier, at, earlier + [outage], at, direction)
-    }
-  }
-}
-
-// Whether these are the figures that `extra_loss` gives each outage, after the ones before it.
-pub spec fn are_losses_of(
-  losses: [Timeline],
-  eras: [Era],
-  outages: [Outage],
   direction: Direction,
   at: Moment,
-) -> Bool {
-  losses.size == outages.size and every i in 0..outages.size {
-    rate_at(losses[i], direction, at)
-      == capacity_at(eras, outages[..i], direction, at)
-        - capacity_at(eras, outages[..i] + [outages[i]], direction, at)
+) {
+  claim outage.covers(at) or loss_at(plant, earlier, outage, direction, at) == 0
+
+  if not outage.covers(at) {
+    same_outages_same_capacity(plant, earlier, at, earlier + [outage], at, direction)
   }
 }
 
+// Whether each outage of `a` that overlaps `outage` is also one of `b`.
+pub spec fn overlaps_are_among(a: [Outage], b: [Outage], outage: Outage) -> Bool {
+  every other in a {
+    if other.from < outage.to and outage.from < other.to { b.has(other) }
+  }
+}
+
+// An outage's loss depends only on the earlier ones that overlap it.
+pub proof fn only_overlaps_count(
+  plant: Plant?,
+  a: [Outage],
+  b: [Outage],
+  outage: Outage,
+  direction: Direction,
+  at: Moment,
+) {
+  require overlaps_are_among(a, b, outage), overlaps_are_among(b, a, outage)
+  claim loss_at(plant, a, outage, direction, at) == loss_at(plant, b, outage, direction, at)
+
+  no_loss_outside(plant, a, outage, direction, at)
+  no_loss_outside(plant, b, outage, direction, at)
+  if outage.covers(at) {
+    same_outages_same_capacity(plant, a, at, b, at, direction)
+    same_outages_same_capacity(plant, a + [outage], at, b + [outage], at, direction)
+  }
+}
+
+// If each outage is charged with its loss after the ones before it, nothing is left over.
 pub proof fn losses_add_up(
-  losses: [Timeline],
-  eras: [Era],
+  losses: [Int],
+  plant: Plant?,
   outages: [Outage],
   direction: Direction,
   at: Moment,
 ) {
-  require are_losses_of(losses, eras, outages, direction, at)
-  claim losses.sum(loss => rate_at(loss, direction, at))
-    == capacity_at(eras, [], direction, at) - capacity_at(eras, outages, direction, at)
+  require losses.size == outages.size
+  require every i in 0..outages.size {
+    losses[i] == loss_at(plant, outages[..i], outages[i], direction, at)
+  }
+
+  claim losses.sum()
+    == capacity_at(plant, [], direction, at) - capacity_at(plant, outages, direction, at)
 
   if outages.size > 0 {
     last = outages.size - 1
-    losses_add_up(losses[..last], eras, outages[..last], direction, at)
+    losses_add_up(losses[..last], plant, outages[..last], direction, at)
   }
 }
 
 pub proof fn no_outage_adds_capacity(
-  eras: [Era],
+  plant: Plant?,
   earlier: [Outage],
   outage: Outage,
   direction: Direction,
   at: Moment,
 ) {
-  claim rate_at(extra_loss(eras, earlier, outage), direction, at) >= 0
+  claim loss_at(plant, earlier, outage, direction, at) >= 0
 
-  more_outages_less_capacity(eras, earlier, at, earlier + [outage], at, direction)
+  more_outages_less_capacity(plant, earlier, at, earlier + [outage], at, direction)
 }
 
 // `available` is proved to give `capacity_at`, so this is true of what it returns.
 pub proof fn available_is_within_full(
-  eras: [Era],
+  plant: Plant?,
   outages: [Outage],
   direction: Direction,
   at: Moment,
 ) {
-  claim 0 <= capacity_at(eras, outages, direction, at) <= capacity_at(eras, [], direction, at)
+  claim 0 <= capacity_at(plant, outages, direction, at) <= capacity_at(plant, [], direction, at)
 
-  more_outages_less_capacity(eras, [], at, outages, at, direction)
+  more_outages_less_capacity(plant, [], at, outages, at, direction)
 }
