@@ -1,12 +1,12 @@
 // Everything that has been published. It's all that traders' replies are worked out from.
-part board_rules
+part board_rules, board_spec, proofs/board
 
 import server/store
 import ./bulletin {
   Cause, Correction, Proposal, Reason, Release, Revision, RevisionId, Signature, Withdrawal,
   Wording,
 }
-import ./capacity { Outage }
+import ./capacity { Outage, plant_at }
 import ./plant { Era, Plant, UnitKind }
 import ./timeline { Span, Time, Timeline }
 
@@ -59,16 +59,54 @@ pub fn Board.eras(self) -> List<Era> {
 
 // The eras that overlap the span, in order.
 pub fn Board.eras_during(self, span: Span) -> List<Era> {
+  claim every at: Moment {
+    if span.from <= at < span.to { identical(plant_at(result, at), plant_in(@plants, at)) }
+  }
+
   first = @plants.all().through(span.from).reversed().limit(1).to_list()
   later = @plants.all().after(span.from).before(span.to).to_list()
-  (first + later).map(((from, plant)) => Era { from, plant })
+  prove first.size <= 1 and every (from, _) in first { from <= span.from }
+  prove every (from, _) in later { span.from < from }
+  prove every j in 0..later.size {
+    every i in 0..j { later[i].0 < later[j].0 }
+  }
+
+  prove every from: Moment {
+    if @plants.row(from) is not none and from <= span.from {
+      first.size == 1 and from <= first[0].0
+    }
+  }
+
+  prove every from: Moment {
+    if @plants.row(from) is not none and span.from < from < span.to {
+      any row in later { row.0 == from }
+    }
+  }
+
+  eras = (first + later).map(((from, plant)) => Era { from, plant })
+  proof finds_each_plant(@plants, eras, span)
+  eras
 }
 
 // The current outages that overlap the span, with their bulletins' numbers, in that order.
 pub fn Board.outages_during(self, span: Span) -> List<(Int, Outage)> {
+  claim lists_outages(result, @outages, span)
+
   var found = @outages.all_by(it => it.end).after(span.from).to_list()
+  prove every (number, outage) in found { @outages.row(number) == outage and span.from < outage.to }
+  prove every number: Int {
+    if @outages.row(number) is some(outage) and span.from < outage.to {
+      found.has((number, outage))
+    }
+  }
+
   found.retain(((_, outage)) => outage.from < span.to)
   found.sort_by_int(((number, _)) => number)
+
+  // The store doesn't promise a proof that an index gives each row only once.
+  spec sorted = found
+  found.dedup_by(((number, _)) => number)
+  proof each_number_once(sorted, found)
   found
 }
 
