@@ -42,6 +42,10 @@ curl -s $URL/bulletins/1    # 400,000 kWh/h of injection is lost
 curl -s "$URL/capacity?from=2027-04-01T00:00:00Z&to=2027-05-01T00:00:00Z"
 ```
 
+Earlier builds didn't revise a bulletin whose outage began over 31 years after a new plant's `from`.
+If your data is from one, publish the first plant again, unchanged. That gives a linked revision to
+each bulletin whose losses are wrong, and to no other.
+
 ## Routes
 
 Each role may also do what those above it in the table may.

@@ -101,6 +101,14 @@ test "a new plant revises the bulletins that it affects, from its first day" {
   expect board.losses(2) == [period(4, 6, 0, 900), period(6, 8, 0, 1200)]
 }
 
+test "publishing the first plant again mends any losses that an older build left wrong" {
+  var board = board_with([outage("K1", 1, 3), outage("D1", 20_000, 20_001)])
+  board.plants.put(april(1), plant_with_dryer(1200))
+  release = board.set_plant(april(1), plant_with_dryer(1200), signature())
+  expect board.revisions_in(release) == [id(2, 2)]
+  expect board.losses(2) == [period(20_000, 20_001, 0, 1200)]
+}
+
 // The name of the first of `State.rules` that a duty officer would break with this edit, or "".
 fn broken_rule(make_edit: fn(edit Board)) -> Text {
   before = State { board: board_with([outage("K1", 1, 3), outage("K2", 2, 4)]) }

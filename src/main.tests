@@ -405,3 +405,27 @@ test "a time that would be published with a year past 9999 is refused" with scen
     expect last_day.text_at("available.0.to") == "9999-12-31T23:59:59.000Z"
   })
 }
+
+test "a plant from long ago revises today's bulletins" with scenarios {
+  with_server(() => {
+    ada = log_in("ada")
+    long_ago = -40 * 365
+    _ = set_plant(ada, long_ago)
+    publish(ada, announcement(outage("D1", 2, 5)))
+
+    release = set_plant(ada, long_ago, plant_json.replace("900", "1200"))
+    expect release.json_at("revisions") == `[{"number":1,"revision":2}]`
+    expect anonymous().get("/bulletins/1").json_at("losses") == json.encode([period(2, 5, 0, 1200)])
+  })
+}
+
+test "a list of bulletins with no end has those of the far future" with scenarios {
+  with_server(() => {
+    (_, olga) = open_site()
+    publish(olga, announcement(outage("K1", 2, 5)))
+    publish(olga, announcement(outage("K1", 2, 5)).replace("2027-", "9999-"))
+    expect anonymous().get("/bulletins").int_at("bulletins.size") == 2
+    expect anonymous().get("/bulletins?from=0000-01-01T00:00:00Z").int_at("bulletins.size") == 2
+    expect anonymous().get("/bulletins?from=9999-12-31T23:59:59Z").int_at("bulletins.size") == 0
+  })
+}

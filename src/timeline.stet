@@ -20,8 +20,12 @@ pub fn Span.joined(self, other: Span) -> Span {
   Span { from: min(@from, other.from), to: max(@to, other.to) }
 }
 
-// This ends long after the last Time.
-pub fn onward(from: Moment) -> Span { Span { from, to: from + forever } }
+// Every Time from this one on. Adding `forever` wouldn't do, since that's only 31 years.
+pub fn onward(from: Time) -> Span {
+  claim result.from == from and every later: Time { later < result.to }
+
+  Span { from, to: last_time + 1us }
+}
 
 // The rates are in kWh/h, and hold from `from` until just before `to`.
 pub data Period is Json { from: Moment, to: Moment, injection: Int, withdrawal: Int }
