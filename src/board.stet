@@ -3,12 +3,14 @@ part board_rules, board_spec, proofs/board
 
 import server/store
 import ./bulletin {
-  Cause, Correction, Proposal, Reason, Release, Revision, RevisionId, Signature, Withdrawal,
-  Wording,
+  Announcement, Cause, Correction, Proposal, Reason, Release, Revision, RevisionId, Signature,
+  Withdrawal, Wording,
 }
-import ./capacity { Outage, plant_at }
+import ./capacity {
+  Outage, loss_at, no_loss_outside, only_overlaps_count, overlaps_are_among, plant_at,
+}
 import ./plant { Era, Plant, UnitKind }
-import ./timeline { Span, Time, Timeline }
+import ./timeline { Direction, Period, Span, Time, Timeline, rate_at }
 
 pub type Board {
   // Each plant is in service from its key until the next one.
@@ -174,11 +176,12 @@ fn Board.unit_kind(self, outage: Outage) -> UnitKind? {
 // Makes one release, with the proposal and its linked revisions, and returns the release's number.
 pub fn Board.publish(edit self, proposal: Proposal, signature: Signature) -> Int {
   claim @only_adds_to(old self)
+  claim if (old self).is_sound() { @is_sound() }
 
   if @refusal(proposal) is some(refusal) { fail refusal }
 
   id = match proposal {
-    :announce(new) => @add_outage(@last_number() + 1, :announced, new.outage, new.wording)
+    :announce(new) => @add_bulletin(new)
     :revise(new) => @revise(new)
     :withdraw(withdrawal) => @withdraw(withdrawal)
   }
@@ -189,21 +192,45 @@ pub fn Board.publish(edit self, proposal: Proposal, signature: Signature) -> Int
 // The same for a change of plant, which lasts until the next one that has been published.
 pub fn Board.set_plant(edit self, from: Time, take plant: Plant, signature: Signature) -> Int {
   claim @only_adds_to(old self)
+  claim if (old self).is_sound() { @is_sound() }
 
   @plants.put(from, plant)
+  proof if (old self).is_sound() { only_later_are_wrong(old self, self, timeline.onward(from)) }
   @add_linked_revisions(0, [timeline.onward(from)])
   @add_release(:plant_change(from), signature)
 }
 
+// No bulletin has a higher number, so none needs a linked revision.
+fn Board.add_bulletin(edit self, new: Announcement) -> RevisionId {
+  claim if (old self).is_sound() { @is_sound() }
+
+  number = @last_number() + 1
+  id = @add_outage(number, :announced, new.outage, new.wording)
+  proof if (old self).is_sound() {
+    prove every higher: Int { higher < number or (old @outages).row(higher) is none }
+    only_exposed_are_wrong(old self, self, number, [new.outage.span()])
+  }
+
+  id
+}
+
 fn Board.revise(edit self, new: Correction) -> RevisionId {
+  claim if (old self).is_sound() { @is_sound() }
+
   number = new.supersedes.number
   old_span = @current(number).outage.span()
   id = @add_outage(number, :revised, new.outage, new.wording)
+  proof if (old self).is_sound() {
+    only_exposed_are_wrong(old self, self, number, [old_span, new.outage.span()])
+  }
+
   @add_linked_revisions(number, [old_span, new.outage.span()])
   id
 }
 
 fn Board.withdraw(edit self, withdrawal: Withdrawal) -> RevisionId {
+  claim if (old self).is_sound() { @is_sound() }
+
   number = withdrawal.supersedes.number
   current = @current(number)
   id = @add_revision(number, Revision {
@@ -215,6 +242,10 @@ fn Board.withdraw(edit self, withdrawal: Withdrawal) -> RevisionId {
   })
 
   @outages.remove(number)
+  proof if (old self).is_sound() {
+    only_exposed_are_wrong(old self, self, number, [current.outage.span()])
+  }
+
   @add_linked_revisions(number, [current.outage.span()])
   id
 }
@@ -226,15 +257,27 @@ fn Board.add_outage(
   outage: Outage,
   wording: Wording,
 ) -> RevisionId {
-  claim @only_adds_to(old self)
+  claim @only_adds_to(old self) and @differs_only_in(old self, number)
+  claim @outages.row(number) == outage and @has_right_losses(number)
+  claim reason is :withdrawn or @counts_outage_of(number)
 
   unit_kind = @unit_kind(outage) else panic("an unknown unit has been refused")
-  earlier = @outages_during(outage.span()).filter_map(((other_number, other)) => {
-    if other_number < number { other } else { none }
-  })
-
-  losses = capacity.extra_loss(@eras_during(outage.span()), earlier, outage)
+  rows = @outages_during(outage.span())
+  earlier = rows.filter(((other, _)) => other < number).map(((_, other)) => other)
+  eras = @eras_during(outage.span())
+  losses = capacity.extra_loss(eras, earlier, outage)
   @outages.put(number, outage)
+  prove every other in earlier {
+    any lower: Int { lower < number and @outages.row(lower) == other }
+  }
+
+  prove every lower: Int {
+    if lower < number and @outages.row(lower) is some(other) and is_during(other, outage.span()) {
+      earlier.has(other)
+    }
+  }
+
+  proof span_is_enough(@plants, eras, outages_below(@outages, number), earlier, outage, losses)
   @add_revision(number, Revision {
     release: @next_release(),
     reason,
@@ -250,30 +293,83 @@ fn Board.add_outage(
 // whose losses are now different.
 fn Board.add_linked_revisions(edit self, changed_number: Int, changed_spans: [Span]) {
   claim @only_adds_to(old self)
+  claim if (old self).awaits_links(changed_number, changed_spans) { @is_sound() }
 
-  var exposed = Set<Int>(), reach: Span? = none
-  for span in changed_spans {
-    for (number, outage) in @outages_during(span) {
-      if number <= changed_number { continue }
-      exposed.add(number)
-      reach = outage.span().joined(reach else outage.span())
-    }
-  }
-
-  span = reach else return
+  (exposed, span) = @exposed_to(changed_number, changed_spans) else return
   eras = @eras_during(span)
+  rows = @outages_during(span)
   var earlier = List<Outage>()
-  for (number, outage) in @outages_during(span) {
+  spec was_ready = @awaits_links(changed_number, changed_spans)
+  for done, (number, outage) in rows {
+    invariant @only_adds_to(old self)
+    invariant identical(@plants, old @plants) and identical(@outages, old @outages)
+    invariant earlier.size == done and every i in 0..done { earlier[i] == rows[i].1 }
+    invariant if was_ready { is_numbered_from_one(@revisions) }
+    invariant if was_ready {
+      every any_number: Int { @counts_outage_of(any_number) }
+    }
+
+    invariant if was_ready {
+      every any_number: Int {
+        @has_right_losses(any_number)
+          or (exposed.has(any_number) and done < rows.size and any_number >= rows[done].0)
+      }
+    }
+
     if exposed.has(number) {
-      @restate_losses(number, capacity.extra_loss(eras, earlier, outage))
+      losses = capacity.extra_loss(eras, earlier, outage)
+      proof lists_earlier(@outages, span, rows, done, earlier)
+      proof span_is_enough(@plants, eras, outages_below(@outages, number), earlier, outage, losses)
+      @restate_losses(number, losses)
     }
 
     earlier.push(outage)
   }
 }
 
+// The bulletins above `changed_number` that overlap a changed span, and a span that covers them.
+fn Board.exposed_to(self, changed_number: Int, changed_spans: [Span]) -> (Set<Int>, Span)? {
+  claim every number: Int {
+    if @is_exposed(number, changed_number, changed_spans) {
+      result is some((found, _)) and found.has(number)
+    }
+  }
+
+  claim if result is some((found, covering)) { are_within(@outages, found, covering) }
+
+  var exposed = Set<Int>(), reach: Span? = none
+  for spans_done, span in changed_spans {
+    invariant are_within(@outages, exposed, reach)
+    invariant every number: Int {
+      if @is_exposed(number, changed_number, changed_spans[..spans_done]) { exposed.has(number) }
+    }
+
+    rows = @outages_during(span)
+    for done, (number, outage) in rows {
+      invariant are_within(@outages, exposed, reach)
+      invariant every other: Int {
+        if @is_exposed(other, changed_number, changed_spans[..spans_done]) { exposed.has(other) }
+      }
+
+      invariant every i in 0..done { rows[i].0 <= changed_number or exposed.has(rows[i].0) }
+
+      if number <= changed_number { continue }
+      exposed.add(number)
+      reach = outage.span().joined(reach else outage.span())
+    }
+  }
+
+  (exposed, try reach)
+}
+
 fn Board.restate_losses(edit self, number: Int, take losses: Timeline) {
   claim @only_adds_to(old self)
+    and @differs_only_in(old self, number)
+    and identical(@outages, old @outages)
+  claim latest(@revisions, number) is some(now) and now.losses == losses
+  claim if (old self).counts_outage_of(number) and @outages.row(number) is not none {
+    @counts_outage_of(number)
+  }
 
   current = @current(number)
   if losses == current.losses { return }
@@ -286,21 +382,41 @@ fn Board.restate_losses(edit self, number: Int, take losses: Timeline) {
 }
 
 fn Board.current(self, number: Int) -> Revision {
+  claim identical(latest(@revisions, number), some(result))
+
   @revision(@current_id(number)) else panic("the bulletin has been published")
 }
 
 fn Board.last_number(self) -> Int {
+  claim every key: (Int, Int) {
+    if @revisions.row(key) is not none { key.0 <= result }
+  }
+
+  claim if is_numbered_from_one(@revisions) { result >= 0 }
+
   @revisions.all().reversed().limit(1).keys().first()?.0 else 0
 }
 
 fn Board.next_release(self) -> Int { @last_release() + 1 }
 
 fn Board.add_revision(edit self, number: Int, take revision: Revision) -> RevisionId {
+  claim @only_adds_to(old self)
+    and @differs_only_in(old self, number)
+    and identical(@outages, old @outages)
+  claim identical(latest(@revisions, number), some(revision))
+
   @revisions.insert((number, @current_id(number).revision + 1), revision)
+  prove every other: Int {
+    other == number
+      or @revisions.count_in(:under(other)) == (old @revisions).count_in(:under(other))
+  }
+
   @current_id(number)
 }
 
 fn Board.add_release(edit self, cause: Cause, signature: Signature) -> Int {
+  claim if (old self).is_sound() { @is_sound() }
+
   @releases.insert(@next_release(), Release { signature, cause })
   @last_release()
 }

@@ -3,6 +3,7 @@
 part of board
 
 type Plants = store.Table<Moment, Plant>
+type Revisions = store.Table<(Int, Int), Revision, store.InMemory, RevisionIndexes>
 type Outages = store.Table<Int, Outage, store.InMemory, OutageIndexes>
 
 // The plant that's in service at a moment.
@@ -44,4 +45,106 @@ spec fn lists_outages(rows: [(Int, Outage)], outages: Outages, span: Span) -> Bo
         rows.has((number, outage))
       }
     })
+}
+
+// The outages of the bulletins that stand, and have lower numbers than this.
+spec fn outages_below(outages: Outages, number: Int) -> [Outage] {
+  opaque
+
+  claim every outage in result {
+    any lower: Int { lower < number and outages.row(lower) == outage }
+  }
+
+  claim every lower: Int {
+    if lower < number and outages.row(lower) is some(outage) { result.has(outage) }
+  }
+
+  outages.entries().filter(((lower, _)) => lower < number).map(((_, outage)) => outage)
+}
+
+// A bulletin's current revision.
+spec fn latest(revisions: Revisions, number: Int) -> Revision? {
+  count = revisions.count_in(:under(number))
+  if count <= Int.max_value() { revisions.row((number, count)) } else { none }
+}
+
+// Whether, at every moment, `losses` is what the outage takes away beyond the lower-numbered ones.
+spec fn Board.are_losses_of(self, number: Int, outage: Outage, losses: [Period]) -> Bool {
+  is_charge(@plants, outages_below(@outages, number), outage, losses)
+}
+
+spec fn is_charge(plants: Plants, earlier: [Outage], outage: Outage, losses: [Period]) -> Bool {
+  opaque
+  every direction: Direction, at: Moment {
+    rate_at(losses, direction, at) == loss_at(plant_in(plants, at), earlier, outage, direction, at)
+  }
+}
+
+// Whether capacity is worked out from the outage that a bulletin tells traders about, or from none
+// if it's withdrawn.
+spec fn Board.counts_outage_of(self, number: Int) -> Bool {
+  current = latest(@revisions, number) else return @outages.row(number) is none
+  if current.reason is :withdrawn {
+    @outages.row(number) is none and current.losses.size == 0
+  } else {
+    @outages.row(number) == current.outage
+  }
+}
+
+spec fn Board.has_right_losses(self, number: Int) -> Bool {
+  outage = @outages.row(number) else return true
+  latest(@revisions, number) is some(current) and @are_losses_of(number, outage, current.losses)
+}
+
+spec fn is_numbered_from_one(revisions: Revisions) -> Bool {
+  every key: (Int, Int) {
+    if revisions.row(key) is not none { key.0 >= 1 }
+  }
+}
+
+// What's true of the board between changes. `State.rules` has this proved for every route.
+pub spec fn Board.is_sound(self) -> Bool {
+  opaque
+  is_numbered_from_one(@revisions)
+    and every number: Int { @counts_outage_of(number) and @has_right_losses(number) }
+}
+
+// Whether a change at `changed_number`, during one of the spans, could alter this bulletin's
+// losses.
+spec fn Board.is_exposed(self, number: Int, changed_number: Int, spans: [Span]) -> Bool {
+  outage = @outages.row(number) else return false
+  number > changed_number and any span in spans { is_during(outage, span) }
+}
+
+// Whether the board is sound, but for the losses of the bulletins that are exposed to a change.
+spec fn Board.awaits_links(self, changed_number: Int, spans: [Span]) -> Bool {
+  opaque
+  is_numbered_from_one(@revisions) and every number: Int {
+    @counts_outage_of(number)
+      and (@has_right_losses(number) or @is_exposed(number, changed_number, spans))
+  }
+}
+
+// Whether no bulletin but this one has a new revision or outage, and the plants are the same.
+spec fn Board.differs_only_in(self, before: Board, number: Int) -> Bool {
+  identical(@plants, before.plants)
+    and (if number >= 1 and is_numbered_from_one(before.revisions) {
+      is_numbered_from_one(@revisions)
+    })
+    and every other: Int {
+      if other != number {
+        identical(@outages.row(other), before.outages.row(other))
+          and identical(latest(@revisions, other), latest(before.revisions, other))
+      }
+    }
+}
+
+// Whether each of these bulletins has an outage that's within the span.
+spec fn are_within(outages: Outages, numbers: Set<Int>, reach: Span?) -> Bool {
+  every number in numbers {
+    outages.row(number) is some(outage)
+      and reach is some(span)
+      and span.from <= outage.from
+      and outage.to <= span.to
+  }
 }

@@ -31,5 +31,10 @@ pub State is saved_state.Stored {
 
     tx.guard_rule("a change is one release", board.is_one_release_after(before.board))
     tx.guard_rule("the losses add up", board.adds_up_after(before.board))
+
+    // Each current bulletin is charged with just its own loss. This is proved, and never runs.
+    if not tx.skips_proof {
+      proved require if before.board.is_sound() { board.is_sound() }
+    }
   }
 }

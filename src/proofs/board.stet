@@ -42,3 +42,145 @@ proof fn finds_each_plant(plants: Plants, eras: [Era], span: Span) {
     }
   }
 }
+
+pub proof fn new_board_is_sound() { claim Board {}.is_sound() }
+
+// Losses that were worked out from just the eras and outages of a span are the right ones.
+proof fn span_is_enough(
+  plants: Plants,
+  eras: [Era],
+  all_earlier: [Outage],
+  earlier: [Outage],
+  outage: Outage,
+  losses: [Period],
+) {
+  require every at: Moment {
+    if outage.covers(at) { identical(plant_at(eras, at), plant_in(plants, at)) }
+  }
+
+  require overlaps_are_among(all_earlier, earlier, outage),
+    overlaps_are_among(earlier, all_earlier, outage)
+  require every direction: Direction, at: Moment {
+    rate_at(losses, direction, at) == loss_at(plant_at(eras, at), earlier, outage, direction, at)
+  }
+
+  claim is_charge(plants, all_earlier, outage, losses)
+
+  prove every direction: Direction, at: Moment {
+    rate_at(losses, direction, at)
+      == loss_at(plant_in(plants, at), all_earlier, outage, direction, at)
+  } by {
+    only_overlaps_count(plant_at(eras, at), earlier, all_earlier, outage, direction, at)
+    no_loss_outside(plant_at(eras, at), all_earlier, outage, direction, at)
+    no_loss_outside(plant_in(plants, at), all_earlier, outage, direction, at)
+  }
+}
+
+// Losses stay right if the plants and the earlier outages are the same during the outage.
+proof fn losses_stay_right(
+  old_plants: Plants,
+  plants: Plants,
+  old_earlier: [Outage],
+  earlier: [Outage],
+  outage: Outage,
+  losses: [Period],
+) {
+  require is_charge(old_plants, old_earlier, outage, losses)
+  require every from: Moment {
+    if from < outage.to { identical(plants.row(from), old_plants.row(from)) }
+  }
+
+  require overlaps_are_among(old_earlier, earlier, outage),
+    overlaps_are_among(earlier, old_earlier, outage)
+  claim is_charge(plants, earlier, outage, losses)
+
+  prove every direction: Direction, at: Moment {
+    rate_at(losses, direction, at) == loss_at(plant_in(plants, at), earlier, outage, direction, at)
+  } by {
+    if at < outage.to { same_plant_in(old_plants, plants, at) }
+    only_overlaps_count(plant_in(plants, at), earlier, old_earlier, outage, direction, at)
+    no_loss_outside(plant_in(old_plants, at), old_earlier, outage, direction, at)
+    no_loss_outside(plant_in(plants, at), old_earlier, outage, direction, at)
+  }
+}
+
+proof fn same_plant_in(a: Plants, b: Plants, at: Moment) {
+  require every from: Moment {
+    if from <= at { identical(a.row(from), b.row(from)) }
+  }
+
+  claim identical(plant_in(a, at), plant_in(b, at))
+
+  prove every from: Moment { is_in_service(a, from, at) == is_in_service(b, from, at) }
+}
+
+// A change to one bulletin leaves the others right, unless they're exposed to it.
+proof fn only_exposed_are_wrong(before: Board, after: Board, changed: Int, spans: [Span]) {
+  require before.is_sound(), changed >= 1, after.differs_only_in(before, changed)
+  require after.counts_outage_of(changed), after.has_right_losses(changed)
+  require if before.outages.row(changed) is some(outage) {
+    any span in spans { span.from == outage.from and span.to == outage.to }
+  }
+
+  require if after.outages.row(changed) is some(outage) {
+    any span in spans { span.from == outage.from and span.to == outage.to }
+  }
+
+  claim after.awaits_links(changed, spans)
+
+  prove every number: Int {
+    after.counts_outage_of(number)
+      and (after.has_right_losses(number) or after.is_exposed(number, changed, spans))
+  } by {
+    prove before.counts_outage_of(number) and before.has_right_losses(number)
+    if number != changed
+        and not after.is_exposed(number, changed, spans)
+        and after.outages.row(number) is some(outage)
+        and latest(after.revisions, number) is some(current) {
+      losses_stay_right(
+        before.plants,
+        after.plants,
+        outages_below(before.outages, number),
+        outages_below(after.outages, number),
+        outage,
+        current.losses,
+      )
+    }
+  }
+}
+
+// A new plant leaves the bulletins right that end by the time it begins.
+proof fn only_later_are_wrong(before: Board, after: Board, span: Span) {
+  require before.is_sound(), after.plants.differs_only_at(before.plants, span.from)
+  require identical(after.outages, before.outages), identical(after.revisions, before.revisions)
+  require every later: Time { later < span.to }
+  claim after.awaits_links(0, [span])
+
+  prove every number: Int {
+    after.counts_outage_of(number)
+      and (after.has_right_losses(number) or after.is_exposed(number, 0, [span]))
+  } by {
+    prove before.counts_outage_of(number) and before.has_right_losses(number)
+    if after.outages.row(number) is some(outage)
+        and outage.to <= span.from
+        and latest(after.revisions, number) is some(current) {
+      earlier = outages_below(before.outages, number)
+      losses_stay_right(before.plants, after.plants, earlier, earlier, outage, current.losses)
+    }
+  }
+}
+
+// The rows above an outage that's within their span have all the earlier ones that overlap it.
+proof fn lists_earlier(
+  outages: Outages,
+  span: Span,
+  rows: [(Int, Outage)],
+  index: Int,
+  earlier: [Outage],
+) {
+  require lists_outages(rows, outages, span), 0 <= index < rows.size
+  require span.from <= rows[index].1.from and rows[index].1.to <= span.to
+  require earlier.size == index and every i in 0..index { earlier[i] == rows[i].1 }
+  claim overlaps_are_among(outages_below(outages, rows[index].0), earlier, rows[index].1)
+  claim overlaps_are_among(earlier, outages_below(outages, rows[index].0), rows[index].1)
+}
