@@ -7,10 +7,12 @@ import ./bulletin {
   Withdrawal, Wording,
 }
 import ./capacity {
-  Outage, loss_at, no_loss_outside, only_overlaps_count, overlaps_are_among, plant_at,
+  Outage, available_is_within_full, capacity_at, is_among, loss_at, losses_add_up,
+  no_outage_adds_capacity, same_outages_same_capacity, no_loss_outside, only_overlaps_count,
+  overlaps_are_among, plant_at,
 }
 import ./plant { Era, Plant, UnitKind }
-import ./timeline { Direction, Period, Span, Time, Timeline, rate_at }
+import ./timeline { Direction, Period, Span, Time, Timeline, rate_at, runs }
 
 pub type Board {
   // Each plant is in service from its key until the next one.
@@ -92,7 +94,7 @@ pub fn Board.eras_during(self, span: Span) -> List<Era> {
 
 // The current outages that overlap the span, with their bulletins' numbers, in that order.
 pub fn Board.outages_during(self, span: Span) -> List<(Int, Outage)> {
-  claim lists_outages(result, @outages, span)
+  claim @lists(result, span)
 
   var found = @outages.all_by(it => it.end).after(span.from).to_list()
   prove every (number, outage) in found { @outages.row(number) == outage and span.from < outage.to }
@@ -113,11 +115,25 @@ pub fn Board.outages_during(self, span: Span) -> List<(Int, Outage)> {
 }
 
 pub fn Board.full_capacity(self, span: Span) -> Timeline {
+  claim runs(result, span.from, span.to)
+  claim every direction: Direction, at: Moment {
+    if span.from <= at < span.to { rate_at(result, direction, at) == @full_at(direction, at) }
+  }
+
   capacity.available(@eras_during(span), [], span)
 }
 
 pub fn Board.available_capacity(self, span: Span) -> Timeline {
-  capacity.available(@eras_during(span), @outages_during(span).map(((_, outage)) => outage), span)
+  claim runs(result, span.from, span.to)
+  claim every direction: Direction, at: Moment {
+    if span.from <= at < span.to {
+      rate_at(result, direction, at) == @available_at(direction, at)
+    }
+  }
+
+  rows = @outages_during(span)
+  proof listed_outages_are_enough(self, rows, span)
+  capacity.available(@eras_during(span), rows.map(((_, outage)) => outage), span)
 }
 
 // This is 0 before the first release.

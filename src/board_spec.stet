@@ -32,6 +32,10 @@ spec fn is_during(outage: Outage, span: Span) -> Bool {
   outage.from < span.to and span.from < outage.to
 }
 
+pub spec fn Board.lists(self, rows: [(Int, Outage)], span: Span) -> Bool {
+  lists_outages(rows, @outages, span)
+}
+
 // Whether these are just the outages that overlap the span, each once, in their bulletins' order.
 spec fn lists_outages(rows: [(Int, Outage)], outages: Outages, span: Span) -> Bool {
   (every j in 0..rows.size {
@@ -45,6 +49,20 @@ spec fn lists_outages(rows: [(Int, Outage)], outages: Outages, span: Span) -> Bo
         rows.has((number, outage))
       }
     })
+}
+
+spec fn all_outages(outages: Outages) -> [Outage] {
+  opaque
+
+  claim every outage in result {
+    any number: Int { outages.row(number) == outage }
+  }
+
+  claim every number: Int {
+    if outages.row(number) is some(outage) { result.has(outage) }
+  }
+
+  outages.entries().map(((_, outage)) => outage)
 }
 
 // The outages of the bulletins that stand, and have lower numbers than this.
@@ -66,6 +84,26 @@ spec fn outages_below(outages: Outages, number: Int) -> [Outage] {
 spec fn latest(revisions: Revisions, number: Int) -> Revision? {
   count = revisions.count_in(:under(number))
   if count <= Int.max_value() { revisions.row((number, count)) } else { none }
+}
+
+// The capacity at a moment, with no outages.
+pub spec fn Board.full_at(self, direction: Direction, at: Moment) -> Int {
+  capacity_at(plant_in(@plants, at), [], direction, at)
+}
+
+// The capacity at a moment, with the outage of every bulletin that stands.
+pub spec fn Board.available_at(self, direction: Direction, at: Moment) -> Int {
+  claim 0 <= result <= @full_at(direction, at)
+
+  proof available_is_within_full(plant_in(@plants, at), all_outages(@outages), direction, at)
+
+  capacity_at(plant_in(@plants, at), all_outages(@outages), direction, at)
+}
+
+// The loss that a bulletin's current revision gives for a moment.
+pub spec fn Board.stated_loss(self, number: Int, direction: Direction, at: Moment) -> Int {
+  current = latest(@revisions, number) else return 0
+  rate_at(current.losses, direction, at)
 }
 
 // Whether, at every moment, `losses` is what the outage takes away beyond the lower-numbered ones.

@@ -9,7 +9,7 @@ import server/verbs { Verbs }
 import ./bulletin { RevisionId }
 import ./state { database }
 import ./timeline { Span, Time }
-import ./views { CapacityView, ReleaseView, RevisionView }
+import ./views { BulletinPage, CapacityView, ReleaseView, RevisionView }
 
 pub fn add_routes(edit router: http.Router<Text>) {
   router.read("GET /capacity", show_capacity)
@@ -46,25 +46,17 @@ fn checked_span(from: Moment, to: Moment) -> Span {
 
 data BulletinQuery is http.Query { from: Time?, to: Time?, after: Size = 0, limit: PageSize = 50 }
 
-data BulletinPage is Json { as_of_release: Int, bulletins: List<RevisionView>, has_more: Bool }
-
 fn list_bulletins(_: Anyone, request: Request, query: BulletinQuery) -> BulletinPage {
   from = query.from else Clock.now()
   span = if query.to is some(to) { checked_span(from, to) } else { timeline.onward(from) }
-  database.read(request, state => {
-    board = state.board
-    numbers = board.outages_during(span).map(((number, _)) => number).filter(n => n > query.after)
-    BulletinPage {
-      as_of_release: board.last_release(),
-      bulletins: numbers.first_items(query.limit)
-        .map(n => views.revision(board, board.current_id(n))),
-      has_more: numbers.size > query.limit,
-    }
-  })
+  database.read(
+    request,
+    state => views.bulletins_during(state.board, span, query.after, query.limit),
+  )
 }
 
 fn show_bulletin(_: Anyone, request: Request, number: Int) -> RevisionView {
-  database.read(request, state => views.revision(state.board, state.board.current_id(number)))
+  database.read(request, state => views.bulletin(state.board, number))
 }
 
 fn show_revision(_: Anyone, request: Request, number: Int, revision: Int) -> RevisionView {

@@ -1,12 +1,14 @@
 // The published data, as anyone may see it. A field that's added to a stored row stays private
 // until it's added here.
+part proofs/views
+
 import error
 import json { Json }
-import ./board { Board }
+import ./board { Board, listed_from_one, no_stated_loss_is_negative, stated_losses_add_up }
 import ./bulletin { Cause, Reason, RevisionId }
 import ./capacity { Outage }
 import ./plant { UnitKind }
-import ./timeline { Span, Timeline }
+import ./timeline { Direction, Span, Timeline, rate_at }
 
 pub data ReleaseView is Json {
   release: Int,
@@ -58,9 +60,71 @@ pub fn revision(board: Board, id: RevisionId) -> RevisionView {
   }
 }
 
+// A bulletin's current revision.
+pub fn bulletin(board: Board, number: Int) -> RevisionView {
+  claim if succeeds {
+    result.number == number and every direction: Direction, at: Moment {
+      rate_at(result.losses, direction, at) == board.stated_loss(number, direction, at)
+    }
+  }
+
+  revision(board, board.current_id(number))
+}
+
+pub data BulletinPage is Json { as_of_release: Int, bulletins: List<RevisionView>, has_more: Bool }
+
+// The first `limit` of the bulletins that stand, overlap the span, and are numbered above `after`.
+pub fn bulletins_during(board: Board, span: Span, after: Size, limit: Size) -> BulletinPage {
+  claim if succeeds and board.is_sound() and after == 0 and not result.has_more {
+    every direction: Direction, at: Moment {
+      if span.from <= at < span.to {
+        result.total_loss(direction, at)
+          == board.full_at(direction, at) - board.available_at(direction, at)
+      }
+    }
+  }
+
+  rows = board.outages_during(span)
+  wanted = rows.filter(((number, _)) => number > after)
+  bulletins = wanted.first_items(limit).map(((number, _)) => bulletin(board, number))
+  proof if board.is_sound() and after == 0 and wanted.size <= limit {
+    listed_from_one(board, rows, span)
+    prove identical(wanted, rows)
+    prove every direction: Direction, at: Moment {
+      if span.from <= at < span.to {
+        bulletins.sum(view => rate_at(view.losses, direction, at))
+          == board.full_at(direction, at) - board.available_at(direction, at)
+      }
+    } by {
+      stated_losses_add_up(board, rows, span, direction, at)
+      prove every i in 0..rows.size {
+        rate_at(bulletins[i].losses, direction, at) == board.stated_loss(rows[i].0, direction, at)
+      }
+
+      prove bulletins.map(view => rate_at(view.losses, direction, at))
+        == rows.map(((number, _)) => board.stated_loss(number, direction, at))
+    }
+  }
+
+  BulletinPage { as_of_release: board.last_release(), bulletins, has_more: wanted.size > limit }
+}
+
+pub spec fn BulletinPage.total_loss(self, direction: Direction, at: Moment) -> Int {
+  @bulletins.sum(view => rate_at(view.losses, direction, at))
+}
+
 pub data CapacityView is Json { full: Timeline, available: Timeline, unavailable: Timeline }
 
 pub fn capacity_during(board: Board, span: Span) -> CapacityView {
+  claim every direction: Direction, at: Moment {
+    if span.from <= at < span.to {
+      rate_at(result.full, direction, at) == board.full_at(direction, at)
+        and rate_at(result.available, direction, at) == board.available_at(direction, at)
+        and rate_at(result.unavailable, direction, at)
+          == board.full_at(direction, at) - board.available_at(direction, at)
+    }
+  }
+
   (full, available) = (board.full_capacity(span), board.available_capacity(span))
   CapacityView { unavailable: timeline.difference(full, available, span), full, available }
 }

@@ -184,3 +184,126 @@ proof fn lists_earlier(
   claim overlaps_are_among(outages_below(outages, rows[index].0), earlier, rows[index].1)
   claim overlaps_are_among(earlier, outages_below(outages, rows[index].0), rows[index].1)
 }
+
+proof fn listed_outages_are_enough(board: Board, rows: [(Int, Outage)], span: Span) {
+  require board.lists(rows, span)
+  claim every direction: Direction, at: Moment {
+    if span.from <= at < span.to {
+      capacity_at(plant_in(board.plants, at), rows.map(((_, outage)) => outage), direction, at)
+        == board.available_at(direction, at)
+    }
+  } by {
+    listed = rows.map(((_, outage)) => outage)
+    prove is_among(listed, at, all_outages(board.outages), at)
+    prove is_among(all_outages(board.outages), at, listed, at)
+    same_outages_same_capacity(
+      plant_in(board.plants, at),
+      listed,
+      at,
+      all_outages(board.outages),
+      at,
+      direction,
+    )
+  }
+}
+
+// Rule 2 of NOTES.md, for the stored bulletins.
+pub proof fn no_stated_loss_is_negative(
+  board: Board,
+  number: Int,
+  direction: Direction,
+  at: Moment,
+) {
+  require board.is_sound()
+  claim board.stated_loss(number, direction, at) >= 0
+
+  prove board.counts_outage_of(number) and board.has_right_losses(number)
+
+  if board.outages.row(number) is some(outage) {
+    no_outage_adds_capacity(
+      plant_in(board.plants, at),
+      outages_below(board.outages, number),
+      outage,
+      direction,
+      at,
+    )
+  }
+}
+
+// Rule 1, for the stored bulletins. Those that are listed for a span account for all that's
+// unavailable in it, and no other has a loss then.
+pub proof fn stated_losses_add_up(
+  board: Board,
+  rows: [(Int, Outage)],
+  span: Span,
+  direction: Direction,
+  at: Moment,
+) {
+  require board.is_sound(), board.lists(rows, span), span.from <= at < span.to
+  claim rows.sum(((number, _)) => board.stated_loss(number, direction, at))
+    == board.full_at(direction, at) - board.available_at(direction, at)
+  claim every number: Int {
+    board.stated_loss(number, direction, at) == 0 or any row in rows { row.0 == number }
+  } by {
+    prove board.counts_outage_of(number) and board.has_right_losses(number)
+    if board.outages.row(number) is some(outage) {
+      no_loss_outside(
+        plant_in(board.plants, at),
+        outages_below(board.outages, number),
+        outage,
+        direction,
+        at,
+      )
+    }
+  }
+
+  plant = plant_in(board.plants, at)
+  listed = rows.map(((_, outage)) => outage)
+  losses = rows.map(((number, _)) => board.stated_loss(number, direction, at))
+  prove every i in 0..rows.size {
+    losses[i] == loss_at(plant, listed[..i], listed[i], direction, at)
+  } by {
+    listed_loss_is_right(board, rows, span, i, direction, at)
+  }
+
+  losses_add_up(losses, plant, listed, direction, at)
+  listed_outages_are_enough(board, rows, span)
+}
+
+proof fn listed_loss_is_right(
+  board: Board,
+  rows: [(Int, Outage)],
+  span: Span,
+  index: Int,
+  direction: Direction,
+  at: Moment,
+) {
+  require board.is_sound(),
+    board.lists(rows, span),
+    span.from <= at < span.to,
+    0 <= index < rows.size
+  claim board.stated_loss(rows[index].0, direction, at) == loss_at(
+    plant_in(board.plants, at),
+    rows.map(((_, outage)) => outage)[..index],
+    rows[index].1,
+    direction,
+    at,
+  )
+
+  (number, outage) = rows[index]
+  plant = plant_in(board.plants, at)
+  listed = rows.map(((_, other)) => other)[..index]
+  earlier = outages_below(board.outages, number)
+  prove board.has_right_losses(number)
+  prove board.stated_loss(number, direction, at) == loss_at(plant, earlier, outage, direction, at)
+  prove every i in 0..index { listed[i] == rows[i].1 }
+  prove is_among(listed, at, earlier, at)
+  prove is_among(earlier, at, listed, at)
+  same_outages_same_capacity(plant, listed, at, earlier, at, direction)
+  same_outages_same_capacity(plant, listed + [outage], at, earlier + [outage], at, direction)
+}
+
+pub proof fn listed_from_one(board: Board, rows: [(Int, Outage)], span: Span) {
+  require board.is_sound(), board.lists(rows, span)
+  claim every (number, _) in rows { number >= 1 } by { prove board.counts_outage_of(number) }
+}
