@@ -41,20 +41,6 @@ OutageIndexes is store.Indexes<Int, Outage> {
   fn add_keys(edit self, _number: Int, outage: Outage) { @end.add(outage.to) }
 }
 
-// Whether each revision and release that was there before still is, just as it was.
-pub spec fn Board.only_adds_to(self, before: Board) -> Bool {
-  (every key: (Int, Int) {
-    if before.revisions.row(key) is not none {
-      identical(@revisions.row(key), before.revisions.row(key))
-    }
-  })
-    and (every key: Int {
-      if before.releases.row(key) is not none {
-        identical(@releases.row(key), before.releases.row(key))
-      }
-    })
-}
-
 pub fn Board.new() -> Board { Board {} }
 
 pub fn Board.eras(self) -> List<Era> {
@@ -142,7 +128,20 @@ pub fn Board.last_release(self) -> Int { @releases.size() }
 pub fn Board.release(self, number: Int) -> Release? { @releases.get(number) }
 
 pub fn Board.revisions_in(self, release: Int) -> List<RevisionId> {
+  claim result.strictly_sorted((a, b) => is_before(a, b))
+  claim every id in result { @revisions.row((id.number, id.revision))?.release == release }
+  claim every id: RevisionId {
+    if @revisions.row((id.number, id.revision))?.release == release { result.has(id) }
+  }
+
   keys = @revisions.all_with_key(it => it.release, release).keys()
+  prove every j in 0..keys.size {
+    every i in 0..j {
+      keys[i].0 < keys[j].0 or (keys[i].0 == keys[j].0 and keys[i].1 < keys[j].1)
+    }
+  }
+
+  prove every key: (Int, Int) { (@revisions.row(key)?.release == release) == keys.has(key) }
   keys.map(((number, revision)) => RevisionId { number, revision })
 }
 
@@ -191,7 +190,7 @@ fn Board.unit_kind(self, outage: Outage) -> UnitKind? {
 
 // Makes one release, with the proposal and its linked revisions, and returns the release's number.
 pub fn Board.publish(edit self, proposal: Proposal, signature: Signature) -> Int {
-  claim @only_adds_to(old self)
+  claim if succeeds { @is_next_release_after(old self) } else { identical(self, old self) }
   claim if (old self).is_sound() { @is_sound() }
 
   if @refusal(proposal) is some(refusal) { fail refusal }
@@ -207,7 +206,7 @@ pub fn Board.publish(edit self, proposal: Proposal, signature: Signature) -> Int
 
 // The same for a change of plant, which lasts until the next one that has been published.
 pub fn Board.set_plant(edit self, from: Time, take plant: Plant, signature: Signature) -> Int {
-  claim @only_adds_to(old self)
+  claim @is_next_release_after(old self)
   claim if (old self).is_sound() { @is_sound() }
 
   @plants.put(from, plant)
@@ -218,6 +217,7 @@ pub fn Board.set_plant(edit self, from: Time, take plant: Plant, signature: Sign
 
 // No bulletin has a higher number, so none needs a linked revision.
 fn Board.add_bulletin(edit self, new: Announcement) -> RevisionId {
+  claim @adds_to_next_release(old self)
   claim if (old self).is_sound() { @is_sound() }
 
   number = @last_number() + 1
@@ -231,6 +231,7 @@ fn Board.add_bulletin(edit self, new: Announcement) -> RevisionId {
 }
 
 fn Board.revise(edit self, new: Correction) -> RevisionId {
+  claim @adds_to_next_release(old self)
   claim if (old self).is_sound() { @is_sound() }
 
   number = new.supersedes.number
@@ -245,6 +246,7 @@ fn Board.revise(edit self, new: Correction) -> RevisionId {
 }
 
 fn Board.withdraw(edit self, withdrawal: Withdrawal) -> RevisionId {
+  claim @adds_to_next_release(old self)
   claim if (old self).is_sound() { @is_sound() }
 
   number = withdrawal.supersedes.number
@@ -273,7 +275,7 @@ fn Board.add_outage(
   outage: Outage,
   wording: Wording,
 ) -> RevisionId {
-  claim @only_adds_to(old self) and @differs_only_in(old self, number)
+  claim @adds_to_next_release(old self) and @differs_only_in(old self, number)
   claim @outages.row(number) == outage and @has_right_losses(number)
   claim reason is :withdrawn or @counts_outage_of(number)
 
@@ -308,7 +310,7 @@ fn Board.add_outage(
 // So this looks at those above `changed_number` that overlap a changed span, and revises the ones
 // whose losses are now different.
 fn Board.add_linked_revisions(edit self, changed_number: Int, changed_spans: [Span]) {
-  claim @only_adds_to(old self)
+  claim @adds_to_next_release(old self)
   claim if (old self).awaits_links(changed_number, changed_spans) { @is_sound() }
 
   (exposed, span) = @exposed_to(changed_number, changed_spans) else return
@@ -317,7 +319,7 @@ fn Board.add_linked_revisions(edit self, changed_number: Int, changed_spans: [Sp
   var earlier = List<Outage>()
   spec was_ready = @awaits_links(changed_number, changed_spans)
   for done, (number, outage) in rows {
-    invariant @only_adds_to(old self)
+    invariant @adds_to_next_release(old self)
     invariant identical(@plants, old @plants) and identical(@outages, old @outages)
     invariant earlier.size == done and every i in 0..done { earlier[i] == rows[i].1 }
     invariant if was_ready { is_numbered_from_one(@revisions) }
@@ -379,7 +381,7 @@ fn Board.exposed_to(self, changed_number: Int, changed_spans: [Span]) -> (Set<In
 }
 
 fn Board.restate_losses(edit self, number: Int, take losses: Timeline) {
-  claim @only_adds_to(old self)
+  claim @adds_to_next_release(old self)
     and @differs_only_in(old self, number)
     and identical(@outages, old @outages)
   claim latest(@revisions, number) is some(now) and now.losses == losses
@@ -416,9 +418,8 @@ fn Board.last_number(self) -> Int {
 fn Board.next_release(self) -> Int { @last_release() + 1 }
 
 fn Board.add_revision(edit self, number: Int, take revision: Revision) -> RevisionId {
-  claim @only_adds_to(old self)
-    and @differs_only_in(old self, number)
-    and identical(@outages, old @outages)
+  claim if revision.release == (old self).next_release() { @adds_to_next_release(old self) }
+  claim @differs_only_in(old self, number) and identical(@outages, old @outages)
   claim identical(latest(@revisions, number), some(revision))
 
   @revisions.insert((number, @current_id(number).revision + 1), revision)
@@ -431,6 +432,8 @@ fn Board.add_revision(edit self, number: Int, take revision: Revision) -> Revisi
 }
 
 fn Board.add_release(edit self, cause: Cause, signature: Signature) -> Int {
+  claim identical(@revisions, old @revisions) and @last_release() == (old self).last_release() + 1
+  claim @keeps_releases_of(old self)
   claim if (old self).is_sound() { @is_sound() }
 
   @releases.insert(@next_release(), Release { signature, cause })

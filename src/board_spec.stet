@@ -186,3 +186,45 @@ spec fn are_within(outages: Outages, numbers: Set<Int>, reach: Span?) -> Bool {
       and outage.to <= span.to
   }
 }
+
+spec fn Board.keeps_releases_of(self, before: Board) -> Bool {
+  every number: Int {
+    if before.releases.row(number) is not none {
+      identical(@releases.row(number), before.releases.row(number))
+    }
+  }
+}
+
+// Whether each revision that was there before still is, just as it was, and each new one is in a
+// release from `first` to `last`.
+spec fn Board.adds_revisions_in(self, before: Board, first: Int, last: Int) -> Bool {
+  every key: (Int, Int) {
+    if before.revisions.row(key) is none and @revisions.row(key) is some(added) {
+      first <= added.release <= last
+    } else {
+      identical(@revisions.row(key), before.revisions.row(key))
+    }
+  }
+}
+
+// Whether all that had been published is still just as it was, and no old release has a new
+// revision.
+pub spec fn Board.only_adds_to(self, before: Board) -> Bool {
+  @keeps_releases_of(before)
+    and before.last_release() <= @last_release()
+    and @adds_revisions_in(before, before.last_release() + 1, @last_release())
+}
+
+// The same partway through a change, before its release is added.
+spec fn Board.adds_to_next_release(self, before: Board) -> Bool {
+  identical(@releases, before.releases)
+    and @adds_revisions_in(before, before.last_release() + 1, before.last_release() + 1)
+}
+
+pub spec fn Board.is_next_release_after(self, before: Board) -> Bool {
+  @only_adds_to(before) and @last_release() == before.last_release() + 1
+}
+
+spec fn is_before(a: RevisionId, b: RevisionId) -> Bool {
+  a.number < b.number or (a.number == b.number and a.revision < b.revision)
+}

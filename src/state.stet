@@ -29,11 +29,15 @@ pub State is saved_state.Stored {
       tx.keeps_rule("what's published is never changed", board.keeps_history_of(before.board))
     proved require history_kept
 
-    tx.guard_rule("a change is one release", board.is_one_release_after(before.board))
+    is_one_release =
+      tx.keeps_rule("a change is one release", board.is_one_release_after(before.board))
+    proved require is_one_release
+
     tx.guard_rule("the losses add up", board.adds_up_after(before.board))
 
-    // Each current bulletin is charged with just its own loss. This is proved, and never runs.
+    // These never run. They're proved for every route, and proofs/views.stet says what follows.
     if not tx.skips_proof {
+      proved require board.only_adds_to(before.board)
       proved require if before.board.is_sound() { board.is_sound() }
     }
   }

@@ -4,7 +4,10 @@ part proofs/views
 
 import error
 import json { Json }
-import ./board { Board, listed_from_one, no_stated_loss_is_negative, stated_losses_add_up }
+import ./board {
+  Board, listed_from_one, no_stated_loss_is_negative, old_release_has_same_revisions,
+  stated_losses_add_up,
+}
 import ./bulletin { Cause, Reason, RevisionId }
 import ./capacity { Outage }
 import ./plant { UnitKind }
@@ -18,6 +21,8 @@ pub data ReleaseView is Json {
 }
 
 pub fn release(board: Board, number: Int) -> ReleaseView {
+  claim fails == (board.release(number) is none)
+
   stored = error.found(board.release(number))
   ReleaseView {
     release: number,
@@ -42,6 +47,8 @@ pub data RevisionView is Json {
 }
 
 pub fn revision(board: Board, id: RevisionId) -> RevisionView {
+  claim fails == (board.revision(id) is none)
+
   stored = error.found(board.revision(id))
   its_release = board.release(stored.release) else panic("each revision has a release")
   is_current = id == board.current_id(id.number)

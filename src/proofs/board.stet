@@ -307,3 +307,22 @@ pub proof fn listed_from_one(board: Board, rows: [(Int, Outage)], span: Span) {
   require board.is_sound(), board.lists(rows, span)
   claim every (number, _) in rows { number >= 1 } by { prove board.counts_outage_of(number) }
 }
+
+// So what each change keeps is kept by any number of them.
+pub proof fn additions_add_up(first: Board, second: Board, third: Board) {
+  require second.only_adds_to(first), third.only_adds_to(second)
+  claim third.only_adds_to(first)
+}
+
+pub proof fn old_release_has_same_revisions(before: Board, after: Board, release: Int) {
+  require after.only_adds_to(before), release <= before.last_release()
+  claim if before.revisions_in(release) returns was and after.revisions_in(release) returns now {
+    now == was
+  }
+
+  if before.revisions_in(release) returns was and after.revisions_in(release) returns now {
+    prove every id in was { now.has(id) }
+    prove every id in now { was.has(id) }
+    same_members_sorted(was, now, (a, b) => is_before(a, b))
+  }
+}

@@ -44,3 +44,20 @@ pub proof fn shown_capacity_is_within_full(
     0 <= rate_at(shown.available, direction, at) <= rate_at(shown.full, direction, at)
   }
 }
+
+// Rule 4. A revision that could be read once reads the same ever after, but for `superseded_by`.
+pub proof fn old_revision_reads_the_same(before: Board, after: Board, id: RevisionId) {
+  require after.only_adds_to(before)
+  claim if before.revision(id) is not none { after.revision(id) is not none }
+  claim if revision(before, id) returns was and revision(after, id) returns now {
+    RevisionView { ..now, superseded_by: was.superseded_by } == was
+  }
+}
+
+pub proof fn old_release_reads_the_same(before: Board, after: Board, number: Int) {
+  require after.only_adds_to(before), number <= before.last_release()
+  claim if before.release(number) is not none { after.release(number) is not none }
+  claim if release(before, number) returns was and release(after, number) returns now { now == was }
+
+  old_release_has_same_revisions(before, after, number)
+}
