@@ -1,4 +1,6 @@
 // The staff's routes for drafting.
+part proofs/secrecy
+
 import error
 import json { Json }
 import server/http { Created, Reply, Request, Response }
@@ -7,11 +9,14 @@ import ./board { Board, Refusal }
 import ./bulletin { Proposal, Signature }
 import ./drafts { Draft }
 import ./roles { DutyOfficer, Engineer }
-import ./state { database, releasing }
+import ./state { State, database, releasing }
 import ./views { CapacityView, RevisionView }
 
 // allow(mass-assignment): every field of a Proposal is for its author to set.
 pub fn add_routes(edit router: http.Router<Text>) {
+  // Writing, discarding and reading drafts leave the board alone. A preview only has a copy of it.
+  claim never uses Board.publish except [preview, publish]
+
   router.read("GET /drafts", list)
   router.write("POST /drafts", create)
   router.read("GET /drafts/:id", show)
@@ -93,11 +98,23 @@ data Approval is Json { version: Int }
 
 fn publish(officer: DutyOfficer, request: Request, id: Str, approval: Approval) -> Response {
   database.write(request, officer.caller, (state, tx) => {
-    proposal = state.drafts.take_to_publish(officer, id, approval.version)
     signature = Signature { officer_id: tx.user_id, at: tx.now }
-    release = state.board.publish(proposal, signature) catch refusal { fail refused(refusal) }
+    release = publish_draft(edit state, officer, id, approval.version, signature)
     Created(views.release(state.board, release)).respond()
   })
+}
+
+fn publish_draft(
+  edit state: State,
+  officer: DutyOfficer,
+  id: Str,
+  version: Int,
+  signature: Signature,
+) -> Int {
+  claim if fails { identical(state.board, old state.board) }
+
+  proposal = state.drafts.take_to_publish(officer, id, version)
+  state.board.publish(proposal, signature) catch refusal { fail refused(refusal) }
 }
 
 // This only spares the author a surprise. Publishing checks again, as the board may have changed.

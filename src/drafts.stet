@@ -42,6 +42,13 @@ pub fn Drafts.take_to_publish(edit self, _officer: DutyOfficer, id: Str, version
   draft.proposal
 }
 
+// Whether no draft has been added or rewritten, though some may have been removed.
+pub fn Drafts.has_none_written_since(self, before: Drafts) -> Bool {
+  @rows.all_changes(before.rows, (_, _, draft) => draft is none)
+}
+
+pub spec fn Drafts.row(self, id: Str) -> Draft? { @rows.row(id) }
+
 fn Drafts.get_version(self, id: Str, version: Int) -> Draft {
   draft = error.found(@rows.get(id))
   if draft.version != version {

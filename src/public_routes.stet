@@ -5,13 +5,17 @@ import error
 import format { Flat }
 import json { Json }
 import server/http { Anyone, Request }
+import server/saved_state
 import server/verbs { Verbs }
 import ./bulletin { RevisionId }
-import ./state { database }
+import ./state { read_board }
 import ./timeline { Span, Time }
 import ./views { BulletinPage, CapacityView, ReleaseView, RevisionView }
 
 pub fn add_routes(edit router: http.Router<Text>) {
+  // So no reply, and no refusal, can depend on a draft.
+  claim never uses saved_state.Store except [read_board]
+
   router.read("GET /capacity", show_capacity)
   router.read("GET /bulletins", list_bulletins)
   router.read("GET /bulletins/:number", show_bulletin)
@@ -30,9 +34,9 @@ data CapacityReply is Json { as_of_release: Int, capacity: Flat<CapacityView> }
 fn show_capacity(_: Anyone, request: Request, query: CapacityQuery) -> CapacityReply {
   from = query.from else Clock.now()
   span = checked_span(from, query.to else min(from + one_year, timeline.last_time))
-  database.read(request, state => CapacityReply {
-    as_of_release: state.board.last_release(),
-    capacity: Flat(views.capacity_during(state.board, span)),
+  read_board(request, board => CapacityReply {
+    as_of_release: board.last_release(),
+    capacity: Flat(views.capacity_during(board, span)),
   })
 }
 
@@ -49,33 +53,30 @@ data BulletinQuery is http.Query { from: Time?, to: Time?, after: Size = 0, limi
 fn list_bulletins(_: Anyone, request: Request, query: BulletinQuery) -> BulletinPage {
   from = query.from else Clock.now()
   span = if query.to is some(to) { checked_span(from, to) } else { timeline.onward(from) }
-  database.read(
-    request,
-    state => views.bulletins_during(state.board, span, query.after, query.limit),
-  )
+  read_board(request, board => views.bulletins_during(board, span, query.after, query.limit))
 }
 
 fn show_bulletin(_: Anyone, request: Request, number: Int) -> RevisionView {
-  database.read(request, state => views.bulletin(state.board, number))
+  read_board(request, board => views.bulletin(board, number))
 }
 
 fn show_revision(_: Anyone, request: Request, number: Int, revision: Int) -> RevisionView {
-  database.read(request, state => views.revision(state.board, RevisionId { number, revision }))
+  read_board(request, board => views.revision(board, RevisionId { number, revision }))
 }
 
 data ReleaseQuery is http.Query { after: Size = 0, limit: PageSize = 50 }
 data ReleasePage is Json { as_of_release: Int, releases: List<ReleaseView>, has_more: Bool }
 
 fn list_releases(_: Anyone, request: Request, query: ReleaseQuery) -> ReleasePage {
-  database.read(request, state => {
-    as_of_release = state.board.last_release()
+  read_board(request, board => {
+    as_of_release = board.last_release()
     last = min(query.after + query.limit, as_of_release)
     var releases = List<ReleaseView>()
-    for number in query.after + 1..=last { releases.push(views.release(state.board, number)) }
+    for number in query.after + 1..=last { releases.push(views.release(board, number)) }
     ReleasePage { as_of_release, releases, has_more: last < as_of_release }
   })
 }
 
 fn show_release(_: Anyone, request: Request, number: Int) -> ReleaseView {
-  database.read(request, state => views.release(state.board, number))
+  read_board(request, board => views.release(board, number))
 }

@@ -1,4 +1,5 @@
 // The stored data, and the rules that every change to it has to pass.
+import error
 import server/http
 import server/saved_state { Tx }
 import server/store
@@ -11,6 +12,14 @@ pub State is store.Tables
 
 pub const database = saved_state.Database<State>.new()
 
+// The only way that traders' routes reach the stored data. It doesn't hand them the drafts.
+pub fn read_board<T: Copy + Owned>(
+  request: http.Request,
+  reply: pure fn(Board) -> T fails error.Error,
+) -> T {
+  database.read(request, state => reply(state.board))
+}
+
 // For the routes that work out a release. Revising an outage that lasts for years can change
 // thousands of bulletins, and they all have to be saved in one change.
 pub const releasing = http.Options { cpu: 25s }
@@ -20,7 +29,7 @@ pub State is saved_state.Stored {
 
   // If a rule is broken, nothing is saved. state.tests and board.tests break each on purpose.
   fn rules(before: State, after: State, edit tx: Tx) {
-    State { board, drafts: _ } = after  // A new field won't compile until it's listed here.
+    State { board, drafts } = after  // A new field won't compile until it's listed here.
 
     by_officer = tx.role >= roles.duty_officer or board.is_unchanged_since(before.board)
     tx.guard_rule("only a duty officer changes what traders see", by_officer)
@@ -32,6 +41,12 @@ pub State is saved_state.Stored {
     is_one_release =
       tx.keeps_rule("a change is one release", board.is_one_release_after(before.board))
     proved require is_one_release
+
+    stays_private = tx.keeps_rule(
+      "writing a draft publishes nothing",
+      drafts.has_none_written_since(before.drafts) or board.is_unchanged_since(before.board),
+    )
+    proved require stays_private
 
     tx.guard_rule("the losses add up", board.adds_up_after(before.board))
 
