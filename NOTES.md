@@ -32,6 +32,8 @@
 - A plant lasts until the next one's `from`, and replaces one with the same `from`. Before the first
   there's no capacity. A plant has no draft, so it shows in the public figures at once.
 - An outage follows its unit's name. While a plant has no unit of that name, it causes no loss.
+- A bulletin's `unit_kind` is what its unit first is during the outage, going by the plants as they
+  were when an officer announced or revised it. A linked revision or a withdrawal keeps it.
 - A withdrawal is a last revision with no losses. The bulletin leaves the list of current ones, but
   stays readable, and its number isn't used again.
 - A linked revision keeps the wording, so figures that were typed into the wording aren't updated.

@@ -3,7 +3,7 @@ import server/saved_state
 import ./bulletin { Announcement }
 import ./roles
 import ./samples {
-  april, days, outage, period, plant_json, plant_with_dryer, signature, small_plant,
+  april, days, outage, period, plant_json, plant_of, plant_with_dryer, signature, small_plant,
 }
 import ./state { State }
 
@@ -99,6 +99,37 @@ test "a new plant revises the bulletins that it affects, from its first day" {
   release = board.set_plant(april(6), plant_with_dryer(1200), signature())
   expect board.revisions_in(release) == [id(2, 2)]
   expect board.losses(2) == [period(4, 6, 0, 900), period(6, 8, 0, 1200)]
+}
+
+test "an outage causes no loss while its unit is out of the plant, and does once it's back" {
+  var board = board_with([outage("K2", 2, 8), outage("K1", 2, 8)])
+  left = board.set_plant(april(4), plant_of(:without_k2), signature())
+  expect board.revisions_in(left) == [id(1, 2)]
+  expect board.losses(1) == [period(2, 4, 400, 0), period(4, 8, 0, 0)]
+  expect board.losses(2) == [period(2, 8, 600, 0)]
+
+  back = board.set_plant(april(6), small_plant(), signature())
+  expect board.revisions_in(back) == [id(1, 3)]
+  expect board.losses(1) == [period(2, 4, 400, 0), period(4, 6, 0, 0), period(6, 8, 400, 0)]
+}
+
+test "a bulletin whose unit was never there after all can be withdrawn, but not revised" {
+  var board = board_with([outage("K2", 2, 8)])
+  _ = board.set_plant(april(1), plant_of(:without_k2), signature())
+  expect board.losses(1) == [period(2, 8, 0, 0)]
+  expect board.move(id(1, 2), outage("K2", 2, 9)) fails :unknown_unit
+  expect board.call_off(id(1, 2)) succeeds
+  expect board.current(1).unit_kind == :compressor
+}
+
+test "a unit's new kind changes a bulletin's losses at once, and its kind when it's next revised" {
+  var board = board_with([outage("D1", 2, 8), outage("K2", 2, 8)])
+  _ = board.set_plant(april(1), plant_of(:k2_as_dryer), signature())
+  expect board.losses(2) == [period(2, 8, 0, 300)]
+  expect board.current(2).reason == :linked and board.current(2).unit_kind == :compressor
+
+  _ = board.move(id(2, 2), outage("K2", 2, 8))
+  expect board.current(2).unit_kind == :dryer
 }
 
 test "publishing the first plant again mends any losses that an older build left wrong" {

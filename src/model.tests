@@ -1,18 +1,22 @@
-// A slow model of the spec, which works out every figure afresh for each day. It calls none of the
-// code that it checks.
-import ./board { Board }
-import ./bulletin { Announcement, Correction, RevisionId, Withdrawal }
-import ./capacity
-import ./samples { april, days, outage, plant_with_dryer, signature, small_plant }
-import ./timeline { Period }
+// A slow model of the spec, which works out every figure afresh for each day, and keeps all that a
+// trader should be able to read. It shares the program's types, but calls none of its code.
+import ./board { Board, Refusal }
+import ./bulletin {
+  Announcement, Cause, Correction, Proposal, Reason, RevisionId, Signature, Withdrawal,
+}
+import ./capacity { Outage }
+import ./plant { Era, UnitKind }
+import ./samples { Layout, april, plant_of }
+import ./timeline { Period, Span, Timeline }
+import ./views { BulletinPage, CapacityView, ReleaseView, RevisionView }
 
 // With so few units and days, outages often overlap, touch and tie.
-table Equipment | label: Str {
-  k1            | "K1"
-  k2            | "K2"
-  d1            | "D1"
-  w1            | "W1"
-  w2            | "W2"
+table Equipment | label: Str | kind: UnitKind {
+  k1            | "K1"       | :compressor
+  k2            | "K2"       | :compressor
+  d1            | "D1"       | :dryer
+  w1            | "W1"       | :well
+  w2            | "W2"       | :well
 }
 
 table Severity | percent: Int {
@@ -21,119 +25,327 @@ table Severity | percent: Int {
   eased        | 90
 }
 
+// How long one of the model's days lasts.
+pub table Pace | length: Duration {
+  daily        | 24h
+  shortest     | 1us
+  centuries    | 24h * 36_500
+}
+
 type Day = Int where 1 <= it <= 6
 type Length = Int where 1 <= it <= 4
 type Pick = Int where 0 <= it <= 5
 type DryerRate = Int where 1 <= it <= 1500
 
-const last_day = 11
+pub const last_day = 11
 
-data Stop { unit: Equipment, first_day: Day, length: Length, severity: Severity }
+pub data Stop { unit: Equipment, first_day: Day, length: Length, severity: Severity }
+pub data Site { layout: Layout, dryer_rate: DryerRate }
 
-type Action = announce(Stop) | revise(Pick, Stop) | withdraw(Pick) | fit_dryer(Day, DryerRate)
-type Actions = List<Action> where it.size <= 30
+// A bulletin to supersede, and whether its author had only seen the first revision.
+pub data Target { pick: Pick, saw_only_first: Bool }
 
-// Bulletin n is at index n - 1 of `stops`, and is none once it's withdrawn.
-data Model { stops: List<Stop?> = [], dryer_from: Map<Int, Int> = Map.of_pairs([(1, 900)]) }
+pub type Action = announce(Stop) | revise(Target, Stop) | withdraw(Target) | refit(Day, Site)
+
+// Every run starts with a plant and some bulletins, so that there's something to revise.
+pub fn opening(stops: [Stop]) -> List<Action> {
+  [Action.refit(1, Site { layout: :usual, dryer_rate: 900 })]
+    + stops.map(stop => Action.announce(stop))
+}
+
+fn Site.kind_of(self, unit: Equipment) -> UnitKind? {
+  match (@layout, unit) {
+    (:without_k2, :k2) => none
+    (:k2_as_dryer, :k2) => :dryer
+    else => unit.kind
+  }
+}
+
+// The injection and the withdrawal, given the percent that each unit has left.
+fn Site.capacity(self, left: [Int; 5]) -> (Int, Int) {
+  [k1, k2, d1, w1, w2] = left
+  (wells_in, wells_out, dryer) = (5 * w1 + 5 * w2, 7 * w1 + 7 * w2, @dryer_rate * d1 / 100)
+  match @layout {
+    :usual => (min(6 * k1 + 6 * k2, wells_in), min(wells_out, dryer))
+    :without_k2 => (min(6 * k1, wells_in), min(wells_out, dryer))
+    :k2_as_dryer => (min(6 * k1, wells_in), min(wells_out, dryer + 3 * k2))
+    :two_trains => (min(6 * k1, 5 * w1) + min(6 * k2, 5 * w2), min(7 * w1, dryer) + 7 * w2)
+  }
+}
+
+// The stop is none once the bulletin is withdrawn. Revision n is at index n - 1.
+data Bulletin { stop: Stop?, revisions: List<RevisionView> }
+
+// Bulletin n and release n are at index n - 1.
+pub type Model {
+  pace: Pace,
+  sites: Map<Int, Site> = Map(),
+  bulletins: List<Bulletin> = [],
+  pub readonly releases: List<ReleaseView> = [],
+}
+
+pub fn Model.new(pace: Pace) -> Model { Model { pace } }
+
+fn Model.start_of(self, day: Int) -> Moment { april(1) + @pace.length * (day - 1) }
+
+pub fn Model.span(self, from: Int, to: Int) -> Span {
+  Span { from: @start_of(from), to: @start_of(to) }
+}
+
+fn Model.site_on(self, day: Int) -> Site? {
+  for earlier in reverse 1..=day {
+    if @sites.get(earlier) is some(site) { return site }
+  }
+
+  none
+}
 
 // The capacity on a day, if only the first `count` bulletins had been published.
 fn Model.capacity(self, count: Int, day: Int) -> (Int, Int) {
-  var left = [100; 5], dryer = 0
-  for entry in @stops[..count] {
-    stop = entry else continue
-    if stop.first_day <= day < stop.first_day + stop.length {
+  site = @site_on(day) else return (0, 0)
+  var left = [100; 5]
+  for bulletin in @bulletins[..count] {
+    stop = bulletin.stop else continue
+    if stop.first_day <= day < stop.end_day() {
       left[Int(stop.unit)] = min(left[Int(stop.unit)], stop.severity.percent)
     }
   }
 
-  for earlier in 1..=day { dryer = @dryer_from.get(earlier) else dryer }
-
-  [k1, k2, d1, w1, w2] = left
-  (min(6 * k1 + 6 * k2, 5 * w1 + 5 * w2), min(7 * w1 + 7 * w2, dryer * d1 / 100))
+  site.capacity(left)
 }
 
-fn Model.daily_losses(self, number: Int) -> List<(Int, Int)> {
-  List.filled_by(last_day, i => {
-    (before, after) = (@capacity(number - 1, i + 1), @capacity(number, i + 1))
-    (before.0 - after.0, before.1 - after.1)
-  })
+fn Stop.end_day(self) -> Int { @first_day + @length }
+
+// Each day's rates, joined where they're the same.
+fn Model.timeline(self, from: Int, to: Int, rates_on: fn(Int) -> (Int, Int)) -> Timeline {
+  var periods = Timeline()
+  for day in from..to {
+    (injection, withdrawal) = rates_on(day)
+    if day == from or rates_on(day - 1) != (injection, withdrawal) {
+      periods.push(Period { from: @start_of(day), to: @start_of(day), injection, withdrawal })
+    }
+
+    periods[periods.size - 1].to = @start_of(day + 1)
+  }
+
+  periods
 }
 
-fn daily(periods: [Period]) -> List<(Int, Int)> {
-  List.filled_by(last_day, i => {
-    covering = periods.filter(period => period.from <= april(i + 1) < period.to)
-    (covering.sum(period => period.injection), covering.sum(period => period.withdrawal))
-  })
+// The capacity that's lost on a day by going from the first `fewer` bulletins to the first `more`.
+fn Model.loss(self, fewer: Int, more: Int, day: Int) -> (Int, Int) {
+  (before, after) = (@capacity(fewer, day), @capacity(more, day))
+  (before.0 - after.0, before.1 - after.1)
 }
 
-fn Stop.to_outage(self) -> capacity.Outage {
-  outage(@unit.label, @first_day, @first_day + @length, @severity.percent)
+fn Model.losses(self, number: Int) -> Timeline {
+  stop = @bulletins[number - 1].stop else return []
+  @timeline(stop.first_day, stop.end_day(), day => @loss(number - 1, number, day))
 }
 
-// Returns the number of the bulletin that the action is about, or 0 for a new plant. Returns none
-// if it's about a bulletin that doesn't stand.
-fn take_action(edit board: Board, edit model: Model, action: Action) -> Int? {
-  match action {
-    :announce(stop) => {
-      _ = board.publish(
-        :announce(Announcement { outage: stop.to_outage(), wording: "a" }),
-        signature(),
-      )
-      model.stops.push(stop)
-      model.stops.size
-    }
-    :revise(pick, stop) => {
-      supersedes = board.current_id(try model.standing_number(pick))
-      _ = board.publish(
-        :revise(Correction { supersedes, outage: stop.to_outage(), wording: "b" }),
-        signature(),
-      )
-      model.stops[supersedes.number - 1] = stop
-      supersedes.number
-    }
-    :withdraw(pick) => {
-      supersedes = board.current_id(try model.standing_number(pick))
-      _ = board.publish(:withdraw(Withdrawal { supersedes, wording: "c" }), signature())
-      model.stops[supersedes.number - 1] = none
-      supersedes.number
-    }
-    :fit_dryer(day, rate) => {
-      _ = board.set_plant(april(day), plant_with_dryer(rate), signature())
-      model.dryer_from[day] = rate
-      0
-    }
+// The unit's kind on the first day of the stop that it's in the plant.
+fn Model.kind_during(self, stop: Stop) -> UnitKind? {
+  for day in stop.first_day..stop.end_day() {
+    if @site_on(day) is some(site) and site.kind_of(stop.unit) is some(kind) { return kind }
+  }
+
+  none
+}
+
+fn Model.outage(self, stop: Stop) -> Outage {
+  Outage {
+    unit: stop.unit.label,
+    from: @start_of(stop.first_day),
+    to: @start_of(stop.end_day()),
+    available_percent: stop.severity.percent,
   }
 }
 
-fn Model.standing_number(self, pick: Pick) -> Int? {
-  if @stops.is_empty() or @stops[pick % @stops.size] is none { return none }
-  pick % @stops.size + 1
+fn Model.superseded(self, target: Target) -> RevisionId {
+  if @bulletins.is_empty() { return RevisionId { number: 1, revision: 1 } }
+
+  index = target.pick % @bulletins.size
+  revision = if target.saw_only_first { 1 } else { @bulletins[index].revisions.size }
+  RevisionId { number: index + 1, revision }
 }
 
-test "the board agrees with the model after each release" (first: [Stop; 4], actions: Actions) {
-  var board = Board(), model = Model {}
-  _ = board.set_plant(april(1), small_plant(), signature())
+// Each release has its own wording, so that one which turns up in the wrong revision is noticed.
+fn Model.next_wording(self) -> Text { "Wording {@releases.size + 1}" }
 
-  for action in first.map(stop => Action.announce(stop)) + actions {
-    old_board = copy board
-    old_model = copy model
-    subject = take_action(edit board, edit model, action) else continue
+// What the staff send to take an action.
+pub type Request = proposal(Proposal) | plant(Era)
 
-    var revised = List<RevisionId>()
-    for number in 1..=model.stops.size {
-      id = board.current_id(number)
-      current = board.revision(id) else panic("a bulletin is missing")
-      expect daily(current.losses) == model.daily_losses(number)
-      if number == subject or model.daily_losses(number) != old_model.daily_losses(number) {
-        revised.push(id)
-      }
+pub fn Model.request(self, action: Action) -> Request {
+  wording = @next_wording()
+  match action {
+    :announce(stop) => :proposal(:announce(Announcement { outage: @outage(stop), wording }))
+    :revise(target, stop) => :proposal(:revise(Correction {
+      supersedes: @superseded(target),
+      outage: @outage(stop),
+      wording,
+    }))
+    :withdraw(target) =>
+      :proposal(:withdraw(Withdrawal { supersedes: @superseded(target), wording }))
+    :refit(day, site) =>
+      :plant(Era { from: @start_of(day), plant: plant_of(site.layout, site.dryer_rate) })
+  }
+}
+
+pub fn Model.refusal(self, action: Action) -> Refusal? {
+  if action is :revise(target, _) | :withdraw(target) {
+    id = @superseded(target)
+    bulletin = @bulletins.get(id.number - 1) else return :unknown_bulletin
+    if bulletin.stop is none { return :withdrawn }
+    if bulletin.revisions[id.revision..].any(later => later.reason is :revised) { return :outdated }
+  }
+
+  if action is :announce(stop) | :revise(_, stop) and @kind_during(stop) is none {
+    return :unknown_unit
+  }
+
+  none
+}
+
+// Takes an action that isn't refused.
+pub fn Model.release(edit self, action: Action, now: Moment) {
+  cause: Cause = match action {
+    :announce(stop) => {
+      @bulletins.push(Bulletin { stop, revisions: [] })
+      :bulletin(@write(@bulletins.size, :announced, stop, now))
+    }
+    :revise(target, stop) => :bulletin(@write(@superseded(target).number, :revised, stop, now))
+    :withdraw(target) => {
+      number = @superseded(target).number
+      @bulletins[number - 1].stop = none
+      :bulletin(
+        @supersede(
+          RevisionView {
+            ..@current(number),
+            reason: :withdrawn,
+            wording: @next_wording(),
+            linked_to: none,
+          },
+          now,
+        )
+      )
+    }
+    :refit(day, site) => {
+      @sites[day] = site
+      :plant_change(@start_of(day))
+    }
+  }
+
+  release = @releases.size + 1
+  var revisions = List<RevisionId>()
+  for number in 1..=@bulletins.size {
+    if @current(number).losses != @losses(number) {
+      _ = @supersede(RevisionView { ..@current(number), reason: :linked, linked_to: cause }, now)
     }
 
-    expect board.revisions_in(board.last_release()) == revised
-    expect daily(board.full_capacity(days(1, last_day + 1)))
-      == List.filled_by(last_day, i => model.capacity(0, i + 1))
-    expect daily(board.available_capacity(days(1, last_day + 1)))
-      == List.filled_by(last_day, i => model.capacity(model.stops.size, i + 1))
+    if @current(number).release == release {
+      revisions.push(RevisionId { number, revision: @current(number).revision })
+    }
+  }
+
+  @releases.push(ReleaseView { release, published_at: now, cause, revisions })
+}
+
+// Adds a revision that has an outage and a wording of its own.
+fn Model.write(edit self, number: Int, reason: Reason, stop: Stop, now: Moment) -> RevisionId {
+  @bulletins[number - 1].stop = stop
+  @supersede(
+    RevisionView {
+      number,
+      revision: 0,
+      reason,
+      release: 0,
+      published_at: now,
+      linked_to: none,
+      superseded_by: none,
+      outage: @outage(stop),
+      unit_kind: @kind_during(stop) else panic("an unknown unit is refused"),
+      wording: @next_wording(),
+      losses: [],
+    },
+    now,
+  )
+}
+
+// Adds a revision, and fills in its numbers, its time and its losses.
+fn Model.supersede(edit self, view: RevisionView, now: Moment) -> RevisionId {
+  (release, losses) = (@releases.size + 1, @losses(view.number))
+  edit revisions = @bulletins[view.number - 1].revisions
+  id = RevisionId { number: view.number, revision: revisions.size + 1 }
+  if edit revisions.last() is some(last) { last.superseded_by = id }
+  revisions.push(RevisionView { ..view, revision: id.revision, release, published_at: now, losses })
+  id
+}
+
+fn Model.current(self, number: Int) -> RevisionView {
+  @bulletins[number - 1].revisions.last() else panic("a bulletin has a revision")
+}
+
+pub fn Model.revisions(self) -> List<RevisionView> {
+  @bulletins.flat_map(bulletin => bulletin.revisions)
+}
+
+// The bulletins that stand, and overlap the days from `from` until just before `to`.
+pub fn Model.standing(self, from: Int, to: Int) -> List<RevisionView> {
+  @bulletins.filter_map(bulletin => {
+    stop = try bulletin.stop
+    if stop.first_day < to and from < stop.end_day() {
+      copy bulletin.revisions.last()
+    } else {
+      none
+    }
+  })
+}
+
+pub fn Model.capacity_during(self, from: Int, to: Int) -> CapacityView {
+  CapacityView {
+    full: @timeline(from, to, day => @capacity(0, day)),
+    available: @timeline(from, to, day => @capacity(@bulletins.size, day)),
+    unavailable: @timeline(from, to, day => @loss(0, @bulletins.size, day)),
+  }
+}
+
+type Actions = List<Action> where it.size <= 30
+
+// Returns the board's refusal, if any.
+fn send(edit board: Board, request: Request, signature: Signature) -> Refusal? {
+  _ = match request {
+    :proposal(proposal) => board.publish(proposal, signature) catch refusal { return refusal }
+    :plant(era) => board.set_plant(era.from, era.plant, signature)
+  }
+
+  none
+}
+
+test "the board agrees with the model after each release" (
+  pace: Pace,
+  first: [Stop; 4],
+  actions: Actions,
+) {
+  var board = Board(), model = Model(pace)
+  for i, action in opening(first) + actions {
+    old_board = copy board
+    signature = Signature { officer_id: "olga", at: april(i) }
+    expect send(edit board, model.request(action), signature) == model.refusal(action)
+    if model.refusal(action) is none { model.release(action, signature.at) }
+
+    for view in model.revisions() {
+      expect views.revision(board, RevisionId { number: view.number, revision: view.revision })
+        == view
+    }
+
+    for view in model.releases { expect views.release(board, view.release) == view }
+    for (from, to) in [(0, last_day + 1), (3, 5)] {
+      expect views.capacity_during(board, model.span(from, to)) == model.capacity_during(from, to)
+      expect views.bulletins_during(board, model.span(from, to), 0, 50) == BulletinPage {
+        as_of_release: model.releases.size,
+        bulletins: model.standing(from, to),
+        has_more: false,
+      }
+    }
 
     // The stored rules never refuse a proper release.
     expect board.keeps_history_of(old_board) and board.is_one_release_after(old_board)

@@ -5,7 +5,7 @@
 import json
 import ./bulletin { Signature }
 import ./capacity { Outage, Percent }
-import ./network { UnitName }
+import ./network { Network, RatedUnit, UnitName }
 import ./plant { Plant }
 import ./timeline { Period, Span }
 
@@ -27,6 +27,41 @@ pub fn small_plant() -> Plant { plant_with_dryer(900) }
 pub fn plant_with_dryer(rate: Int) -> Plant {
   json.decode<Plant>(plant_json.replace("900", "{rate}")) catch e { panic("{e}") }
 }
+
+// The small site, and three ways to rebuild it.
+pub type Layout = usual | without_k2 | k2_as_dryer | two_trains
+
+pub fn plant_of(layout: Layout, dryer_rate: Int = 900) -> Plant {
+  var plant = plant_with_dryer(dryer_rate)
+  k1_alone = Network.series([unit("K1", 600), :parallel([unit("W1", 500), unit("W2", 500)])])
+  match layout {
+    :usual => {}
+    :without_k2 => {
+      plant.units.remove(1)
+      plant.injection = k1_alone
+    }
+    :k2_as_dryer => {
+      plant.units[1].kind = :dryer
+      plant.injection = k1_alone
+      plant.withdrawal = :series([
+        :parallel([unit("W1", 700), unit("W2", 700)]),
+        :parallel([unit("D1", dryer_rate), unit("K2", 300)]),
+      ])
+    }
+    :two_trains => {
+      plant.injection = :parallel([
+        :series([unit("K1", 600), unit("W1", 500)]),
+        :series([unit("K2", 600), unit("W2", 500)]),
+      ])
+      plant.withdrawal =
+        :parallel([:series([unit("W1", 700), unit("D1", dryer_rate)]), unit("W2", 700)])
+    }
+  }
+
+  plant
+}
+
+fn unit(name: UnitName, rate: Int) -> Network { :unit(RatedUnit { name, rate }) }
 
 // The start of a day in April 2027.
 pub fn april(day: Int) -> Moment { Moment.from_seconds(1_806_537_600) + 24h * (day - 1) }
