@@ -3,12 +3,15 @@ import json
 import tasks
 import server/access_test { Customer }
 import server/request_search
-import server/scenarios { Reply, TestClient, anonymous, as_user, day, kill, start }
+import server/scenarios { Reply, TestClient, anonymous, as_user, day, kill, start, wait }
 import server/two_worlds
 import ./bulletin { Announcement, Correction, Proposal, RevisionId, Withdrawal, Wording }
 import ./capacity { Outage }
+import ./model { Action, Model, Pace, Stop, last_day, opening }
 import ./plant { Era }
-import ./samples { april, outage, period, plant_json, small_plant }
+import ./samples { Layout, april, outage, period, plant_json, plant_of, small_plant }
+import ./timeline { Timeline }
+import ./views { BulletinPage, RevisionView }
 
 fn with_server(scene: fn()) {
   scenarios.run(main, settings: ["ADMIN_NAME=ada", "ADMIN_PASSWORD=ada password"], scene)
@@ -104,6 +107,10 @@ fn publish_draft(officer: TestClient, id: Str, version: Int = 1) -> Reply {
   officer.post("/drafts/{id}/publish", "\{\"version\":{version}}")
 }
 
+fn rewrite_draft(staff: TestClient, id: Str, proposal: Str, version: Int = 1) -> Reply {
+  staff.put("/drafts/{id}", "\{\"version\":{version},\"proposal\":{proposal}}")
+}
+
 fn publish(officer: TestClient, proposal: Str) {
   expect publish_draft(officer, draft(officer, proposal)).status() == 201
 }
@@ -195,6 +202,28 @@ test "a superseded revision stays readable, and a linked one says what caused it
     ] {
       expect trader.get(path).status() == 404
     }
+  })
+}
+
+test "an old revision reads as it did, after new plants, a revision and a restart" with scenarios {
+  with_server(() => {
+    (_, olga) = open_site()
+    publish(olga, announcement(outage("K2", 2, 5), "Überholung"))
+    original = anonymous().get("/bulletins/1/revisions/1").body
+    release = anonymous().get("/releases/2").body
+
+    wait(1h)
+    for layout in [Layout.without_k2, :k2_as_dryer, :two_trains] {
+      expect set_plant(olga, 1, json.encode_deep(plant_of(layout))).status() == 201
+    }
+
+    publish(olga, correction(1, 1, outage("W1", 3, 9)))
+    kill()
+    start([])
+    expect anonymous().get("/bulletins/1").int_at("revision") == 5
+    expect anonymous().get("/bulletins/1/revisions/1").body
+      == original.replace(`"outage"`, `"superseded_by":{"number":1,"revision":2},"outage"`)
+    expect anonymous().get("/releases/2").body == release
   })
 }
 
@@ -401,8 +430,8 @@ test "a time that would be published with a year past 9999 is refused" with scen
     }
 
     publish(olga, good.replace(end, "9999-12-31T23:59:59Z"))
-    last_day = anonymous().get("/capacity?from=9999-12-31T00:00:00Z")
-    expect last_day.text_at("available.0.to") == "9999-12-31T23:59:59.000Z"
+    final_day = anonymous().get("/capacity?from=9999-12-31T00:00:00Z")
+    expect final_day.text_at("available.0.to") == "9999-12-31T23:59:59.000Z"
   })
 }
 
@@ -427,5 +456,125 @@ test "a list of bulletins with no end has those of the far future" with scenario
     expect anonymous().get("/bulletins").int_at("bulletins.size") == 2
     expect anonymous().get("/bulletins?from=0000-01-01T00:00:00Z").int_at("bulletins.size") == 2
     expect anonymous().get("/bulletins?from=9999-12-31T23:59:59Z").int_at("bulletins.size") == 0
+  })
+}
+
+// An officer takes an action, through a draft unless it's a new plant. So does the model.
+fn take_action(officer: TestClient, edit model: Model, action: Action) {
+  reply = match model.request(action) {
+    :plant(era) => officer.post("/plants", json.encode_deep(era))
+    :proposal(proposal) => {
+      drafted = officer.post("/drafts", json.encode(proposal))
+      if drafted.status() == 201 { publish_draft(officer, drafted.text_at("id")) } else { drafted }
+    }
+  }
+
+  if model.refusal(action) is some(refusal) {
+    expect reply.status() == 409 and reply.text_at("error") == refusal.name
+  } else {
+    expect reply.status() == 201 and reply.is_time_near("published_at", 0s)
+    model.release(action, json.decode<Moment>(reply.json_at("published_at")))
+  }
+}
+
+// Reads all that's public, and expects it to be what the model has, byte for byte.
+fn expect_replies_of(model: Model) {
+  trader = anonymous()
+  for view in model.revisions() {
+    expect trader.get("/bulletins/{view.number}/revisions/{view.revision}").body
+      == json.encode(view)
+    if view.superseded_by is none {
+      expect trader.get("/bulletins/{view.number}").body == json.encode(view)
+    }
+  }
+
+  as_of_release = model.releases.size
+  expect trader.get("/releases").json_at("releases") == json.encode(model.releases)
+  expect trader.get("/releases/{as_of_release}").body
+    == json.encode(model.releases[as_of_release - 1])
+  expect trader.get("/bulletins").json_at("bulletins") == json.encode(model.standing(0, last_day))
+
+  for (from, to) in [(0, last_day), (3, 5)] {
+    span = model.span(from, to)
+    query = "from={span.from}&to={span.to}"
+    (capacity, expected) = (trader.get("/capacity?{query}"), model.capacity_during(from, to))
+    expect capacity.int_at("as_of_release") == as_of_release
+    expect capacity.json_at("full") == json.encode(expected.full)
+    expect capacity.json_at("available") == json.encode(expected.available)
+    expect capacity.json_at("unavailable") == json.encode(expected.unavailable)
+
+    bulletins = read_in_pages(trader, "/bulletins?{query}", as_of_release)
+    expect bulletins == model.standing(from, to)
+
+    // This is the trader's own sum, which takes nothing from the model.
+    for each_day in from..to {
+      at = model.span(each_day, each_day + 1).from
+      full = rates_at(json.decode<Timeline>(capacity.json_at("full")), at)
+      available = rates_at(json.decode<Timeline>(capacity.json_at("available")), at)
+      lost = rates_at(bulletins.flat_map(bulletin => bulletin.losses), at)
+      expect lost == (full.0 - available.0, full.1 - available.1)
+    }
+  }
+}
+
+fn read_in_pages(trader: TestClient, path: Str, as_of_release: Int) -> List<RevisionView> {
+  var bulletins = List<RevisionView>()
+  loop {
+    reply = trader.get("{path}&limit=2&after={bulletins.last()?.number else 0}")
+    page = json.decode<BulletinPage>(reply.body)
+    expect page.as_of_release == as_of_release
+    bulletins.append(page.bulletins)
+    if not page.has_more { return bulletins }
+  }
+}
+
+// The injection and the withdrawal that these periods add up to at a moment.
+fn rates_at(periods: Timeline, at: Moment) -> (Int, Int) {
+  covering = periods.filter(period => period.from <= at < period.to)
+  (covering.sum(period => period.injection), covering.sum(period => period.withdrawal))
+}
+
+// The model is told nothing of the drafts that aren't published, so any trace of one is a mismatch.
+type Step = act(Action) | add_draft(Action) | rewrite_draft(Action) | discard_draft | restart
+type Steps = List<Step> where it.size <= 10
+
+test "traders' replies agree with the model, whatever is drafted" (
+  pace: Pace,
+  first: [Stop; 3],
+  steps: Steps,
+) with scenarios {
+  with_server(() => {
+    ada = log_in("ada")
+    var model = Model(pace), pending = List<Reply>()
+    for action in opening(first) { take_action(ada, edit model, action) }
+    expect_replies_of(model)
+
+    for step in steps {
+      match step {
+        :act(action) => take_action(ada, edit model, action)
+        :add_draft(action) => if model.request(action) is :proposal(proposal) {
+          reply = ada.post("/drafts", json.encode(proposal))
+          expect (reply.status() == 201) == (model.refusal(action) is none)
+          if reply.status() == 201 { pending.push(reply) }
+        }
+        :rewrite_draft(action) => if model.request(action) is :proposal(proposal)
+            and edit pending.last() is some(last) {
+          reply =
+            rewrite_draft(ada, last.text_at("id"), json.encode(proposal), last.int_at("version"))
+          expect (reply.status() == 200) == (model.refusal(action) is none)
+          if reply.status() == 200 { last = reply }
+        }
+        :discard_draft => if pending.pop() is some(last) {
+          expect ada.delete("/drafts/{last.text_at("id")}").status() == 204
+        }
+        :restart => {
+          kill()
+          start([])
+        }
+      }
+
+      for each_draft in pending { _ = ada.get("/drafts/{each_draft.text_at("id")}/preview") }
+      expect_replies_of(model)
+    }
   })
 }
