@@ -308,6 +308,72 @@ test "no trader can tell that there are drafts" with scenarios {
   })
 }
 
+type Drafting =
+  | revision
+  | rewritten
+  | discarded
+  | refused_version
+  | refused_outdated
+  | refused_draft
+
+// Leaves the owner something to see, whatever becomes of the draft that the step is about.
+fn draft_in_secret(
+  emil: TestClient,
+  olga: TestClient,
+  drafting: Drafting,
+  outdated_id: Str,
+) -> Reply {
+  kept = emil.post("/drafts", correction(1, 2, outage("K1", 1, 9)))
+  id = kept.text_at("id")
+  expect emil.get("/drafts/{id}/preview").int_at("revisions.size") == 2
+  match drafting {
+    :revision => {}
+    :rewritten => {
+      expect rewrite_draft(emil, id, announcement(outage("D1", 1, 9), "Secret")).status() == 200
+      expect rewrite_draft(emil, id, withdrawal(2, 1), 2).status() == 200
+    }
+    :discarded => {
+      expect emil.delete("/drafts/{draft(emil, announcement(outage("W2", 1, 9)))}").status() == 204
+      expect olga.delete("/drafts/{draft(emil, withdrawal(2, 1))}").status() == 204
+    }
+    :refused_version => expect publish_draft(olga, id, 2).text_at("error") == "draft_changed"
+    :refused_outdated => expect publish_draft(olga, outdated_id).text_at("error") == "outdated"
+    :refused_draft => {
+      expect emil.post("/drafts", announcement(outage("K9", 1, 9))).status() == 409
+      expect rewrite_draft(emil, id, withdrawal(3, 1)).status() == 409
+    }
+  }
+
+  kept
+}
+
+// The releases that follow are of each kind, and some are about the bulletins that the drafts are.
+test "no trader can tell that a draft was revising a bulletin, or was rewritten, discarded or refused"
+    with scenarios {
+  drafting = each(Drafting.all)
+  two_worlds.run(with_server, worlds => {
+    (emil, olga) = open_site()
+    publish(olga, announcement(outage("K1", 2, 5)))
+    outdated_id = draft(emil, correction(1, 1, outage("W1", 2, 5)))
+    publish(olga, correction(1, 1, outage("K1", 2, 6)))
+    publish(olga, announcement(outage("K2", 4, 7)))
+    _ = worlds.secretly(
+      owner: emil,
+      outsiders: [anonymous()],
+      () => draft_in_secret(emil, olga, drafting, outdated_id),
+    )
+
+    for path in ["/capacity", "/bulletins", "/releases"] { _ = anonymous().get(path) }
+    publish(olga, announcement(outage("D1", 3, 8, 50)))
+    expect set_plant(olga, 5, json.encode_deep(plant_of(:two_trains))).status() == 201
+    publish(olga, withdrawal(1, 2))
+    worlds.also_get([
+      "/bulletins/1", "/bulletins/2", "/bulletins/3", "/bulletins/4", "/bulletins/1/revisions/3",
+      "/bulletins/2/revisions/2", "/bulletins?limit=2", "/releases/5", "/releases/8",
+    ])
+  })
+}
+
 test "every route refuses the callers that it isn't for" with scenarios {
   with_server(() => {
     (emil, olga) = open_site()
