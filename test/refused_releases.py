@@ -1,0 +1,137 @@
+#!/usr/bin/env python3
+"""Asks the built server for a release that's too large, and one that's too slow.
+
+Each has to be refused whole, and leave the server able to publish the next one.
+"""
+import datetime, http.client, json, os, subprocess, time
+from concurrent.futures import ThreadPoolExecutor
+
+ADMIN = {"name": "ada", "password": "a long password"}
+
+
+class Server:
+    def __init__(self, data):
+        self.data, self.token = data, None
+
+    def __enter__(self):
+        self.start()
+        return self
+
+    def __exit__(self, *_):
+        self.process.kill()
+        self.process.wait()
+
+    def start(self):
+        env = dict(os.environ, DATA=self.data, ADMIN_NAME=ADMIN["name"], ADMIN_PASSWORD=ADMIN["password"])
+        with open(f"{self.data}.log", "a") as log:
+            self.process = subprocess.Popen([env["PROGRAM"]], env=env, stdout=subprocess.PIPE, stderr=log)
+        assert self.process.stdout.readline(), "the server didn't start"
+        self.connection = http.client.HTTPConnection("127.0.0.1", int(env["PORT"]), timeout=120)
+
+    def restart(self):
+        self.__exit__()
+        self.start()
+
+    def send(self, method, path, body=None):
+        headers = {"content-type": "application/json"}
+        if self.token:
+            headers["authorization"] = "Bearer " + self.token
+        text = body and json.dumps(body, ensure_ascii=False, separators=(",", ":")).encode()
+        self.connection.request(method, path, text, headers)
+        reply = self.connection.getresponse()
+        return reply.status, json.loads(reply.read())
+
+    def call(self, method, path, body=None):
+        status, reply = self.send(method, path, body)
+        assert status < 300, (method, path, status, reply)
+        return reply
+
+    def open_site(self):
+        self.token = self.call("POST", "/login", ADMIN)["token"]
+        self.call("POST", "/plants", era(["W0"], lambda unit: unit))
+
+    def draft(self, **proposal):
+        return self.call("POST", "/drafts", proposal)["id"]
+
+    def announce(self, first, length, percent=0, wording="Overhaul"):
+        outage = {"unit": "W0", "from": hour(first), "to": hour(first + length), "available_percent": percent}
+        draft = self.draft(action="announce", outage=outage, wording=wording)
+        return self.call("POST", f"/drafts/{draft}/publish", {"version": 1})
+
+    def everything(self):
+        """All that's stored, as staff and traders read it."""
+        seen = [self.call("GET", path) for path in ["/plants", "/drafts", f"/capacity?from={hour(0)}"]]
+        for path, items, key in [(f"/bulletins?from={hour(0)}&", "bulletins", "number"), ("/releases?", "releases", "release")]:
+            page = {items: [{key: 0}], "has_more": True}
+            while page["has_more"]:
+                page = self.call("GET", f"{path}limit=200&after={page[items][-1][key]}")
+                seen.append(page)
+        return seen
+
+    def check_refused_whole(self, status, path, body):
+        before = self.everything()
+        last_release = before[-1]["as_of_release"]
+        longest_wait = 0
+        with ThreadPoolExecutor() as pool:
+            asked = pool.submit(self.send, "POST", path, body)
+            while not asked.done():
+                began = time.monotonic()
+                assert read_as_trader("/releases?limit=1")["as_of_release"] == last_release
+                longest_wait = max(longest_wait, time.monotonic() - began)
+                time.sleep(0.05)
+        print(f"{self.data}: {asked.result()}, and a trader waited at most {longest_wait:.2f} s")
+        assert asked.result()[0] == status
+        assert self.everything() == before
+
+        # The refused release has used no number, and the next one saves none of it.
+        release = self.announce(9000, 1)
+        assert release["release"] == last_release + 1
+        assert release["revisions"] == [{"number": last_release, "revision": 1}]
+        after = self.everything()
+        assert all(bulletin["revision"] == 1 for page in after for bulletin in page.get("bulletins", []))
+        self.restart()
+        assert self.everything() == after and after[:2] == before[:2]
+
+
+def read_as_trader(path):
+    connection = http.client.HTTPConnection("127.0.0.1", int(os.environ["PORT"]), timeout=120)
+    connection.request("GET", path)
+    return json.loads(connection.getresponse().read())
+
+
+def hour(n):
+    moment = datetime.datetime(2030, 1, 1) + datetime.timedelta(hours=n)
+    return moment.strftime("%Y-%m-%dT%H:%M:%S.000Z")
+
+
+def era(names, wrap):
+    wells = {"parallel": [wrap({"unit": {"name": name, "rate": 1000}}) for name in names]}
+    units = [{"name": name, "kind": "well"} for name in names]
+    return {"from": hour(0), "plant": {"units": units, "injection": wells, "withdrawal": wells}}
+
+
+# The first outage hides the others. Withdrawing it would copy 4,300 wordings of 16,000 bytes.
+with Server("too_large") as server:
+    server.open_site()
+    server.announce(0, 4300)
+    for n in range(4300):
+        server.announce(n, 1, wording="\N{WRENCH}" * 4000)
+    draft = server.draft(action="withdraw", supersedes={"number": 1, "revision": 1}, wording="Called off")
+    server.check_refused_whole(413, f"/drafts/{draft}/publish", {"version": 1})
+
+
+def deeply_nested(network):
+    for _ in range(16):
+        network = {"series": [network]}
+    return network
+
+
+# Long outages lie over many short ones. That's quick to work out for one well, but would
+# take minutes for a plant of 17,000 parts.
+with Server("too_slow") as server:
+    server.open_site()
+    for n in range(1000):
+        server.announce(2 * n, 1)
+    for n in range(200):
+        server.announce(0, 2000, percent=50)
+    server.check_refused_whole(422, "/plants", era([f"W{n}" for n in range(500)], deeply_nested))
