@@ -204,6 +204,14 @@ test "the rules refuse losses that don't add up" {
   ])) == rule
 }
 
+test "the rules refuse a negative loss, even if the losses add up" {
+  (injection, withdrawal) = each((401, 0), (0, 1))
+  expect broken_by_release(board => {
+    board.restate_losses(1, [period(1, 2, 400, 0), period(2, 3, 400 - injection, -withdrawal)])
+    board.restate_losses(2, [period(2, 3, 600 + injection, withdrawal), period(3, 4, 400, 0)])
+  }) == "no loss is negative"
+}
+
 fn plant_with_compressor(rate: Int) -> Plant {
   json.decode<Plant>(plant_json.replace("600", "{rate}"))
 }

@@ -25,6 +25,16 @@ pub fn Board.is_one_release_after(self, before: Board) -> Bool {
     and @revisions.all_new_values(before.revisions, it => it.release, number => number == release)
 }
 
+pub fn Board.has_no_negative_loss_after(self, before: Board) -> Bool {
+  @revisions.all_new_values(
+    before.revisions,
+    it => it.losses,
+    losses => {
+      losses.all(loss => loss.injection >= 0 and loss.withdrawal >= 0)
+    },
+  )
+}
+
 // Whether the losses add up at each moment that the change could have made a difference to.
 pub fn Board.adds_up_after(self, before: Board) -> Bool {
   var numbers = Set<Int>(), spans = List<Span>()

@@ -349,6 +349,6 @@ test "the board agrees with the model after each release" (
 
     // The stored rules never refuse a proper release.
     expect board.keeps_history_of(old_board) and board.is_one_release_after(old_board)
-    expect board.adds_up_after(old_board)
+    expect board.has_no_negative_loss_after(old_board) and board.adds_up_after(old_board)
   }
 }

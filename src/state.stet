@@ -48,6 +48,7 @@ pub State is saved_state.Stored {
     )
     proved require stays_private
 
+    tx.guard_rule("no loss is negative", board.has_no_negative_loss_after(before.board))
     tx.guard_rule("the losses add up", board.adds_up_after(before.board))
 
     // These never run. They're proved for every route, and proofs/views.stet says what follows.
