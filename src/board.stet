@@ -135,12 +135,6 @@ pub fn Board.revisions_in(self, release: Int) -> List<RevisionId> {
   }
 
   keys = @revisions.all_with_key(it => it.release, release).keys()
-  prove every j in 0..keys.size {
-    every i in 0..j {
-      keys[i].0 < keys[j].0 or (keys[i].0 == keys[j].0 and keys[i].1 < keys[j].1)
-    }
-  }
-
   prove every key: (Int, Int) { (@revisions.row(key)?.release == release) == keys.has(key) }
   keys.map(((number, revision)) => RevisionId { number, revision })
 }
@@ -223,7 +217,6 @@ fn Board.add_bulletin(edit self, new: Announcement) -> RevisionId {
   number = @last_number() + 1
   id = @add_outage(number, :announced, new.outage, new.wording)
   proof if (old self).is_sound() {
-    prove every higher: Int { higher < number or (old @outages).row(higher) is none }
     only_exposed_are_wrong(old self, self, number, [new.outage.span()])
   }
 
@@ -319,9 +312,6 @@ fn Board.add_linked_revisions(edit self, changed_number: Int, changed_spans: [Sp
   var earlier = List<Outage>()
   spec was_ready = @awaits_links(changed_number, changed_spans)
   for done, (number, outage) in rows {
-    invariant @adds_to_next_release(old self)
-    invariant identical(@plants, old @plants) and identical(@outages, old @outages)
-    invariant earlier.size == done and every i in 0..done { earlier[i] == rows[i].1 }
     invariant if was_ready { is_numbered_from_one(@revisions) }
     invariant if was_ready {
       every any_number: Int { @counts_outage_of(any_number) }
@@ -357,11 +347,6 @@ fn Board.exposed_to(self, changed_number: Int, changed_spans: [Span]) -> (Set<In
 
   var exposed = Set<Int>(), reach: Span? = none
   for spans_done, span in changed_spans {
-    invariant are_within(@outages, exposed, reach)
-    invariant every number: Int {
-      if @is_exposed(number, changed_number, changed_spans[..spans_done]) { exposed.has(number) }
-    }
-
     rows = @outages_during(span)
     for done, (number, outage) in rows {
       invariant are_within(@outages, exposed, reach)

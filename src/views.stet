@@ -5,8 +5,7 @@ part proofs/views
 import error
 import json { Json }
 import ./board {
-  Board, listed_from_one, no_stated_loss_is_negative, old_release_has_same_revisions,
-  stated_losses_add_up,
+  Board, no_stated_loss_is_negative, old_release_has_same_revisions, stated_losses_add_up,
 }
 import ./bulletin { Cause, Reason, RevisionId }
 import ./capacity { Outage }
@@ -95,7 +94,6 @@ pub fn bulletins_during(board: Board, span: Span, after: Size, limit: Size) -> B
   wanted = rows.filter(((number, _)) => number > after)
   bulletins = wanted.first_items(limit).map(((number, _)) => bulletin(board, number))
   proof if board.is_sound() and after == 0 and wanted.size <= limit {
-    listed_from_one(board, rows, span)
     prove identical(wanted, rows)
     prove every direction: Direction, at: Moment {
       if span.from <= at < span.to {
@@ -104,10 +102,6 @@ pub fn bulletins_during(board: Board, span: Span, after: Size, limit: Size) -> B
       }
     } by {
       stated_losses_add_up(board, rows, span, direction, at)
-      prove every i in 0..rows.size {
-        rate_at(bulletins[i].losses, direction, at) == board.stated_loss(rows[i].0, direction, at)
-      }
-
       prove bulletins.map(view => rate_at(view.losses, direction, at))
         == rows.map(((number, _)) => board.stated_loss(number, direction, at))
     }

@@ -36,10 +36,6 @@ proof fn finds_each_plant(plants: Plants, eras: [Era], span: Span) {
 
   claim every at: Moment {
     if span.from <= at < span.to { identical(plant_at(eras, at), plant_in(plants, at)) }
-  } by {
-    if eras.find_last_where(era => era.from <= at) is some(index) {
-      prove is_in_service(plants, eras[index].from, at)
-    }
   }
 }
 
@@ -72,7 +68,6 @@ proof fn span_is_enough(
   } by {
     only_overlaps_count(plant_at(eras, at), earlier, all_earlier, outage, direction, at)
     no_loss_outside(plant_at(eras, at), all_earlier, outage, direction, at)
-    no_loss_outside(plant_in(plants, at), all_earlier, outage, direction, at)
   }
 }
 
@@ -97,21 +92,9 @@ proof fn losses_stay_right(
   prove every direction: Direction, at: Moment {
     rate_at(losses, direction, at) == loss_at(plant_in(plants, at), earlier, outage, direction, at)
   } by {
-    if at < outage.to { same_plant_in(old_plants, plants, at) }
     only_overlaps_count(plant_in(plants, at), earlier, old_earlier, outage, direction, at)
     no_loss_outside(plant_in(old_plants, at), old_earlier, outage, direction, at)
-    no_loss_outside(plant_in(plants, at), old_earlier, outage, direction, at)
   }
-}
-
-proof fn same_plant_in(a: Plants, b: Plants, at: Moment) {
-  require every from: Moment {
-    if from <= at { identical(a.row(from), b.row(from)) }
-  }
-
-  claim identical(plant_in(a, at), plant_in(b, at))
-
-  prove every from: Moment { is_in_service(a, from, at) == is_in_service(b, from, at) }
 }
 
 // A change to one bulletin leaves the others right, unless they're exposed to it.
@@ -132,7 +115,6 @@ proof fn only_exposed_are_wrong(before: Board, after: Board, changed: Int, spans
     after.counts_outage_of(number)
       and (after.has_right_losses(number) or after.is_exposed(number, changed, spans))
   } by {
-    prove before.counts_outage_of(number) and before.has_right_losses(number)
     if number != changed
         and not after.is_exposed(number, changed, spans)
         and after.outages.row(number) is some(outage)
@@ -160,7 +142,6 @@ proof fn only_later_are_wrong(before: Board, after: Board, span: Span) {
     after.counts_outage_of(number)
       and (after.has_right_losses(number) or after.is_exposed(number, 0, [span]))
   } by {
-    prove before.counts_outage_of(number) and before.has_right_losses(number)
     if after.outages.row(number) is some(outage)
         and outage.to <= span.from
         and latest(after.revisions, number) is some(current) {
@@ -194,8 +175,6 @@ proof fn listed_outages_are_enough(board: Board, rows: [(Int, Outage)], span: Sp
     }
   } by {
     listed = rows.map(((_, outage)) => outage)
-    prove is_among(listed, at, all_outages(board.outages), at)
-    prove is_among(all_outages(board.outages), at, listed, at)
     same_outages_same_capacity(
       plant_in(board.plants, at),
       listed,
@@ -296,16 +275,8 @@ proof fn listed_loss_is_right(
   earlier = outages_below(board.outages, number)
   prove board.has_right_losses(number)
   prove board.stated_loss(number, direction, at) == loss_at(plant, earlier, outage, direction, at)
-  prove every i in 0..index { listed[i] == rows[i].1 }
-  prove is_among(listed, at, earlier, at)
-  prove is_among(earlier, at, listed, at)
   same_outages_same_capacity(plant, listed, at, earlier, at, direction)
   same_outages_same_capacity(plant, listed + [outage], at, earlier + [outage], at, direction)
-}
-
-pub proof fn listed_from_one(board: Board, rows: [(Int, Outage)], span: Span) {
-  require board.is_sound(), board.lists(rows, span)
-  claim every (number, _) in rows { number >= 1 } by { prove board.counts_outage_of(number) }
 }
 
 // So what each change keeps is kept by any number of them.
@@ -321,8 +292,6 @@ pub proof fn old_release_has_same_revisions(before: Board, after: Board, release
   }
 
   if before.revisions_in(release) returns was and after.revisions_in(release) returns now {
-    prove every id in was { now.has(id) }
-    prove every id in now { was.has(id) }
     same_members_sorted(was, now, (a, b) => is_before(a, b))
   }
 }

@@ -87,7 +87,6 @@ pub proof fn only_overlaps_count(
   claim loss_at(plant, a, outage, direction, at) == loss_at(plant, b, outage, direction, at)
 
   no_loss_outside(plant, a, outage, direction, at)
-  no_loss_outside(plant, b, outage, direction, at)
   if outage.covers(at) {
     same_outages_same_capacity(plant, a, at, b, at, direction)
     same_outages_same_capacity(plant, a + [outage], at, b + [outage], at, direction)
