@@ -45,4 +45,4 @@
   themselves. A dismissed person's name can't be used again.
 - Sizes: 500 units nested 20 groups deep, 1,000,000,000 kWh/h for a unit, 64 characters in its name,
   4,000 in a wording, and 10,000 drafts. A release that takes over 25 s to work out, or over 64 MiB
-  to save, is refused whole.
+  to save, is refused whole, with 422 or 413.

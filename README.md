@@ -81,29 +81,52 @@ state. An error is `{"error": code, "message": …}`. A write may be retried wit
 
 ## What makes sure of it
 
-**Proved,** for any plants and outages that the calculation is given, and at every moment:
-- Available capacity is what the series and parallel connections leave. It's never below zero or
-  above full capacity.
-- An outage's loss is the capacity with the earlier outages, minus that with this one too. It's
-  never negative, and such losses add up exactly to full minus available capacity.
+The proofs take the store's word for how its tables and changes work. They say nothing of a request
+that panics or runs out of time, and don't show that a valid one is accepted, which is tested.
 
-It's also proved that no route changes or removes a published revision or release, taking the
-store's word for how its tables work.
+**Proved, of the figures,** for injection and withdrawal, and at every moment:
+- Available capacity is what the series and parallel connections leave, with the plant that's in
+  service and the outages of the current bulletins. It's never below zero or above full capacity.
+- After any change by any route, each current bulletin's loss is the capacity with the lower-numbered
+  outages, minus that with its own too. It's never negative, and a withdrawn bulletin has none.
+- The losses in a list of the bulletins for a span add up exactly to the full minus the available
+  capacity that's shown for the same release. That's for a list that fits on one page.
 
-**Checked at every change,** which is refused if it fails (src/board_rules.stet):
-- The stored losses of the current bulletins add up, wherever the change could have affected them.
-- All that a change publishes is in one release, and it's made by a duty officer or an admin.
+The last two hold of data that this build started from nothing. Data from an earlier one isn't
+checked when it's opened (see above).
 
-**Checked by the compiler:** a draft can only be read with a signed-in member of staff at hand, and
-traders' routes can't call the drafts' module.
+**Proved, of what's published:**
+- No route changes or removes a revision or a release. A revision reads the same ever after, but for
+  its `superseded_by`, and so does each release up to the `as_of_release` that a trader has seen.
+- All that a change publishes is in one release.
+
+**Proved, of drafts,** partly by the compiler and the limits in package.stet:
+- The routes for capacity, bulletins and releases are handed only what's published, so no reply or
+  refusal of theirs can depend on a draft.
+- Adding, rewriting, previewing or discarding a draft changes nothing that's published, and nor does
+  a refusal to publish one. What publishing a draft does is the same whatever other drafts there are.
+
+Those don't cover how long a reply takes, the library's own refusals, `/login` or `/healthz`.
+
+The proofs about replies are in src/proofs/views.stet. They stop at the records that src/views.stet
+returns, before a handler sends them as JSON.
+
+**Checked at every change,** which is refused if it fails (src/state.stet):
+- Only a duty officer or an admin changes what's published.
+- No new loss is negative, and the stored losses add up wherever the change could have affected
+  them. This is a second guard for what's proved, and doesn't look at which bulletin has a loss.
 
 **Only tested:**
-- Finding the plants and outages to give the calculation, and making linked revisions for just the
-  bulletins that change. These are compared with a slow model.
-- A trader gets the same replies whether or not there are drafts. How long they take isn't compared.
-- Replies show what's stored, each route refuses the wrong roles, and an officer publishes the
-  version that they read.
+- Each proposal is published with its own outage, wording, reason and unit kind, or refused for the
+  right reason. A bulletin whose figures don't change gets no linked revision. A slow model predicts
+  every revision and release, through changes of layout, and is compared with the board and with the
+  server's replies, amid drafts and restarts. That covers reading a query, paging and the JSON too.
+- Every route gives a trader the same bytes with and without drafts that are new, revise a bulletin,
+  or are rewritten, discarded or refused. How long they take isn't compared.
+- Each route refuses the wrong roles, and an officer publishes the version that they read.
 - A release is seen and saved whole or not at all, despite races, crashes and disk faults.
+- A release that's too large gets 413, and one that's too slow gets 422, and nothing of it is seen
+  or saved. test/refused_releases.py drives the built server past both limits.
 
 test/large_site.py runs the built server with 500 units. With 20,000 outages, a new bulletin took at
-most 30 ms, and a revision that had to work all of them out again took 6 s.
+most 30 ms, and a revision that had to work all of them out again took 6 to 7 s.

@@ -27,7 +27,8 @@ pub const releasing = http.Options { cpu: 25s }
 pub State is saved_state.Stored {
   keeps_members = true
 
-  // If a rule is broken, nothing is saved. state.tests and board.tests break each on purpose.
+  // If a rule is broken, nothing is saved. state.tests, board.tests and drafts.tests break each
+  // on purpose.
   fn rules(before: State, after: State, edit tx: Tx) {
     State { board, drafts } = after  // A new field won't compile until it's listed here.
 

@@ -1,5 +1,5 @@
-// These tests break each rule in `State.rules` on purpose. The routes never do, so nothing else
-// would notice if a rule were weakened or removed.
+// This breaks a rule in `State.rules` on purpose, as board.tests and drafts.tests do the others.
+// The routes never do, so nothing else would notice if a rule were weakened or removed.
 import ./samples { april, signature, small_plant }
 
 // Returns whether the rules let someone in this role make the edit.
