@@ -501,6 +501,16 @@ test "a time that would be published with a year past 9999 is refused" with scen
   })
 }
 
+test "an outage and a query may run to the very end of the year 9999" with scenarios {
+  with_server(() => {
+    (_, olga) = open_site()
+    end = each("9999-12-31T23:59:59.999Z", "9999-12-31T23:59:59.999999Z")
+    publish(olga, announcement(outage("K1", 2, 5)).replace("2027-04-05T00:00:00.000Z", end))
+    expect anonymous().get("/bulletins?to={end}").text_at("bulletins.0.losses.0.to") == end
+    expect anonymous().get("/capacity?from={april(2)}&to={end}").text_at("available.0.to") == end
+  })
+}
+
 test "a plant from long ago revises today's bulletins" with scenarios {
   with_server(() => {
     ada = log_in("ada")
