@@ -1,3 +1,4 @@
+import time
 import ./samples { days, period }
 
 test "spans that only touch don't overlap" {
@@ -10,4 +11,14 @@ test "a difference has a new period just where its rates change" {
   smaller = [period(1, 2, 10, 10), period(2, 3, 7, 10), period(3, 9, 5, 10)]
   expect difference(larger, smaller, days(1, 9))
     == [period(1, 2, 0, 0), period(2, 6, 3, 0), period(6, 9, 3, -1)]
+}
+
+type Nudge = Int where -2_000_000 <= it <= 2_000_000
+
+// The years come from how the library writes a moment, and not from our own constants.
+test "a moment is a Time just if its year has four digits" (micros: Nudge) {
+  text = each("0000-01-01T00:00:00Z", "9999-12-31T23:59:59.999999Z")
+  edge = time.parse(text) else panic("both are RFC 3339")
+  moment = edge + 1us * micros
+  expect (Time.of(moment) is not none) == "{moment}".bytes[..4].all(byte => byte.is_digit())
 }
