@@ -8,7 +8,7 @@ import json { Json }
 pub type Time = Moment where first_time <= it <= last_time, "must be in the years 0 to 9999, in UTC"
 
 const first_time = Moment.from_seconds(-62_167_219_200)
-pub const last_time = Moment.from_seconds(253_402_300_799)
+pub const last_time = Moment.from_seconds(253_402_300_800) - 1us
 
 // A stretch of time, which includes `from` and not `to`.
 pub data Span { from: Moment, to: Moment } where from < to
