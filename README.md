@@ -126,7 +126,7 @@ returns, before a handler sends them as JSON.
 - Each route refuses the wrong roles, and an officer publishes the version that they read.
 - A release is seen and saved whole or not at all, despite races, crashes and disk faults.
 - A release that's too large gets 413, and one that's too slow gets 422, and nothing of it is seen
-  or saved. test/refused_releases.py drives the built server past both limits.
+  or saved. Scripts in test/ drive the built server past both limits.
 
 test/large_site.py runs the built server with 500 units. With 20,000 outages, a new bulletin took at
 most 30 ms, and a revision that had to work all of them out again took 6 to 7 s.

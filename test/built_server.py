@@ -1,8 +1,4 @@
-#!/usr/bin/env python3
-"""Asks the built server for a release that's too large, and one that's too slow.
-
-Each has to be refused whole, and leave the server able to publish the next one.
-"""
+"""Starts and calls the built server, for the scripts in this folder."""
 import datetime, http.client, json, os, subprocess, time
 from concurrent.futures import ThreadPoolExecutor
 
@@ -110,28 +106,7 @@ def era(names, wrap):
     return {"from": hour(0), "plant": {"units": units, "injection": wells, "withdrawal": wells}}
 
 
-# The first outage hides the others. Withdrawing it would copy 4,300 wordings of 16,000 bytes.
-with Server("too_large") as server:
-    server.open_site()
-    server.announce(0, 4300)
-    for n in range(4300):
-        server.announce(n, 1, wording="\N{WRENCH}" * 4000)
-    draft = server.draft(action="withdraw", supersedes={"number": 1, "revision": 1}, wording="Called off")
-    server.check_refused_whole(413, f"/drafts/{draft}/publish", {"version": 1})
-
-
 def deeply_nested(network):
     for _ in range(16):
         network = {"series": [network]}
     return network
-
-
-# Long outages lie over many short ones. That's quick to work out for one well, but would
-# take minutes for a plant of 17,000 parts.
-with Server("too_slow") as server:
-    server.open_site()
-    for n in range(1000):
-        server.announce(2 * n, 1)
-    for n in range(200):
-        server.announce(0, 2000, percent=50)
-    server.check_refused_whole(422, "/plants", era([f"W{n}" for n in range(500)], deeply_nested))
