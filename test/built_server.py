@@ -3,6 +3,7 @@ import datetime, http.client, json, os, subprocess, time
 from concurrent.futures import ThreadPoolExecutor
 
 ADMIN = {"name": "ada", "password": "a long password"}
+COMPACT = {"ensure_ascii": False, "separators": (",", ":")}
 
 
 class Server:
@@ -28,17 +29,17 @@ class Server:
         self.__exit__()
         self.start()
 
-    def send(self, method, path, body=None):
+    def send(self, method, path, body=None, style=COMPACT):
         headers = {"content-type": "application/json"}
         if self.token:
             headers["authorization"] = "Bearer " + self.token
-        text = body and json.dumps(body, ensure_ascii=False, separators=(",", ":")).encode()
+        text = body and json.dumps(body, **style).encode()
         self.connection.request(method, path, text, headers)
         reply = self.connection.getresponse()
         return reply.status, json.loads(reply.read())
 
-    def call(self, method, path, body=None):
-        status, reply = self.send(method, path, body)
+    def call(self, method, path, body=None, style=COMPACT):
+        status, reply = self.send(method, path, body, style)
         assert status < 300, (method, path, status, reply)
         return reply
 
