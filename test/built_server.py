@@ -101,13 +101,13 @@ def hour(n):
     return moment.strftime("%Y-%m-%dT%H:%M:%S.000Z")
 
 
-def era(names, wrap):
-    wells = {"parallel": [wrap({"unit": {"name": name, "rate": 1000}}) for name in names]}
+def era(names, wrap, rate=1000):
+    wells = {"parallel": [wrap({"unit": {"name": name, "rate": rate}}) for name in names]}
     units = [{"name": name, "kind": "well"} for name in names]
     return {"from": hour(0), "plant": {"units": units, "injection": wells, "withdrawal": wells}}
 
 
-def deeply_nested(network):
-    for _ in range(16):
-        network = {"series": [network]}
+def deeply_nested(network, group="series", depth=16):
+    for _ in range(depth):
+        network = {group: [network]}
     return network
