@@ -44,5 +44,6 @@
 - An admin chooses a new person's first password, and can't change their own role or dismiss
   themselves. A dismissed person's name can't be used again.
 - Sizes: 500 units nested 20 groups deep, 1,000,000,000 kWh/h for a unit, 64 characters in its name,
-  4,000 in a wording, and 10,000 drafts. A release that takes over 25 s to work out, or over 64 MiB
-  to save, is refused whole, with 422 or 413.
+  4,000 in a wording, and 10,000 drafts. A plant's JSON may take 16 MiB, and any other body 256 KiB.
+- A release that takes over 25 s to work out, or over 64 MiB to save, is refused whole, with 422 or
+  413.

@@ -9,10 +9,15 @@ import ./roles { DutyOfficer, Engineer }
 import ./state { database, releasing }
 import ./views
 
+// The largest plant takes 9.5 MB if its JSON is indented by four spaces.
+const max_plant_bytes = 16 << 20
+
 // allow(mass-assignment): every field of a Plant is for the duty officer to set.
 pub fn add_routes(edit router: http.Router<Text>) {
   router.read("GET /plants", list_plants)
-  router.with(releasing, group => group.write("POST /plants", set_plant))
+  router.with(http.Options { ..releasing, max_body: max_plant_bytes }, group => {
+    group.write("POST /plants", set_plant)
+  })
 }
 
 data PlantList is Json { plants: List<Era> }
