@@ -250,6 +250,26 @@ test "a trader pages through the bulletins for a span, and through the releases"
   })
 }
 
+// A reply that grows with the years would at last pass a request's limits, and then always fail.
+test "no route's reply has to grow with the site's history" with scenarios {
+  with_server(() => {
+    (emil, olga) = open_site()
+    ada = log_in("ada")
+    publish(olga, announcement(outage("K1", 2, 5)))
+    var sizes = Map<Text, Int>()
+    for from_day in 2..5 {
+      expect set_plant(olga, from_day).status() == 201
+      publish(olga, announcement(outage("K1", 2, 5)))
+      for _ in 0..2 { _ = draft(emil, announcement(outage("K2", 2, 5))) }
+      for (method, path) in scenarios.served_routes() {
+        if method != "GET" or path.contains(":") { continue }
+        size = ada.get("{path}?limit=1&from={april(1)}&to={april(9)}").body.size
+        expect (path, size) == (path, sizes.get_or_insert(path, size))
+      }
+    }
+  })
+}
+
 test "a preview shows what publishing would, and publishes nothing" with scenarios {
   with_server(() => {
     (emil, olga) = open_site()
