@@ -63,7 +63,7 @@ Each role may also do what those above it in the table may.
 | | `PUT /drafts/:id` | Rewrites one, given `{"version", "proposal"}` |
 | | `DELETE /drafts/:id` | Discards one |
 | | `GET /drafts/:id/preview` | The revisions that publishing it now would make, and the capacity during its outage |
-| | `GET /plants` | The plant, and each change to it |
+| | `GET /plants?cursor&limit` | The plant, and each change to it, in order of time |
 | | `POST /password`, `POST /logout` | The first takes `{"old_password", "password"}` |
 | `duty_officer` | `POST /drafts/:id/publish` | Publishes a draft, given the `{"version"}` that was read |
 | | `POST /plants` | Publishes the plant that's in service from a time on |
@@ -76,8 +76,9 @@ A proposal is one of these. An outage may have an `available_percent`, if the un
     {"action": "revise", "supersedes": {"number": 1, "revision": 1}, "outage": {…}, "wording": "…"}
     {"action": "withdraw", "supersedes": {"number": 1, "revision": 2}, "wording": "…"}
 
-`after` is the last number that you've seen. Replies with the same `as_of_release` are from the same
-state. An error is `{"error": code, "message": …}`. A write may be retried with an `Idempotency-Key`.
+`after` is the last number that you've seen, and `cursor` is the `next` of the page before, which
+only the last page lacks. Replies with the same `as_of_release` are from the same state. An error is
+`{"error": code, "message": …}`. A write may be retried with an `Idempotency-Key`.
 
 ## What makes sure of it
 

@@ -43,8 +43,9 @@ OutageIndexes is store.Indexes<Int, Outage> {
 
 pub fn Board.new() -> Board { Board {} }
 
-pub fn Board.eras(self) -> List<Era> {
-  @plants.all().to_list().map(((from, plant)) => Era { from, plant })
+// The store ends a page early if its plants are large.
+pub fn Board.page_of_eras(self, cursor: Str, limit: Int) -> store.Page<Era> {
+  @plants.all().page(cursor, limit, (from, plant) => Era { from, plant })
 }
 
 // The eras that overlap the span, in order.

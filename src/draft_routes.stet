@@ -8,6 +8,7 @@ import server/verbs { Verbs }
 import ./board { Board, Refusal }
 import ./bulletin { Proposal, Signature }
 import ./drafts { Draft }
+import ./paging { Paging }
 import ./roles { DutyOfficer, Engineer }
 import ./state { State, database, releasing }
 import ./views { CapacityView, RevisionView }
@@ -34,8 +35,6 @@ fn view_of(id: Str, draft: Draft) -> DraftView {
   DraftView { id, version: draft.version, proposal: draft.proposal }
 }
 
-type PageSize = Int where 1 <= it <= 200
-data Paging is http.Query { cursor: Text = "", limit: PageSize = 50 }
 data DraftPage is Json { drafts: List<DraftView>, next: Text? }
 
 fn list(staff: Engineer, request: Request, paging: Paging) -> DraftPage {

@@ -4,6 +4,7 @@ import json { Json }
 import server/http { Created, Reply, Request, Response }
 import server/verbs { Verbs }
 import ./bulletin { Signature }
+import ./paging { Paging }
 import ./plant { Era }
 import ./roles { DutyOfficer, Engineer }
 import ./state { database, releasing }
@@ -20,10 +21,11 @@ pub fn add_routes(edit router: http.Router<Text>) {
   })
 }
 
-data PlantList is Json { plants: List<Era> }
+data PlantPage is Json { plants: List<Era>, next: Text? }
 
-fn list_plants(_: Engineer, request: Request) -> Response {
-  list = database.read(request, state => PlantList { plants: state.board.eras() })
+fn list_plants(_: Engineer, request: Request, paging: Paging) -> Response {
+  page = database.read(request, state => state.board.page_of_eras(paging.cursor, paging.limit))
+  list = PlantPage { plants: page.items, next: page.next }
   http.json(200, json.encode_deep(list) catch _ { panic("a plant that's too deep is refused") })
 }
 

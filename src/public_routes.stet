@@ -8,6 +8,7 @@ import server/http { Anyone, Request }
 import server/saved_state
 import server/verbs { Verbs }
 import ./bulletin { RevisionId }
+import ./paging { PageSize }
 import ./state { read_board }
 import ./timeline { Span, Time }
 import ./views { BulletinPage, CapacityView, ReleaseView, RevisionView }
@@ -25,8 +26,6 @@ pub fn add_routes(edit router: http.Router<Text>) {
 }
 
 const one_year = 24h * 365
-
-type PageSize = Int where 1 <= it <= 200
 
 data CapacityQuery is http.Query { from: Time?, to: Time? }
 data CapacityReply is Json { as_of_release: Int, capacity: Flat<CapacityView> }

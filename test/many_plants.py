@@ -11,7 +11,7 @@ with Server("data") as server:
 
     seen, page = [], {"next": ""}
     while "next" in page:
-        page = server.call("GET", f"/plants?cursor={page['next']}")
+        page = server.call("GET", f"/plants?limit=200&cursor={page['next']}")
         assert all(each["plant"] == plant for each in page["plants"])
         seen += [each["from"] for each in page["plants"]]
     assert seen == starts

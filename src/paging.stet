@@ -1,0 +1,7 @@
+// How much of a list one request may ask for.
+import server/http
+
+pub type PageSize = Int where 1 <= it <= 200
+
+// `cursor` is the `next` of the page before.
+pub data Paging is http.Query { cursor: Text = "", limit: PageSize = 50 }
