@@ -1,0 +1,49 @@
+#!/usr/bin/env python3
+"""Makes small changes beneath many long bulletins, on the built server.
+
+None may take anything like as long as those bulletins took to work out. If it did, it would be
+refused for its time on a site with a few more of them.
+"""
+import time
+from built_server import Server, deeply_nested, era, hour
+
+HOURS = 200
+
+
+def timed(work):
+    began = time.monotonic()
+    work()
+    return time.monotonic() - began
+
+
+def supersede(number, **proposal):
+    current = {"number": number, "revision": server.call("GET", f"/bulletins/{number}")["revision"]}
+    draft = server.draft(supersedes=current, wording="Corrected", **proposal)
+    server.call("POST", f"/drafts/{draft}/publish", {"version": 1})
+
+
+def revise_first(start, end):
+    outage = {"unit": "W0", "from": hour(start), "to": hour(end), "available_percent": 90}
+    supersede(1, action="revise", outage=outage)
+
+
+with Server("data") as server:
+    server.open_site()
+    names = [f"W{n}" for n in range(500)]
+    server.call("POST", "/plants", era(names, deeply_nested))
+    server.announce(0, HOURS, percent=90)
+    for start in range(0, HOURS, 2):
+        server.announce(start, 1)
+    long_ones = timed(lambda: [server.announce(0, HOURS, percent=50) for _ in range(40)])
+
+    last_plant = dict(era(names, deeply_nested, rate=900), **{"from": hour(HOURS - 1)})
+    seconds = {
+        "a new wording": timed(lambda: revise_first(0, HOURS)),
+        "an earlier end": timed(lambda: revise_first(0, HOURS - 1)),
+        "a later start and end": timed(lambda: revise_first(2, HOURS)),
+        "a short outage's withdrawal": timed(lambda: supersede(50, action="withdraw")),
+        "a plant for the last hour": timed(lambda: server.call("POST", "/plants", last_plant)),
+    }
+    for change, taken in seconds.items():
+        print(f"{change}: {taken:.2f} s, and the long bulletins took {long_ones:.2f} s")
+    assert max(seconds.values()) < long_ones / 4
