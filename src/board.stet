@@ -12,7 +12,7 @@ import ./capacity {
   overlaps_are_among, plant_at,
 }
 import ./plant { Era, Plant, UnitKind }
-import ./timeline { Direction, Period, Span, Time, Timeline, rate_at, runs }
+import ./timeline { Direction, Period, Span, Time, Timeline, is_in_any, rate_at, runs }
 
 pub type Board {
   // Each plant is in service from its key until the next one.
@@ -228,6 +228,13 @@ fn Board.revise(edit self, new: Correction) -> RevisionId {
   claim @adds_to_next_release(old self)
   claim if (old self).is_sound() { @is_sound() }
 
+  // Later bulletins are worked out again only for times at which the outage has changed.
+  claim before Board.add_linked_revisions(_, _, spans) {
+    latest(old @revisions, new.supersedes.number) is some(was) and every at: Moment {
+      if is_in_any(spans, at) { not new.outage.acts_like(was.outage, at) }
+    }
+  }
+
   number = new.supersedes.number
   old_span = @current(number).outage.span()
   id = @add_outage(number, :revised, new.outage, new.wording)
@@ -306,6 +313,11 @@ fn Board.add_outage(
 fn Board.add_linked_revisions(edit self, changed_number: Int, changed_spans: [Span]) {
   claim @adds_to_next_release(old self)
   claim if (old self).awaits_links(changed_number, changed_spans) { @is_sound() }
+
+  // However long a bulletin lasts, no capacity is worked out for a time that hasn't changed.
+  claim before capacity.available(_, _, worked) {
+    any changed in changed_spans { changed.from <= worked.from and worked.to <= changed.to }
+  }
 
   (exposed, span) = @exposed_to(changed_number, changed_spans) else return
   eras = @eras_during(span)

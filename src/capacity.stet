@@ -18,6 +18,15 @@ pub fn Outage.span(self) -> Span { Span { from: @from, to: @to } }
 
 pub spec fn Outage.covers(self, at: Moment) -> Bool { @from <= at < @to }
 
+// Whether, at this moment, the two take the same away from the same unit, or neither takes
+// anything.
+pub spec fn Outage.acts_like(self, other: Outage, at: Moment) -> Bool {
+  @covers(at) == other.covers(at)
+    and if @covers(at) {
+      @unit == other.unit and @available_percent == other.available_percent
+    }
+}
+
 // The percent of its rate that a unit has at a moment, which is what its worst outage leaves.
 pub spec fn share_at(outages: [Outage], unit: Str, at: Moment) -> Int {
   claim 0 <= result <= 100

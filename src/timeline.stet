@@ -15,6 +15,10 @@ pub data Span { from: Moment, to: Moment } where from < to
 
 pub fn Span.overlaps(self, other: Span) -> Bool { @from < other.to and other.from < @to }
 
+pub spec fn is_in_any(spans: [Span], at: Moment) -> Bool {
+  any span in spans { span.from <= at < span.to }
+}
+
 // The shortest span that covers both.
 pub fn Span.joined(self, other: Span) -> Span {
   Span { from: min(@from, other.from), to: max(@to, other.to) }
