@@ -7,9 +7,9 @@ import ./bulletin {
   Withdrawal, Wording,
 }
 import ./capacity {
-  Outage, available_is_within_full, capacity_at, is_among, loss_at, losses_add_up,
-  no_outage_adds_capacity, same_outages_same_capacity, no_loss_outside, only_overlaps_count,
-  overlaps_are_among, plant_at,
+  Outage, available_is_within_full, capacity_at, has_likes_in, is_among, like_outages_same_loss,
+  loss_at, losses_add_up, no_outage_adds_capacity, same_outages_same_capacity, no_loss_outside,
+  only_overlaps_count, overlaps_are_among, plant_at,
 }
 import ./plant { Era, Plant, UnitKind }
 import ./timeline { Direction, Period, Span, Time, Timeline, is_in_any, rate_at, runs }
@@ -225,6 +225,7 @@ fn Board.add_bulletin(edit self, new: Announcement) -> RevisionId {
 }
 
 fn Board.revise(edit self, new: Correction) -> RevisionId {
+  proved require @outages.row(new.supersedes.number) is not none  // It hasn't been withdrawn.
   claim @adds_to_next_release(old self)
   claim if (old self).is_sound() { @is_sound() }
 
@@ -236,13 +237,14 @@ fn Board.revise(edit self, new: Correction) -> RevisionId {
   }
 
   number = new.supersedes.number
-  old_span = @current(number).outage.span()
+  changed_spans = new.outage.changes_from(@current(number).outage)
   id = @add_outage(number, :revised, new.outage, new.wording)
   proof if (old self).is_sound() {
-    only_exposed_are_wrong(old self, self, number, [old_span, new.outage.span()])
+    prove (old self).counts_outage_of(number)
+    only_exposed_are_wrong(old self, self, number, changed_spans)
   }
 
-  @add_linked_revisions(number, [old_span, new.outage.span()])
+  @add_linked_revisions(number, changed_spans)
   id
 }
 
@@ -307,9 +309,9 @@ fn Board.add_outage(
   })
 }
 
-// A bulletin's losses depend only on the plant and on the lower-numbered outages that it overlaps.
-// So this looks at those above `changed_number` that overlap a changed span, and revises the ones
-// whose losses are now different.
+// A bulletin's loss at a moment depends only on the plant and the lower-numbered outages at that
+// moment. So this works out the losses of those above `changed_number` during the changed spans,
+// and revises the ones whose losses are now different.
 fn Board.add_linked_revisions(edit self, changed_number: Int, changed_spans: [Span]) {
   claim @adds_to_next_release(old self)
   claim if (old self).awaits_links(changed_number, changed_spans) { @is_sound() }
@@ -319,9 +321,9 @@ fn Board.add_linked_revisions(edit self, changed_number: Int, changed_spans: [Sp
     any changed in changed_spans { changed.from <= worked.from and worked.to <= changed.to }
   }
 
-  (exposed, span) = @exposed_to(changed_number, changed_spans) else return
-  eras = @eras_during(span)
-  rows = @outages_during(span)
+  reach = timeline.covering(changed_spans) else return
+  eras = @eras_during(reach)
+  rows = @outages_during(reach)
   var earlier = List<Outage>()
   spec was_ready = @awaits_links(changed_number, changed_spans)
   for done, (number, outage) in rows {
@@ -333,49 +335,34 @@ fn Board.add_linked_revisions(edit self, changed_number: Int, changed_spans: [Sp
     invariant if was_ready {
       every any_number: Int {
         @has_right_losses(any_number)
-          or (exposed.has(any_number) and done < rows.size and any_number >= rows[done].0)
+          or (@awaits_link(any_number, changed_number, changed_spans)
+            and done < rows.size
+            and any_number >= rows[done].0)
       }
     }
 
-    if exposed.has(number) {
-      losses = capacity.extra_loss(eras, earlier, outage)
-      proof lists_earlier(@outages, span, rows, done, earlier)
-      proof span_is_enough(@plants, eras, outages_below(@outages, number), earlier, outage, losses)
+    if number > changed_number {
+      stated = @current(number).losses
+      losses = capacity.reworked_loss(eras, earlier, outage, stated, changed_spans)
+      proof lists_earlier(@outages, reach, rows, done, earlier)
+      proof if was_ready {
+        reworking_is_enough(
+          @plants,
+          eras,
+          outages_below(@outages, number),
+          earlier,
+          outage,
+          stated,
+          losses,
+          changed_spans,
+        )
+      }
+
       @restate_losses(number, losses)
     }
 
     earlier.push(outage)
   }
-}
-
-// The bulletins above `changed_number` that overlap a changed span, and a span that covers them.
-fn Board.exposed_to(self, changed_number: Int, changed_spans: [Span]) -> (Set<Int>, Span)? {
-  claim every number: Int {
-    if @is_exposed(number, changed_number, changed_spans) {
-      result is some((found, _)) and found.has(number)
-    }
-  }
-
-  claim if result is some((found, covering)) { are_within(@outages, found, covering) }
-
-  var exposed = Set<Int>(), reach: Span? = none
-  for spans_done, span in changed_spans {
-    rows = @outages_during(span)
-    for done, (number, outage) in rows {
-      invariant are_within(@outages, exposed, reach)
-      invariant every other: Int {
-        if @is_exposed(other, changed_number, changed_spans[..spans_done]) { exposed.has(other) }
-      }
-
-      invariant every i in 0..done { rows[i].0 <= changed_number or exposed.has(rows[i].0) }
-
-      if number <= changed_number { continue }
-      exposed.add(number)
-      reach = outage.span().joined(reach else outage.span())
-    }
-  }
-
-  (exposed, try reach)
 }
 
 fn Board.restate_losses(edit self, number: Int, take losses: Timeline) {

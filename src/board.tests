@@ -67,6 +67,13 @@ test "a linked revision still counts the outages that the change didn't touch" {
   expect board.losses(3) == [period(1, 7, 400, 0), period(7, 8, 600, 0), period(8, 9, 400, 0)]
 }
 
+test "moving both ends of an outage gives one linked revision, to just those that it changes" {
+  var board = board_with([outage("K1", 3, 6), outage("K2", 1, 9), outage("D1", 1, 9)])
+  release = board.move(id(1, 1), outage("K1", 4, 8))
+  expect board.revisions_in(release) == [id(1, 2), id(2, 2)]
+  expect board.losses(2) == [period(1, 4, 400, 0), period(4, 8, 600, 0), period(8, 9, 400, 0)]
+}
+
 test "new wording alone revises no other bulletin" {
   var board = board_with([outage("K1", 1, 3), outage("K2", 2, 4)])
   release = board.move(id(1, 1), outage("K1", 1, 3))

@@ -118,6 +118,22 @@ spec fn is_charge(plants: Plants, earlier: [Outage], outage: Outage, losses: [Pe
   }
 }
 
+// The same, but for the part of the outage that's in one of the spans.
+spec fn is_charge_outside(
+  plants: Plants,
+  earlier: [Outage],
+  outage: Outage,
+  losses: [Period],
+  spans: [Span],
+) -> Bool {
+  opaque
+  every direction: Direction, at: Moment {
+    (outage.covers(at) and is_in_any(spans, at))
+      or rate_at(losses, direction, at)
+        == loss_at(plant_in(plants, at), earlier, outage, direction, at)
+  }
+}
+
 // Whether capacity is worked out from the outage that a bulletin tells traders about, or from none
 // if it's withdrawn.
 spec fn Board.counts_outage_of(self, number: Int) -> Bool {
@@ -148,18 +164,21 @@ pub spec fn Board.is_sound(self) -> Bool {
 }
 
 // Whether a change at `changed_number`, during one of the spans, could alter this bulletin's
-// losses.
-spec fn Board.is_exposed(self, number: Int, changed_number: Int, spans: [Span]) -> Bool {
+// losses, and they're right for every other time.
+spec fn Board.awaits_link(self, number: Int, changed_number: Int, spans: [Span]) -> Bool {
   outage = @outages.row(number) else return false
-  number > changed_number and any span in spans { is_during(outage, span) }
+  number > changed_number
+    and (any span in spans { is_during(outage, span) })
+    and latest(@revisions, number) is some(current)
+    and is_charge_outside(@plants, outages_below(@outages, number), outage, current.losses, spans)
 }
 
-// Whether the board is sound, but for the losses of the bulletins that are exposed to a change.
+// Whether the board is sound, but for the losses that a change could alter.
 spec fn Board.awaits_links(self, changed_number: Int, spans: [Span]) -> Bool {
   opaque
   is_numbered_from_one(@revisions) and every number: Int {
     @counts_outage_of(number)
-      and (@has_right_losses(number) or @is_exposed(number, changed_number, spans))
+      and (@has_right_losses(number) or @awaits_link(number, changed_number, spans))
   }
 }
 
@@ -175,16 +194,6 @@ spec fn Board.differs_only_in(self, before: Board, number: Int) -> Bool {
           and identical(latest(@revisions, other), latest(before.revisions, other))
       }
     }
-}
-
-// Whether each of these bulletins has an outage that's within the span.
-spec fn are_within(outages: Outages, numbers: Set<Int>, reach: Span?) -> Bool {
-  every number in numbers {
-    outages.row(number) is some(outage)
-      and reach is some(span)
-      and span.from <= outage.from
-      and outage.to <= span.to
-  }
 }
 
 spec fn Board.keeps_releases_of(self, before: Board) -> Bool {

@@ -4,7 +4,7 @@ part proofs/capacity
 import json { Json }
 import ./network { Network, Shares, UnitName, less_share_less_flow }
 import ./plant { Era, Plant }
-import ./timeline { Direction, Period, Span, Time, Timeline, rate_at, runs }
+import ./timeline { Direction, Period, Span, Time, Timeline, is_in_any, rate_at, runs }
 
 pub type Percent = Int where 0 <= it <= 99
 
@@ -25,6 +25,27 @@ pub spec fn Outage.acts_like(self, other: Outage, at: Moment) -> Bool {
     and if @covers(at) {
       @unit == other.unit and @available_percent == other.available_percent
     }
+}
+
+// The times at which it makes a difference to put this outage in place of `was`.
+pub fn Outage.changes_from(self, was: Outage) -> List<Span> {
+  claim every at: Moment { is_in_any(result, at) == not @acts_like(was, at) }
+
+  if not @span().overlaps(was.span()) { return [was.span(), @span()] }
+  if @unit != was.unit or @available_percent != was.available_percent {
+    return [@span().joined(was.span())]
+  }
+
+  var spans = List<Span>()
+  if @from != was.from {
+    spans.push(Span { from: min(@from, was.from), to: max(@from, was.from) })
+  }
+
+  if @to != was.to {
+    spans.push(Span { from: min(@to, was.to), to: max(@to, was.to) })
+  }
+
+  spans
 }
 
 // The percent of its rate that a unit has at a moment, which is what its worst outage leaves.
@@ -155,6 +176,55 @@ pub fn extra_loss(eras: [Era], earlier: [Outage], outage: Outage) -> Timeline {
 
   outages.push(outage)
   timeline.difference(without_it, available(eras, outages, outage.span()), outage.span())
+}
+
+// An outage's losses, worked out again during the spans, and kept as they are for any other time.
+pub fn reworked_loss(
+  eras: [Era],
+  earlier: [Outage],
+  outage: Outage,
+  take losses: Timeline,
+  spans: [Span],
+) -> Timeline {
+  claim every direction: Direction, at: Moment {
+    rate_at(result, direction, at)
+      == if outage.covers(at) and is_in_any(spans, at) {
+        loss_at(plant_at(eras, at), earlier, outage, direction, at)
+      } else {
+        rate_at(old losses, direction, at)
+      }
+  }
+
+  for done, span in spans {
+    invariant every direction: Direction, at: Moment {
+      rate_at(losses, direction, at)
+        == if outage.covers(at) and is_in_any(spans[..done], at) {
+          loss_at(plant_at(eras, at), earlier, outage, direction, at)
+        } else {
+          rate_at(old losses, direction, at)
+        }
+    }
+
+    if not span.overlaps(outage.span()) { continue }
+    part = Outage { ..outage, from: max(outage.from, span.from), to: min(outage.to, span.to) }
+    prove every direction: Direction, at: Moment {
+      loss_at(plant_at(eras, at), earlier, part, direction, at)
+        == if part.covers(at) {
+          loss_at(plant_at(eras, at), earlier, outage, direction, at)
+        } else {
+          0
+        }
+    } by {
+      no_loss_outside(plant_at(eras, at), earlier, part, direction, at)
+      if part.covers(at) {
+        like_outages_same_loss(plant_at(eras, at), earlier, part, earlier, outage, direction, at)
+      }
+    }
+
+    losses = timeline.spliced(losses, part.span(), extra_loss(eras, earlier, part))
+  }
+
+  losses
 }
 
 // The first time after `at` that an outage ends or begins or the plant changes, or else `limit`.

@@ -24,6 +24,17 @@ pub fn Span.joined(self, other: Span) -> Span {
   Span { from: min(@from, other.from), to: max(@to, other.to) }
 }
 
+// The shortest span that covers them all.
+pub fn covering(spans: [Span]) -> Span? {
+  claim every span in spans {
+    result is some(all) and all.from <= span.from and span.to <= all.to
+  }
+
+  var reach = try spans.first()
+  for span in spans { reach = reach.joined(span) }
+  reach
+}
+
 // Every Time from this one on. Adding `forever` wouldn't do, since that's only 31 years.
 pub fn onward(from: Time) -> Span {
   claim result.from == from and every later: Time { later < result.to }
@@ -70,10 +81,10 @@ pub spec fn runs(periods: [Period], from: Moment, to: Moment) -> Bool {
     })
 }
 
-// Adds a period that begins where the timeline ends.
+// Adds a period to the end, as part of the last one if it carries that on.
 pub fn extend(edit timeline: Timeline, period: Period) {
   proved require period.from < period.to
-  proved require if timeline.last() is some(last) { last.from < last.to and last.to == period.from }
+  proved require if timeline.last() is some(last) { last.from < last.to }
   claim every from: Moment {
     if runs(old timeline, from, period.from) { runs(timeline, from, period.to) }
   }
@@ -84,12 +95,46 @@ pub fn extend(edit timeline: Timeline, period: Period) {
   }
 
   if edit timeline.last() is some(last)
+      and last.to == period.from
       and last.injection == period.injection
       and last.withdrawal == period.withdrawal {
     last.to = period.to
   } else {
     timeline.push(period)
   }
+}
+
+// The periods, with `part` in place of what they had during `span`.
+pub fn spliced(periods: [Period], span: Span, part: [Period]) -> Timeline {
+  claim every direction: Direction, at: Moment {
+    rate_at(result, direction, at)
+      == rate_at(part, direction, at)
+        + if span.from <= at < span.to { 0 } else { rate_at(periods, direction, at) }
+  }
+
+  leading = periods.map(period => Period { ..period, to: min(period.to, span.from) })
+  trailing = periods.map(period => Period { ..period, from: max(period.from, span.to) })
+  prove every direction: Direction, at: Moment {
+    rate_at(leading, direction, at)
+      == if at < span.from { rate_at(periods, direction, at) } else { 0 }
+  }
+
+  prove every direction: Direction, at: Moment {
+    rate_at(trailing, direction, at)
+      == if at >= span.to { rate_at(periods, direction, at) } else { 0 }
+  }
+
+  pieces = leading + part + trailing
+  var timeline = Timeline()
+  for done, period in pieces {
+    invariant every direction: Direction, at: Moment {
+      rate_at(timeline, direction, at) == rate_at(pieces[..done], direction, at)
+    }
+
+    if period.from < period.to { extend(edit timeline, period) }
+  }
+
+  timeline
 }
 
 // Subtracts one timeline from another that covers the same span.

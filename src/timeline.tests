@@ -13,6 +13,15 @@ test "a difference has a new period just where its rates change" {
     == [period(1, 2, 0, 0), period(2, 6, 3, 0), period(6, 9, 3, -1)]
 }
 
+test "a splice cuts the periods at its ends, and leaves no seam where the rates carry on" {
+  periods = [period(1, 4, 5, 0), period(4, 9, 7, 0)]
+  expect spliced(periods, days(2, 6), [period(2, 6, 7, 0)])
+    == [period(1, 2, 5, 0), period(2, 9, 7, 0)]
+  expect spliced(periods, days(5, 6), [period(5, 6, 7, 1)])
+    == [period(1, 4, 5, 0), period(4, 5, 7, 0), period(5, 6, 7, 1), period(6, 9, 7, 0)]
+  expect spliced(periods, days(3, 5), [period(3, 4, 5, 0), period(4, 5, 7, 0)]) == periods
+}
+
 type Nudge = Int where -2_000_000 <= it <= 2_000_000
 
 // The years come from how the library writes a moment, and not from our own constants.

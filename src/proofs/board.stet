@@ -71,7 +71,7 @@ proof fn span_is_enough(
   }
 }
 
-// Losses stay right if the plants and the earlier outages are the same during the outage.
+// Losses stay right for each moment at which the plant and the earlier outages are as they were.
 proof fn losses_stay_right(
   old_plants: Plants,
   plants: Plants,
@@ -79,79 +79,121 @@ proof fn losses_stay_right(
   earlier: [Outage],
   outage: Outage,
   losses: [Period],
+  spans: [Span],
 ) {
   require is_charge(old_plants, old_earlier, outage, losses)
-  require every from: Moment {
-    if from < outage.to { identical(plants.row(from), old_plants.row(from)) }
+  require every at: Moment {
+    if outage.covers(at) and not is_in_any(spans, at) {
+      identical(plant_in(plants, at), plant_in(old_plants, at))
+        and has_likes_in(old_earlier, earlier, at)
+        and has_likes_in(earlier, old_earlier, at)
+    }
   }
 
-  require overlaps_are_among(old_earlier, earlier, outage),
-    overlaps_are_among(earlier, old_earlier, outage)
-  claim is_charge(plants, earlier, outage, losses)
+  claim is_charge_outside(plants, earlier, outage, losses, spans)
+  claim is_charge(plants, earlier, outage, losses) or any span in spans { is_during(outage, span) }
 
   prove every direction: Direction, at: Moment {
-    rate_at(losses, direction, at) == loss_at(plant_in(plants, at), earlier, outage, direction, at)
+    (outage.covers(at) and is_in_any(spans, at))
+      or rate_at(losses, direction, at)
+        == loss_at(plant_in(plants, at), earlier, outage, direction, at)
   } by {
-    only_overlaps_count(plant_in(plants, at), earlier, old_earlier, outage, direction, at)
     no_loss_outside(plant_in(old_plants, at), old_earlier, outage, direction, at)
+    no_loss_outside(plant_in(plants, at), earlier, outage, direction, at)
+    if outage.covers(at) and not is_in_any(spans, at) {
+      like_outages_same_loss(
+        plant_in(plants, at),
+        earlier,
+        outage,
+        old_earlier,
+        outage,
+        direction,
+        at,
+      )
+    }
   }
 }
 
-// A change to one bulletin leaves the others right, unless they're exposed to it.
+// Whether, if `a` is an outage at this moment, `b` acts like it.
+spec fn is_matched(a: Outage?, b: Outage?, at: Moment) -> Bool {
+  if a is some(outage) and outage.covers(at) { b is some(other) and other.acts_like(outage, at) }
+}
+
+proof fn lower_outages_have_likes(a: Outages, b: Outages, number: Int, at: Moment) {
+  require every lower: Int {
+    if lower < number { is_matched(a.row(lower), b.row(lower), at) }
+  }
+
+  claim has_likes_in(outages_below(a, number), outages_below(b, number), at)
+}
+
+// A change to one bulletin leaves the others right, but for later ones during the changed spans.
 proof fn only_exposed_are_wrong(before: Board, after: Board, changed: Int, spans: [Span]) {
   require before.is_sound(), changed >= 1, after.differs_only_in(before, changed)
   require after.counts_outage_of(changed), after.has_right_losses(changed)
-  require if before.outages.row(changed) is some(outage) {
-    any span in spans { span.from == outage.from and span.to == outage.to }
-  }
-
-  require if after.outages.row(changed) is some(outage) {
-    any span in spans { span.from == outage.from and span.to == outage.to }
+  require every at: Moment {
+    is_in_any(spans, at)
+      or (is_matched(before.outages.row(changed), after.outages.row(changed), at)
+        and is_matched(after.outages.row(changed), before.outages.row(changed), at))
   }
 
   claim after.awaits_links(changed, spans)
 
   prove every number: Int {
     after.counts_outage_of(number)
-      and (after.has_right_losses(number) or after.is_exposed(number, changed, spans))
+      and (after.has_right_losses(number) or after.awaits_link(number, changed, spans))
   } by {
     if number != changed
-        and not after.is_exposed(number, changed, spans)
         and after.outages.row(number) is some(outage)
         and latest(after.revisions, number) is some(current) {
+      old_earlier = outages_below(before.outages, number)
+      earlier = outages_below(after.outages, number)
+      its_spans = if number > changed { spans } else { [] }
+      prove every at: Moment {
+        is_in_any(its_spans, at)
+          or (has_likes_in(old_earlier, earlier, at) and has_likes_in(earlier, old_earlier, at))
+      } by {
+        if not is_in_any(its_spans, at) {
+          lower_outages_have_likes(before.outages, after.outages, number, at)
+          lower_outages_have_likes(after.outages, before.outages, number, at)
+        }
+      }
+
       losses_stay_right(
-        before.plants,
-        after.plants,
-        outages_below(before.outages, number),
-        outages_below(after.outages, number),
-        outage,
-        current.losses,
+        before.plants, after.plants, old_earlier, earlier, outage, current.losses, its_spans,
       )
     }
   }
 }
 
-// A new plant leaves the bulletins right that end by the time it begins.
+// A new plant leaves the bulletins right until it begins.
 proof fn only_later_are_wrong(before: Board, after: Board, span: Span) {
   require before.is_sound(), after.plants.differs_only_at(before.plants, span.from)
   require identical(after.outages, before.outages), identical(after.revisions, before.revisions)
   require every later: Time { later < span.to }
   claim after.awaits_links(0, [span])
 
+  prove every at: Moment {
+    if at < span.from {
+      identical(plant_in(after.plants, at), plant_in(before.plants, at))
+    }
+  }
+
   prove every number: Int {
     after.counts_outage_of(number)
-      and (after.has_right_losses(number) or after.is_exposed(number, 0, [span]))
+      and (after.has_right_losses(number) or after.awaits_link(number, 0, [span]))
   } by {
     if after.outages.row(number) is some(outage)
-        and outage.to <= span.from
         and latest(after.revisions, number) is some(current) {
       earlier = outages_below(before.outages, number)
-      losses_stay_right(before.plants, after.plants, earlier, earlier, outage, current.losses)
+      losses_stay_right(before.plants, after.plants, earlier, earlier, outage, current.losses, [
+        span,
+      ])
     }
   }
 }
 
-// The rows above an outage that's within their span have all the earlier ones that overlap it.
+// The rows above an outage have all the earlier ones, for any moment in their span.
 proof fn lists_earlier(
   outages: Outages,
   span: Span,
@@ -160,10 +202,63 @@ proof fn lists_earlier(
   earlier: [Outage],
 ) {
   require lists_outages(rows, outages, span), 0 <= index < rows.size
-  require span.from <= rows[index].1.from and rows[index].1.to <= span.to
   require earlier.size == index and every i in 0..index { earlier[i] == rows[i].1 }
-  claim overlaps_are_among(outages_below(outages, rows[index].0), earlier, rows[index].1)
-  claim overlaps_are_among(earlier, outages_below(outages, rows[index].0), rows[index].1)
+  claim every at: Moment {
+    if span.from <= at < span.to {
+      is_among(outages_below(outages, rows[index].0), at, earlier, at)
+        and is_among(earlier, at, outages_below(outages, rows[index].0), at)
+    }
+  }
+}
+
+// Losses that were right outside the spans are right once they've been reworked during them.
+proof fn reworking_is_enough(
+  plants: Plants,
+  eras: [Era],
+  all_earlier: [Outage],
+  earlier: [Outage],
+  outage: Outage,
+  old_losses: [Period],
+  losses: [Period],
+  spans: [Span],
+) {
+  require is_charge(plants, all_earlier, outage, old_losses)
+    or is_charge_outside(plants, all_earlier, outage, old_losses, spans)
+  require every at: Moment {
+    if is_in_any(spans, at) {
+      identical(plant_at(eras, at), plant_in(plants, at))
+        and is_among(all_earlier, at, earlier, at)
+        and is_among(earlier, at, all_earlier, at)
+    }
+  }
+
+  require every direction: Direction, at: Moment {
+    rate_at(losses, direction, at)
+      == if outage.covers(at) and is_in_any(spans, at) {
+        loss_at(plant_at(eras, at), earlier, outage, direction, at)
+      } else {
+        rate_at(old_losses, direction, at)
+      }
+  }
+
+  claim is_charge(plants, all_earlier, outage, losses)
+
+  prove every direction: Direction, at: Moment {
+    rate_at(losses, direction, at)
+      == loss_at(plant_in(plants, at), all_earlier, outage, direction, at)
+  } by {
+    if is_in_any(spans, at) {
+      like_outages_same_loss(
+        plant_in(plants, at),
+        earlier,
+        outage,
+        all_earlier,
+        outage,
+        direction,
+        at,
+      )
+    }
+  }
 }
 
 proof fn listed_outages_are_enough(board: Board, rows: [(Int, Outage)], span: Span) {

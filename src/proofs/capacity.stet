@@ -53,6 +53,53 @@ pub proof fn same_outages_same_capacity(
   more_outages_less_capacity(plant, b, b_at, a, a_at, direction)
 }
 
+// Whether each outage of `a` at this moment acts like one of `b`.
+pub spec fn has_likes_in(a: [Outage], b: [Outage], at: Moment) -> Bool {
+  every outage in a {
+    if outage.covers(at) {
+      any other in b { other.acts_like(outage, at) }
+    }
+  }
+}
+
+proof fn like_outages_same_capacity(
+  plant: Plant?,
+  a: [Outage],
+  b: [Outage],
+  direction: Direction,
+  at: Moment,
+) {
+  require has_likes_in(a, b, at), has_likes_in(b, a, at)
+  claim capacity_at(plant, a, direction, at) == capacity_at(plant, b, direction, at)
+
+  prove every unit: Text { share_at(a, unit, at) == share_at(b, unit, at) }
+
+  if plant is some(in_service) {
+    same_share_same_flow(
+      network_for(in_service, direction),
+      unit => share_at(a, unit, at),
+      unit => share_at(b, unit, at),
+    )
+  }
+}
+
+// A loss at one moment depends only on what the outages do at that moment.
+pub proof fn like_outages_same_loss(
+  plant: Plant?,
+  a: [Outage],
+  after_a: Outage,
+  b: [Outage],
+  after_b: Outage,
+  direction: Direction,
+  at: Moment,
+) {
+  require has_likes_in(a, b, at), has_likes_in(b, a, at), after_a.acts_like(after_b, at)
+  claim loss_at(plant, a, after_a, direction, at) == loss_at(plant, b, after_b, direction, at)
+
+  like_outages_same_capacity(plant, a, b, direction, at)
+  like_outages_same_capacity(plant, a + [after_a], b + [after_b], direction, at)
+}
+
 pub proof fn no_loss_outside(
   plant: Plant?,
   earlier: [Outage],
