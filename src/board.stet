@@ -240,7 +240,6 @@ fn Board.revise(edit self, new: Correction) -> RevisionId {
   changed_spans = new.outage.changes_from(@current(number).outage)
   id = @add_outage(number, :revised, new.outage, new.wording)
   proof if (old self).is_sound() {
-    prove (old self).counts_outage_of(number)
     only_exposed_are_wrong(old self, self, number, changed_spans)
   }
 

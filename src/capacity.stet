@@ -111,7 +111,6 @@ pub fn available(eras: [Era], outages: [Outage], span: Span) -> Timeline {
   var periods = Timeline(), running = List<Outage>(), begun = 0, at = span.from
   while at < span.to {
     invariant span.from <= at <= span.to and 0 <= begun <= by_start.size
-    invariant runs(periods, span.from, at)
     invariant every direction: Direction, moment: Moment {
       rate_at(periods, direction, moment)
         == if span.from <= moment < at {
@@ -195,16 +194,7 @@ pub fn reworked_loss(
       }
   }
 
-  for done, span in spans {
-    invariant every direction: Direction, at: Moment {
-      rate_at(losses, direction, at)
-        == if outage.covers(at) and is_in_any(spans[..done], at) {
-          loss_at(plant_at(eras, at), earlier, outage, direction, at)
-        } else {
-          rate_at(old losses, direction, at)
-        }
-    }
-
+  for span in spans {
     if not span.overlaps(outage.span()) { continue }
     part = Outage { ..outage, from: max(outage.from, span.from), to: min(outage.to, span.to) }
     prove every direction: Direction, at: Moment {

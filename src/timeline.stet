@@ -156,7 +156,6 @@ pub fn difference(larger: [Period], smaller: [Period], span: Span) -> Timeline {
         and smaller[j].from <= reached < smaller[j].to
     }
 
-    invariant runs(timeline, span.from, reached)
     invariant every direction: Direction, at: Moment {
       rate_at(timeline, direction, at)
         == if at < reached {

@@ -99,7 +99,6 @@ proof fn losses_stay_right(
         == loss_at(plant_in(plants, at), earlier, outage, direction, at)
   } by {
     no_loss_outside(plant_in(old_plants, at), old_earlier, outage, direction, at)
-    no_loss_outside(plant_in(plants, at), earlier, outage, direction, at)
     if outage.covers(at) and not is_in_any(spans, at) {
       like_outages_same_loss(
         plant_in(plants, at),
@@ -154,8 +153,9 @@ proof fn only_exposed_are_wrong(before: Board, after: Board, changed: Int, spans
           or (has_likes_in(old_earlier, earlier, at) and has_likes_in(earlier, old_earlier, at))
       } by {
         if not is_in_any(its_spans, at) {
-          lower_outages_have_likes(before.outages, after.outages, number, at)
+          // The lower-numbered outages match up in both directions.
           lower_outages_have_likes(after.outages, before.outages, number, at)
+          lower_outages_have_likes(before.outages, after.outages, number, at)
         }
       }
 
@@ -172,12 +172,6 @@ proof fn only_later_are_wrong(before: Board, after: Board, span: Span) {
   require identical(after.outages, before.outages), identical(after.revisions, before.revisions)
   require every later: Time { later < span.to }
   claim after.awaits_links(0, [span])
-
-  prove every at: Moment {
-    if at < span.from {
-      identical(plant_in(after.plants, at), plant_in(before.plants, at))
-    }
-  }
 
   prove every number: Int {
     after.counts_outage_of(number)

@@ -72,8 +72,6 @@ proof fn like_outages_same_capacity(
   require has_likes_in(a, b, at), has_likes_in(b, a, at)
   claim capacity_at(plant, a, direction, at) == capacity_at(plant, b, direction, at)
 
-  prove every unit: Text { share_at(a, unit, at) == share_at(b, unit, at) }
-
   if plant is some(in_service) {
     same_share_same_flow(
       network_for(in_service, direction),
@@ -96,6 +94,7 @@ pub proof fn like_outages_same_loss(
   require has_likes_in(a, b, at), has_likes_in(b, a, at), after_a.acts_like(after_b, at)
   claim loss_at(plant, a, after_a, direction, at) == loss_at(plant, b, after_b, direction, at)
 
+  // A loss is the difference of these two capacities.
   like_outages_same_capacity(plant, a, b, direction, at)
   like_outages_same_capacity(plant, a + [after_a], b + [after_b], direction, at)
 }
