@@ -10,6 +10,16 @@
   on, so that a new well doesn't rewrite the figures for the years before it was drilled.
 - **May the past be corrected?** Here it may, since a breakdown is reported after it has begun. The
   superseded revisions show what traders had been told.
+- **Does an officer approve the figures, or just the draft?** Here it's the draft. If another release
+  comes between their preview and their publishing, the losses may differ, with no warning.
+- **Should a plant be refused if it drops a unit during that unit's outage?** Here it isn't. So
+  renaming a dryer that's out of service tells traders that its capacity is back.
+- **Should a new plant correct its bulletins' `unit_kind`?** Here they keep the old kind until an
+  officer revises each, since the spec links revisions only to changed figures.
+- **May a plant be taken back?** Here it can only be replaced. One whose `from` was mistyped as next
+  year still takes over on that day, from any plant that was published later for an earlier day.
+- **Is a reply's speed a way to learn of a draft?** Here it isn't counted as one. Stored drafts make
+  no difference that could be measured, but large previews slow traders' reads while they run.
 
 ## What must always hold
 1. At every moment, the losses in current bulletins add up exactly to full capacity minus available
@@ -46,4 +56,6 @@
 - Sizes: 500 units nested 20 groups deep, 1,000,000,000 kWh/h for a unit, 64 characters in its name,
   4,000 in a wording, and 10,000 drafts. A plant's JSON may take 16 MiB, and any other body 256 KiB.
 - A release that takes over 25 s to work out, or over 64 MiB to save, is refused whole, with 422 or
-  413.
+  413. A bulletin can then be shortened in steps, each of which traders see. A plant can't be split.
+- A release's `published_at` is when work on it began, so traders see a large one some seconds
+  later. Other writes and sign-ins wait meanwhile.

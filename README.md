@@ -44,7 +44,8 @@ curl -s "$URL/capacity?from=2027-04-01T00:00:00Z&to=2027-05-01T00:00:00Z"
 
 Earlier builds didn't revise a bulletin whose outage began over 31 years after a new plant's `from`.
 If your data is from one, publish the first plant again, unchanged. That gives a linked revision to
-each bulletin whose losses are wrong, and to no other.
+each bulletin whose losses are wrong, and to no other. Until then, traders see those losses, and
+publishing an outage that overlaps one of them fails with 500.
 
 ## Routes
 
@@ -112,6 +113,9 @@ Those don't cover how long a reply takes, the library's own refusals, `/login` o
 The proofs about replies are in src/proofs/views.stet. They stop at the records that src/views.stet
 returns, before a handler sends them as JSON.
 
+**Proved, of the work:** revising a bulletin works out the later ones' losses again only for the
+times at which its outage has changed. So a new wording works out none of them.
+
 **Checked at every change,** which is refused if it fails (src/state.stet):
 - Only a duty officer or an admin changes what's published.
 - No new loss is negative, and the stored losses add up wherever the change could have affected
@@ -119,15 +123,18 @@ returns, before a handler sends them as JSON.
 
 **Only tested:**
 - Each proposal is published with its own outage, wording, reason and unit kind, or refused for the
-  right reason. A bulletin whose figures don't change gets no linked revision. A slow model predicts
-  every revision and release, through changes of layout, and is compared with the board and with the
-  server's replies, amid drafts and restarts. That covers reading a query, paging and the JSON too.
+  right reason, and each plant takes effect as it was sent. A linked revision keeps the wording, and
+  a bulletin whose figures don't change gets none. A slow model predicts every revision and release,
+  through changes of layout, and is compared with the board and with the server's replies, amid
+  drafts and restarts. That covers reading a query, paging and the JSON too.
 - Every route gives a trader the same bytes with and without drafts that are new, revise a bulletin,
   or are rewritten, discarded or refused. How long they take isn't compared.
 - Each route refuses the wrong roles, and an officer publishes the version that they read.
 - A release is seen and saved whole or not at all, despite races, crashes and disk faults.
 - A release that's too large gets 413, and one that's too slow gets 422, and nothing of it is seen
   or saved. Scripts in test/ drive the built server past both limits.
+- The largest plant and draft that NOTES.md allows are accepted, and a long history can be read back.
+- Withdrawing a short outage, or changing the plant for the last hour of long ones, is quick.
 
 test/large_site.py runs the built server with 500 units. With 20,000 outages, a new bulletin took at
-most 30 ms, and a revision that had to work all of them out again took 6 to 7 s.
+most 30 ms, and a revision that had to work all of them out again took 6 to 8 s.
