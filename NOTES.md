@@ -1,37 +1,28 @@
 # Notes
 
 ## Open questions about the spec
-- **Which of two overlapping outages is charged with a loss that they share?** The spec asks for
-  each outage's "extra loss", but not what it's extra to. Here it's extra to the bulletins with
-  lower numbers, and a revision keeps its number. So a new bulletin never changes an older one, and
-  a bulletin may show no loss at all while an older one already accounts for it.
-- **Do traders sign in?** The bulletins are called public, so anyone may read them.
-- **Can the plant change?** The spec doesn't say. Here a duty officer describes it from a given time
-  on, so that a new well doesn't rewrite the figures for the years before it was drilled.
-- **May the past be corrected?** Here it may, since a breakdown is reported after it has begun. The
-  superseded revisions show what traders had been told.
 - **Does an officer approve the figures, or just the draft?** Here it's the draft. If another release
   comes between their preview and their publishing, the losses may differ, with no warning.
 - **Should a plant be refused if it drops a unit during that unit's outage?** Here it isn't. So
   renaming a dryer that's out of service tells traders that its capacity is back.
-- **Should a new plant correct its bulletins' `unit_kind`?** Here they keep the old kind until an
-  officer revises each, since the spec links revisions only to changed figures.
 - **May a plant be taken back?** Here it can only be replaced. One whose `from` was mistyped as next
   year still takes over on that day, from any plant that was published later for an earlier day.
-- **Is a reply's speed a way to learn of a draft?** Here it isn't counted as one. Stored drafts make
-  no difference that could be measured, but large previews slow traders' reads while they run.
 
 ## What must always hold
 1. At every moment, the losses in current bulletins add up exactly to full capacity minus available
    capacity, for injection and for withdrawal.
 2. No outage is said to add capacity, and available capacity is never below zero or above full.
-3. No trader can learn of a draft, through any total, number or reply.
+3. No trader can learn of a draft, through any total, number or reply. A reply's speed doesn't count.
 4. A published bulletin is only ever superseded, and its original wording stays readable.
 5. A revision and the linked revisions of just those bulletins whose figures it changes reach all
    traders at the same moment.
 6. Only a duty officer publishes, and what goes out is the draft that they read.
 
 ## Other rules
+- Of two outages that share a loss, the lower-numbered bulletin carries it, and a revision keeps its
+  number. So a new bulletin never changes an older one, and may itself show no loss at all.
+- Traders don't sign in.
+- The past may be corrected. The superseded revisions show what traders had been told.
 - A series carries the least of its parts, and a parallel group their sum. Injection and withdrawal
   are separate networks, and a unit is in each at most once.
 - A slowed unit keeps 1 to 99 percent of its rate in both directions, rounded down to a whole kWh/h.
@@ -39,11 +30,12 @@
 - Times are shown in UTC, are kept to the microsecond, and have to be in the years 0 to 9999.
 - An outage is of one unit and has an end, which is revised if it was only an estimate. Its unit has
   to be in the plant at some time during it.
-- A plant lasts until the next one's `from`, and replaces one with the same `from`. Before the first
-  there's no capacity. A plant has no draft, so it shows in the public figures at once.
+- A plant is dated. It lasts until the next one's `from`, and replaces one with the same `from`.
+  Before the first there's no capacity. It has no draft, so it shows in the public figures at once.
 - An outage follows its unit's name. While a plant has no unit of that name, it causes no loss.
 - A bulletin's `unit_kind` is what its unit first is during the outage, going by the plants as they
-  were when an officer announced or revised it. A linked revision or a withdrawal keeps it.
+  were when an officer announced or revised it. It stays through a change of plant, a linked revision
+  or a withdrawal.
 - A withdrawal is a last revision with no losses. The bulletin leaves the list of current ones, but
   stays readable, and its number isn't used again.
 - A linked revision keeps the wording, so figures that were typed into the wording aren't updated.
@@ -56,6 +48,7 @@
 - Sizes: 500 units nested 20 groups deep, 1,000,000,000 kWh/h for a unit, 64 characters in its name,
   4,000 in a wording, and 10,000 drafts. A plant's JSON may take 16 MiB, and any other body 256 KiB.
 - A release that takes over 25 s to work out, or over 64 MiB to save, is refused whole, with 422 or
-  413. A bulletin can then be shortened in steps, each of which traders see. A plant can't be split.
+  413, and stays refused. A bulletin can then be shortened in steps, each of which traders see. A
+  plant can't be split.
 - A release's `published_at` is when work on it began, so traders see a large one some seconds
   later. Other writes and sign-ins wait meanwhile.

@@ -42,11 +42,6 @@ curl -s $URL/bulletins/1    # 400,000 kWh/h of injection is lost
 curl -s "$URL/capacity?from=2027-04-01T00:00:00Z&to=2027-05-01T00:00:00Z"
 ```
 
-Earlier builds didn't revise a bulletin whose outage began over 31 years after a new plant's `from`.
-If your data is from one, publish the first plant again, unchanged. That gives a linked revision to
-each bulletin whose losses are wrong, and to no other. Until then, traders see those losses, and
-publishing an outage that overlaps one of them fails with 500.
-
 ## Routes
 
 Each role may also do what those above it in the table may.
@@ -94,8 +89,7 @@ that panics or runs out of time, and don't show that a valid one is accepted, wh
 - The losses in a list of the bulletins for a span add up exactly to the full minus the available
   capacity that's shown for the same release. That's for a list that fits on one page.
 
-The last two hold of data that this build started from nothing. Data from an earlier one isn't
-checked when it's opened (see above).
+The last two take it that the stored data was right, which isn't checked when it's opened.
 
 **Proved, of what's published:**
 - No route changes or removes a revision or a release. A revision reads the same ever after, but for
