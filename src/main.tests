@@ -9,7 +9,9 @@ import ./bulletin { Announcement, Correction, Proposal, RevisionId, Withdrawal, 
 import ./capacity { Outage }
 import ./model { Action, Model, Pace, Stop, last_day, opening }
 import ./plant { Era }
-import ./samples { Layout, april, outage, period, plant_json, plant_of, small_plant }
+import ./samples {
+  Layout, april, day_of, outage, period, plant_json, plant_of, readme_plant, small_plant,
+}
 import ./timeline { Timeline }
 import ./views { BulletinPage, RevisionView }
 
@@ -77,13 +79,13 @@ test "a new password ends the old sessions" with scenarios {
   })
 }
 
-// Describes the small plant, and returns an engineer and a duty officer.
-fn open_site() -> (TestClient, TestClient) {
+// Describes the plant, and returns an engineer and a duty officer.
+fn open_site(from_day: Int = 1, plant: Str = plant_json) -> (TestClient, TestClient) {
   ada = log_in("ada")
   _ = add_staff(ada, "emil", "engineer")
   _ = add_staff(ada, "olga", "duty_officer")
   olga = log_in("olga")
-  expect set_plant(olga, 1).status() == 201
+  expect set_plant(olga, from_day, plant).status() == 201
   (log_in("emil"), olga)
 }
 
@@ -552,6 +554,37 @@ test "a list of bulletins with no end has those of the far future" with scenario
     expect anonymous().get("/bulletins").int_at("bulletins.size") == 2
     expect anonymous().get("/bulletins?from=0000-01-01T00:00:00Z").int_at("bulletins.size") == 2
     expect anonymous().get("/bulletins?from=9999-12-31T23:59:59Z").int_at("bulletins.size") == 0
+  })
+}
+
+fn open_readme_site() -> (TestClient, TestClient) { open_site(day_of("2027-01-01"), readme_plant) }
+
+fn last_release() -> Int { anonymous().get("/releases").int_at("as_of_release") }
+
+test "a unit can't be renamed until its outage has ended" with scenarios {
+  with_server(() => {
+    (_, olga) = open_readme_site()
+    publish(olga, announcement(outage("D1", 1, 11)))
+    renamed = readme_plant.replace("D1", "D1a")
+
+    refused = set_plant(olga, 5, renamed)
+    expect refused.status() == 409 and refused.text_at("error") == "unit_in_outage"
+    expect refused.text_at("message").contains("bulletin 1")
+    expect refused.text_at("message").contains("D1")
+    expect last_release() == 2 and olga.get("/plants").int_at("plants.size") == 1
+
+    accepted = set_plant(olga, 11, renamed)
+    expect accepted.status() == 201 and accepted.json_at("revisions") == "[]"
+  })
+}
+
+test "a draft or a withdrawn bulletin doesn't keep its unit in the plant" with scenarios {
+  with_server(() => {
+    (emil, olga) = open_readme_site()
+    publish(olga, announcement(outage("D1", 1, 11)))
+    publish(olga, withdrawal(1, 1))
+    _ = draft(emil, announcement(outage("D1", 1, 11)))
+    expect set_plant(olga, 5, readme_plant.replace("D1", "D1a")).status() == 201
   })
 }
 

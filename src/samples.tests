@@ -3,6 +3,7 @@
 //   injection:   (K1 600 | K2 600) - (W1 500 | W2 500)
 //   withdrawal:  (W1 700 | W2 700) - D1 900
 import json
+import time
 import ./bulletin { Signature }
 import ./capacity { Outage, Percent }
 import ./network { Network, RatedUnit, UnitName }
@@ -20,6 +21,19 @@ pub const plant_json = """
   "withdrawal": \{"series": [
     \{"parallel": [\{"unit": \{"name": "W1", "rate": 700}}, \{"unit": \{"name": "W2", "rate": 700}}]},
     \{"unit": \{"name": "D1", "rate": 900}}]}}
+  """
+
+// README.md's plant, which injects up to 1,000,000 kWh/h, and withdraws up to 900,000.
+pub const readme_plant = """
+  \{"units": [
+    \{"name": "K1", "kind": "compressor"}, \{"name": "K2", "kind": "compressor"},
+    \{"name": "W1", "kind": "well"}, \{"name": "D1", "kind": "dryer"}],
+  "injection": \{"series": [
+    \{"parallel": [
+      \{"unit": \{"name": "K1", "rate": 600000}}, \{"unit": \{"name": "K2", "rate": 600000}}]},
+    \{"unit": \{"name": "W1", "rate": 1000000}}]},
+  "withdrawal": \{"series": [
+    \{"unit": \{"name": "W1", "rate": 1400000}}, \{"unit": \{"name": "D1", "rate": 900000}}]}}
   """
 
 pub fn small_plant() -> Plant { plant_with_dryer(900) }
@@ -67,6 +81,14 @@ fn unit(name: UnitName, rate: Int) -> Network { :unit(RatedUnit { name, rate }) 
 pub fn april(day: Int) -> Moment { Moment.from_seconds(1_806_537_600) + 24h * (day - 1) }
 
 expect "{april(1)}" == "2027-04-01T00:00:00.000Z"
+
+// The day that `april` takes to give this date.
+pub fn day_of(date: Str) -> Int {
+  start = time.parse("{date}T00:00:00Z") else panic("it's a date")
+  (start - april(1)).seconds() / 86_400 + 1
+}
+
+expect "{april(day_of("2027-01-01"))}" == "2027-01-01T00:00:00.000Z"
 
 pub fn days(from: Int, to: Int) -> Span { Span { from: april(from), to: april(to) } }
 
