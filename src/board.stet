@@ -202,6 +202,7 @@ pub fn Board.publish(edit self, proposal: Proposal, signature: Signature) -> Int
 // The same for a change of plant, which lasts until the next one that has been published.
 pub fn Board.set_plant(edit self, from: Time, take plant: Plant, signature: Signature) -> Int {
   claim @is_next_release_after(old self)
+  claim @keeps_units_in_outage(old self)
   claim if (old self).is_sound() { @is_sound() }
 
   @plants.put(from, plant)

@@ -28,6 +28,26 @@ spec fn is_in_service(plants: Plants, from: Moment, at: Moment) -> Bool {
   }
 }
 
+spec fn has_unit(plant: Plant?, name: Str) -> Bool {
+  plant is some(in_service) and any unit in in_service.units { unit.name == name }
+}
+
+// Whether, at some moment of the outage, its unit is in the plant before and isn't after.
+spec fn takes_unit_away(before: Plants, after: Plants, outage: Outage) -> Bool {
+  any at: Moment {
+    outage.covers(at)
+      and has_unit(plant_in(before, at), outage.unit)
+      and not has_unit(plant_in(after, at), outage.unit)
+  }
+}
+
+// Whether no unit has been taken away during the outage of a bulletin that stands.
+pub spec fn Board.keeps_units_in_outage(self, before: Board) -> Bool {
+  every number: Int {
+    if @outages.row(number) is some(outage) { not takes_unit_away(before.plants, @plants, outage) }
+  }
+}
+
 spec fn is_during(outage: Outage, span: Span) -> Bool {
   outage.from < span.to and span.from < outage.to
 }

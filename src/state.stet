@@ -56,6 +56,7 @@ pub State is saved_state.Stored {
     if not tx.skips_proof {
       proved require board.only_adds_to(before.board)
       proved require if before.board.is_sound() { board.is_sound() }
+      proved require board.keeps_units_in_outage(before.board)
     }
   }
 }
