@@ -3,8 +3,6 @@
 ## Open questions about the spec
 - **Does an officer approve the figures, or just the draft?** Here it's the draft. If another release
   comes between their preview and their publishing, the losses may differ, with no warning.
-- **Should a plant be refused if it drops a unit during that unit's outage?** Here it isn't. So
-  renaming a dryer that's out of service tells traders that its capacity is back.
 - **May a plant be taken back?** Here it can only be replaced. One whose `from` was mistyped as next
   year still takes over on that day, from any plant that was published later for an earlier day.
 
@@ -17,6 +15,8 @@
 5. A revision and the linked revisions of just those bulletins whose figures it changes reach all
    traders at the same moment.
 6. Only a duty officer publishes, and what goes out is the draft that they read.
+7. No change of plant takes a unit away during its published outage. That goes for past outages,
+   slowed units and outages that show no loss, but not for drafts or withdrawn bulletins.
 
 ## Other rules
 - Of two outages that share a loss, the lower-numbered bulletin carries it, and a revision keeps its
@@ -33,6 +33,7 @@
 - A plant is dated. It lasts until the next one's `from`, and replaces one with the same `from`.
   Before the first there's no capacity. It has no draft, so it shows in the public figures at once.
 - An outage follows its unit's name. While a plant has no unit of that name, it causes no loss.
+  A unit that changes only its kind, rates or connections hasn't been taken away.
 - A bulletin's `unit_kind` is what its unit first is during the outage, going by the plants as they
   were when an officer announced or revised it. It stays through a change of plant, a linked revision
   or a withdrawal.

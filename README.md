@@ -42,6 +42,18 @@ curl -s $URL/bulletins/1    # 400,000 kWh/h of injection is lost
 curl -s "$URL/capacity?from=2027-04-01T00:00:00Z&to=2027-05-01T00:00:00Z"
 ```
 
+## Renaming or removing a unit
+
+A change of plant gets 409 `unit_in_outage` if it would take a unit away at some moment of a current
+bulletin's outage, even a past one. The message names the lowest such bulletin, and its unit.
+Instead:
+- Have the new plant begin when the outage ends, if it can wait.
+- If the unit really goes, first revise the bulletin to end at the new plant's `from`, or withdraw
+  it if it begins no earlier. Traders see that capacity as back until the plant is published.
+- To rename D1 as D1a in mid-outage, publish a plant with both in series, at the same rate. Announce
+  the rest of the outage for D1a, and revise D1's bulletin to end at the plant's `from`. Then publish
+  the plant without D1, with the same `from`. Available capacity stays the same throughout.
+
 ## Routes
 
 Each role may also do what those above it in the table may.
@@ -95,6 +107,7 @@ The last two take it that the stored data was right, which isn't checked when it
 - No route changes or removes a revision or a release. A revision reads the same ever after, but for
   its `superseded_by`, and so does each release up to the `as_of_release` that a trader has seen.
 - All that a change publishes is in one release.
+- No route takes a unit out of the plant at any moment of a current bulletin's outage of it.
 
 **Proved, of drafts,** partly by the compiler and the limits in package.stet:
 - The routes for capacity, bulletins and releases are handed only what's published, so no reply or
@@ -121,6 +134,8 @@ times at which its outage has changed. So a new wording works out none of them.
   a bulletin whose figures don't change gets none. A slow model predicts every revision and release,
   through changes of layout, and is compared with the board and with the server's replies, amid
   drafts and restarts. That covers reading a query, paging and the JSON too.
+- A change of plant gets `unit_in_outage` only if it would take a unit away, and the lowest bulletin
+  is named. The model predicts that too.
 - Every route gives a trader the same bytes with and without drafts that are new, revise a bulletin,
   or are rewritten, discarded or refused. How long they take isn't compared.
 - Each route refuses the wrong roles, and an officer publishes the version that they read.

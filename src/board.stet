@@ -11,6 +11,7 @@ import ./capacity {
   loss_at, losses_add_up, no_outage_adds_capacity, same_outages_same_capacity, no_loss_outside,
   only_overlaps_count, overlaps_are_among, plant_at,
 }
+import ./network { UnitName }
 import ./plant { Era, Plant, UnitKind }
 import ./timeline { Direction, Period, Span, Time, Timeline, is_in_any, rate_at, runs }
 
@@ -77,6 +78,12 @@ pub fn Board.eras_during(self, span: Span) -> List<Era> {
   eras = (first + later).map(((from, plant)) => Era { from, plant })
   proof finds_each_plant(@plants, eras, span)
   eras
+}
+
+fn Board.plant_in_service(self, at: Moment) -> Plant? {
+  claim identical(result, plant_in(@plants, at))
+
+  @eras_during(Span { from: at, to: at + 1us }).last_where(era => era.from <= at)?.plant
 }
 
 // The current outages that overlap the span, with their bulletins' numbers, in that order.
@@ -199,16 +206,54 @@ pub fn Board.publish(edit self, proposal: Proposal, signature: Signature) -> Int
   @add_release(:bulletin(id), signature)
 }
 
-// The same for a change of plant, which lasts until the next one that has been published.
+// Refuses a change of plant that would take this unit away during this bulletin's outage.
+pub data UnitInOutage { number: Int, unit: UnitName }
+
+// The same as `publish`, for a plant, which lasts until the next one that has been published.
 pub fn Board.set_plant(edit self, from: Time, take plant: Plant, signature: Signature) -> Int {
-  claim @is_next_release_after(old self)
-  claim @keeps_units_in_outage(old self)
+  claim if succeeds { @is_next_release_after(old self) } else { identical(self, old self) }
   claim if (old self).is_sound() { @is_sound() }
+  claim @keeps_units_in_outage(old self)
+
+  span = @until_next_plant(from)
+  if @unit_in_outage(span, plant) is some(refusal) { fail refusal }
 
   @plants.put(from, plant)
-  proof if (old self).is_sound() { only_later_are_wrong(old self, self, timeline.onward(from)) }
-  @add_linked_revisions(0, [timeline.onward(from)])
+  proof if (old self).is_sound() { only_era_is_wrong(old self, self, span) }
+  @add_linked_revisions(0, [span])
   @add_release(:plant_change(from), signature)
+}
+
+fn Board.until_next_plant(self, from: Time) -> Span {
+  claim result.from == from and is_era(@plants, result)
+
+  next = @plants.all().after(from).limit(1).keys().first() else return timeline.onward(from)
+  Span { from, to: next }
+}
+
+// The lowest bulletin whose unit would go if `plant` took over a span that has just one plant now.
+fn Board.unit_in_outage(self, span: Span, plant: Plant) -> UnitInOutage? {
+  proved require is_era(@plants, span)
+  claim if result is none {
+    every number: Int, at: Moment {
+      if @outages.row(number) is some(outage)
+          and outage.covers(at)
+          and span.from <= at < span.to
+          and has_unit(plant_in(@plants, at), outage.unit) {
+        has_unit(plant, outage.unit)
+      }
+    }
+  }
+
+  was = try @plant_in_service(span.from)
+  prove every at: Moment {
+    if span.from <= at < span.to { identical(plant_in(@plants, at), some(was)) }
+  }
+
+  rows = @outages_during(span)
+  (number, outage) =
+    try rows.first_where(((_, it)) => was.has_unit(it.unit) and not plant.has_unit(it.unit))
+  UnitInOutage { number, unit: outage.unit }
 }
 
 // No bulletin has a higher number, so none needs a linked revision.

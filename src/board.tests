@@ -108,22 +108,53 @@ test "a new plant revises the bulletins that it affects, from its first day" {
   expect board.losses(2) == [period(4, 6, 0, 900), period(6, 8, 0, 1200)]
 }
 
+test "a plant can't drop a unit that's out or slowed, even if that shows no loss" {
+  var board = board_with([
+    outage("K1", 1, 9),
+    outage("K2", 1, 3),
+    outage("K2", 4, 6, 90),
+    outage("K2", 5, 6),
+    outage("W1", 6, 8),
+    outage("W2", 6, 8),
+    outage("K2", 6, 8),
+  ])
+  expect board.losses(7) == [period(6, 8, 0, 0)]
+  for (from, number) in [(1, 2), (2, 2), (3, 3), (5, 3), (7, 7)] {
+    expect board.set_plant(april(from), plant_of(:without_k2), signature()) fails UnitInOutage {
+      number,
+      unit: "K2",
+    }
+  }
+}
+
+test "a plant may drop a unit between its outages" {
+  var board = board_with([outage("K2", 1, 3), outage("K2", 6, 8)])
+  _ = board.set_plant(april(6), small_plant(), signature())
+  expect board.set_plant(april(3), plant_of(:without_k2), signature()) succeeds
+}
+
 test "an outage causes no loss while its unit is out of the plant, and does once it's back" {
-  var board = board_with([outage("K2", 2, 8), outage("K1", 2, 8)])
-  left = board.set_plant(april(4), plant_of(:without_k2), signature())
-  expect board.revisions_in(left) == [id(1, 2)]
+  var board = board_with([])
+  _ = board.set_plant(april(4), plant_of(:without_k2), signature())
+  for unit in ["K2", "K1"] { _ = board.announce(outage(unit, 2, 8)) }
   expect board.losses(1) == [period(2, 4, 400, 0), period(4, 8, 0, 0)]
   expect board.losses(2) == [period(2, 8, 600, 0)]
 
+  // This takes nothing away, as the unit has already gone.
+  expect board.set_plant(april(5), plant_of(:without_k2), signature()) succeeds
+
   back = board.set_plant(april(6), small_plant(), signature())
-  expect board.revisions_in(back) == [id(1, 3)]
+  expect board.revisions_in(back) == [id(1, 2)]
   expect board.losses(1) == [period(2, 4, 400, 0), period(4, 6, 0, 0), period(6, 8, 400, 0)]
 }
 
-test "a bulletin whose unit was never there after all can be withdrawn, but not revised" {
+test "a bulletin whose unit an older build took away can be withdrawn, but not revised" {
   var board = board_with([outage("K2", 2, 8)])
-  _ = board.set_plant(april(1), plant_of(:without_k2), signature())
+  board.plants.put(april(1), plant_of(:without_k2))
+  board.add_linked_revisions(0, [days(1, 9)])
+  _ = board.add_release(:plant_change(april(1)), signature())
   expect board.losses(1) == [period(2, 8, 0, 0)]
+  expect board.set_plant(april(1), plant_of(:without_k2), signature()) succeeds
   expect board.move(id(1, 2), outage("K2", 2, 9)) fails :unknown_unit
   expect board.call_off(id(1, 2)) succeeds
   expect board.current(1).unit_kind == :compressor
@@ -139,9 +170,8 @@ test "a unit's new kind changes a bulletin's losses at once, and its kind when i
   expect board.current(2).unit_kind == :dryer
 }
 
-test "publishing the first plant again mends any losses that an older build left wrong" {
+test "a plant's losses are worked out however long it lasts" {
   var board = board_with([outage("K1", 1, 3), outage("D1", 20_000, 20_001)])
-  board.plants.put(april(1), plant_with_dryer(1200))
   release = board.set_plant(april(1), plant_with_dryer(1200), signature())
   expect board.revisions_in(release) == [id(2, 2)]
   expect board.losses(2) == [period(20_000, 20_001, 0, 1200)]

@@ -28,6 +28,13 @@ spec fn is_in_service(plants: Plants, from: Moment, at: Moment) -> Bool {
   }
 }
 
+// Whether the span runs just until the next plant begins, or for ever if none does.
+spec fn is_era(plants: Plants, span: Span) -> Bool {
+  (every from: Moment {
+    if span.from < from < span.to { plants.row(from) is none }
+  }) and (plants.row(span.to) is not none or every later: Time { later < span.to })
+}
+
 spec fn has_unit(plant: Plant?, name: Str) -> Bool {
   plant is some(in_service) and any unit in in_service.units { unit.name == name }
 }

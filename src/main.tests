@@ -7,7 +7,7 @@ import server/scenarios { Reply, TestClient, anonymous, as_user, day, kill, star
 import server/two_worlds
 import ./bulletin { Announcement, Correction, Proposal, RevisionId, Withdrawal, Wording }
 import ./capacity { Outage }
-import ./model { Action, Model, Pace, Stop, last_day, opening }
+import ./model { Action, Model, Pace, Refused, Stop, last_day, opening }
 import ./plant { Era }
 import ./samples {
   Layout, april, day_of, outage, period, plant_json, plant_of, readme_plant, small_plant,
@@ -215,11 +215,12 @@ test "an old revision reads as it did, after new plants, a revision and a restar
     release = anonymous().get("/releases/2").body
 
     wait(1h)
-    for layout in [Layout.without_k2, :k2_as_dryer, :two_trains] {
+    for layout in [Layout.k2_as_dryer, :two_trains] {
       expect set_plant(olga, 1, json.encode_deep(plant_of(layout))).status() == 201
     }
 
     publish(olga, correction(1, 1, outage("W1", 3, 9)))
+    expect set_plant(olga, 1, json.encode_deep(plant_of(:without_k2))).status() == 201
     kill()
     start([])
     expect anonymous().get("/bulletins/1").int_at("revision") == 5
@@ -578,6 +579,46 @@ test "a unit can't be renamed until its outage has ended" with scenarios {
   })
 }
 
+test "README.md's way to rename a unit during its outage never shows it as back" with scenarios {
+  with_server(() => {
+    (_, olga) = open_readme_site()
+    publish(olga, announcement(outage("D1", 1, 11)))
+    (listed, rated) =
+      (`{"name": "D1", "kind": "dryer"}`, `{"unit": {"name": "D1", "rate": 900000}}`)
+    both = readme_plant
+      .replace(listed, "{listed}, {listed.replace("D1", "D1a")}")
+      .replace(rated, "{rated}, {rated.replace("D1", "D1a")}")
+
+    for step in 1..=4 {
+      match step {
+        1 => expect set_plant(olga, 5, both).status() == 201
+        2 => publish(olga, announcement(outage("D1a", 5, 11)))
+        3 => publish(olga, correction(1, 1, outage("D1", 1, 5)))
+        else => expect set_plant(olga, 5, readme_plant.replace("D1", "D1a")).status() == 201
+      }
+
+      expect anonymous().get("/capacity?from={april(1)}&to={april(11)}").json_at("available")
+        == json.encode([period(1, 11, 1_000_000, 0)])
+    }
+  })
+}
+
+test "a plant and an outage of a unit that it drops can't both get through" with scenarios {
+  with_server(() => {
+    (emil, olga) = open_readme_site()
+    id = draft(emil, announcement(outage("D1", 6, 11)))
+    statuses = simulate(only: [], () => tasks.map_index(2, i => {
+      if i == 0 {
+        publish_draft(olga, id).status()
+      } else {
+        set_plant(olga, 5, readme_plant.replace("D1", "D1a")).status()
+      }
+    }))
+
+    expect statuses.sorted() == [201, 409] and last_release() == 2
+  })
+}
+
 test "a draft or a withdrawn bulletin doesn't keep its unit in the plant" with scenarios {
   with_server(() => {
     (emil, olga) = open_readme_site()
@@ -599,10 +640,21 @@ fn take_action(officer: TestClient, edit model: Model, action: Action) {
   }
 
   if model.refusal(action) is some(refusal) {
-    expect reply.status() == 409 and reply.text_at("error") == refusal.name
+    expect_refused(reply, refusal)
   } else {
     expect reply.status() == 201 and reply.is_time_near("published_at", 0s)
     model.release(action, json.decode<Moment>(reply.json_at("published_at")))
+  }
+}
+
+fn expect_refused(reply: Reply, refused: Refused) {
+  match refused {
+    :proposal(refusal) => expect reply.status() == 409 and reply.text_at("error") == refusal.name
+    :unit_in_outage(found) => {
+      expect reply.status() == 409 and reply.text_at("error") == "unit_in_outage"
+      expect reply.text_at("message").contains(found.unit)
+      expect reply.text_at("message").ends_with("bulletin {found.number}")
+    }
   }
 }
 

@@ -1,6 +1,6 @@
 // A slow model of the spec, which works out every figure afresh for each day, and keeps all that a
 // trader should be able to read. It shares the program's types, but calls none of its code.
-import ./board { Board, Refusal }
+import ./board { Board, Refusal, UnitInOutage }
 import ./bulletin {
   Announcement, Cause, Correction, Proposal, Reason, RevisionId, Signature, Withdrawal,
 }
@@ -190,7 +190,30 @@ pub fn Model.request(self, action: Action) -> Request {
   }
 }
 
-pub fn Model.refusal(self, action: Action) -> Refusal? {
+pub type Refused = proposal(Refusal) | unit_in_outage(UnitInOutage)
+
+pub fn Model.refusal(self, action: Action) -> Refused? {
+  if @proposal_refusal(action) is some(refusal) { return :proposal(refusal) }
+
+  var after = copy self
+  if action is :refit(day, site) { after.sites[day] = site }
+  for index, bulletin in @bulletins {
+    stop = bulletin.stop else continue
+    for day in stop.first_day..stop.end_day() {
+      if @has_unit(stop.unit, day) and not after.has_unit(stop.unit, day) {
+        return :unit_in_outage(UnitInOutage { number: index + 1, unit: stop.unit.label })
+      }
+    }
+  }
+
+  none
+}
+
+fn Model.has_unit(self, unit: Equipment, day: Int) -> Bool {
+  @site_on(day) is some(site) and site.kind_of(unit) is not none
+}
+
+fn Model.proposal_refusal(self, action: Action) -> Refusal? {
   if action is :revise(target, _) | :withdraw(target) {
     id = @superseded(target)
     bulletin = @bulletins.get(id.number - 1) else return :unknown_bulletin
@@ -311,10 +334,14 @@ pub fn Model.capacity_during(self, from: Int, to: Int) -> CapacityView {
 type Actions = List<Action> where it.size <= 30
 
 // Returns the board's refusal, if any.
-fn send(edit board: Board, request: Request, signature: Signature) -> Refusal? {
+fn send(edit board: Board, request: Request, signature: Signature) -> Refused? {
   _ = match request {
-    :proposal(proposal) => board.publish(proposal, signature) catch refusal { return refusal }
-    :plant(era) => board.set_plant(era.from, era.plant, signature)
+    :proposal(proposal) => board.publish(proposal, signature) catch refusal {
+      return :proposal(refusal)
+    }
+    :plant(era) => board.set_plant(era.from, era.plant, signature) catch refusal {
+      return :unit_in_outage(refusal)
+    }
   }
 
   none

@@ -10,6 +10,8 @@ pub type Units = List<Unit> where it.size <= 500
 // A unit that serves both directions, as a well does, is in both networks with a rate for each.
 pub data Plant is Json { units: Units, injection: Network, withdrawal: Network }
 
+pub fn Plant.has_unit(self, name: Str) -> Bool { @units.any(unit => unit.name == name) }
+
 // This keeps a plant well within the depth that JSON and the store can read back.
 const max_nesting = 20
 

@@ -3,6 +3,7 @@ import error
 import json { Json }
 import server/http { Created, Reply, Request, Response }
 import server/verbs { Verbs }
+import ./board { UnitInOutage }
 import ./bulletin { Signature }
 import ./paging { Paging }
 import ./plant { Era }
@@ -34,7 +35,19 @@ fn set_plant(officer: DutyOfficer, request: Request, new: Era) -> Response {
 
   database.write(request, officer.caller, (state, tx) => {
     signature = Signature { officer_id: tx.user_id, at: tx.now }
-    release = state.board.set_plant(new.from, new.plant, signature)
+    release = state.board.set_plant(new.from, new.plant, signature) catch refusal {
+      return refused(refusal)
+    }
+
     Created(views.release(state.board, release)).respond()
   })
+}
+
+data ErrorBody is Json { error: Text, message: Text }
+
+// An `error.Error` is logged, so its message can't have text from outside, such as a unit's name.
+fn refused(refusal: UnitInOutage) -> Response {
+  message =
+    "that would take {refusal.unit} out of the plant during the outage in bulletin {refusal.number}"
+  http.json(409, json.encode(ErrorBody { error: "unit_in_outage", message }))
 }

@@ -166,13 +166,22 @@ proof fn only_exposed_are_wrong(before: Board, after: Board, changed: Int, spans
   }
 }
 
-// A new plant leaves the bulletins right until it begins.
-proof fn only_later_are_wrong(before: Board, after: Board, span: Span) {
+// A change of plant makes no difference before it begins, or once the next plant has.
+proof fn other_eras_stay(before: Plants, after: Plants, span: Span) {
+  require after.differs_only_at(before, span.from), is_era(before, span)
+  claim every at: Time {
+    span.from <= at < span.to or identical(plant_in(after, at), plant_in(before, at))
+  }
+}
+
+// So it leaves the bulletins right for those times.
+proof fn only_era_is_wrong(before: Board, after: Board, span: Span) {
   require before.is_sound(), after.plants.differs_only_at(before.plants, span.from)
   require identical(after.outages, before.outages), identical(after.revisions, before.revisions)
-  require every later: Time { later < span.to }
+  require is_era(before.plants, span)
   claim after.awaits_links(0, [span])
 
+  other_eras_stay(before.plants, after.plants, span)
   prove every number: Int {
     after.counts_outage_of(number)
       and (after.has_right_losses(number) or after.awaits_link(number, 0, [span]))
