@@ -629,6 +629,70 @@ test "a draft or a withdrawn bulletin doesn't keep its unit in the plant" with s
   })
 }
 
+fn preview_of(staff: TestClient, id: Str) -> Reply { staff.get("/drafts/{id}/preview") }
+
+// Publishes a draft with all that its preview gives an officer to approve.
+fn approve(officer: TestClient, id: Str, preview: Reply) -> Reply {
+  var approval = json.object().put("version", preview.int_at("version"))
+  if preview.contains("figures") {
+    approval = approval.put("figures", preview.text_at("figures"))
+  }
+
+  officer.post("/drafts/{id}/publish", approval.finish())
+}
+
+test "a draft is refused if its losses aren't the ones that were approved" with scenarios {
+  with_server(() => {
+    (emil, olga) = open_readme_site()
+    id = draft(emil, announcement(outage("K1", 1, 8)))
+    first = preview_of(olga, id)
+    expect first.json_at("revisions.0.losses") == json.encode([period(1, 8, 400_000, 0)])
+    publish(olga, announcement(outage("K2", 1, 8)))
+
+    refused = approve(olga, id, first)
+    expect refused.status() == 409 and refused.text_at("error") == "figures_changed"
+    expect olga.get("/drafts/{id}").int_at("version") == 1 and last_release() == 2
+
+    second = preview_of(olga, id)
+    expect second.json_at("revisions.0.losses") == json.encode([period(1, 8, 600_000, 0)])
+    expect approve(olga, id, second).json_at("revisions") == `[{"number":2,"revision":1}]`
+  })
+}
+
+test "approved figures outlast a restart, and a release that only changes the number"
+    with scenarios {
+  with_server(() => {
+    (emil, olga) = open_readme_site()
+    id = draft(emil, announcement(outage("K1", 1, 8)))
+    preview = preview_of(olga, id)
+    publish(olga, announcement(outage("D1", 1, 8)))
+    kill()
+    start([])
+
+    expect approve(olga, id, preview).json_at("revisions") == `[{"number":2,"revision":1}]`
+    expect anonymous().get("/bulletins/2").json_at("losses")
+      == json.encode([period(1, 8, 400_000, 0)])
+  })
+}
+
+test "a draft is refused if it would bring a linked revision that wasn't approved" with scenarios {
+  with_server(() => {
+    (emil, olga) = open_readme_site()
+    for unit in ["K1", "K2"] { publish(olga, announcement(outage(unit, 1, 8))) }
+    id = draft(emil, withdrawal(1, 1))
+    preview = preview_of(olga, id)
+    expect anonymous().get("/bulletins/2").int_at("losses.0.injection") == 600_000
+    expect preview.int_at("revisions.1.losses.0.injection") == 400_000
+    publish(olga, announcement(outage("W1", 1, 8)))
+    expect anonymous().get("/bulletins/3").int_at("losses.0.injection") == 0
+
+    refused = approve(olga, id, preview)
+    expect refused.status() == 409 and refused.text_at("error") == "figures_changed"
+    expect publish_draft(olga, id).status() == 201
+    expect anonymous().get("/bulletins/3").int_at("losses.0.injection") == 600_000
+  })
+}
+
 // An officer takes an action, through a draft unless it's a new plant. So does the model.
 fn take_action(officer: TestClient, edit model: Model, action: Action) {
   reply = match model.request(action) {
