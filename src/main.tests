@@ -13,7 +13,7 @@ import ./samples {
   Layout, april, day_of, outage, period, plant_json, plant_of, readme_plant, small_plant,
 }
 import ./timeline { Timeline }
-import ./views { BulletinPage, RevisionView }
+import ./views { BulletinPage, ReleaseView, RevisionView }
 
 fn with_server(scene: fn()) {
   scenarios.run(main, settings: ["ADMIN_NAME=ada", "ADMIN_PASSWORD=ada password"], scene)
@@ -820,6 +820,64 @@ test "traders' replies agree with the model, whatever is drafted" (
 
       for each_draft in pending { _ = ada.get("/drafts/{each_draft.text_at("id")}/preview") }
       expect_replies_of(model)
+    }
+  })
+}
+
+// The draft's own losses, and the number and the losses of each bulletin that's linked to it.
+type Seen = (Timeline, List<(Int, Timeline)>)
+
+fn seen_in(revisions: [RevisionView]) -> Seen {
+  (revisions[0].losses, revisions[1..].map(linked => (linked.number, linked.losses)))
+}
+
+fn previewed(preview: Reply) -> Seen {
+  seen_in(json.decode<List<RevisionView>>(preview.json_at("revisions")))
+}
+
+fn released(release: Reply) -> Seen {
+  var revisions = List<RevisionView>()
+  for id in json.decode<ReleaseView>(release.body).revisions {
+    reply = anonymous().get("/bulletins/{id.number}/revisions/{id.revision}")
+    revisions.push(json.decode<RevisionView>(reply.body))
+  }
+
+  seen_in(revisions)
+}
+
+type FewActions = List<Action> where it.size <= 3
+
+// All the drafts are previewed at the start, so each one that's published comes between the
+// previews and the rest. A second preview tells whether a refusal was called for.
+test "approved figures go out or nothing does, whatever is published in between" (
+  pace: Pace,
+  first: [Stop; 4],
+  drafted: [Action; 6],
+  between: FewActions,
+) with scenarios {
+  with_server(() => {
+    ada = log_in("ada")
+    var model = Model(pace), pending = List<(Text, Reply)>()
+    for action in opening(first) { take_action(ada, edit model, action) }
+    for action in drafted {
+      if model.request(action) is :proposal(proposal) and model.refusal(action) is none {
+        id = draft(ada, json.encode(proposal))
+        pending.push((id, preview_of(ada, id)))
+      }
+    }
+
+    for action in between { take_action(ada, edit model, action) }
+
+    for (id, preview) in pending {
+      (now, release, stored) = (preview_of(ada, id), last_release(), ada.get("/drafts/{id}").body)
+      reply = approve(ada, id, preview)
+      if now.status() == 200 and previewed(now) == previewed(preview) {
+        expect reply.status() == 201 and released(reply) == previewed(preview)
+      } else {
+        code = if now.status() == 200 { "figures_changed" } else { now.text_at("error") }
+        expect reply.status() == 409 and reply.text_at("error") == code
+        expect last_release() == release and ada.get("/drafts/{id}").body == stored
+      }
     }
   })
 }
