@@ -1,8 +1,6 @@
 # Notes
 
 ## Open questions about the spec
-- **Does an officer approve the figures, or just the draft?** Here it's the draft. If another release
-  comes between their preview and their publishing, the losses may differ, with no warning.
 - **May a plant be taken back?** Here it can only be replaced. One whose `from` was mistyped as next
   year still takes over on that day, from any plant that was published later for an earlier day.
 
@@ -17,6 +15,7 @@
 6. Only a duty officer publishes, and what goes out is the draft that they read.
 7. No change of plant takes a unit away during its published outage. That goes for past outages,
    slowed units and outages that show no loss, but not for drafts or withdrawn bulletins.
+8. When an officer approves figures, those figures go out, or nothing does.
 
 ## Other rules
 - Of two outages that share a loss, the lower-numbered bulletin carries it, and a revision keeps its
@@ -42,6 +41,8 @@
 - A linked revision keeps the wording, so figures that were typed into the wording aren't updated.
 - A draft to revise or withdraw is refused once someone has published another for that bulletin.
   A linked revision doesn't count.
+- `figures` stands for losses and linked bulletins alone, and not for a draft, a wording or the
+  preview's `capacity`. Any other text gets `figures_changed`, even an empty one, and null gets 400.
 - All staff share the drafts, and an officer may publish their own. A published draft is removed.
 - Traders aren't shown the plant's layout, or who published.
 - An admin chooses a new person's first password, and can't change their own role or dismiss

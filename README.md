@@ -35,8 +35,10 @@ staff $URL/plants --json '{"from": "2027-01-01T06:00:00+01:00", "plant": {
 
 DRAFT=$(staff $URL/drafts --json '{"action": "announce", "wording": "Overhaul of K1", "outage":
   {"unit": "K1", "from": "2027-04-01T06:00:00+02:00", "to": "2027-04-08T06:00:00+02:00"}}' | field id)
-staff $URL/drafts/$DRAFT/preview
-staff $URL/drafts/$DRAFT/publish --json '{"version": 1}'
+PREVIEW=$(staff $URL/drafts/$DRAFT/preview)
+echo "$PREVIEW"
+FIGURES=$(echo "$PREVIEW" | field figures)
+staff $URL/drafts/$DRAFT/publish --json '{"version": 1, "figures": "'$FIGURES'"}'
 
 curl -s $URL/bulletins/1    # 400,000 kWh/h of injection is lost
 curl -s "$URL/capacity?from=2027-04-01T00:00:00Z&to=2027-05-01T00:00:00Z"
@@ -70,10 +72,10 @@ Each role may also do what those above it in the table may.
 | | `POST /drafts` | Drafts a proposal (below) |
 | | `PUT /drafts/:id` | Rewrites one, given `{"version", "proposal"}` |
 | | `DELETE /drafts/:id` | Discards one |
-| | `GET /drafts/:id/preview` | The revisions that publishing it now would make, and the capacity during its outage |
+| | `GET /drafts/:id/preview` | The revisions that publishing it now would make, their `figures`, and the capacity during its outage |
 | | `GET /plants?cursor&limit` | The plant, and each change to it, in order of time |
 | | `POST /password`, `POST /logout` | The first takes `{"old_password", "password"}` |
-| `duty_officer` | `POST /drafts/:id/publish` | Publishes a draft, given the `{"version"}` that was read |
+| `duty_officer` | `POST /drafts/:id/publish` | Publishes a draft, given the `{"version", "figures"}` of its preview |
 | | `POST /plants` | Publishes the plant that's in service from a time on |
 | `admin` | `GET /staff`, `POST /staff` | Lists staff, or adds `{"name", "password", "role"}` |
 | | `PUT /staff/:id/role`, `DELETE /staff/:id` | Sets a `{"role"}`, or dismisses someone |
@@ -83,6 +85,11 @@ A proposal is one of these. An outage may have an `available_percent`, if the un
     {"action": "announce", "outage": {…}, "wording": "…"}
     {"action": "revise", "supersedes": {"number": 1, "revision": 1}, "outage": {…}, "wording": "…"}
     {"action": "withdraw", "supersedes": {"number": 1, "revision": 2}, "wording": "…"}
+
+A preview's `figures` is a short opaque text. With it, publishing gets 409 `figures_changed` unless
+the draft's own losses, the bulletins that get linked revisions and the losses of each are just as
+previewed. The draft then stays as it was, to be previewed again. For a breakdown that can't wait,
+leave `figures` out, and the draft is published with whatever losses it has by then.
 
 `after` is the last number that you've seen, and `cursor` is the `next` of the page before, which
 only the last page lacks. Replies with the same `as_of_release` are from the same state. An error is
@@ -128,6 +135,10 @@ times at which its outage has changed. So a new wording works out none of them.
 - No new loss is negative, and the stored losses add up wherever the change could have affected
   them. This is a second guard for what's proved, and doesn't look at which bulletin has a loss.
 
+**Checked whenever a draft is published with `figures`:** the release that's about to go out has that
+same `figures`, which is a SHA-256 hash. It's proved that the check isn't skipped, and is of the
+release that's kept. That the hash covers what the preview showed is only tested.
+
 **Only tested:**
 - Each proposal is published with its own outage, wording, reason and unit kind, or refused for the
   right reason, and each plant takes effect as it was sent. A linked revision keeps the wording, and
@@ -139,6 +150,8 @@ times at which its outage has changed. So a new wording works out none of them.
 - Every route gives a trader the same bytes with and without drafts that are new, revise a bulletin,
   or are rewritten, discarded or refused. How long they take isn't compared.
 - Each route refuses the wrong roles, and an officer publishes the version that they read.
+- A draft with a preview's `figures` goes out with those losses if they still stand, and is otherwise
+  refused and kept, whatever is published in between. A restart makes no difference.
 - A release is seen and saved whole or not at all, despite races, crashes and disk faults.
 - A release that's too large gets 413, and one that's too slow gets 422, and nothing of it is seen
   or saved. Scripts in test/ drive the built server past both limits.

@@ -8,6 +8,7 @@ import server/verbs { Verbs }
 import ./board { Board, Refusal }
 import ./bulletin { Proposal, Signature }
 import ./drafts { Draft }
+import ./figures
 import ./paging { Paging }
 import ./roles { DutyOfficer, Engineer }
 import ./state { State, database, releasing }
@@ -74,7 +75,12 @@ fn discard(staff: Engineer, request: Request, id: Str) -> Response {
   })
 }
 
-data Preview is Json { version: Int, revisions: List<RevisionView>, capacity: CapacityView }
+data Preview is Json {
+  version: Int,
+  figures: Text,
+  revisions: List<RevisionView>,
+  capacity: CapacityView,
+}
 
 // Publishes the draft on a copy of the board, which is then dropped.
 fn preview(staff: Engineer, request: Request, id: Str) -> Preview {
@@ -89,16 +95,19 @@ fn preview(staff: Engineer, request: Request, id: Str) -> Preview {
     // The draft's own revision comes first, since only higher numbers are linked to it.
     revisions = board.revisions_in(release).map(each_id => views.revision(board, each_id))
     capacity = views.capacity_during(board, revisions[0].outage.span())
-    Preview { version: draft.version, revisions, capacity }
+    Preview { version: draft.version, figures: figures.digest(board, release), revisions, capacity }
   })
 }
 
-data Approval is Json { version: Int }
+data Approval { version: Int, figures: Text? }
+
+// A null is likelier to be a client's slip than a choice to publish unseen figures.
+Approval is Json { null_is_none = false }
 
 fn publish(officer: DutyOfficer, request: Request, id: Str, approval: Approval) -> Response {
   database.write(request, officer.caller, (state, tx) => {
     signature = Signature { officer_id: tx.user_id, at: tx.now }
-    release = publish_draft(edit state, officer, id, approval.version, signature)
+    release = publish_draft(edit state, officer, id, approval, signature)
     Created(views.release(state.board, release)).respond()
   })
 }
@@ -107,13 +116,23 @@ fn publish_draft(
   edit state: State,
   officer: DutyOfficer,
   id: Str,
-  version: Int,
+  approval: Approval,
   signature: Signature,
 ) -> Int {
   claim if fails { identical(state.board, old state.board) }
+  claim if succeeds and approval.figures is some(approved) {
+    figures.digest(state.board, result) == approved
+  }
 
-  proposal = state.drafts.take_to_publish(officer, id, version)
-  state.board.publish(proposal, signature) catch refusal { fail refused(refusal) }
+  proposal = state.drafts.take_to_publish(officer, id, approval.version)
+  var board = copy state.board
+  release = board.publish(proposal, signature) catch refusal { fail refused(refusal) }
+  if approval.figures is some(approved) and approved != figures.digest(board, release) {
+    fail error.conflict("the figures have changed since that preview", code: "figures_changed")
+  }
+
+  state.board = board
+  release
 }
 
 // This only spares the author a surprise. Publishing checks again, as the board may have changed.

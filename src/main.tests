@@ -337,6 +337,7 @@ type Drafting =
   | discarded
   | refused_version
   | refused_outdated
+  | refused_figures
   | refused_draft
 
 // Leaves the owner something to see, whatever becomes of the draft that the step is about.
@@ -361,6 +362,10 @@ fn draft_in_secret(
     }
     :refused_version => expect publish_draft(olga, id, 2).text_at("error") == "draft_changed"
     :refused_outdated => expect publish_draft(olga, outdated_id).text_at("error") == "outdated"
+    :refused_figures => {
+      refused = olga.post("/drafts/{id}/publish", `{"version":1,"figures":"x"}`)
+      expect refused.text_at("error") == "figures_changed"
+    }
     :refused_draft => {
       expect emil.post("/drafts", announcement(outage("K9", 1, 9))).status() == 409
       expect rewrite_draft(emil, id, withdrawal(3, 1)).status() == 409
@@ -631,13 +636,10 @@ test "a draft or a withdrawn bulletin doesn't keep its unit in the plant" with s
 
 fn preview_of(staff: TestClient, id: Str) -> Reply { staff.get("/drafts/{id}/preview") }
 
-// Publishes a draft with all that its preview gives an officer to approve.
 fn approve(officer: TestClient, id: Str, preview: Reply) -> Reply {
-  var approval = json.object().put("version", preview.int_at("version"))
-  if preview.contains("figures") {
-    approval = approval.put("figures", preview.text_at("figures"))
-  }
-
+  approval = json.object()
+    .put("version", preview.int_at("version"))
+    .put("figures", preview.text_at("figures"))
   officer.post("/drafts/{id}/publish", approval.finish())
 }
 
@@ -690,6 +692,56 @@ test "a draft is refused if it would bring a linked revision that wasn't approve
     expect refused.status() == 409 and refused.text_at("error") == "figures_changed"
     expect publish_draft(olga, id).status() == 201
     expect anonymous().get("/bulletins/3").int_at("losses.0.injection") == 600_000
+  })
+}
+
+test "it matters which bulletins are linked and what each loses, but not their revisions' numbers"
+    with scenarios {
+  with_server(() => {
+    (emil, olga) = open_site()
+    publish(olga, announcement(outage("D1", 1, 9)))
+    publish(olga, announcement(outage("D1", 2, 5)))
+    id = draft(emil, withdrawal(1, 1))
+    preview = preview_of(olga, id)
+
+    publish(olga, correction(2, 1, outage("D1", 2, 6)))
+    expect approve(olga, id, preview).text_at("error") == "figures_changed"
+
+    // The previewed losses are back, but would go to bulletin 3.
+    publish(olga, correction(2, 2, outage("K1", 2, 5)))
+    publish(olga, announcement(outage("D1", 2, 5)))
+    expect previewed(preview_of(olga, id)).1 == [(3, [period(2, 5, 0, 900)])]
+    expect approve(olga, id, preview).text_at("error") == "figures_changed"
+
+    publish(olga, correction(2, 3, outage("D1", 2, 5)))
+    expect approve(olga, id, preview).json_at("revisions")
+      == `[{"number":1,"revision":2},{"number":2,"revision":5}]`
+  })
+}
+
+test "blank or made-up figures publish nothing, and other refusals come first" with scenarios {
+  with_server(() => {
+    (emil, olga) = open_site()
+    publish(olga, announcement(outage("K1", 2, 5)))
+    path = "/drafts/{draft(emil, withdrawal(1, 1))}/publish"
+    expect olga.post(path, `{"version":1,"figures":""}`).text_at("error") == "figures_changed"
+    expect olga.post(path, `{"version":1,"figures":"x"}`).text_at("error") == "figures_changed"
+    expect olga.post(path, `{"version":1,"figures":null}`).status() == 400
+
+    expect olga.post(path, `{"version":2,"figures":"x"}`).text_at("error") == "draft_changed"
+    publish(olga, correction(1, 1, outage("K1", 2, 6)))
+    expect olga.post(path, `{"version":1,"figures":"x"}`).text_at("error") == "outdated"
+  })
+}
+
+test "of two approvals at once that change each other's figures, just one goes out" with scenarios {
+  with_server(() => {
+    (emil, olga) = open_site()
+    ids = ["K1", "K2"].map(unit => draft(emil, announcement(outage(unit, 2, 5))))
+    previews = ids.map(id => preview_of(olga, id))
+    statuses =
+      simulate(only: [], () => tasks.map_index(2, i => approve(olga, ids[i], previews[i]).status()))
+    expect statuses.sorted() == [201, 409] and last_release() == 2
   })
 }
 

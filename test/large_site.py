@@ -20,7 +20,7 @@ def start():
 
 def call(label, method, path, body=None):
     headers = {"content-type": "application/json"}
-    if method != "GET" and token:
+    if token and (method != "GET" or path.startswith("/drafts")):
         headers["authorization"] = "Bearer " + token
     began = time.monotonic()
     connection.request(method, path, body and json.dumps(body), headers)
@@ -33,7 +33,8 @@ def call(label, method, path, body=None):
 
 def publish(label, **proposal):
     draft = call("draft", "POST", "/drafts", dict(proposal, wording="Überholung " * 20))
-    return call(label, "POST", f"/drafts/{draft['id']}/publish", {"version": 1})
+    preview = call("preview", "GET", f"/drafts/{draft['id']}/preview")
+    return call(label, "POST", f"/drafts/{draft['id']}/publish", {"version": 1, "figures": preview["figures"]})
 
 
 def hour(n):

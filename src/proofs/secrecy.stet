@@ -9,15 +9,15 @@ pub fn other_drafts_change_no_release(
   edit other: State,
   officer: DutyOfficer,
   id: Str,
-  version: Int,
+  approval: Approval,
   signature: Signature,
 ) -> ProofOnly<Bool> fails nothing {
   claim result
 
   spec were_alike =
     identical(one.board, other.board) and identical(one.drafts.row(id), other.drafts.row(id))
-  first = try_publishing(edit one, officer, id, version, signature)
-  second = try_publishing(edit other, officer, id, version, signature)
+  first = try_publishing(edit one, officer, id, approval, signature)
+  second = try_publishing(edit other, officer, id, approval, signature)
   proof_only(if were_alike { first == second and identical(one.board, other.board) })
 }
 
@@ -25,8 +25,8 @@ fn try_publishing(
   edit state: State,
   officer: DutyOfficer,
   id: Str,
-  version: Int,
+  approval: Approval,
   signature: Signature,
 ) -> Int? {
-  publish_draft(edit state, officer, id, version, signature) catch _ { return none }
+  publish_draft(edit state, officer, id, approval, signature) catch _ { return none }
 }
