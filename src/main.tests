@@ -5,6 +5,7 @@ import server/access_test { Customer }
 import server/request_search
 import server/scenarios { Reply, TestClient, anonymous, as_user, day, kill, start, wait }
 import server/two_worlds
+import ./board { UnitInOutage }
 import ./bulletin { Announcement, Correction, Proposal, RevisionId, Withdrawal, Wording }
 import ./capacity { Outage }
 import ./model { Action, Model, Pace, Refused, Stop, last_day, opening }
@@ -742,6 +743,60 @@ test "of two approvals at once that change each other's figures, just one goes o
     statuses =
       simulate(only: [], () => tasks.map_index(2, i => approve(olga, ids[i], previews[i]).status()))
     expect statuses.sorted() == [201, 409] and last_release() == 2
+  })
+}
+
+fn take_back(officer: TestClient, from_day: Int) -> Reply {
+  officer.delete("/plants/{april(from_day)}")
+}
+
+fn readme_plant_with_k2(rate: Int) -> Text {
+  readme_plant.replace(`"K2", "rate": 600000`, "\"K2\", \"rate\": {rate}")
+}
+
+test "a plant with a mistyped date is taken back, and the one before it lasts" with scenarios {
+  with_server(() => {
+    (_, olga) = open_readme_site()
+    trader = anonymous()
+    expect set_plant(olga, day_of("2028-06-01"), readme_plant_with_k2(300_000)).status() == 201
+    expect set_plant(olga, day_of("2027-09-01"), readme_plant_with_k2(350_000)).status() == 201
+    (july, august) = (day_of("2028-07-01"), day_of("2028-08-01"))
+    publish(olga, announcement(outage("K2", july, july + 7)))
+    second_release = trader.get("/releases/2").body
+    expect trader.get("/bulletins/1").int_at("losses.0.injection") == 300_000
+
+    release = olga.delete("/plants/2028-06-01T02:00:00+02:00")
+    expect release.status() == 200 and release.int_at("release") == 5
+    expect release.json_at("cause") == `{"plant_change":"2028-06-01T00:00:00.000Z"}`
+    expect release.json_at("revisions") == `[{"number":1,"revision":2}]`
+    expect trader.get("/bulletins/1").text_at("reason") == "linked"
+    expect trader.get("/bulletins/1").int_at("losses.0.injection") == 350_000
+    expect trader.get("/capacity?from={april(july)}&to={april(august)}").json_at("full")
+      == json.encode([period(july, august, 950_000, 900_000)])
+
+    expect trader.get("/bulletins/1/revisions/1").int_at("losses.0.injection") == 300_000
+    expect trader.get("/releases/2").body == second_release
+    expect olga.delete("/plants/2028-06-01T02:00:00+02:00").status() == 404
+  })
+}
+
+test "only an officer takes a plant back, and not while a unit that it added is out"
+    with scenarios {
+  with_server(() => {
+    (emil, olga) = open_readme_site()
+    (listed, rated) =
+      (`{"name": "K2", "kind": "compressor"}`, `{"unit": {"name": "K2", "rate": 600000}}`)
+    with_k3 = readme_plant
+      .replace(listed, "{listed}, {listed.replace("K2", "K3")}")
+      .replace(rated, "{rated}, {rated.replace("K2", "K3")}")
+    (may, june) = (day_of("2027-05-01"), day_of("2027-06-01"))
+    expect set_plant(olga, may, with_k3).status() == 201
+    publish(olga, announcement(outage("K3", june, june + 7)))
+
+    expect take_back(emil, may).status() == 403
+    expect_refused(take_back(olga, may), :unit_in_outage(UnitInOutage { number: 1, unit: "K3" }))
+    publish(olga, withdrawal(1, 1))
+    expect take_back(olga, may).status() == 200
   })
 }
 
