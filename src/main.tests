@@ -800,10 +800,11 @@ test "only an officer takes a plant back, and not while a unit that it added is 
   })
 }
 
-// An officer takes an action, through a draft unless it's a new plant. So does the model.
+// An officer takes an action, through a draft unless it's a change of plant. So does the model.
 fn take_action(officer: TestClient, edit model: Model, action: Action) {
   reply = match model.request(action) {
     :plant(era) => officer.post("/plants", json.encode_deep(era))
+    :take_back(from) => officer.delete("/plants/{from}")
     :proposal(proposal) => {
       drafted = officer.post("/drafts", json.encode(proposal))
       if drafted.status() == 201 { publish_draft(officer, drafted.text_at("id")) } else { drafted }
@@ -813,7 +814,8 @@ fn take_action(officer: TestClient, edit model: Model, action: Action) {
   if model.refusal(action) is some(refusal) {
     expect_refused(reply, refusal)
   } else {
-    expect reply.status() == 201 and reply.is_time_near("published_at", 0s)
+    expect reply.status() == if action is :take_back(_) { 200 } else { 201 }
+    expect reply.is_time_near("published_at", 0s)
     model.release(action, json.decode<Moment>(reply.json_at("published_at")))
   }
 }
@@ -826,6 +828,7 @@ fn expect_refused(reply: Reply, refused: Refused) {
       expect reply.text_at("message").contains(found.unit)
       expect reply.text_at("message").ends_with("bulletin {found.number}")
     }
+    :no_such_plant => expect reply.status() == 404
   }
 }
 

@@ -7,7 +7,7 @@ import ./bulletin {
 import ./capacity { Outage }
 import ./plant { Era, UnitKind }
 import ./samples { Layout, april, plant_of }
-import ./timeline { Period, Span, Timeline }
+import ./timeline { Period, Span, Time, Timeline }
 import ./views { BulletinPage, CapacityView, ReleaseView, RevisionView }
 
 // With so few units and days, outages often overlap, touch and tie.
@@ -45,7 +45,12 @@ pub data Site { layout: Layout, dryer_rate: DryerRate }
 // A bulletin to supersede, and whether its author had only seen the first revision.
 pub data Target { pick: Pick, saw_only_first: Bool }
 
-pub type Action = announce(Stop) | revise(Target, Stop) | withdraw(Target) | refit(Day, Site)
+pub type Action =
+  | announce(Stop)
+  | revise(Target, Stop)
+  | withdraw(Target)
+  | refit(Day, Site)
+  | take_back(Day)
 
 // Every run starts with a plant and some bulletins, so that there's something to revise.
 pub fn opening(stops: [Stop]) -> List<Action> {
@@ -172,7 +177,7 @@ fn Model.superseded(self, target: Target) -> RevisionId {
 fn Model.next_wording(self) -> Text { "Wording {@releases.size + 1}" }
 
 // What the staff send to take an action.
-pub type Request = proposal(Proposal) | plant(Era)
+pub type Request = proposal(Proposal) | plant(Era) | take_back(Time)
 
 pub fn Model.request(self, action: Action) -> Request {
   wording = @next_wording()
@@ -187,16 +192,18 @@ pub fn Model.request(self, action: Action) -> Request {
       :proposal(:withdraw(Withdrawal { supersedes: @superseded(target), wording }))
     :refit(day, site) =>
       :plant(Era { from: @start_of(day), plant: plant_of(site.layout, site.dryer_rate) })
+    :take_back(day) => :take_back(@start_of(day))
   }
 }
 
-pub type Refused = proposal(Refusal) | unit_in_outage(UnitInOutage)
+pub type Refused = proposal(Refusal) | unit_in_outage(UnitInOutage) | no_such_plant
 
 pub fn Model.refusal(self, action: Action) -> Refused? {
   if @proposal_refusal(action) is some(refusal) { return :proposal(refusal) }
 
   var after = copy self
   if action is :refit(day, site) { after.sites[day] = site }
+  if action is :take_back(day) and after.sites.swap_remove(day) is none { return :no_such_plant }
   for index, bulletin in @bulletins {
     stop = bulletin.stop else continue
     for day in stop.first_day..stop.end_day() {
@@ -253,6 +260,10 @@ pub fn Model.release(edit self, action: Action, now: Moment) {
     }
     :refit(day, site) => {
       @sites[day] = site
+      :plant_change(@start_of(day))
+    }
+    :take_back(day) => {
+      _ = @sites.swap_remove(day)
       :plant_change(@start_of(day))
     }
   }
@@ -342,6 +353,7 @@ fn send(edit board: Board, request: Request, signature: Signature) -> Refused? {
     :plant(era) => board.set_plant(era.from, era.plant, signature) catch refusal {
       return :unit_in_outage(refusal)
     }
+    :take_back(_) => return :no_such_plant  // The board has no way to.
   }
 
   none
