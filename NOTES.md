@@ -1,8 +1,7 @@
 # Notes
 
 ## Open questions about the spec
-- **May a plant be taken back?** Here it can only be replaced. One whose `from` was mistyped as next
-  year still takes over on that day, from any plant that was published later for an earlier day.
+None.
 
 ## What must always hold
 1. At every moment, the losses in current bulletins add up exactly to full capacity minus available
@@ -16,6 +15,8 @@
 7. No change of plant takes a unit away during its published outage. That goes for past outages,
    slowed units and outages that show no loss, but not for drafts or withdrawn bulletins.
 8. When an officer approves figures, those figures go out, or nothing does.
+9. After a plant is taken back, the losses still add up exactly, and every earlier revision and
+   release still reads as it was published.
 
 ## Other rules
 - Of two outages that share a loss, the lower-numbered bulletin carries it, and a revision keeps its
@@ -31,6 +32,7 @@
   to be in the plant at some time during it.
 - A plant is dated. It lasts until the next one's `from`, and replaces one with the same `from`.
   Before the first there's no capacity. It has no draft, so it shows in the public figures at once.
+- Taking a plant back doesn't bring back one that it replaced, with the same `from`.
 - An outage follows its unit's name. While a plant has no unit of that name, it causes no loss.
   A unit that changes only its kind, rates or connections hasn't been taken away.
 - A bulletin's `unit_kind` is what its unit first is during the outage, going by the plants as they
@@ -51,6 +53,6 @@
   4,000 in a wording, and 10,000 drafts. A plant's JSON may take 16 MiB, and any other body 256 KiB.
 - A release that takes over 25 s to work out, or over 64 MiB to save, is refused whole, with 422 or
   413, and stays refused. A bulletin can then be shortened in steps, each of which traders see. A
-  plant can't be split.
+  plant can't be split. A release is sized as it's saved, so `figures_changed` comes before its 413.
 - A release's `published_at` is when work on it began, so traders see a large one some seconds
   later. Other writes and sign-ins wait meanwhile.

@@ -77,6 +77,7 @@ Each role may also do what those above it in the table may.
 | | `POST /password`, `POST /logout` | The first takes `{"old_password", "password"}` |
 | `duty_officer` | `POST /drafts/:id/publish` | Publishes a draft, given the `{"version", "figures"}` of its preview |
 | | `POST /plants` | Publishes the plant that's in service from a time on |
+| | `DELETE /plants/:from` | Takes back the plant that begins at exactly that time, and replies with the release |
 | `admin` | `GET /staff`, `POST /staff` | Lists staff, or adds `{"name", "password", "role"}` |
 | | `PUT /staff/:id/role`, `DELETE /staff/:id` | Sets a `{"role"}`, or dismisses someone |
 
@@ -90,6 +91,9 @@ A preview's `figures` is a short opaque text. With it, publishing gets 409 `figu
 the draft's own losses, the bulletins that get linked revisions and the losses of each are just as
 previewed. The draft then stays as it was, to be previewed again. For a breakdown that can't wait,
 leave `figures` out, and the draft is published with whatever losses it has by then.
+
+When a plant is taken back, the one before it lasts until the next. If there was none before it,
+there's no capacity until the next. That's a change of plant, so it may get `unit_in_outage` too.
 
 `after` is the last number that you've seen, and `cursor` is the `next` of the page before, which
 only the last page lacks. Replies with the same `as_of_release` are from the same state. An error is
@@ -141,10 +145,11 @@ release that's kept. That the hash covers what the preview showed is only tested
 
 **Only tested:**
 - Each proposal is published with its own outage, wording, reason and unit kind, or refused for the
-  right reason, and each plant takes effect as it was sent. A linked revision keeps the wording, and
-  a bulletin whose figures don't change gets none. A slow model predicts every revision and release,
-  through changes of layout, and is compared with the board and with the server's replies, amid
-  drafts and restarts. That covers reading a query, paging and the JSON too.
+  right reason, and each plant takes effect as it was sent, until it's replaced or taken back. A
+  linked revision keeps the wording, and a bulletin whose figures don't change gets none. A slow
+  model predicts every revision and release, through changes of layout, and is compared with the
+  board and with the server's replies, amid drafts and restarts. That covers reading a query, paging
+  and the JSON too.
 - A change of plant gets `unit_in_outage` only if it would take a unit away, and the lowest bulletin
   is named. The model predicts that too.
 - Every route gives a trader the same bytes with and without drafts that are new, revise a bulletin,
@@ -156,7 +161,8 @@ release that's kept. That the hash covers what the preview showed is only tested
 - A release that's too large gets 413, and one that's too slow gets 422, and nothing of it is seen
   or saved. Scripts in test/ drive the built server past both limits.
 - The largest plant and draft that NOTES.md allows are accepted, and a long history can be read back.
-- Withdrawing a short outage, or changing the plant for the last hour of long ones, is quick.
+- Withdrawing a short outage, or changing the plant for the last hour of long ones, is quick. So is
+  taking that plant back.
 
 test/large_site.py runs the built server with 500 units. With 20,000 outages, a new bulletin took at
 most 30 ms, and a revision that had to work all of them out again took 6 to 8 s.

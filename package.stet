@@ -9,7 +9,7 @@ limits src/main.stet
   // No other route can read a draft, or publish without taking one.
   only src/draft_routes, src/state may use src/drafts.stet
   only src/draft_routes may use src/board.Board.publish
-  only src/plant_routes may use src/board.Board.set_plant
+  only src/plant_routes may use src/board.Board.set_plant, src/board.Board.take_back_plant
   // A route for someone who isn't signed in belongs with the traders' routes, whose proof covers it.
   only src/public_routes, src/accounts may use http.Anyone.admit
   nobody may use http.IfSignedIn.admit, http.Visitor.admit

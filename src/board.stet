@@ -224,6 +224,25 @@ pub fn Board.set_plant(edit self, from: Time, take plant: Plant, signature: Sign
   @add_release(:plant_change(from), signature)
 }
 
+pub data NoSuchPlant {}
+
+// Takes back the plant that begins at `from`. The one before it, if any, then lasts until the next.
+pub fn Board.take_back_plant(edit self, from: Time, signature: Signature) -> Int {
+  claim if succeeds { @is_next_release_after(old self) } else { identical(self, old self) }
+  claim if (old self).is_sound() { @is_sound() }
+  claim @keeps_units_in_outage(old self)
+
+  if not @plants.has(from) { fail NoSuchPlant {} }
+
+  span = @until_next_plant(from)
+  if @unit_in_outage(span, @plant_in_service(from - 1us)) is some(refusal) { fail refusal }
+
+  @plants.remove(from)
+  proof if (old self).is_sound() { only_era_is_wrong(old self, self, span) }
+  @add_linked_revisions(0, [span])
+  @add_release(:plant_change(from), signature)
+}
+
 fn Board.until_next_plant(self, from: Time) -> Span {
   claim result.from == from and is_era(@plants, result)
 
@@ -232,7 +251,7 @@ fn Board.until_next_plant(self, from: Time) -> Span {
 }
 
 // The lowest bulletin whose unit would go if `plant` took over a span that has just one plant now.
-fn Board.unit_in_outage(self, span: Span, plant: Plant) -> UnitInOutage? {
+fn Board.unit_in_outage(self, span: Span, plant: Plant?) -> UnitInOutage? {
   proved require is_era(@plants, span)
   claim if result is none {
     every number: Int, at: Moment {
@@ -251,8 +270,9 @@ fn Board.unit_in_outage(self, span: Span, plant: Plant) -> UnitInOutage? {
   }
 
   rows = @outages_during(span)
-  (number, outage) =
-    try rows.first_where(((_, it)) => was.has_unit(it.unit) and not plant.has_unit(it.unit))
+  (number, outage) = try rows.first_where(
+    ((_, it)) => was.has_unit(it.unit) and not (plant is some(new) and new.has_unit(it.unit))
+  )
   UnitInOutage { number, unit: outage.unit }
 }
 

@@ -416,7 +416,7 @@ test "every route refuses the callers that it isn't for" with scenarios {
       if route == "POST /logout" { continue }
 
       for_admin = pattern.starts_with("/staff")
-      for_officer = route == "POST /plants" or route == "POST /drafts/:id/publish"
+      for_officer = ["POST /plants", "DELETE /plants/:from", "POST /drafts/:id/publish"].has(route)
       expect (emil.call(method, path, "").status() == 403) == (for_admin or for_officer)
       expect (olga.call(method, path, "").status() == 403) == for_admin
     }
@@ -495,7 +495,8 @@ fn set_up_staff(name: Str) -> Customer {
   spare = add_staff(ada, "{name}2", "duty_officer").text_at("id")
   _ = ada.put("/staff/{spare}/role", `{"role":"engineer"}`)
   officer = log_in(name)
-  _ = set_plant(officer, 1)
+  for from_day in [1, 3, 6] { _ = set_plant(officer, from_day) }
+  _ = take_back(officer, 6)
 
   first = publish_draft(officer, draft(officer, announcement(outage("K1", 2, 5))))
   number = first.int_at("revisions.0.number")
@@ -797,6 +798,40 @@ test "only an officer takes a plant back, and not while a unit that it added is 
     expect_refused(take_back(olga, may), :unit_in_outage(UnitInOutage { number: 1, unit: "K3" }))
     publish(olga, withdrawal(1, 1))
     expect take_back(olga, may).status() == 200
+  })
+}
+
+test "a plant is taken back by its exact time, however that's written" with scenarios {
+  with_server(() => {
+    (_, olga) = open_site()
+    for text in [
+      "soon", "2027-04-01", "2027-04-01T00:00:00", "2027-04-31T00:00:00Z",
+      "9999-12-31T23:59:59-05:00",
+    ] {
+      expect olga.delete("/plants/{text}").status() == 400
+    }
+
+    for text in [
+      "2027-04-01T00:00:00.000001Z", "2027-04-01T00:00:00+02:00", "0000-01-01T00:00:00Z",
+    ] {
+      expect olga.delete("/plants/{text}").status() == 404
+    }
+
+    from = each("2027-03-31T19:00:00-05:00", "2027-04-01T02%3A00%3A00.000%2B02%3A00")
+    expect olga.delete("/plants/{from}").int_at("release") == 2
+  })
+}
+
+test "once the first plant is taken back, there's no capacity until the next" with scenarios {
+  with_server(() => {
+    (_, olga) = open_site()
+    _ = set_plant(olga, 5)
+    expect take_back(olga, 1).status() == 200
+    kill()
+    start([])
+    expect olga.get("/plants").int_at("plants.size") == 1
+    expect anonymous().get("/capacity?from={april(1)}&to={april(9)}").json_at("full")
+      == json.encode([period(1, 5, 0, 0), period(5, 9, 1000, 900)])
   })
 }
 

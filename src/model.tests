@@ -1,6 +1,6 @@
 // A slow model of the spec, which works out every figure afresh for each day, and keeps all that a
 // trader should be able to read. It shares the program's types, but calls none of its code.
-import ./board { Board, Refusal, UnitInOutage }
+import ./board { Board, NoSuchPlant, Refusal, UnitInOutage }
 import ./bulletin {
   Announcement, Cause, Correction, Proposal, Reason, RevisionId, Signature, Withdrawal,
 }
@@ -353,7 +353,12 @@ fn send(edit board: Board, request: Request, signature: Signature) -> Refused? {
     :plant(era) => board.set_plant(era.from, era.plant, signature) catch refusal {
       return :unit_in_outage(refusal)
     }
-    :take_back(_) => return :no_such_plant  // The board has no way to.
+    :take_back(from) => board.take_back_plant(from, signature) catch e {
+      return match e {
+        NoSuchPlant(_) => :no_such_plant
+        UnitInOutage(refusal) => :unit_in_outage(refusal)
+      }
+    }
   }
 
   none

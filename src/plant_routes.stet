@@ -1,14 +1,16 @@
 // The routes for describing the plant.
 import error
 import json { Json }
+import time
 import server/http { Created, Reply, Request, Response }
 import server/verbs { Verbs }
-import ./board { UnitInOutage }
+import ./board { NoSuchPlant, UnitInOutage }
 import ./bulletin { Signature }
 import ./paging { Paging }
 import ./plant { Era }
 import ./roles { DutyOfficer, Engineer }
 import ./state { database, releasing }
+import ./timeline { Time }
 import ./views
 
 // The largest plant takes 9.5 MB if its JSON is indented by four spaces.
@@ -20,6 +22,8 @@ pub fn add_routes(edit router: http.Router<Text>) {
   router.with(http.Options { ..releasing, max_body: max_plant_bytes }, group => {
     group.write("POST /plants", set_plant)
   })
+
+  router.with(releasing, group => group.write("DELETE /plants/:from", take_back_plant))
 }
 
 data PlantPage is Json { plants: List<Era>, next: Text? }
@@ -42,6 +46,25 @@ fn set_plant(officer: DutyOfficer, request: Request, new: Era) -> Response {
     Created(views.release(state.board, release)).respond()
   })
 }
+
+// `from` is read here, since the library gives 404 for a path that doesn't fit its type.
+fn take_back_plant(officer: DutyOfficer, request: Request, from: Str) -> Response {
+  start = parse_time(from)
+    else fail error.bad_request("`from` must be an RFC 3339 time, in the years 0 to 9999")
+  database.write(request, officer.caller, (state, tx) => {
+    signature = Signature { officer_id: tx.user_id, at: tx.now }
+    release = state.board.take_back_plant(start, signature) catch e {
+      match e {
+        NoSuchPlant(_) => fail error.not_found()
+        UnitInOutage(refusal) => return refused(refusal)
+      }
+    }
+
+    http.json_of(200, views.release(state.board, release))
+  })
+}
+
+fn parse_time(text: Str) -> Time? { Time.of(try time.parse(text)) }
 
 data ErrorBody is Json { error: Text, message: Text }
 

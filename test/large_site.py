@@ -102,6 +102,9 @@ try:
     release = publish("revise", action="revise", supersedes=first_bulletin, outage=outage("dryer 0", 0, HOURS))
     assert len(release["revisions"]) > SHORT_OUTAGES // 4
     call("plant", "POST", "/plants", {"from": hour(24), "plant": plant(90_000)})
+    check_losses_add_up()
+    release = call("take back", "DELETE", f"/plants/{hour(24)}")
+    assert len(release["revisions"]) > SHORT_OUTAGES // 4
     figures = check_losses_add_up()
 
     server.kill()

@@ -31,3 +31,7 @@ with Server("data") as server:
 
     server.restart()
     assert server.call("GET", "/plants")["plants"] == [largest]
+
+    # The refusal has the unit's name just as it was sent.
+    status, refusal = server.send("DELETE", f"/plants/{hour(0)}")
+    assert (status, refusal["error"]) == (409, "unit_in_outage") and names[-1] in refusal["message"]

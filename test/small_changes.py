@@ -43,6 +43,7 @@ with Server("data") as server:
         "a later start and end": timed(lambda: revise_first(2, HOURS)),
         "a short outage's withdrawal": timed(lambda: supersede(50, action="withdraw")),
         "a plant for the last hour": timed(lambda: server.call("POST", "/plants", last_plant)),
+        "taking that plant back": timed(lambda: server.call("DELETE", f"/plants/{hour(HOURS - 1)}")),
     }
     for change, taken in seconds.items():
         print(f"{change}: {taken:.2f} s, and the long bulletins took {long_ones:.2f} s")
