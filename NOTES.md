@@ -1,7 +1,11 @@
 # Notes
 
 ## Open questions about the spec
-None.
+- **Should an outage be refused if its unit leaves the plant during it?** Only a change of plant is.
+  So if D1 is already renamed from 11 April, and its outage is then announced or extended to the
+  15th, it shows no loss for those four days. The preview shows that, but nothing warns of it.
+- **May `figures_changed` come before 413?** Today's refusals are to come first, and the others do.
+  But a release is only sized as it's saved, so one that's too large gets 413 once its figures match.
 
 ## What must always hold
 1. At every moment, the losses in current bulletins add up exactly to full capacity minus available
@@ -53,6 +57,6 @@ None.
   4,000 in a wording, and 10,000 drafts. A plant's JSON may take 16 MiB, and any other body 256 KiB.
 - A release that takes over 25 s to work out, or over 64 MiB to save, is refused whole, with 422 or
   413, and stays refused. A bulletin can then be shortened in steps, each of which traders see. A
-  plant can't be split. A release is sized as it's saved, so `figures_changed` comes before its 413.
+  plant can't be split.
 - A release's `published_at` is when work on it began, so traders see a large one some seconds
   later. Other writes and sign-ins wait meanwhile.

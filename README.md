@@ -49,7 +49,8 @@ curl -s "$URL/capacity?from=2027-04-01T00:00:00Z&to=2027-05-01T00:00:00Z"
 A change of plant gets 409 `unit_in_outage` if it would take a unit away at some moment of a current
 bulletin's outage, even a past one. The message names the lowest such bulletin, and its unit.
 Instead:
-- Have the new plant begin when the outage ends, if it can wait.
+- Have the new plant begin when the outage ends, if it can wait. If the outage then overruns,
+  announce the rest under the unit's new name.
 - If the unit really goes, first revise the bulletin to end at the new plant's `from`, or withdraw
   it if it begins no earlier. Traders see that capacity as back until the plant is published.
 - To rename D1 as D1a in mid-outage, publish a plant with both in series, at the same rate. Announce
