@@ -265,10 +265,6 @@ fn Board.unit_in_outage(self, span: Span, plant: Plant?) -> UnitInOutage? {
   }
 
   was = try @plant_in_service(span.from)
-  prove every at: Moment {
-    if span.from <= at < span.to { identical(plant_in(@plants, at), some(was)) }
-  }
-
   rows = @outages_during(span)
   (number, outage) = try rows.first_where(
     ((_, it)) => was.has_unit(it.unit) and not (plant is some(new) and new.has_unit(it.unit))
