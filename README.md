@@ -141,8 +141,9 @@ times at which its outage has changed. So a new wording works out none of them.
   them. This is a second guard for what's proved, and doesn't look at which bulletin has a loss.
 
 **Checked whenever a draft is published with `figures`:** the release that's about to go out has that
-same `figures`, which is a SHA-256 hash. It's proved that the check isn't skipped, and is of the
-release that's kept. That the hash covers what the preview showed is only tested.
+same `figures`, which is a SHA-256 hash. `publish_draft` is proved to keep no release that fails the
+check. That it's given what the officer sent, and that the hash covers what the preview showed, is
+only tested.
 
 **Only tested:**
 - Each proposal is published with its own outage, wording, reason and unit kind, or refused for the
