@@ -1,11 +1,7 @@
 # Notes
 
 ## Open questions about the spec
-- **Should an outage be refused if its unit leaves the plant during it?** Only a change of plant is.
-  So if D1 is already renamed from 11 April, and its outage is then announced or extended to the
-  15th, it shows no loss for those four days. The preview shows that, but nothing warns of it.
-- **May `figures_changed` come before 413?** Today's refusals are to come first, and the others do.
-  But a release is only sized as it's saved, so one that's too large gets 413 once its figures match.
+None.
 
 ## What must always hold
 1. At every moment, the losses in current bulletins add up exactly to full capacity minus available
@@ -17,10 +13,15 @@
    traders at the same moment.
 6. Only a duty officer publishes, and what goes out is the draft that they read.
 7. No change of plant takes a unit away during its published outage. That goes for past outages,
-   slowed units and outages that show no loss, but not for drafts or withdrawn bulletins.
+   slowed units and outages that show no loss, but not for drafts or withdrawn bulletins. For a
+   bundle, it compares the plants before and after, for the outages that then stand.
 8. When an officer approves figures, those figures go out, or nothing does.
 9. After a plant is taken back, the losses still add up exactly, and every earlier revision and
    release still reads as it was published.
+10. A bundle reaches all traders whole, at one moment, or not at all. No reply or revision ever shows
+    a state between its items.
+11. A bundle revises no bulletin twice, and links just those others whose losses end up different.
+12. Rules 1 to 9 hold for bundles too.
 
 ## Other rules
 - Of two outages that share a loss, the lower-numbered bulletin carries it, and a revision keeps its
@@ -32,29 +33,37 @@
 - A slowed unit keeps 1 to 99 percent of its rate in both directions, rounded down to a whole kWh/h.
   If a unit has several outages at once, the worst one counts.
 - Times are shown in UTC, are kept to the microsecond, and have to be in the years 0 to 9999.
-- An outage is of one unit and has an end, which is revised if it was only an estimate. Its unit has
-  to be in the plant at some time during it.
+- An outage is of one unit and has an end, which is revised if it was only an estimate. When it's
+  announced or revised, its unit has to be in the plant at every moment of it. A bulletin from before
+  that rule stays as it is, and can be withdrawn, but a revision has to meet the rule.
 - A plant is dated. It lasts until the next one's `from`, and replaces one with the same `from`.
-  Before the first there's no capacity. It has no draft, so it shows in the public figures at once.
+  Before the first there's no capacity. Outside a bundle it has no draft, so it shows in the public
+  figures at once.
 - Taking a plant back doesn't bring back one that it replaced, with the same `from`.
-- An outage follows its unit's name. While a plant has no unit of that name, it causes no loss.
-  A unit that changes only its kind, rates or connections hasn't been taken away.
-- A bulletin's `unit_kind` is what its unit first is during the outage, going by the plants as they
-  were when an officer announced or revised it. It stays through a change of plant, a linked revision
-  or a withdrawal.
+- An outage follows its unit's name. While a plant has no unit of that name, an old bulletin causes
+  no loss. A unit that changes only its kind, rates or connections hasn't been taken away.
+- A bulletin's `unit_kind` is what its unit first is during the outage, going by the plants after the
+  release that announced or revised it. It stays through a change of plant, a linked revision or a
+  withdrawal.
 - A withdrawal is a last revision with no losses. The bulletin leaves the list of current ones, but
   stays readable, and its number isn't used again.
 - A linked revision keeps the wording, so figures that were typed into the wording aren't updated.
 - A draft to revise or withdraw is refused once someone has published another for that bulletin.
   A linked revision doesn't count.
-- `figures` stands for losses and linked bulletins alone, and not for a draft, a wording or the
-  preview's `capacity`. Any other text gets `figures_changed`, even an empty one, and null gets 400.
+- A bundle is judged by where it ends. Its order only numbers its new bulletins, and decides which
+  item's refusal is given. `supersedes` and `take_back_plant` never refer to another item.
+- A bundle's item gets its revision, and its release goes out, even if it changes no figure.
+- `figures` stands for losses and linked bulletins, and not for a draft or a wording. It covers the
+  preview's `capacity.full` if a bundle has a plant item, and otherwise none of its `capacity`. Any
+  other text gets `figures_changed`, even an empty one, and null gets 400.
+- `figures_changed` comes after the other 409s, but may come before 413.
 - All staff share the drafts, and an officer may publish their own. A published draft is removed.
 - Traders aren't shown the plant's layout, or who published.
 - An admin chooses a new person's first password, and can't change their own role or dismiss
   themselves. A dismissed person's name can't be used again.
 - Sizes: 500 units nested 20 groups deep, 1,000,000,000 kWh/h for a unit, 64 characters in its name,
-  4,000 in a wording, and 10,000 drafts. A plant's JSON may take 16 MiB, and any other body 256 KiB.
+  4,000 in a wording, 200 items in a bundle, and 10,000 drafts. A plant's or a bundle's JSON may take
+  16 MiB, and any other body 256 KiB.
 - A release that takes over 25 s to work out, or over 64 MiB to save, is refused whole, with 422 or
   413, and stays refused. A bulletin can then be shortened in steps, each of which traders see. A
   plant can't be split.
