@@ -1,10 +1,10 @@
 // Everything that has been published. It's all that traders' replies are worked out from.
-part board_rules, board_spec, proofs/board
+part board_bundles, board_rules, board_spec, proofs/board
 
 import server/store
 import ./bulletin {
-  Announcement, Cause, Correction, Proposal, Reason, Release, Revision, RevisionId, Signature,
-  Withdrawal, Wording,
+  Announcement, Bundle, BundleCause, Cause, Correction, Item, Proposal, Reason, Release, Revision,
+  RevisionId, Signature, Withdrawal, Wording,
 }
 import ./capacity {
   Outage, available_is_within_full, capacity_at, has_likes_in, is_among, like_outages_same_loss,
@@ -163,12 +163,22 @@ pub table Refusal  | message: Literal {
   outdated         | "that bulletin has been revised since"
 }
 
-pub fn Board.refusal(self, proposal: Proposal) -> Refusal? {
-  match proposal {
+// Why a proposal can't go out. An item's place in its bundle counts from 1.
+pub type Rejection = proposal(Refusal) | item(Int, Refusal)
+
+// Fails as `publish` would, but works out no losses.
+pub fn Board.check(self, proposal: Proposal) {
+  refusal = match proposal {
     :announce(new) => @outage_refusal(new.outage)
     :revise(new) => @superseding_refusal(new.supersedes) else @outage_refusal(new.outage)
     :withdraw(withdrawal) => @superseding_refusal(withdrawal.supersedes)
+    :bundle(bundle) => {
+      _ = @plan(bundle)
+      none
+    }
   }
+
+  if refusal is some(reason) { fail Rejection.proposal(reason) }
 }
 
 fn Board.outage_refusal(self, outage: Outage) -> Refusal? {
@@ -185,9 +195,15 @@ fn Board.superseding_refusal(self, id: RevisionId) -> Refusal? {
   if since.any(row => row.value().reason is not :linked) { :outdated } else { none }
 }
 
+// What the unit is when the outage begins, or none unless it's in the plant at every moment of it.
 fn Board.unit_kind(self, outage: Outage) -> UnitKind? {
-  units = @eras_during(outage.span()).flat_map(era => era.plant.units)
-  units.first_where(unit => unit.name == outage.unit)?.kind
+  eras = @eras_during(outage.span())
+  first = try eras.first()
+  if first.from > outage.from or not eras.all(era => era.plant.has_unit(outage.unit)) {
+    return none
+  }
+
+  first.plant.units.first_where(unit => unit.name == outage.unit)?.kind
 }
 
 // Makes one release, with the proposal and its linked revisions, and returns the release's number.
@@ -195,15 +211,17 @@ pub fn Board.publish(edit self, proposal: Proposal, signature: Signature) -> Int
   claim if succeeds { @is_next_release_after(old self) } else { identical(self, old self) }
   claim if (old self).is_sound() { @is_sound() }
 
-  if @refusal(proposal) is some(refusal) { fail refusal }
+  // A bundle is checked as it's added.
+  if proposal is not :bundle(_) { @check(proposal) }
 
-  id = match proposal {
-    :announce(new) => @add_bulletin(new)
-    :revise(new) => @revise(new)
-    :withdraw(withdrawal) => @withdraw(withdrawal)
+  cause: Cause = match proposal {
+    :announce(new) => :bulletin(@add_bulletin(new))
+    :revise(new) => :bulletin(@revise(new))
+    :withdraw(withdrawal) => :bulletin(@withdraw(withdrawal))
+    :bundle(bundle) => :bundle(@add_bundle(bundle))
   }
 
-  @add_release(:bulletin(id), signature)
+  @add_release(cause, signature)
 }
 
 // Refuses a change of plant that would take this unit away during this bulletin's outage.
@@ -292,7 +310,7 @@ fn Board.revise(edit self, new: Correction) -> RevisionId {
   claim if (old self).is_sound() { @is_sound() }
 
   // Later bulletins are worked out again only for times at which the outage has changed.
-  claim before Board.add_linked_revisions(_, _, spans) {
+  claim before Board.add_linked_revisions(_, _, spans, _) {
     latest(old @revisions, new.supersedes.number) is some(was) and every at: Moment {
       if is_in_any(spans, at) { not new.outage.acts_like(was.outage, at) }
     }
@@ -314,22 +332,22 @@ fn Board.withdraw(edit self, withdrawal: Withdrawal) -> RevisionId {
   claim if (old self).is_sound() { @is_sound() }
 
   number = withdrawal.supersedes.number
-  current = @current(number)
-  id = @add_revision(number, Revision {
-    ..current,
+  span = @current(number).outage.span()
+  id = @add_withdrawal(number, withdrawal.wording)
+  proof if (old self).is_sound() { only_exposed_are_wrong(old self, self, number, [span]) }
+  @add_linked_revisions(number, [span])
+  id
+}
+
+fn Board.add_withdrawal(edit self, number: Int, wording: Wording) -> RevisionId {
+  @outages.remove(number)
+  @add_revision(number, Revision {
+    ..@current(number),
     release: @next_release(),
     reason: :withdrawn,
-    wording: withdrawal.wording,
+    wording,
     losses: [],
   })
-
-  @outages.remove(number)
-  proof if (old self).is_sound() {
-    only_exposed_are_wrong(old self, self, number, [current.outage.span()])
-  }
-
-  @add_linked_revisions(number, [current.outage.span()])
-  id
 }
 
 fn Board.add_outage(
@@ -372,8 +390,13 @@ fn Board.add_outage(
 
 // A bulletin's loss at a moment depends only on the plant and the lower-numbered outages at that
 // moment. So this works out the losses of those above `changed_number` during the changed spans,
-// and revises the ones whose losses are now different.
-fn Board.add_linked_revisions(edit self, changed_number: Int, changed_spans: [Span]) {
+// and revises the ones whose losses are now different. Those in `except` have theirs already.
+fn Board.add_linked_revisions(
+  edit self,
+  changed_number: Int,
+  changed_spans: [Span],
+  except: Set<Int> = Set(),
+) {
   claim @adds_to_next_release(old self)
   claim if (old self).awaits_links(changed_number, changed_spans) { @is_sound() }
 
@@ -402,7 +425,7 @@ fn Board.add_linked_revisions(edit self, changed_number: Int, changed_spans: [Sp
       }
     }
 
-    if number > changed_number {
+    if number > changed_number and not except.has(number) {
       stated = @current(number).losses
       losses = capacity.reworked_loss(eras, earlier, outage, stated, changed_spans)
       proof lists_earlier(@outages, reach, rows, done, earlier)

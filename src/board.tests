@@ -33,12 +33,19 @@ test "bulletins are numbered in order, and each has the loss that it adds to tho
     == [period(3, 4, 600, 900), period(4, 5, 0, 900), period(5, 6, 600, 900)]
 }
 
-test "an outage needs a unit that's in service at some time during it" {
+test "an outage needs a unit that's in service at every moment of it" {
   var board = board_with([])
-  expect board.announce(outage("K9", 1, 2)) fails :unknown_unit
-  expect board.announce(outage("K1", -3, 1)) fails :unknown_unit
-  expect board.announce(outage("K1", -3, 2)) == 2
-  expect board.losses(1) == [period(-3, 1, 0, 0), period(1, 2, 400, 0)]
+  _ = board.set_plant(april(4), plant_of(:without_k2), signature())
+  _ = board.set_plant(april(6), small_plant(), signature())
+  expect board.announce(outage("K9", 1, 2)) fails :proposal(:unknown_unit)
+  for (from, to) in [(-3, 1), (-3, 2), (2, 5), (5, 8), (2, 8)] {
+    expect board.announce(outage("K2", from, to)) fails :proposal(:unknown_unit)
+  }
+
+  expect board.announce(Outage { ..outage("K2", 1, 4), to: april(4) + 1us }) fails :proposal(
+    :unknown_unit
+  )
+  expect board.announce(each(outage("K2", 1, 4), outage("K2", 6, 8), outage("K1", 1, 8))) == 4
 }
 
 fn Board.move(edit self, supersedes: RevisionId, outage: Outage) -> Int {
@@ -84,7 +91,7 @@ test "a withdrawal hands its loss to the outage that it hid, and is final" {
   var board = board_with([outage("D1", 1, 9), outage("D1", 2, 3)])
   _ = board.call_off(id(1, 1))
   expect board.losses(1) == [] and board.losses(2) == [period(2, 3, 0, 900)]
-  expect board.move(id(1, 2), outage("D1", 1, 9)) fails :withdrawn
+  expect board.move(id(1, 2), outage("D1", 1, 9)) fails :proposal(:withdrawn)
 
   _ = board.call_off(id(2, 2))
   release = board.announce(outage("K1", 1, 2))
@@ -96,9 +103,9 @@ test "a proposal is outdated by another person's revision, but not by a linked o
   _ = board.call_off(id(1, 1))
   expect board.current_id(2) == id(2, 2)
   expect board.move(id(2, 1), outage("K2", 2, 5)) succeeds
-  expect board.move(id(2, 2), outage("K2", 2, 6)) fails :outdated
-  expect board.call_off(id(2, 1)) fails :outdated
-  expect board.call_off(each(id(2, 4), id(2, 0), id(3, 1))) fails :unknown_bulletin
+  expect board.move(id(2, 2), outage("K2", 2, 6)) fails :proposal(:outdated)
+  expect board.call_off(id(2, 1)) fails :proposal(:outdated)
+  expect board.call_off(each(id(2, 4), id(2, 0), id(3, 1))) fails :proposal(:unknown_bulletin)
 }
 
 test "a new plant revises the bulletins that it affects, from its first day" {
@@ -133,10 +140,16 @@ test "a plant may drop a unit between its outages" {
   expect board.set_plant(april(3), plant_of(:without_k2), signature()) succeeds
 }
 
-test "an outage causes no loss while its unit is out of the plant, and does once it's back" {
-  var board = board_with([])
-  _ = board.set_plant(april(4), plant_of(:without_k2), signature())
-  for unit in ["K2", "K1"] { _ = board.announce(outage(unit, 2, 8)) }
+// Older builds could publish an outage whose unit is missing for some or all of it.
+fn Board.drop_k2_unchecked(edit self, from_day: Int) {
+  @plants.put(april(from_day), plant_of(:without_k2))
+  @add_linked_revisions(0, [timeline.onward(april(from_day))])
+  _ = @add_release(:plant_change(april(from_day)), signature())
+}
+
+test "an old outage causes no loss while its unit is out of the plant, and does once it's back" {
+  var board = board_with([outage("K2", 2, 8), outage("K1", 2, 8)])
+  board.drop_k2_unchecked(4)
   expect board.losses(1) == [period(2, 4, 400, 0), period(4, 8, 0, 0)]
   expect board.losses(2) == [period(2, 8, 600, 0)]
 
@@ -144,20 +157,29 @@ test "an outage causes no loss while its unit is out of the plant, and does once
   expect board.set_plant(april(5), plant_of(:without_k2), signature()) succeeds
 
   back = board.set_plant(april(6), small_plant(), signature())
-  expect board.revisions_in(back) == [id(1, 2)]
+  expect board.revisions_in(back) == [id(1, 3)]
   expect board.losses(1) == [period(2, 4, 400, 0), period(4, 6, 0, 0), period(6, 8, 400, 0)]
 }
 
 test "a bulletin whose unit an older build took away can be withdrawn, but not revised" {
   var board = board_with([outage("K2", 2, 8)])
-  board.plants.put(april(1), plant_of(:without_k2))
-  board.add_linked_revisions(0, [days(1, 9)])
-  _ = board.add_release(:plant_change(april(1)), signature())
+  board.drop_k2_unchecked(1)
   expect board.losses(1) == [period(2, 8, 0, 0)]
   expect board.set_plant(april(1), plant_of(:without_k2), signature()) succeeds
-  expect board.move(id(1, 2), outage("K2", 2, 9)) fails :unknown_unit
+  expect board.move(id(1, 2), outage("K2", 2, 9)) fails :proposal(:unknown_unit)
   expect board.call_off(id(1, 2)) succeeds
   expect board.current(1).unit_kind == :compressor
+}
+
+test "an old outage that overruns its unit can be withdrawn, or revised to end in time" {
+  var board = board_with([outage("K2", 2, 8)])
+  board.drop_k2_unchecked(4)
+  expect board.move(id(1, 2), outage("K2", 2, 8)) fails :proposal(:unknown_unit)
+  if each(true, false) {
+    expect board.call_off(id(1, 2)) succeeds
+  } else {
+    expect board.move(id(1, 2), outage("K2", 2, 4)) succeeds
+  }
 }
 
 test "a unit's new kind changes a bulletin's losses at once, and its kind when it's next revised" {

@@ -13,7 +13,34 @@ pub data Announcement { outage: Outage, wording: Wording }
 pub data Correction { supersedes: RevisionId, outage: Outage, wording: Wording }
 pub data Withdrawal { supersedes: RevisionId, wording: Wording }
 
-pub type Proposal = announce(Announcement) | revise(Correction) | withdraw(Withdrawal)
+pub type Item = announce(Announcement) | revise(Correction) | withdraw(Withdrawal)
+pub Item is Json { tag = :member("action") }
+
+// The bulletin that an item is for, if that has been published already.
+fn Item.bulletin(self) -> Int? {
+  match self {
+    :announce(_) => none
+    :revise(new) => new.supersedes.number
+    :withdraw(withdrawal) => withdrawal.supersedes.number
+  }
+}
+
+fn has_rivals(items: [Item]) -> Bool {
+  bulletins = items.filter_map(item => item.bulletin())
+  Set.of(bulletins).size < bulletins.size
+}
+
+pub type Items = List<Item> where 1 <= it.size <= 200
+
+// Several changes that go out as one release.
+pub data Bundle { items: Items } where not has_rivals(items), "has two items for one bulletin"
+
+pub type Proposal =
+  | announce(Announcement)
+  | revise(Correction)
+  | withdraw(Withdrawal)
+  | bundle(Bundle)
+
 pub Proposal is Json { tag = :member("action") }
 
 // A linked revision has new losses, because of another change in its release, and nothing else new.
@@ -29,7 +56,10 @@ pub data Revision {
 }
 
 // What a duty officer published.
-pub type Cause = bulletin(RevisionId) | plant_change(Moment)
+pub type Cause = bulletin(RevisionId) | plant_change(Moment) | bundle(BundleCause)
+
+// What a bundle's items were for. Both lists are ascending.
+pub data BundleCause { bulletins: List<Int>, plant_changes: List<Moment> }
 
 // Who published, and when. Traders are shown only the time.
 pub data Signature { officer_id: Text, at: Moment }

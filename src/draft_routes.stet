@@ -5,8 +5,9 @@ import error
 import json { Json }
 import server/http { Created, Reply, Request, Response }
 import server/verbs { Verbs }
-import ./board { Board, Refusal }
+import ./board { Board, Rejection }
 import ./bulletin { Proposal, Signature }
+import ./conflicts
 import ./drafts { Draft }
 import ./figures
 import ./paging { Paging }
@@ -51,7 +52,8 @@ fn show(staff: Engineer, request: Request, id: Str) -> DraftView {
 
 fn create(staff: Engineer, request: Request, proposal: Proposal) -> Response {
   database.write(request, staff, (state, tx) => {
-    check_publishable(state.board, proposal)
+    // This only spares the author a surprise. Publishing checks again, as the board may change.
+    state.board.check(proposal) catch rejection { return conflicts.rejected(rejection) }
     id = tx.new_id()
     state.drafts.add(staff, id, proposal)
     Created(view_of(id, state.drafts.get(staff, id))).respond()
@@ -63,7 +65,7 @@ data Rewrite is Json { version: Int, proposal: Proposal }
 fn rewrite(staff: Engineer, request: Request, id: Str, new: Rewrite) -> Response {
   database.write(request, staff, (state, _) => {
     state.drafts.rewrite(staff, id, new.version, new.proposal)
-    check_publishable(state.board, new.proposal)
+    state.board.check(new.proposal) catch rejection { return conflicts.rejected(rejection) }
     http.json_of(200, view_of(id, state.drafts.get(staff, id)))
   })
 }
@@ -83,20 +85,23 @@ data Preview is Json {
 }
 
 // Publishes the draft on a copy of the board, which is then dropped.
-fn preview(staff: Engineer, request: Request, id: Str) -> Preview {
+fn preview(staff: Engineer, request: Request, id: Str) -> Response {
   signature = Signature { officer_id: staff.id, at: Clock.now() }
-  database.read(request, state => {
+  shown = database.read(request, state => {
     draft = state.drafts.get(staff, id)
     var board = copy state.board
 
     // allow(lost-edit): this is a dry run.
-    release = board.publish(draft.proposal, signature) catch refusal { fail refused(refusal) }
+    release = board.publish(draft.proposal, signature)
 
-    // The draft's own revision comes first, since only higher numbers are linked to it.
     revisions = board.revisions_in(release).map(each_id => views.revision(board, each_id))
-    capacity = views.capacity_during(board, revisions[0].outage.span())
+    capacity = views.capacity_during(board, figures.previewed_span(board, release))
     Preview { version: draft.version, figures: figures.digest(board, release), revisions, capacity }
-  })
+  }) catch Rejection(rejection) {
+    return conflicts.rejected(rejection)
+  }
+
+  http.json_of(200, shown)
 }
 
 data Approval { version: Int, figures: Text? }
@@ -107,7 +112,16 @@ Approval is Json { null_is_none = false }
 fn publish(officer: DutyOfficer, request: Request, id: Str, approval: Approval) -> Response {
   database.write(request, officer.caller, (state, tx) => {
     signature = Signature { officer_id: tx.user_id, at: tx.now }
-    release = publish_draft(edit state, officer, id, approval, signature)
+    release = publish_draft(
+      edit state,
+      officer,
+      id,
+      approval,
+      signature,
+    ) catch Rejection(rejection) {
+      return conflicts.rejected(rejection)
+    }
+
     Created(views.release(state.board, release)).respond()
   })
 }
@@ -126,20 +140,11 @@ fn publish_draft(
 
   proposal = state.drafts.take_to_publish(officer, id, approval.version)
   var board = copy state.board
-  release = board.publish(proposal, signature) catch refusal { fail refused(refusal) }
+  release = board.publish(proposal, signature)
   if approval.figures is some(approved) and approved != figures.digest(board, release) {
     fail error.conflict("the figures have changed since that preview", code: "figures_changed")
   }
 
   state.board = board
   release
-}
-
-// This only spares the author a surprise. Publishing checks again, as the board may have changed.
-fn check_publishable(board: Board, proposal: Proposal) {
-  if board.refusal(proposal) is some(refusal) { fail refused(refusal) }
-}
-
-fn refused(refusal: Refusal) -> error.Error {
-  error.conflict("{refusal.message}", code: "{refusal}")
 }

@@ -1,12 +1,31 @@
-// The short text by which an officer approves a preview's figures.
+// What a preview covers, and the short text by which an officer approves its figures.
 import codec
 import json { Json }
 import sha256 { Sha256 }
 import ./board { Board }
-import ./timeline { Timeline }
+import ./bulletin { Revision, RevisionId }
+import ./timeline { Span, Timeline }
 
-// The draft's own revision has no number here, since another release may take the one that it had
-// in the preview. Nor does any have its revision's number, or its release's.
+// The time for which the preview of a release shows capacity. That's its own outages, and for a
+// bundle, also those that they replace.
+pub fn previewed_span(board: Board, release: Int) -> Span {
+  is_bundle = board.release(release)?.cause is some(:bundle(_))
+  var spans = List<Span>()
+  for id in board.revisions_in(release) {
+    revision = stored(board, id)
+    if revision.reason is :linked { continue }
+
+    spans.push(revision.outage.span())
+    if is_bundle and revision.reason is :revised {
+      spans.push(stored(board, RevisionId { ..id, revision: id.revision - 1 }).outage.span())
+    }
+  }
+
+  timeline.covering(spans) else panic("a draft has a revision of its own")
+}
+
+// The draft's own revisions have no numbers here, since another release may take those that they
+// had in the preview. Nor does any have its revision's number, or its release's.
 data Figure is Json { linked_bulletin: Int?, losses: Timeline }
 
 // A hash of the losses that a release gives, and of which bulletins it links. It needs nothing to
@@ -14,10 +33,14 @@ data Figure is Json { linked_bulletin: Int?, losses: Timeline }
 pub fn digest(board: Board, release: Int) -> Text {
   var hash = Sha256()
   for id in board.revisions_in(release) {
-    revision = board.revision(id) else panic("a release lists stored revisions")
+    revision = stored(board, id)
     linked_bulletin = if revision.reason is :linked { some(id.number) } else { none }
     hash.add(json.encode(Figure { linked_bulletin, losses: revision.losses }))
   }
 
   codec.base64_url(hash.digest())
+}
+
+fn stored(board: Board, id: RevisionId) -> Revision {
+  board.revision(id) else panic("a published revision is kept")
 }

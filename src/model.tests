@@ -147,13 +147,13 @@ fn Model.losses(self, number: Int) -> Timeline {
   @timeline(stop.first_day, stop.end_day(), day => @loss(number - 1, number, day))
 }
 
-// The unit's kind on the first day of the stop that it's in the plant.
+// The unit's kind on the first day of the stop, if it's in the plant on every day of it.
 fn Model.kind_during(self, stop: Stop) -> UnitKind? {
   for day in stop.first_day..stop.end_day() {
-    if @site_on(day) is some(site) and site.kind_of(stop.unit) is some(kind) { return kind }
+    if not @has_unit(stop.unit, day) { return none }
   }
 
-  none
+  @site_on(stop.first_day)?.kind_of(stop.unit)
 }
 
 fn Model.outage(self, stop: Stop) -> Outage {
@@ -347,8 +347,11 @@ type Actions = List<Action> where it.size <= 30
 // Returns the board's refusal, if any.
 fn send(edit board: Board, request: Request, signature: Signature) -> Refused? {
   _ = match request {
-    :proposal(proposal) => board.publish(proposal, signature) catch refusal {
-      return :proposal(refusal)
+    :proposal(proposal) => board.publish(proposal, signature) catch rejection {
+      return match rejection {
+        :proposal(refusal) => :proposal(refusal)
+        :item(_, _) => panic("the model has no bundles")
+      }
     }
     :plant(era) => board.set_plant(era.from, era.plant, signature) catch refusal {
       return :unit_in_outage(refusal)

@@ -6,6 +6,7 @@ import server/http { Created, Reply, Request, Response }
 import server/verbs { Verbs }
 import ./board { NoSuchPlant, UnitInOutage }
 import ./bulletin { Signature }
+import ./conflicts
 import ./paging { Paging }
 import ./plant { Era }
 import ./roles { DutyOfficer, Engineer }
@@ -40,7 +41,7 @@ fn set_plant(officer: DutyOfficer, request: Request, new: Era) -> Response {
   database.write(request, officer.caller, (state, tx) => {
     signature = Signature { officer_id: tx.user_id, at: tx.now }
     release = state.board.set_plant(new.from, new.plant, signature) catch refusal {
-      return refused(refusal)
+      return conflicts.unit_in_outage(refusal)
     }
 
     Created(views.release(state.board, release)).respond()
@@ -56,7 +57,7 @@ fn take_back_plant(officer: DutyOfficer, request: Request, from: Str) -> Respons
     release = state.board.take_back_plant(start, signature) catch e {
       match e {
         NoSuchPlant(_) => fail error.not_found()
-        UnitInOutage(refusal) => return refused(refusal)
+        UnitInOutage(refusal) => return conflicts.unit_in_outage(refusal)
       }
     }
 
@@ -65,12 +66,3 @@ fn take_back_plant(officer: DutyOfficer, request: Request, from: Str) -> Respons
 }
 
 fn parse_time(text: Str) -> Time? { Time.of(try time.parse(text)) }
-
-data ErrorBody is Json { error: Text, message: Text }
-
-// An `error.Error` is logged, so its message can't have text from outside, such as a unit's name.
-fn refused(refusal: UnitInOutage) -> Response {
-  message =
-    "that would take {refusal.unit} out of the plant during the outage in bulletin {refusal.number}"
-  http.json(409, json.encode(ErrorBody { error: "unit_in_outage", message }))
-}

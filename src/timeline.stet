@@ -35,6 +35,20 @@ pub fn covering(spans: [Span]) -> Span? {
   reach
 }
 
+// The same times, in spans that don't overlap or touch.
+pub fn merged(spans: [Span]) -> List<Span> {
+  var apart = List<Span>()
+  for span in spans.sorted_by(each => each.from) {
+    if edit apart.last() is some(last) and span.from <= last.to {
+      last = last.joined(span)
+    } else {
+      apart.push(span)
+    }
+  }
+
+  apart
+}
+
 // Every Time from this one on. Adding `forever` wouldn't do, since that's only 31 years.
 pub fn onward(from: Time) -> Span {
   claim result.from == from and every later: Time { later < result.to }
