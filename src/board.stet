@@ -80,12 +80,6 @@ pub fn Board.eras_during(self, span: Span) -> List<Era> {
   eras
 }
 
-fn Board.plant_in_service(self, at: Moment) -> Plant? {
-  claim identical(result, plant_in(@plants, at))
-
-  @eras_during(Span { from: at, to: at + 1us }).last_where(era => era.from <= at)?.plant
-}
-
 // The current outages that overlap the span, with their bulletins' numbers, in that order.
 pub fn Board.outages_during(self, span: Span) -> List<(Int, Outage)> {
   claim @lists(result, span)
@@ -161,10 +155,11 @@ pub table Refusal  | message: Literal {
   unknown_bulletin | "there's no such revision to supersede"
   withdrawn        | "that bulletin has been withdrawn"
   outdated         | "that bulletin has been revised since"
+  unknown_plant    | "no plant begins at that time"
 }
 
 // Why a proposal can't go out. An item's place in its bundle counts from 1.
-pub type Rejection = proposal(Refusal) | item(Int, Refusal)
+pub type Rejection = proposal(Refusal) | item(Int, Refusal) | unit_in_outage(UnitInOutage)
 
 // Fails as `publish` would, but works out no losses.
 pub fn Board.check(self, proposal: Proposal) {
@@ -234,9 +229,11 @@ pub fn Board.set_plant(edit self, from: Time, take plant: Plant, signature: Sign
   claim @keeps_units_in_outage(old self)
 
   span = @until_next_plant(from)
-  if @unit_in_outage(span, plant) is some(refusal) { fail refusal }
+  var after = copy self
+  after.plants.put(from, plant)
+  if after.unit_in_outage(self, span) is some(refusal) { fail refusal }
 
-  @plants.put(from, plant)
+  self = after
   proof if (old self).is_sound() { only_era_is_wrong(old self, self, span) }
   @add_linked_revisions(0, [span])
   @add_release(:plant_change(from), signature)
@@ -253,9 +250,11 @@ pub fn Board.take_back_plant(edit self, from: Time, signature: Signature) -> Int
   if not @plants.has(from) { fail NoSuchPlant {} }
 
   span = @until_next_plant(from)
-  if @unit_in_outage(span, @plant_in_service(from - 1us)) is some(refusal) { fail refusal }
+  var after = copy self
+  after.plants.remove(from)
+  if after.unit_in_outage(self, span) is some(refusal) { fail refusal }
 
-  @plants.remove(from)
+  self = after
   proof if (old self).is_sound() { only_era_is_wrong(old self, self, span) }
   @add_linked_revisions(0, [span])
   @add_release(:plant_change(from), signature)
@@ -268,26 +267,29 @@ fn Board.until_next_plant(self, from: Time) -> Span {
   Span { from, to: next }
 }
 
-// The lowest bulletin whose unit would go if `plant` took over a span that has just one plant now.
-fn Board.unit_in_outage(self, span: Span, plant: Plant?) -> UnitInOutage? {
-  proved require is_era(@plants, span)
-  claim if result is none {
-    every number: Int, at: Moment {
-      if @outages.row(number) is some(outage)
-          and outage.covers(at)
-          and span.from <= at < span.to
-          and has_unit(plant_in(@plants, at), outage.unit) {
-        has_unit(plant, outage.unit)
-      }
-    }
-  }
-
-  was = try @plant_in_service(span.from)
+// The lowest bulletin whose unit has been taken away during its outage, since `before`. The two
+// boards' plants differ only during the span.
+fn Board.unit_in_outage(self, before: Board, span: Span) -> UnitInOutage? {
+  (was, now) = (before.eras_during(span), @eras_during(span))
   rows = @outages_during(span)
-  (number, outage) = try rows.first_where(
-    ((_, it)) => was.has_unit(it.unit) and not (plant is some(new) and new.has_unit(it.unit))
-  )
+  (number, outage) = try rows.first_where(((_, it)) => loses_unit(it, was, now, span))
   UnitInOutage { number, unit: outage.unit }
+}
+
+// Whether, at some moment of both the outage and the span, its unit was in the plant and isn't now.
+fn loses_unit(outage: Outage, was: [Era], now: [Era], span: Span) -> Bool {
+  (from, to) = (max(outage.from, span.from), min(outage.to, span.to))
+  is_gone_at(outage.unit, was, now, from)
+    or was.any(era => from < era.from < to and is_gone_at(outage.unit, was, now, era.from))
+    or now.any(era => from < era.from < to and is_gone_at(outage.unit, was, now, era.from))
+}
+
+fn is_gone_at(unit: Str, was: [Era], now: [Era], at: Moment) -> Bool {
+  has_unit_at(was, unit, at) and not has_unit_at(now, unit, at)
+}
+
+fn has_unit_at(eras: [Era], unit: Str, at: Moment) -> Bool {
+  eras.last_where(era => era.from <= at) is some(era) and era.plant.has_unit(unit)
 }
 
 // No bulletin has a higher number, so none needs a linked revision.

@@ -8,21 +8,40 @@ data Entry { reason: Reason, outage: Outage?, wording: Wording }
 // By bulletin number.
 type Entries = Map<Int, Entry>
 
-// `after` has the outages that a bundle ends with, but none of its revisions yet.
-data Plan { after: Board, entries: Entries }
+// `after` has the plants and the outages that a bundle ends with, but none of its revisions yet.
+// Its plants are as they were outside `plant_spans`.
+data Plan { after: Board, entries: Entries, plant_spans: List<Span> }
 
 fn Board.plan(self, bundle: Bundle) -> Plan {
   var after = copy self
-  entries = @entries_for(bundle.items)
+  plant_spans = after.put_plants(bundle.items)
+  entries = @entries_for(bundle.items, after)
   after.put_outages(entries)
-  Plan { after, entries }
+  if timeline.covering(plant_spans) is some(span)
+      and after.unit_in_outage(self, span) is some(refusal) {
+    fail Rejection.unit_in_outage(refusal)
+  }
+
+  Plan { after, entries, plant_spans }
+}
+
+// Returns the times at which that may have changed which plant is in service.
+fn Board.put_plants(edit self, items: [Item]) -> List<Span> {
+  var spans = List<Span>()
+  for item in items {
+    from = item.plant_change() else continue
+    spans.push(@until_next_plant(from))
+    if item is :set_plant(era) { @plants.put(from, era.plant) } else { @plants.remove(from) }
+  }
+
+  spans
 }
 
 // Numbers the new bulletins, or fails for the first item that can't go out.
-fn Board.entries_for(self, items: [Item]) -> Entries {
+fn Board.entries_for(self, items: [Item], after: Board) -> Entries {
   var entries = Entries(), last = @last_number()
   for index, item in items {
-    if @item_refusal(item) is some(refusal) { fail Rejection.item(index + 1, refusal) }
+    if @item_refusal(item, after) is some(refusal) { fail Rejection.item(index + 1, refusal) }
 
     match item {
       :announce(new) => {
@@ -39,17 +58,21 @@ fn Board.entries_for(self, items: [Item]) -> Entries {
         outage: none,
         wording: withdrawal.wording,
       }
+      :set_plant(_) | :take_back_plant(_) => {}
     }
   }
 
   entries
 }
 
-fn Board.item_refusal(self, item: Item) -> Refusal? {
+// An item refers to what's published, but its unit has to be in the plants after the whole bundle.
+fn Board.item_refusal(self, item: Item, after: Board) -> Refusal? {
   match item {
-    :announce(new) => @outage_refusal(new.outage)
-    :revise(new) => @superseding_refusal(new.supersedes) else @outage_refusal(new.outage)
+    :announce(new) => after.outage_refusal(new.outage)
+    :revise(new) => @superseding_refusal(new.supersedes) else after.outage_refusal(new.outage)
     :withdraw(withdrawal) => @superseding_refusal(withdrawal.supersedes)
+    :set_plant(_) => none
+    :take_back_plant(taken) => if @plants.has(taken.from) { none } else { :unknown_plant }
   }
 }
 
@@ -64,14 +87,16 @@ fn Board.put_outages(edit self, entries: Entries) {
 }
 
 fn Board.add_bundle(edit self, bundle: Bundle) -> BundleCause {
-  Plan { after, entries } = take @plan(bundle)
-  changed_spans = timeline.merged(@changes_by(entries))
+  Plan { after, entries, plant_spans } = take @plan(bundle)
   bulletins = entries.keys().sorted()
+  plant_changes = plant_spans.map(span => span.from).sorted()
+  changed_number = if plant_spans.is_empty() { bulletins[0] } else { 0 }
+  changed_spans = timeline.merged(plant_spans + @changes_by(entries))
 
   self = after
   @add_entries(entries)
-  @add_linked_revisions(bulletins[0], changed_spans, except: Set.of(bulletins))
-  BundleCause { bulletins, plant_changes: [] }
+  @add_linked_revisions(changed_number, changed_spans, except: Set.of(bulletins))
+  BundleCause { bulletins, plant_changes }
 }
 
 // The times at which the entries could change the losses of other bulletins. A new bulletin can't,

@@ -1,8 +1,8 @@
 // What staff propose to publish, and what is kept once they have.
 import json { Json }
 import ./capacity { Outage }
-import ./plant { UnitKind }
-import ./timeline { Timeline }
+import ./plant { Era, UnitKind }
+import ./timeline { Time, Timeline }
 
 pub type Wording = Text where not it.is_blank() and it.char_count() <= 4_000
 
@@ -13,27 +13,46 @@ pub data Announcement { outage: Outage, wording: Wording }
 pub data Correction { supersedes: RevisionId, outage: Outage, wording: Wording }
 pub data Withdrawal { supersedes: RevisionId, wording: Wording }
 
-pub type Item = announce(Announcement) | revise(Correction) | withdraw(Withdrawal)
+pub data TakeBack { from: Time }
+
+pub type Item =
+  | announce(Announcement)
+  | revise(Correction)
+  | withdraw(Withdrawal)
+  | set_plant(Era)
+  | take_back_plant(TakeBack)
+
 pub Item is Json { tag = :member("action") }
 
 // The bulletin that an item is for, if that has been published already.
 fn Item.bulletin(self) -> Int? {
   match self {
-    :announce(_) => none
+    :announce(_) | :set_plant(_) | :take_back_plant(_) => none
     :revise(new) => new.supersedes.number
     :withdraw(withdrawal) => withdrawal.supersedes.number
   }
 }
 
+// The `from` of the plant that an item sets or takes back.
+pub fn Item.plant_change(self) -> Time? {
+  match self {
+    :announce(_) | :revise(_) | :withdraw(_) => none
+    :set_plant(era) => era.from
+    :take_back_plant(taken) => taken.from
+  }
+}
+
 fn has_rivals(items: [Item]) -> Bool {
   bulletins = items.filter_map(item => item.bulletin())
-  Set.of(bulletins).size < bulletins.size
+  times = items.filter_map(item => item.plant_change())
+  Set.of(bulletins).size < bulletins.size or Set.of(times).size < times.size
 }
 
 pub type Items = List<Item> where 1 <= it.size <= 200
 
 // Several changes that go out as one release.
-pub data Bundle { items: Items } where not has_rivals(items), "has two items for one bulletin"
+pub data Bundle { items: Items }
+  where not has_rivals(items), "has two items for one bulletin, or for one plant's `from`"
 
 pub type Proposal =
   | announce(Announcement)

@@ -13,6 +13,7 @@ pub fn rejected(rejection: Rejection) -> Response {
     :proposal(refusal) => fail error.conflict("{refusal.message}", code: "{refusal}")
     :item(place, refusal) =>
       conflict(ErrorBody { error: refusal.name, message: "{refusal.message}", item: place })
+    :unit_in_outage(refusal) => unit_in_outage(refusal)
   }
 }
 

@@ -37,36 +37,53 @@ fn view_of(id: Str, draft: Draft) -> DraftView {
   DraftView { id, version: draft.version, proposal: draft.proposal }
 }
 
+// A bundle may hold plants, whose type puts no limit on their depth.
+fn deep_json<T: Json>(status: u16, value: T) -> Response {
+  http.json(status, json.encode_deep(value) catch _ { panic("a plant that's too deep is refused") })
+}
+
 data DraftPage is Json { drafts: List<DraftView>, next: Text? }
 
-fn list(staff: Engineer, request: Request, paging: Paging) -> DraftPage {
+fn list(staff: Engineer, request: Request, paging: Paging) -> Response {
   database.read(request, state => {
     page = state.drafts.page(staff, paging.cursor, paging.limit)
-    DraftPage { drafts: page.items.map(((id, draft)) => view_of(id, draft)), next: page.next }
+    drafts = page.items.map(((id, draft)) => view_of(id, draft))
+    deep_json(200, DraftPage { drafts, next: page.next })
   })
 }
 
-fn show(staff: Engineer, request: Request, id: Str) -> DraftView {
-  database.read(request, state => view_of(id, state.drafts.get(staff, id)))
+fn show(staff: Engineer, request: Request, id: Str) -> Response {
+  database.read(request, state => deep_json(200, view_of(id, state.drafts.get(staff, id))))
+}
+
+fn check_plants(proposal: Proposal) {
+  :bundle(bundle) = proposal else return
+  for index, item in bundle.items {
+    if item is :set_plant(era) and era.plant.flaw() is some(flaw) {
+      fail error.bad_request("item {index + 1}: {flaw.message}", code: "{flaw}")
+    }
+  }
 }
 
 fn create(staff: Engineer, request: Request, proposal: Proposal) -> Response {
+  check_plants(proposal)
   database.write(request, staff, (state, tx) => {
     // This only spares the author a surprise. Publishing checks again, as the board may change.
     state.board.check(proposal) catch rejection { return conflicts.rejected(rejection) }
     id = tx.new_id()
     state.drafts.add(staff, id, proposal)
-    Created(view_of(id, state.drafts.get(staff, id))).respond()
+    deep_json(201, view_of(id, state.drafts.get(staff, id)))
   })
 }
 
 data Rewrite is Json { version: Int, proposal: Proposal }
 
 fn rewrite(staff: Engineer, request: Request, id: Str, new: Rewrite) -> Response {
+  check_plants(new.proposal)
   database.write(request, staff, (state, _) => {
     state.drafts.rewrite(staff, id, new.version, new.proposal)
     state.board.check(new.proposal) catch rejection { return conflicts.rejected(rejection) }
-    http.json_of(200, view_of(id, state.drafts.get(staff, id)))
+    deep_json(200, view_of(id, state.drafts.get(staff, id)))
   })
 }
 
@@ -95,7 +112,9 @@ fn preview(staff: Engineer, request: Request, id: Str) -> Response {
     release = board.publish(draft.proposal, signature)
 
     revisions = board.revisions_in(release).map(each_id => views.revision(board, each_id))
-    capacity = views.capacity_during(board, figures.previewed_span(board, release))
+    capacity = figures.previewed_span(board, release)
+        .map(span => views.capacity_during(board, span))
+      else CapacityView { full: [], available: [], unavailable: [] }
     Preview { version: draft.version, figures: figures.digest(board, release), revisions, capacity }
   }) catch Rejection(rejection) {
     return conflicts.rejected(rejection)

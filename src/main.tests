@@ -90,18 +90,22 @@ fn open_site(from_day: Int = 1, plant: Str = plant_json) -> (TestClient, TestCli
   (log_in("emil"), olga)
 }
 
+fn json_of(proposal: Proposal) -> Text {
+  json.encode_deep(proposal) catch e { panic("{e}") }
+}
+
 fn announcement(outage: Outage, wording: Wording = "Overhaul") -> Text {
-  json.encode(Proposal.announce(Announcement { outage, wording }))
+  json_of(:announce(Announcement { outage, wording }))
 }
 
 fn correction(number: Int, revision: Int, outage: Outage) -> Text {
   supersedes = RevisionId { number, revision }
-  json.encode(Proposal.revise(Correction { supersedes, outage, wording: "Moved" }))
+  json_of(:revise(Correction { supersedes, outage, wording: "Moved" }))
 }
 
 fn withdrawal(number: Int, revision: Int) -> Text {
   supersedes = RevisionId { number, revision }
-  json.encode(Proposal.withdraw(Withdrawal { supersedes, wording: "Called off" }))
+  json_of(:withdraw(Withdrawal { supersedes, wording: "Called off" }))
 }
 
 fn draft(staff: TestClient, proposal: Str) -> Text { staff.post("/drafts", proposal).text_at("id") }
@@ -606,7 +610,7 @@ test "an outage can't overrun its unit's renaming, or begin before it" with scen
   })
 }
 
-test "README.md's way to rename a unit during its outage never shows it as back" with scenarios {
+test "renaming a unit during its outage in four releases never shows it as back" with scenarios {
   with_server(() => {
     (_, olga) = open_readme_site()
     publish(olga, announcement(outage("D1", 1, 11)))
@@ -981,6 +985,7 @@ test "a bundle that makes no sense is refused" with scenarios {
     good = announcement(outage("K1", 1, 8))
     publish(olga, good)
     id = draft(emil, bundle(List.filled(200, good)))
+    june = day_of("2027-06-01")
     for proposal in [
       bundle([]),
       bundle(List.filled(201, good)),
@@ -989,10 +994,149 @@ test "a bundle that makes no sense is refused" with scenarios {
       bundle([withdrawal(1, 1), good, withdrawal(1, 2)]),
       bundle([good, good.replace("Overhaul", " ")]),
       bundle([good.replace("available_percent", "percent")]),
+      plant_item(5),
+      take_back_item(day_of("2027-01-01")),
+      bundle([plant_item(june), plant_item(june).replace("00:00:00.000Z", "02:00:00+02:00")]),
+      bundle([plant_item(june), take_back_item(june)]),
+      bundle([plant_item(june, readme_plant.replace(`"D1", "rate"`, `"d1", "rate"`))]),
+      bundle([plant_item(june, nested_plant(21))]),
+      bundle([plant_item(june, nested_plant(5000))]),
+      bundle([plant_item(june).replace("2027-06", "+020000-06")]),
     ] {
       expect emil.post("/drafts", proposal).status() == 400
       expect rewrite_draft(emil, id, proposal).status() == 400
     }
+  })
+}
+
+fn plant_item(from_day: Int, plant: Str = readme_plant) -> Text {
+  "\{\"action\":\"set_plant\",\"from\":\"{april(from_day)}\",\"plant\":{plant}}"
+}
+
+fn take_back_item(from_day: Int) -> Text {
+  "\{\"action\":\"take_back_plant\",\"from\":\"{april(from_day)}\"}"
+}
+
+// README.md's way to rename D1 in mid-outage, if that's bulletin 1.
+fn renaming() -> List<Text> {
+  [
+    announcement(outage("D1a", 5, 11)),
+    correction(1, 1, outage("D1", 1, 5)),
+    plant_item(5, readme_plant.replace("D1", "D1a")),
+  ]
+}
+
+test "a bundle renames a unit during its outage" with scenarios {
+  with_server(() => {
+    (emil, olga) = open_readme_site()
+    publish(olga, announcement(outage("D1", 1, 11)))
+    items = renaming()
+    refused = emil.post("/drafts", bundle([items[0], items[2]]))
+    expect_refused(refused, :unit_in_outage(UnitInOutage { number: 1, unit: "D1" }))
+    expect not refused.contains(`"item"`)
+
+    id = draft(emil, bundle(items))
+    preview = preview_of(emil, id)
+    expect preview.json_at("capacity.full")
+      == json.encode([period(1, day_of("2028-04-04"), 1_000_000, 900_000)])
+    expect emil.get("/plants").int_at("plants.size") == 1
+
+    release = approve(olga, id, preview)
+    expect release.int_at("release") == 3
+    expect release.json_at("cause")
+      == `{"bundle":{"bulletins":[1,2],"plant_changes":["2027-04-05T00:00:00.000Z"]}}`
+    expect current_bulletins().map(view => view.losses)
+      == [[period(1, 5, 0, 900_000)], [period(5, 11, 0, 900_000)]]
+    expect anonymous().get("/bulletins/2").text_at("unit_kind") == "dryer"
+    expect anonymous().get("/capacity?from={april(1)}&to={april(11)}").json_at("available")
+      == json.encode([period(1, 11, 1_000_000, 0)])
+  })
+}
+
+test "a bundle undoes a renaming, if it names the plant's time rightly" with scenarios {
+  with_server(() => {
+    (emil, olga) = open_readme_site()
+    publish(olga, announcement(outage("D1", 1, 11)))
+    publish(olga, bundle(renaming()))
+    rest = [withdrawal(2, 1), correction(1, 2, outage("D1", 1, 11))]
+    refused = emil.post("/drafts", bundle([take_back_item(6)] + rest))
+    expect refused.status() == 409 and refused.text_at("error") == "unknown_plant"
+    expect refused.int_at("item") == 1
+
+    id = draft(emil, bundle([take_back_item(5)] + rest))
+    expect publish_draft(olga, id).int_at("release") == 4
+    expect emil.get("/plants").int_at("plants.size") == 1
+    expect current_bulletins().map(view => (view.number, view.losses))
+      == [(1, [period(1, 11, 0, 900_000)])]
+  })
+}
+
+test "a bundle with a plant item is refused if the full capacity isn't what was approved"
+    with scenarios {
+  with_server(() => {
+    (emil, olga) = open_readme_site()
+    (may, june) = (day_of("2027-05-01"), day_of("2027-06-01"))
+    expect set_plant(olga, june, readme_plant_with_k2(300_000)).status() == 201
+    id = draft(emil, bundle([take_back_item(june)]))
+    first = preview_of(olga, id)
+    expect first.json_at("revisions") == "[]"
+    expect first.json_at("capacity.full")
+      == json.encode([period(june, june + 365, 1_000_000, 900_000)])
+
+    expect set_plant(olga, may, readme_plant_with_k2(350_000)).status() == 201
+    refused = approve(olga, id, first)
+    expect refused.status() == 409 and refused.text_at("error") == "figures_changed"
+
+    second = preview_of(olga, id)
+    expect second.json_at("capacity.full")
+      == json.encode([period(june, june + 365, 950_000, 900_000)])
+    release = approve(olga, id, second)
+    expect release.int_at("release") == 4 and release.json_at("revisions") == "[]"
+  })
+}
+
+test "a bundle's figures cover no capacity but the full, and that only with a plant item"
+    with scenarios {
+  with_server(() => {
+    (emil, olga) = open_readme_site()
+    plain = draft(emil, bundle([announcement(outage("D1", 1, 8))]))
+    preview = preview_of(olga, plain)
+    expect set_plant(olga, 3, readme_plant_with_k2(300_000)).status() == 201
+    expect approve(olga, plain, preview).status() == 201
+
+    with_plant = draft(emil, bundle([plant_item(3, readme_plant_with_k2(300_000))]))
+    plant_preview = preview_of(olga, with_plant)
+    publish(olga, announcement(outage("K1", 4, 8)))
+    expect approve(olga, with_plant, plant_preview).status() == 201
+  })
+}
+
+test "a plant item's preview ends where times do" with scenarios {
+  with_server(() => {
+    (emil, olga) = open_readme_site()
+    end = "9999-12-31T23:59:59.999999Z"
+    from = each("9999-06-01T00:00:00.000Z", end)
+    id = draft(emil, bundle([plant_item(1).replace("{april(1)}", from)]))
+    preview = preview_of(olga, id)
+    full = json.decode<Timeline>(preview.json_at("capacity.full"))
+    expect full.map(it => "{it.from} {it.to}") == if from == end { [] } else { ["{from} {end}"] }
+    expect approve(olga, id, preview).status() == 201
+  })
+}
+
+test "a bundle with the deepest plant can be read back and published after a restart"
+    with scenarios {
+  with_server(() => {
+    ada = log_in("ada")
+    proposal = bundle([plant_item(1, nested_plant(20)), announcement(outage("D1", 1, 8))])
+    id = draft(ada, proposal)
+    saved = rewrite_draft(ada, id, proposal)
+
+    kill()
+    start([])
+    expect ada.get("/drafts/{id}").body == saved.body
+    expect ada.get("/drafts").json_at("drafts.0") == saved.body
+    expect publish_draft(ada, id, 2).int_at("release") == 1
   })
 }
 
@@ -1002,7 +1146,7 @@ fn take_action(officer: TestClient, edit model: Model, action: Action) {
     :plant(era) => officer.post("/plants", json.encode_deep(era))
     :take_back(from) => officer.delete("/plants/{from}")
     :proposal(proposal) => {
-      drafted = officer.post("/drafts", json.encode(proposal))
+      drafted = officer.post("/drafts", json_of(proposal))
       if drafted.status() == 201 { publish_draft(officer, drafted.text_at("id")) } else { drafted }
     }
   }
@@ -1104,14 +1248,13 @@ test "traders' replies agree with the model, whatever is drafted" (
       match step {
         :act(action) => take_action(ada, edit model, action)
         :add_draft(action) => if model.request(action) is :proposal(proposal) {
-          reply = ada.post("/drafts", json.encode(proposal))
+          reply = ada.post("/drafts", json_of(proposal))
           expect (reply.status() == 201) == (model.refusal(action) is none)
           if reply.status() == 201 { pending.push(reply) }
         }
         :rewrite_draft(action) => if model.request(action) is :proposal(proposal)
             and edit pending.last() is some(last) {
-          reply =
-            rewrite_draft(ada, last.text_at("id"), json.encode(proposal), last.int_at("version"))
+          reply = rewrite_draft(ada, last.text_at("id"), json_of(proposal), last.int_at("version"))
           expect (reply.status() == 200) == (model.refusal(action) is none)
           if reply.status() == 200 { last = reply }
         }
@@ -1167,7 +1310,7 @@ test "approved figures go out or nothing does, whatever is published in between"
     for action in opening(first) { take_action(ada, edit model, action) }
     for action in drafted {
       if model.request(action) is :proposal(proposal) and model.refusal(action) is none {
-        id = draft(ada, json.encode(proposal))
+        id = draft(ada, json_of(proposal))
         pending.push((id, preview_of(ada, id)))
       }
     }

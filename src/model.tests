@@ -350,7 +350,7 @@ fn send(edit board: Board, request: Request, signature: Signature) -> Refused? {
     :proposal(proposal) => board.publish(proposal, signature) catch rejection {
       return match rejection {
         :proposal(refusal) => :proposal(refusal)
-        :item(_, _) => panic("the model has no bundles")
+        else => panic("the model has no bundles")
       }
     }
     :plant(era) => board.set_plant(era.from, era.plant, signature) catch refusal {

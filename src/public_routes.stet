@@ -10,7 +10,7 @@ import server/verbs { Verbs }
 import ./bulletin { RevisionId }
 import ./paging { PageSize }
 import ./state { read_board }
-import ./timeline { Span, Time }
+import ./timeline { Span, Time, one_year }
 import ./views { BulletinPage, CapacityView, ReleaseView, RevisionView }
 
 pub fn add_routes(edit router: http.Router<Text>) {
@@ -24,8 +24,6 @@ pub fn add_routes(edit router: http.Router<Text>) {
   router.read("GET /releases", list_releases)
   router.read("GET /releases/:number", show_release)
 }
-
-const one_year = 24h * 365
 
 data CapacityQuery is http.Query { from: Time?, to: Time? }
 data CapacityReply is Json { as_of_release: Int, capacity: Flat<CapacityView> }

@@ -10,6 +10,8 @@ pub type Time = Moment where first_time <= it <= last_time, "must be in the year
 const first_time = Moment.from_seconds(-62_167_219_200)
 pub const last_time = Moment.from_seconds(253_402_300_800) - 1us
 
+pub const one_year = 24h * 365
+
 // A stretch of time, which includes `from` and not `to`.
 pub data Span { from: Moment, to: Moment } where from < to
 
