@@ -8,7 +8,7 @@ import server/two_worlds
 import ./board { UnitInOutage }
 import ./bulletin { Announcement, Correction, Proposal, RevisionId, Withdrawal, Wording }
 import ./capacity { Outage }
-import ./model { Action, Model, Pace, Refused, Stop, last_day, opening }
+import ./model { Action, Batch, Model, Pace, Refused, Stop, last_day, opening }
 import ./plant { Era }
 import ./samples {
   Layout, april, day_of, outage, period, plant_json, plant_of, readme_plant, small_plant,
@@ -1163,6 +1163,10 @@ fn take_action(officer: TestClient, edit model: Model, action: Action) {
 fn expect_refused(reply: Reply, refused: Refused) {
   match refused {
     :proposal(refusal) => expect reply.status() == 409 and reply.text_at("error") == refusal.name
+    :item(place, refusal) => {
+      expect reply.status() == 409 and reply.text_at("error") == refusal.name
+      expect reply.int_at("item") == place
+    }
     :unit_in_outage(found) => {
       expect reply.status() == 409 and reply.text_at("error") == "unit_in_outage"
       expect reply.text_at("message").contains(found.unit)
@@ -1273,11 +1277,14 @@ test "traders' replies agree with the model, whatever is drafted" (
   })
 }
 
-// The draft's own losses, and the number and the losses of each bulletin that's linked to it.
-type Seen = (Timeline, List<(Int, Timeline)>)
+// The losses of each of the draft's own revisions, and the number and the losses of each bulletin
+// that's linked to it.
+type Seen = (List<Timeline>, List<(Int, Timeline)>)
 
 fn seen_in(revisions: [RevisionView]) -> Seen {
-  (revisions[0].losses, revisions[1..].map(linked => (linked.number, linked.losses)))
+  own = revisions.filter(view => view.reason is not :linked)
+  linked = revisions.filter(view => view.reason is :linked)
+  (own.map(view => view.losses), linked.map(view => (view.number, view.losses)))
 }
 
 fn previewed(preview: Reply) -> Seen {
@@ -1294,16 +1301,34 @@ fn released(release: Reply) -> Seen {
   seen_in(revisions)
 }
 
+fn published_full_during(periods: Timeline) -> Text {
+  (from, to) = (periods[0].from, periods[periods.size - 1].to)
+  anonymous().get("/capacity?from={from}&to={to}").json_at("full")
+}
+
 type FewActions = List<Action> where it.size <= 3
 
-// All the drafts are previewed at the start, so each one that's published comes between the
-// previews and the rest. A second preview tells whether a refusal was called for.
 test "approved figures go out or nothing does, whatever is published in between" (
   pace: Pace,
   first: [Stop; 4],
   drafted: [Action; 6],
   between: FewActions,
 ) with scenarios {
+  expect_approvals_to_hold(pace, first, drafted, between)
+}
+
+test "a bundle's approved figures go out or nothing does" (
+  pace: Pace,
+  first: [Stop; 4],
+  drafted: [Batch; 4],
+  between: FewActions,
+) with scenarios {
+  expect_approvals_to_hold(pace, first, drafted.map(batch => Action.bundle(batch)), between)
+}
+
+// All the drafts are previewed at the start, so each one that's published comes between the
+// previews and the rest. A second preview tells whether a refusal was called for.
+fn expect_approvals_to_hold(pace: Pace, first: [Stop], drafted: [Action], between: [Action]) {
   with_server(() => {
     ada = log_in("ada")
     var model = Model(pace), pending = List<(Text, Reply)>()
@@ -1320,8 +1345,15 @@ test "approved figures go out or nothing does, whatever is published in between"
     for (id, preview) in pending {
       (now, release, stored) = (preview_of(ada, id), last_release(), ada.get("/drafts/{id}").body)
       reply = approve(ada, id, preview)
-      if now.status() == 200 and previewed(now) == previewed(preview) {
+      covers_full = stored.contains("set_plant") or stored.contains("take_back_plant")
+      full = preview.json_at("capacity.full")
+      if now.status() == 200
+          and previewed(now) == previewed(preview)
+          and (not covers_full or now.json_at("capacity.full") == full) {
         expect reply.status() == 201 and released(reply) == previewed(preview)
+        if covers_full {
+          expect published_full_during(json.decode<Timeline>(full)) == full
+        }
       } else {
         code = if now.status() == 200 { "figures_changed" } else { now.text_at("error") }
         expect reply.status() == 409 and reply.text_at("error") == code

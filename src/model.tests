@@ -2,7 +2,8 @@
 // trader should be able to read. It shares the program's types, but calls none of its code.
 import ./board { Board, NoSuchPlant, Refusal, UnitInOutage }
 import ./bulletin {
-  Announcement, Cause, Correction, Proposal, Reason, RevisionId, Signature, Withdrawal,
+  Announcement, Bundle, BundleCause, Cause, Correction, Item, Proposal, Reason, RevisionId,
+  Signature, TakeBack, Withdrawal,
 }
 import ./capacity { Outage }
 import ./plant { Era, UnitKind }
@@ -51,6 +52,12 @@ pub type Action =
   | withdraw(Target)
   | refit(Day, Site)
   | take_back(Day)
+  | bundle(Batch)
+
+// A bundle, before the items that it can't hold are left out. Most would be refused, so a careful
+// author leaves out the items to blame too. If none is left, it announces `spare`.
+pub data Batch { actions: Batched, spare: Stop, is_careful: Bool }
+type Batched = List<Action> where it.size <= 6
 
 // Every run starts with a plant and some bulletins, so that there's something to revise.
 pub fn opening(stops: [Stop]) -> List<Action> {
@@ -173,38 +180,89 @@ fn Model.superseded(self, target: Target) -> RevisionId {
   RevisionId { number: index + 1, revision }
 }
 
-// Each release has its own wording, so that one which turns up in the wrong revision is noticed.
-fn Model.next_wording(self) -> Text { "Wording {@releases.size + 1}" }
+// Each item of each release has its own wording, so that one which turns up in the wrong revision
+// is noticed.
+fn Model.next_wording(self, index: Int) -> Text { "Wording {@releases.size + 1}.{index}" }
+
+// The items of a bundle. Any other action is its own only item.
+fn Model.items(self, action: Action) -> List<Action> {
+  :bundle(batch) = action else return [action]
+  var items = List<Action>()
+  for item in batch.actions {
+    if item is not :bundle(_) and not items.any(other => @are_rivals(item, other)) {
+      items.push(item)
+    }
+  }
+
+  while batch.is_careful and @items_refusal(items) is some(:item(place, _)) {
+    _ = items.remove(place - 1)
+  }
+
+  if items.is_empty() { [:announce(batch.spare)] } else { items }
+}
+
+fn Model.are_rivals(self, a: Action, b: Action) -> Bool {
+  if a is :revise(one, _) | :withdraw(one) and b is :revise(other, _) | :withdraw(other) {
+    return @superseded(one).number == @superseded(other).number
+  }
+
+  a is :refit(day, _) | :take_back(day)
+    and b is :refit(other_day, _) | :take_back(other_day)
+    and day == other_day
+}
 
 // What the staff send to take an action.
 pub type Request = proposal(Proposal) | plant(Era) | take_back(Time)
 
 pub fn Model.request(self, action: Action) -> Request {
-  wording = @next_wording()
-  match action {
-    :announce(stop) => :proposal(:announce(Announcement { outage: @outage(stop), wording }))
-    :revise(target, stop) => :proposal(:revise(Correction {
-      supersedes: @superseded(target),
-      outage: @outage(stop),
-      wording,
-    }))
-    :withdraw(target) =>
-      :proposal(:withdraw(Withdrawal { supersedes: @superseded(target), wording }))
-    :refit(day, site) =>
-      :plant(Era { from: @start_of(day), plant: plant_of(site.layout, site.dryer_rate) })
-    :take_back(day) => :take_back(@start_of(day))
+  var items = List<Item>()
+  for index, item in @items(action) { items.push(@item(item, @next_wording(index))) }
+  if action is :bundle(_) { return :proposal(:bundle(Bundle { items })) }
+
+  match items[0] {
+    :announce(new) => :proposal(:announce(new))
+    :revise(new) => :proposal(:revise(new))
+    :withdraw(withdrawal) => :proposal(:withdraw(withdrawal))
+    :set_plant(era) => :plant(era)
+    :take_back_plant(taken) => :take_back(taken.from)
   }
 }
 
-pub type Refused = proposal(Refusal) | unit_in_outage(UnitInOutage) | no_such_plant
+fn Model.item(self, action: Action, wording: Text) -> Item {
+  match action {
+    :announce(stop) => :announce(Announcement { outage: @outage(stop), wording })
+    :revise(target, stop) =>
+      :revise(Correction { supersedes: @superseded(target), outage: @outage(stop), wording })
+    :withdraw(target) => :withdraw(Withdrawal { supersedes: @superseded(target), wording })
+    :refit(day, site) =>
+      :set_plant(Era { from: @start_of(day), plant: plant_of(site.layout, site.dryer_rate) })
+    :take_back(day) => :take_back_plant(TakeBack { from: @start_of(day) })
+    :bundle(_) => panic("a nested bundle is left out")
+  }
+}
+
+pub type Refused =
+  | proposal(Refusal)
+  | item(Int, Refusal)
+  | unit_in_outage(UnitInOutage)
+  | no_such_plant
 
 pub fn Model.refusal(self, action: Action) -> Refused? {
-  if @proposal_refusal(action) is some(refusal) { return :proposal(refusal) }
+  refused = try @items_refusal(@items(action))
+  if action is not :bundle(_) and refused is :item(_, refusal) {
+    return if refusal is :unknown_plant { :no_such_plant } else { :proposal(refusal) }
+  }
 
-  var after = copy self
-  if action is :refit(day, site) { after.sites[day] = site }
-  if action is :take_back(day) and after.sites.swap_remove(day) is none { return :no_such_plant }
-  for index, bulletin in @bulletins {
+  refused
+}
+
+fn Model.items_refusal(self, items: [Action]) -> Refused? {
+  after = @after(items)
+  for index, item in items {
+    if @item_refusal(item, after) is some(refusal) { return :item(index + 1, refusal) }
+  }
+
+  for index, bulletin in after.bulletins {
     stop = bulletin.stop else continue
     for day in stop.first_day..stop.end_day() {
       if @has_unit(stop.unit, day) and not after.has_unit(stop.unit, day) {
@@ -216,56 +274,79 @@ pub fn Model.refusal(self, action: Action) -> Refused? {
   none
 }
 
+// The sites and the stops that the items end with. They have no revisions yet.
+fn Model.after(self, items: [Action]) -> Model {
+  var after = copy self
+  for item in items {
+    match item {
+      :announce(stop) => after.bulletins.push(Bulletin { stop, revisions: [] })
+      :revise(target, stop) => after.set_stop(@superseded(target).number, stop)
+      :withdraw(target) => after.set_stop(@superseded(target).number, none)
+      :refit(day, site) => after.sites[day] = site
+      :take_back(day) => _ = after.sites.swap_remove(day)
+      :bundle(_) => panic("a nested bundle is left out")
+    }
+  }
+
+  after
+}
+
+fn Model.set_stop(edit self, number: Int, stop: Stop?) {
+  if edit @bulletins.get(number - 1) is some(bulletin) { bulletin.stop = stop }
+}
+
 fn Model.has_unit(self, unit: Equipment, day: Int) -> Bool {
   @site_on(day) is some(site) and site.kind_of(unit) is not none
 }
 
-fn Model.proposal_refusal(self, action: Action) -> Refusal? {
-  if action is :revise(target, _) | :withdraw(target) {
+fn Model.item_refusal(self, item: Action, after: Model) -> Refusal? {
+  if item is :revise(target, _) | :withdraw(target) {
     id = @superseded(target)
     bulletin = @bulletins.get(id.number - 1) else return :unknown_bulletin
     if bulletin.stop is none { return :withdrawn }
     if bulletin.revisions[id.revision..].any(later => later.reason is :revised) { return :outdated }
   }
 
-  if action is :announce(stop) | :revise(_, stop) and @kind_during(stop) is none {
+  if item is :announce(stop) | :revise(_, stop) and after.kind_during(stop) is none {
     return :unknown_unit
   }
 
-  none
+  if item is :take_back(day) and not @sites.has(day) { :unknown_plant } else { none }
 }
 
 // Takes an action that isn't refused.
 pub fn Model.release(edit self, action: Action, now: Moment) {
-  cause: Cause = match action {
-    :announce(stop) => {
-      @bulletins.push(Bulletin { stop, revisions: [] })
-      :bulletin(@write(@bulletins.size, :announced, stop, now))
-    }
-    :revise(target, stop) => :bulletin(@write(@superseded(target).number, :revised, stop, now))
-    :withdraw(target) => {
-      number = @superseded(target).number
-      @bulletins[number - 1].stop = none
-      :bulletin(
-        @supersede(
-          RevisionView {
-            ..@current(number),
-            reason: :withdrawn,
-            wording: @next_wording(),
-            linked_to: none,
-          },
-          now,
+  (before, items) = (copy self, @items(action))
+  self = @after(items)
+
+  var own = List<RevisionId>(), times = List<Moment>(), last = before.bulletins.size
+  for index, item in items {
+    wording = @next_wording(index)
+    match item {
+      :announce(stop) => {
+        last += 1
+        own.push(@write(last, :announced, stop, wording, now))
+      }
+      :revise(target, stop) =>
+        own.push(@write(before.superseded(target).number, :revised, stop, wording, now))
+      :withdraw(target) => {
+        current = @current(before.superseded(target).number)
+        own.push(
+          @supersede(RevisionView { ..current, reason: :withdrawn, wording, linked_to: none }, now)
         )
-      )
+      }
+      :refit(day, _) | :take_back(day) => times.push(@start_of(day))
+      :bundle(_) => panic("a nested bundle is left out")
     }
-    :refit(day, site) => {
-      @sites[day] = site
-      :plant_change(@start_of(day))
-    }
-    :take_back(day) => {
-      _ = @sites.swap_remove(day)
-      :plant_change(@start_of(day))
-    }
+  }
+
+  cause: Cause = match action {
+    :announce(_) | :revise(_, _) | :withdraw(_) => :bulletin(own[0])
+    :refit(_, _) | :take_back(_) => :plant_change(times[0])
+    :bundle(_) => :bundle(BundleCause {
+      bulletins: own.map(id => id.number).sorted(),
+      plant_changes: times.sorted(),
+    })
   }
 
   release = @releases.size + 1
@@ -284,8 +365,14 @@ pub fn Model.release(edit self, action: Action, now: Moment) {
 }
 
 // Adds a revision that has an outage and a wording of its own.
-fn Model.write(edit self, number: Int, reason: Reason, stop: Stop, now: Moment) -> RevisionId {
-  @bulletins[number - 1].stop = stop
+fn Model.write(
+  edit self,
+  number: Int,
+  reason: Reason,
+  stop: Stop,
+  wording: Text,
+  now: Moment,
+) -> RevisionId {
   @supersede(
     RevisionView {
       number,
@@ -297,7 +384,7 @@ fn Model.write(edit self, number: Int, reason: Reason, stop: Stop, now: Moment) 
       superseded_by: none,
       outage: @outage(stop),
       unit_kind: @kind_during(stop) else panic("an unknown unit is refused"),
-      wording: @next_wording(),
+      wording,
       losses: [],
     },
     now,
@@ -350,7 +437,8 @@ fn send(edit board: Board, request: Request, signature: Signature) -> Refused? {
     :proposal(proposal) => board.publish(proposal, signature) catch rejection {
       return match rejection {
         :proposal(refusal) => :proposal(refusal)
-        else => panic("the model has no bundles")
+        :item(place, refusal) => :item(place, refusal)
+        :unit_in_outage(refusal) => :unit_in_outage(refusal)
       }
     }
     :plant(era) => board.set_plant(era.from, era.plant, signature) catch refusal {
@@ -372,8 +460,22 @@ test "the board agrees with the model after each release" (
   first: [Stop; 4],
   actions: Actions,
 ) {
+  expect_board_to_agree(pace, opening(first) + actions)
+}
+
+type Batches = List<Batch> where it.size <= 12
+
+test "the board agrees with the model after each bundle" (
+  pace: Pace,
+  first: [Stop; 6],
+  batches: Batches,
+) {
+  expect_board_to_agree(pace, opening(first) + batches.map(batch => Action.bundle(batch)))
+}
+
+fn expect_board_to_agree(pace: Pace, actions: [Action]) {
   var board = Board(), model = Model(pace)
-  for i, action in opening(first) + actions {
+  for i, action in actions {
     old_board = copy board
     signature = Signature { officer_id: "olga", at: april(i) }
     expect send(edit board, model.request(action), signature) == model.refusal(action)
