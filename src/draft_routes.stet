@@ -6,6 +6,7 @@ import json { Json }
 import server/http { Created, Reply, Request, Response }
 import server/verbs { Verbs }
 import ./board { Board, Rejection }
+import ./bodies
 import ./bulletin { Proposal, Signature }
 import ./conflicts
 import ./drafts { Draft }
@@ -15,19 +16,24 @@ import ./roles { DutyOfficer, Engineer }
 import ./state { State, database, releasing }
 import ./views { CapacityView, RevisionView }
 
-// allow(mass-assignment): every field of a Proposal is for its author to set.
+// A bundle's plants take many times the memory of their JSON, and a request has several copies.
+const bundling = http.Options { ..releasing, memory: 1 << 30 }
+
 pub fn add_routes(edit router: http.Router<Text>) {
   // Writing, discarding and reading drafts leave the board alone. A preview only has a copy of it.
   claim never uses Board.publish except [preview, publish]
 
-  router.read("GET /drafts", list)
-  router.write("POST /drafts", create)
-  router.read("GET /drafts/:id", show)
-  router.write("PUT /drafts/:id", rewrite)
-  router.write("DELETE /drafts/:id", discard)
-  router.with(releasing, group => {
+  router.with(bundling, group => {
+    group.read("GET /drafts", list)
+    group.read("GET /drafts/:id", show)
+    group.write("DELETE /drafts/:id", discard)
     group.read("GET /drafts/:id/preview", preview)
     group.write("POST /drafts/:id/publish", publish)
+  })
+
+  router.with(http.Options { ..bundling, max_body: bodies.large_limit }, group => {
+    group.write("POST /drafts", create)
+    group.write("PUT /drafts/:id", rewrite)
   })
 }
 
@@ -65,7 +71,27 @@ fn check_plants(proposal: Proposal) {
   }
 }
 
-fn create(staff: Engineer, request: Request, proposal: Proposal) -> Response {
+// Just enough of a body to tell whether it's a bundle, even if the rest is wrong.
+data Heading is Json { action: Text }
+data RewriteHeading is Json { proposal: Heading }
+
+fn check_size(body: http.Body, heading_of: fn(Str) -> Heading?) {
+  if body.bytes.size <= bodies.usual_limit { return }
+  if not (body.bytes.utf8() is some(text) and heading_of(text)?.action == some("bundle")) {
+    fail error.new(413, "the request is too large", code: "too_large")
+  }
+}
+
+fn create(
+  staff: Engineer,
+  request: Request,
+  body: http.Body,
+  sent: http.Later<Proposal>,
+) -> Response {
+  check_size(body, text => json.try_decode<Heading>(text))
+
+  // allow(mass-assignment): every field of a Proposal is for its author to set.
+  proposal = sent.read()
   check_plants(proposal)
   database.write(request, staff, (state, tx) => {
     // This only spares the author a surprise. Publishing checks again, as the board may change.
@@ -78,7 +104,17 @@ fn create(staff: Engineer, request: Request, proposal: Proposal) -> Response {
 
 data Rewrite is Json { version: Int, proposal: Proposal }
 
-fn rewrite(staff: Engineer, request: Request, id: Str, new: Rewrite) -> Response {
+fn rewrite(
+  staff: Engineer,
+  request: Request,
+  id: Str,
+  body: http.Body,
+  sent: http.Later<Rewrite>,
+) -> Response {
+  check_size(body, text => json.try_decode<RewriteHeading>(text)?.proposal)
+
+  // allow(mass-assignment): every field of a Proposal is for its author to set.
+  new = sent.read()
   check_plants(new.proposal)
   database.write(request, staff, (state, _) => {
     state.drafts.rewrite(staff, id, new.version, new.proposal)

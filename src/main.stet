@@ -10,6 +10,7 @@ import server/http
 import server/members
 import server/saved_state
 import ./accounts
+import ./bodies
 import ./draft_routes
 import ./plant_routes
 import ./public_routes
@@ -32,7 +33,11 @@ fn main() {
   system.private_file_modes()  // so that this machine's other users can't read the drafts
   host = settings.host("HOST") else "127.0.0.1"
   port = settings.port("PORT") else 8080
-  http_config = http.Config { max_body: 262_144, staff_role: roles.engineer, logged_params: ["id"] }
+  http_config = http.Config {
+    max_body: bodies.usual_limit,
+    staff_role: roles.engineer,
+    logged_params: ["id"],
+  }
 
   // Check the settings first, since opening the data may upgrade it, and that can't be undone.
   http_config.validate(host)

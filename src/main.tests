@@ -1009,6 +1009,28 @@ test "a bundle that makes no sense is refused" with scenarios {
   })
 }
 
+test "only a bundle may be larger than other bodies" with scenarios {
+  with_server(() => {
+    (emil, _) = open_readme_site()
+    good = announcement(outage("K1", 1, 8))
+    id = draft(emil, good)
+    padding = " ".repeat(256 << 10)
+    for (proposal, status) in [
+      (good + padding, 413),
+      (good.replace("Overhaul", padding), 413),
+      (bundle([good.replace("Overhaul", padding)]), 400),
+    ] {
+      expect emil.post("/drafts", proposal).status() == status
+      expect rewrite_draft(emil, id, proposal).status() == status
+    }
+
+    expect emil.post("/drafts", good.pad_end(256 << 10)).status() == 201
+    expect emil.post("/drafts", bundle([good + padding])).status() == 201
+    expect rewrite_draft(emil, id, bundle([good + padding])).status() == 200
+    expect emil.post("/drafts", bundle([good]).pad_end((16 << 20) + 1)).status() == 413
+  })
+}
+
 fn plant_item(from_day: Int, plant: Str = readme_plant) -> Text {
   "\{\"action\":\"set_plant\",\"from\":\"{april(from_day)}\",\"plant\":{plant}}"
 }

@@ -5,6 +5,7 @@ import time
 import server/http { Created, Reply, Request, Response }
 import server/verbs { Verbs }
 import ./board { NoSuchPlant, UnitInOutage }
+import ./bodies
 import ./bulletin { Signature }
 import ./conflicts
 import ./paging { Paging }
@@ -14,13 +15,10 @@ import ./state { database, releasing }
 import ./timeline { Time }
 import ./views
 
-// The largest plant takes 9.5 MB if its JSON is indented by four spaces.
-const max_plant_bytes = 16 << 20
-
 // allow(mass-assignment): every field of a Plant is for the duty officer to set.
 pub fn add_routes(edit router: http.Router<Text>) {
   router.read("GET /plants", list_plants)
-  router.with(http.Options { ..releasing, max_body: max_plant_bytes }, group => {
+  router.with(http.Options { ..releasing, max_body: bodies.large_limit }, group => {
     group.write("POST /plants", set_plant)
   })
 

@@ -36,7 +36,7 @@ class Server:
         text = body and json.dumps(body, **style).encode()
         self.connection.request(method, path, text, headers)
         reply = self.connection.getresponse()
-        return reply.status, json.loads(reply.read())
+        return reply.status, json.loads(reply.read() or "null")
 
     def call(self, method, path, body=None, style=COMPACT):
         status, reply = self.send(method, path, body, style)

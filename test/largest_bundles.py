@@ -1,0 +1,47 @@
+#!/usr/bin/env python3
+"""Sends the built server bundles of the sizes that NOTES.md allows. Each has to go out."""
+import gc, json
+from built_server import COMPACT, Server, deeply_nested, era, hour
+
+LIMIT = 16 << 20
+gc.disable()  # It would take most of the time, on replies with millions of parts.
+
+
+def draft_and_publish(items, style):
+    """Takes a bundle through every route, beside a copy of it."""
+    proposal = {"action": "bundle", "items": items}
+    drafts = [server.call("POST", "/drafts", proposal, style)["id"] for _ in range(2)]
+    server.call("PUT", f"/drafts/{drafts[0]}", {"version": 1, "proposal": proposal}, style)
+    server.restart()
+    assert server.call("GET", f"/drafts/{drafts[0]}")["proposal"] == proposal
+
+    listed, page = [], {"next": ""}
+    while "next" in page:
+        page = server.call("GET", f"/drafts?limit=200&cursor={page['next']}")
+        listed += [draft["id"] for draft in page["drafts"] if draft["proposal"] == proposal]
+    assert listed == drafts
+    server.call("DELETE", f"/drafts/{drafts[1]}")
+
+    figures = server.call("GET", f"/drafts/{drafts[0]}/preview")["figures"]
+    release = server.call("POST", f"/drafts/{drafts[0]}/publish", {"version": 2, "figures": figures})
+    return release["cause"]["bundle"]
+
+
+with Server("data") as server:
+    server.open_site()
+
+    # JSON may spell each of these characters in 12 bytes, and Python does.
+    outage = {"unit": "W0", "from": hour(0), "to": hour(1), "available_percent": 99}
+    item = {"action": "announce", "outage": outage, "wording": "\N{WRENCH}" * 4000}
+    assert draft_and_publish([item] * 200, {})["bulletins"] == list(range(1, 201))
+
+    # These plants have about as many parts as can be written in that many bytes.
+    plant = era([f"W{n}" for n in range(500)], lambda unit: deeply_nested(unit, depth=19))["plant"]
+    items = [{"action": "set_plant", "from": hour(24 * day), "plant": plant} for day in range(200)]
+    fitting = LIMIT // len(json.dumps(items[0], **COMPACT))
+    starts = [item["from"] for item in items[:fitting]]
+    assert draft_and_publish(items[:fitting], COMPACT)["plant_changes"] == starts
+
+    # The most plants that a bundle can hold.
+    plant = era([f"W{n}" for n in range(500)], lambda unit: deeply_nested(unit, depth=2))["plant"]
+    assert len(draft_and_publish([dict(item, plant=plant) for item in items], COMPACT)["plant_changes"]) == 200
