@@ -1,10 +1,10 @@
 // Works out the capacity that outages leave, and the extra loss that each one causes.
-part proofs/capacity
+part capacity_flows, proofs/capacity
 
 import json { Json }
-import ./network { Network, Shares, UnitName, less_share_less_flow }
+import ./network { Network, Rating, UnitName, less_share_less_flow }
 import ./plant { Era, Plant }
-import ./timeline { Direction, Period, Span, Time, Timeline, is_in_any, rate_at, runs }
+import ./timeline { Direction, Join, Period, Span, Time, Timeline, is_in_any, rate_at, runs }
 
 pub type Percent = Int where 0 <= it <= 99
 
@@ -107,45 +107,20 @@ pub fn available(eras: [Era], outages: [Outage], span: Span) -> Timeline {
       }
   }
 
-  by_start = outages.sorted_by(outage => outage.from)
-  var periods = Timeline(), running = List<Outage>(), begun = 0, at = span.from
+  by_unit = outages.group_by(outage => Text(outage.unit))
+  var periods = Timeline(), at = span.from
   while at < span.to {
-    invariant span.from <= at <= span.to and 0 <= begun <= by_start.size
-    invariant every direction: Direction, moment: Moment {
-      rate_at(periods, direction, moment)
-        == if span.from <= moment < at {
-          capacity_at(plant_at(eras, moment), outages, direction, moment)
-        } else {
-          0
-        }
-    }
-
-    invariant every outage in running { outage.from <= at and outages.has(outage) }
-    invariant every i in 0..begun { by_start[i].to <= at or running.has(by_start[i]) }
-
-    while begun < by_start.size and by_start[begun].from <= at {
-      running.push(by_start[begun])
-      begun += 1
-    }
-
-    running.retain(outage => at < outage.to)
-
-    until = next_change(eras, running, by_start[begun..], at, span.to)
-    prove every outage in by_start {
-      outage.to <= at or outage.from >= until or running.has(outage)
-    }
-
-    period = steady_period(eras, running, at, until)
-    prove every direction: Direction, moment: Moment {
-      if at <= moment < until {
-        capacity_at(plant_at(eras, moment), outages, direction, moment) == period.rate(direction)
-      }
+    until = next_change(eras, at, span.to)
+    prove every moment: Moment {
+      if at <= moment < until { identical(plant_at(eras, moment), plant_at(eras, at)) }
     } by {
       same_era_same_plant(eras, at, moment)
-      same_outages_same_capacity(plant_at(eras, at), running, at, outages, moment, direction)
     }
 
-    timeline.extend(edit periods, period)
+    for period in with_one_plant(eras, by_unit, Span { from: at, to: until }) {
+      timeline.extend(edit periods, period)
+    }
+
     at = until
   }
 
@@ -217,26 +192,12 @@ pub fn reworked_loss(
   losses
 }
 
-// The first time after `at` that an outage ends or begins or the plant changes, or else `limit`.
-fn next_change(
-  eras: [Era],
-  running: [Outage],
-  to_come: [Outage],
-  at: Moment,
-  limit: Moment,
-) -> Moment {
-  claim result <= limit and every outage in running { result <= outage.to }
-  claim if to_come.size > 0 { result <= to_come[0].from }
-  claim every era in eras { era.from <= at or result <= era.from }
-  claim if at < limit
-      and (to_come.size == 0 or at < to_come[0].from)
-      and (every outage in running { at < outage.to }) {
-    at < result
-  }
+// The first time after `at` that the plant changes, or else `limit`.
+fn next_change(eras: [Era], at: Moment, limit: Moment) -> Moment {
+  claim result <= limit and every era in eras { era.from <= at or result <= era.from }
+  claim if at < limit { at < result }
 
   var next = limit
-  if to_come.first() is some(outage) { next = min(next, outage.from) }
-  for outage in running { next = min(next, outage.to) }
   for era in eras {
     if era.from > at { next = min(next, era.from) }
   }
@@ -244,50 +205,12 @@ fn next_change(
   next
 }
 
-// The capacity for a period in which nothing changes.
-fn steady_period(eras: [Era], running: [Outage], from: Moment, to: Moment) -> Period {
-  proved require every outage in running { outage.covers(from) }
-  claim result.from == from and result.to == to
-  claim every direction: Direction {
-    result.rate(direction) == capacity_at(plant_at(eras, from), running, direction, from)
-  }
-
-  index = eras.find_last_where(era => era.from <= from)
-    else return Period { from, to, injection: 0, withdrawal: 0 }
-  era = eras[index]
-  shares = shares_left(running)
-  proof same_share_same_flow(
-    era.plant.injection,
-    unit => shares.get(unit) else 100,
-    unit => share_at(running, unit, from),
-  )
-  proof same_share_same_flow(
-    era.plant.withdrawal,
-    unit => shares.get(unit) else 100,
-    unit => share_at(running, unit, from),
-  )
-  Period {
-    from,
-    to,
-    injection: era.plant.injection.flow(shares),
-    withdrawal: era.plant.withdrawal.flow(shares),
-  }
-}
-
-// If a unit has several outages at once, the worst one counts.
-fn shares_left(running: [Outage]) -> Shares {
-  claim every outage in running {
-    result.get(outage.unit) is some(share) and share <= outage.available_percent
-  }
-
-  claim every unit, share in result {
-    any outage in running { outage.unit == unit and outage.available_percent == share }
-  }
-
-  var shares = Shares()
-  for outage in running {
-    shares[outage.unit] = min(shares.get(outage.unit) else 100, outage.available_percent)
-  }
-
-  shares
+// The capacity through a span in which the plant doesn't change.
+fn with_one_plant(eras: [Era], by_unit: OutagesByUnit, span: Span) -> Timeline {
+  index =
+    eras.find_last_where(era => era.from <= span.from) else return [level(span.from, span.to, 0)]
+  plant = eras[index].plant
+  injection = flow_through(plant.injection, by_unit, span).periods(span)
+  withdrawal = flow_through(plant.withdrawal, by_unit, span).periods(span)
+  timeline.joined(:paired, injection, withdrawal, span)
 }

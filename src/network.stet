@@ -36,26 +36,7 @@ pub fn Network.has_empty_group(self) -> Bool {
   }
 }
 
-// The percent of its rate that each unit has left. A unit that isn't listed has all of it.
-pub type Shares = Map<Text, Int>
-
-// Gas has to pass through every part of a series, and is shared among parts in parallel. A unit's
-// share is rounded down, so that no more is offered than it can move.
-pub fn Network.flow(self, shares: Shares) -> Int {
-  claim result == @flow_with(name => shares.get(name) else 100)
-
-  match self {
-    :unit(unit) => unit.rate * (shares.get(unit.name) else 100) / 100
-    :series(parts) => {
-      flows = parts.map(part => part.flow(shares))
-      prove flows == parts.map(part => part.flow_with(name => shares.get(name) else 100))
-      flows.min() else 0
-    }
-    :parallel(parts) => parts.sum(part => part.flow(shares))
-  }
-}
-
-// The same for claims, where `percent` gives each unit's share.
+// What a network carries at one moment, where `percent` is how much of its rate each unit has left.
 pub spec fn Network.flow_with(self, percent: fn(Str) -> Int) -> Int {
   match self {
     :unit(unit) => unit.rate * percent(unit.name) / 100

@@ -153,6 +153,65 @@ pub fn spliced(periods: [Period], span: Span, part: [Period]) -> Timeline {
   timeline
 }
 
+// How two rates make one. `paired` takes the first's injection and the second's withdrawal.
+pub type Join = sum | least | difference | paired
+
+pub fn Join.of(self, first: Int, second: Int, direction: Direction) -> Int {
+  match self {
+    :sum => first + second
+    :least => min(first, second)
+    :difference => first - second
+    :paired => if direction is :injection { first } else { second }
+  }
+}
+
+// Makes one timeline of two that cover the same span.
+pub fn joined(join: Join, first: [Period], second: [Period], span: Span) -> Timeline {
+  proved require runs(first, span.from, span.to) and runs(second, span.from, span.to)
+  claim runs(result, span.from, span.to)
+  claim every direction: Direction, at: Moment {
+    rate_at(result, direction, at)
+      == join.of(rate_at(first, direction, at), rate_at(second, direction, at), direction)
+  }
+
+  proof none_outside(first, span.from, span.to)
+  var timeline = Timeline(), i = 0, j = 0, reached = span.from
+  while reached < span.to {
+    invariant if reached < span.to {
+      i < first.size
+        and first[i].from <= reached < first[i].to
+        and j < second.size
+        and second[j].from <= reached < second[j].to
+    }
+
+    invariant every direction: Direction, at: Moment {
+      rate_at(timeline, direction, at)
+        == if at < reached {
+          join.of(rate_at(first, direction, at), rate_at(second, direction, at), direction)
+        } else {
+          0
+        }
+    }
+
+    proof only_period(first, span.from, span.to, i)
+    proof only_period(second, span.from, span.to, j)
+    (one, other) = (first[i], second[j])
+    until = min(one.to, other.to)
+    extend(edit timeline, Period {
+      from: reached,
+      to: until,
+      injection: join.of(one.injection, other.injection, :injection),
+      withdrawal: join.of(one.withdrawal, other.withdrawal, :withdrawal),
+    })
+
+    if one.to == until { i += 1 }
+    if other.to == until { j += 1 }
+    reached = until
+  }
+
+  timeline
+}
+
 // Subtracts one timeline from another that covers the same span.
 pub fn difference(larger: [Period], smaller: [Period], span: Span) -> Timeline {
   proved require runs(larger, span.from, span.to) and runs(smaller, span.from, span.to)
@@ -162,40 +221,5 @@ pub fn difference(larger: [Period], smaller: [Period], span: Span) -> Timeline {
       == rate_at(larger, direction, at) - rate_at(smaller, direction, at)
   }
 
-  proof none_outside(larger, span.from, span.to)
-  var timeline = Timeline(), i = 0, j = 0, reached = span.from
-  while reached < span.to {
-    invariant if reached < span.to {
-      i < larger.size
-        and larger[i].from <= reached < larger[i].to
-        and j < smaller.size
-        and smaller[j].from <= reached < smaller[j].to
-    }
-
-    invariant every direction: Direction, at: Moment {
-      rate_at(timeline, direction, at)
-        == if at < reached {
-          rate_at(larger, direction, at) - rate_at(smaller, direction, at)
-        } else {
-          0
-        }
-    }
-
-    proof only_period(larger, span.from, span.to, i)
-    proof only_period(smaller, span.from, span.to, j)
-    (high, low) = (larger[i], smaller[j])
-    until = min(high.to, low.to)
-    extend(edit timeline, Period {
-      from: reached,
-      to: until,
-      injection: high.injection - low.injection,
-      withdrawal: high.withdrawal - low.withdrawal,
-    })
-
-    if high.to == until { i += 1 }
-    if low.to == until { j += 1 }
-    reached = until
-  }
-
-  timeline
+  joined(:difference, larger, smaller, span)
 }

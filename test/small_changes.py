@@ -1,7 +1,7 @@
 #!/usr/bin/env python3
 """Makes small changes beneath many long bulletins, on the built server.
 
-None may take anything like as long as those bulletins took to work out. If it did, it would be
+None may take anything like as long as working all of those out again. If it did, it would be
 refused for its time on a site with a few more of them.
 """
 import time
@@ -22,19 +22,25 @@ def supersede(number, **proposal):
     server.call("POST", f"/drafts/{draft}/publish", {"version": 1})
 
 
-def revise_first(start, end):
-    outage = {"unit": "W0", "from": hour(start), "to": hour(end), "available_percent": 90}
+def revise_first(start, end, percent=90):
+    outage = {"unit": "W0", "from": hour(start), "to": hour(end), "available_percent": percent}
     supersede(1, action="revise", outage=outage)
 
 
 with Server("data") as server:
     server.open_site()
     names = [f"W{n}" for n in range(500)]
-    server.call("POST", "/plants", era(names, deeply_nested))
-    server.announce(0, HOURS, percent=90)
+    server.announce(0, HOURS, percent=80)
     for start in range(0, HOURS, 2):
         server.announce(start, 1)
-    long_ones = timed(lambda: [server.announce(0, HOURS, percent=50) for _ in range(40)])
+    for _ in range(200):
+        server.announce(0, HOURS, percent=50)
+
+    # What makes a long bulletin slow to work out is the many large plants that it lasts through.
+    plant = era(names, lambda unit: deeply_nested(unit, depth=8))["plant"]
+    for start in range(0, HOURS, 4):
+        server.call("POST", "/plants", {"from": hour(start), "plant": plant})
+    long_ones = timed(lambda: revise_first(0, HOURS))
 
     last_plant = dict(era(names, deeply_nested, rate=900), **{"from": hour(HOURS - 1)})
     seconds = {
@@ -46,5 +52,5 @@ with Server("data") as server:
         "taking that plant back": timed(lambda: server.call("DELETE", f"/plants/{hour(HOURS - 1)}")),
     }
     for change, taken in seconds.items():
-        print(f"{change}: {taken:.2f} s, and the long bulletins took {long_ones:.2f} s")
+        print(f"{change}: {taken:.2f} s, and a change throughout took {long_ones:.2f} s")
     assert max(seconds.values()) < long_ones / 4

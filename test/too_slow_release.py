@@ -3,14 +3,15 @@
 
 It has to be refused whole, and leave the server able to publish the next one.
 """
-from built_server import Server, deeply_nested, era
+from built_server import Server, deeply_nested, era, hour
 
-# Long outages lie over many short ones. That's quick to work out for one well, but would
-# take minutes for a plant of 17,000 parts.
+# Many long outages are quick to work out for one well, but would take minutes for 20 plants of
+# 20,000 parts each.
 with Server("too_slow") as server:
     server.open_site()
-    for n in range(1000):
-        server.announce(2 * n, 1)
-    for n in range(200):
+    for n in range(3000):
         server.announce(0, 2000, percent=50)
-    server.check_refused_whole(422, "/plants", era([f"W{n}" for n in range(500)], deeply_nested))
+    plant = era([f"W{n}" for n in range(500)], lambda unit: deeply_nested(unit, depth=19))["plant"]
+    items = [{"action": "set_plant", "from": hour(n), "plant": plant} for n in range(20)]
+    draft = server.draft(action="bundle", items=items)
+    server.check_refused_whole(422, f"/drafts/{draft}/publish", {"version": 1})

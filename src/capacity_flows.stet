@@ -1,0 +1,58 @@
+// What a network carries through a span. Each unit's flow is worked out from its own outages, and
+// each group's from its parts, so an outage's start or end costs a step in only the groups around
+// its unit. A bundle of long outages would take minutes if each cost a pass over the whole plant.
+part of capacity
+
+type OutagesByUnit = Map<Text, List<Outage>>
+
+// Most parts are steady, and need no list. A network is for one direction, but doesn't know which,
+// so its periods have the same rate in both.
+type Flow = steady(Int) | varying(Timeline)
+
+fn Flow.periods(take self, span: Span) -> Timeline {
+  match take self {
+    :steady(rate) => [level(span.from, span.to, rate)]
+    :varying(periods) => periods
+  }
+}
+
+fn level(from: Moment, to: Moment, rate: Int) -> Period {
+  Period { from, to, injection: rate, withdrawal: rate }
+}
+
+// Gas has to pass through every part of a series, and is shared among parts in parallel. If a unit
+// has several outages at once, the worst one counts.
+fn flow_through(network: Network, by_unit: OutagesByUnit, span: Span) -> Flow {
+  match network {
+    :unit(unit) => {
+      outages = by_unit.get(unit.name) else return :steady(unit.rate)
+      combined(:least, outages.map(outage => flow_despite(unit.rate, outage, span)), span)
+    }
+    :series(parts) => combined(:least, parts.map(part => flow_through(part, by_unit, span)), span)
+    :parallel(parts) => combined(:sum, parts.map(part => flow_through(part, by_unit, span)), span)
+  }
+}
+
+// A unit's share is rounded down, so that no more is offered than it can move.
+fn flow_despite(rate: Rating, outage: Outage, span: Span) -> Flow {
+  left = rate * outage.available_percent / 100
+  (from, to) = (max(outage.from, span.from), min(outage.to, span.to))
+  if from >= to { return :steady(rate) }
+  if from == span.from and to == span.to { return :steady(left) }
+
+  var periods = Timeline()
+  if span.from < from { timeline.extend(edit periods, level(span.from, from, rate)) }
+  timeline.extend(edit periods, level(from, to, left))
+  if to < span.to { timeline.extend(edit periods, level(to, span.to, rate)) }
+  :varying(periods)
+}
+
+// Halving the list keeps a period from being gone over once for each of the other flows.
+fn combined(join: Join, flows: [Flow], span: Span) -> Flow {
+  if flows.size <= 1 { return flows.first() else :steady(0) }
+
+  half = flows.size / 2
+  (first, second) = (combined(join, flows[..half], span), combined(join, flows[half..], span))
+  if first is :steady(a) and second is :steady(b) { return :steady(join.of(a, b, :injection)) }
+  :varying(timeline.joined(join, first.periods(span), second.periods(span), span))
+}

@@ -1,0 +1,65 @@
+#!/usr/bin/env python3
+"""Has the built server move 200 year-long outages in one bundle, among 10,000 on 500 units.
+
+The first argument is the number of years that the short outages are spread over. One is the
+hardest, as each long outage then overlaps nearly all the others.
+"""
+import random, sys, time
+from built_server import Server, hour
+
+HOURS = 8760 * (int(sys.argv[1]) if len(sys.argv) > 1 else 1)
+counts = {"compressor": 10, "dryer": 10, "well": 480}
+units = [{"name": f"{kind} {n}", "kind": kind} for kind, count in counts.items() for n in range(count)]
+
+
+def group(kind, rate):
+    return {"parallel": [{"unit": {"name": u["name"], "rate": rate}} for u in units if u["kind"] == kind]}
+
+
+def item(unit, first, length, percent, **more):
+    outage = {"unit": unit["name"], "from": hour(first), "to": hour(first + length), "available_percent": percent}
+    return {"action": "announce", "outage": outage, "wording": "Überholung " * 20, **more}
+
+
+def timed(method, path, body=None):
+    began = time.monotonic()
+    reply = server.call(method, path, body)
+    print(f"{method} {path.split('/')[-1]}: {time.monotonic() - began:.1f} s")
+    return reply
+
+
+def announce(items):
+    for start in range(0, len(items), 200):
+        draft = server.draft(action="bundle", items=items[start:start + 200])
+        server.call("POST", f"/drafts/{draft}/publish", {"version": 1})
+
+
+random.seed(1)
+with Server("data") as server:
+    server.open_site()
+    wells = group("well", 100_000)
+    injection = {"series": [group("compressor", 4_800_000), wells]}
+    withdrawal = {"series": [wells, group("dryer", 4_790_000)]}
+    server.call("POST", "/plants", {"from": hour(0), "plant": {"units": units, "injection": injection, "withdrawal": withdrawal}})
+
+    # Half the long outages come first, so that the short ones depend on them, and half come last.
+    # Times have fractions of an hour, so that hardly any two are the same.
+    long_ones = [(unit, random.uniform(0, 500)) for unit in random.sample(units[20:], 200)]
+    long_items = [item(unit, first, 8760, 0) for unit, first in long_ones]
+    short_items = [
+        item(random.choice(units), random.uniform(0, HOURS), random.uniform(4, 200), random.choice([0, 0, 50]))
+        for _ in range(9800)
+    ]
+    announce(long_items[:100] + short_items + long_items[100:])
+
+    # Each is moved by a week and only slowed, so that it changes throughout.
+    numbers = [*range(1, 101), *range(9901, 10_001)]
+    draft = server.draft(action="bundle", items=[
+        item(unit, first + 168, 8760, 50, action="revise", supersedes={"number": number, "revision": 1})
+        for number, (unit, first) in zip(numbers, long_ones)
+    ])
+    preview = timed("GET", f"/drafts/{draft}/preview")
+    release = timed("POST", f"/drafts/{draft}/publish", {"version": 1, "figures": preview["figures"]})
+    print(len(release["revisions"]), "revisions, with", sum(len(each["losses"]) for each in preview["revisions"]), "periods")
+    assert release["cause"]["bundle"]["bulletins"] == numbers
+    assert all(each["revision"] == 2 for each in release["revisions"])
