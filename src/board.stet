@@ -177,7 +177,11 @@ pub fn Board.check(self, proposal: Proposal) {
 }
 
 fn Board.outage_refusal(self, outage: Outage) -> Refusal? {
-  if @unit_kind(outage) is none { :unknown_unit } else { none }
+  unit_refusal(@eras_during(outage.span()), outage)
+}
+
+fn unit_refusal(eras: [Era], outage: Outage) -> Refusal? {
+  if kind_during(eras, outage) is none { :unknown_unit } else { none }
 }
 
 // A proposal mustn't undo a revision that its author hasn't seen. A linked one doesn't count, since
@@ -191,13 +195,12 @@ fn Board.superseding_refusal(self, id: RevisionId) -> Refusal? {
 }
 
 // What the unit is when the outage begins, or none unless it's in the plant at every moment of it.
-fn Board.unit_kind(self, outage: Outage) -> UnitKind? {
-  eras = @eras_during(outage.span())
-  first = try eras.first()
-  if first.from > outage.from or not eras.all(era => era.plant.has_unit(outage.unit)) {
+fn kind_during(eras: [Era], outage: Outage) -> UnitKind? {
+  if eras.any(era => outage.from < era.from < outage.to and not era.plant.has_unit(outage.unit)) {
     return none
   }
 
+  first = try eras.last_where(era => era.from <= outage.from)
   first.plant.units.first_where(unit => unit.name == outage.unit)?.kind
 }
 
@@ -298,7 +301,7 @@ fn Board.add_bulletin(edit self, new: Announcement) -> RevisionId {
   claim if (old self).is_sound() { @is_sound() }
 
   number = @last_number() + 1
-  id = @add_outage(number, :announced, new.outage, new.wording)
+  id = @add_outage(number, :announced, new.outage, new.wording, @eras_during(new.outage.span()))
   proof if (old self).is_sound() {
     only_exposed_are_wrong(old self, self, number, [new.outage.span()])
   }
@@ -320,7 +323,7 @@ fn Board.revise(edit self, new: Correction) -> RevisionId {
 
   number = new.supersedes.number
   changed_spans = new.outage.changes_from(@current(number).outage)
-  id = @add_outage(number, :revised, new.outage, new.wording)
+  id = @add_outage(number, :revised, new.outage, new.wording, @eras_during(new.outage.span()))
   proof if (old self).is_sound() {
     only_exposed_are_wrong(old self, self, number, changed_spans)
   }
@@ -352,21 +355,22 @@ fn Board.add_withdrawal(edit self, number: Int, wording: Wording) -> RevisionId 
   })
 }
 
+// The eras have to cover the outage.
 fn Board.add_outage(
   edit self,
   number: Int,
   reason: Reason,
   outage: Outage,
   wording: Wording,
+  eras: [Era],
 ) -> RevisionId {
   claim @adds_to_next_release(old self) and @differs_only_in(old self, number)
   claim @outages.row(number) == outage and @has_right_losses(number)
   claim reason is :withdrawn or @counts_outage_of(number)
 
-  unit_kind = @unit_kind(outage) else panic("an unknown unit has been refused")
+  unit_kind = kind_during(eras, outage) else panic("an unknown unit has been refused")
   rows = @outages_during(outage.span())
   earlier = rows.filter(((other, _)) => other < number).map(((_, other)) => other)
-  eras = @eras_during(outage.span())
   losses = capacity.extra_loss(eras, earlier, outage)
   @outages.put(number, outage)
   prove every other in earlier {

@@ -9,20 +9,21 @@ data Entry { reason: Reason, outage: Outage?, wording: Wording }
 type Entries = Map<Int, Entry>
 
 // `after` has the plants and the outages that a bundle ends with, but none of its revisions yet.
-// Its plants are as they were outside `plant_spans`.
-data Plan { after: Board, entries: Entries, plant_spans: List<Span> }
+// Its plants are as they were outside `plant_spans`, and `eras` has those for the entries' outages.
+data Plan { after: Board, entries: Entries, plant_spans: List<Span>, eras: List<Era> }
 
 fn Board.plan(self, bundle: Bundle) -> Plan {
   var after = copy self
   plant_spans = after.put_plants(bundle.items)
-  entries = @entries_for(bundle.items, after)
+  eras = after.eras_for(bundle.items)
+  entries = @entries_for(bundle.items, eras)
   after.put_outages(entries)
   if timeline.covering(plant_spans) is some(span)
       and after.unit_in_outage(self, span) is some(refusal) {
     fail Rejection.unit_in_outage(refusal)
   }
 
-  Plan { after, entries, plant_spans }
+  Plan { after, entries, plant_spans, eras }
 }
 
 // Returns the times at which that may have changed which plant is in service.
@@ -37,11 +38,17 @@ fn Board.put_plants(edit self, items: [Item]) -> List<Span> {
   spans
 }
 
+// Reading a plant copies it, which is too slow to do for each item.
+fn Board.eras_for(self, items: [Item]) -> List<Era> {
+  reach = timeline.covering(items.filter_map(item => item.outage()?.span())) else return []
+  @eras_during(reach)
+}
+
 // Numbers the new bulletins, or fails for the first item that can't go out.
-fn Board.entries_for(self, items: [Item], after: Board) -> Entries {
+fn Board.entries_for(self, items: [Item], eras: [Era]) -> Entries {
   var entries = Entries(), last = @last_number()
   for index, item in items {
-    if @item_refusal(item, after) is some(refusal) { fail Rejection.item(index + 1, refusal) }
+    if @item_refusal(item, eras) is some(refusal) { fail Rejection.item(index + 1, refusal) }
 
     match item {
       :announce(new) => {
@@ -65,11 +72,11 @@ fn Board.entries_for(self, items: [Item], after: Board) -> Entries {
   entries
 }
 
-// An item refers to what's published, but its unit has to be in the plants after the whole bundle.
-fn Board.item_refusal(self, item: Item, after: Board) -> Refusal? {
+// An item refers to what's published, but its unit has to be in the eras after the whole bundle.
+fn Board.item_refusal(self, item: Item, eras: [Era]) -> Refusal? {
   match item {
-    :announce(new) => after.outage_refusal(new.outage)
-    :revise(new) => @superseding_refusal(new.supersedes) else after.outage_refusal(new.outage)
+    :announce(new) => unit_refusal(eras, new.outage)
+    :revise(new) => @superseding_refusal(new.supersedes) else unit_refusal(eras, new.outage)
     :withdraw(withdrawal) => @superseding_refusal(withdrawal.supersedes)
     :set_plant(_) => none
     :take_back_plant(taken) => if @plants.has(taken.from) { none } else { :unknown_plant }
@@ -87,14 +94,14 @@ fn Board.put_outages(edit self, entries: Entries) {
 }
 
 fn Board.add_bundle(edit self, bundle: Bundle) -> BundleCause {
-  Plan { after, entries, plant_spans } = take @plan(bundle)
+  Plan { after, entries, plant_spans, eras } = take @plan(bundle)
   bulletins = entries.keys().sorted()
   plant_changes = plant_spans.map(span => span.from).sorted()
   changed_number = if plant_spans.is_empty() { bulletins[0] } else { 0 }
   changed_spans = timeline.merged(plant_spans + @changes_by(entries))
 
   self = after
-  @add_entries(entries)
+  @add_entries(entries, eras)
   @add_linked_revisions(changed_number, changed_spans, except: Set.of(bulletins))
   BundleCause { bulletins, plant_changes }
 }
@@ -111,10 +118,10 @@ fn Board.changes_by(self, entries: Entries) -> List<Span> {
   spans
 }
 
-fn Board.add_entries(edit self, entries: Entries) {
+fn Board.add_entries(edit self, entries: Entries, eras: [Era]) {
   for number, entry in entries {
     _ = if entry.outage is some(outage) {
-      @add_outage(number, entry.reason, outage, entry.wording)
+      @add_outage(number, entry.reason, outage, entry.wording, eras)
     } else {
       @add_withdrawal(number, entry.wording)
     }

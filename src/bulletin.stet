@@ -33,6 +33,15 @@ fn Item.bulletin(self) -> Int? {
   }
 }
 
+// The outage that an item announces, or revises its bulletin to.
+pub fn Item.outage(self) -> Outage? {
+  match self {
+    :announce(new) => new.outage
+    :revise(new) => new.outage
+    :withdraw(_) | :set_plant(_) | :take_back_plant(_) => none
+  }
+}
+
 // The `from` of the plant that an item sets or takes back.
 pub fn Item.plant_change(self) -> Time? {
   match self {

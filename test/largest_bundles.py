@@ -42,6 +42,10 @@ with Server("data") as server:
     starts = [item["from"] for item in items[:fitting]]
     assert draft_and_publish(items[:fitting], COMPACT)["plant_changes"] == starts
 
+    # Each of these outages lasts through all of those plants.
+    long_item = {"action": "announce", "outage": dict(outage, to=hour(8760)), "wording": "Overhaul"}
+    server.call("DELETE", "/drafts/" + server.draft(action="bundle", items=[long_item] * 200))
+
     # The most plants that a bundle can hold.
     plant = era([f"W{n}" for n in range(500)], lambda unit: deeply_nested(unit, depth=2))["plant"]
     assert len(draft_and_publish([dict(item, plant=plant) for item in items], COMPACT)["plant_changes"]) == 200
