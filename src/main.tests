@@ -344,6 +344,7 @@ type Drafting =
   | refused_outdated
   | refused_figures
   | refused_draft
+  | bundled
 
 // Leaves the owner something to see, whatever becomes of the draft that the step is about.
 fn draft_in_secret(
@@ -374,6 +375,18 @@ fn draft_in_secret(
     :refused_draft => {
       expect emil.post("/drafts", announcement(outage("K9", 1, 9))).status() == 409
       expect rewrite_draft(emil, id, withdrawal(3, 1)).status() == 409
+    }
+    :bundled => {
+      items = [
+        announcement(outage("W2", 1, 9)),
+        withdrawal(2, 1),
+        plant_item(3, plant_json.replace("900", "700")),
+      ]
+      expect rewrite_draft(emil, id, bundle(items)).status() == 200
+      expect preview_of(emil, id).int_at("revisions.size") == 2
+      refused = olga.post("/drafts/{id}/publish", `{"version":2,"figures":"x"}`)
+      expect refused.text_at("error") == "figures_changed"
+      expect emil.post("/drafts", bundle(items + [take_back_item(4)])).int_at("item") == 4
     }
   }
 
@@ -510,6 +523,8 @@ fn set_up_staff(name: Str) -> Customer {
     "/drafts/{id}",
     "\{\"version\":1,\"proposal\":{correction(number, 1, outage("W1", 1, 9))}}",
   )
+  items = [plant_item(8, plant_json), take_back_item(3), announcement(outage("D1", 2, 9))]
+  _ = preview_of(officer, draft(officer, bundle(items + [withdrawal(number, 1)])))
   Customer { people: [officer, log_in("{name}2"), ada] }
 }
 
@@ -1159,6 +1174,50 @@ test "a bundle with the deepest plant can be read back and published after a res
     expect ada.get("/drafts/{id}").body == saved.body
     expect ada.get("/drafts").json_at("drafts.0") == saved.body
     expect publish_draft(ada, id, 2).int_at("release") == 1
+  })
+}
+
+test "of two rival bundles one is published, and traders see all of it or none" with scenarios {
+  with_server(() => {
+    (_, olga) = open_readme_site()
+    publish(olga, announcement(outage("D1", 1, 11)))
+    rivals = [draft(olga, bundle(renaming())), draft(olga, bundle(renaming().reversed()))]
+    replies = simulate(only: [], () => tasks.map_index(5, i => match i {
+      1 | 3 => publish_draft(olga, rivals[i / 2])
+      2 => anonymous().get("/capacity?from={april(1)}&to={april(11)}")
+      else => anonymous().get("/bulletins")
+    }))
+
+    expect [replies[1].status(), replies[3].status()].sorted() == [201, 409] and last_release() == 3
+    expect replies[2].json_at("available") == json.encode([period(1, 11, 1_000_000, 0)])
+    for seen in [replies[0], replies[4], anonymous().get("/bulletins")] {
+      expect revisions_at(seen, "bulletins").map(view => view.losses)
+        == if seen.int_at("as_of_release") == 2 {
+          [[period(1, 11, 0, 900_000)]]
+        } else {
+          [[period(1, 5, 0, 900_000)], [period(5, 11, 0, 900_000)]]
+        }
+    }
+  })
+}
+
+test "whatever fails, a bundle is saved whole or not at all, and a retry doesn't repeat it"
+    with scenarios {
+  with_server(() => {
+    (_, olga) = open_readme_site()
+    publish(olga, announcement(outage("D1", 1, 11)))
+    id = draft(olga, bundle(renaming()))
+    retrying = olga.with_header("idempotency-key", "k")
+    reply = simulate(() => publish_draft(retrying, id))
+
+    saved = last_release() - 2
+    if reply.end is :status(201) { expect saved == 1 }
+    expect anonymous().get("/bulletins/1").int_at("revision") == 1 + saved
+    expect current_bulletins().size == 1 + saved
+    expect olga.get("/plants").int_at("plants.size") == 1 + saved
+    expect olga.get("/drafts").int_at("drafts.size") == 1 - saved
+
+    expect publish_draft(retrying, id).int_at("release") == 3 and last_release() == 3
   })
 }
 
