@@ -355,7 +355,6 @@ fn Board.add_withdrawal(edit self, number: Int, wording: Wording) -> RevisionId 
   })
 }
 
-// The eras have to cover the outage.
 fn Board.add_outage(
   edit self,
   number: Int,
@@ -364,6 +363,7 @@ fn Board.add_outage(
   wording: Wording,
   eras: [Era],
 ) -> RevisionId {
+  proved require has_plants_for(eras, @plants, outage)
   claim @adds_to_next_release(old self) and @differs_only_in(old self, number)
   claim @outages.row(number) == outage and @has_right_losses(number)
   claim reason is :withdrawn or @counts_outage_of(number)

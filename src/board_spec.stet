@@ -35,6 +35,13 @@ spec fn is_era(plants: Plants, span: Span) -> Bool {
   }) and (plants.row(span.to) is not none or every later: Time { later < span.to })
 }
 
+// Whether the eras give the right plant for each moment of the outage.
+spec fn has_plants_for(eras: [Era], plants: Plants, outage: Outage) -> Bool {
+  every at: Moment {
+    if outage.covers(at) { identical(plant_at(eras, at), plant_in(plants, at)) }
+  }
+}
+
 spec fn has_unit(plant: Plant?, name: Str) -> Bool {
   plant is some(in_service) and any unit in in_service.units { unit.name == name }
 }

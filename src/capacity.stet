@@ -1,8 +1,8 @@
 // Works out the capacity that outages leave, and the extra loss that each one causes.
-part capacity_flows, proofs/capacity
+part capacity_flows, proofs/capacity, proofs/flows
 
 import json { Json }
-import ./network { Network, Rating, UnitName, less_share_less_flow }
+import ./network { Network, RatedUnit, Rating, UnitName, least, less_share_less_flow }
 import ./plant { Era, Plant }
 import ./timeline { Direction, Join, Period, Span, Time, Timeline, is_in_any, rate_at, runs }
 
@@ -108,19 +108,33 @@ pub fn available(eras: [Era], outages: [Outage], span: Span) -> Timeline {
   }
 
   by_unit = outages.group_by(outage => Text(outage.unit))
+  prove groups(by_unit, outages)
   var periods = Timeline(), at = span.from
   while at < span.to {
+    invariant span.from <= at <= span.to and runs(periods, span.from, at)
+    invariant every direction: Direction, moment: Moment {
+      rate_at(periods, direction, moment)
+        == if span.from <= moment < at {
+          capacity_at(plant_at(eras, moment), outages, direction, moment)
+        } else {
+          0
+        }
+    }
+
     until = next_change(eras, at, span.to)
-    prove every moment: Moment {
-      if at <= moment < until { identical(plant_at(eras, moment), plant_at(eras, at)) }
+    part = with_one_plant(eras, by_unit, Span { from: at, to: until })
+    prove every direction: Direction, moment: Moment {
+      if at <= moment < until {
+        rate_at(part, direction, moment)
+          == capacity_at(plant_at(eras, moment), outages, direction, moment)
+      }
     } by {
-      same_era_same_plant(eras, at, moment)
+      if at <= moment < until { same_era_same_plant(eras, at, moment) }
+      grouping_keeps_capacity(plant_at(eras, at), by_unit, outages, direction, moment)
     }
 
-    for period in with_one_plant(eras, by_unit, Span { from: at, to: until }) {
-      timeline.extend(edit periods, period)
-    }
-
+    proof timeline.none_outside(part, at, until)
+    timeline.extend_by(edit periods, part, Span { from: at, to: until })
     at = until
   }
 
@@ -207,6 +221,15 @@ fn next_change(eras: [Era], at: Moment, limit: Moment) -> Moment {
 
 // The capacity through a span in which the plant doesn't change.
 fn with_one_plant(eras: [Era], by_unit: OutagesByUnit, span: Span) -> Timeline {
+  proved require is_by_unit(by_unit)
+  claim runs(result, span.from, span.to)
+  claim every direction: Direction, at: Moment {
+    if span.from <= at < span.to {
+      rate_at(result, direction, at)
+        == capacity_in(plant_at(eras, span.from), by_unit, direction, at)
+    }
+  }
+
   index =
     eras.find_last_where(era => era.from <= span.from) else return [level(span.from, span.to, 0)]
   plant = eras[index].plant

@@ -39,8 +39,16 @@ pub fn covering(spans: [Span]) -> Span? {
 
 // The same times, in spans that don't overlap or touch.
 pub fn merged(spans: [Span]) -> List<Span> {
+  claim every at: Moment { is_in_any(result, at) == is_in_any(spans, at) }
+
+  by_start = spans.sorted_by(each => each.from)
   var apart = List<Span>()
-  for span in spans.sorted_by(each => each.from) {
+  for done, span in by_start {
+    invariant every at: Moment { is_in_any(apart, at) == is_in_any(by_start[..done], at) }
+    invariant if apart.last() is some(last) and done < by_start.size {
+      last.from <= by_start[done].from
+    }
+
     if edit apart.last() is some(last) and span.from <= last.to {
       last = last.joined(span)
     } else {
@@ -120,6 +128,36 @@ pub fn extend(edit timeline: Timeline, period: Period) {
   }
 }
 
+// The same for all the periods of a span.
+pub fn extend_by(edit timeline: Timeline, part: [Period], span: Span) {
+  proved require runs(part, span.from, span.to)
+  proved require if timeline.last() is some(last) { last.from < last.to }
+  claim every from: Moment {
+    if runs(old timeline, from, span.from) { runs(timeline, from, span.to) }
+  }
+
+  claim every direction: Direction, at: Moment {
+    rate_at(timeline, direction, at)
+      == rate_at(old timeline, direction, at) + rate_at(part, direction, at)
+  }
+
+  for done, period in part {
+    invariant if timeline.last() is some(last) { last.from < last.to }
+    invariant every from: Moment {
+      if runs(old timeline, from, span.from) {
+        runs(timeline, from, if done == 0 { span.from } else { part[done - 1].to })
+      }
+    }
+
+    invariant every direction: Direction, at: Moment {
+      rate_at(timeline, direction, at)
+        == rate_at(old timeline, direction, at) + rate_at(part[..done], direction, at)
+    }
+
+    extend(edit timeline, period)
+  }
+}
+
 // The periods, with `part` in place of what they had during `span`.
 pub fn spliced(periods: [Period], span: Span, part: [Period]) -> Timeline {
   claim every direction: Direction, at: Moment {
@@ -156,7 +194,18 @@ pub fn spliced(periods: [Period], span: Span, part: [Period]) -> Timeline {
 // How two rates make one. `paired` takes the first's injection and the second's withdrawal.
 pub type Join = sum | least | difference | paired
 
+pub spec fn Join.exact(self, first: Int, second: Int, direction: Direction) -> Int {
+  match self {
+    :sum => first + second
+    :least => if first <= second { first } else { second }
+    :difference => first - second
+    :paired => if direction is :injection { first } else { second }
+  }
+}
+
 pub fn Join.of(self, first: Int, second: Int, direction: Direction) -> Int {
+  claim result == @exact(first, second, direction)
+
   match self {
     :sum => first + second
     :least => min(first, second)
@@ -171,7 +220,7 @@ pub fn joined(join: Join, first: [Period], second: [Period], span: Span) -> Time
   claim runs(result, span.from, span.to)
   claim every direction: Direction, at: Moment {
     rate_at(result, direction, at)
-      == join.of(rate_at(first, direction, at), rate_at(second, direction, at), direction)
+      == join.exact(rate_at(first, direction, at), rate_at(second, direction, at), direction)
   }
 
   proof none_outside(first, span.from, span.to)
@@ -187,7 +236,7 @@ pub fn joined(join: Join, first: [Period], second: [Period], span: Span) -> Time
     invariant every direction: Direction, at: Moment {
       rate_at(timeline, direction, at)
         == if at < reached {
-          join.of(rate_at(first, direction, at), rate_at(second, direction, at), direction)
+          join.exact(rate_at(first, direction, at), rate_at(second, direction, at), direction)
         } else {
           0
         }
