@@ -1,5 +1,5 @@
 // Everything that has been published. It's all that traders' replies are worked out from.
-part board_bundles, board_rules, board_spec, proofs/board
+part board_bundles, board_rules, board_spec, proofs/board, proofs/bundles
 
 import server/store
 import ./bulletin {
@@ -196,6 +196,12 @@ fn Board.superseding_refusal(self, id: RevisionId) -> Refusal? {
 
 // What the unit is when the outage begins, or none unless it's in the plant at every moment of it.
 fn kind_during(eras: [Era], outage: Outage) -> UnitKind? {
+  claim if result is not none {
+    every at: Moment {
+      if outage.covers(at) { has_unit(plant_at(eras, at), outage.unit) }
+    }
+  }
+
   if eras.any(era => outage.from < era.from < outage.to and not era.plant.has_unit(outage.unit)) {
     return none
   }
@@ -208,6 +214,8 @@ fn kind_during(eras: [Era], outage: Outage) -> UnitKind? {
 pub fn Board.publish(edit self, proposal: Proposal, signature: Signature) -> Int {
   claim if succeeds { @is_next_release_after(old self) } else { identical(self, old self) }
   claim if (old self).is_sound() { @is_sound() }
+  claim @keeps_units_in_outage(old self)
+  claim @revises_none_twice(old self) and @has_units_of_new_outages(old self)
 
   // A bundle is checked as it's added.
   if proposal is not :bundle(_) { @check(proposal) }
@@ -230,10 +238,12 @@ pub fn Board.set_plant(edit self, from: Time, take plant: Plant, signature: Sign
   claim if succeeds { @is_next_release_after(old self) } else { identical(self, old self) }
   claim if (old self).is_sound() { @is_sound() }
   claim @keeps_units_in_outage(old self)
+  claim @revises_none_twice(old self) and @has_units_of_new_outages(old self)
 
   span = @until_next_plant(from)
   var after = copy self
   after.plants.put(from, plant)
+  proof other_eras_stay(@plants, after.plants, span)
   if after.unit_in_outage(self, span) is some(refusal) { fail refusal }
 
   self = after
@@ -249,12 +259,14 @@ pub fn Board.take_back_plant(edit self, from: Time, signature: Signature) -> Int
   claim if succeeds { @is_next_release_after(old self) } else { identical(self, old self) }
   claim if (old self).is_sound() { @is_sound() }
   claim @keeps_units_in_outage(old self)
+  claim @revises_none_twice(old self) and @has_units_of_new_outages(old self)
 
   if not @plants.has(from) { fail NoSuchPlant {} }
 
   span = @until_next_plant(from)
   var after = copy self
   after.plants.remove(from)
+  proof other_eras_stay(@plants, after.plants, span)
   if after.unit_in_outage(self, span) is some(refusal) { fail refusal }
 
   self = after
@@ -273,6 +285,9 @@ fn Board.until_next_plant(self, from: Time) -> Span {
 // The lowest bulletin whose unit has been taken away during its outage, since `before`. The two
 // boards' plants differ only during the span.
 fn Board.unit_in_outage(self, before: Board, span: Span) -> UnitInOutage? {
+  proved require differ_only_during(before.plants, @plants, [span])
+  claim if result is none { @keeps_units_in_outage(before) }
+
   (was, now) = (before.eras_during(span), @eras_during(span))
   rows = @outages_during(span)
   (number, outage) = try rows.first_where(((_, it)) => loses_unit(it, was, now, span))
@@ -281,7 +296,21 @@ fn Board.unit_in_outage(self, before: Board, span: Span) -> UnitInOutage? {
 
 // Whether, at some moment of both the outage and the span, its unit was in the plant and isn't now.
 fn loses_unit(outage: Outage, was: [Era], now: [Era], span: Span) -> Bool {
+  claim result or every at: Moment {
+    if outage.covers(at)
+        and span.from <= at < span.to
+        and has_unit(plant_at(was, at), outage.unit) {
+      has_unit(plant_at(now, at), outage.unit)
+    }
+  }
+
   (from, to) = (max(outage.from, span.from), min(outage.to, span.to))
+  prove every at: Moment {
+    if from <= at { is_like_a_start(was, now, from, at) }
+  } by {
+    if from <= at { eras_have_starts(was, now, from, at) }
+  }
+
   is_gone_at(outage.unit, was, now, from)
     or was.any(era => from < era.from < to and is_gone_at(outage.unit, was, now, era.from))
     or now.any(era => from < era.from < to and is_gone_at(outage.unit, was, now, era.from))
@@ -292,6 +321,8 @@ fn is_gone_at(unit: Str, was: [Era], now: [Era], at: Moment) -> Bool {
 }
 
 fn has_unit_at(eras: [Era], unit: Str, at: Moment) -> Bool {
+  claim result == has_unit(plant_at(eras, at), unit)
+
   eras.last_where(era => era.from <= at) is some(era) and era.plant.has_unit(unit)
 }
 
@@ -299,9 +330,10 @@ fn has_unit_at(eras: [Era], unit: Str, at: Moment) -> Bool {
 fn Board.add_bulletin(edit self, new: Announcement) -> RevisionId {
   claim @adds_to_next_release(old self)
   claim if (old self).is_sound() { @is_sound() }
+  claim @revises_none_twice(old self) and @has_units_of_new_outages(old self)
 
   number = @last_number() + 1
-  id = @add_outage(number, :announced, new.outage, new.wording, @eras_during(new.outage.span()))
+  id = @add_outage(number, :announced, new.outage, new.wording)
   proof if (old self).is_sound() {
     only_exposed_are_wrong(old self, self, number, [new.outage.span()])
   }
@@ -313,6 +345,7 @@ fn Board.revise(edit self, new: Correction) -> RevisionId {
   proved require @outages.row(new.supersedes.number) is not none  // It hasn't been withdrawn.
   claim @adds_to_next_release(old self)
   claim if (old self).is_sound() { @is_sound() }
+  claim @revises_none_twice(old self) and @has_units_of_new_outages(old self)
 
   // Later bulletins are worked out again only for times at which the outage has changed.
   claim before Board.add_linked_revisions(_, _, spans, _) {
@@ -323,7 +356,7 @@ fn Board.revise(edit self, new: Correction) -> RevisionId {
 
   number = new.supersedes.number
   changed_spans = new.outage.changes_from(@current(number).outage)
-  id = @add_outage(number, :revised, new.outage, new.wording, @eras_during(new.outage.span()))
+  id = @add_outage(number, :revised, new.outage, new.wording)
   proof if (old self).is_sound() {
     only_exposed_are_wrong(old self, self, number, changed_spans)
   }
@@ -335,9 +368,11 @@ fn Board.revise(edit self, new: Correction) -> RevisionId {
 fn Board.withdraw(edit self, withdrawal: Withdrawal) -> RevisionId {
   claim @adds_to_next_release(old self)
   claim if (old self).is_sound() { @is_sound() }
+  claim @revises_none_twice(old self) and @has_units_of_new_outages(old self)
 
   number = withdrawal.supersedes.number
   span = @current(number).outage.span()
+  @outages.remove(number)
   id = @add_withdrawal(number, withdrawal.wording)
   proof if (old self).is_sound() { only_exposed_are_wrong(old self, self, number, [span]) }
   @add_linked_revisions(number, [span])
@@ -345,7 +380,11 @@ fn Board.withdraw(edit self, withdrawal: Withdrawal) -> RevisionId {
 }
 
 fn Board.add_withdrawal(edit self, number: Int, wording: Wording) -> RevisionId {
-  @outages.remove(number)
+  claim @adds_to_next_release(old self) and @differs_only_in(old self, number)
+  claim @revision_count(number) == (old self).revision_count(number) + 1
+  claim if @outages.row(number) is none { @counts_outage_of(number) }
+  claim if is_numbered_from_one(old @revisions) { number >= 1 }
+
   @add_revision(number, Revision {
     ..@current(number),
     release: @next_release(),
@@ -361,18 +400,36 @@ fn Board.add_outage(
   reason: Reason,
   outage: Outage,
   wording: Wording,
-  eras: [Era],
 ) -> RevisionId {
-  proved require has_plants_for(eras, @plants, outage)
   claim @adds_to_next_release(old self) and @differs_only_in(old self, number)
   claim @outages.row(number) == outage and @has_right_losses(number)
   claim reason is :withdrawn or @counts_outage_of(number)
+  claim @revision_count(number) == (old self).revision_count(number) + 1
+  claim has_unit_throughout(@plants, outage)
+
+  @outages.put(number, outage)
+  @state_outage(number, reason, outage, wording, @eras_during(outage.span()))
+}
+
+// Adds the revision that tells traders of an outage which the board already counts.
+fn Board.state_outage(
+  edit self,
+  number: Int,
+  reason: Reason,
+  outage: Outage,
+  wording: Wording,
+  eras: [Era],
+) -> RevisionId {
+  proved require @outages.row(number) == outage and has_plants_for(eras, @plants, outage)
+  claim @adds_to_next_release(old self) and @differs_only_in(old self, number)
+  claim @has_right_losses(number) and (reason is :withdrawn or @counts_outage_of(number))
+  claim @revision_count(number) == (old self).revision_count(number) + 1
+  claim has_unit_throughout(@plants, outage)
 
   unit_kind = kind_during(eras, outage) else panic("an unknown unit has been refused")
   rows = @outages_during(outage.span())
   earlier = rows.filter(((other, _)) => other < number).map(((_, other)) => other)
   losses = capacity.extra_loss(eras, earlier, outage)
-  @outages.put(number, outage)
   prove every other in earlier {
     any lower: Int { lower < number and @outages.row(lower) == other }
   }
@@ -404,7 +461,11 @@ fn Board.add_linked_revisions(
   except: Set<Int> = Set(),
 ) {
   claim @adds_to_next_release(old self)
-  claim if (old self).awaits_links(changed_number, changed_spans) { @is_sound() }
+  claim if (old self).is_ready_to_link(changed_number, changed_spans, except) { @is_sound() }
+  claim every number: Int {
+    @revision_count(number)
+      <= (old self).revision_count(number) + Int(number > changed_number and not except.has(number))
+  }
 
   // However long a bulletin lasts, no capacity is worked out for a time that hasn't changed.
   claim before capacity.available(_, _, worked) {
@@ -415,7 +476,7 @@ fn Board.add_linked_revisions(
   eras = @eras_during(reach)
   rows = @outages_during(reach)
   var earlier = List<Outage>()
-  spec was_ready = @awaits_links(changed_number, changed_spans)
+  spec was_ready = @is_ready_to_link(changed_number, changed_spans, except)
   for done, (number, outage) in rows {
     invariant if was_ready { is_numbered_from_one(@revisions) }
     invariant if was_ready {
@@ -426,9 +487,19 @@ fn Board.add_linked_revisions(
       every any_number: Int {
         @has_right_losses(any_number)
           or (@awaits_link(any_number, changed_number, changed_spans)
+            and not except.has(any_number)
             and done < rows.size
             and any_number >= rows[done].0)
       }
+    }
+
+    invariant every any_number: Int {
+      @revision_count(any_number)
+        <= (old self).revision_count(any_number) + Int(
+          any_number > changed_number
+            and not except.has(any_number)
+            and (done == rows.size or any_number < rows[done].0)
+        )
     }
 
     if number > changed_number and not except.has(number) {
@@ -460,6 +531,7 @@ fn Board.restate_losses(edit self, number: Int, take losses: Timeline) {
     and @differs_only_in(old self, number)
     and identical(@outages, old @outages)
   claim latest(@revisions, number) is some(now) and now.losses == losses
+  claim @revision_count(number) <= (old self).revision_count(number) + 1
   claim if (old self).counts_outage_of(number) and @outages.row(number) is not none {
     @counts_outage_of(number)
   }
@@ -496,6 +568,7 @@ fn Board.add_revision(edit self, number: Int, take revision: Revision) -> Revisi
   claim if revision.release == (old self).next_release() { @adds_to_next_release(old self) }
   claim @differs_only_in(old self, number) and identical(@outages, old @outages)
   claim identical(latest(@revisions, number), some(revision))
+  claim @revision_count(number) == (old self).revision_count(number) + 1
 
   @revisions.insert((number, @current_id(number).revision + 1), revision)
   prove every other: Int {

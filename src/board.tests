@@ -243,9 +243,8 @@ test "the rules refuse losses that don't add up" {
   rule = "the losses add up"
 
   // The linked revisions are forgotten.
-  expect broken_by_release(board => {
-    _ = board.add_outage(1, :revised, outage("K1", 6, 8), "x", board.eras_during(days(6, 8)))
-  }) == rule
+  expect broken_by_release(board => { _ = board.add_outage(1, :revised, outage("K1", 6, 8), "x") })
+    == rule
 
   expect broken_by_release(board => board.plants.put(april(3), plant_with_compressor(700))) == rule
 

@@ -13,6 +13,10 @@ type Entries = Map<Int, Entry>
 data Plan { after: Board, entries: Entries, plant_spans: List<Span>, eras: List<Era> }
 
 fn Board.plan(self, bundle: Bundle) -> Plan {
+  claim if succeeds {
+    @is_planned_by(result) and result.after.keeps_units_in_outage(self)
+  }
+
   var after = copy self
   plant_spans = after.put_plants(bundle.items)
   eras = after.eras_for(bundle.items)
@@ -28,11 +32,18 @@ fn Board.plan(self, bundle: Bundle) -> Plan {
 
 // Returns the times at which that may have changed which plant is in service.
 fn Board.put_plants(edit self, items: [Item]) -> List<Span> {
+  claim differ_only_during(old @plants, @plants, result)
+
   var spans = List<Span>()
   for item in items {
+    invariant differ_only_during(old @plants, @plants, spans)
+
     from = item.plant_change() else continue
-    spans.push(@until_next_plant(from))
+    span = @until_next_plant(from)
+    spec was = @plants
     if item is :set_plant(era) { @plants.put(from, era.plant) } else { @plants.remove(from) }
+    proof other_eras_stay(was, @plants, span)
+    spans.push(span)
   }
 
   spans
@@ -40,14 +51,23 @@ fn Board.put_plants(edit self, items: [Item]) -> List<Span> {
 
 // Reading a plant copies it, which is too slow to do for each item.
 fn Board.eras_for(self, items: [Item]) -> List<Era> {
+  claim every item in items {
+    if item.outage() is some(outage) { has_plants_for(result, @plants, outage) }
+  }
+
   reach = timeline.covering(items.filter_map(item => item.outage()?.span())) else return []
   @eras_during(reach)
 }
 
 // Numbers the new bulletins, or fails for the first item that can't go out.
 fn Board.entries_for(self, items: [Item], eras: [Era]) -> Entries {
+  claim if succeeds { @allows(result) and come_from(result, items) }
+
   var entries = Entries(), last = @last_number()
   for index, item in items {
+    invariant @allows(entries) and come_from(entries, items)
+    invariant if @is_sound() { last >= 0 and @is_above_all(last + 1) }
+
     if @item_refusal(item, eras) is some(refusal) { fail Rejection.item(index + 1, refusal) }
 
     match item {
@@ -84,6 +104,8 @@ fn Board.item_refusal(self, item: Item, eras: [Era]) -> Refusal? {
 }
 
 fn Board.put_outages(edit self, entries: Entries) {
+  claim has_outages_after(old @outages, @outages, entries)
+
   for number, entry in entries {
     if entry.outage is some(outage) {
       @outages.put(number, outage)
@@ -94,6 +116,11 @@ fn Board.put_outages(edit self, entries: Entries) {
 }
 
 fn Board.add_bundle(edit self, bundle: Bundle) -> BundleCause {
+  claim if succeeds { @adds_to_next_release(old self) } else { identical(self, old self) }
+  claim if (old self).is_sound() { @is_sound() }
+  claim @keeps_units_in_outage(old self)
+  claim @revises_none_twice(old self) and @has_units_of_new_outages(old self)
+
   Plan { after, entries, plant_spans, eras } = take @plan(bundle)
   bulletins = entries.keys().sorted()
   plant_changes = plant_spans.map(span => span.from).sorted()
@@ -102,15 +129,35 @@ fn Board.add_bundle(edit self, bundle: Bundle) -> BundleCause {
 
   self = after
   @add_entries(entries, eras)
-  @add_linked_revisions(changed_number, changed_spans, except: Set.of(bulletins))
+  proof if (old self).is_sound() {
+    only_others_are_wrong(old self, self, entries, changed_number, changed_spans)
+  }
+
+  own = Set.of(bulletins)
+  prove every number: Int { own.has(number) == entries.has(number) }
+  prove every number: Int {
+    if own.has(number) { @has_right_losses(number) }
+  } by {
+    prove @has_entry(old self, number, entries.get(number))
+  }
+
+  @add_linked_revisions(changed_number, changed_spans, except: own)
   BundleCause { bulletins, plant_changes }
 }
 
 // The times at which the entries could change the losses of other bulletins. A new bulletin can't,
 // since the others all have lower numbers.
 fn Board.changes_by(self, entries: Entries) -> List<Span> {
+  claim every number, entry in entries {
+    is_unchanged_outside(@outages.row(number), entry.outage, result)
+  }
+
   var spans = List<Span>()
   for number, entry in entries {
+    invariant every done, its_entry in entries {
+      _rest.has(done) or is_unchanged_outside(@outages.row(done), its_entry.outage, spans)
+    }
+
     was = @outages.get(number) else continue
     spans.append(if entry.outage is some(outage) { outage.changes_from(was) } else { [was.span()] })
   }
@@ -119,9 +166,30 @@ fn Board.changes_by(self, entries: Entries) -> List<Span> {
 }
 
 fn Board.add_entries(edit self, entries: Entries, eras: [Era]) {
+  proved require @awaits(entries, eras)
+  claim @adds_to_next_release(old self)
+  claim every number: Int { @has_entry(old self, number, entries.get(number)) }
+  claim if is_numbered_from_one(old @revisions) and (every number, _ in entries { number >= 1 }) {
+    is_numbered_from_one(@revisions)
+  }
+
   for number, entry in entries {
+    invariant @adds_to_next_release(old self)
+    invariant every any_number: Int {
+      @has_entry(
+        old self,
+        any_number,
+        if _rest.has(any_number) { none } else { entries.get(any_number) },
+      )
+    }
+
+    invariant if is_numbered_from_one(old @revisions)
+        and (every any_number, _ in entries { any_number >= 1 }) {
+      is_numbered_from_one(@revisions)
+    }
+
     _ = if entry.outage is some(outage) {
-      @add_outage(number, entry.reason, outage, entry.wording, eras)
+      @state_outage(number, entry.reason, outage, entry.wording, eras)
     } else {
       @add_withdrawal(number, entry.wording)
     }

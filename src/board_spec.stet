@@ -35,6 +35,12 @@ spec fn is_era(plants: Plants, span: Span) -> Bool {
   }) and (plants.row(span.to) is not none or every later: Time { later < span.to })
 }
 
+spec fn differ_only_during(before: Plants, after: Plants, spans: [Span]) -> Bool {
+  every at: Time {
+    is_in_any(spans, at) or identical(plant_in(after, at), plant_in(before, at))
+  }
+}
+
 // Whether the eras give the right plant for each moment of the outage.
 spec fn has_plants_for(eras: [Era], plants: Plants, outage: Outage) -> Bool {
   every at: Moment {
@@ -59,6 +65,21 @@ spec fn takes_unit_away(before: Plants, after: Plants, outage: Outage) -> Bool {
 pub spec fn Board.keeps_units_in_outage(self, before: Board) -> Bool {
   every number: Int {
     if @outages.row(number) is some(outage) { not takes_unit_away(before.plants, @plants, outage) }
+  }
+}
+
+spec fn has_unit_throughout(plants: Plants, outage: Outage) -> Bool {
+  every at: Moment {
+    if outage.covers(at) { has_unit(plant_in(plants, at), outage.unit) }
+  }
+}
+
+// Whether each outage that's new or has changed has its unit in the plant at every moment of it.
+pub spec fn Board.has_units_of_new_outages(self, before: Board) -> Bool {
+  every number: Int {
+    if @outages.row(number) is some(outage) and before.outages.row(number) != outage {
+      has_unit_throughout(@plants, outage)
+    }
   }
 }
 
@@ -118,6 +139,12 @@ spec fn outages_below(outages: Outages, number: Int) -> [Outage] {
 spec fn latest(revisions: Revisions, number: Int) -> Revision? {
   count = revisions.count_in(:under(number))
   if count <= Int.max_value() { revisions.row((number, count)) } else { none }
+}
+
+spec fn Board.revision_count(self, number: Int) -> Int { @revisions.count_in(:under(number)) }
+
+pub spec fn Board.revises_none_twice(self, before: Board) -> Bool {
+  every number: Int { @revision_count(number) <= before.revision_count(number) + 1 }
 }
 
 // The capacity at a moment, with no outages.
@@ -216,6 +243,13 @@ spec fn Board.awaits_links(self, changed_number: Int, spans: [Span]) -> Bool {
   }
 }
 
+// The same, where the bulletins in `except` are right already.
+spec fn Board.is_ready_to_link(self, changed_number: Int, spans: [Span], except: Set<Int>) -> Bool {
+  @awaits_links(changed_number, spans) and every number: Int {
+    if except.has(number) { @has_right_losses(number) }
+  }
+}
+
 // Whether no bulletin but this one has a new revision or outage, and the plants are the same.
 spec fn Board.differs_only_in(self, before: Board, number: Int) -> Bool {
   identical(@plants, before.plants)
@@ -226,6 +260,7 @@ spec fn Board.differs_only_in(self, before: Board, number: Int) -> Bool {
       if other != number {
         identical(@outages.row(other), before.outages.row(other))
           and identical(latest(@revisions, other), latest(before.revisions, other))
+          and @revision_count(other) == before.revision_count(other)
       }
     }
 }

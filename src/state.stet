@@ -57,6 +57,8 @@ pub State is saved_state.Stored {
       proved require board.only_adds_to(before.board)
       proved require if before.board.is_sound() { board.is_sound() }
       proved require board.keeps_units_in_outage(before.board)
+      proved require board.has_units_of_new_outages(before.board)
+      proved require board.revises_none_twice(before.board)
     }
   }
 }

@@ -169,9 +169,7 @@ proof fn only_exposed_are_wrong(before: Board, after: Board, changed: Int, spans
 // A change of plant makes no difference before it begins, or once the next plant has.
 proof fn other_eras_stay(before: Plants, after: Plants, span: Span) {
   require after.differs_only_at(before, span.from), is_era(before, span)
-  claim every at: Time {
-    span.from <= at < span.to or identical(plant_in(after, at), plant_in(before, at))
-  }
+  claim differ_only_during(before, after, [span])
 }
 
 // So it leaves the bulletins right for those times.
@@ -194,6 +192,30 @@ proof fn only_era_is_wrong(before: Board, after: Board, span: Span) {
       ])
     }
   }
+}
+
+spec fn has_same_plants(was: [Era], now: [Era], a: Moment, b: Moment) -> Bool {
+  identical(plant_at(was, a), plant_at(was, b)) and identical(plant_at(now, a), plant_at(now, b))
+}
+
+// Whether both lists have the plants at `at` that they had at `from`, or as a later era began.
+spec fn is_like_a_start(was: [Era], now: [Era], from: Moment, at: Moment) -> Bool {
+  has_same_plants(was, now, from, at)
+    or (any era in was {
+      from < era.from <= at and has_same_plants(was, now, era.from, at)
+    })
+    or any era in now {
+      from < era.from <= at and has_same_plants(was, now, era.from, at)
+    }
+}
+
+proof fn eras_have_starts(was: [Era], now: [Era], from: Moment, at: Moment) {
+  require from <= at
+  claim is_like_a_start(was, now, from, at)
+
+  one = if was.find_last_where(era => era.from <= at) is some(i) { was[i].from } else { from }
+  other = if now.find_last_where(era => era.from <= at) is some(j) { now[j].from } else { from }
+  prove has_same_plants(was, now, max(from, max(one, other)), at)
 }
 
 // The rows above an outage have all the earlier ones, for any moment in their span.
