@@ -266,7 +266,6 @@ pub fn Board.take_back_plant(edit self, from: Time, signature: Signature) -> Int
   span = @until_next_plant(from)
   var after = copy self
   after.plants.remove(from)
-  proof other_eras_stay(@plants, after.plants, span)
   if after.unit_in_outage(self, span) is some(refusal) { fail refusal }
 
   self = after
@@ -305,10 +304,10 @@ fn loses_unit(outage: Outage, was: [Era], now: [Era], span: Span) -> Bool {
   }
 
   (from, to) = (max(outage.from, span.from), min(outage.to, span.to))
+
+  // Neither plant changes but where an era begins, so no other moment needs a look.
   prove every at: Moment {
     if from <= at { is_like_a_start(was, now, from, at) }
-  } by {
-    if from <= at { eras_have_starts(was, now, from, at) }
   }
 
   is_gone_at(outage.unit, was, now, from)
@@ -430,10 +429,6 @@ fn Board.state_outage(
   rows = @outages_during(outage.span())
   earlier = rows.filter(((other, _)) => other < number).map(((_, other)) => other)
   losses = capacity.extra_loss(eras, earlier, outage)
-  prove every other in earlier {
-    any lower: Int { lower < number and @outages.row(lower) == other }
-  }
-
   prove every lower: Int {
     if lower < number and @outages.row(lower) is some(other) and is_during(other, outage.span()) {
       earlier.has(other)

@@ -36,8 +36,6 @@ fn Board.put_plants(edit self, items: [Item]) -> List<Span> {
 
   var spans = List<Span>()
   for item in items {
-    invariant differ_only_during(old @plants, @plants, spans)
-
     from = item.plant_change() else continue
     span = @until_next_plant(from)
     spec was = @plants
@@ -65,7 +63,6 @@ fn Board.entries_for(self, items: [Item], eras: [Era]) -> Entries {
 
   var entries = Entries(), last = @last_number()
   for index, item in items {
-    invariant @allows(entries) and come_from(entries, items)
     invariant if @is_sound() { last >= 0 and @is_above_all(last + 1) }
 
     if @item_refusal(item, eras) is some(refusal) { fail Rejection.item(index + 1, refusal) }
@@ -135,11 +132,6 @@ fn Board.add_bundle(edit self, bundle: Bundle) -> BundleCause {
 
   own = Set.of(bulletins)
   prove every number: Int { own.has(number) == entries.has(number) }
-  prove every number: Int {
-    if own.has(number) { @has_right_losses(number) }
-  } by {
-    prove @has_entry(old self, number, entries.get(number))
-  }
 
   @add_linked_revisions(changed_number, changed_spans, except: own)
   BundleCause { bulletins, plant_changes }
@@ -154,10 +146,6 @@ fn Board.changes_by(self, entries: Entries) -> List<Span> {
 
   var spans = List<Span>()
   for number, entry in entries {
-    invariant every done, its_entry in entries {
-      _rest.has(done) or is_unchanged_outside(@outages.row(done), its_entry.outage, spans)
-    }
-
     was = @outages.get(number) else continue
     spans.append(if entry.outage is some(outage) { outage.changes_from(was) } else { [was.span()] })
   }
@@ -174,18 +162,12 @@ fn Board.add_entries(edit self, entries: Entries, eras: [Era]) {
   }
 
   for number, entry in entries {
-    invariant @adds_to_next_release(old self)
     invariant every any_number: Int {
       @has_entry(
         old self,
         any_number,
         if _rest.has(any_number) { none } else { entries.get(any_number) },
       )
-    }
-
-    invariant if is_numbered_from_one(old @revisions)
-        and (every any_number, _ in entries { any_number >= 1 }) {
-      is_numbered_from_one(@revisions)
     }
 
     _ = if entry.outage is some(outage) {

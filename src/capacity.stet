@@ -108,7 +108,6 @@ pub fn available(eras: [Era], outages: [Outage], span: Span) -> Timeline {
   }
 
   by_unit = outages.group_by(outage => Text(outage.unit))
-  prove groups(by_unit, outages)
   var periods = Timeline(), at = span.from
   while at < span.to {
     invariant span.from <= at <= span.to and runs(periods, span.from, at)
@@ -129,11 +128,9 @@ pub fn available(eras: [Era], outages: [Outage], span: Span) -> Timeline {
           == capacity_at(plant_at(eras, moment), outages, direction, moment)
       }
     } by {
-      if at <= moment < until { same_era_same_plant(eras, at, moment) }
       grouping_keeps_capacity(plant_at(eras, at), by_unit, outages, direction, moment)
     }
 
-    proof timeline.none_outside(part, at, until)
     timeline.extend_by(edit periods, part, Span { from: at, to: until })
     at = until
   }

@@ -68,13 +68,6 @@ fn flow_through(network: Network, by_unit: OutagesByUnit, span: Span) -> Flow {
     }
     :series(parts) | :parallel(parts) => {
       flows = parts.map(part => flow_through(part, by_unit, span))
-      prove every direction: Direction, at: Moment {
-        if span.from <= at < span.to {
-          rates(flows, direction, at)
-            == parts.map(part => part.flow_with(unit => share_in(by_unit, unit, at)))
-        }
-      }
-
       combined(if network is :series(_) { :least } else { :sum }, flows, span)
     }
   }
@@ -121,8 +114,6 @@ fn combined(join: Join, flows: [Flow], span: Span) -> Flow {
       all_joined(join, rates(flows[half..], direction, at)),
       direction,
     )
-  } by {
-    halves_join(join, flows, half, direction, at)
   }
 
   if first is :steady(a) and second is :steady(b) { return :steady(join.of(a, b, :injection)) }

@@ -45,9 +45,6 @@ pub fn merged(spans: [Span]) -> List<Span> {
   var apart = List<Span>()
   for done, span in by_start {
     invariant every at: Moment { is_in_any(apart, at) == is_in_any(by_start[..done], at) }
-    invariant if apart.last() is some(last) and done < by_start.size {
-      last.from <= by_start[done].from
-    }
 
     if edit apart.last() is some(last) and span.from <= last.to {
       last = last.joined(span)
@@ -142,7 +139,6 @@ pub fn extend_by(edit timeline: Timeline, part: [Period], span: Span) {
   }
 
   for done, period in part {
-    invariant if timeline.last() is some(last) { last.from < last.to }
     invariant every from: Moment {
       if runs(old timeline, from, span.from) {
         runs(timeline, from, if done == 0 { span.from } else { part[done - 1].to })

@@ -209,15 +209,6 @@ spec fn is_like_a_start(was: [Era], now: [Era], from: Moment, at: Moment) -> Boo
     }
 }
 
-proof fn eras_have_starts(was: [Era], now: [Era], from: Moment, at: Moment) {
-  require from <= at
-  claim is_like_a_start(was, now, from, at)
-
-  one = if was.find_last_where(era => era.from <= at) is some(i) { was[i].from } else { from }
-  other = if now.find_last_where(era => era.from <= at) is some(j) { now[j].from } else { from }
-  prove has_same_plants(was, now, max(from, max(one, other)), at)
-}
-
 // The rows above an outage have all the earlier ones, for any moment in their span.
 proof fn lists_earlier(
   outages: Outages,

@@ -92,8 +92,6 @@ proof fn only_others_are_wrong(
     after.counts_outage_of(number)
       and (after.has_right_losses(number) or after.awaits_link(number, changed, spans))
   } by {
-    prove before.counts_outage_of(number) and before.has_right_losses(number)
-    prove after.has_entry(before, number, entries.get(number))
     if not entries.has(number)
         and after.outages.row(number) is some(outage)
         and latest(after.revisions, number) is some(current) {

@@ -13,11 +13,6 @@ pub spec fn is_among(a: [Outage], a_at: Moment, b: [Outage], b_at: Moment) -> Bo
   }
 }
 
-proof fn same_era_same_plant(eras: [Era], a_at: Moment, b_at: Moment) {
-  require every era in eras { (era.from <= a_at) == (era.from <= b_at) }
-  claim identical(plant_at(eras, a_at), plant_at(eras, b_at))
-}
-
 proof fn more_outages_less_capacity(
   plant: Plant?,
   a: [Outage],

@@ -75,15 +75,3 @@ spec fn rates(flows: [Flow], direction: Direction, at: Moment) -> [Int] {
 spec fn all_joined(join: Join, values: [Int]) -> Int {
   if join is :least { least(values) } else { values.sum() }
 }
-
-proof fn halves_join(join: Join, flows: [Flow], half: Int, direction: Direction, at: Moment) {
-  require join is :least | :sum, 0 < half < flows.size
-  claim all_joined(join, rates(flows, direction, at)) == join.exact(
-    all_joined(join, rates(flows[..half], direction, at)),
-    all_joined(join, rates(flows[half..], direction, at)),
-    direction,
-  )
-
-  prove rates(flows, direction, at)
-    == rates(flows[..half], direction, at) + rates(flows[half..], direction, at)
-}
