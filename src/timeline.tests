@@ -6,6 +6,11 @@ test "spans that only touch don't overlap" {
   expect not days(1, 3).overlaps(days(3, 5)) and not days(3, 5).overlaps(days(1, 3))
 }
 
+test "merging joins the spans that overlap or touch, in any order" {
+  expect merged([days(7, 8), days(2, 3), days(1, 4), days(4, 5)]) == [days(1, 5), days(7, 8)]
+  expect merged([]).is_empty()
+}
+
 test "a difference has a new period just where its rates change" {
   larger = [period(1, 3, 10, 10), period(3, 6, 8, 10), period(6, 9, 8, 9)]
   smaller = [period(1, 2, 10, 10), period(2, 3, 7, 10), period(3, 9, 5, 10)]
