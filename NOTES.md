@@ -53,10 +53,14 @@ None.
 - A bundle is judged by where it ends. Its order only numbers its new bulletins, and decides which
   item's refusal is given. `supersedes` and `take_back_plant` never refer to another item.
 - A bundle's item gets its revision, and its release goes out, even if it changes no figure.
+- A flawed plant in a bundle gets the 400 that `POST /plants` gives, with the item's place in its
+  message. A preview has empty lists for `capacity` if its only item is a plant at the very last time.
 - `figures` stands for losses and linked bulletins, and not for a draft or a wording. It covers the
   preview's `capacity.full` if a bundle has a plant item, and otherwise none of its `capacity`. Any
   other text gets `figures_changed`, even an empty one, and null gets 400.
 - `figures_changed` comes after the other 409s, but may come before 413.
+- If saving a very large bundle is retried with its `Idempotency-Key`, it's saved once, but the retry
+  gets 409 `already_done` in place of the draft.
 - All staff share the drafts, and an officer may publish their own. A published draft is removed.
 - Traders aren't shown the plant's layout, or who published.
 - An admin chooses a new person's first password, and can't change their own role or dismiss

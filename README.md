@@ -44,18 +44,57 @@ curl -s $URL/bulletins/1    # 400,000 kWh/h of injection is lost
 curl -s "$URL/capacity?from=2027-04-01T00:00:00Z&to=2027-05-01T00:00:00Z"
 ```
 
+## Bundles
+
+A bundle is a proposal with 1 to 200 items, which go out as one release. It's drafted, previewed and
+published like any other. This one shuts the whole site down for a week in May:
+
+```sh
+out() { echo '{"action": "announce", "wording": "Site shutdown", "outage":
+  {"unit": "'$1'", "from": "2027-05-01T06:00:00+02:00", "to": "2027-05-08T06:00:00+02:00"}}'; }
+DRAFT=$(staff $URL/drafts --json '{"action": "bundle",
+  "items": ['"$(out K1), $(out K2), $(out W1), $(out D1)"']}' | field id)
+FIGURES=$(staff $URL/drafts/$DRAFT/preview | field figures)
+staff $URL/drafts/$DRAFT/publish --json '{"version": 1, "figures": "'$FIGURES'"}'
+```
+
+To move that shutdown, publish a bundle that revises its four bulletins. An item is an `announce`,
+a `revise` or a `withdraw`, or one of these, which do what the routes for plants do:
+
+    {"action": "set_plant", "from": "…", "plant": {…}}
+    {"action": "take_back_plant", "from": "…"}
+
+A bad item, a nested bundle, or two items for one bulletin or for one plant's `from`, gets 400.
+
+- **It's judged by where it ends.** New bulletins are numbered in the list's order. Each item's
+  bulletin gets one revision, with its final losses, and any other gets a linked revision only if its
+  losses end up different. The release's `cause` is
+  `{"bundle": {"bulletins": […], "plant_changes": […]}}`.
+- **It's refused whole,** on saving, previewing or publishing. The first item that can't go out gives
+  its usual 409, with `item`, its place counted from 1. Taking back a plant that isn't there is
+  `unknown_plant`. Then comes `unit_in_outage`, and then `figures_changed`.
+- **Its preview** lists the revisions by bulletin number. The `capacity` spans the items' outages, as
+  they were and as they will be, and the 365 days from each plant item's `from`. With a plant item,
+  `figures` covers the `full` of that capacity too.
+
 ## Renaming or removing a unit
 
-A change of plant gets 409 `unit_in_outage` if it would take a unit away at some moment of a current
-bulletin's outage, even a past one. The message names the lowest such bulletin, and its unit.
-Instead:
-- Have the new plant begin when the outage ends, if it can wait. If the outage then overruns,
-  announce the rest under the unit's new name.
-- If the unit really goes, first revise the bulletin to end at the new plant's `from`, or withdraw
-  it if it begins no earlier. Traders see that capacity as back until the plant is published.
-- To rename D1 as D1a in mid-outage, publish a plant with both in series, at the same rate. Announce
-  the rest of the outage for D1a, and revise D1's bulletin to end at the plant's `from`. Then publish
-  the plant without D1, with the same `from`. Available capacity stays the same throughout.
+An outage gets 409 `unknown_unit` unless its unit is in the plant at every moment of it. A change of
+plant gets 409 `unit_in_outage` if it would take a unit away at some moment of a current bulletin's
+outage, even a past one. The message names the lowest such bulletin, and its unit.
+
+So use a bundle. If D1 is out from 1 to 11 April as bulletin 1, this renames it from the 5th, and
+traders never see its capacity as back:
+
+    {"action": "bundle", "items": [
+      {"action": "revise", "supersedes": {"number": 1, "revision": 1}, "wording": "Goes on as D1a",
+       "outage": {"unit": "D1", "from": "2027-04-01T00:00:00Z", "to": "2027-04-05T00:00:00Z"}},
+      {"action": "announce", "wording": "Formerly D1",
+       "outage": {"unit": "D1a", "from": "2027-04-05T00:00:00Z", "to": "2027-04-11T00:00:00Z"}},
+      {"action": "set_plant", "from": "2027-04-05T00:00:00Z", "plant": {…with D1a for D1…}}]}
+
+If the unit really goes, leave out the `announce`. If an outage overruns a renaming that's already
+published, announce the rest under the unit's new name.
 
 ## Routes
 
@@ -87,6 +126,7 @@ A proposal is one of these. An outage may have an `available_percent`, if the un
     {"action": "announce", "outage": {…}, "wording": "…"}
     {"action": "revise", "supersedes": {"number": 1, "revision": 1}, "outage": {…}, "wording": "…"}
     {"action": "withdraw", "supersedes": {"number": 1, "revision": 2}, "wording": "…"}
+    {"action": "bundle", "items": […]}
 
 A preview's `figures` is a short opaque text. With it, publishing gets 409 `figures_changed` unless
 the draft's own losses, the bulletins that get linked revisions and the losses of each are just as
@@ -118,8 +158,12 @@ The last two take it that the stored data was right, which isn't checked when it
 **Proved, of what's published:**
 - No route changes or removes a revision or a release. A revision reads the same ever after, but for
   its `superseded_by`, and so does each release up to the `as_of_release` that a trader has seen.
-- All that a change publishes is in one release.
-- No route takes a unit out of the plant at any moment of a current bulletin's outage of it.
+- All that a change publishes is in one release, and no bulletin gets two revisions in it. With the
+  figures above, that means that each loss in a bundle's revisions is the one that it ends with.
+- No route takes a unit out of the plant at any moment of a current bulletin's outage of it. For
+  a bundle, that's the outages which stand after it.
+- An outage that's new, or whose unit, times or percent change, has its unit in the plant at every
+  moment of it. That a new wording alone is held to that too is only tested.
 
 **Proved, of drafts,** partly by the compiler and the limits in package.stet:
 - The routes for capacity, bulletins and releases are handed only what's published, so no reply or
@@ -132,8 +176,8 @@ Those don't cover how long a reply takes, the library's own refusals, `/login` o
 The proofs about replies are in src/proofs/views.stet. They stop at the records that src/views.stet
 returns, before a handler sends them as JSON.
 
-**Proved, of the work:** revising a bulletin works out the later ones' losses again only for the
-times at which its outage has changed. So a new wording works out none of them.
+**Proved, of the work:** revising a bulletin by itself works out the later ones' losses again only
+for the times at which its outage has changed. So a new wording works out none of them.
 
 **Checked at every change,** which is refused if it fails (src/state.stet):
 - Only a duty officer or an admin changes what's published.
@@ -152,19 +196,26 @@ only tested.
   model predicts every revision and release, through changes of layout, and is compared with the
   board and with the server's replies, amid drafts and restarts. That covers reading a query, paging
   and the JSON too.
+- The model predicts bundles too: their numbering, each item's own revision, which others are linked,
+  the `cause`, and which item is refused. The 400s and the preview's span are tested by examples.
 - A change of plant gets `unit_in_outage` only if it would take a unit away, and the lowest bulletin
   is named. The model predicts that too.
 - Every route gives a trader the same bytes with and without drafts that are new, revise a bulletin,
-  or are rewritten, discarded or refused. How long they take isn't compared.
+  are bundles, or are rewritten, discarded or refused. How long they take isn't compared.
 - Each route refuses the wrong roles, and an officer publishes the version that they read.
-- A draft with a preview's `figures` goes out with those losses if they still stand, and is otherwise
-  refused and kept, whatever is published in between. A restart makes no difference.
-- A release is seen and saved whole or not at all, despite races, crashes and disk faults.
+- A draft with a preview's `figures` goes out with those losses, and a plant item with that full
+  capacity, if they still stand. It's otherwise refused and kept, whatever is published in between.
+  A restart makes no difference.
+- A release, even a bundle, is seen and saved whole or not at all, despite races, crashes and disk
+  faults.
 - A release that's too large gets 413, and one that's too slow gets 422, and nothing of it is seen
   or saved. Scripts in test/ drive the built server past both limits.
-- The largest plant and draft that NOTES.md allows are accepted, and a long history can be read back.
+- The largest plant, draft and bundle that NOTES.md allows are accepted, and a long history can be
+  read back.
 - Withdrawing a short outage, or changing the plant for the last hour of long ones, is quick. So is
   taking that plant back.
 
 test/large_site.py runs the built server with 500 units. With 20,000 outages, a new bulletin took at
-most 30 ms, and a revision that had to work all of them out again took 6 to 8 s.
+most 15 ms, and a revision that had to work all of them out again took 1.5 s. In test/large_bundle.py,
+a bundle revises 200 year-long outages among 10,000. That took 1 s with the others spread over ten
+years, and 5 s with all of them in one.
