@@ -530,6 +530,7 @@ fn set_up_staff(name: Str) -> Customer {
 
 test "no sequence of requests breaks a rule or causes a panic" (seed: request_search.Seed)
     with scenarios {
+  set_time_limit(120s)
   request_search.run(with_server, seed, set_up_staff)
 }
 
