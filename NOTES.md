@@ -22,10 +22,18 @@ None.
     a state between its items.
 11. A bundle revises no bulletin twice, and links just those others whose losses end up different.
 12. Rules 1 to 9 hold for bundles too.
+13. Each amount of a gas day is less than 1 MWh from the exact one, and the same release always gives
+    the same reply.
+14. Rules 1 and 2 hold for a gas day's whole MWh too: its bulletins add up exactly to `unavailable`,
+    which is `full` minus `available`, and no amount is negative.
+15. Each gas day begins at the moment when the one before it ends.
 
 ## Other rules
 - Of two outages that share a loss, the lower-numbered bulletin carries it, and a revision keeps its
   number. So a new bulletin never changes an older one, and may itself show no loss at all.
+- A gas day's `full` and `unavailable` are rounded down, and `available` is what's left. A bulletin's
+  fraction of a MWh is carried on to the next by number. So a new bulletin changes no older one's
+  amount, but a change to an earlier one can move it by 1 MWh with no linked revision.
 - Traders don't sign in.
 - The past may be corrected. The superseded revisions show what traders had been told.
 - A series carries the least of its parts, and a parallel group their sum. Injection and withdrawal
