@@ -44,6 +44,26 @@ curl -s $URL/bulletins/1    # 400,000 kWh/h of injection is lost
 curl -s "$URL/capacity?from=2027-04-01T00:00:00Z&to=2027-05-01T00:00:00Z"
 ```
 
+## Gas days
+
+`curl -s $URL/gas-days/2027-04-02` gives that gas day in whole MWh:
+
+    {"as_of_release": 2, "date": "2027-04-02",
+     "from": "2027-04-02T04:00:00Z", "to": "2027-04-03T04:00:00Z",
+     "full": {"injection": 24000, "withdrawal": 21600},
+     "available": {"injection": 14400, "withdrawal": 21600},
+     "unavailable": {"injection": 9600, "withdrawal": 0},
+     "bulletins": [{"number": 1, "revision": 1, "injection": 9600, "withdrawal": 0}]}
+
+- A gas day runs from 06:00 German time on its date to 06:00 on the next, so it has 23 or 25 hours
+  when the clocks change. In every year, German time is taken as UTC+2 from 01:00 UTC on the last
+  Sunday of March to 01:00 UTC on the last Sunday of October, and otherwise as UTC+1.
+- `bulletins` has every current bulletin whose outage overlaps the day, even one that loses nothing,
+  by number and without paging. Each has what its losses come to within the day.
+- Each amount is less than 1 MWh from the exact one. They're rounded so that the bulletins add up
+  exactly to `unavailable`, which is `full` minus `available`.
+- The date is written `YYYY-MM-DD`, in the years 2000 to 2999. Any other gets 400 `bad_date`.
+
 ## Bundles
 
 A bundle is a proposal with 1 to 200 items, which go out as one release. It's drafted, previewed and
@@ -103,6 +123,7 @@ Each role may also do what those above it in the table may.
 | Who | Route | What it does |
 |-|-|-|
 | Anyone | `GET /capacity?from&to` | Full, available and unavailable capacity. By default, for a year from now |
+| | `GET /gas-days/:date` | A gas day's capacity, and each bulletin's loss in it, in whole MWh |
 | | `GET /bulletins?from&to&after&limit` | The current bulletins whose outages overlap that time. By default, from now on |
 | | `GET /bulletins/:number` | A bulletin's current revision |
 | | `GET /bulletins/:number/revisions/:revision` | Any revision, as it was published |

@@ -1,6 +1,7 @@
 // These tests run the real server on a simulated network, disk and clock.
 import json
 import tasks
+import time
 import server/access_test { Customer }
 import server/request_search
 import server/scenarios { Reply, TestClient, anonymous, as_user, day, kill, start, wait }
@@ -426,7 +427,8 @@ test "every route refuses the callers that it isn't for" with scenarios {
     for (method, pattern) in scenarios.served_routes() {
       route = "{method} {pattern}"
       is_public = [
-        "GET /capacity", "GET /bulletins", "GET /releases", "GET /healthz", "POST /login",
+        "GET /capacity", "GET /gas-days", "GET /bulletins", "GET /releases", "GET /healthz",
+        "POST /login",
       ].any(start => route.starts_with(start))
       path = pattern.replace(":id", "1").replace(":number", "1").replace(":revision", "1")
       expect (anonymous().call(method, path, "").status() == 401) == not is_public
@@ -1219,6 +1221,129 @@ test "whatever fails, a bundle is saved whole or not at all, and a retry doesn't
     expect olga.get("/drafts").int_at("drafts.size") == 1 - saved
 
     expect publish_draft(retrying, id).int_at("release") == 3 and last_release() == 3
+  })
+}
+
+// A time of 2027, such as "04-01T06:00". German time is 1 or 2 hours ahead of UTC.
+fn german(text: Str, hours_ahead: Int) -> Moment {
+  time.parse("2027-{text}:00+0{hours_ahead}:00") else panic("it's a time")
+}
+
+fn open_gas_site() -> TestClient {
+  ada = log_in("ada")
+  set_plant_at(ada, german("01-01T06:00", 1), readme_plant)
+  ada
+}
+
+fn set_plant_at(officer: TestClient, from: Moment, plant: Str) {
+  expect officer.post("/plants", "\{\"from\":\"{from}\",\"plant\":{plant}}").status() == 201
+}
+
+fn gas_day_of(date: Str) -> Reply { anonymous().get("/gas-days/{date}") }
+
+fn mwh_at(reply: Reply, path: Str) -> (Int, Int) {
+  (reply.int_at("{path}.injection"), reply.int_at("{path}.withdrawal"))
+}
+
+// Each bulletin's number, revision, injection and withdrawal.
+fn day_losses(reply: Reply) -> List<(Int, Int, Int, Int)> {
+  List.filled_by(reply.int_at("bulletins.size"), i => {
+    at = "bulletins.{i}"
+    (injection, withdrawal) = mwh_at(reply, at)
+    (reply.int_at("{at}.number"), reply.int_at("{at}.revision"), injection, withdrawal)
+  })
+}
+
+test "a gas day with no outages has its full capacity for 23, 24 or 25 hours" with scenarios {
+  with_server(() => {
+    _ = open_gas_site()
+    for (date, from, to, full) in [
+      ("2027-02-01", "2027-02-01T05:00:00Z", "2027-02-02T05:00:00Z", (24_000, 21_600)),
+      ("2027-03-27", "2027-03-27T05:00:00Z", "2027-03-28T04:00:00Z", (23_000, 20_700)),
+      ("2027-10-30", "2027-10-30T04:00:00Z", "2027-10-31T05:00:00Z", (25_000, 22_500)),
+    ] {
+      reply = gas_day_of(date)
+      expect reply.int_at("as_of_release") == 1 and reply.text_at("date") == date
+      expect reply.text_at("from") == from and reply.text_at("to") == to
+      expect mwh_at(reply, "full") == full and mwh_at(reply, "available") == full
+      expect mwh_at(reply, "unavailable") == (0, 0) and day_losses(reply).is_empty()
+    }
+  })
+}
+
+test "a gas day has what each current bulletin loses within it" with scenarios {
+  with_server(() => {
+    ada = open_gas_site()
+    k1 = Outage { unit: "K1", from: german("04-01T06:00", 2), to: german("04-08T06:00", 2) }
+    k2 = Outage { unit: "K2", from: german("04-02T18:00", 2), to: german("04-03T12:00", 2) }
+    for each_outage in [k1, k2] { publish(ada, announcement(each_outage)) }
+    expect gas_day_of("2027-04-02").body
+      == [
+        `{"as_of_release":3,"date":"2027-04-02",`,
+        `"from":"2027-04-02T04:00:00Z","to":"2027-04-03T04:00:00Z",`,
+        `"full":{"injection":24000,"withdrawal":21600},`,
+        `"available":{"injection":7200,"withdrawal":21600},`,
+        `"unavailable":{"injection":16800,"withdrawal":0},`,
+        `"bulletins":[{"number":1,"revision":1,"injection":9600,"withdrawal":0},`,
+        `{"number":2,"revision":1,"injection":7200,"withdrawal":0}]}`,
+      ].join("")
+    expect day_losses(gas_day_of("2027-04-03")) == [(1, 1, 9600, 0), (2, 1, 3600, 0)]
+    for date in ["2027-03-31", "2027-04-08"] { expect day_losses(gas_day_of(date)).is_empty() }
+
+    publish(ada, withdrawal(1, 1))
+    reply = gas_day_of("2027-04-02")
+    expect reply.int_at("as_of_release") == 4 and day_losses(reply) == [(2, 2, 4800, 0)]
+    expect mwh_at(reply, "available") == (19_200, 21_600)
+
+    kill()
+    start([])
+    expect gas_day_of("2027-04-02").body == reply.body
+  })
+}
+
+test "a gas day follows a change of plant, and lists a bulletin that loses nothing" with scenarios {
+  with_server(() => {
+    ada = open_gas_site()
+    d1 = Outage { unit: "D1", from: german("05-03T06:00", 2), to: german("05-04T06:00", 2) }
+    for _ in 0..2 { publish(ada, announcement(d1)) }
+    set_plant_at(ada, german("05-03T18:00", 2), readme_plant_with_k2(300_000))
+    reply = gas_day_of("2027-05-03")
+    expect mwh_at(reply, "full") == (22_800, 21_600)
+    expect day_losses(reply) == [(1, 1, 0, 21_600), (2, 1, 0, 0)]
+  })
+}
+
+// Each of these outages loses 66 2/3 MWh.
+test "a gas day's whole MWh add up, though its bulletins lose fractions" with scenarios {
+  with_server(() => {
+    ada = open_gas_site()
+    losses = [(1, 1, 66, 0), (2, 1, 67, 0), (3, 1, 67, 0)]
+    for i, lost in [66, 133, 200] {
+      from = german("02-01T10:00", 1) + 1h * i
+      publish(ada, announcement(Outage { unit: "K1", from, to: from + 10m }))
+      reply = gas_day_of("2027-02-01")
+      expect day_losses(reply) == losses[..i + 1]
+      expect mwh_at(reply, "unavailable") == (lost, 0)
+      expect mwh_at(reply, "available") == (24_000 - lost, 21_600)
+    }
+  })
+}
+
+test "a gas day before the first plant is empty, and a bad date is refused" with scenarios {
+  with_server(() => {
+    _ = open_gas_site()
+    for date in ["2026-12-31", "2000-01-01"] {
+      reply = gas_day_of(date)
+      expect reply.status() == 200 and day_losses(reply).is_empty()
+      for path in ["full", "available", "unavailable"] { expect mwh_at(reply, path) == (0, 0) }
+    }
+
+    expect gas_day_of("2999-12-31").text_at("to") == "3000-01-01T05:00:00Z"
+    for date in [
+      "2027-02-30", "2027-2-1", "1999-12-31", "3000-01-01", "tomorrow", "2027%2F02%2F01", "%FF",
+    ] {
+      expect (date, gas_day_of(date).status()) == (date, 400)
+    }
   })
 }
 

@@ -8,16 +8,18 @@ import server/http { Anyone, Request }
 import server/saved_state
 import server/verbs { Verbs }
 import ./bulletin { RevisionId }
+import ./gas_day
 import ./paging { PageSize }
 import ./state { read_board }
 import ./timeline { Span, Time, one_year }
-import ./views { BulletinPage, CapacityView, ReleaseView, RevisionView }
+import ./views { BulletinPage, CapacityView, GasDayView, ReleaseView, RevisionView }
 
 pub fn add_routes(edit router: http.Router<Text>) {
   // So no reply, and no refusal, can depend on a draft.
   claim never uses saved_state.Store except [read_board]
 
   router.read("GET /capacity", show_capacity)
+  router.read("GET /gas-days/:date", show_gas_day)
   router.read("GET /bulletins", list_bulletins)
   router.read("GET /bulletins/:number", show_bulletin)
   router.read("GET /bulletins/:number/revisions/:revision", show_revision)
@@ -43,6 +45,15 @@ fn checked_span(from: Moment, to: Moment) -> Span {
   }
 
   Span { from, to }
+}
+
+// The date is taken as text, since a path that doesn't fit its type would get 404.
+fn show_gas_day(_: Anyone, request: Request, date: Str) -> GasDayView {
+  day = gas_day.parse(date) else fail error.bad_request(
+    "the date must be YYYY-MM-DD, in the years 2000 to 2999",
+    code: "bad_date",
+  )
+  read_board(request, board => views.energy_on(board, day))
 }
 
 data BulletinQuery is http.Query { from: Time?, to: Time?, after: Size = 0, limit: PageSize = 50 }

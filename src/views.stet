@@ -3,12 +3,16 @@
 part proofs/views
 
 import error
+import format { Flat }
 import json { Json }
+import time { Date, Timestamp }
 import ./board {
   Board, no_stated_loss_is_negative, old_release_has_same_revisions, stated_losses_add_up,
 }
 import ./bulletin { Cause, Reason, RevisionId }
 import ./capacity { Outage }
+import ./energy { Mwh }
+import ./gas_day { GasDay }
 import ./plant { UnitKind }
 import ./timeline { Direction, Span, Timeline, rate_at }
 
@@ -128,4 +132,47 @@ pub fn capacity_during(board: Board, span: Span) -> CapacityView {
 
   (full, available) = (board.full_capacity(span), board.available_capacity(span))
   CapacityView { unavailable: timeline.difference(full, available, span), full, available }
+}
+
+pub data DayLoss is Json { number: Int, revision: Int, lost: Flat<Mwh> }
+
+pub data GasDayView is Json {
+  as_of_release: Int,
+  date: Date,
+  from: Timestamp,
+  to: Timestamp,
+  full: Mwh,
+  available: Mwh,
+  unavailable: Mwh,
+  bulletins: List<DayLoss>,
+}
+
+// Only `full` and `unavailable` are rounded by themselves, so that the whole MWh still add up.
+pub fn energy_on(board: Board, day: GasDay) -> GasDayView {
+  span = gas_day.span(day)
+  rates = capacity_during(board, span)
+  full = energy.during(rates.full, span).rounded_down()
+  unavailable = energy.during(rates.unavailable, span).rounded_down()
+  GasDayView {
+    as_of_release: board.last_release(),
+    date: day,
+    from: Timestamp.of(span.from),
+    to: Timestamp.of(span.to),
+    full,
+    available: full.minus(unavailable),
+    unavailable,
+    bulletins: losses_during(board, span),
+  }
+}
+
+fn losses_during(board: Board, span: Span) -> List<DayLoss> {
+  numbers = board.outages_during(span).map(((number, _)) => number)
+  exact = numbers.map(number => energy.during(bulletin(board, number).losses, span))
+  var losses = List<DayLoss>()
+  for i, lost in energy.rounded_parts(exact) {
+    id = board.current_id(numbers[i])
+    losses.push(DayLoss { number: id.number, revision: id.revision, lost: Flat(lost) })
+  }
+
+  losses
 }
