@@ -9,13 +9,13 @@ import server/two_worlds
 import ./board { UnitInOutage }
 import ./bulletin { Announcement, Correction, Proposal, RevisionId, Withdrawal, Wording }
 import ./capacity { Outage }
-import ./model { Action, Batch, Model, Pace, Refused, Stop, last_day, opening }
+import ./model { Action, Batch, Model, Pace, Refused, Stop, april_gas_day, last_day, opening }
 import ./plant { Era }
 import ./samples {
   Layout, april, day_of, outage, period, plant_json, plant_of, readme_plant, small_plant,
 }
 import ./timeline { Timeline }
-import ./views { BulletinPage, ReleaseView, RevisionView }
+import ./views { BulletinPage, GasDayView, ReleaseView, RevisionView }
 
 fn with_server(scene: fn()) {
   scenarios.run(main, settings: ["ADMIN_NAME=ada", "ADMIN_PASSWORD=ada password"], scene)
@@ -333,6 +333,7 @@ test "no trader can tell that there are drafts" with scenarios {
     publish(olga, announcement(outage("K2", 4, 7)))
     worlds.also_get([
       "/bulletins/1", "/bulletins/2", "/bulletins/3", "/bulletins/1/revisions/2", "/releases/4",
+      "/gas-days/2027-04-04",
     ])
   })
 }
@@ -410,13 +411,17 @@ test "no trader can tell that a draft was revising a bulletin, or was rewritten,
       () => draft_in_secret(emil, olga, drafting, outdated_id),
     )
 
-    for path in ["/capacity", "/bulletins", "/releases"] { _ = anonymous().get(path) }
+    for path in ["/capacity", "/gas-days/2027-04-04", "/bulletins", "/releases"] {
+      _ = anonymous().get(path)
+    }
+
     publish(olga, announcement(outage("D1", 3, 8, 50)))
     expect set_plant(olga, 5, json.encode_deep(plant_of(:two_trains))).status() == 201
     publish(olga, withdrawal(1, 2))
     worlds.also_get([
       "/bulletins/1", "/bulletins/2", "/bulletins/3", "/bulletins/4", "/bulletins/1/revisions/3",
       "/bulletins/2/revisions/2", "/bulletins?limit=2", "/releases/5", "/releases/8",
+      "/gas-days/2027-04-05",
     ])
   })
 }
@@ -1329,6 +1334,22 @@ test "a gas day's whole MWh add up, though its bulletins lose fractions" with sc
   })
 }
 
+test "a gas day that's read during a release has all of it or none" with scenarios {
+  with_server(() => {
+    (_, olga) = open_readme_site()
+    for unit in ["K1", "K2"] { publish(olga, announcement(outage(unit, 1, 8))) }
+    id = draft(olga, withdrawal(1, 1))
+    before = gas_day_of("2027-04-02")
+    replies = simulate(only: [], () => tasks.map_index(3, i => {
+      if i == 1 { publish_draft(olga, id) } else { gas_day_of("2027-04-02") }
+    }))
+
+    after = gas_day_of("2027-04-02")
+    expect replies[1].status() == 201 and day_losses(after) == [(2, 2, 9600, 0)]
+    for seen in [replies[0], replies[2]] { expect [before.body, after.body].has(seen.body) }
+  })
+}
+
 test "a gas day before the first plant is empty, and a bad date is refused" with scenarios {
   with_server(() => {
     _ = open_gas_site()
@@ -1383,7 +1404,7 @@ fn expect_refused(reply: Reply, refused: Refused) {
   }
 }
 
-// Reads all that's public, and expects it to be what the model has, byte for byte.
+// Reads all that's public, and expects it to be what the model has, byte for byte but for rounding.
 fn expect_replies_of(model: Model) {
   trader = anonymous()
   for view in model.revisions() {
@@ -1399,6 +1420,11 @@ fn expect_replies_of(model: Model) {
   expect trader.get("/releases/{as_of_release}").body
     == json.encode(model.releases[as_of_release - 1])
   expect trader.get("/bulletins").json_at("bulletins") == json.encode(model.standing(0, last_day))
+
+  for date in [1, 3] {
+    reply = trader.get("/gas-days/{april_gas_day(date).0}")
+    model.expect_gas_day(json.decode<GasDayView>(reply.body), date)
+  }
 
   for (from, to) in [(0, last_day), (3, 5)] {
     span = model.span(from, to)

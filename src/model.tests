@@ -1,15 +1,18 @@
 // A slow model of the spec, which works out every figure afresh for each day, and keeps all that a
 // trader should be able to read. It shares the program's types, but calls none of its code.
+import time
 import ./board { Board, NoSuchPlant, Refusal, UnitInOutage }
 import ./bulletin {
   Announcement, Bundle, BundleCause, Cause, Correction, Item, Proposal, Reason, RevisionId,
   Signature, TakeBack, Withdrawal,
 }
 import ./capacity { Outage }
+import ./energy { Mwh }
+import ./gas_day { GasDay }
 import ./plant { Era, UnitKind }
 import ./samples { Layout, april, plant_of }
 import ./timeline { Period, Span, Time, Timeline }
-import ./views { BulletinPage, CapacityView, ReleaseView, RevisionView }
+import ./views { BulletinPage, CapacityView, GasDayView, ReleaseView, RevisionView }
 
 // With so few units and days, outages often overlap, touch and tie.
 table Equipment | label: Str | kind: UnitKind {
@@ -30,6 +33,7 @@ table Severity | percent: Int {
 pub table Pace | length: Duration {
   daily        | 24h
   shortest     | 1us
+  uneven       | 317m
   centuries    | 24h * 36_500
 }
 
@@ -429,6 +433,49 @@ pub fn Model.capacity_during(self, from: Int, to: Int) -> CapacityView {
   }
 }
 
+// The gas day of this date in April 2027, when 06:00 German time is 04:00 UTC.
+pub fn april_gas_day(date: Int) -> (GasDay, Span) {
+  (GasDay(time.date(april(date))), Span { from: april(date) + 4h, to: april(date + 1) + 4h })
+}
+
+// The ticket lets a fraction go either way, so this checks a reply and doesn't predict it.
+pub fn Model.expect_gas_day(self, shown: GasDayView, date: Int) {
+  (day, span) = april_gas_day(date)
+  expect shown.as_of_release == @releases.size and shown.date == day
+  expect shown.from.moment() == span.from and shown.to.moment() == span.to
+  @expect_near(shown.full, span, each_day => @capacity(0, each_day))
+  @expect_near(shown.available, span, each_day => @capacity(@bulletins.size, each_day))
+  @expect_near(shown.unavailable, span, each_day => @loss(0, @bulletins.size, each_day))
+
+  listed =
+    @standing(0, last_day).filter(view => view.outage.from < span.to and span.from < view.outage.to)
+  expect shown.bulletins.map(it => (it.number, it.revision))
+    == listed.map(view => (view.number, view.revision))
+  for it in shown.bulletins {
+    @expect_near(it.lost.value, span, each_day => @loss(it.number - 1, it.number, each_day))
+  }
+
+  expect shown.bulletins.sum(it => it.lost.value.injection) == shown.unavailable.injection
+  expect shown.bulletins.sum(it => it.lost.value.withdrawal) == shown.unavailable.withdrawal
+  expect shown.available.injection + shown.unavailable.injection == shown.full.injection
+  expect shown.available.withdrawal + shown.unavailable.withdrawal == shown.full.withdrawal
+}
+
+// There's no plant before the model's first day, and nothing changes after its last.
+fn Model.expect_near(self, shown: Mwh, span: Span, rates_on: fn(Int) -> (Int, Int)) {
+  var injection = 0, withdrawal = 0
+  for day in 1..=last_day {
+    end = if day == last_day { span.to } else { min(@start_of(day + 1), span.to) }
+    micros = max(end.micros() - max(@start_of(day), span.from).micros(), 0)
+    injection += rates_on(day).0 * micros
+    withdrawal += rates_on(day).1 * micros
+  }
+
+  mwh = 1000 * 1h.micros()
+  expect (shown.injection * mwh - injection).abs() < mwh
+  expect (shown.withdrawal * mwh - withdrawal).abs() < mwh
+}
+
 type Actions = List<Action> where it.size <= 30
 
 // Returns the board's refusal, if any.
@@ -494,6 +541,10 @@ fn expect_board_to_agree(pace: Pace, actions: [Action]) {
         bulletins: model.standing(from, to),
         has_more: false,
       }
+    }
+
+    for date in [0, 1, 2, 5] {
+      model.expect_gas_day(views.energy_on(board, april_gas_day(date).0), date)
     }
 
     // The stored rules never refuse a proper release.
