@@ -96,6 +96,42 @@ def read_as_trader(path):
     return json.loads(connection.getresponse().read())
 
 
+def check_gas_day(date):
+    """Compares a gas day with what a trader would work out from the other routes, and returns it."""
+    began = time.monotonic()
+    day = read_as_trader(f"/gas-days/{date}")
+    print(f"gas day {date}: {len(day['bulletins'])} bulletins in {time.monotonic() - began:.2f} s")
+    parse, microsecond, mwh = datetime.datetime.fromisoformat, datetime.timedelta(microseconds=1), 3_600_000_000_000
+    start, end = parse(day["from"]), parse(day["to"])
+
+    def check(shown, periods):
+        lengths = [max((min(parse(p["to"]), end) - max(parse(p["from"]), start)) // microsecond, 0) for p in periods]
+        for direction in ["injection", "withdrawal"]:
+            exact = sum(period[direction] * length for period, length in zip(periods, lengths))
+            assert abs(shown[direction] * mwh - exact) < mwh
+
+    span = f"from={day['from']}&to={day['to']}"
+    capacity = read_as_trader(f"/capacity?{span}")
+    for name in ["full", "available", "unavailable"]:
+        check(day[name], capacity[name])
+
+    listed, more = [], True
+    while more:
+        page = read_as_trader(f"/bulletins?{span}&after={listed[-1] if listed else 0}")
+        for bulletin in page["bulletins"]:
+            shown = day["bulletins"][len(listed)]
+            assert (shown["number"], shown["revision"]) == (bulletin["number"], bulletin["revision"])
+            check(shown, bulletin["losses"])
+            listed.append(bulletin["number"])
+        more = page["has_more"]
+
+    assert len(listed) == len(day["bulletins"])
+    for direction in ["injection", "withdrawal"]:
+        lost = sum(bulletin[direction] for bulletin in day["bulletins"])
+        assert lost == day["unavailable"][direction] == day["full"][direction] - day["available"][direction]
+    return day
+
+
 def hour(n):
     moment = datetime.datetime(2030, 1, 1) + datetime.timedelta(hours=n)
     return moment.strftime("%Y-%m-%dT%H:%M:%S.000Z")

@@ -5,7 +5,7 @@ The first argument is the number of years that the short outages are spread over
 hardest, as each long outage then overlaps nearly all the others.
 """
 import random, sys, time
-from built_server import Server, hour
+from built_server import Server, check_gas_day, hour
 
 HOURS = 8760 * (int(sys.argv[1]) if len(sys.argv) > 1 else 1)
 counts = {"compressor": 10, "dryer": 10, "well": 480}
@@ -63,3 +63,6 @@ with Server("data") as server:
     print(len(release["revisions"]), "revisions, with", sum(len(each["losses"]) for each in preview["revisions"]), "periods")
     assert release["cause"]["bundle"]["bulletins"] == numbers
     assert all(each["revision"] == 2 for each in release["revisions"])
+
+    # The long outages' losses have many periods, and only a few of those are in any one day.
+    assert len(check_gas_day("2030-07-01")["bulletins"]) > 200
