@@ -87,6 +87,11 @@ spec fn is_during(outage: Outage, span: Span) -> Bool {
   outage.from < span.to and span.from < outage.to
 }
 
+// Whether this bulletin stands, and its outage overlaps the span.
+pub spec fn Board.stands_during(self, number: Int, span: Span) -> Bool {
+  @outages.row(number) is some(outage) and is_during(outage, span)
+}
+
 pub spec fn Board.lists(self, rows: [(Int, Outage)], span: Span) -> Bool {
   lists_outages(rows, @outages, span)
 }

@@ -13,6 +13,12 @@ pub fn span(day: GasDay) -> Span {
   Span { from: start(day), to: start(next) }
 }
 
+// Rule 15 of NOTES.md.
+pub proof fn days_follow_on(day: GasDay, next: GasDay) {
+  require day.plus_days(1) == next
+  claim span(day).to == span(next).from
+}
+
 // The clocks change at 01:00 UTC, so by 06:00 on that Sunday they've already changed.
 fn start(date: Date) -> Moment {
   is_summer = last_sunday(date.year, 3) <= date < last_sunday(date.year, 10)

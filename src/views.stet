@@ -1,6 +1,6 @@
 // The published data, as anyone may see it. A field that's added to a stored row stays private
 // until it's added here.
-part proofs/views
+part proofs/gas_days, proofs/views
 
 import error
 import format { Flat }
@@ -11,10 +11,10 @@ import ./board {
 }
 import ./bulletin { Cause, Reason, RevisionId }
 import ./capacity { Outage }
-import ./energy { Mwh }
+import ./energy { Energy, Mwh, is_near, moments }
 import ./gas_day { GasDay }
 import ./plant { UnitKind }
-import ./timeline { Direction, Span, Timeline, rate_at }
+import ./timeline { Direction, Period, Span, Timeline, rate_at }
 
 pub data ReleaseView is Json {
   release: Int,
@@ -149,10 +149,31 @@ pub data GasDayView is Json {
 
 // Only `full` and `unavailable` are rounded by themselves, so that the whole MWh still add up.
 pub fn energy_on(board: Board, day: GasDay) -> GasDayView {
+  claim if succeeds {
+    every direction: Direction { result.has_near_totals(board, gas_day.span(day), direction) }
+  }
+
+  claim if succeeds {
+    are_losses_during(result.bulletins, board, gas_day.span(day))
+  }
+
+  claim if succeeds and board.is_sound() {
+    every direction: Direction { result.adds_up(direction) }
+  }
+
   span = gas_day.span(day)
   rates = capacity_during(board, span)
   full = energy.during(rates.full, span).rounded_down()
   unavailable = energy.during(rates.unavailable, span).rounded_down()
+  bulletins = losses_during(board, span)
+  prove every direction: Direction {
+    full_energy(board, span, direction) == energy_in(rates.full, span, direction)
+      and unavailable_energy(board, span, direction)
+        == energy_in(rates.unavailable, span, direction)
+      and available_energy(board, span, direction)
+        == full_energy(board, span, direction) - unavailable_energy(board, span, direction)
+  }
+
   GasDayView {
     as_of_release: board.last_release(),
     date: day,
@@ -161,18 +182,37 @@ pub fn energy_on(board: Board, day: GasDay) -> GasDayView {
     full,
     available: full.minus(unavailable),
     unavailable,
-    bulletins: losses_during(board, span),
+    bulletins,
   }
 }
 
 fn losses_during(board: Board, span: Span) -> List<DayLoss> {
-  numbers = board.outages_during(span).map(((number, _)) => number)
-  exact = numbers.map(number => energy.during(bulletin(board, number).losses, span))
-  var losses = List<DayLoss>()
-  for i, lost in energy.rounded_parts(exact) {
-    id = board.current_id(numbers[i])
-    losses.push(DayLoss { number: id.number, revision: id.revision, lost: Flat(lost) })
+  claim if succeeds { are_losses_during(result, board, span) }
+  claim if succeeds and board.is_sound() {
+    every direction: Direction {
+      result.sum(it => it.lost.value.amount(direction))
+        == unavailable_energy(board, span, direction).floor_div(energy.one_mwh)
+    }
   }
 
+  rows = board.outages_during(span)
+  exact = rows.map(((number, _)) => loss_during(board, number, span))
+  rounded = energy.rounded_parts(exact)
+  losses = List.filled_by(rows.size, i => {
+    number = rows[i].0
+    DayLoss { number, revision: board.current_id(number).revision, lost: Flat(rounded[i]) }
+  })
+
+  proof shows_each_row(board, span, rows, exact, rounded, losses)
   losses
+}
+
+fn loss_during(board: Board, number: Int, span: Span) -> Energy {
+  claim if succeeds {
+    every direction: Direction {
+      result.amount(direction) == lost_energy(board, number, span, direction)
+    }
+  }
+
+  energy.during(bulletin(board, number).losses, span)
 }
