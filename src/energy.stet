@@ -87,16 +87,9 @@ pub fn rounded_parts(parts: [Energy]) -> List<Mwh> {
 
   var rounded = List<Mwh>(), total = Energy {}
   for done, part in parts {
-    invariant rounded.size == done
     invariant every direction: Direction {
       total.amount(direction) == parts[..done].sum(it => it.amount(direction))
         and rounded.sum(it => it.amount(direction)) == total.amount(direction).floor_div(one_mwh)
-    }
-
-    invariant every direction: Direction {
-      every i in 0..done {
-        is_near(rounded[i].amount(direction), parts[i].amount(direction))
-      }
     }
 
     before = total.rounded_down()

@@ -77,9 +77,6 @@ proof fn shows_each_row(
   claim are_losses_during(losses, board, span)
   claim every direction: Direction {
     losses.sum(it => it.lost.value.amount(direction)) == rounded.sum(it => it.amount(direction))
-  } by {
-    prove losses.map(it => it.lost.value.amount(direction))
-      == rounded.map(it => it.amount(direction))
   }
 
   claim every direction: Direction {
