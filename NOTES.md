@@ -40,7 +40,8 @@ None.
   are separate networks, and a unit is in each at most once.
 - A slowed unit keeps 1 to 99 percent of its rate in both directions, rounded down to a whole kWh/h.
   If a unit has several outages at once, the worst one counts.
-- Times are shown in UTC, are kept to the microsecond, and have to be in the years 0 to 9999.
+- Times are shown in UTC, are kept to the microsecond, and have to be in the years 0 to 9999. They have
+  a fraction of a second, even if it's `.000`, but for a gas day's `from` and `to`.
 - An outage is of one unit and has an end, which is revised if it was only an estimate. When it's
   announced or revised, its unit has to be in the plant at every moment of it. A bulletin from before
   that rule stays as it is, and can be withdrawn, but a revision has to meet the rule.

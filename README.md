@@ -176,6 +176,14 @@ that panics or runs out of time, and don't show that a valid one is accepted, wh
 
 The last two take it that the stored data was right, which isn't checked when it's opened.
 
+**Proved, of a gas day,** for injection and withdrawal:
+- Each amount is less than 1 MWh from its rate added up over every microsecond of the day.
+- It lists just the current bulletins whose outages overlap the day, in order of number.
+- Their amounts add up exactly to `unavailable`, which is `full` minus `available`, and no amount is
+  negative. This too takes it that the stored data was right.
+- Each day begins when the one before it ends. That this is at 06:00 German time is only tested, for
+  every date from 2000 to 2999.
+
 **Proved, of what's published:**
 - No route changes or removes a revision or a release. A revision reads the same ever after, but for
   its `superseded_by`, and so does each release up to the `as_of_release` that a trader has seen.
@@ -187,15 +195,15 @@ The last two take it that the stored data was right, which isn't checked when it
   moment of it. That a new wording alone is held to that too is only tested.
 
 **Proved, of drafts,** partly by the compiler and the limits in package.stet:
-- The routes for capacity, bulletins and releases are handed only what's published, so no reply or
-  refusal of theirs can depend on a draft.
+- The routes for capacity, gas days, bulletins and releases are handed only what's published, so no
+  reply or refusal of theirs can depend on a draft.
 - Adding, rewriting, previewing or discarding a draft changes nothing that's published, and nor does
   a refusal to publish one. What publishing a draft does is the same whatever other drafts there are.
 
 Those don't cover how long a reply takes, the library's own refusals, `/login` or `/healthz`.
 
-The proofs about replies are in src/proofs/views.stet. They stop at the records that src/views.stet
-returns, before a handler sends them as JSON.
+The proofs about replies are in src/proofs/views.stet and gas_days.stet. They stop at the records
+that src/views.stet returns, before a handler sends them as JSON.
 
 **Proved, of the work:** revising a bulletin by itself works out the later ones' losses again only
 for the times at which its outage has changed. So a new wording works out none of them.
@@ -219,6 +227,8 @@ only tested.
   and the JSON too.
 - The model predicts bundles too: their numbering, each item's own revision, which others are linked,
   the `cause`, and which item is refused. The 400s and the preview's span are tested by examples.
+- A gas day shows the right release, date, times and revisions, which the model checks along with its
+  amounts. It reads the same after a restart, and a bad date gets 400.
 - A change of plant gets `unit_in_outage` only if it would take a unit away, and the lowest bulletin
   is named. The model predicts that too.
 - Every route gives a trader the same bytes with and without drafts that are new, revise a bulletin,
@@ -239,4 +249,5 @@ only tested.
 test/large_site.py runs the built server with 500 units. With 20,000 outages, a new bulletin took at
 most 15 ms, and a revision that had to work all of them out again took 1.5 s. In test/large_bundle.py,
 a bundle revises 200 year-long outages among 10,000. That took 1 s with the others spread over ten
-years, and 5 s with all of them in one.
+years, and 5 s with all of them in one. In test/large_gas_day.py, a gas day with over 9,000 bulletins
+took 50 ms to read.
