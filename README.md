@@ -163,36 +163,44 @@ only the last page lacks. Replies with the same `as_of_release` are from the sam
 
 ## What makes sure of it
 
-The proofs take the store's word for how its tables and changes work. They say nothing of a request
-that panics or runs out of time, and don't show that a valid one is accepted, which is tested.
+The proofs have these limits:
+- They trust the store, and take it that the stored figures were right when the server started.
+  Nothing checks those figures then.
+- They don't show that a valid request is accepted, which is tested. They say nothing of one that
+  panics, or runs out of time or memory.
+- Those about replies cover what src/views.stet works out. Reading a request's date, times or number,
+  and sending the answer as JSON, are only tested.
 
-**Proved, of the figures,** for injection and withdrawal, and at every moment:
-- Available capacity is what the series and parallel connections leave, with the plant that's in
-  service and the outages of the current bulletins. It's never below zero or above full capacity.
-- After any change by any route, each current bulletin's loss is the capacity with the lower-numbered
-  outages, minus that with its own too. It's never negative, and a withdrawn bulletin has none.
-- The losses in a list of the bulletins for a span add up exactly to the full minus the available
-  capacity that's shown for the same release. That's for a list that fits on one page.
-
-The last two take it that the stored data was right, which isn't checked when it's opened.
+**Proved, of the figures,** for injection and withdrawal:
+- At every moment, available capacity is what the series and parallel connections leave, with the
+  plant that's in service and the outages of the current bulletins. It's never below zero or above
+  full capacity.
+- At every moment, a current bulletin's loss is what its outage takes away beyond the lower-numbered
+  ones, whatever has been changed since. It's never negative, and a withdrawn bulletin has none.
+- List the bulletins for a span. At every moment within that span, their losses add up exactly to the
+  full minus the available capacity of the same release. For a list of several pages, that's only
+  tested.
 
 **Proved, of a gas day,** for injection and withdrawal:
-- Each amount is less than 1 MWh from its rate added up over every microsecond of the day.
+- Each amount is less than 1 MWh from the exact one.
 - It lists just the current bulletins whose outages overlap the day, in order of number.
 - Their amounts add up exactly to `unavailable`, which is `full` minus `available`, and no amount is
-  negative. This too takes it that the stored data was right.
-- Each day begins when the one before it ends. That this is at 06:00 German time is only tested, for
-  every date from 2000 to 2999.
+  negative.
+- Each day's amounts are counted from the moment when the day before ends. That this is 06:00 German
+  time, and that the reply's `from` and `to` show the same moments, is only tested.
 
 **Proved, of what's published:**
-- No route changes or removes a revision or a release. A revision reads the same ever after, but for
-  its `superseded_by`, and so does each release up to the `as_of_release` that a trader has seen.
-- All that a change publishes is in one release, and no bulletin gets two revisions in it. With the
-  figures above, that means that each loss in a bundle's revisions is the one that it ends with.
+- No route changes or removes a revision or a release. Each reads the same ever after, but for a
+  revision's `superseded_by`.
+- All that a change publishes is in one release, and no bulletin gets two revisions in it. So a
+  bundle's revisions show only the losses that it ends with.
 - No route takes a unit out of the plant at any moment of a current bulletin's outage of it. For
   a bundle, that's the outages which stand after it.
 - An outage that's new, or whose unit, times or percent change, has its unit in the plant at every
-  moment of it. That a new wording alone is held to that too is only tested.
+  moment of it. For a revision that changes only the wording, that's only tested.
+
+In the last two, a unit is in the plant if it's among the plant's `units`. That each of those has to
+be connected is only tested.
 
 **Proved, of drafts,** partly by the compiler and the limits in package.stet:
 - The routes for capacity, gas days, bulletins and releases are handed only what's published, so no
@@ -200,13 +208,11 @@ The last two take it that the stored data was right, which isn't checked when it
 - Adding, rewriting, previewing or discarding a draft changes nothing that's published, and nor does
   a refusal to publish one. What publishing a draft does is the same whatever other drafts there are.
 
-Those don't cover how long a reply takes, the library's own refusals, `/login` or `/healthz`.
+Those don't cover how long a reply takes, the server library's own refusals (as when it's too busy),
+`/login` or `/healthz`.
 
-The proofs about replies are in src/proofs/views.stet and gas_days.stet. They stop at the records
-that src/views.stet returns, before a handler sends them as JSON.
-
-**Proved, of the work:** revising a bulletin by itself works out the later ones' losses again only
-for the times at which its outage has changed. So a new wording works out none of them.
+**Proved, of the work:** outside a bundle, revising a bulletin works out the later ones' losses again
+only for the times at which its outage has changed. So a new wording works out none of them.
 
 **Checked at every change,** which is refused if it fails (src/state.stet):
 - Only a duty officer or an admin changes what's published.
@@ -228,7 +234,8 @@ only tested.
 - The model predicts bundles too: their numbering, each item's own revision, which others are linked,
   the `cause`, and which item is refused. The 400s and the preview's span are tested by examples.
 - A gas day shows the right release, date, times and revisions, which the model checks along with its
-  amounts. It reads the same after a restart, and a bad date gets 400.
+  amounts. It reads the same after a restart, and a bad date gets 400. Its 06:00 start is checked for
+  every date from 2000 to 2999.
 - A change of plant gets `unit_in_outage` only if it would take a unit away, and the lowest bulletin
   is named. The model predicts that too.
 - Every route gives a trader the same bytes with and without drafts that are new, revise a bulletin,
@@ -241,8 +248,8 @@ only tested.
   faults.
 - A release that's too large gets 413, and one that's too slow gets 422, and nothing of it is seen
   or saved. Scripts in test/ drive the built server past both limits.
-- The largest plant, draft and bundle that NOTES.md allows are accepted, and a long history can be
-  read back.
+- The largest plant, draft and bundle that NOTES.md allows are accepted, and `GET /plants` reads a long
+  history back. Other routes can run out of memory on such a history, as REVIEWS.md shows.
 - Withdrawing a short outage, or changing the plant for the last hour of long ones, is quick. So is
   taking that plant back.
 
