@@ -55,3 +55,48 @@ Each of these follows from a gap that README.md or NOTES.md names. All begin wit
    41, and cut the journal in half, as a bad copy might. It started at release 19, with one line in
    its log, and so would use published numbers again. The store can't tell that from a torn write.
    After a clean stop, it refuses the same damage.
+
+## 2027-01-07, of 2de49d0
+
+I looked where the review above didn't, and found no wrong figure and no lost data. There's one new bug,
+and the first bug above reaches further than it says.
+
+### What I tried, on the built server
+- Upgrading the data of df11c52, the first build with recorded types, after a kill and after a clean
+  stop. It had drafts, and a bulletin whose unit was renamed during its outage. All read the same.
+- Passwords, signing out, German and look-alike names, guessing, and a dismissed first admin after a
+  restart. One `Idempotency-Key` for other callers, bodies and routes.
+- A disk that takes no more, and a data folder that's linked, or is moved, removed or replaced in use.
+- Plants nested 500,000 deep, and paging through plants from the year 0 to 9999.
+- Traders, sign-ins and other writes during a slow release, and drafts that fill the memory.
+- An ordinary site with a long past: 30 units, a plant a day for ten years, and 7,400 outages. It served
+  400 traders at once, and a stranger who flooded it with ten-year queries shut no other address out.
+
+### Bugs
+Both begin with one `POST /plants` for each day from `2027-01-01T05:00:00Z`. Each plant has the wells
+W0 to W499 in one `parallel` group for each direction, at 1,000 and 1,001 kWh/h on alternate days.
+
+1. **A release that takes over about 10 s is thrown away if anyone signs in or saves a draft meanwhile.**
+   - Input: 1,461 plants. Draft a bundle that announces W0 to W199 as out for all of those days, and
+     publish it. Two seconds later, send a valid `POST /login`, or a `POST /drafts`. That release takes
+     14 to 17 s here, so scale the days for another machine.
+   - Right answer: 201, which it gets when nobody else writes. NOTES.md gives a release 25 s, and says
+     "Other writes and sign-ins wait meanwhile". It's the store that gives way, but that's the promise.
+   - What it did: 503 `unavailable`, "it can't be done now", after 13 to 17 s, and nothing was published.
+     The other caller went first. That happened in all four tries, and the reply doesn't tell the officer
+     to keep colleagues off. Releases of 7 to 9 s went out, and a wrong password does no harm.
+2. **With one long outage, even the newest plant can't be posted or taken back by its own routes.** This
+   is the 413 of the review above, which saw it only for an early plant.
+   - Input: 1,826 plants, which are all accepted. Publish an outage of W0 for 4,000 days from the first.
+     Then `POST /plants` for the next day, or `DELETE /plants/2031-12-31T05:00:00Z`, which is the last.
+   - Right answer: 201 or 200, with one linked revision. As a bundle of one item, the new plant goes out
+     in 0.3 s.
+   - What it did: 413 `over_memory` for both, in 0.1 s. So the site's daily routine stops working.
+
+### For the owner to decide
+1. **Should drafts have a limit on their total size?** NOTES.md allows 10,000 of 16 MiB each, and README.md
+   leaves the server library's refusals out of its proof of secrecy. With `STET_MEMORY=1G`, one engineer
+   saved about 820 bundles of 200 wordings of 4,000 characters, and then smaller ones until those were
+   refused too. An officer then got 507 on publishing an ordinary outage. On the ordinary site, a
+   trader's `GET /capacity` for the ten years went from 200 to 503 "low on memory", through drafts alone,
+   which rule 3 forbids. Once the drafts were discarded, it got one 500 `over_cpu`, and then 200 again.
