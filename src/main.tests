@@ -1156,6 +1156,71 @@ test "a bundle's figures cover no capacity but the full, and that only with a pl
   })
 }
 
+// Opens the site with README.md's plant, and drafts a bundle that cuts K2 from 11 January 2027.
+fn draft_the_cut() -> (TestClient, Text) {
+  ada = open_gas_site()
+  cut = plant_item(1, readme_plant_with_k2(100_000))
+  (ada, draft(ada, bundle([cut.replace("{april(1)}", "{morning("2027-01-11")}")])))
+}
+
+fn morning(date: Str) -> Moment { april(day_of(date)) + 5h }
+
+fn full_injection_on(date: Str) -> Int {
+  anonymous().get("/capacity?from={morning(date)}").int_at("full.0.injection")
+}
+
+test "approved figures don't replace a plant that was posted after the preview" with scenarios {
+  with_server(() => {
+    (ada, id) = draft_the_cut()
+    first = preview_of(ada, id)
+    set_plant_at(ada, morning("2027-01-11"), readme_plant_with_k2(300_000))
+
+    refused = approve(ada, id, first)
+    expect refused.status() == 409 and refused.text_at("error") == "figures_changed"
+    expect full_injection_on("2027-01-12") == 900_000
+
+    second = preview_of(ada, id)
+    expect first.json_at("plant_changes")
+      == `[{"from":"2027-01-11T05:00:00.000Z","replaces":false}]`
+    expect second.json_at("plant_changes")
+      == `[{"from":"2027-01-11T05:00:00.000Z","replaces":true}]`
+    expect approve(ada, id, second).status() == 201 and full_injection_on("2027-01-12") == 700_000
+  })
+}
+
+test "approved figures don't let a plant last longer than its preview showed" with scenarios {
+  with_server(() => {
+    (ada, id) = draft_the_cut()
+    set_plant_at(ada, morning("2028-03-01"), readme_plant)
+    first = preview_of(ada, id)
+    expect ada.delete("/plants/{morning("2028-03-01")}").status() == 200
+
+    refused = approve(ada, id, first)
+    expect refused.status() == 409 and refused.text_at("error") == "figures_changed"
+    expect gas_day_of("2028-04-01").int_at("full.injection") == 24_000
+
+    second = preview_of(ada, id)
+    expect first.text_at("plant_changes.0.until") == "2028-03-01T05:00:00.000Z"
+    expect not second.contains("until")
+    kill()
+    start([])
+    expect approve(ada, id, second).status() == 201
+    expect gas_day_of("2028-04-01").int_at("full.injection") == 16_800
+  })
+}
+
+test "approved figures outlast changes to the plants that follow the previewed year"
+    with scenarios {
+  with_server(() => {
+    (ada, id) = draft_the_cut()
+    set_plant_at(ada, morning("2028-03-01"), readme_plant)
+    preview = preview_of(ada, id)
+    set_plant_at(ada, morning("2028-03-01"), readme_plant_with_k2(300_000))
+    set_plant_at(ada, morning("2029-01-01"), readme_plant)
+    expect approve(ada, id, preview).status() == 201
+  })
+}
+
 test "a plant item's preview ends where times do" with scenarios {
   with_server(() => {
     (emil, olga) = open_readme_site()
