@@ -9,8 +9,10 @@ import server/two_worlds
 import ./board { UnitInOutage }
 import ./bulletin { Announcement, Correction, Proposal, RevisionId, Withdrawal, Wording }
 import ./capacity { Outage }
-import ./model { Action, Batch, Model, Pace, Refused, Stop, april_gas_day, last_day, opening }
-import ./plant { Era }
+import ./model {
+  Action, Batch, Day, Model, Pace, Refused, Site, Stop, april_gas_day, last_day, opening,
+}
+import ./plant { Era, Plant }
 import ./samples {
   Layout, april, day_of, outage, period, plant_json, plant_of, readme_plant, small_plant,
 }
@@ -1604,6 +1606,30 @@ fn published_full_during(periods: Timeline) -> Text {
   anonymous().get("/capacity?from={from}&to={to}").json_at("full")
 }
 
+data PlantList is json.Json { plants: List<Era> }
+
+fn published_eras(staff: TestClient) -> List<Era> {
+  json.decode<PlantList>(staff.get("/plants").body).plants
+}
+
+// Where a plant item would go among the published plants.
+data Place { from: Moment, replaced: Plant?, until: Moment? }
+
+fn places_among(eras: [Era], proposal: Proposal) -> List<Place> {
+  :bundle(drafted) = proposal else return []
+  var starts = eras.map(era => era.from)
+  for item in drafted.items {
+    if item is :set_plant(era) { starts.push(era.from) }
+    if item is :take_back_plant(taken) { starts.retain(from => from != taken.from) }
+  }
+
+  drafted.items.filter_map(item => item.plant_change()).map(from => Place {
+    from,
+    replaced: eras.first_where(era => era.from == from)?.plant,
+    until: starts.filter(later => later > from).min(),
+  })
+}
+
 type FewActions = List<Action> where it.size <= 3
 
 test "approved figures go out or nothing does, whatever is published in between" (
@@ -1612,7 +1638,7 @@ test "approved figures go out or nothing does, whatever is published in between"
   drafted: [Action; 6],
   between: FewActions,
 ) with scenarios {
-  expect_approvals_to_hold(pace, first, drafted, between)
+  expect_approvals_to_hold(pace, opening(first), drafted, between)
 }
 
 test "a bundle's approved figures go out or nothing does" (
@@ -1621,32 +1647,64 @@ test "a bundle's approved figures go out or nothing does" (
   drafted: [Batch; 4],
   between: FewActions,
 ) with scenarios {
-  expect_approvals_to_hold(pace, first, drafted.map(batch => Action.bundle(batch)), between)
+  expect_approvals_to_hold(
+    pace,
+    opening(first),
+    drafted.map(batch => Action.bundle(batch)),
+    between,
+  )
+}
+
+data Refit { day: Day, site: Site? }
+
+fn Refit.action(self) -> Action {
+  if @site is some(site) { :refit(@day, site) } else { :take_back(@day) }
+}
+
+test "an approved plant item replaces just the previewed plant, and lasts as long as it would have" (
+  pace: Pace,
+  earlier: [Refit; 3],
+  drafted: [[Refit; 2]; 3],
+  between: Refit,
+  spare: Stop,
+) with scenarios {
+  bundles = drafted.map(items => Action.bundle(Batch {
+    actions: items.map(item => item.action()),
+    spare,
+    is_careful: true,
+  }))
+
+  first = opening([]) + earlier.map(refit => refit.action())
+  expect_approvals_to_hold(pace, first, bundles, [between.action()])
 }
 
 // All the drafts are previewed at the start, so each one that's published comes between the
 // previews and the rest. A second preview tells whether a refusal was called for.
-fn expect_approvals_to_hold(pace: Pace, first: [Stop], drafted: [Action], between: [Action]) {
+fn expect_approvals_to_hold(pace: Pace, first: [Action], drafted: [Action], between: [Action]) {
   with_server(() => {
     ada = log_in("ada")
-    var model = Model(pace), pending = List<(Text, Reply)>()
-    for action in opening(first) { take_action(ada, edit model, action) }
+    var model = Model(pace), pending = List<(Text, Proposal, Reply)>()
+    for action in first { take_action(ada, edit model, action) }
     for action in drafted {
       if model.request(action) is :proposal(proposal) and model.refusal(action) is none {
         id = draft(ada, json_of(proposal))
-        pending.push((id, preview_of(ada, id)))
+        pending.push((id, proposal, preview_of(ada, id)))
       }
     }
 
+    previewed_eras = published_eras(ada)
     for action in between { take_action(ada, edit model, action) }
 
-    for (id, preview) in pending {
+    for (id, proposal, preview) in pending {
+      places = places_among(previewed_eras, proposal)
+      has_same_places = places_among(published_eras(ada), proposal) == places
       (now, release, stored) = (preview_of(ada, id), last_release(), ada.get("/drafts/{id}").body)
       reply = approve(ada, id, preview)
-      covers_full = stored.contains("set_plant") or stored.contains("take_back_plant")
+      covers_full = not places.is_empty()
       full = preview.json_at("capacity.full")
       if now.status() == 200
           and previewed(now) == previewed(preview)
+          and has_same_places
           and (not covers_full or now.json_at("capacity.full") == full) {
         expect reply.status() == 201 and released(reply) == previewed(preview)
         if covers_full {

@@ -37,7 +37,7 @@ pub table Pace | length: Duration {
   centuries    | 24h * 36_500
 }
 
-type Day = Int where 1 <= it <= 6
+pub type Day = Int where 1 <= it <= 6
 type Length = Int where 1 <= it <= 4
 type Pick = Int where 0 <= it <= 5
 type DryerRate = Int where 1 <= it <= 1500
