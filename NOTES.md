@@ -27,6 +27,8 @@ None.
 14. Rules 1 and 2 hold for a gas day's whole MWh too: its bulletins add up exactly to `unavailable`,
     which is `full` minus `available`, and no amount is negative.
 15. Each gas day begins at the moment when the one before it ends.
+16. With `figures`, a plant item replaces only the plant that was there at its preview, and lasts
+    until the time that the preview showed.
 
 ## Other rules
 - Of two outages that share a loss, the lower-numbered bulletin carries it, and a revision keeps its
@@ -67,6 +69,9 @@ None.
 - `figures` stands for losses and linked bulletins, and not for a draft or a wording. It covers the
   preview's `capacity.full` if a bundle has a plant item, and otherwise none of its `capacity`. Any
   other text gets `figures_changed`, even an empty one, and null gets 400.
+- For `figures`, a plant that's posted again with the same units and connections, in the same order,
+  is the same plant.
+- A bundle with no plant item has an empty `plant_changes`, and any other draft's preview has none.
 - `figures_changed` comes after the other 409s, but may come before 413.
 - If saving a very large bundle is retried with its `Idempotency-Key`, it's saved once, but the retry
   gets 409 `already_done` in place of the draft.

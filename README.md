@@ -96,6 +96,10 @@ A bad item, a nested bundle, or two items for one bulletin or for one plant's `f
 - **Its preview** lists the revisions by bulletin number. The `capacity` spans the items' outages, as
   they were and as they will be, and the 365 days from each plant item's `from`. With a plant item,
   `figures` covers the `full` of that capacity too.
+- **Its `plant_changes`,** in the preview, has `{"from", "until", "replaces"}` for each plant item, in
+  the items' order. `until` is when the next plant begins once the bundle is out, and is left out if
+  there's none. `replaces` is true if a plant now begins at that `from`. `figures` covers each `until`,
+  and the plant that each item replaces or takes back, or that there's none.
 
 ## Renaming or removing a unit
 
@@ -242,8 +246,8 @@ only tested.
   are bundles, or are rewritten, discarded or refused. How long they take isn't compared.
 - Each route refuses the wrong roles, and an officer publishes the version that they read.
 - A draft with a preview's `figures` goes out with those losses, and a plant item with that full
-  capacity, if they still stand. It's otherwise refused and kept, whatever is published in between.
-  A restart makes no difference.
+  capacity, in place of the same plant and until the same time, if those still stand. It's otherwise
+  refused and kept, whatever is published in between. A restart makes no difference.
 - A release, even a bundle, is seen and saved whole or not at all, despite races, crashes and disk
   faults.
 - A release that's too large gets 413, and one that's too slow gets 422, and nothing of it is seen

@@ -49,6 +49,12 @@ pub fn Board.page_of_eras(self, cursor: Str, limit: Int) -> store.Page<Era> {
   @plants.all().page(cursor, limit, (from, plant) => Era { from, plant })
 }
 
+pub fn Board.plant_from(self, from: Moment) -> Plant? { @plants.get(from) }
+
+pub fn Board.next_plant_start(self, after: Moment) -> Moment? {
+  @plants.all().after(after).limit(1).keys().first()
+}
+
 // The eras that overlap the span, in order.
 pub fn Board.eras_during(self, span: Span) -> List<Era> {
   claim every at: Moment {
@@ -277,7 +283,7 @@ pub fn Board.take_back_plant(edit self, from: Time, signature: Signature) -> Int
 fn Board.until_next_plant(self, from: Time) -> Span {
   claim result.from == from and is_era(@plants, result)
 
-  next = @plants.all().after(from).limit(1).keys().first() else return timeline.onward(from)
+  next = @next_plant_start(from) else return timeline.onward(from)
   Span { from, to: next }
 }
 

@@ -10,8 +10,9 @@ import ./bodies
 import ./bulletin { Proposal, Signature }
 import ./conflicts
 import ./drafts { Draft }
-import ./figures
+import ./figures { PlantChange }
 import ./paging { Paging }
+import ./plant { deep_json }
 import ./roles { DutyOfficer, Engineer }
 import ./state { State, database, releasing }
 import ./views { CapacityView, RevisionView }
@@ -43,9 +44,8 @@ fn view_of(id: Str, draft: Draft) -> DraftView {
   DraftView { id, version: draft.version, proposal: draft.proposal }
 }
 
-// A bundle may hold plants, whose type puts no limit on their depth.
-fn deep_json<T: Json>(status: u16, value: T) -> Response {
-  http.json(status, json.encode_deep(value) catch _ { panic("a plant that's too deep is refused") })
+fn draft_reply(status: u16, id: Str, draft: Draft) -> Response {
+  http.json(status, deep_json(view_of(id, draft)))
 }
 
 data DraftPage is Json { drafts: List<DraftView>, next: Text? }
@@ -54,12 +54,12 @@ fn list(staff: Engineer, request: Request, paging: Paging) -> Response {
   database.read(request, state => {
     page = state.drafts.page(staff, paging.cursor, paging.limit)
     drafts = page.items.map(((id, draft)) => view_of(id, draft))
-    deep_json(200, DraftPage { drafts, next: page.next })
+    http.json(200, deep_json(DraftPage { drafts, next: page.next }))
   })
 }
 
 fn show(staff: Engineer, request: Request, id: Str) -> Response {
-  database.read(request, state => deep_json(200, view_of(id, state.drafts.get(staff, id))))
+  database.read(request, state => draft_reply(200, id, state.drafts.get(staff, id)))
 }
 
 fn check_plants(proposal: Proposal) {
@@ -98,7 +98,7 @@ fn create(
     state.board.check(proposal) catch rejection { return conflicts.rejected(rejection) }
     id = tx.new_id()
     state.drafts.add(staff, id, proposal)
-    deep_json(201, view_of(id, state.drafts.get(staff, id)))
+    draft_reply(201, id, state.drafts.get(staff, id))
   })
 }
 
@@ -119,7 +119,7 @@ fn rewrite(
   database.write(request, staff, (state, _) => {
     state.drafts.rewrite(staff, id, new.version, new.proposal)
     state.board.check(new.proposal) catch rejection { return conflicts.rejected(rejection) }
-    deep_json(200, view_of(id, state.drafts.get(staff, id)))
+    draft_reply(200, id, state.drafts.get(staff, id))
   })
 }
 
@@ -135,6 +135,7 @@ data Preview is Json {
   figures: Text,
   revisions: List<RevisionView>,
   capacity: CapacityView,
+  plant_changes: List<PlantChange>?,  // Only a bundle has these.
 }
 
 // Publishes the draft on a copy of the board, which is then dropped.
@@ -151,7 +152,20 @@ fn preview(staff: Engineer, request: Request, id: Str) -> Response {
     capacity = figures.previewed_span(board, release)
         .map(span => views.capacity_during(board, span))
       else CapacityView { full: [], available: [], unavailable: [] }
-    Preview { version: draft.version, figures: figures.digest(board, release), revisions, capacity }
+    plant_changes = if draft.proposal is :bundle(bundle) {
+      starts = bundle.items.filter_map(item => item.plant_change())
+      some(starts.map(from => figures.plant_change(state.board, board, from)))
+    } else {
+      none
+    }
+
+    Preview {
+      version: draft.version,
+      figures: figures.digest(state.board, board, release),
+      revisions,
+      capacity,
+      plant_changes,
+    }
   }) catch Rejection(rejection) {
     return conflicts.rejected(rejection)
   }
@@ -190,13 +204,14 @@ fn publish_draft(
 ) -> Int {
   claim if fails { identical(state.board, old state.board) }
   claim if succeeds and approval.figures is some(approved) {
-    figures.digest(state.board, result) == approved
+    figures.digest(old state.board, state.board, result) == approved
   }
 
   proposal = state.drafts.take_to_publish(officer, id, approval.version)
   var board = copy state.board
   release = board.publish(proposal, signature)
-  if approval.figures is some(approved) and approved != figures.digest(board, release) {
+  if approval.figures is some(approved)
+      and approved != figures.digest(state.board, board, release) {
     fail error.conflict("the figures have changed since that preview", code: "figures_changed")
   }
 

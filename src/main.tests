@@ -9,6 +9,7 @@ import server/two_worlds
 import ./board { UnitInOutage }
 import ./bulletin { Announcement, Correction, Proposal, RevisionId, Withdrawal, Wording }
 import ./capacity { Outage }
+import ./figures { PlantChange }
 import ./model {
   Action, Batch, Day, Model, Pace, Refused, Site, Stop, april_gas_day, last_day, opening,
 }
@@ -1615,6 +1616,12 @@ fn published_eras(staff: TestClient) -> List<Era> {
 // Where a plant item would go among the published plants.
 data Place { from: Moment, replaced: Plant?, until: Moment? }
 
+fn Place.shown(self) -> PlantChange {
+  PlantChange { from: @from, until: @until, replaces: @replaced is not none }
+}
+
+data Preview is json.Json { plant_changes: List<PlantChange>? }
+
 fn places_among(eras: [Era], proposal: Proposal) -> List<Place> {
   :bundle(drafted) = proposal else return []
   var starts = eras.map(era => era.from)
@@ -1697,6 +1704,9 @@ fn expect_approvals_to_hold(pace: Pace, first: [Action], drafted: [Action], betw
 
     for (id, proposal, preview) in pending {
       places = places_among(previewed_eras, proposal)
+      expect json.decode<Preview>(preview.body).plant_changes
+        == if proposal is :bundle(_) { some(places.map(place => place.shown())) } else { none }
+
       has_same_places = places_among(published_eras(ada), proposal) == places
       (now, release, stored) = (preview_of(ada, id), last_release(), ada.get("/drafts/{id}").body)
       reply = approve(ada, id, preview)

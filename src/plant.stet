@@ -15,6 +15,11 @@ pub fn Plant.has_unit(self, name: Str) -> Bool { @units.any(unit => unit.name ==
 // This keeps a plant well within the depth that JSON and the store can read back.
 const max_nesting = 20
 
+// The JSON of a value that may hold plants, whose type puts no limit on their depth.
+pub fn deep_json<T: Json>(value: T) -> Text {
+  json.encode_deep(value) catch _ { panic("a plant that's too deep is refused") }
+}
+
 pub table Flaw     | message: Literal {
   empty_group      | "a series or a parallel group has no parts"
   too_deep         | "groups are nested more than 20 deep"

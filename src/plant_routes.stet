@@ -9,7 +9,7 @@ import ./bodies
 import ./bulletin { Signature }
 import ./conflicts
 import ./paging { Paging }
-import ./plant { Era }
+import ./plant { Era, deep_json }
 import ./roles { DutyOfficer, Engineer }
 import ./state { database, releasing }
 import ./timeline { Time }
@@ -29,8 +29,7 @@ data PlantPage is Json { plants: List<Era>, next: Text? }
 
 fn list_plants(_: Engineer, request: Request, paging: Paging) -> Response {
   page = database.read(request, state => state.board.page_of_eras(paging.cursor, paging.limit))
-  list = PlantPage { plants: page.items, next: page.next }
-  http.json(200, json.encode_deep(list) catch _ { panic("a plant that's too deep is refused") })
+  http.json(200, deep_json(PlantPage { plants: page.items, next: page.next }))
 }
 
 fn set_plant(officer: DutyOfficer, request: Request, new: Era) -> Response {
