@@ -401,6 +401,7 @@ fn draft_in_secret(
 // The releases that follow are of each kind, and some are about the bulletins that the drafts are.
 test "no trader can tell that a draft was revising a bulletin, or was rewritten, discarded or refused"
     with scenarios {
+  set_time_limit(120s)
   drafting = each(Drafting.all)
   two_worlds.run(with_server, worlds => {
     (emil, olga) = open_site()
