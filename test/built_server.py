@@ -43,8 +43,11 @@ class Server:
         assert status < 300, (method, path, status, reply)
         return reply
 
-    def open_site(self):
+    def sign_in(self):
         self.token = self.call("POST", "/login", ADMIN)["token"]
+
+    def open_site(self):
+        self.sign_in()
         self.call("POST", "/plants", era(["W0"], lambda unit: unit))
 
     def draft(self, **proposal):
@@ -141,6 +144,23 @@ def era(names, wrap, rate=1000):
     wells = {"parallel": [wrap({"unit": {"name": name, "rate": rate}}) for name in names]}
     units = [{"name": name, "kind": "well"} for name in names]
     return {"from": hour(0), "plant": {"units": units, "injection": wells, "withdrawal": wells}}
+
+
+def day(n):
+    moment = datetime.datetime(2027, 1, 1, 5) + datetime.timedelta(days=n)
+    return moment.strftime("%Y-%m-%dT%H:%M:%S.000Z")
+
+
+def wells_from(start, rate=1000, wrap=lambda unit: unit):
+    return era([f"W{n}" for n in range(500)], wrap, rate) | {"from": start}
+
+
+def well_outage(well, start, end):
+    return {"action": "announce", "outage": {"unit": f"W{well}", "from": start, "to": end}, "wording": "Overhaul"}
+
+
+def period(start, end, rate):
+    return {"from": start, "to": end, "injection": rate, "withdrawal": rate}
 
 
 def deeply_nested(network, group="series", depth=16):

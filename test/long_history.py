@@ -1,0 +1,45 @@
+#!/usr/bin/env python3
+"""Reads the capacity and changes the plant on the built server, after years of daily plants."""
+from built_server import Server, day, deeply_nested, period, read_as_trader, well_outage, wells_from
+
+
+def check_steady(start, end):
+    capacity = read_as_trader(f"/capacity?from={start}&to={end}")
+    for name, rate in [("full", 500_000), ("available", 500_000), ("unavailable", 0)]:
+        assert capacity.get(name) == [period(start, end, rate)], capacity
+
+
+def full_on(date):
+    return read_as_trader(f"/gas-days/{date}")["full"]
+
+
+def check_linked(release, revision, losses):
+    assert release["revisions"] == [{"number": 1, "revision": revision}]
+    bulletin = read_as_trader("/bulletins/1")
+    assert (bulletin["reason"], bulletin["losses"]) == ("linked", losses)
+
+
+with Server("five_years") as server:
+    server.sign_in()
+    for n in range(1826):
+        server.call("POST", "/plants", wells_from(day(n)))
+
+    server.call("POST", "/plants", wells_from(day(1), 999))
+    assert full_on("2027-01-02") == {"injection": 11_988, "withdrawal": 11_988}
+    server.call("DELETE", f"/plants/{day(1)}")
+    assert full_on("2027-01-02") == {"injection": 12_000, "withdrawal": 12_000}
+    check_steady(day(0), day(1825))
+
+    draft = server.draft(**well_outage(0, day(0), day(4000)))
+    server.call("POST", f"/drafts/{draft}/publish", {"version": 1})
+    release = server.call("POST", "/plants", wells_from(day(1826), 999))
+    check_linked(release, 2, [period(day(0), day(1826), 1000), period(day(1826), day(4000), 999)])
+    check_linked(server.call("DELETE", f"/plants/{day(1826)}"), 3, [period(day(0), day(4000), 1000)])
+
+with Server("nested") as server:
+    server.sign_in()
+    for n in range(200):
+        server.call("POST", "/plants", wells_from(day(n), wrap=deeply_nested))
+
+    check_steady(day(0), day(365))
+    server.call("POST", "/plants", wells_from(day(1), 999, deeply_nested))
