@@ -1,0 +1,82 @@
+#!/usr/bin/env python3
+"""Takes ten years of daily plants through every route that reads a plant, on the built server.
+
+One outage lasts through them all. Each change of plant is previewed as a bundle, and has to give the
+same figures by its own route. The first argument is the number of groups around each well.
+"""
+import random, sys, time
+from built_server import Server, check_gas_day, day, deeply_nested, period, read_as_trader, well_outage, wells_from
+
+DAYS, END = 3653, 4000
+DEPTH = int(sys.argv[1]) if len(sys.argv) > 1 else 0
+random.seed(1)
+rates = {n: random.choice([1000, 1001]) for n in range(DAYS)}
+
+
+def plant(n):
+    return wells_from(day(n), rates[n], lambda unit: deeply_nested(unit, depth=DEPTH))
+
+
+def carried_by(wells):
+    """What that many wells carry through time, going by `rates`."""
+    periods, rate = [], 0
+    for n in range(END):
+        rate = rates.get(n, rate)
+        if periods and periods[-1]["injection"] == wells * rate:
+            periods[-1]["to"] = day(n + 1)
+        else:
+            periods.append(period(day(n), day(n + 1), wells * rate))
+    return periods
+
+
+def timed(method, path, body=None):
+    began = time.monotonic()
+    reply = server.call(method, path, body)
+    print(f"{method} {path[:18]}: {time.monotonic() - began:.1f} s")
+    return reply
+
+
+def check_figures(wells_out):
+    capacity = timed("GET", f"/capacity?from={day(0)}&to={day(END)}")
+    for name, wells in [("full", 500), ("available", 500 - wells_out), ("unavailable", wells_out)]:
+        assert capacity[name] == carried_by(wells)
+
+
+def publish(**proposal):
+    draft = timed("POST", "/drafts", proposal)["id"]
+    figures = timed("GET", f"/drafts/{draft}/preview")["figures"]
+    timed("POST", f"/drafts/{draft}/publish", {"version": 1, "figures": figures})
+
+
+def change_plant(item, *request):
+    draft = server.draft(action="bundle", items=[item])
+    previewed = server.call("GET", f"/drafts/{draft}/preview")["revisions"]
+    server.call("DELETE", f"/drafts/{draft}")
+    timed(*request)
+    assert read_as_trader("/bulletins/1")["losses"] == previewed[0]["losses"] == carried_by(1)
+
+
+with Server("data") as server:
+    server.sign_in()
+    for n in range(DAYS):
+        server.call("POST", "/plants", plant(n))
+    publish(**well_outage(0, day(0), day(END)))
+
+    for n in [1, random.randrange(2, DAYS - 1), DAYS - 1, DAYS]:
+        rates[n] = 999
+        change_plant({"action": "set_plant", **plant(n)}, "POST", "/plants", plant(n))
+        del rates[n]
+        change_plant({"action": "take_back_plant", "from": day(n)}, "DELETE", f"/plants/{day(n)}")
+    check_figures(1)
+
+    # This bundle's items are as far apart as they can be.
+    rates[0] = rates[DAYS] = 998
+    items = [{"action": "set_plant", **plant(n)} for n in [0, DAYS]]
+    publish(action="bundle", items=items + [well_outage(1, day(0), day(END))])
+    server.restart()
+    check_figures(2)
+    check_gas_day("2036-12-31")
+    assert server.call("GET", "/plants?limit=200")["plants"][0] == plant(0)
+
+    publish(action="withdraw", supersedes={"number": 1, "revision": 1}, wording="Called off")
+    check_figures(1)
