@@ -29,6 +29,7 @@ None.
 15. Each gas day begins at the moment when the one before it ends.
 16. With `figures`, a plant item replaces only the plant that was there at its preview, and lasts
     until the time that the preview showed.
+17. A change of plant that a bundle of one item can publish also goes out by its own route.
 
 ## Other rules
 - Of two outages that share a loss, the lower-numbered bulletin carries it, and a revision keeps its
@@ -82,8 +83,8 @@ None.
 - Sizes: 500 units nested 20 groups deep, 1,000,000,000 kWh/h for a unit, 64 characters in its name,
   4,000 in a wording, 200 items in a bundle, and 10,000 drafts. A plant's or a bundle's JSON may take
   16 MiB, and any other body 256 KiB.
-- A release that takes over 25 s to work out, or over 64 MiB to save, is refused whole, with 422 or
-  413, and stays refused. A bulletin can then be shortened in steps, each of which traders see. A
-  plant can't be split.
+- A release that takes over 25 s or 1 GiB to work out, or over 64 MiB to save, is refused whole, with
+  422 or 413, and stays refused. A bulletin can then be shortened in steps, each of which traders
+  see. A plant can't be split.
 - A release's `published_at` is when work on it began, so traders see a large one some seconds
   later. Other writes and sign-ins wait meanwhile.

@@ -253,7 +253,9 @@ only tested.
 - A release that's too large gets 413, and one that's too slow gets 422, and nothing of it is seen
   or saved. Scripts in test/ drive the built server past both limits.
 - The largest plant, draft and bundle that NOTES.md allows are accepted, and `GET /plants` reads a long
-  history back. Other routes can run out of memory on such a history, as REVIEWS.md shows.
+  history back.
+- Ten years of daily plants of 500 wells can be read and changed, and each change goes out by its own
+  route with the figures that it has as a bundle.
 - Withdrawing a short outage, or changing the plant for the last hour of long ones, is quick. So is
   taking that plant back.
 

@@ -47,7 +47,7 @@ fn Board.put_plants(edit self, items: [Item]) -> List<Span> {
   spans
 }
 
-// Reading a plant copies it, which is too slow to do for each item.
+// The plants are looked up once, for all the items.
 fn Board.eras_for(self, items: [Item]) -> List<Era> {
   claim every item in items {
     if item.outage() is some(outage) { has_plants_for(result, @plants, outage) }

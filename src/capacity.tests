@@ -25,7 +25,7 @@ test "the worst of a unit's outages counts" {
 
 test "each era has its own plant, and there's no capacity before the first" {
   var larger = small_plant()
-  larger.withdrawal = :unit(network.RatedUnit { name: "D1", rate: 999 })
+  larger.withdrawal = Frozen.of(:unit(network.RatedUnit { name: "D1", rate: 999 }))
   eras = [Era { from: april(2), plant: small_plant() }, Era { from: april(4), plant: larger }]
   expect available(eras, [outage("D1", 1, 5, 50)], days(1, 6)) == [
     period(1, 2, 0, 0),

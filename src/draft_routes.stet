@@ -17,14 +17,11 @@ import ./roles { DutyOfficer, Engineer }
 import ./state { State, database, releasing }
 import ./views { CapacityView, RevisionView }
 
-// A bundle's plants take many times the memory of their JSON, and a request has several copies.
-const bundling = http.Options { ..releasing, memory: 1 << 30 }
-
 pub fn add_routes(edit router: http.Router<Text>) {
   // Writing, discarding and reading drafts leave the board alone. A preview only has a copy of it.
   claim never uses Board.publish except [preview, publish]
 
-  router.with(bundling, group => {
+  router.with(releasing, group => {
     group.read("GET /drafts", list)
     group.read("GET /drafts/:id", show)
     group.write("DELETE /drafts/:id", discard)
@@ -32,7 +29,7 @@ pub fn add_routes(edit router: http.Router<Text>) {
     group.write("POST /drafts/:id/publish", publish)
   })
 
-  router.with(http.Options { ..bundling, max_body: bodies.large_limit }, group => {
+  router.with(http.Options { ..releasing, max_body: bodies.large_limit }, group => {
     group.write("POST /drafts", create)
     group.write("PUT /drafts/:id", rewrite)
   })

@@ -8,7 +8,12 @@ pub data Unit { name: UnitName, kind: UnitKind }
 pub type Units = List<Unit> where it.size <= 500
 
 // A unit that serves both directions, as a well does, is in both networks with a rate for each.
-pub data Plant is Json { units: Units, injection: Network, withdrawal: Network }
+// A copy of a plant shares its parts, so a request can hold every plant of a long history.
+pub data Plant is Json {
+  units: Frozen<Units>,
+  injection: Frozen<Network>,
+  withdrawal: Frozen<Network>,
+}
 
 pub fn Plant.has_unit(self, name: Str) -> Bool { @units.any(unit => unit.name == name) }
 

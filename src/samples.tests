@@ -46,33 +46,38 @@ pub fn plant_with_dryer(rate: Int) -> Plant {
 pub type Layout = usual | without_k2 | k2_as_dryer | two_trains
 
 pub fn plant_of(layout: Layout, dryer_rate: Int = 900) -> Plant {
-  var plant = plant_with_dryer(dryer_rate)
+  usual = plant_with_dryer(dryer_rate)
+  var units = copy usual.units.value
+  var injection = copy usual.injection.value, withdrawal = copy usual.withdrawal.value
   k1_alone = Network.series([unit("K1", 600), :parallel([unit("W1", 500), unit("W2", 500)])])
   match layout {
     :usual => {}
     :without_k2 => {
-      plant.units.remove(1)
-      plant.injection = k1_alone
+      units.remove(1)
+      injection = k1_alone
     }
     :k2_as_dryer => {
-      plant.units[1].kind = :dryer
-      plant.injection = k1_alone
-      plant.withdrawal = :series([
+      units[1].kind = :dryer
+      injection = k1_alone
+      withdrawal = :series([
         :parallel([unit("W1", 700), unit("W2", 700)]),
         :parallel([unit("D1", dryer_rate), unit("K2", 300)]),
       ])
     }
     :two_trains => {
-      plant.injection = :parallel([
+      injection = :parallel([
         :series([unit("K1", 600), unit("W1", 500)]),
         :series([unit("K2", 600), unit("W2", 500)]),
       ])
-      plant.withdrawal =
-        :parallel([:series([unit("W1", 700), unit("D1", dryer_rate)]), unit("W2", 700)])
+      withdrawal = :parallel([:series([unit("W1", 700), unit("D1", dryer_rate)]), unit("W2", 700)])
     }
   }
 
-  plant
+  Plant {
+    units: Frozen.of(units),
+    injection: Frozen.of(injection),
+    withdrawal: Frozen.of(withdrawal),
+  }
 }
 
 fn unit(name: UnitName, rate: Int) -> Network { :unit(RatedUnit { name, rate }) }
