@@ -1,5 +1,5 @@
 """Starts and calls the built server, for the scripts in this folder."""
-import datetime, http.client, json, os, subprocess, time
+import copy, datetime, http.client, json, os, subprocess, time
 from concurrent.futures import ThreadPoolExecutor
 
 ADMIN = {"name": "ada", "password": "a long password"}
@@ -23,7 +23,13 @@ class Server:
         with open(f"{self.data}.log", "a") as log:
             self.process = subprocess.Popen([env["PROGRAM"]], env=env, stdout=subprocess.PIPE, stderr=log)
         assert self.process.stdout.readline(), "the server didn't start"
-        self.connection = http.client.HTTPConnection("127.0.0.1", int(env["PORT"]), timeout=120)
+        self.connection = connect()
+
+    def caller(self):
+        """The same person on a connection of their own, to call from another thread."""
+        other = copy.copy(self)
+        other.connection = connect()
+        return other
 
     def restart(self):
         self.__exit__()
@@ -93,8 +99,12 @@ class Server:
         assert self.everything() == after and after[:2] == before[:2]
 
 
+def connect():
+    return http.client.HTTPConnection("127.0.0.1", int(os.environ["PORT"]), timeout=120)
+
+
 def read_as_trader(path):
-    connection = http.client.HTTPConnection("127.0.0.1", int(os.environ["PORT"]), timeout=120)
+    connection = connect()
     connection.request("GET", path)
     return json.loads(connection.getresponse().read())
 
