@@ -1,12 +1,12 @@
 #!/usr/bin/env python3
-"""Has the built server publish a slow release, while colleagues write.
+"""Has the built server publish a slow release, while colleagues call every route that writes.
 
 The store lets a writer that has waited for 10 s go first, so the release has to take longer than
 that, but under 25 s. Its length in days is fitted to the machine, unless it's the first argument.
 """
-import sys, time
+import sys, threading, time
 from concurrent.futures import ThreadPoolExecutor
-from built_server import ADMIN, Server, day, well_outage, wells_from
+from built_server import ADMIN, Server, day, read_as_trader, well_outage, wells_from
 
 SHORTEST, AIM = 13, 16
 
@@ -24,15 +24,60 @@ def fitting_days():
     return int(200 * AIM / (time.monotonic() - began))
 
 
-def write_meanwhile(status, *request):
-    time.sleep(2)
-    colleague = server.caller()
-    first = colleague.send(*request)
-    if first[0] != 503:
-        assert first[0] == status, (request, first)
-        return
-    publishing.result()
-    assert colleague.send(*request)[0] == status, request
+def person(name):
+    return {"name": name, "password": f"{name}'s password"}
+
+
+def add_person(name):
+    return server.call("POST", "/staff", person(name) | {"role": "engineer"})["id"]
+
+
+def signed_in(name):
+    add_person(name)
+    caller = server.caller()
+    caller.token = caller.call("POST", "/login", person(name))["token"]
+    return caller
+
+
+def every_write():
+    """Each has its caller, the status that it has to end with, and its request."""
+    small = well_outage(499, day(0), day(1))
+    server.call("POST", "/plants", wells_from(day(-1)))
+    return [
+        (server.caller(), 200, "POST", "/login", ADMIN),
+        (signed_in("lena"), 204, "POST", "/logout"),
+        (signed_in("paul"), 200, "POST", "/password", {"old_password": "paul's password", "password": "a better one"}),
+        (server.caller(), 201, "POST", "/staff", person("nina") | {"role": "engineer"}),
+        (server.caller(), 204, "PUT", f"/staff/{add_person('rita')}/role", {"role": "admin"}),
+        (server.caller(), 204, "DELETE", f"/staff/{add_person('dirk')}"),
+        (server.caller(), 201, "POST", "/drafts", small),
+        (server.caller(), 200, "PUT", f"/drafts/{server.draft(**small)}", {"version": 1, "proposal": small}),
+        (server.caller(), 204, "DELETE", f"/drafts/{server.draft(**small)}"),
+        (server.caller(), 201, "POST", f"/drafts/{server.draft(**small)}/publish", {"version": 1}),
+        (server.caller(), 201, "POST", "/plants", wells_from(day(-2))),
+        (server.caller(), 200, "DELETE", f"/plants/{day(-1)}"),
+    ]
+
+
+def write(caller, status, *request):
+    """A write that publishes nothing may get 503, and then has to work once the release is out."""
+    reply = caller.send(*request)
+    if reply[0] == 503 and "/publish" not in request[1] and "/plants" not in request[1]:
+        ended.wait()
+        reply = caller.send(*request)
+    assert reply[0] == status, (request[:2], reply)
+
+
+def keep_signing_in():
+    caller = server.caller()
+    while not ended.is_set():
+        write(caller, 200, "POST", "/login", person("emil"))
+
+
+def keep_reading():
+    while not ended.wait(0.1):
+        began = time.monotonic()
+        assert "full" in read_as_trader("/gas-days/2027-01-02") and time.monotonic() - began < 8
 
 
 days = int(sys.argv[1]) if len(sys.argv) > 1 else None
@@ -42,13 +87,17 @@ for attempt in range(5):
         plants = []
         days = days or fitting_days()
         draft = draft_shutdown(days)
+        writes, ended = every_write(), threading.Event()
+        add_person("emil")
 
+        # Some sign-ins are already under way when the release begins.
+        others = [pool.submit(work) for work in [keep_reading] + [keep_signing_in] * 3]
+        time.sleep(0.5)
         began = time.monotonic()
         publishing = pool.submit(server.caller().send, "POST", f"/drafts/{draft}/publish", {"version": 1})
-        others = [
-            pool.submit(write_meanwhile, 200, "POST", "/login", ADMIN),
-            pool.submit(write_meanwhile, 201, "POST", "/drafts", well_outage(499, day(0), day(1))),
-        ]
+        publishing.add_done_callback(lambda _, ended=ended: ended.set())
+        time.sleep(2)
+        others += [pool.submit(write, *each) for each in writes]
         status, release = publishing.result()
         seconds = time.monotonic() - began
         print(f"{days} days: {status} in {seconds:.1f} s")
@@ -60,7 +109,7 @@ for attempt in range(5):
             days = days * AIM // 30
             continue
         assert status == 201, release
-        assert release["release"] == len(plants) + 1
+        assert release["release"] == len(plants) + 2
         assert release["revisions"] == [{"number": n, "revision": 1} for n in range(1, 201)]
         if seconds >= SHORTEST:
             break
