@@ -30,6 +30,8 @@ None.
 16. With `figures`, a plant item replaces only the plant that was there at its preview, and lasts
     until the time that the preview showed.
 17. A change of plant that a bundle of one item can publish also goes out by its own route.
+18. Another caller's sign-in or draft never makes a release fail, unless it changes that release's own
+    draft.
 
 ## Other rules
 - Of two outages that share a loss, the lower-numbered bulletin carries it, and a revision keeps its
@@ -87,4 +89,5 @@ None.
   422 or 413, and stays refused. A bulletin can then be shortened in steps, each of which traders
   see. A plant can't be split.
 - A release's `published_at` is when work on it began, so traders see a large one some seconds
-  later. Other writes and sign-ins wait meanwhile.
+  later. Other releases wait for it, however long that takes. Other writes and sign-ins wait too, but
+  get 503 if they run out of time, or were under way when a release of over 3 s began.

@@ -250,6 +250,8 @@ only tested.
   refused and kept, whatever is published in between. A restart makes no difference.
 - A release, even a bundle, is seen and saved whole or not at all, despite races, crashes and disk
   faults.
+- A release that takes over 10 s goes out while colleagues sign in and call every other route that
+  writes, and traders' reads go on meanwhile.
 - A release that's too large gets 413, and one that's too slow gets 422, and nothing of it is seen
   or saved. Scripts in test/ drive the built server past both limits.
 - The largest plant, draft and bundle that NOTES.md allows are accepted, and `GET /plants` reads a long

@@ -15,6 +15,7 @@ import ./paging { Paging }
 import ./plant { deep_json }
 import ./roles { DutyOfficer, Engineer }
 import ./state { State, database, releasing }
+import ./turns
 import ./views { CapacityView, RevisionView }
 
 pub fn add_routes(edit router: http.Router<Text>) {
@@ -90,13 +91,13 @@ fn create(
   // allow(mass-assignment): every field of a Proposal is for its author to set.
   proposal = sent.read()
   check_plants(proposal)
-  database.write(request, staff, (state, tx) => {
+  turns.between_releases(() => database.write(request, staff, (state, tx) => {
     // This only spares the author a surprise. Publishing checks again, as the board may change.
     state.board.check(proposal) catch rejection { return conflicts.rejected(rejection) }
     id = tx.new_id()
     state.drafts.add(staff, id, proposal)
     draft_reply(201, id, state.drafts.get(staff, id))
-  })
+  }))
 }
 
 data Rewrite is Json { version: Int, proposal: Proposal }
@@ -113,18 +114,18 @@ fn rewrite(
   // allow(mass-assignment): every field of a Proposal is for its author to set.
   new = sent.read()
   check_plants(new.proposal)
-  database.write(request, staff, (state, _) => {
+  turns.between_releases(() => database.write(request, staff, (state, _) => {
     state.drafts.rewrite(staff, id, new.version, new.proposal)
     state.board.check(new.proposal) catch rejection { return conflicts.rejected(rejection) }
     draft_reply(200, id, state.drafts.get(staff, id))
-  })
+  }))
 }
 
 fn discard(staff: Engineer, request: Request, id: Str) -> Response {
-  database.write(request, staff, (state, _) => {
+  turns.between_releases(() => database.write(request, staff, (state, _) => {
     state.drafts.discard(staff, id)
     http.empty(204)
-  })
+  }))
 }
 
 data Preview is Json {
@@ -176,7 +177,7 @@ data Approval { version: Int, figures: Text? }
 Approval is Json { null_is_none = false }
 
 fn publish(officer: DutyOfficer, request: Request, id: Str, approval: Approval) -> Response {
-  database.write(request, officer.caller, (state, tx) => {
+  turns.release(() => database.write(request, officer.caller, (state, tx) => {
     signature = Signature { officer_id: tx.user_id, at: tx.now }
     release = publish_draft(
       edit state,
@@ -189,7 +190,7 @@ fn publish(officer: DutyOfficer, request: Request, id: Str, approval: Approval) 
     }
 
     Created(views.release(state.board, release)).respond()
-  })
+  }))
 }
 
 fn publish_draft(

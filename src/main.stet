@@ -2,6 +2,7 @@
 // must always hold, and README.md says what makes sure of each rule.
 
 import cores
+import semaphore
 import settings
 import system
 import server/auth
@@ -15,7 +16,16 @@ import ./draft_routes
 import ./plant_routes
 import ./public_routes
 import ./roles
-import ./state { database }
+import ./state { State, database }
+import ./turns
+
+// A write that waited in the store could make it throw a slow release away.
+claim before saved_state.Store<State>.take_step inside turns.release,
+    turns.between_releases,
+    members.add_admin_from_env,
+    saved_state.run_maintenance {
+  true
+}
 
 fn add_routes(edit router: http.Router<Text>) {
   accounts.add_routes(edit router)
@@ -41,7 +51,7 @@ fn main() {
 
   // Check the settings first, since opening the data may upgrade it, and that can't be undone.
   http_config.validate(host)
-  with saved_state.Store = database.open() {
+  with saved_state.Store = database.open(), turns.Turn = semaphore.Semaphore.new(1) {
     members.add_admin_from_env("ADMIN_NAME", "ADMIN_PASSWORD", database, role: roles.admin)
     cores.each(config.core_count(port), _ => {
       http.serve(

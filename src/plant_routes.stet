@@ -13,6 +13,7 @@ import ./plant { Era, deep_json }
 import ./roles { DutyOfficer, Engineer }
 import ./state { database, releasing }
 import ./timeline { Time }
+import ./turns
 import ./views
 
 // allow(mass-assignment): every field of a Plant is for the duty officer to set.
@@ -35,21 +36,21 @@ fn list_plants(_: Engineer, request: Request, paging: Paging) -> Response {
 fn set_plant(officer: DutyOfficer, request: Request, new: Era) -> Response {
   if new.plant.flaw() is some(flaw) { fail error.bad_request("{flaw.message}", code: "{flaw}") }
 
-  database.write(request, officer.caller, (state, tx) => {
+  turns.release(() => database.write(request, officer.caller, (state, tx) => {
     signature = Signature { officer_id: tx.user_id, at: tx.now }
     release = state.board.set_plant(new.from, new.plant, signature) catch refusal {
       return conflicts.unit_in_outage(refusal)
     }
 
     Created(views.release(state.board, release)).respond()
-  })
+  }))
 }
 
 // `from` is read here, since the library gives 404 for a path that doesn't fit its type.
 fn take_back_plant(officer: DutyOfficer, request: Request, from: Str) -> Response {
   start = parse_time(from)
     else fail error.bad_request("`from` must be an RFC 3339 time, in the years 0 to 9999")
-  database.write(request, officer.caller, (state, tx) => {
+  turns.release(() => database.write(request, officer.caller, (state, tx) => {
     signature = Signature { officer_id: tx.user_id, at: tx.now }
     release = state.board.take_back_plant(start, signature) catch e {
       match e {
@@ -59,7 +60,7 @@ fn take_back_plant(officer: DutyOfficer, request: Request, from: Str) -> Respons
     }
 
     http.json_of(200, views.release(state.board, release))
-  })
+  }))
 }
 
 fn parse_time(text: Str) -> Time? { Time.of(try time.parse(text)) }
