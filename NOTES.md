@@ -85,6 +85,9 @@ None.
 - Sizes: 500 units nested 20 groups deep, 1,000,000,000 kWh/h for a unit, 64 characters in its name,
   4,000 in a wording, 200 items in a bundle, and 10,000 drafts. A plant's or a bundle's JSON may take
   16 MiB, and any other body 256 KiB.
+- The 64 MiB for drafted bundles counts each `proposal` as `GET /drafts/:id` writes it, however it was
+  sent. A rewrite that's no larger than the draft it replaces is never refused for room, even if that
+  draft wasn't a bundle. `full` comes after the 400s and 409s.
 - A release that takes over 25 s or 1 GiB to work out, or over 64 MiB to save, is refused whole, with
   422 or 413, and stays refused. A bulletin can then be shortened in steps, each of which traders
   see. A plant can't be split.

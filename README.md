@@ -86,6 +86,10 @@ a `revise` or a `withdraw`, or one of these, which do what the routes for plants
 
 A bad item, a nested bundle, or two items for one bulletin or for one plant's `from`, gets 400.
 
+Drafted bundles may take 64 MiB together, counted as their proposals' JSON. Saving or rewriting one
+past that gets 507 `full`, and changes nothing. Other drafts don't count, and aren't refused for it.
+Nor is discarding, publishing, or rewriting to something smaller.
+
 - **It's judged by where it ends.** New bulletins are numbered in the list's order. Each item's
   bulletin gets one revision, with its final losses, and any other gets a linked revision only if its
   losses end up different. The release's `cause` is
@@ -254,6 +258,7 @@ only tested.
   writes, and traders' reads go on meanwhile.
 - A release that's too large gets 413, and one that's too slow gets 422, and nothing of it is seen
   or saved. Scripts in test/ drive the built server past both limits.
+- A bundle gets 507 `full` just when it would take the drafted ones past 64 MiB, to the byte.
 - The largest plant, draft and bundle that NOTES.md allows are accepted, and `GET /plants` reads a long
   history back.
 - Ten years of daily plants of 500 wells can be read and changed, and each change goes out by its own

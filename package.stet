@@ -6,8 +6,9 @@ limits src/main.stet
   may read $BACKUP_SENT
   // `including` lets an operator link a subfolder to another disk, which they name in MORE_DATA.
   may edit ($DATA or data) including $MORE_DATA
-  // No other route can read a draft, or publish without taking one.
-  only src/draft_routes, src/state may use src/drafts.stet
+  // No other route can read a draft, or publish without taking one. The store indexes the drafts
+  // for main, which opens it.
+  only src/draft_routes, src/state may use src/drafts.stet except src/drafts.DraftIndexes.add_keys
   only src/draft_routes may use src/board.Board.publish
   only src/plant_routes may use src/board.Board.set_plant, src/board.Board.take_back_plant
   // A route for someone who isn't signed in belongs with the traders' routes, whose proof covers it.

@@ -115,8 +115,9 @@ fn rewrite(
   new = sent.read()
   check_plants(new.proposal)
   turns.between_releases(() => database.write(request, staff, (state, _) => {
-    state.drafts.rewrite(staff, id, new.version, new.proposal)
+    state.drafts.check_version(staff, id, new.version)
     state.board.check(new.proposal) catch rejection { return conflicts.rejected(rejection) }
+    state.drafts.rewrite(staff, id, new.version, new.proposal)
     draft_reply(200, id, state.drafts.get(staff, id))
   }))
 }

@@ -86,6 +86,11 @@ with Server("data") as server:
     server.restart()
     check_full()
 
+    # The other refusals come first.
+    unknown = {"action": "bundle", "items": large["items"][1:] + [well_outage(1, hour(0), hour(1))]}
+    assert server.send("POST", "/drafts", unknown)[0] == 409
+    assert server.send("PUT", f"/drafts/{server.draft(**single)}", {"version": 1, "proposal": unknown})[0] == 409
+
     server.announce(0, 1)
     assert read_as_trader("/capacity")["as_of_release"] == 2
     server.call("DELETE", f"/drafts/{drafts[0]}")
