@@ -94,3 +94,4 @@ None.
 - A release's `published_at` is when work on it began, so traders see a large one some seconds
   later. Other releases wait for it, however long that takes. Other writes and sign-ins wait too, but
   get 503 if they run out of time, or were under way when a release of over 3 s began.
+- A shutdown lets the release that's being worked out finish. Those behind it aren't published.

@@ -12,7 +12,11 @@ pub locked port Turn = semaphore.Semaphore
 // Waits for the releases that came first. Only its own limits can then stop this one, and not the
 // request's deadline, which other callers could use up.
 pub fn release(write: fn() -> Response fails error.Error) -> Response {
-  tasks.uncanceled(forever, () => semaphore.with_permit(Turn, write)) catch tasks.CancelReason(_) {
+  tasks.uncanceled(forever, () => semaphore.with_permit(Turn, () => {
+    // A shutdown can't cancel this either, so it would wait for the whole queue.
+    if http.is_draining() { fail error.unavailable("the server is shutting down") }
+    write()
+  })) catch tasks.CancelReason(_) {
     panic("nothing cancels the wait")
   }
 }
