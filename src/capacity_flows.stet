@@ -105,6 +105,7 @@ fn combined(join: Join, flows: [Flow], span: Span) -> Flow {
   }
 
   if flows.size <= 1 { return flows.first() else :steady(0) }
+  if join is :sum and steady_sum(flows) is some(sum) { return :steady(sum) }
 
   half = flows.size / 2
   (first, second) = (combined(join, flows[..half], span), combined(join, flows[half..], span))
@@ -118,4 +119,23 @@ fn combined(join: Join, flows: [Flow], span: Span) -> Flow {
 
   if first is :steady(a) and second is :steady(b) { return :steady(join.of(a, b, :injection)) }
   :varying(timeline.joined(join, first.periods(span), second.periods(span), span))
+}
+
+// A plant's largest group is usually its wells, in parallel, and halving that is slow.
+fn steady_sum(flows: [Flow]) -> Int? {
+  claim if result is some(sum) {
+    every direction: Direction, at: Moment { sum == rates(flows, direction, at).sum() }
+  }
+
+  var sum = 0
+  for done, flow in flows {
+    invariant every direction: Direction, at: Moment {
+      sum == rates(flows[..done], direction, at).sum()
+    }
+
+    :steady(rate) = flow else return none
+    sum += rate
+  }
+
+  sum
 }
