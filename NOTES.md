@@ -53,7 +53,6 @@ None.
 - A plant is dated. It lasts until the next one's `from`, and replaces one with the same `from`.
   Before the first there's no capacity. Outside a bundle it has no draft, so it shows in the public
   figures at once.
-- Taking a plant back doesn't bring back one that it replaced, with the same `from`.
 - An outage follows its unit's name. While a plant has no unit of that name, an old bulletin causes
   no loss. A unit that changes only its kind, rates or connections hasn't been taken away.
 - A bulletin's `unit_kind` is what its unit first is during the outage, going by the plants after the

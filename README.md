@@ -44,6 +44,29 @@ curl -s $URL/bulletins/1    # 400,000 kWh/h of injection is lost
 curl -s "$URL/capacity?from=2027-04-01T00:00:00Z&to=2027-05-01T00:00:00Z"
 ```
 
+### Copying the data
+
+**A data folder that was cut short after a crash starts with releases missing.** The server can't tell
+that from a write which the crash interrupted, so it only logs a line, and then uses the missing
+releases' numbers again. So never copy the folder of a server that's running or has crashed:
+
+1. If it has crashed, start it once on its own folder.
+2. Note the `as_of_release` of `GET /releases`. Stop the server with SIGTERM, and wait until it has exited.
+3. Copy the whole folder, as with `cp -a data copy`, and compare the two with `diff -r data copy`.
+   After a stop like that it has a `state.end`, by which the server refuses a copy that's cut short.
+4. Start a server on a copy with `DATA_THERE=1`, and check its `as_of_release` before traders can reach it.
+
+### Long histories
+
+There's no limit on the number of plants, but these remain:
+- All plants are kept in memory, and should fit in half of `STET_MEMORY` (by default, the machine's).
+  Ten years of daily plants of 500 wells take 0.3 GB, or 3 GB if each well is inside 16 groups.
+- A read gets 30 s. Reading the capacity for those ten years takes 0.3 s, or 2 s with the groups. If
+  too many such reads are under way, the next may get 429.
+- A release gets 25 s, and its time grows with its outages times the plants that they last through.
+  200 outages through four years of the simpler plants take about 15 s. A change of plant beneath one
+  ten-year outage takes 0.3 s, or 3 s with the groups.
+
 ## Gas days
 
 `curl -s $URL/gas-days/2027-04-02` gives that gas day in whole MWh:
@@ -62,6 +85,8 @@ curl -s "$URL/capacity?from=2027-04-01T00:00:00Z&to=2027-05-01T00:00:00Z"
   by number and without paging. Each has what its losses come to within the day.
 - Each amount is less than 1 MWh from the exact one. They're rounded so that the bulletins add up
   exactly to `unavailable`, which is `full` minus `available`.
+- **Read the day again after any release.** Because of that rounding, a bulletin's amount may move by
+  1 MWh although it has no new revision.
 - The date is written `YYYY-MM-DD`, in the years 2000 to 2999. Any other gets 400 `bad_date`.
 
 ## Bundles
@@ -164,6 +189,7 @@ leave `figures` out, and the draft is published with whatever losses it has by t
 
 When a plant is taken back, the one before it lasts until the next. If there was none before it,
 there's no capacity until the next. That's a change of plant, so it may get `unit_in_outage` too.
+A plant that has been replaced by one with the same `from` isn't kept, so that doesn't bring it back.
 
 `after` is the last number that you've seen, and `cursor` is the `next` of the page before, which
 only the last page lacks. Replies with the same `as_of_release` are from the same state. An error is
@@ -221,6 +247,9 @@ Those don't cover how long a reply takes, the server library's own refusals (as 
 
 **Proved, of the work:** outside a bundle, revising a bulletin works out the later ones' losses again
 only for the times at which its outage has changed. So a new wording works out none of them.
+
+**Proved, of slow releases:** no route writes to the store but through src/turns.stet. That this keeps
+the other writes from spoiling a release is only tested.
 
 **Checked at every change,** which is refused if it fails (src/state.stet):
 - Only a duty officer or an admin changes what's published.
