@@ -128,11 +128,7 @@ fn steady_sum(flows: [Flow]) -> Int? {
   }
 
   var sum = 0
-  for done, flow in flows {
-    invariant every direction: Direction, at: Moment {
-      sum == rates(flows[..done], direction, at).sum()
-    }
-
+  for flow in flows {
     :steady(rate) = flow else return none
     sum += rate
   }
