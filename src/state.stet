@@ -20,9 +20,9 @@ pub fn read_board<T: Copy + Owned>(
   database.read(request, state => reply(state.board))
 }
 
-// For the routes that work out a release. Revising an outage that lasts for years can change
-// thousands of bulletins, and they all have to be saved in one change. A change of plant has
-// the same limits by its own route as in a bundle.
+// For the routes that work out a release or hold a bundle. Revising an outage that lasts for years
+// can change thousands of bulletins, and they all have to be saved in one change. A change of plant
+// has the same limits by its own route as in a bundle.
 pub const releasing = http.Options { cpu: 25s, memory: 1 << 30 }
 
 pub State is saved_state.Stored {
