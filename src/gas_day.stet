@@ -13,7 +13,7 @@ pub fn span(day: GasDay) -> Span {
   Span { from: start(day), to: start(next) }
 }
 
-// Rule 15 of NOTES.md.
+// Rule 10 of NOTES.md.
 pub proof fn days_follow_on(day: GasDay, next: GasDay) {
   require day.plus_days(1) == next
   claim span(day).to == span(next).from

@@ -1,4 +1,4 @@
-// What a gas day's amounts mean, and rules 13 and 14 of NOTES.md.
+// What a gas day's amounts mean, and rules 1, 2 and 9 of NOTES.md for them.
 part of views
 
 spec fn energy_in(periods: [Period], span: Span, direction: Direction) -> Int {
