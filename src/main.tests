@@ -1,7 +1,6 @@
 // These tests run the real server on a simulated network, disk and clock.
 import json
 import tasks
-import time
 import server/access_test { Customer }
 import server/request_search
 import server/scenarios { Reply, TestClient, anonymous, as_user, day, kill, start, wait }
@@ -15,7 +14,7 @@ import ./model {
 }
 import ./plant { Era, Plant }
 import ./samples {
-  Layout, april, day_of, outage, period, plant_json, plant_of, readme_plant, small_plant,
+  Layout, april, day_of, outage, period, plant_json, plant_of, readme_plant, small_plant, time_of,
 }
 import ./timeline { Timeline }
 import ./views { BulletinPage, GasDayView, ReleaseView, RevisionView }
@@ -24,24 +23,29 @@ fn with_server(scene: fn()) {
   scenarios.run(main, settings: ["ADMIN_NAME=ada", "ADMIN_PASSWORD=ada password"], scene)
 }
 
+fn restart() {
+  kill()
+  start([])
+}
+
 fn log_in(name: Str) -> TestClient {
   as_user(name)
     .with_login(anonymous().post("/login", "name={name}&password={name}+password", :form))
 }
 
-fn set_plant(officer: TestClient, from_day: Int, plant: Str = plant_json) -> Reply {
-  officer.post("/plants", "\{\"from\":\"{april(from_day)}\",\"plant\":{plant}}")
+fn set_plant(officer: TestClient, from: Moment, plant: Str = plant_json) -> Reply {
+  officer.post("/plants", "\{\"from\":\"{from}\",\"plant\":{plant}}")
 }
 
 test "a plant is refused if it's flawed, or comes from a stranger" with scenarios {
   with_server(() => {
     ada = log_in("ada")
-    expect set_plant(anonymous(), 1).status() == 401
-    expect set_plant(ada, 1, plant_json.replace("900", "0")).status() == 400
+    expect set_plant(anonymous(), april(1)).status() == 401
+    expect set_plant(ada, april(1), plant_json.replace("900", "0")).status() == 400
 
-    misspelled = set_plant(ada, 1, plant_json.replace(`"D1", "rate"`, `"d1", "rate"`))
+    misspelled = set_plant(ada, april(1), plant_json.replace(`"D1", "rate"`, `"d1", "rate"`))
     expect misspelled.status() == 400 and misspelled.text_at("error") == "unlisted_unit"
-    expect set_plant(ada, 1).status() == 201
+    expect set_plant(ada, april(1)).status() == 201
     expect ada.get("/plants").json_at("plants")
       == json.encode_deep([Era { from: april(1), plant: small_plant() }])
   })
@@ -59,14 +63,14 @@ test "an admin adds, promotes and dismisses staff" with scenarios {
     expect add_staff(ada, "emil", "admin").status() == 409
 
     emil = log_in("emil")
-    expect set_plant(emil, 1).status() == 403
+    expect set_plant(emil, april(1)).status() == 403
     expect ada.put("/staff/{id}/role", `{"role":"duty_officer"}`).status() == 204
-    expect set_plant(emil, 1).status() == 201
+    expect set_plant(emil, april(1)).status() == 201
     expect add_staff(emil, "eve", "engineer").status() == 403
     expect ada.get("/staff").int_at("staff.size") == 2
 
     expect ada.delete("/staff/{id}").status() == 204
-    expect set_plant(emil, 1).status() == 401
+    expect set_plant(emil, april(1)).status() == 401
 
     staff = ada.get("/staff")
     expect staff.int_at("staff.size") == 1 and staff.text_at("staff.0.role") == "admin"
@@ -84,13 +88,19 @@ test "a new password ends the old sessions" with scenarios {
   })
 }
 
-// Describes the plant, and returns an engineer and a duty officer.
-fn open_site(from_day: Int = 1, plant: Str = plant_json) -> (TestClient, TestClient) {
+// The plant that a test begins with.
+table Opening | plant: Str   | from: Moment {
+  small       | plant_json   | april(1)
+  readme      | readme_plant | time_of("2027-01-01T06:00:00+01:00")
+}
+
+// Publishes the plant as release 1, and returns an engineer and a duty officer.
+fn open_site(opening: Opening = :small) -> (TestClient, TestClient) {
   ada = log_in("ada")
   _ = add_staff(ada, "emil", "engineer")
   _ = add_staff(ada, "olga", "duty_officer")
   olga = log_in("olga")
-  expect set_plant(olga, from_day, plant).status() == 201
+  expect set_plant(olga, opening.from, opening.plant).status() == 201
   (log_in("emil"), olga)
 }
 
@@ -114,8 +124,10 @@ fn withdrawal(number: Int, revision: Int) -> Text {
 
 fn draft(staff: TestClient, proposal: Str) -> Text { staff.post("/drafts", proposal).text_at("id") }
 
-fn publish_draft(officer: TestClient, id: Str, version: Int = 1) -> Reply {
-  officer.post("/drafts/{id}/publish", "\{\"version\":{version}}")
+fn publish_draft(officer: TestClient, id: Str, version: Int = 1, figures: Str? = none) -> Reply {
+  var approval = json.object().put("version", version)
+  if figures is some(approved) { approval = approval.put("figures", approved) }
+  officer.post("/drafts/{id}/publish", approval.finish())
 }
 
 fn rewrite_draft(staff: TestClient, id: Str, proposal: Str, version: Int = 1) -> Reply {
@@ -131,9 +143,9 @@ test "an officer publishes just the version of a draft that they read, and only 
   with_server(() => {
     (emil, olga) = open_site()
     id = draft(emil, announcement(outage("K1", 2, 5)))
-    rewrite = "\{\"version\":1,\"proposal\":{announcement(outage("K2", 2, 5))}}"
-    expect emil.put("/drafts/{id}", rewrite).int_at("version") == 2
-    expect emil.put("/drafts/{id}", rewrite).text_at("error") == "draft_changed"
+    rewritten = announcement(outage("K2", 2, 5))
+    expect rewrite_draft(emil, id, rewritten).int_at("version") == 2
+    expect rewrite_draft(emil, id, rewritten).text_at("error") == "draft_changed"
     expect olga.get("/drafts/{id}").text_at("proposal.outage.unit") == "K2"
 
     expect publish_draft(emil, id, 2).status() == 403
@@ -225,13 +237,12 @@ test "an old revision reads as it did, after new plants, a revision and a restar
 
     wait(1h)
     for layout in [Layout.k2_as_dryer, :two_trains] {
-      expect set_plant(olga, 1, json.encode_deep(plant_of(layout))).status() == 201
+      expect set_plant(olga, april(1), json.encode_deep(plant_of(layout))).status() == 201
     }
 
     publish(olga, correction(1, 1, outage("W1", 3, 9)))
-    expect set_plant(olga, 1, json.encode_deep(plant_of(:without_k2))).status() == 201
-    kill()
-    start([])
+    expect set_plant(olga, april(1), json.encode_deep(plant_of(:without_k2))).status() == 201
+    restart()
     expect anonymous().get("/bulletins/1").int_at("revision") == 5
     expect anonymous().get("/bulletins/1/revisions/1").body
       == original.replace(`"outage"`, `"superseded_by":{"number":1,"revision":2},"outage"`)
@@ -270,7 +281,7 @@ test "no route's reply has to grow with the site's history" with scenarios {
     publish(olga, announcement(outage("K1", 2, 5)))
     var sizes = Map<Text, Int>()
     for from_day in 2..5 {
-      expect set_plant(olga, from_day).status() == 201
+      expect set_plant(olga, april(from_day)).status() == 201
       publish(olga, announcement(outage("K1", 2, 5)))
       for _ in 0..2 { _ = draft(emil, announcement(outage("K2", 2, 5))) }
       for (method, path) in scenarios.served_routes() {
@@ -289,7 +300,7 @@ test "a preview shows what publishing would, and publishes nothing" with scenari
     publish(olga, announcement(outage("K2", 4, 7)))
     id = draft(emil, correction(1, 1, outage("K1", 4, 5)))
 
-    preview = emil.get("/drafts/{id}/preview")
+    preview = preview_of(emil, id)
     expect preview.int_at("revisions.size") == 2
     expect preview.json_at("capacity.available") == json.encode([period(4, 5, 0, 900)])
     expect anonymous().get("/releases").int_at("as_of_release") == 3
@@ -311,12 +322,11 @@ fn nested_plant(depth: Int) -> Text {
 test "the deepest plant can be read back after a restart" with scenarios {
   with_server(() => {
     ada = log_in("ada")
-    expect set_plant(ada, 1, nested_plant(21)).text_at("error") == "too_deep"
-    expect set_plant(ada, 1, nested_plant(5000)).status() == 400
-    expect set_plant(ada, 1, nested_plant(20)).status() == 201
+    expect set_plant(ada, april(1), nested_plant(21)).text_at("error") == "too_deep"
+    expect set_plant(ada, april(1), nested_plant(5000)).status() == 400
+    expect set_plant(ada, april(1), nested_plant(20)).status() == 201
 
-    kill()
-    start([])
+    restart()
     expect ada.get("/plants").int_at("plants.size") == 1
   })
 }
@@ -329,7 +339,7 @@ test "no trader can tell that there are drafts" with scenarios {
     (emil, olga) = open_site()
     publish(olga, announcement(outage("K1", 2, 5)))
     _ = worlds.secretly(owner: emil, outsiders: [anonymous()], () => {
-      _ = emil.get("/drafts/{draft(emil, withdrawal(1, 1))}/preview")
+      _ = preview_of(emil, draft(emil, withdrawal(1, 1)))
       emil.post("/drafts", announcement(outage("W1", 1, 9)))
     })
 
@@ -360,7 +370,7 @@ fn draft_in_secret(
 ) -> Reply {
   kept = emil.post("/drafts", correction(1, 2, outage("K1", 1, 9)))
   id = kept.text_at("id")
-  expect emil.get("/drafts/{id}/preview").int_at("revisions.size") == 2
+  expect preview_of(emil, id).int_at("revisions.size") == 2
   match drafting {
     :revision => {}
     :rewritten => {
@@ -374,7 +384,7 @@ fn draft_in_secret(
     :refused_version => expect publish_draft(olga, id, 2).text_at("error") == "draft_changed"
     :refused_outdated => expect publish_draft(olga, outdated_id).text_at("error") == "outdated"
     :refused_figures => {
-      refused = olga.post("/drafts/{id}/publish", `{"version":1,"figures":"x"}`)
+      refused = publish_draft(olga, id, figures: "x")
       expect refused.text_at("error") == "figures_changed"
     }
     :refused_draft => {
@@ -385,13 +395,13 @@ fn draft_in_secret(
       items = [
         announcement(outage("W2", 1, 9)),
         withdrawal(2, 1),
-        plant_item(3, plant_json.replace("900", "700")),
+        plant_item(april(3), plant_json.replace("900", "700")),
       ]
       expect rewrite_draft(emil, id, bundle(items)).status() == 200
       expect preview_of(emil, id).int_at("revisions.size") == 2
-      refused = olga.post("/drafts/{id}/publish", `{"version":2,"figures":"x"}`)
+      refused = publish_draft(olga, id, 2, figures: "x")
       expect refused.text_at("error") == "figures_changed"
-      expect emil.post("/drafts", bundle(items + [take_back_item(4)])).int_at("item") == 4
+      expect emil.post("/drafts", bundle(items + [take_back_item(april(4))])).int_at("item") == 4
     }
   }
 
@@ -420,7 +430,7 @@ test "no trader can tell that a draft was revising a bulletin, or was rewritten,
     }
 
     publish(olga, announcement(outage("D1", 3, 8, 50)))
-    expect set_plant(olga, 5, json.encode_deep(plant_of(:two_trains))).status() == 201
+    expect set_plant(olga, april(5), json.encode_deep(plant_of(:two_trains))).status() == 201
     publish(olga, withdrawal(1, 2))
     worlds.also_get([
       "/bulletins/1", "/bulletins/2", "/bulletins/3", "/bulletins/4", "/bulletins/1/revisions/3",
@@ -480,12 +490,12 @@ test "a draft that's rewritten while it's being published goes out as it was rea
   with_server(() => {
     (emil, olga) = open_site()
     id = draft(emil, announcement(outage("K1", 2, 5)))
-    rewrite = "\{\"version\":1,\"proposal\":{announcement(outage("K2", 2, 5))}}"
+    rewritten = announcement(outage("K2", 2, 5))
     statuses = simulate(only: [], () => tasks.map_index(2, i => {
       if i == 0 {
         publish_draft(olga, id).status()
       } else {
-        emil.put("/drafts/{id}", rewrite).status()
+        rewrite_draft(emil, id, rewritten).status()
       }
     }))
 
@@ -523,18 +533,19 @@ fn set_up_staff(name: Str) -> Customer {
   spare = add_staff(ada, "{name}2", "duty_officer").text_at("id")
   _ = ada.put("/staff/{spare}/role", `{"role":"engineer"}`)
   officer = log_in(name)
-  for from_day in [1, 3, 6] { _ = set_plant(officer, from_day) }
-  _ = take_back(officer, 6)
+  for from_day in [1, 3, 6] { _ = set_plant(officer, april(from_day)) }
+  _ = take_back(officer, april(6))
 
   first = publish_draft(officer, draft(officer, announcement(outage("K1", 2, 5))))
   number = first.int_at("revisions.0.number")
   publish(officer, announcement(outage("K2", 4, 7)))
   id = draft(officer, withdrawal(number, 1))
-  _ = officer.put(
-    "/drafts/{id}",
-    "\{\"version\":1,\"proposal\":{correction(number, 1, outage("W1", 1, 9))}}",
-  )
-  items = [plant_item(8, plant_json), take_back_item(3), announcement(outage("D1", 2, 9))]
+  _ = rewrite_draft(officer, id, correction(number, 1, outage("W1", 1, 9)))
+  items = [
+    plant_item(april(8), plant_json),
+    take_back_item(april(3)),
+    announcement(outage("D1", 2, 9)),
+  ]
   _ = preview_of(officer, draft(officer, bundle(items + [withdrawal(number, 1)])))
   Customer { people: [officer, log_in("{name}2"), ada] }
 }
@@ -575,7 +586,7 @@ test "an outage and a query may run to the very end of the year 9999" with scena
 test "a plant from long ago revises today's bulletins" with scenarios {
   with_server(() => {
     ada = log_in("ada")
-    long_ago = -40 * 365
+    long_ago = april(-40 * 365)
     _ = set_plant(ada, long_ago)
     publish(ada, announcement(outage("D1", 2, 5)))
 
@@ -596,33 +607,31 @@ test "a list of bulletins with no end has those of the far future" with scenario
   })
 }
 
-fn open_readme_site() -> (TestClient, TestClient) { open_site(day_of("2027-01-01"), readme_plant) }
-
 fn last_release() -> Int { anonymous().get("/releases").int_at("as_of_release") }
 
 test "a unit can't be renamed until its outage has ended" with scenarios {
   with_server(() => {
-    (_, olga) = open_readme_site()
+    (_, olga) = open_site(:readme)
     publish(olga, announcement(outage("D1", 1, 11)))
     renamed = readme_plant.replace("D1", "D1a")
 
-    refused = set_plant(olga, 5, renamed)
+    refused = set_plant(olga, april(5), renamed)
     expect refused.status() == 409 and refused.text_at("error") == "unit_in_outage"
     expect refused.text_at("message").contains("bulletin 1")
     expect refused.text_at("message").contains("D1")
     expect last_release() == 2 and olga.get("/plants").int_at("plants.size") == 1
 
-    accepted = set_plant(olga, 11, renamed)
+    accepted = set_plant(olga, april(11), renamed)
     expect accepted.status() == 201 and accepted.json_at("revisions") == "[]"
   })
 }
 
 test "an outage can't overrun its unit's renaming, or begin before it" with scenarios {
   with_server(() => {
-    (emil, olga) = open_readme_site()
+    (emil, olga) = open_site(:readme)
     publish(olga, announcement(outage("D1", 1, 11)))
     early_draft = draft(emil, correction(1, 1, outage("D1", 1, 15)))
-    expect set_plant(olga, 11, readme_plant.replace("D1", "D1a")).status() == 201
+    expect set_plant(olga, april(11), readme_plant.replace("D1", "D1a")).status() == 201
 
     for reply in [
       emil.post("/drafts", correction(1, 1, outage("D1", 1, 15))),
@@ -639,7 +648,7 @@ test "an outage can't overrun its unit's renaming, or begin before it" with scen
 
 test "renaming a unit during its outage in four releases never shows it as back" with scenarios {
   with_server(() => {
-    (_, olga) = open_readme_site()
+    (_, olga) = open_site(:readme)
     publish(olga, announcement(outage("D1", 1, 11)))
     (listed, rated) =
       (`{"name": "D1", "kind": "dryer"}`, `{"unit": {"name": "D1", "rate": 900000}}`)
@@ -649,10 +658,10 @@ test "renaming a unit during its outage in four releases never shows it as back"
 
     for step in 1..=4 {
       match step {
-        1 => expect set_plant(olga, 5, both).status() == 201
+        1 => expect set_plant(olga, april(5), both).status() == 201
         2 => publish(olga, announcement(outage("D1a", 5, 11)))
         3 => publish(olga, correction(1, 1, outage("D1", 1, 5)))
-        else => expect set_plant(olga, 5, readme_plant.replace("D1", "D1a")).status() == 201
+        else => expect set_plant(olga, april(5), readme_plant.replace("D1", "D1a")).status() == 201
       }
 
       expect anonymous().get("/capacity?from={april(1)}&to={april(11)}").json_at("available")
@@ -663,13 +672,13 @@ test "renaming a unit during its outage in four releases never shows it as back"
 
 test "a plant and an outage of a unit that it drops can't both get through" with scenarios {
   with_server(() => {
-    (emil, olga) = open_readme_site()
+    (emil, olga) = open_site(:readme)
     id = draft(emil, announcement(outage("D1", 6, 11)))
     statuses = simulate(only: [], () => tasks.map_index(2, i => {
       if i == 0 {
         publish_draft(olga, id).status()
       } else {
-        set_plant(olga, 5, readme_plant.replace("D1", "D1a")).status()
+        set_plant(olga, april(5), readme_plant.replace("D1", "D1a")).status()
       }
     }))
 
@@ -679,26 +688,23 @@ test "a plant and an outage of a unit that it drops can't both get through" with
 
 test "a draft or a withdrawn bulletin doesn't keep its unit in the plant" with scenarios {
   with_server(() => {
-    (emil, olga) = open_readme_site()
+    (emil, olga) = open_site(:readme)
     publish(olga, announcement(outage("D1", 1, 11)))
     publish(olga, withdrawal(1, 1))
     _ = draft(emil, announcement(outage("D1", 1, 11)))
-    expect set_plant(olga, 5, readme_plant.replace("D1", "D1a")).status() == 201
+    expect set_plant(olga, april(5), readme_plant.replace("D1", "D1a")).status() == 201
   })
 }
 
 fn preview_of(staff: TestClient, id: Str) -> Reply { staff.get("/drafts/{id}/preview") }
 
 fn approve(officer: TestClient, id: Str, preview: Reply) -> Reply {
-  approval = json.object()
-    .put("version", preview.int_at("version"))
-    .put("figures", preview.text_at("figures"))
-  officer.post("/drafts/{id}/publish", approval.finish())
+  publish_draft(officer, id, preview.int_at("version"), preview.text_at("figures"))
 }
 
 test "a draft is refused if its losses aren't the ones that were approved" with scenarios {
   with_server(() => {
-    (emil, olga) = open_readme_site()
+    (emil, olga) = open_site(:readme)
     id = draft(emil, announcement(outage("K1", 1, 8)))
     first = preview_of(olga, id)
     expect first.json_at("revisions.0.losses") == json.encode([period(1, 8, 400_000, 0)])
@@ -717,12 +723,11 @@ test "a draft is refused if its losses aren't the ones that were approved" with 
 test "approved figures outlast a restart, and a release that only changes the number"
     with scenarios {
   with_server(() => {
-    (emil, olga) = open_readme_site()
+    (emil, olga) = open_site(:readme)
     id = draft(emil, announcement(outage("K1", 1, 8)))
     preview = preview_of(olga, id)
     publish(olga, announcement(outage("D1", 1, 8)))
-    kill()
-    start([])
+    restart()
 
     expect approve(olga, id, preview).json_at("revisions") == `[{"number":2,"revision":1}]`
     expect anonymous().get("/bulletins/2").json_at("losses")
@@ -732,7 +737,7 @@ test "approved figures outlast a restart, and a release that only changes the nu
 
 test "a draft is refused if it would bring a linked revision that wasn't approved" with scenarios {
   with_server(() => {
-    (emil, olga) = open_readme_site()
+    (emil, olga) = open_site(:readme)
     for unit in ["K1", "K2"] { publish(olga, announcement(outage(unit, 1, 8))) }
     id = draft(emil, withdrawal(1, 1))
     preview = preview_of(olga, id)
@@ -798,9 +803,7 @@ test "of two approvals at once that change each other's figures, just one goes o
   })
 }
 
-fn take_back(officer: TestClient, from_day: Int) -> Reply {
-  officer.delete("/plants/{april(from_day)}")
-}
+fn take_back(officer: TestClient, from: Moment) -> Reply { officer.delete("/plants/{from}") }
 
 fn readme_plant_with_k2(rate: Int) -> Text {
   readme_plant.replace(`"K2", "rate": 600000`, "\"K2\", \"rate\": {rate}")
@@ -808,10 +811,11 @@ fn readme_plant_with_k2(rate: Int) -> Text {
 
 test "a plant with a mistyped date is taken back, and the one before it lasts" with scenarios {
   with_server(() => {
-    (_, olga) = open_readme_site()
+    (_, olga) = open_site(:readme)
     trader = anonymous()
-    expect set_plant(olga, day_of("2028-06-01"), readme_plant_with_k2(300_000)).status() == 201
-    expect set_plant(olga, day_of("2027-09-01"), readme_plant_with_k2(350_000)).status() == 201
+    (mistyped, meant) = (time_of("2028-06-01T00:00:00Z"), time_of("2027-09-01T00:00:00Z"))
+    expect set_plant(olga, mistyped, readme_plant_with_k2(300_000)).status() == 201
+    expect set_plant(olga, meant, readme_plant_with_k2(350_000)).status() == 201
     (july, august) = (day_of("2028-07-01"), day_of("2028-08-01"))
     publish(olga, announcement(outage("K2", july, july + 7)))
     second_release = trader.get("/releases/2").body
@@ -835,13 +839,13 @@ test "a plant with a mistyped date is taken back, and the one before it lasts" w
 test "only an officer takes a plant back, and not while a unit that it added is out"
     with scenarios {
   with_server(() => {
-    (emil, olga) = open_readme_site()
+    (emil, olga) = open_site(:readme)
     (listed, rated) =
       (`{"name": "K2", "kind": "compressor"}`, `{"unit": {"name": "K2", "rate": 600000}}`)
     with_k3 = readme_plant
       .replace(listed, "{listed}, {listed.replace("K2", "K3")}")
       .replace(rated, "{rated}, {rated.replace("K2", "K3")}")
-    (may, june) = (day_of("2027-05-01"), day_of("2027-06-01"))
+    (may, june) = (time_of("2027-05-01T00:00:00Z"), day_of("2027-06-01"))
     expect set_plant(olga, may, with_k3).status() == 201
     publish(olga, announcement(outage("K3", june, june + 7)))
 
@@ -876,10 +880,9 @@ test "a plant is taken back by its exact time, however that's written" with scen
 test "once the first plant is taken back, there's no capacity until the next" with scenarios {
   with_server(() => {
     (_, olga) = open_site()
-    _ = set_plant(olga, 5)
-    expect take_back(olga, 1).status() == 200
-    kill()
-    start([])
+    _ = set_plant(olga, april(5))
+    expect take_back(olga, april(1)).status() == 200
+    restart()
     expect olga.get("/plants").int_at("plants.size") == 1
     expect anonymous().get("/capacity?from={april(1)}&to={april(9)}").json_at("full")
       == json.encode([period(1, 5, 0, 0), period(5, 9, 1000, 900)])
@@ -912,7 +915,7 @@ fn ids_in(release: Reply) -> List<(Int, Int)> {
 
 test "a shutdown is drafted, previewed and published as one bundle" with scenarios {
   with_server(() => {
-    (emil, olga) = open_readme_site()
+    (emil, olga) = open_site(:readme)
     id = draft(emil, shutdown())
     expect emil.get("/drafts/{id}").json_at("proposal") == shutdown()
     preview = preview_of(emil, id)
@@ -932,7 +935,7 @@ test "a shutdown is drafted, previewed and published as one bundle" with scenari
 
 test "a shutdown is moved by a week with one revision of each bulletin" with scenarios {
   with_server(() => {
-    (emil, olga) = open_readme_site()
+    (emil, olga) = open_site(:readme)
     publish(olga, shutdown())
     units: List<(Int, Text)> = [(4, "D1"), (3, "W1"), (2, "K2"), (1, "K1")]
     id = draft(
@@ -950,15 +953,14 @@ test "a shutdown is moved by a week with one revision of each bulletin" with sce
     expect bulletins.all(view => view.reason is :revised)
     expect bulletins.map(view => view.losses) == shutdown_losses(8)
 
-    kill()
-    start([])
+    restart()
     expect current_bulletins() == bulletins and anonymous().get("/releases/3").body == release.body
   })
 }
 
 test "a bundle links just the bulletins whose losses end up different" with scenarios {
   with_server(() => {
-    (_, olga) = open_readme_site()
+    (_, olga) = open_site(:readme)
     for each_outage in [outage("K1", 1, 8), outage("K1", 8, 15), outage("K2", 1, 15)] {
       publish(olga, announcement(each_outage))
     }
@@ -979,7 +981,7 @@ test "a bundle links just the bulletins whose losses end up different" with scen
 
 test "a bundle is refused whole for its first item that can't go out" with scenarios {
   with_server(() => {
-    (emil, olga) = open_readme_site()
+    (emil, olga) = open_site(:readme)
     publish(olga, announcement(outage("K1", 1, 8)))
     items = [announcement(outage("D1", 1, 8)), correction(1, 1, outage("K1", 2, 9))]
     id = draft(emil, bundle(items))
@@ -988,7 +990,7 @@ test "a bundle is refused whole for its first item that can't go out" with scena
     for reply in [
       preview_of(olga, id),
       publish_draft(olga, id),
-      olga.post("/drafts/{id}/publish", `{"version":1,"figures":"x"}`),
+      publish_draft(olga, id, figures: "x"),
       rewrite_draft(emil, id, bundle(items + [announcement(outage("K9", 1, 8))])),
     ] {
       expect reply.status() == 409 and reply.text_at("error") == "outdated"
@@ -1008,11 +1010,11 @@ test "a bundle is refused whole for its first item that can't go out" with scena
 
 test "a bundle that makes no sense is refused" with scenarios {
   with_server(() => {
-    (emil, olga) = open_readme_site()
+    (emil, olga) = open_site(:readme)
     good = announcement(outage("K1", 1, 8))
     publish(olga, good)
     id = draft(emil, bundle(List.filled(200, good)))
-    june = day_of("2027-06-01")
+    june = time_of("2027-06-01T00:00:00Z")
     for proposal in [
       bundle([]),
       bundle(List.filled(201, good)),
@@ -1021,8 +1023,8 @@ test "a bundle that makes no sense is refused" with scenarios {
       bundle([withdrawal(1, 1), good, withdrawal(1, 2)]),
       bundle([good, good.replace("Overhaul", " ")]),
       bundle([good.replace("available_percent", "percent")]),
-      plant_item(5),
-      take_back_item(day_of("2027-01-01")),
+      plant_item(april(5)),
+      take_back_item(Opening.readme.from),
       bundle([plant_item(june), plant_item(june).replace("00:00:00.000Z", "02:00:00+02:00")]),
       bundle([plant_item(june), take_back_item(june)]),
       bundle([plant_item(june, readme_plant.replace(`"D1", "rate"`, `"d1", "rate"`))]),
@@ -1038,7 +1040,7 @@ test "a bundle that makes no sense is refused" with scenarios {
 
 test "only a bundle may be larger than other bodies" with scenarios {
   with_server(() => {
-    (emil, _) = open_readme_site()
+    (emil, _) = open_site(:readme)
     good = announcement(outage("K1", 1, 8))
     id = draft(emil, good)
     padding = " ".repeat(256 << 10)
@@ -1058,26 +1060,24 @@ test "only a bundle may be larger than other bodies" with scenarios {
   })
 }
 
-fn plant_item(from_day: Int, plant: Str = readme_plant) -> Text {
-  "\{\"action\":\"set_plant\",\"from\":\"{april(from_day)}\",\"plant\":{plant}}"
+fn plant_item(from: Moment, plant: Str = readme_plant) -> Text {
+  "\{\"action\":\"set_plant\",\"from\":\"{from}\",\"plant\":{plant}}"
 }
 
-fn take_back_item(from_day: Int) -> Text {
-  "\{\"action\":\"take_back_plant\",\"from\":\"{april(from_day)}\"}"
-}
+fn take_back_item(from: Moment) -> Text { "\{\"action\":\"take_back_plant\",\"from\":\"{from}\"}" }
 
 // README.md's way to rename D1 in mid-outage, if that's bulletin 1.
 fn renaming() -> List<Text> {
   [
     announcement(outage("D1a", 5, 11)),
     correction(1, 1, outage("D1", 1, 5)),
-    plant_item(5, readme_plant.replace("D1", "D1a")),
+    plant_item(april(5), readme_plant.replace("D1", "D1a")),
   ]
 }
 
 test "a bundle renames a unit during its outage" with scenarios {
   with_server(() => {
-    (emil, olga) = open_readme_site()
+    (emil, olga) = open_site(:readme)
     publish(olga, announcement(outage("D1", 1, 11)))
     items = renaming()
     refused = emil.post("/drafts", bundle([items[0], items[2]]))
@@ -1104,15 +1104,15 @@ test "a bundle renames a unit during its outage" with scenarios {
 
 test "a bundle undoes a renaming, if it names the plant's time rightly" with scenarios {
   with_server(() => {
-    (emil, olga) = open_readme_site()
+    (emil, olga) = open_site(:readme)
     publish(olga, announcement(outage("D1", 1, 11)))
     publish(olga, bundle(renaming()))
     rest = [withdrawal(2, 1), correction(1, 2, outage("D1", 1, 11))]
-    refused = emil.post("/drafts", bundle([take_back_item(6)] + rest))
+    refused = emil.post("/drafts", bundle([take_back_item(april(6))] + rest))
     expect refused.status() == 409 and refused.text_at("error") == "unknown_plant"
     expect refused.int_at("item") == 1
 
-    id = draft(emil, bundle([take_back_item(5)] + rest))
+    id = draft(emil, bundle([take_back_item(april(5))] + rest))
     expect publish_draft(olga, id).int_at("release") == 4
     expect emil.get("/plants").int_at("plants.size") == 1
     expect current_bulletins().map(view => (view.number, view.losses))
@@ -1123,16 +1123,16 @@ test "a bundle undoes a renaming, if it names the plant's time rightly" with sce
 test "a bundle with a plant item is refused if the full capacity isn't what was approved"
     with scenarios {
   with_server(() => {
-    (emil, olga) = open_readme_site()
+    (emil, olga) = open_site(:readme)
     (may, june) = (day_of("2027-05-01"), day_of("2027-06-01"))
-    expect set_plant(olga, june, readme_plant_with_k2(300_000)).status() == 201
-    id = draft(emil, bundle([take_back_item(june)]))
+    expect set_plant(olga, april(june), readme_plant_with_k2(300_000)).status() == 201
+    id = draft(emil, bundle([take_back_item(april(june))]))
     first = preview_of(olga, id)
     expect first.json_at("revisions") == "[]"
     expect first.json_at("capacity.full")
       == json.encode([period(june, june + 365, 1_000_000, 900_000)])
 
-    expect set_plant(olga, may, readme_plant_with_k2(350_000)).status() == 201
+    expect set_plant(olga, april(may), readme_plant_with_k2(350_000)).status() == 201
     refused = approve(olga, id, first)
     expect refused.status() == 409 and refused.text_at("error") == "figures_changed"
 
@@ -1147,68 +1147,67 @@ test "a bundle with a plant item is refused if the full capacity isn't what was 
 test "a bundle's figures cover no capacity but the full, and that only with a plant item"
     with scenarios {
   with_server(() => {
-    (emil, olga) = open_readme_site()
+    (emil, olga) = open_site(:readme)
     plain = draft(emil, bundle([announcement(outage("D1", 1, 8))]))
     preview = preview_of(olga, plain)
-    expect set_plant(olga, 3, readme_plant_with_k2(300_000)).status() == 201
+    expect set_plant(olga, april(3), readme_plant_with_k2(300_000)).status() == 201
     expect approve(olga, plain, preview).status() == 201
 
-    with_plant = draft(emil, bundle([plant_item(3, readme_plant_with_k2(300_000))]))
+    with_plant = draft(emil, bundle([plant_item(april(3), readme_plant_with_k2(300_000))]))
     plant_preview = preview_of(olga, with_plant)
     publish(olga, announcement(outage("K1", 4, 8)))
     expect approve(olga, with_plant, plant_preview).status() == 201
   })
 }
 
-// Opens the site with README.md's plant, and drafts a bundle that cuts K2 from 11 January 2027.
+const january_11 = time_of("2027-01-11T05:00:00Z")
+const next_march = time_of("2028-03-01T05:00:00Z")
+
+// Opens README.md's site, and drafts a bundle that cuts K2 from 11 January 2027.
 fn draft_the_cut() -> (TestClient, Text) {
-  ada = open_gas_site()
-  cut = plant_item(1, readme_plant_with_k2(100_000))
-  (ada, draft(ada, bundle([cut.replace("{april(1)}", "{morning("2027-01-11")}")])))
+  (emil, olga) = open_site(:readme)
+  (olga, draft(emil, bundle([plant_item(january_11, readme_plant_with_k2(100_000))])))
 }
 
-fn morning(date: Str) -> Moment { april(day_of(date)) + 5h }
-
 fn full_injection_on(date: Str) -> Int {
-  anonymous().get("/capacity?from={morning(date)}").int_at("full.0.injection")
+  anonymous().get("/capacity?from={date}T05:00:00Z").int_at("full.0.injection")
 }
 
 test "approved figures don't replace a plant that was posted after the preview" with scenarios {
   with_server(() => {
-    (ada, id) = draft_the_cut()
-    first = preview_of(ada, id)
-    set_plant_at(ada, morning("2027-01-11"), readme_plant_with_k2(300_000))
+    (olga, id) = draft_the_cut()
+    first = preview_of(olga, id)
+    expect set_plant(olga, january_11, readme_plant_with_k2(300_000)).status() == 201
 
-    refused = approve(ada, id, first)
+    refused = approve(olga, id, first)
     expect refused.status() == 409 and refused.text_at("error") == "figures_changed"
     expect full_injection_on("2027-01-12") == 900_000
 
-    second = preview_of(ada, id)
+    second = preview_of(olga, id)
     expect first.json_at("plant_changes")
       == `[{"from":"2027-01-11T05:00:00.000Z","replaces":false}]`
     expect second.json_at("plant_changes")
       == `[{"from":"2027-01-11T05:00:00.000Z","replaces":true}]`
-    expect approve(ada, id, second).status() == 201 and full_injection_on("2027-01-12") == 700_000
+    expect approve(olga, id, second).status() == 201 and full_injection_on("2027-01-12") == 700_000
   })
 }
 
 test "approved figures don't let a plant last longer than its preview showed" with scenarios {
   with_server(() => {
-    (ada, id) = draft_the_cut()
-    set_plant_at(ada, morning("2028-03-01"), readme_plant)
-    first = preview_of(ada, id)
-    expect ada.delete("/plants/{morning("2028-03-01")}").status() == 200
+    (olga, id) = draft_the_cut()
+    expect set_plant(olga, next_march, readme_plant).status() == 201
+    first = preview_of(olga, id)
+    expect take_back(olga, next_march).status() == 200
 
-    refused = approve(ada, id, first)
+    refused = approve(olga, id, first)
     expect refused.status() == 409 and refused.text_at("error") == "figures_changed"
     expect gas_day_of("2028-04-01").int_at("full.injection") == 24_000
 
-    second = preview_of(ada, id)
+    second = preview_of(olga, id)
     expect first.text_at("plant_changes.0.until") == "2028-03-01T05:00:00.000Z"
     expect not second.contains("until")
-    kill()
-    start([])
-    expect approve(ada, id, second).status() == 201
+    restart()
+    expect approve(olga, id, second).status() == 201
     expect gas_day_of("2028-04-01").int_at("full.injection") == 16_800
   })
 }
@@ -1216,21 +1215,21 @@ test "approved figures don't let a plant last longer than its preview showed" wi
 test "approved figures outlast changes to the plants that follow the previewed year"
     with scenarios {
   with_server(() => {
-    (ada, id) = draft_the_cut()
-    set_plant_at(ada, morning("2028-03-01"), readme_plant)
-    preview = preview_of(ada, id)
-    set_plant_at(ada, morning("2028-03-01"), readme_plant_with_k2(300_000))
-    set_plant_at(ada, morning("2029-01-01"), readme_plant)
-    expect approve(ada, id, preview).status() == 201
+    (olga, id) = draft_the_cut()
+    expect set_plant(olga, next_march, readme_plant).status() == 201
+    preview = preview_of(olga, id)
+    expect set_plant(olga, next_march, readme_plant_with_k2(300_000)).status() == 201
+    expect set_plant(olga, time_of("2029-01-01T05:00:00Z"), readme_plant).status() == 201
+    expect approve(olga, id, preview).status() == 201
   })
 }
 
 test "a plant item's preview ends where times do" with scenarios {
   with_server(() => {
-    (emil, olga) = open_readme_site()
+    (emil, olga) = open_site(:readme)
     end = "9999-12-31T23:59:59.999999Z"
     from = each("9999-06-01T00:00:00.000Z", end)
-    id = draft(emil, bundle([plant_item(1).replace("{april(1)}", from)]))
+    id = draft(emil, bundle([plant_item(time_of(from))]))
     preview = preview_of(olga, id)
     full = json.decode<Timeline>(preview.json_at("capacity.full"))
     expect full.map(it => "{it.from} {it.to}") == if from == end { [] } else { ["{from} {end}"] }
@@ -1242,12 +1241,11 @@ test "a bundle with the deepest plant can be read back and published after a res
     with scenarios {
   with_server(() => {
     ada = log_in("ada")
-    proposal = bundle([plant_item(1, nested_plant(20)), announcement(outage("D1", 1, 8))])
+    proposal = bundle([plant_item(april(1), nested_plant(20)), announcement(outage("D1", 1, 8))])
     id = draft(ada, proposal)
     saved = rewrite_draft(ada, id, proposal)
 
-    kill()
-    start([])
+    restart()
     expect ada.get("/drafts/{id}").body == saved.body
     expect ada.get("/drafts").json_at("drafts.0") == saved.body
     expect publish_draft(ada, id, 2).int_at("release") == 1
@@ -1256,7 +1254,7 @@ test "a bundle with the deepest plant can be read back and published after a res
 
 test "of two rival bundles one is published, and traders see all of it or none" with scenarios {
   with_server(() => {
-    (_, olga) = open_readme_site()
+    (_, olga) = open_site(:readme)
     publish(olga, announcement(outage("D1", 1, 11)))
     rivals = [draft(olga, bundle(renaming())), draft(olga, bundle(renaming().reversed()))]
     replies = simulate(only: [], () => tasks.map_index(5, i => match i {
@@ -1281,7 +1279,7 @@ test "of two rival bundles one is published, and traders see all of it or none" 
 test "whatever fails, a bundle is saved whole or not at all, and a retry doesn't repeat it"
     with scenarios {
   with_server(() => {
-    (_, olga) = open_readme_site()
+    (_, olga) = open_site(:readme)
     publish(olga, announcement(outage("D1", 1, 11)))
     id = draft(olga, bundle(renaming()))
     retrying = olga.with_header("idempotency-key", "k")
@@ -1296,21 +1294,6 @@ test "whatever fails, a bundle is saved whole or not at all, and a retry doesn't
 
     expect publish_draft(retrying, id).int_at("release") == 3 and last_release() == 3
   })
-}
-
-// A time of 2027, such as "04-01T06:00". German time is 1 or 2 hours ahead of UTC.
-fn german(text: Str, hours_ahead: Int) -> Moment {
-  time.parse("2027-{text}:00+0{hours_ahead}:00") else panic("it's a time")
-}
-
-fn open_gas_site() -> TestClient {
-  ada = log_in("ada")
-  set_plant_at(ada, german("01-01T06:00", 1), readme_plant)
-  ada
-}
-
-fn set_plant_at(officer: TestClient, from: Moment, plant: Str) {
-  expect officer.post("/plants", "\{\"from\":\"{from}\",\"plant\":{plant}}").status() == 201
 }
 
 fn gas_day_of(date: Str) -> Reply { anonymous().get("/gas-days/{date}") }
@@ -1330,7 +1313,7 @@ fn day_losses(reply: Reply) -> List<(Int, Int, Int, Int)> {
 
 test "a gas day with no outages has its full capacity for 23, 24 or 25 hours" with scenarios {
   with_server(() => {
-    _ = open_gas_site()
+    _ = open_site(:readme)
     for (date, from, to, full) in [
       ("2027-02-01", "2027-02-01T05:00:00Z", "2027-02-02T05:00:00Z", (24_000, 21_600)),
       ("2027-03-27", "2027-03-27T05:00:00Z", "2027-03-28T04:00:00Z", (23_000, 20_700)),
@@ -1347,10 +1330,20 @@ test "a gas day with no outages has its full capacity for 23, 24 or 25 hours" wi
 
 test "a gas day has what each current bulletin loses within it" with scenarios {
   with_server(() => {
-    ada = open_gas_site()
-    k1 = Outage { unit: "K1", from: german("04-01T06:00", 2), to: german("04-08T06:00", 2) }
-    k2 = Outage { unit: "K2", from: german("04-02T18:00", 2), to: german("04-03T12:00", 2) }
-    for each_outage in [k1, k2] { publish(ada, announcement(each_outage)) }
+    (_, olga) = open_site(:readme)
+    k1 = Outage {
+      unit: "K1",
+      from: time_of("2027-04-01T06:00:00+02:00"),
+      to: time_of("2027-04-08T06:00:00+02:00"),
+    }
+
+    k2 = Outage {
+      unit: "K2",
+      from: time_of("2027-04-02T18:00:00+02:00"),
+      to: time_of("2027-04-03T12:00:00+02:00"),
+    }
+
+    for each_outage in [k1, k2] { publish(olga, announcement(each_outage)) }
     expect gas_day_of("2027-04-02").body
       == [
         `{"as_of_release":3,"date":"2027-04-02",`,
@@ -1364,23 +1357,28 @@ test "a gas day has what each current bulletin loses within it" with scenarios {
     expect day_losses(gas_day_of("2027-04-03")) == [(1, 1, 9600, 0), (2, 1, 3600, 0)]
     for date in ["2027-03-31", "2027-04-08"] { expect day_losses(gas_day_of(date)).is_empty() }
 
-    publish(ada, withdrawal(1, 1))
+    publish(olga, withdrawal(1, 1))
     reply = gas_day_of("2027-04-02")
     expect reply.int_at("as_of_release") == 4 and day_losses(reply) == [(2, 2, 4800, 0)]
     expect mwh_at(reply, "available") == (19_200, 21_600)
 
-    kill()
-    start([])
+    restart()
     expect gas_day_of("2027-04-02").body == reply.body
   })
 }
 
 test "a gas day follows a change of plant, and lists a bulletin that loses nothing" with scenarios {
   with_server(() => {
-    ada = open_gas_site()
-    d1 = Outage { unit: "D1", from: german("05-03T06:00", 2), to: german("05-04T06:00", 2) }
-    for _ in 0..2 { publish(ada, announcement(d1)) }
-    set_plant_at(ada, german("05-03T18:00", 2), readme_plant_with_k2(300_000))
+    (_, olga) = open_site(:readme)
+    d1 = Outage {
+      unit: "D1",
+      from: time_of("2027-05-03T06:00:00+02:00"),
+      to: time_of("2027-05-04T06:00:00+02:00"),
+    }
+
+    for _ in 0..2 { publish(olga, announcement(d1)) }
+    evening = time_of("2027-05-03T18:00:00+02:00")
+    expect set_plant(olga, evening, readme_plant_with_k2(300_000)).status() == 201
     reply = gas_day_of("2027-05-03")
     expect mwh_at(reply, "full") == (22_800, 21_600)
     expect day_losses(reply) == [(1, 1, 0, 21_600), (2, 1, 0, 0)]
@@ -1390,11 +1388,11 @@ test "a gas day follows a change of plant, and lists a bulletin that loses nothi
 // Each of these outages loses 66 2/3 MWh.
 test "a gas day's whole MWh add up, though its bulletins lose fractions" with scenarios {
   with_server(() => {
-    ada = open_gas_site()
+    (_, olga) = open_site(:readme)
     losses = [(1, 1, 66, 0), (2, 1, 67, 0), (3, 1, 67, 0)]
     for i, lost in [66, 133, 200] {
-      from = german("02-01T10:00", 1) + 1h * i
-      publish(ada, announcement(Outage { unit: "K1", from, to: from + 10m }))
+      from = time_of("2027-02-01T10:00:00+01:00") + 1h * i
+      publish(olga, announcement(Outage { unit: "K1", from, to: from + 10m }))
       reply = gas_day_of("2027-02-01")
       expect day_losses(reply) == losses[..i + 1]
       expect mwh_at(reply, "unavailable") == (lost, 0)
@@ -1405,7 +1403,7 @@ test "a gas day's whole MWh add up, though its bulletins lose fractions" with sc
 
 test "a gas day that's read during a release has all of it or none" with scenarios {
   with_server(() => {
-    (_, olga) = open_readme_site()
+    (_, olga) = open_site(:readme)
     for unit in ["K1", "K2"] { publish(olga, announcement(outage(unit, 1, 8))) }
     id = draft(olga, withdrawal(1, 1))
     before = gas_day_of("2027-04-02")
@@ -1421,7 +1419,7 @@ test "a gas day that's read during a release has all of it or none" with scenari
 
 test "a gas day before the first plant is empty, and a bad date is refused" with scenarios {
   with_server(() => {
-    _ = open_gas_site()
+    _ = open_site(:readme)
     for date in ["2026-12-31", "2000-01-01"] {
       reply = gas_day_of(date)
       expect reply.status() == 200 and day_losses(reply).is_empty()
@@ -1567,13 +1565,10 @@ test "traders' replies agree with the model, whatever is drafted" (
         :discard_draft => if pending.pop() is some(last) {
           expect ada.delete("/drafts/{last.text_at("id")}").status() == 204
         }
-        :restart => {
-          kill()
-          start([])
-        }
+        :restart => restart()
       }
 
-      for each_draft in pending { _ = ada.get("/drafts/{each_draft.text_at("id")}/preview") }
+      for each_draft in pending { _ = preview_of(ada, each_draft.text_at("id")) }
       expect_replies_of(model)
     }
   })

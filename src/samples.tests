@@ -87,10 +87,11 @@ pub fn april(day: Int) -> Moment { Moment.from_seconds(1_806_537_600) + 24h * (d
 
 expect "{april(1)}" == "2027-04-01T00:00:00.000Z"
 
+pub fn time_of(text: Str) -> Moment { time.parse(text) else panic("it's an RFC 3339 time") }
+
 // The day that `april` takes to give this date.
 pub fn day_of(date: Str) -> Int {
-  start = time.parse("{date}T00:00:00Z") else panic("it's a date")
-  (start - april(1)).seconds() / 86_400 + 1
+  (time_of("{date}T00:00:00Z") - april(1)).seconds() / 86_400 + 1
 }
 
 expect "{april(day_of("2027-01-01"))}" == "2027-01-01T00:00:00.000Z"
