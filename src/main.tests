@@ -3,38 +3,31 @@ import json
 import tasks
 import server/access_test { Customer }
 import server/request_search
-import server/scenarios { Reply, TestClient, anonymous, as_user, day, kill, start, wait }
+import server/scenarios { Reply, TestClient, anonymous, as_user, day, wait }
 import server/two_worlds
 import ./board { UnitInOutage }
-import ./bulletin { Announcement, Correction, Proposal, RevisionId, Withdrawal, Wording }
+import ./bulletin { Proposal }
 import ./capacity { Outage }
 import ./figures { PlantChange }
-import ./model {
-  Action, Batch, Day, Model, Pace, Refused, Site, Stop, april_gas_day, last_day, opening,
-}
+import ./model { Action, Batch, Day, Model, Pace, Site, Stop, april_gas_day, last_day, opening }
 import ./plant { Era, Plant }
 import ./samples {
-  Layout, april, day_of, outage, period, plant_json, plant_of, readme_plant, small_plant, time_of,
+  Layout, april, day_of, nested_plant, outage, period, plant_json, plant_of, readme_plant,
+  readme_plant_with_k2, small_plant, time_of,
+}
+import ./scenes/calls {
+  Opening, add_staff, approve, current_bulletins, draft, expect_refused, gas_day_of, last_release,
+  log_in, open_site, preview_of, publish, publish_draft, restart, revisions_at, rewrite_draft,
+  set_plant, take_action, take_back,
+}
+import ./scenes/proposals {
+  announcement, bundle, correction, json_of, plant_item, renaming, take_back_item, withdrawal,
 }
 import ./timeline { Timeline }
 import ./views { BulletinPage, GasDayView, ReleaseView, RevisionView }
 
-fn with_server(scene: fn()) {
+pub fn with_server(scene: fn()) {
   scenarios.run(main, settings: ["ADMIN_NAME=ada", "ADMIN_PASSWORD=ada password"], scene)
-}
-
-fn restart() {
-  kill()
-  start([])
-}
-
-fn log_in(name: Str) -> TestClient {
-  as_user(name)
-    .with_login(anonymous().post("/login", "name={name}&password={name}+password", :form))
-}
-
-fn set_plant(officer: TestClient, from: Moment, plant: Str = plant_json) -> Reply {
-  officer.post("/plants", "\{\"from\":\"{from}\",\"plant\":{plant}}")
 }
 
 test "a plant is refused if it's flawed, or comes from a stranger" with scenarios {
@@ -49,11 +42,6 @@ test "a plant is refused if it's flawed, or comes from a stranger" with scenario
     expect ada.get("/plants").json_at("plants")
       == json.encode_deep([Era { from: april(1), plant: small_plant() }])
   })
-}
-
-fn add_staff(admin: TestClient, name: Str, role: Str) -> Reply {
-  person = json.object().put("name", name).put("password", "{name} password").put("role", role)
-  admin.post("/staff", person.finish())
 }
 
 test "an admin adds, promotes and dismisses staff" with scenarios {
@@ -86,56 +74,6 @@ test "a new password ends the old sessions" with scenarios {
     expect ada.get("/staff").status() == 401
     expect as_user("ada").with_login(changed).get("/staff").status() == 200
   })
-}
-
-// The plant that a test begins with.
-table Opening | plant: Str   | from: Moment {
-  small       | plant_json   | april(1)
-  readme      | readme_plant | time_of("2027-01-01T06:00:00+01:00")
-}
-
-// Publishes the plant as release 1, and returns an engineer and a duty officer.
-fn open_site(opening: Opening = :small) -> (TestClient, TestClient) {
-  ada = log_in("ada")
-  _ = add_staff(ada, "emil", "engineer")
-  _ = add_staff(ada, "olga", "duty_officer")
-  olga = log_in("olga")
-  expect set_plant(olga, opening.from, opening.plant).status() == 201
-  (log_in("emil"), olga)
-}
-
-fn json_of(proposal: Proposal) -> Text {
-  json.encode_deep(proposal) catch e { panic("{e}") }
-}
-
-fn announcement(outage: Outage, wording: Wording = "Overhaul") -> Text {
-  json_of(:announce(Announcement { outage, wording }))
-}
-
-fn correction(number: Int, revision: Int, outage: Outage) -> Text {
-  supersedes = RevisionId { number, revision }
-  json_of(:revise(Correction { supersedes, outage, wording: "Moved" }))
-}
-
-fn withdrawal(number: Int, revision: Int) -> Text {
-  supersedes = RevisionId { number, revision }
-  json_of(:withdraw(Withdrawal { supersedes, wording: "Called off" }))
-}
-
-fn draft(staff: TestClient, proposal: Str) -> Text { staff.post("/drafts", proposal).text_at("id") }
-
-fn publish_draft(officer: TestClient, id: Str, version: Int = 1, figures: Str? = none) -> Reply {
-  var approval = json.object().put("version", version)
-  if figures is some(approved) { approval = approval.put("figures", approved) }
-  officer.post("/drafts/{id}/publish", approval.finish())
-}
-
-fn rewrite_draft(staff: TestClient, id: Str, proposal: Str, version: Int = 1) -> Reply {
-  staff.put("/drafts/{id}", "\{\"version\":{version},\"proposal\":{proposal}}")
-}
-
-fn publish(officer: TestClient, proposal: Str) {
-  expect publish_draft(officer, draft(officer, proposal)).status() == 201
 }
 
 test "an officer publishes just the version of a draft that they read, and only once"
@@ -311,12 +249,6 @@ test "a preview shows what publishing would, and publishes nothing" with scenari
       expect published.json_at("losses") == preview.json_at("revisions.{i}.losses")
     }
   })
-}
-
-// The small plant, with its dryer inside `depth` groups.
-fn nested_plant(depth: Int) -> Text {
-  dryer = `{"unit": {"name": "D1", "rate": 900}}`
-  plant_json.replace(dryer, `{"series":[`.repeat(depth - 1) + dryer + "]}".repeat(depth - 1))
 }
 
 test "the deepest plant can be read back after a restart" with scenarios {
@@ -607,8 +539,6 @@ test "a list of bulletins with no end has those of the far future" with scenario
   })
 }
 
-fn last_release() -> Int { anonymous().get("/releases").int_at("as_of_release") }
-
 test "a unit can't be renamed until its outage has ended" with scenarios {
   with_server(() => {
     (_, olga) = open_site(:readme)
@@ -694,12 +624,6 @@ test "a draft or a withdrawn bulletin doesn't keep its unit in the plant" with s
     _ = draft(emil, announcement(outage("D1", 1, 11)))
     expect set_plant(olga, april(5), readme_plant.replace("D1", "D1a")).status() == 201
   })
-}
-
-fn preview_of(staff: TestClient, id: Str) -> Reply { staff.get("/drafts/{id}/preview") }
-
-fn approve(officer: TestClient, id: Str, preview: Reply) -> Reply {
-  publish_draft(officer, id, preview.int_at("version"), preview.text_at("figures"))
 }
 
 test "a draft is refused if its losses aren't the ones that were approved" with scenarios {
@@ -803,12 +727,6 @@ test "of two approvals at once that change each other's figures, just one goes o
   })
 }
 
-fn take_back(officer: TestClient, from: Moment) -> Reply { officer.delete("/plants/{from}") }
-
-fn readme_plant_with_k2(rate: Int) -> Text {
-  readme_plant.replace(`"K2", "rate": 600000`, "\"K2\", \"rate\": {rate}")
-}
-
 test "a plant with a mistyped date is taken back, and the one before it lasts" with scenarios {
   with_server(() => {
     (_, olga) = open_site(:readme)
@@ -889,8 +807,6 @@ test "once the first plant is taken back, there's no capacity until the next" wi
   })
 }
 
-fn bundle(items: [Text]) -> Text { "\{\"action\":\"bundle\",\"items\":[{items.join(",")}]}" }
-
 fn shutdown() -> Text {
   bundle(["K1", "K2", "W1", "D1"].map(unit => announcement(outage(unit, 1, 8))))
 }
@@ -899,14 +815,6 @@ fn shutdown() -> Text {
 fn shutdown_losses(from: Int) -> List<Timeline> {
   rates: List<(Int, Int)> = [(400_000, 0), (600_000, 0), (0, 900_000), (0, 0)]
   rates.map(((injected, withdrawn)) => [period(from, from + 7, injected, withdrawn)])
-}
-
-fn revisions_at(reply: Reply, path: Str) -> List<RevisionView> {
-  json.decode<List<RevisionView>>(reply.json_at(path))
-}
-
-fn current_bulletins() -> List<RevisionView> {
-  revisions_at(anonymous().get("/bulletins"), "bulletins")
 }
 
 fn ids_in(release: Reply) -> List<(Int, Int)> {
@@ -1058,21 +966,6 @@ test "only a bundle may be larger than other bodies" with scenarios {
     expect rewrite_draft(emil, id, bundle([good + padding])).status() == 200
     expect emil.post("/drafts", bundle([good]).pad_end((16 << 20) + 1)).status() == 413
   })
-}
-
-fn plant_item(from: Moment, plant: Str = readme_plant) -> Text {
-  "\{\"action\":\"set_plant\",\"from\":\"{from}\",\"plant\":{plant}}"
-}
-
-fn take_back_item(from: Moment) -> Text { "\{\"action\":\"take_back_plant\",\"from\":\"{from}\"}" }
-
-// README.md's way to rename D1 in mid-outage, if that's bulletin 1.
-fn renaming() -> List<Text> {
-  [
-    announcement(outage("D1a", 5, 11)),
-    correction(1, 1, outage("D1", 1, 5)),
-    plant_item(april(5), readme_plant.replace("D1", "D1a")),
-  ]
 }
 
 test "a bundle renames a unit during its outage" with scenarios {
@@ -1296,8 +1189,6 @@ test "whatever fails, a bundle is saved whole or not at all, and a retry doesn't
   })
 }
 
-fn gas_day_of(date: Str) -> Reply { anonymous().get("/gas-days/{date}") }
-
 fn mwh_at(reply: Reply, path: Str) -> (Int, Int) {
   (reply.int_at("{path}.injection"), reply.int_at("{path}.withdrawal"))
 }
@@ -1433,42 +1324,6 @@ test "a gas day before the first plant is empty, and a bad date is refused" with
       expect (date, gas_day_of(date).status()) == (date, 400)
     }
   })
-}
-
-// An officer takes an action, through a draft unless it's a change of plant. So does the model.
-fn take_action(officer: TestClient, edit model: Model, action: Action) {
-  reply = match model.request(action) {
-    :plant(era) => officer.post("/plants", json.encode_deep(era))
-    :take_back(from) => officer.delete("/plants/{from}")
-    :proposal(proposal) => {
-      drafted = officer.post("/drafts", json_of(proposal))
-      if drafted.status() == 201 { publish_draft(officer, drafted.text_at("id")) } else { drafted }
-    }
-  }
-
-  if model.refusal(action) is some(refusal) {
-    expect_refused(reply, refusal)
-  } else {
-    expect reply.status() == if action is :take_back(_) { 200 } else { 201 }
-    expect reply.is_time_near("published_at", 0s)
-    model.release(action, json.decode<Moment>(reply.json_at("published_at")))
-  }
-}
-
-fn expect_refused(reply: Reply, refused: Refused) {
-  match refused {
-    :proposal(refusal) => expect reply.status() == 409 and reply.text_at("error") == refusal.name
-    :item(place, refusal) => {
-      expect reply.status() == 409 and reply.text_at("error") == refusal.name
-      expect reply.int_at("item") == place
-    }
-    :unit_in_outage(found) => {
-      expect reply.status() == 409 and reply.text_at("error") == "unit_in_outage"
-      expect reply.text_at("message").contains(found.unit)
-      expect reply.text_at("message").ends_with("bulletin {found.number}")
-    }
-    :no_such_plant => expect reply.status() == 404
-  }
 }
 
 // Reads all that's public, and expects it to be what the model has, byte for byte but for rounding.

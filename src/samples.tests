@@ -42,6 +42,16 @@ pub fn plant_with_dryer(rate: Int) -> Plant {
   json.decode<Plant>(plant_json.replace("900", "{rate}")) catch e { panic("{e}") }
 }
 
+// The small plant, with its dryer inside `depth` groups.
+pub fn nested_plant(depth: Int) -> Text {
+  dryer = `{"unit": {"name": "D1", "rate": 900}}`
+  plant_json.replace(dryer, `{"series":[`.repeat(depth - 1) + dryer + "]}".repeat(depth - 1))
+}
+
+pub fn readme_plant_with_k2(rate: Int) -> Text {
+  readme_plant.replace(`"K2", "rate": 600000`, "\"K2\", \"rate\": {rate}")
+}
+
 // The small site, and three ways to rebuild it.
 pub type Layout = usual | without_k2 | k2_as_dryer | two_trains
 
