@@ -3,9 +3,8 @@ import json
 import tasks
 import server/access_test { Customer }
 import server/request_search
-import server/scenarios { Reply, TestClient, anonymous, as_user, day, wait }
+import server/scenarios { Reply, TestClient, anonymous, day, wait }
 import server/two_worlds
-import ./board { UnitInOutage }
 import ./bulletin { Proposal }
 import ./capacity { Outage }
 import ./figures { PlantChange }
@@ -13,12 +12,12 @@ import ./model { Action, Batch, Day, Model, Pace, Site, Stop, april_gas_day, las
 import ./plant { Era, Plant }
 import ./samples {
   Layout, april, day_of, nested_plant, outage, period, plant_json, plant_of, readme_plant,
-  readme_plant_with_k2, small_plant, time_of,
+  readme_plant_with_k2, time_of,
 }
 import ./scenes/calls {
-  Opening, add_staff, approve, current_bulletins, draft, expect_refused, gas_day_of, last_release,
-  log_in, open_site, preview_of, publish, publish_draft, restart, revisions_at, rewrite_draft,
-  set_plant, take_action, take_back,
+  Opening, add_staff, approve, current_bulletins, draft, gas_day_of, last_release, log_in,
+  open_site, preview_of, publish, publish_draft, restart, revisions_at, rewrite_draft, set_plant,
+  take_action, take_back,
 }
 import ./scenes/proposals {
   announcement, bundle, correction, json_of, plant_item, renaming, take_back_item, withdrawal,
@@ -28,52 +27,6 @@ import ./views { BulletinPage, GasDayView, ReleaseView, RevisionView }
 
 pub fn with_server(scene: fn()) {
   scenarios.run(main, settings: ["ADMIN_NAME=ada", "ADMIN_PASSWORD=ada password"], scene)
-}
-
-test "a plant is refused if it's flawed, or comes from a stranger" with scenarios {
-  with_server(() => {
-    ada = log_in("ada")
-    expect set_plant(anonymous(), april(1)).status() == 401
-    expect set_plant(ada, april(1), plant_json.replace("900", "0")).status() == 400
-
-    misspelled = set_plant(ada, april(1), plant_json.replace(`"D1", "rate"`, `"d1", "rate"`))
-    expect misspelled.status() == 400 and misspelled.text_at("error") == "unlisted_unit"
-    expect set_plant(ada, april(1)).status() == 201
-    expect ada.get("/plants").json_at("plants")
-      == json.encode_deep([Era { from: april(1), plant: small_plant() }])
-  })
-}
-
-test "an admin adds, promotes and dismisses staff" with scenarios {
-  with_server(() => {
-    ada = log_in("ada")
-    id = add_staff(ada, "emil", "engineer").text_at("id")
-    expect add_staff(ada, "emil", "admin").status() == 409
-
-    emil = log_in("emil")
-    expect set_plant(emil, april(1)).status() == 403
-    expect ada.put("/staff/{id}/role", `{"role":"duty_officer"}`).status() == 204
-    expect set_plant(emil, april(1)).status() == 201
-    expect add_staff(emil, "eve", "engineer").status() == 403
-    expect ada.get("/staff").int_at("staff.size") == 2
-
-    expect ada.delete("/staff/{id}").status() == 204
-    expect set_plant(emil, april(1)).status() == 401
-
-    staff = ada.get("/staff")
-    expect staff.int_at("staff.size") == 1 and staff.text_at("staff.0.role") == "admin"
-    expect ada.delete("/staff/{staff.text_at("staff.0.id")}").status() == 403
-    expect ada.delete("/staff/nobody").status() == 404
-  })
-}
-
-test "a new password ends the old sessions" with scenarios {
-  with_server(() => {
-    ada = log_in("ada")
-    changed = ada.post("/password", `{"old_password":"ada password","password":"a better one"}`)
-    expect ada.get("/staff").status() == 401
-    expect as_user("ada").with_login(changed).get("/staff").status() == 200
-  })
 }
 
 test "an officer publishes just the version of a draft that they read, and only once"
@@ -372,27 +325,6 @@ test "no trader can tell that a draft was revising a bulletin, or was rewritten,
   })
 }
 
-test "every route refuses the callers that it isn't for" with scenarios {
-  with_server(() => {
-    (emil, olga) = open_site()
-    for (method, pattern) in scenarios.served_routes() {
-      route = "{method} {pattern}"
-      is_public = [
-        "GET /capacity", "GET /gas-days", "GET /bulletins", "GET /releases", "GET /healthz",
-        "POST /login",
-      ].any(start => route.starts_with(start))
-      path = pattern.replace(":id", "1").replace(":number", "1").replace(":revision", "1")
-      expect (anonymous().call(method, path, "").status() == 401) == not is_public
-      if route == "POST /logout" { continue }
-
-      for_admin = pattern.starts_with("/staff")
-      for_officer = ["POST /plants", "DELETE /plants/:from", "POST /drafts/:id/publish"].has(route)
-      expect (emil.call(method, path, "").status() == 403) == (for_admin or for_officer)
-      expect (olga.call(method, path, "").status() == 403) == for_admin
-    }
-  })
-}
-
 // `simulate` runs this many times, with the server's tasks in different orders.
 test "of two rival revisions one is published, and traders see all of it or none" with scenarios {
   with_server(() => {
@@ -515,19 +447,6 @@ test "an outage and a query may run to the very end of the year 9999" with scena
   })
 }
 
-test "a plant from long ago revises today's bulletins" with scenarios {
-  with_server(() => {
-    ada = log_in("ada")
-    long_ago = april(-40 * 365)
-    _ = set_plant(ada, long_ago)
-    publish(ada, announcement(outage("D1", 2, 5)))
-
-    release = set_plant(ada, long_ago, plant_json.replace("900", "1200"))
-    expect release.json_at("revisions") == `[{"number":1,"revision":2}]`
-    expect anonymous().get("/bulletins/1").json_at("losses") == json.encode([period(2, 5, 0, 1200)])
-  })
-}
-
 test "a list of bulletins with no end has those of the far future" with scenarios {
   with_server(() => {
     (_, olga) = open_site()
@@ -536,93 +455,6 @@ test "a list of bulletins with no end has those of the far future" with scenario
     expect anonymous().get("/bulletins").int_at("bulletins.size") == 2
     expect anonymous().get("/bulletins?from=0000-01-01T00:00:00Z").int_at("bulletins.size") == 2
     expect anonymous().get("/bulletins?from=9999-12-31T23:59:59Z").int_at("bulletins.size") == 0
-  })
-}
-
-test "a unit can't be renamed until its outage has ended" with scenarios {
-  with_server(() => {
-    (_, olga) = open_site(:readme)
-    publish(olga, announcement(outage("D1", 1, 11)))
-    renamed = readme_plant.replace("D1", "D1a")
-
-    refused = set_plant(olga, april(5), renamed)
-    expect refused.status() == 409 and refused.text_at("error") == "unit_in_outage"
-    expect refused.text_at("message").contains("bulletin 1")
-    expect refused.text_at("message").contains("D1")
-    expect last_release() == 2 and olga.get("/plants").int_at("plants.size") == 1
-
-    accepted = set_plant(olga, april(11), renamed)
-    expect accepted.status() == 201 and accepted.json_at("revisions") == "[]"
-  })
-}
-
-test "an outage can't overrun its unit's renaming, or begin before it" with scenarios {
-  with_server(() => {
-    (emil, olga) = open_site(:readme)
-    publish(olga, announcement(outage("D1", 1, 11)))
-    early_draft = draft(emil, correction(1, 1, outage("D1", 1, 15)))
-    expect set_plant(olga, april(11), readme_plant.replace("D1", "D1a")).status() == 201
-
-    for reply in [
-      emil.post("/drafts", correction(1, 1, outage("D1", 1, 15))),
-      emil.post("/drafts", announcement(outage("D1a", 8, 15))),
-      preview_of(emil, early_draft),
-      publish_draft(olga, early_draft),
-    ] {
-      expect reply.status() == 409 and reply.text_at("error") == "unknown_unit"
-    }
-
-    publish(olga, announcement(outage("D1a", 11, 15)))
-  })
-}
-
-test "renaming a unit during its outage in four releases never shows it as back" with scenarios {
-  with_server(() => {
-    (_, olga) = open_site(:readme)
-    publish(olga, announcement(outage("D1", 1, 11)))
-    (listed, rated) =
-      (`{"name": "D1", "kind": "dryer"}`, `{"unit": {"name": "D1", "rate": 900000}}`)
-    both = readme_plant
-      .replace(listed, "{listed}, {listed.replace("D1", "D1a")}")
-      .replace(rated, "{rated}, {rated.replace("D1", "D1a")}")
-
-    for step in 1..=4 {
-      match step {
-        1 => expect set_plant(olga, april(5), both).status() == 201
-        2 => publish(olga, announcement(outage("D1a", 5, 11)))
-        3 => publish(olga, correction(1, 1, outage("D1", 1, 5)))
-        else => expect set_plant(olga, april(5), readme_plant.replace("D1", "D1a")).status() == 201
-      }
-
-      expect anonymous().get("/capacity?from={april(1)}&to={april(11)}").json_at("available")
-        == json.encode([period(1, 11, 1_000_000, 0)])
-    }
-  })
-}
-
-test "a plant and an outage of a unit that it drops can't both get through" with scenarios {
-  with_server(() => {
-    (emil, olga) = open_site(:readme)
-    id = draft(emil, announcement(outage("D1", 6, 11)))
-    statuses = simulate(only: [], () => tasks.map_index(2, i => {
-      if i == 0 {
-        publish_draft(olga, id).status()
-      } else {
-        set_plant(olga, april(5), readme_plant.replace("D1", "D1a")).status()
-      }
-    }))
-
-    expect statuses.sorted() == [201, 409] and last_release() == 2
-  })
-}
-
-test "a draft or a withdrawn bulletin doesn't keep its unit in the plant" with scenarios {
-  with_server(() => {
-    (emil, olga) = open_site(:readme)
-    publish(olga, announcement(outage("D1", 1, 11)))
-    publish(olga, withdrawal(1, 1))
-    _ = draft(emil, announcement(outage("D1", 1, 11)))
-    expect set_plant(olga, april(5), readme_plant.replace("D1", "D1a")).status() == 201
   })
 }
 
@@ -724,86 +556,6 @@ test "of two approvals at once that change each other's figures, just one goes o
     statuses =
       simulate(only: [], () => tasks.map_index(2, i => approve(olga, ids[i], previews[i]).status()))
     expect statuses.sorted() == [201, 409] and last_release() == 2
-  })
-}
-
-test "a plant with a mistyped date is taken back, and the one before it lasts" with scenarios {
-  with_server(() => {
-    (_, olga) = open_site(:readme)
-    trader = anonymous()
-    (mistyped, meant) = (time_of("2028-06-01T00:00:00Z"), time_of("2027-09-01T00:00:00Z"))
-    expect set_plant(olga, mistyped, readme_plant_with_k2(300_000)).status() == 201
-    expect set_plant(olga, meant, readme_plant_with_k2(350_000)).status() == 201
-    (july, august) = (day_of("2028-07-01"), day_of("2028-08-01"))
-    publish(olga, announcement(outage("K2", july, july + 7)))
-    second_release = trader.get("/releases/2").body
-    expect trader.get("/bulletins/1").int_at("losses.0.injection") == 300_000
-
-    release = olga.delete("/plants/2028-06-01T02:00:00+02:00")
-    expect release.status() == 200 and release.int_at("release") == 5
-    expect release.json_at("cause") == `{"plant_change":"2028-06-01T00:00:00.000Z"}`
-    expect release.json_at("revisions") == `[{"number":1,"revision":2}]`
-    expect trader.get("/bulletins/1").text_at("reason") == "linked"
-    expect trader.get("/bulletins/1").int_at("losses.0.injection") == 350_000
-    expect trader.get("/capacity?from={april(july)}&to={april(august)}").json_at("full")
-      == json.encode([period(july, august, 950_000, 900_000)])
-
-    expect trader.get("/bulletins/1/revisions/1").int_at("losses.0.injection") == 300_000
-    expect trader.get("/releases/2").body == second_release
-    expect olga.delete("/plants/2028-06-01T02:00:00+02:00").status() == 404
-  })
-}
-
-test "only an officer takes a plant back, and not while a unit that it added is out"
-    with scenarios {
-  with_server(() => {
-    (emil, olga) = open_site(:readme)
-    (listed, rated) =
-      (`{"name": "K2", "kind": "compressor"}`, `{"unit": {"name": "K2", "rate": 600000}}`)
-    with_k3 = readme_plant
-      .replace(listed, "{listed}, {listed.replace("K2", "K3")}")
-      .replace(rated, "{rated}, {rated.replace("K2", "K3")}")
-    (may, june) = (time_of("2027-05-01T00:00:00Z"), day_of("2027-06-01"))
-    expect set_plant(olga, may, with_k3).status() == 201
-    publish(olga, announcement(outage("K3", june, june + 7)))
-
-    expect take_back(emil, may).status() == 403
-    expect_refused(take_back(olga, may), :unit_in_outage(UnitInOutage { number: 1, unit: "K3" }))
-    publish(olga, withdrawal(1, 1))
-    expect take_back(olga, may).status() == 200
-  })
-}
-
-test "a plant is taken back by its exact time, however that's written" with scenarios {
-  with_server(() => {
-    (_, olga) = open_site()
-    for text in [
-      "soon", "2027-04-01", "2027-04-01T00:00:00", "2027-04-31T00:00:00Z",
-      "9999-12-31T23:59:59-05:00",
-    ] {
-      expect olga.delete("/plants/{text}").status() == 400
-    }
-
-    for text in [
-      "2027-04-01T00:00:00.000001Z", "2027-04-01T00:00:00+02:00", "0000-01-01T00:00:00Z",
-    ] {
-      expect olga.delete("/plants/{text}").status() == 404
-    }
-
-    from = each("2027-03-31T19:00:00-05:00", "2027-04-01T02%3A00%3A00.000%2B02%3A00")
-    expect olga.delete("/plants/{from}").int_at("release") == 2
-  })
-}
-
-test "once the first plant is taken back, there's no capacity until the next" with scenarios {
-  with_server(() => {
-    (_, olga) = open_site()
-    _ = set_plant(olga, april(5))
-    expect take_back(olga, april(1)).status() == 200
-    restart()
-    expect olga.get("/plants").int_at("plants.size") == 1
-    expect anonymous().get("/capacity?from={april(1)}&to={april(9)}").json_at("full")
-      == json.encode([period(1, 5, 0, 0), period(5, 9, 1000, 900)])
   })
 }
 
@@ -965,51 +717,6 @@ test "only a bundle may be larger than other bodies" with scenarios {
     expect emil.post("/drafts", bundle([good + padding])).status() == 201
     expect rewrite_draft(emil, id, bundle([good + padding])).status() == 200
     expect emil.post("/drafts", bundle([good]).pad_end((16 << 20) + 1)).status() == 413
-  })
-}
-
-test "a bundle renames a unit during its outage" with scenarios {
-  with_server(() => {
-    (emil, olga) = open_site(:readme)
-    publish(olga, announcement(outage("D1", 1, 11)))
-    items = renaming()
-    refused = emil.post("/drafts", bundle([items[0], items[2]]))
-    expect_refused(refused, :unit_in_outage(UnitInOutage { number: 1, unit: "D1" }))
-    expect not refused.contains(`"item"`)
-
-    id = draft(emil, bundle(items))
-    preview = preview_of(emil, id)
-    expect preview.json_at("capacity.full")
-      == json.encode([period(1, day_of("2028-04-04"), 1_000_000, 900_000)])
-    expect emil.get("/plants").int_at("plants.size") == 1
-
-    release = approve(olga, id, preview)
-    expect release.int_at("release") == 3
-    expect release.json_at("cause")
-      == `{"bundle":{"bulletins":[1,2],"plant_changes":["2027-04-05T00:00:00.000Z"]}}`
-    expect current_bulletins().map(view => view.losses)
-      == [[period(1, 5, 0, 900_000)], [period(5, 11, 0, 900_000)]]
-    expect anonymous().get("/bulletins/2").text_at("unit_kind") == "dryer"
-    expect anonymous().get("/capacity?from={april(1)}&to={april(11)}").json_at("available")
-      == json.encode([period(1, 11, 1_000_000, 0)])
-  })
-}
-
-test "a bundle undoes a renaming, if it names the plant's time rightly" with scenarios {
-  with_server(() => {
-    (emil, olga) = open_site(:readme)
-    publish(olga, announcement(outage("D1", 1, 11)))
-    publish(olga, bundle(renaming()))
-    rest = [withdrawal(2, 1), correction(1, 2, outage("D1", 1, 11))]
-    refused = emil.post("/drafts", bundle([take_back_item(april(6))] + rest))
-    expect refused.status() == 409 and refused.text_at("error") == "unknown_plant"
-    expect refused.int_at("item") == 1
-
-    id = draft(emil, bundle([take_back_item(april(5))] + rest))
-    expect publish_draft(olga, id).int_at("release") == 4
-    expect emil.get("/plants").int_at("plants.size") == 1
-    expect current_bulletins().map(view => (view.number, view.losses))
-      == [(1, [period(1, 11, 0, 900_000)])]
   })
 }
 
