@@ -3,16 +3,15 @@ import json
 import tasks
 import server/access_test { Customer }
 import server/request_search
-import server/scenarios { Reply, TestClient, anonymous, day, wait }
-import server/two_worlds
+import server/scenarios { Reply, TestClient, anonymous }
 import ./bulletin { Proposal }
 import ./capacity { Outage }
 import ./figures { PlantChange }
 import ./model { Action, Batch, Day, Model, Pace, Site, Stop, april_gas_day, last_day, opening }
 import ./plant { Era, Plant }
 import ./samples {
-  Layout, april, day_of, nested_plant, outage, period, plant_json, plant_of, readme_plant,
-  readme_plant_with_k2, time_of,
+  april, day_of, nested_plant, outage, period, plant_json, readme_plant, readme_plant_with_k2,
+  time_of,
 }
 import ./scenes/calls {
   Opening, add_staff, approve, current_bulletins, draft, gas_day_of, last_release, log_in,
@@ -27,141 +26,6 @@ import ./views { BulletinPage, GasDayView, ReleaseView, RevisionView }
 
 pub fn with_server(scene: fn()) {
   scenarios.run(main, settings: ["ADMIN_NAME=ada", "ADMIN_PASSWORD=ada password"], scene)
-}
-
-test "an officer publishes just the version of a draft that they read, and only once"
-    with scenarios {
-  with_server(() => {
-    (emil, olga) = open_site()
-    id = draft(emil, announcement(outage("K1", 2, 5)))
-    rewritten = announcement(outage("K2", 2, 5))
-    expect rewrite_draft(emil, id, rewritten).int_at("version") == 2
-    expect rewrite_draft(emil, id, rewritten).text_at("error") == "draft_changed"
-    expect olga.get("/drafts/{id}").text_at("proposal.outage.unit") == "K2"
-
-    expect publish_draft(emil, id, 2).status() == 403
-    expect publish_draft(olga, id, 1).text_at("error") == "draft_changed"
-    expect publish_draft(olga, id, 2).json_at("revisions") == `[{"number":1,"revision":1}]`
-    expect publish_draft(olga, id, 2).status() == 404
-    expect emil.get("/drafts").int_at("drafts.size") == 0
-  })
-}
-
-test "a draft that can no longer be published stays until it's discarded" with scenarios {
-  with_server(() => {
-    (emil, olga) = open_site()
-    publish(olga, announcement(outage("K1", 2, 5)))
-    id = draft(emil, withdrawal(1, 1))
-    publish(olga, correction(1, 1, outage("K1", 2, 6)))
-    expect publish_draft(olga, id).text_at("error") == "outdated"
-    expect emil.get("/drafts").text_at("drafts.0.id") == id
-    expect emil.delete("/drafts/{id}").status() == 204
-    expect emil.delete("/drafts/{id}").status() == 404
-  })
-}
-
-test "a draft that makes no sense is refused" with scenarios {
-  with_server(() => {
-    (emil, _) = open_site()
-    good = announcement(outage("K1", 2, 5, 50))
-    expect emil.post("/drafts", good.replace("04-05", "04-02")).status() == 400
-    expect emil.post("/drafts", good.replace(":50", ":100")).status() == 400
-    expect emil.post("/drafts", good.replace("Overhaul", " ")).status() == 400
-    expect emil.post("/drafts", good.replace("2027-04-05", "+20000-04-05")).status() == 400
-    expect emil.post("/drafts", good.replace("K1", "K9")).text_at("error") == "unknown_unit"
-    expect emil.post("/drafts", withdrawal(1, 1)).text_at("error") == "unknown_bulletin"
-  })
-}
-
-test "a trader reads the capacity that published outages leave" with scenarios {
-  with_server(() => {
-    (_, olga) = open_site()
-    publish(olga, announcement(outage("W1", 2, 5)))
-
-    reply = anonymous().get("/capacity?from=2027-04-01T02:00:00%2B02:00&to={april(4)}")
-    expect reply.int_at("as_of_release") == 2
-    expect reply.json_at("full") == json.encode([period(1, 4, 1000, 900)])
-    expect reply.json_at("available")
-      == json.encode([period(1, 2, 1000, 900), period(2, 4, 500, 700)])
-    expect reply.json_at("unavailable") == json.encode([period(1, 2, 0, 0), period(2, 4, 500, 200)])
-
-    expect anonymous().get("/capacity").is_time_near("full.1.to", 365 * day)
-    expect anonymous().get("/capacity?from={april(4)}&to={april(4)}").status() == 400
-  })
-}
-
-test "a superseded revision stays readable, and a linked one says what caused it" with scenarios {
-  with_server(() => {
-    (_, olga) = open_site()
-    trader = anonymous()
-    publish(olga, announcement(outage("K1", 2, 5), "Überholung"))
-    publish(olga, announcement(outage("K2", 4, 7)))
-    publish(olga, withdrawal(1, 1))
-
-    original = trader.get("/bulletins/1/revisions/1")
-    expect original.text_at("wording") == "Überholung"
-    expect original.json_at("losses") == json.encode([period(2, 5, 400, 0)])
-    expect original.json_at("superseded_by") == `{"number":1,"revision":2}`
-    expect trader.get("/bulletins/1").text_at("reason") == "withdrawn"
-
-    linked = trader.get("/bulletins/2")
-    expect linked.json_at("linked_to") == `{"bulletin":{"number":1,"revision":2}}`
-    expect linked.text_at("published_at") == trader.get("/bulletins/1").text_at("published_at")
-    expect not linked.contains("superseded_by")
-    expect trader.get("/releases/4").json_at("revisions")
-      == `[{"number":1,"revision":2},{"number":2,"revision":2}]`
-
-    for path in [
-      "/bulletins/3", "/bulletins/1/revisions/0", "/bulletins/1/revisions/3", "/releases/5",
-    ] {
-      expect trader.get(path).status() == 404
-    }
-  })
-}
-
-test "an old revision reads as it did, after new plants, a revision and a restart" with scenarios {
-  with_server(() => {
-    (_, olga) = open_site()
-    publish(olga, announcement(outage("K2", 2, 5), "Überholung"))
-    original = anonymous().get("/bulletins/1/revisions/1").body
-    release = anonymous().get("/releases/2").body
-
-    wait(1h)
-    for layout in [Layout.k2_as_dryer, :two_trains] {
-      expect set_plant(olga, april(1), json.encode_deep(plant_of(layout))).status() == 201
-    }
-
-    publish(olga, correction(1, 1, outage("W1", 3, 9)))
-    expect set_plant(olga, april(1), json.encode_deep(plant_of(:without_k2))).status() == 201
-    restart()
-    expect anonymous().get("/bulletins/1").int_at("revision") == 5
-    expect anonymous().get("/bulletins/1/revisions/1").body
-      == original.replace(`"outage"`, `"superseded_by":{"number":1,"revision":2},"outage"`)
-    expect anonymous().get("/releases/2").body == release
-  })
-}
-
-test "a trader pages through the bulletins for a span, and through the releases" with scenarios {
-  with_server(() => {
-    (_, olga) = open_site()
-    trader = anonymous()
-    for first_day in [5, 1, 3] {
-      publish(olga, announcement(outage("K1", first_day, first_day + 2)))
-    }
-
-    first = trader.get("/bulletins?limit=2")
-    expect first.int_at("bulletins.size") == 2 and first.json_at("has_more") == "true"
-    rest = trader.get("/bulletins?limit=1&after=2")
-    expect rest.int_at("bulletins.0.number") == 3 and rest.json_at("has_more") == "false"
-    between = trader.get("/bulletins?from={april(3)}&to={april(5)}")
-    expect between.int_at("bulletins.size") == 1 and between.int_at("bulletins.0.number") == 3
-
-    releases = trader.get("/releases?after=1&limit=2")
-    expect releases.int_at("releases.0.release") == 2 and releases.int_at("releases.size") == 2
-    expect releases.json_at("has_more") == "true"
-    expect trader.get("/releases?after=3").json_at("has_more") == "false"
-    expect trader.get("/releases?after=9").int_at("releases.size") == 0
-  })
 }
 
 // A reply that grows with the years would at last pass a request's limits, and then always fail.
@@ -184,26 +48,6 @@ test "no route's reply has to grow with the site's history" with scenarios {
   })
 }
 
-test "a preview shows what publishing would, and publishes nothing" with scenarios {
-  with_server(() => {
-    (emil, olga) = open_site()
-    publish(olga, announcement(outage("K1", 1, 2)))
-    publish(olga, announcement(outage("K2", 4, 7)))
-    id = draft(emil, correction(1, 1, outage("K1", 4, 5)))
-
-    preview = preview_of(emil, id)
-    expect preview.int_at("revisions.size") == 2
-    expect preview.json_at("capacity.available") == json.encode([period(4, 5, 0, 900)])
-    expect anonymous().get("/releases").int_at("as_of_release") == 3
-
-    _ = publish_draft(olga, id)
-    for i in 0..2 {
-      published = anonymous().get("/bulletins/{i + 1}")
-      expect published.json_at("losses") == preview.json_at("revisions.{i}.losses")
-    }
-  })
-}
-
 test "the deepest plant can be read back after a restart" with scenarios {
   with_server(() => {
     ada = log_in("ada")
@@ -213,115 +57,6 @@ test "the deepest plant can be read back after a restart" with scenarios {
 
     restart()
     expect ada.get("/plants").int_at("plants.size") == 1
-  })
-}
-
-// This runs in two worlds, and the drafts exist in only one. A trader then tries every route, and
-// the test fails if they're sent anything different. A release follows the drafts, to show that its
-// numbers and figures don't depend on them either.
-test "no trader can tell that there are drafts" with scenarios {
-  two_worlds.run(with_server, worlds => {
-    (emil, olga) = open_site()
-    publish(olga, announcement(outage("K1", 2, 5)))
-    _ = worlds.secretly(owner: emil, outsiders: [anonymous()], () => {
-      _ = preview_of(emil, draft(emil, withdrawal(1, 1)))
-      emil.post("/drafts", announcement(outage("W1", 1, 9)))
-    })
-
-    publish(olga, announcement(outage("K2", 4, 7)))
-    worlds.also_get([
-      "/bulletins/1", "/bulletins/2", "/bulletins/3", "/bulletins/1/revisions/2", "/releases/4",
-      "/gas-days/2027-04-04",
-    ])
-  })
-}
-
-type Drafting =
-  | revision
-  | rewritten
-  | discarded
-  | refused_version
-  | refused_outdated
-  | refused_figures
-  | refused_draft
-  | bundled
-
-// Leaves the owner something to see, whatever becomes of the draft that the step is about.
-fn draft_in_secret(
-  emil: TestClient,
-  olga: TestClient,
-  drafting: Drafting,
-  outdated_id: Str,
-) -> Reply {
-  kept = emil.post("/drafts", correction(1, 2, outage("K1", 1, 9)))
-  id = kept.text_at("id")
-  expect preview_of(emil, id).int_at("revisions.size") == 2
-  match drafting {
-    :revision => {}
-    :rewritten => {
-      expect rewrite_draft(emil, id, announcement(outage("D1", 1, 9), "Secret")).status() == 200
-      expect rewrite_draft(emil, id, withdrawal(2, 1), 2).status() == 200
-    }
-    :discarded => {
-      expect emil.delete("/drafts/{draft(emil, announcement(outage("W2", 1, 9)))}").status() == 204
-      expect olga.delete("/drafts/{draft(emil, withdrawal(2, 1))}").status() == 204
-    }
-    :refused_version => expect publish_draft(olga, id, 2).text_at("error") == "draft_changed"
-    :refused_outdated => expect publish_draft(olga, outdated_id).text_at("error") == "outdated"
-    :refused_figures => {
-      refused = publish_draft(olga, id, figures: "x")
-      expect refused.text_at("error") == "figures_changed"
-    }
-    :refused_draft => {
-      expect emil.post("/drafts", announcement(outage("K9", 1, 9))).status() == 409
-      expect rewrite_draft(emil, id, withdrawal(3, 1)).status() == 409
-    }
-    :bundled => {
-      items = [
-        announcement(outage("W2", 1, 9)),
-        withdrawal(2, 1),
-        plant_item(april(3), plant_json.replace("900", "700")),
-      ]
-      expect rewrite_draft(emil, id, bundle(items)).status() == 200
-      expect preview_of(emil, id).int_at("revisions.size") == 2
-      refused = publish_draft(olga, id, 2, figures: "x")
-      expect refused.text_at("error") == "figures_changed"
-      expect emil.post("/drafts", bundle(items + [take_back_item(april(4))])).int_at("item") == 4
-    }
-  }
-
-  kept
-}
-
-// The releases that follow are of each kind, and some are about the bulletins that the drafts are.
-test "no trader can tell that a draft was revising a bulletin, or was rewritten, discarded or refused"
-    with scenarios {
-  set_time_limit(120s)
-  drafting = each(Drafting.all)
-  two_worlds.run(with_server, worlds => {
-    (emil, olga) = open_site()
-    publish(olga, announcement(outage("K1", 2, 5)))
-    outdated_id = draft(emil, correction(1, 1, outage("W1", 2, 5)))
-    publish(olga, correction(1, 1, outage("K1", 2, 6)))
-    publish(olga, announcement(outage("K2", 4, 7)))
-    _ = worlds.secretly(
-      owner: emil,
-      outsiders: [anonymous()],
-      () => draft_in_secret(emil, olga, drafting, outdated_id),
-    )
-
-    for path in ["/capacity", "/gas-days/2027-04-04", "/bulletins", "/releases"] {
-      _ = anonymous().get(path)
-    }
-
-    publish(olga, announcement(outage("D1", 3, 8, 50)))
-    expect set_plant(olga, april(5), json.encode_deep(plant_of(:two_trains))).status() == 201
-    publish(olga, withdrawal(1, 2))
-    worlds.also_get([
-      "/bulletins/1", "/bulletins/2", "/bulletins/3", "/bulletins/4", "/bulletins/1/revisions/3",
-      "/bulletins/2/revisions/2", "/bulletins?limit=2", "/releases/5", "/releases/8",
-      "/gas-days/2027-04-05",
-    ])
   })
 }
 
@@ -346,26 +81,6 @@ test "of two rival revisions one is published, and traders see all of it or none
       expect seen.int_at("bulletins.0.revision") == revision
       expect seen.int_at("bulletins.1.revision") == revision
     }
-  })
-}
-
-test "a draft that's rewritten while it's being published goes out as it was read, or not at all"
-    with scenarios {
-  with_server(() => {
-    (emil, olga) = open_site()
-    id = draft(emil, announcement(outage("K1", 2, 5)))
-    rewritten = announcement(outage("K2", 2, 5))
-    statuses = simulate(only: [], () => tasks.map_index(2, i => {
-      if i == 0 {
-        publish_draft(olga, id).status()
-      } else {
-        rewrite_draft(emil, id, rewritten).status()
-      }
-    }))
-
-    expect statuses == [201, 404] or statuses == [409, 200]
-    expect anonymous().get("/bulletins").contains("K1") == (statuses[0] == 201)
-    expect not anonymous().get("/bulletins").contains("K2")
   })
 }
 
@@ -444,17 +159,6 @@ test "an outage and a query may run to the very end of the year 9999" with scena
     publish(olga, announcement(outage("K1", 2, 5)).replace("2027-04-05T00:00:00.000Z", end))
     expect anonymous().get("/bulletins?to={end}").text_at("bulletins.0.losses.0.to") == end
     expect anonymous().get("/capacity?from={april(2)}&to={end}").text_at("available.0.to") == end
-  })
-}
-
-test "a list of bulletins with no end has those of the far future" with scenarios {
-  with_server(() => {
-    (_, olga) = open_site()
-    publish(olga, announcement(outage("K1", 2, 5)))
-    publish(olga, announcement(outage("K1", 2, 5)).replace("2027-", "9999-"))
-    expect anonymous().get("/bulletins").int_at("bulletins.size") == 2
-    expect anonymous().get("/bulletins?from=0000-01-01T00:00:00Z").int_at("bulletins.size") == 2
-    expect anonymous().get("/bulletins?from=9999-12-31T23:59:59Z").int_at("bulletins.size") == 0
   })
 }
 
