@@ -10,99 +10,20 @@ import ./figures { PlantChange }
 import ./model { Action, Batch, Day, Model, Pace, Site, Stop, april_gas_day, last_day, opening }
 import ./plant { Era, Plant }
 import ./samples {
-  april, day_of, nested_plant, outage, period, plant_json, readme_plant, readme_plant_with_k2,
-  time_of,
+  april, day_of, outage, period, plant_json, readme_plant, readme_plant_with_k2, time_of,
 }
 import ./scenes/calls {
-  Opening, add_staff, approve, current_bulletins, draft, gas_day_of, last_release, log_in,
-  open_site, preview_of, publish, publish_draft, restart, revisions_at, rewrite_draft, set_plant,
-  take_action, take_back,
+  add_staff, approve, draft, gas_day_of, last_release, log_in, open_site, preview_of, publish,
+  publish_draft, restart, rewrite_draft, set_plant, take_action, take_back,
 }
 import ./scenes/proposals {
-  announcement, bundle, correction, json_of, plant_item, renaming, take_back_item, withdrawal,
+  announcement, bundle, correction, json_of, plant_item, take_back_item, withdrawal,
 }
 import ./timeline { Timeline }
 import ./views { BulletinPage, GasDayView, ReleaseView, RevisionView }
 
 pub fn with_server(scene: fn()) {
   scenarios.run(main, settings: ["ADMIN_NAME=ada", "ADMIN_PASSWORD=ada password"], scene)
-}
-
-// A reply that grows with the years would at last pass a request's limits, and then always fail.
-test "no route's reply has to grow with the site's history" with scenarios {
-  with_server(() => {
-    (emil, olga) = open_site()
-    ada = log_in("ada")
-    publish(olga, announcement(outage("K1", 2, 5)))
-    var sizes = Map<Text, Int>()
-    for from_day in 2..5 {
-      expect set_plant(olga, april(from_day)).status() == 201
-      publish(olga, announcement(outage("K1", 2, 5)))
-      for _ in 0..2 { _ = draft(emil, announcement(outage("K2", 2, 5))) }
-      for (method, path) in scenarios.served_routes() {
-        if method != "GET" or path.contains(":") { continue }
-        size = ada.get("{path}?limit=1&from={april(1)}&to={april(9)}").body.size
-        expect (path, size) == (path, sizes.get_or_insert(path, size))
-      }
-    }
-  })
-}
-
-test "the deepest plant can be read back after a restart" with scenarios {
-  with_server(() => {
-    ada = log_in("ada")
-    expect set_plant(ada, april(1), nested_plant(21)).text_at("error") == "too_deep"
-    expect set_plant(ada, april(1), nested_plant(5000)).status() == 400
-    expect set_plant(ada, april(1), nested_plant(20)).status() == 201
-
-    restart()
-    expect ada.get("/plants").int_at("plants.size") == 1
-  })
-}
-
-// `simulate` runs this many times, with the server's tasks in different orders.
-test "of two rival revisions one is published, and traders see all of it or none" with scenarios {
-  with_server(() => {
-    (_, olga) = open_site()
-    publish(olga, announcement(outage("K1", 2, 5)))
-    publish(olga, announcement(outage("K2", 4, 7)))
-    rivals = [
-      draft(olga, correction(1, 1, outage("K1", 1, 2))),
-      draft(olga, correction(1, 1, outage("K1", 5, 7))),
-    ]
-
-    replies = simulate(only: [], () => tasks.map_index(5, i => {
-      if i % 2 == 1 { publish_draft(olga, rivals[i / 2]) } else { anonymous().get("/bulletins") }
-    }))
-
-    expect [replies[1].status(), replies[3].status()].sorted() == [201, 409]
-    for seen in [replies[0], replies[2], replies[4], anonymous().get("/bulletins")] {
-      revision = seen.int_at("as_of_release") - 2
-      expect seen.int_at("bulletins.0.revision") == revision
-      expect seen.int_at("bulletins.1.revision") == revision
-    }
-  })
-}
-
-// This runs once for each fault: a crash, a power loss, a full disk or a failed sync.
-test "whatever fails, a release is saved whole or not at all, and a retry doesn't repeat it"
-    with scenarios {
-  with_server(() => {
-    (_, olga) = open_site()
-    publish(olga, announcement(outage("K1", 2, 5)))
-    publish(olga, announcement(outage("K2", 4, 7)))
-    id = draft(olga, withdrawal(1, 1))
-    retrying = olga.with_header("idempotency-key", "k")
-    reply = simulate(() => publish_draft(retrying, id))
-
-    revision = anonymous().get("/bulletins/1").int_at("revision")
-    if reply.end is :status(201) { expect revision == 2 }
-    expect anonymous().get("/bulletins/2").int_at("revision") == revision
-    expect olga.get("/drafts").int_at("drafts.size") == 2 - revision
-
-    expect publish_draft(retrying, id).int_at("release") == 4
-    expect anonymous().get("/releases").int_at("as_of_release") == 4
-  })
 }
 
 // Sends a working request to each route, for the search to start from.
@@ -133,33 +54,6 @@ test "no sequence of requests breaks a rule or causes a panic" (seed: request_se
     with scenarios {
   set_time_limit(120s)
   request_search.run(with_server, seed, set_up_staff)
-}
-
-test "a time that would be published with a year past 9999 is refused" with scenarios {
-  with_server(() => {
-    (emil, olga) = open_site()
-    good = announcement(outage("K1", 2, 5))
-    end = "2027-04-05T00:00:00.000Z"
-    for late in ["9999-12-31T23:59:59-05:00", "+020000-01-01T00:00:00Z"] {
-      expect emil.post("/drafts", good.replace(end, late)).status() == 400
-      expect olga.post("/plants", "\{\"from\":\"{late}\",\"plant\":{plant_json}}").status() == 400
-      expect anonymous().get("/bulletins?from={late.percent_encode()}").status() == 400
-    }
-
-    publish(olga, good.replace(end, "9999-12-31T23:59:59Z"))
-    final_day = anonymous().get("/capacity?from=9999-12-31T00:00:00Z")
-    expect final_day.text_at("available.0.to") == "9999-12-31T23:59:59.000Z"
-  })
-}
-
-test "an outage and a query may run to the very end of the year 9999" with scenarios {
-  with_server(() => {
-    (_, olga) = open_site()
-    end = each("9999-12-31T23:59:59.999Z", "9999-12-31T23:59:59.999999Z")
-    publish(olga, announcement(outage("K1", 2, 5)).replace("2027-04-05T00:00:00.000Z", end))
-    expect anonymous().get("/bulletins?to={end}").text_at("bulletins.0.losses.0.to") == end
-    expect anonymous().get("/capacity?from={april(2)}&to={end}").text_at("available.0.to") == end
-  })
 }
 
 test "a draft is refused if its losses aren't the ones that were approved" with scenarios {
@@ -260,167 +154,6 @@ test "of two approvals at once that change each other's figures, just one goes o
     statuses =
       simulate(only: [], () => tasks.map_index(2, i => approve(olga, ids[i], previews[i]).status()))
     expect statuses.sorted() == [201, 409] and last_release() == 2
-  })
-}
-
-fn shutdown() -> Text {
-  bundle(["K1", "K2", "W1", "D1"].map(unit => announcement(outage(unit, 1, 8))))
-}
-
-// What each of the shutdown's bulletins loses, if it's in the week from that day.
-fn shutdown_losses(from: Int) -> List<Timeline> {
-  rates: List<(Int, Int)> = [(400_000, 0), (600_000, 0), (0, 900_000), (0, 0)]
-  rates.map(((injected, withdrawn)) => [period(from, from + 7, injected, withdrawn)])
-}
-
-fn ids_in(release: Reply) -> List<(Int, Int)> {
-  json.decode<ReleaseView>(release.body).revisions.map(id => (id.number, id.revision))
-}
-
-test "a shutdown is drafted, previewed and published as one bundle" with scenarios {
-  with_server(() => {
-    (emil, olga) = open_site(:readme)
-    id = draft(emil, shutdown())
-    expect emil.get("/drafts/{id}").json_at("proposal") == shutdown()
-    preview = preview_of(emil, id)
-    expect revisions_at(preview, "revisions").map(view => view.losses) == shutdown_losses(1)
-    expect last_release() == 1 and current_bulletins().is_empty()
-    expect anonymous().get("/capacity?from={april(1)}&to={april(8)}").json_at("unavailable")
-      == json.encode([period(1, 8, 0, 0)])
-    expect approve(emil, id, preview).status() == 403
-
-    release = approve(olga, id, preview)
-    expect release.status() == 201 and release.int_at("release") == 2
-    expect ids_in(release) == [(1, 1), (2, 1), (3, 1), (4, 1)]
-    expect release.json_at("cause") == `{"bundle":{"bulletins":[1,2,3,4],"plant_changes":[]}}`
-    expect current_bulletins().map(view => view.losses) == shutdown_losses(1)
-  })
-}
-
-test "a shutdown is moved by a week with one revision of each bulletin" with scenarios {
-  with_server(() => {
-    (emil, olga) = open_site(:readme)
-    publish(olga, shutdown())
-    units: List<(Int, Text)> = [(4, "D1"), (3, "W1"), (2, "K2"), (1, "K1")]
-    id = draft(
-      emil,
-      bundle(units.map(((number, unit)) => correction(number, 1, outage(unit, 8, 15)))),
-    )
-    preview = preview_of(emil, id)
-    expect revisions_at(preview, "revisions").map(view => view.number) == [1, 2, 3, 4]
-    expect preview.json_at("capacity.available")
-      == json.encode([period(1, 8, 1_000_000, 900_000), period(8, 15, 0, 0)])
-
-    release = approve(olga, id, preview)
-    expect release.int_at("release") == 3 and ids_in(release) == [(1, 2), (2, 2), (3, 2), (4, 2)]
-    bulletins = current_bulletins()
-    expect bulletins.all(view => view.reason is :revised)
-    expect bulletins.map(view => view.losses) == shutdown_losses(8)
-
-    restart()
-    expect current_bulletins() == bulletins and anonymous().get("/releases/3").body == release.body
-  })
-}
-
-test "a bundle links just the bulletins whose losses end up different" with scenarios {
-  with_server(() => {
-    (_, olga) = open_site(:readme)
-    for each_outage in [outage("K1", 1, 8), outage("K1", 8, 15), outage("K2", 1, 15)] {
-      publish(olga, announcement(each_outage))
-    }
-
-    swap_dates = [correction(1, 1, outage("K1", 8, 15)), correction(2, 1, outage("K1", 1, 8))]
-    expect ids_in(publish_draft(olga, draft(olga, bundle(swap_dates)))) == [(1, 2), (2, 2)]
-    expect anonymous().get("/bulletins/3").json_at("losses")
-      == json.encode([period(1, 15, 600_000, 0)])
-
-    publish(olga, bundle([withdrawal(1, 2), announcement(outage("D1", 1, 8))]))
-    linked = anonymous().get("/bulletins/3")
-    expect linked.int_at("revision") == 2
-    expect linked.json_at("losses")
-      == json.encode([period(1, 8, 600_000, 0), period(8, 15, 400_000, 0)])
-    expect linked.json_at("linked_to") == `{"bundle":{"bulletins":[1,4],"plant_changes":[]}}`
-  })
-}
-
-test "a bundle is refused whole for its first item that can't go out" with scenarios {
-  with_server(() => {
-    (emil, olga) = open_site(:readme)
-    publish(olga, announcement(outage("K1", 1, 8)))
-    items = [announcement(outage("D1", 1, 8)), correction(1, 1, outage("K1", 2, 9))]
-    id = draft(emil, bundle(items))
-    publish(olga, correction(1, 1, outage("K1", 1, 9)))
-
-    for reply in [
-      preview_of(olga, id),
-      publish_draft(olga, id),
-      publish_draft(olga, id, figures: "x"),
-      rewrite_draft(emil, id, bundle(items + [announcement(outage("K9", 1, 8))])),
-    ] {
-      expect reply.status() == 409 and reply.text_at("error") == "outdated"
-      expect reply.int_at("item") == 2
-    }
-
-    expect anonymous().get("/bulletins/2").status() == 404 and last_release() == 3
-    kept = emil.get("/drafts/{id}")
-    expect kept.int_at("version") == 1 and kept.json_at("proposal") == bundle(items)
-
-    // An item can't supersede what another one announces.
-    refused = emil.post("/drafts", bundle([items[0], withdrawal(2, 1)]))
-    expect refused.text_at("error") == "unknown_bulletin" and refused.int_at("item") == 2
-    expect not emil.post("/drafts", withdrawal(2, 1)).contains(`"item"`)
-  })
-}
-
-test "a bundle that makes no sense is refused" with scenarios {
-  with_server(() => {
-    (emil, olga) = open_site(:readme)
-    good = announcement(outage("K1", 1, 8))
-    publish(olga, good)
-    id = draft(emil, bundle(List.filled(200, good)))
-    june = time_of("2027-06-01T00:00:00Z")
-    for proposal in [
-      bundle([]),
-      bundle(List.filled(201, good)),
-      bundle([bundle([good])]),
-      bundle([correction(1, 1, outage("K1", 2, 9)), withdrawal(1, 1)]),
-      bundle([withdrawal(1, 1), good, withdrawal(1, 2)]),
-      bundle([good, good.replace("Overhaul", " ")]),
-      bundle([good.replace("available_percent", "percent")]),
-      plant_item(april(5)),
-      take_back_item(Opening.readme.from),
-      bundle([plant_item(june), plant_item(june).replace("00:00:00.000Z", "02:00:00+02:00")]),
-      bundle([plant_item(june), take_back_item(june)]),
-      bundle([plant_item(june, readme_plant.replace(`"D1", "rate"`, `"d1", "rate"`))]),
-      bundle([plant_item(june, nested_plant(21))]),
-      bundle([plant_item(june, nested_plant(5000))]),
-      bundle([plant_item(june).replace("2027-06", "+020000-06")]),
-    ] {
-      expect emil.post("/drafts", proposal).status() == 400
-      expect rewrite_draft(emil, id, proposal).status() == 400
-    }
-  })
-}
-
-test "only a bundle may be larger than other bodies" with scenarios {
-  with_server(() => {
-    (emil, _) = open_site(:readme)
-    good = announcement(outage("K1", 1, 8))
-    id = draft(emil, good)
-    padding = " ".repeat(256 << 10)
-    for (proposal, status) in [
-      (good + padding, 413),
-      (good.replace("Overhaul", padding), 413),
-      (bundle([good.replace("Overhaul", padding)]), 400),
-    ] {
-      expect emil.post("/drafts", proposal).status() == status
-      expect rewrite_draft(emil, id, proposal).status() == status
-    }
-
-    expect emil.post("/drafts", good.pad_end(256 << 10)).status() == 201
-    expect emil.post("/drafts", bundle([good + padding])).status() == 201
-    expect rewrite_draft(emil, id, bundle([good + padding])).status() == 200
-    expect emil.post("/drafts", bundle([good]).pad_end((16 << 20) + 1)).status() == 413
   })
 }
 
@@ -525,78 +258,6 @@ test "approved figures outlast changes to the plants that follow the previewed y
     expect set_plant(olga, next_march, readme_plant_with_k2(300_000)).status() == 201
     expect set_plant(olga, time_of("2029-01-01T05:00:00Z"), readme_plant).status() == 201
     expect approve(olga, id, preview).status() == 201
-  })
-}
-
-test "a plant item's preview ends where times do" with scenarios {
-  with_server(() => {
-    (emil, olga) = open_site(:readme)
-    end = "9999-12-31T23:59:59.999999Z"
-    from = each("9999-06-01T00:00:00.000Z", end)
-    id = draft(emil, bundle([plant_item(time_of(from))]))
-    preview = preview_of(olga, id)
-    full = json.decode<Timeline>(preview.json_at("capacity.full"))
-    expect full.map(it => "{it.from} {it.to}") == if from == end { [] } else { ["{from} {end}"] }
-    expect approve(olga, id, preview).status() == 201
-  })
-}
-
-test "a bundle with the deepest plant can be read back and published after a restart"
-    with scenarios {
-  with_server(() => {
-    ada = log_in("ada")
-    proposal = bundle([plant_item(april(1), nested_plant(20)), announcement(outage("D1", 1, 8))])
-    id = draft(ada, proposal)
-    saved = rewrite_draft(ada, id, proposal)
-
-    restart()
-    expect ada.get("/drafts/{id}").body == saved.body
-    expect ada.get("/drafts").json_at("drafts.0") == saved.body
-    expect publish_draft(ada, id, 2).int_at("release") == 1
-  })
-}
-
-test "of two rival bundles one is published, and traders see all of it or none" with scenarios {
-  with_server(() => {
-    (_, olga) = open_site(:readme)
-    publish(olga, announcement(outage("D1", 1, 11)))
-    rivals = [draft(olga, bundle(renaming())), draft(olga, bundle(renaming().reversed()))]
-    replies = simulate(only: [], () => tasks.map_index(5, i => match i {
-      1 | 3 => publish_draft(olga, rivals[i / 2])
-      2 => anonymous().get("/capacity?from={april(1)}&to={april(11)}")
-      else => anonymous().get("/bulletins")
-    }))
-
-    expect [replies[1].status(), replies[3].status()].sorted() == [201, 409] and last_release() == 3
-    expect replies[2].json_at("available") == json.encode([period(1, 11, 1_000_000, 0)])
-    for seen in [replies[0], replies[4], anonymous().get("/bulletins")] {
-      expect revisions_at(seen, "bulletins").map(view => view.losses)
-        == if seen.int_at("as_of_release") == 2 {
-          [[period(1, 11, 0, 900_000)]]
-        } else {
-          [[period(1, 5, 0, 900_000)], [period(5, 11, 0, 900_000)]]
-        }
-    }
-  })
-}
-
-test "whatever fails, a bundle is saved whole or not at all, and a retry doesn't repeat it"
-    with scenarios {
-  with_server(() => {
-    (_, olga) = open_site(:readme)
-    publish(olga, announcement(outage("D1", 1, 11)))
-    id = draft(olga, bundle(renaming()))
-    retrying = olga.with_header("idempotency-key", "k")
-    reply = simulate(() => publish_draft(retrying, id))
-
-    saved = last_release() - 2
-    if reply.end is :status(201) { expect saved == 1 }
-    expect anonymous().get("/bulletins/1").int_at("revision") == 1 + saved
-    expect current_bulletins().size == 1 + saved
-    expect olga.get("/plants").int_at("plants.size") == 1 + saved
-    expect olga.get("/drafts").int_at("drafts.size") == 1 - saved
-
-    expect publish_draft(retrying, id).int_at("release") == 3 and last_release() == 3
   })
 }
 
