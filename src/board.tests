@@ -1,11 +1,10 @@
 import json
-import server/saved_state
 import ./bulletin { Announcement }
 import ./roles
 import ./samples {
   april, days, outage, period, plant_json, plant_of, plant_with_dryer, signature, small_plant,
 }
-import ./state { State }
+import ./state { State, broken_rule }
 
 fn board_with(outages: [Outage]) -> Board {
   var board = Board()
@@ -199,25 +198,22 @@ test "a plant's losses are worked out however long it lasts" {
   expect board.losses(2) == [period(20_000, 20_001, 0, 1200)]
 }
 
-// The name of the first of `State.rules` that a duty officer would break with this edit, or "".
-fn broken_rule(make_edit: fn(edit Board)) -> Text {
+// The rule that a duty officer would break with this edit to a board of two bulletins.
+fn broken_by_edit(make_edit: fn(edit Board)) -> Text? {
   before = State { board: board_with([outage("K1", 1, 3), outage("K2", 2, 4)]) }
-  var after = copy before, tx = saved_state.fake_tx("olga", april(1), roles.duty_officer)
-  make_edit(edit after.board)
-  saved_state.run_rules(before, after, edit tx)
-  if tx.broken_rule is some(rule) { "{rule.text()}" } else { "" }
+  broken_rule(before, roles.duty_officer, state => make_edit(edit state.board))
 }
 
 // The same, for an edit that's made in a proper release.
-fn broken_by_release(make_edit: fn(edit Board)) -> Text {
-  broken_rule(board => {
+fn broken_by_release(make_edit: fn(edit Board)) -> Text? {
+  broken_by_edit(board => {
     make_edit(edit board)
     _ = board.add_release(:plant_change(april(1)), signature())
   })
 }
 
 test "the rules allow a revision with its linked ones" {
-  expect broken_rule(board => { _ = board.move(id(1, 1), outage("K1", 6, 8)) }) == ""
+  expect broken_by_edit(board => { _ = board.move(id(1, 1), outage("K1", 6, 8)) }) is none
 }
 
 test "the rules refuse to change what's published" {
@@ -227,15 +223,15 @@ test "the rules refuse to change what's published" {
     _ = board.revisions.update((1, 1), row => row.wording = "x")
   }) == rule
 
-  expect broken_rule(board => {
+  expect broken_by_edit(board => {
     _ = board.releases.update(1, row => row.signature.at = april(2))
   }) == rule
 }
 
 test "the rules refuse a change that isn't one release" {
   rule = "a change is one release"
-  expect broken_rule(board => board.plants.put(april(9), small_plant())) == rule
-  expect broken_rule(board => for _ in 0..2 { _ = board.announce(outage("D1", 1, 2)) }) == rule
+  expect broken_by_edit(board => board.plants.put(april(9), small_plant())) == rule
+  expect broken_by_edit(board => for _ in 0..2 { _ = board.announce(outage("D1", 1, 2)) }) == rule
   expect broken_by_release(board => { _ = board.add_revision(1, board.current(1)) }) == rule
 }
 
