@@ -190,6 +190,26 @@ test "approved figures don't replace a plant that was posted after the preview" 
   })
 }
 
+test "a plant that's posted again is the previewed one only with its units in the same order" {
+  with_server(() => {
+    (olga, id) = draft_the_cut()
+    posted = readme_plant_with_k2(300_000)
+    expect set_plant(olga, january_11, posted).status() == 201
+    preview = preview_of(olga, id)
+
+    var reordered = json.decode<Plant>(posted)
+    reordered.units.edit_value(units => units.reverse())
+    expect set_plant(olga, january_11, json.encode_deep(reordered)).status() == 201
+    refused = approve(olga, id, preview)
+    expect refused.status() == 409 and refused.text_at("error") == "figures_changed"
+
+    expect set_plant(olga, january_11, posted).status() == 201
+    release = approve(olga, id, preview)
+    expect release.status() == 201 and release.int_at("release") == 5
+    expect full_injection_on("2027-01-12") == 700_000
+  })
+}
+
 test "approved figures don't let a plant last longer than its preview showed" {
   with_server(() => {
     (olga, id) = draft_the_cut()
@@ -218,6 +238,28 @@ test "approved figures outlast changes to the plants that follow the previewed y
     expect set_plant(olga, next_march, readme_plant_with_k2(300_000)).status() == 201
     expect set_plant(olga, time_of("2029-01-01T05:00:00Z"), readme_plant).status() == 201
     expect approve(olga, id, preview).status() == 201
+  })
+}
+
+// An approval has to outlast an upgrade, so a later build mustn't work out another text.
+test "a bundle's figures are the same text in every build, and for any order of its plant items" {
+  with_server(() => {
+    (emil, olga) = open_site(:readme)
+    for unit in ["K1", "K2"] { publish(olga, announcement(outage(unit, 1, 8))) }
+    expect set_plant(olga, next_march, readme_plant).status() == 201
+    items = [
+      take_back_item(next_march),
+      withdrawal(1, 1),
+      plant_item(january_11, readme_plant_with_k2(100_000)),
+    ]
+
+    forward = preview_of(emil, draft(emil, bundle(items)))
+    backward = preview_of(emil, draft(emil, bundle(items.reversed())))
+    expect forward.text_at("plant_changes.0.from") == "{next_march}"
+    expect backward.text_at("plant_changes.0.from") == "{january_11}"
+    for preview in [forward, backward] {
+      expect preview.text_at("figures") == "zxKbQBtaDqpjO75kcLpKmhPtOCuuimJUZWidcbjjaiQ"
+    }
   })
 }
 

@@ -3,9 +3,9 @@ import json
 import tasks
 import server/scenarios { anonymous }
 import ../main { with_server }
-import ../samples { outage, period }
-import ./calls { draft, open_site, preview_of, publish, publish_draft, rewrite_draft }
-import ./proposals { announcement, correction, withdrawal }
+import ../samples { april, outage, period, readme_plant }
+import ./calls { draft, open_site, preview_of, publish, publish_draft, rewrite_draft, set_plant }
+import ./proposals { announcement, bundle, correction, plant_item, withdrawal }
 
 with scenarios
 
@@ -19,6 +19,48 @@ test "a draft that makes no sense is refused" {
     expect emil.post("/drafts", good.replace("2027-04-05", "+20000-04-05")).status() == 400
     expect emil.post("/drafts", good.replace("K1", "K9")).text_at("error") == "unknown_unit"
     expect emil.post("/drafts", withdrawal(1, 1)).text_at("error") == "unknown_bulletin"
+  })
+}
+
+fn misspelled_plant() -> Text { readme_plant.replace(`"D1", "rate"`, `"d1", "rate"`) }
+
+fn bundle_with_misspelled_plant() -> Text {
+  bundle([announcement(outage("K1", 1, 8)), plant_item(april(1), misspelled_plant())])
+}
+
+test "a flawed plant in a draft is refused as it is by its own route, with the item's place" {
+  with_server(() => {
+    (emil, olga) = open_site(:readme)
+    alone = set_plant(olga, april(1), misspelled_plant())
+    expect alone.status() == 400 and alone.text_at("error") == "unlisted_unit"
+
+    id = draft(emil, announcement(outage("K1", 1, 8)))
+    flawed = bundle_with_misspelled_plant()
+    for reply in [emil.post("/drafts", flawed), rewrite_draft(emil, id, flawed)] {
+      expect reply.status() == 400 and reply.text_at("error") == "unlisted_unit"
+      expect reply.text_at("message") == "item 2: {alone.text_at("message")}"
+    }
+  })
+}
+
+test "a rewrite is refused for a flawed plant, then for its draft or version, then by the board" {
+  with_server(() => {
+    (emil, _) = open_site(:readme)
+    good = announcement(outage("K1", 1, 8))
+    id = draft(emil, good)
+    expect rewrite_draft(emil, id, good).int_at("version") == 2
+
+    unknown = announcement(outage("K9", 1, 8))
+    for (proposal, version, status, code) in [
+      (bundle_with_misspelled_plant(), 1, 400, "unlisted_unit"),
+      (unknown, 1, 409, "draft_changed"),
+      (unknown, 2, 409, "unknown_unit"),
+    ] {
+      reply = rewrite_draft(emil, id, proposal, version)
+      expect reply.status() == status and reply.text_at("error") == code
+    }
+
+    expect rewrite_draft(emil, "missing", unknown, each(1, 2)).status() == 404
   })
 }
 

@@ -2,15 +2,55 @@
 import json
 import server/scenarios { anonymous }
 import ../main { with_server }
-import ../samples { april, nested_plant, outage, plant_json, time_of }
+import ../samples {
+  april, nested_plant, outage, plant_json, readme_plant, readme_plant_with_k2, time_of,
+}
 import ../timeline { Timeline }
 import ./calls {
-  approve, draft, log_in, open_site, preview_of, publish, publish_draft, restart, rewrite_draft,
-  set_plant,
+  approve, draft, last_release, log_in, open_site, preview_of, publish, publish_draft, restart,
+  rewrite_draft, set_plant,
 }
 import ./proposals { announcement, bundle, plant_item }
 
 with scenarios
+
+fn plant_of_wells(count: Size) -> Text {
+  units = List.filled_by(count, n => "\{\"name\":\"W{n}\",\"kind\":\"well\"}").join(",")
+  rated = List.filled_by(count, n => "\{\"unit\":\{\"name\":\"W{n}\",\"rate\":1000}}").join(",")
+  wells = "\{\"parallel\":[{rated}]}"
+  "\{\"units\":[{units}],\"injection\":{wells},\"withdrawal\":{wells}}"
+}
+
+test "a plant or a wording is accepted at each limit on its size, and refused just past it" {
+  with_server(() => {
+    (emil, olga) = open_site(:readme)
+    excess = each(0, 1)
+    wording = "x".repeat(4_000 + excess)
+    replies = [
+      emil.post("/drafts", announcement(outage("K1", 1, 8)).replace("Overhaul", wording)),
+      set_plant(olga, april(1), plant_of_wells(500 + excess)),
+      set_plant(olga, april(1), readme_plant.replace("K1", "K".repeat(64 + excess))),
+      set_plant(olga, april(1), readme_plant_with_k2(1_000_000_000 + excess)),
+    ]
+
+    for reply in replies {
+      expect reply.status() == if excess == 0 { 201 } else { 400 }
+    }
+
+    expect last_release() == if excess == 0 { 4 } else { 1 }
+  })
+}
+
+test "a page has a limit of 1 to 200" {
+  with_server(() => {
+    (emil, _) = open_site(:readme)
+    for path in ["/bulletins", "/releases", "/drafts", "/plants"] {
+      for (limit, status) in [(0, 400), (1, 200), (200, 200), (201, 400)] {
+        expect (path, limit, emil.get("{path}?limit={limit}").status()) == (path, limit, status)
+      }
+    }
+  })
+}
 
 test "only a bundle may be larger than other bodies" {
   with_server(() => {

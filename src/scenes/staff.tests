@@ -21,11 +21,21 @@ test "an admin adds, promotes and dismisses staff" {
 
     expect ada.delete("/staff/{id}").status() == 204
     expect set_plant(emil, april(1)).status() == 401
+    expect add_staff(ada, "emil", "engineer").status() == 409
 
     staff = ada.get("/staff")
     expect staff.int_at("staff.size") == 1 and staff.text_at("staff.0.role") == "admin"
     expect ada.delete("/staff/{staff.text_at("staff.0.id")}").status() == 403
     expect ada.delete("/staff/nobody").status() == 404
+  })
+}
+
+test "an admin can't set their own role" {
+  with_server(() => {
+    ada = log_in("ada")
+    id = ada.get("/staff").text_at("staff.0.id")
+    refused = ada.put("/staff/{id}/role", `{"role":"engineer"}`)
+    expect refused.status() == 403 and refused.text_at("error") == "own_account"
   })
 }
 
@@ -35,6 +45,16 @@ test "a new password ends the old sessions" {
     changed = ada.post("/password", `{"old_password":"ada password","password":"a better one"}`)
     expect ada.get("/staff").status() == 401
     expect as_user("ada").with_login(changed).get("/staff").status() == 200
+  })
+}
+
+test "signing out ends just that session" {
+  with_server(() => {
+    (first, _) = open_site(:readme)
+    second = log_in("emil")
+    expect first.post("/logout", "").status() == 204
+    expect first.get("/drafts").status() == 401
+    expect second.get("/drafts").status() == 200
   })
 }
 
