@@ -10,7 +10,7 @@ limits src/main.stet
   // for main, which opens it.
   only src/draft_routes, src/state may use src/drafts.stet except src/drafts.DraftIndexes.add_keys
   only src/draft_routes may use src/board.Board.publish
-  only src/plant_routes may use src/board.Board.set_plant, src/board.Board.take_back_plant
+  only src/plant_routes may use src/board.Board.change_plant
   // A route for someone who isn't signed in belongs with the traders' routes, whose proof covers it.
   only src/public_routes, src/accounts may use http.Anyone.admit
   nobody may use http.IfSignedIn.admit, http.Visitor.admit

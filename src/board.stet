@@ -164,8 +164,8 @@ pub table Refusal  | message: Literal {
   unknown_plant    | "no plant begins at that time"
 }
 
-// Why a proposal can't go out. An item's place in its bundle counts from 1.
-pub type Rejection = proposal(Refusal) | item(Int, Refusal) | unit_in_outage(UnitInOutage)
+// Why a change can't go out. It's `single` outside a bundle, and an item's place counts from 1.
+pub type Rejection = single(Refusal) | item(Int, Refusal) | unit_in_outage(UnitInOutage)
 
 // Fails as `publish` would, but works out no losses.
 pub fn Board.check(self, proposal: Proposal) {
@@ -179,7 +179,7 @@ pub fn Board.check(self, proposal: Proposal) {
     }
   }
 
-  if refusal is some(reason) { fail Rejection.proposal(reason) }
+  if refusal is some(reason) { fail Rejection.single(reason) }
 }
 
 fn Board.outage_refusal(self, outage: Outage) -> Refusal? {
@@ -198,6 +198,10 @@ fn Board.superseding_refusal(self, id: RevisionId) -> Refusal? {
 
   since = @revisions.all().under(id.number).after((id.number, id.revision))
   if since.any(row => row.value().reason is not :linked) { :outdated } else { none }
+}
+
+fn Board.taking_back_refusal(self, from: Time) -> Refusal? {
+  if @plants.has(from) { none } else { :unknown_plant }
 }
 
 // What the unit is when the outage begins, or none unless it's in the plant at every moment of it.
@@ -239,18 +243,21 @@ pub fn Board.publish(edit self, proposal: Proposal, signature: Signature) -> Int
 // Refuses a change of plant that would take this unit away during this bulletin's outage.
 pub data UnitInOutage { number: Int, unit: UnitName }
 
-// The same as `publish`, for a plant, which lasts until the next one that has been published.
-pub fn Board.set_plant(edit self, from: Time, take plant: Plant, signature: Signature) -> Int {
+// The same as `publish`, for a plant, which lasts until the next one that has been published. With
+// none, it takes back the plant that begins at `from`, and the one before that lasts instead.
+pub fn Board.change_plant(edit self, from: Time, plant: Plant?, signature: Signature) -> Int {
   claim if succeeds { @is_next_release_after(old self) } else { identical(self, old self) }
   claim if (old self).is_sound() { @is_sound() }
   claim @keeps_units_in_outage(old self)
   claim @revises_none_twice(old self) and @has_units_of_new_outages(old self)
 
-  span = @until_next_plant(from)
+  if plant is none and @taking_back_refusal(from) is some(refusal) {
+    fail Rejection.single(refusal)
+  }
+
   var after = copy self
-  after.plants.put(from, plant)
-  proof other_eras_stay(@plants, after.plants, span)
-  if after.unit_in_outage(self, span) is some(refusal) { fail refusal }
+  span = after.put_plant(from, plant)
+  if after.unit_in_outage(self, span) is some(refusal) { fail Rejection.unit_in_outage(refusal) }
 
   self = after
   proof if (old self).is_sound() { only_era_is_wrong(old self, self, span) }
@@ -258,26 +265,14 @@ pub fn Board.set_plant(edit self, from: Time, take plant: Plant, signature: Sign
   @add_release(:plant_change(from), signature)
 }
 
-pub data NoSuchPlant {}
-
-// Takes back the plant that begins at `from`. The one before it, if any, then lasts until the next.
-pub fn Board.take_back_plant(edit self, from: Time, signature: Signature) -> Int {
-  claim if succeeds { @is_next_release_after(old self) } else { identical(self, old self) }
-  claim if (old self).is_sound() { @is_sound() }
-  claim @keeps_units_in_outage(old self)
-  claim @revises_none_twice(old self) and @has_units_of_new_outages(old self)
-
-  if not @plants.has(from) { fail NoSuchPlant {} }
+// Sets or removes the plant that begins at `from`, and returns the time that this can affect.
+fn Board.put_plant(edit self, from: Time, plant: Plant?) -> Span {
+  claim differ_only_during(old @plants, @plants, [result])
 
   span = @until_next_plant(from)
-  var after = copy self
-  after.plants.remove(from)
-  if after.unit_in_outage(self, span) is some(refusal) { fail refusal }
-
-  self = after
-  proof if (old self).is_sound() { only_era_is_wrong(old self, self, span) }
-  @add_linked_revisions(0, [span])
-  @add_release(:plant_change(from), signature)
+  if plant is some(new) { @plants.put(from, new) } else { @plants.remove(from) }
+  proof other_eras_stay(old @plants, @plants, span)
+  span
 }
 
 fn Board.until_next_plant(self, from: Time) -> Span {

@@ -8,7 +8,7 @@ import ./state { State, broken_rule }
 
 fn board_with(outages: [Outage]) -> Board {
   var board = Board()
-  _ = board.set_plant(april(1), small_plant(), signature())
+  _ = board.change_plant(april(1), small_plant(), signature())
   for each_outage in outages { _ = board.announce(each_outage) }
   board
 }
@@ -34,14 +34,14 @@ test "bulletins are numbered in order, and each has the loss that it adds to tho
 
 test "an outage needs a unit that's in service at every moment of it" {
   var board = board_with([])
-  _ = board.set_plant(april(4), plant_of(:without_k2), signature())
-  _ = board.set_plant(april(6), small_plant(), signature())
-  expect board.announce(outage("K9", 1, 2)) fails :proposal(:unknown_unit)
+  _ = board.change_plant(april(4), plant_of(:without_k2), signature())
+  _ = board.change_plant(april(6), small_plant(), signature())
+  expect board.announce(outage("K9", 1, 2)) fails :single(:unknown_unit)
   for (from, to) in [(-3, 1), (-3, 2), (2, 5), (5, 8), (2, 8)] {
-    expect board.announce(outage("K2", from, to)) fails :proposal(:unknown_unit)
+    expect board.announce(outage("K2", from, to)) fails :single(:unknown_unit)
   }
 
-  expect board.announce(Outage { ..outage("K2", 1, 4), to: april(4) + 1us }) fails :proposal(
+  expect board.announce(Outage { ..outage("K2", 1, 4), to: april(4) + 1us }) fails :single(
     :unknown_unit
   )
   expect board.announce(each(outage("K2", 1, 4), outage("K2", 6, 8), outage("K1", 1, 8))) == 4
@@ -90,7 +90,7 @@ test "a withdrawal hands its loss to the outage that it hid, and is final" {
   var board = board_with([outage("D1", 1, 9), outage("D1", 2, 3)])
   _ = board.call_off(id(1, 1))
   expect board.losses(1) == [] and board.losses(2) == [period(2, 3, 0, 900)]
-  expect board.move(id(1, 2), outage("D1", 1, 9)) fails :proposal(:withdrawn)
+  expect board.move(id(1, 2), outage("D1", 1, 9)) fails :single(:withdrawn)
 
   _ = board.call_off(id(2, 2))
   release = board.announce(outage("K1", 1, 2))
@@ -102,14 +102,14 @@ test "a proposal is outdated by another person's revision, but not by a linked o
   _ = board.call_off(id(1, 1))
   expect board.current_id(2) == id(2, 2)
   expect board.move(id(2, 1), outage("K2", 2, 5)) succeeds
-  expect board.move(id(2, 2), outage("K2", 2, 6)) fails :proposal(:outdated)
-  expect board.call_off(id(2, 1)) fails :proposal(:outdated)
-  expect board.call_off(each(id(2, 4), id(2, 0), id(3, 1))) fails :proposal(:unknown_bulletin)
+  expect board.move(id(2, 2), outage("K2", 2, 6)) fails :single(:outdated)
+  expect board.call_off(id(2, 1)) fails :single(:outdated)
+  expect board.call_off(each(id(2, 4), id(2, 0), id(3, 1))) fails :single(:unknown_bulletin)
 }
 
 test "a new plant revises the bulletins that it affects, from its first day" {
   var board = board_with([outage("D1", 1, 3), outage("D1", 4, 8), outage("K1", 4, 8)])
-  release = board.set_plant(april(6), plant_with_dryer(1200), signature())
+  release = board.change_plant(april(6), plant_with_dryer(1200), signature())
   expect board.revisions_in(release) == [id(2, 2)]
   expect board.losses(2) == [period(4, 6, 0, 900), period(6, 8, 0, 1200)]
 }
@@ -126,17 +126,18 @@ test "a plant can't drop a unit that's out or slowed, even if that shows no loss
   ])
   expect board.losses(7) == [period(6, 8, 0, 0)]
   for (from, number) in [(1, 2), (2, 2), (3, 3), (5, 3), (7, 7)] {
-    expect board.set_plant(april(from), plant_of(:without_k2), signature()) fails UnitInOutage {
-      number,
-      unit: "K2",
-    }
+    expect board.change_plant(
+      april(from),
+      plant_of(:without_k2),
+      signature(),
+    ) fails :unit_in_outage(UnitInOutage { number, unit: "K2" })
   }
 }
 
 test "a plant may drop a unit between its outages" {
   var board = board_with([outage("K2", 1, 3), outage("K2", 6, 8)])
-  _ = board.set_plant(april(6), small_plant(), signature())
-  expect board.set_plant(april(3), plant_of(:without_k2), signature()) succeeds
+  _ = board.change_plant(april(6), small_plant(), signature())
+  expect board.change_plant(april(3), plant_of(:without_k2), signature()) succeeds
 }
 
 // Older builds could publish an outage whose unit is missing for some or all of it.
@@ -153,9 +154,9 @@ test "an old outage causes no loss while its unit is out of the plant, and does 
   expect board.losses(2) == [period(2, 8, 600, 0)]
 
   // This takes nothing away, as the unit has already gone.
-  expect board.set_plant(april(5), plant_of(:without_k2), signature()) succeeds
+  expect board.change_plant(april(5), plant_of(:without_k2), signature()) succeeds
 
-  back = board.set_plant(april(6), small_plant(), signature())
+  back = board.change_plant(april(6), small_plant(), signature())
   expect board.revisions_in(back) == [id(1, 3)]
   expect board.losses(1) == [period(2, 4, 400, 0), period(4, 6, 0, 0), period(6, 8, 400, 0)]
 }
@@ -164,8 +165,8 @@ test "a bulletin whose unit an older build took away can be withdrawn, but not r
   var board = board_with([outage("K2", 2, 8)])
   board.drop_k2_unchecked(1)
   expect board.losses(1) == [period(2, 8, 0, 0)]
-  expect board.set_plant(april(1), plant_of(:without_k2), signature()) succeeds
-  expect board.move(id(1, 2), outage("K2", 2, 9)) fails :proposal(:unknown_unit)
+  expect board.change_plant(april(1), plant_of(:without_k2), signature()) succeeds
+  expect board.move(id(1, 2), outage("K2", 2, 9)) fails :single(:unknown_unit)
   expect board.call_off(id(1, 2)) succeeds
   expect board.current(1).unit_kind == :compressor
 }
@@ -173,7 +174,7 @@ test "a bulletin whose unit an older build took away can be withdrawn, but not r
 test "an old outage that overruns its unit can be withdrawn, or revised to end in time" {
   var board = board_with([outage("K2", 2, 8)])
   board.drop_k2_unchecked(4)
-  expect board.move(id(1, 2), outage("K2", 2, 8)) fails :proposal(:unknown_unit)
+  expect board.move(id(1, 2), outage("K2", 2, 8)) fails :single(:unknown_unit)
   if each(true, false) {
     expect board.call_off(id(1, 2)) succeeds
   } else {
@@ -183,7 +184,7 @@ test "an old outage that overruns its unit can be withdrawn, or revised to end i
 
 test "a unit's new kind changes a bulletin's losses at once, and its kind when it's next revised" {
   var board = board_with([outage("D1", 2, 8), outage("K2", 2, 8)])
-  _ = board.set_plant(april(1), plant_of(:k2_as_dryer), signature())
+  _ = board.change_plant(april(1), plant_of(:k2_as_dryer), signature())
   expect board.losses(2) == [period(2, 8, 0, 300)]
   expect board.current(2).reason == :linked and board.current(2).unit_kind == :compressor
 
@@ -193,7 +194,7 @@ test "a unit's new kind changes a bulletin's losses at once, and its kind when i
 
 test "a plant's losses are worked out however long it lasts" {
   var board = board_with([outage("K1", 1, 3), outage("D1", 20_000, 20_001)])
-  release = board.set_plant(april(1), plant_with_dryer(1200), signature())
+  release = board.change_plant(april(1), plant_with_dryer(1200), signature())
   expect board.revisions_in(release) == [id(2, 2)]
   expect board.losses(2) == [period(20_000, 20_001, 0, 1200)]
 }

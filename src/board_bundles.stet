@@ -37,11 +37,7 @@ fn Board.put_plants(edit self, items: [Item]) -> List<Span> {
   var spans = List<Span>()
   for item in items {
     from = item.plant_change() else continue
-    span = @until_next_plant(from)
-    spec was = @plants
-    if item is :set_plant(era) { @plants.put(from, era.plant) } else { @plants.remove(from) }
-    proof other_eras_stay(was, @plants, span)
-    spans.push(span)
+    spans.push(@put_plant(from, if item is :set_plant(era) { era.plant } else { none }))
   }
 
   spans
@@ -96,7 +92,7 @@ fn Board.item_refusal(self, item: Item, eras: [Era]) -> Refusal? {
     :revise(new) => @superseding_refusal(new.supersedes) else unit_refusal(eras, new.outage)
     :withdraw(withdrawal) => @superseding_refusal(withdrawal.supersedes)
     :set_plant(_) => none
-    :take_back_plant(taken) => if @plants.has(taken.from) { none } else { :unknown_plant }
+    :take_back_plant(taken) => @taking_back_refusal(taken.from)
   }
 }
 

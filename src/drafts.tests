@@ -11,7 +11,7 @@ test "a change that publishes may remove a draft, but not add or rewrite one" {
   before.drafts.rows.put("a", draft(1))
   change = each("remove", "rewrite", "add")
   broken = broken_rule(before, roles.duty_officer, state => {
-    _ = state.board.set_plant(april(1), small_plant(), signature())
+    _ = state.board.change_plant(april(1), small_plant(), signature())
     match change {
       "remove" => state.drafts.rows.remove("a")
       "rewrite" => state.drafts.rows.put("a", draft(2))

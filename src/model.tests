@@ -1,7 +1,7 @@
 // A slow model of the spec, which works out every figure afresh for each day, and keeps all that a
 // trader should be able to read. It shares the program's types, but calls none of its code.
 import time
-import ./board { Board, NoSuchPlant, Refusal, UnitInOutage }
+import ./board { Board, Refusal, Rejection, UnitInOutage }
 import ./bulletin {
   Announcement, Bundle, BundleCause, Cause, Correction, Item, Proposal, Reason, RevisionId,
   Signature, TakeBack, Withdrawal,
@@ -245,22 +245,14 @@ fn Model.item(self, action: Action, wording: Text) -> Item {
   }
 }
 
-pub type Refused =
-  | proposal(Refusal)
-  | item(Int, Refusal)
-  | unit_in_outage(UnitInOutage)
-  | no_such_plant
-
-pub fn Model.refusal(self, action: Action) -> Refused? {
+pub fn Model.refusal(self, action: Action) -> Rejection? {
   refused = try @items_refusal(@items(action))
-  if action is not :bundle(_) and refused is :item(_, refusal) {
-    return if refusal is :unknown_plant { :no_such_plant } else { :proposal(refusal) }
-  }
+  if action is not :bundle(_) and refused is :item(_, refusal) { return :single(refusal) }
 
   refused
 }
 
-fn Model.items_refusal(self, items: [Action]) -> Refused? {
+fn Model.items_refusal(self, items: [Action]) -> Rejection? {
   after = @after(items)
   for index, item in items {
     if @item_refusal(item, after) is some(refusal) { return :item(index + 1, refusal) }
@@ -479,24 +471,13 @@ fn Model.expect_near(self, shown: Mwh, span: Span, rates_on: fn(Int) -> (Int, In
 type Actions = List<Action> where it.size <= 30
 
 // Returns the board's refusal, if any.
-fn send(edit board: Board, request: Request, signature: Signature) -> Refused? {
+fn send(edit board: Board, request: Request, signature: Signature) -> Rejection? {
   _ = match request {
-    :proposal(proposal) => board.publish(proposal, signature) catch rejection {
-      return match rejection {
-        :proposal(refusal) => :proposal(refusal)
-        :item(place, refusal) => :item(place, refusal)
-        :unit_in_outage(refusal) => :unit_in_outage(refusal)
-      }
-    }
-    :plant(era) => board.set_plant(era.from, era.plant, signature) catch refusal {
-      return :unit_in_outage(refusal)
-    }
-    :take_back(from) => board.take_back_plant(from, signature) catch e {
-      return match e {
-        NoSuchPlant(_) => :no_such_plant
-        UnitInOutage(refusal) => :unit_in_outage(refusal)
-      }
-    }
+    :proposal(proposal) => board.publish(proposal, signature)
+    :plant(era) => board.change_plant(era.from, era.plant, signature)
+    :take_back(from) => board.change_plant(from, none, signature)
+  } catch rejection {
+    return rejection
   }
 
   none

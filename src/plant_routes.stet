@@ -4,7 +4,6 @@ import json { Json }
 import time
 import server/http { Created, Reply, Request, Response }
 import server/verbs { Verbs }
-import ./board { NoSuchPlant, UnitInOutage }
 import ./bodies
 import ./bulletin { Signature }
 import ./conflicts
@@ -38,8 +37,8 @@ fn set_plant(officer: DutyOfficer, request: Request, new: Era) -> Response {
 
   turns.release(() => database.write(request, officer.caller, (state, tx) => {
     signature = Signature { officer_id: tx.user_id, at: tx.now }
-    release = state.board.set_plant(new.from, new.plant, signature) catch refusal {
-      return conflicts.unit_in_outage(refusal)
+    release = state.board.change_plant(new.from, new.plant, signature) catch rejection {
+      return conflicts.rejected(rejection)
     }
 
     Created(views.release(state.board, release)).respond()
@@ -52,11 +51,9 @@ fn take_back_plant(officer: DutyOfficer, request: Request, from: Str) -> Respons
     else fail error.bad_request("`from` must be an RFC 3339 time, in the years 0 to 9999")
   turns.release(() => database.write(request, officer.caller, (state, tx) => {
     signature = Signature { officer_id: tx.user_id, at: tx.now }
-    release = state.board.take_back_plant(start, signature) catch e {
-      match e {
-        NoSuchPlant(_) => fail error.not_found()
-        UnitInOutage(refusal) => return conflicts.unit_in_outage(refusal)
-      }
+    release = state.board.change_plant(start, none, signature) catch rejection {
+      if rejection is :single(:unknown_plant) { fail error.not_found() }
+      return conflicts.rejected(rejection)
     }
 
     http.json_of(200, views.release(state.board, release))

@@ -14,7 +14,7 @@ pub fn broken_rule(before: State, role: Int, make_edit: fn(edit State)) -> Text?
 test "only a duty officer changes what traders see" {
   role = each(0, roles.engineer, roles.duty_officer, roles.admin)
   broken = broken_rule(State {}, role, state => {
-    _ = state.board.set_plant(april(1), small_plant(), signature())
+    _ = state.board.change_plant(april(1), small_plant(), signature())
   })
 
   expect broken == if role >= 2 { none } else { "only a duty officer changes what traders see" }

@@ -1,7 +1,8 @@
 // Helpers that call the server as its staff and traders would. Ada is its first admin.
 import json
 import server/scenarios { Reply, TestClient, anonymous, as_user, kill, start }
-import ../model { Action, Model, Refused }
+import ../board { Rejection }
+import ../model { Action, Model }
 import ../samples { april, plant_json, readme_plant, time_of }
 import ../views { RevisionView }
 import ./proposals { json_of }
@@ -104,9 +105,10 @@ pub fn take_action(officer: TestClient, edit model: Model, action: Action) {
   }
 }
 
-pub fn expect_refused(reply: Reply, refused: Refused) {
-  match refused {
-    :proposal(refusal) => expect reply.status() == 409 and reply.text_at("error") == refusal.name
+pub fn expect_refused(reply: Reply, rejection: Rejection) {
+  match rejection {
+    :single(:unknown_plant) => expect reply.status() == 404
+    :single(refusal) => expect reply.status() == 409 and reply.text_at("error") == refusal.name
     :item(place, refusal) => {
       expect reply.status() == 409 and reply.text_at("error") == refusal.name
       expect reply.int_at("item") == place
@@ -116,6 +118,5 @@ pub fn expect_refused(reply: Reply, refused: Refused) {
       expect reply.text_at("message").contains(found.unit)
       expect reply.text_at("message").ends_with("bulletin {found.number}")
     }
-    :no_such_plant => expect reply.status() == 404
   }
 }
