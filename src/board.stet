@@ -167,23 +167,40 @@ pub table Refusal  | message: Literal {
 // Why a change can't go out. It's `single` outside a bundle, and an item's place counts from 1.
 pub type Rejection = single(Refusal) | item(Int, Refusal) | unit_in_outage(UnitInOutage)
 
-// Fails as `publish` would, but works out no losses.
+// Fails as `publish` would, but works out no losses. A single proposal is checked as an item is.
 pub fn Board.check(self, proposal: Proposal) {
-  refusal = match proposal {
-    :announce(new) => @outage_refusal(new.outage)
-    :revise(new) => @superseding_refusal(new.supersedes) else @outage_refusal(new.outage)
-    :withdraw(withdrawal) => @superseding_refusal(withdrawal.supersedes)
+  item: Item = match proposal {
+    :announce(new) => :announce(new)
+    :revise(new) => :revise(new)
+    :withdraw(withdrawal) => :withdraw(withdrawal)
     :bundle(bundle) => {
       _ = @plan(bundle)
-      none
+      return
     }
   }
 
-  if refusal is some(reason) { fail Rejection.single(reason) }
+  if @item_refusal(item, @eras_for([item])) is some(refusal) { fail Rejection.single(refusal) }
 }
 
-fn Board.outage_refusal(self, outage: Outage) -> Refusal? {
-  unit_refusal(@eras_during(outage.span()), outage)
+// An item refers to what's published, but its unit has to be in the eras after its whole release.
+fn Board.item_refusal(self, item: Item, eras: [Era]) -> Refusal? {
+  match item {
+    :announce(new) => unit_refusal(eras, new.outage)
+    :revise(new) => @superseding_refusal(new.supersedes) else unit_refusal(eras, new.outage)
+    :withdraw(withdrawal) => @superseding_refusal(withdrawal.supersedes)
+    :set_plant(_) => none
+    :take_back_plant(taken) => @taking_back_refusal(taken.from)
+  }
+}
+
+// The eras that the items' outages last through, which are looked up once for all of them.
+fn Board.eras_for(self, items: [Item]) -> List<Era> {
+  claim every item in items {
+    if item.outage() is some(outage) { has_plants_for(result, @plants, outage) }
+  }
+
+  reach = timeline.covering(items.filter_map(item => item.outage()?.span())) else return []
+  @eras_during(reach)
 }
 
 fn unit_refusal(eras: [Era], outage: Outage) -> Refusal? {

@@ -43,16 +43,6 @@ fn Board.put_plants(edit self, items: [Item]) -> List<Span> {
   spans
 }
 
-// The plants are looked up once, for all the items.
-fn Board.eras_for(self, items: [Item]) -> List<Era> {
-  claim every item in items {
-    if item.outage() is some(outage) { has_plants_for(result, @plants, outage) }
-  }
-
-  reach = timeline.covering(items.filter_map(item => item.outage()?.span())) else return []
-  @eras_during(reach)
-}
-
 // Numbers the new bulletins, or fails for the first item that can't go out.
 fn Board.entries_for(self, items: [Item], eras: [Era]) -> Entries {
   claim if succeeds { @allows(result) and come_from(result, items) }
@@ -83,17 +73,6 @@ fn Board.entries_for(self, items: [Item], eras: [Era]) -> Entries {
   }
 
   entries
-}
-
-// An item refers to what's published, but its unit has to be in the eras after the whole bundle.
-fn Board.item_refusal(self, item: Item, eras: [Era]) -> Refusal? {
-  match item {
-    :announce(new) => unit_refusal(eras, new.outage)
-    :revise(new) => @superseding_refusal(new.supersedes) else unit_refusal(eras, new.outage)
-    :withdraw(withdrawal) => @superseding_refusal(withdrawal.supersedes)
-    :set_plant(_) => none
-    :take_back_plant(taken) => @taking_back_refusal(taken.from)
-  }
 }
 
 fn Board.put_outages(edit self, entries: Entries) {
