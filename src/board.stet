@@ -278,7 +278,7 @@ pub fn Board.change_plant(edit self, from: Time, plant: Plant?, signature: Signa
 
   self = after
   proof if (old self).is_sound() { only_era_is_wrong(old self, self, span) }
-  @add_linked_revisions(0, [span])
+  @add_linked_revisions(:every_bulletin, [span])
   @add_release(:plant_change(from), signature)
 }
 
@@ -378,7 +378,7 @@ fn Board.revise(edit self, new: Correction) -> RevisionId {
     only_exposed_are_wrong(old self, self, number, changed_spans)
   }
 
-  @add_linked_revisions(number, changed_spans)
+  @add_linked_revisions(:above(number), changed_spans)
   id
 }
 
@@ -392,7 +392,7 @@ fn Board.withdraw(edit self, withdrawal: Withdrawal) -> RevisionId {
   @outages.remove(number)
   id = @add_withdrawal(number, withdrawal.wording)
   proof if (old self).is_sound() { only_exposed_are_wrong(old self, self, number, [span]) }
-  @add_linked_revisions(number, [span])
+  @add_linked_revisions(:above(number), [span])
   id
 }
 
@@ -464,20 +464,31 @@ fn Board.state_outage(
   })
 }
 
-// A bulletin's loss at a moment depends only on the plant and the lower-numbered outages at that
-// moment. So this works out the losses of those above `changed_number` during the changed spans,
-// and revises the ones whose losses are now different. Those in `except` have theirs already.
+// The bulletins whose losses a change could alter. A loss at a moment depends only on the plant and
+// the lower-numbered outages at that moment. So a change of plant exposes every bulletin, and a
+// change to one bulletin exposes those above it.
+type Exposed = every_bulletin | above(Int)
+
+fn Exposed.has(self, number: Int) -> Bool {
+  match self {
+    :every_bulletin => true
+    :above(changed) => number > changed
+  }
+}
+
+// Works out the exposed bulletins' losses during the changed spans, and revises the ones whose
+// losses are now different. Those in `except` have theirs already.
 fn Board.add_linked_revisions(
   edit self,
-  changed_number: Int,
+  exposed: Exposed,
   changed_spans: [Span],
   except: Set<Int> = Set(),
 ) {
   claim @adds_to_next_release(old self)
-  claim if (old self).is_ready_to_link(changed_number, changed_spans, except) { @is_sound() }
+  claim if (old self).is_ready_to_link(exposed, changed_spans, except) { @is_sound() }
   claim every number: Int {
     @revision_count(number)
-      <= (old self).revision_count(number) + Int(number > changed_number and not except.has(number))
+      <= (old self).revision_count(number) + Int(exposed.has(number) and not except.has(number))
   }
 
   // However long a bulletin lasts, no capacity is worked out for a time that hasn't changed.
@@ -489,7 +500,7 @@ fn Board.add_linked_revisions(
   eras = @eras_during(reach)
   rows = @outages_during(reach)
   var earlier = List<Outage>()
-  spec was_ready = @is_ready_to_link(changed_number, changed_spans, except)
+  spec was_ready = @is_ready_to_link(exposed, changed_spans, except)
   for done, (number, outage) in rows {
     invariant if was_ready { is_numbered_from_one(@revisions) }
     invariant if was_ready {
@@ -499,7 +510,7 @@ fn Board.add_linked_revisions(
     invariant if was_ready {
       every any_number: Int {
         @has_right_losses(any_number)
-          or (@awaits_link(any_number, changed_number, changed_spans)
+          or (@awaits_link(any_number, exposed, changed_spans)
             and not except.has(any_number)
             and done < rows.size
             and any_number >= rows[done].0)
@@ -509,13 +520,13 @@ fn Board.add_linked_revisions(
     invariant every any_number: Int {
       @revision_count(any_number)
         <= (old self).revision_count(any_number) + Int(
-          any_number > changed_number
+          exposed.has(any_number)
             and not except.has(any_number)
             and (done == rows.size or any_number < rows[done].0)
         )
     }
 
-    if number > changed_number and not except.has(number) {
+    if exposed.has(number) and not except.has(number) {
       stated = @current(number).losses
       losses = capacity.reworked_loss(eras, earlier, outage, stated, changed_spans)
       proof lists_earlier(@outages, reach, rows, done, earlier)

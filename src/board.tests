@@ -143,7 +143,7 @@ test "a plant may drop a unit between its outages" {
 // Older builds could publish an outage whose unit is missing for some or all of it.
 fn Board.drop_k2_unchecked(edit self, from_day: Int) {
   @plants.put(april(from_day), plant_of(:without_k2))
-  @add_linked_revisions(0, [timeline.onward(april(from_day))])
+  @add_linked_revisions(:every_bulletin, [timeline.onward(april(from_day))])
   _ = @add_release(:plant_change(april(from_day)), signature())
 }
 

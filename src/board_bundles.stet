@@ -96,19 +96,19 @@ fn Board.add_bundle(edit self, bundle: Bundle) -> BundleCause {
   Plan { after, entries, plant_spans, eras } = take @plan(bundle)
   bulletins = entries.keys().sorted()
   plant_changes = plant_spans.map(span => span.from).sorted()
-  changed_number = if plant_spans.is_empty() { bulletins[0] } else { 0 }
+  exposed: Exposed = if plant_spans.is_empty() { :above(bulletins[0]) } else { :every_bulletin }
   changed_spans = timeline.merged(plant_spans + @changes_by(entries))
 
   self = after
   @add_entries(entries, eras)
   proof if (old self).is_sound() {
-    only_others_are_wrong(old self, self, entries, changed_number, changed_spans)
+    only_others_are_wrong(old self, self, entries, exposed, changed_spans)
   }
 
   own = Set.of(bulletins)
   prove every number: Int { own.has(number) == entries.has(number) }
 
-  @add_linked_revisions(changed_number, changed_spans, except: own)
+  @add_linked_revisions(exposed, changed_spans, except: own)
   BundleCause { bulletins, plant_changes }
 }
 

@@ -229,28 +229,28 @@ pub spec fn Board.is_sound(self) -> Bool {
     and every number: Int { @counts_outage_of(number) and @has_right_losses(number) }
 }
 
-// Whether a change at `changed_number`, during one of the spans, could alter this bulletin's
-// losses, and they're right for every other time.
-spec fn Board.awaits_link(self, number: Int, changed_number: Int, spans: [Span]) -> Bool {
+// Whether this bulletin is exposed to a change during one of the spans, and its losses are right
+// for every other time.
+spec fn Board.awaits_link(self, number: Int, exposed: Exposed, spans: [Span]) -> Bool {
   outage = @outages.row(number) else return false
-  number > changed_number
+  exposed.has(number)
     and (any span in spans { is_during(outage, span) })
     and latest(@revisions, number) is some(current)
     and is_charge_outside(@plants, outages_below(@outages, number), outage, current.losses, spans)
 }
 
 // Whether the board is sound, but for the losses that a change could alter.
-spec fn Board.awaits_links(self, changed_number: Int, spans: [Span]) -> Bool {
+spec fn Board.awaits_links(self, exposed: Exposed, spans: [Span]) -> Bool {
   opaque
   is_numbered_from_one(@revisions) and every number: Int {
     @counts_outage_of(number)
-      and (@has_right_losses(number) or @awaits_link(number, changed_number, spans))
+      and (@has_right_losses(number) or @awaits_link(number, exposed, spans))
   }
 }
 
 // The same, where the bulletins in `except` are right already.
-spec fn Board.is_ready_to_link(self, changed_number: Int, spans: [Span], except: Set<Int>) -> Bool {
-  @awaits_links(changed_number, spans) and every number: Int {
+spec fn Board.is_ready_to_link(self, exposed: Exposed, spans: [Span], except: Set<Int>) -> Bool {
+  @awaits_links(exposed, spans) and every number: Int {
     if except.has(number) { @has_right_losses(number) }
   }
 }

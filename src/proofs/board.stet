@@ -136,11 +136,11 @@ proof fn only_exposed_are_wrong(before: Board, after: Board, changed: Int, spans
         and is_matched(after.outages.row(changed), before.outages.row(changed), at))
   }
 
-  claim after.awaits_links(changed, spans)
+  claim after.awaits_links(:above(changed), spans)
 
   prove every number: Int {
     after.counts_outage_of(number)
-      and (after.has_right_losses(number) or after.awaits_link(number, changed, spans))
+      and (after.has_right_losses(number) or after.awaits_link(number, :above(changed), spans))
   } by {
     if number != changed
         and after.outages.row(number) is some(outage)
@@ -177,12 +177,12 @@ proof fn only_era_is_wrong(before: Board, after: Board, span: Span) {
   require before.is_sound(), after.plants.differs_only_at(before.plants, span.from)
   require identical(after.outages, before.outages), identical(after.revisions, before.revisions)
   require is_era(before.plants, span)
-  claim after.awaits_links(0, [span])
+  claim after.awaits_links(:every_bulletin, [span])
 
   other_eras_stay(before.plants, after.plants, span)
   prove every number: Int {
     after.counts_outage_of(number)
-      and (after.has_right_losses(number) or after.awaits_link(number, 0, [span]))
+      and (after.has_right_losses(number) or after.awaits_link(number, :every_bulletin, [span]))
   } by {
     if after.outages.row(number) is some(outage)
         and latest(after.revisions, number) is some(current) {

@@ -75,29 +75,34 @@ proof fn only_others_are_wrong(
   before: Board,
   after: Board,
   entries: Entries,
-  changed: Int,
+  exposed: Exposed,
   spans: [Span],
 ) {
   require before.is_sound(), before.allows(entries), is_numbered_from_one(after.revisions)
   require has_outages_after(before.outages, after.outages, entries)
   require every number: Int { after.has_entry(before, number, entries.get(number)) }
-  require differ_only_during(before.plants, after.plants, if changed == 0 { spans } else { [] })
+  require differ_only_during(
+    before.plants,
+    after.plants,
+    if exposed is :every_bulletin { spans } else { [] },
+  )
   require every number, entry in entries {
-    number >= changed and is_unchanged_outside(before.outages.row(number), entry.outage, spans)
+    (if exposed is :above(lowest) { number >= lowest })
+      and is_unchanged_outside(before.outages.row(number), entry.outage, spans)
   }
 
-  claim after.awaits_links(changed, spans)
+  claim after.awaits_links(exposed, spans)
 
   prove every number: Int {
     after.counts_outage_of(number)
-      and (after.has_right_losses(number) or after.awaits_link(number, changed, spans))
+      and (after.has_right_losses(number) or after.awaits_link(number, exposed, spans))
   } by {
     if not entries.has(number)
         and after.outages.row(number) is some(outage)
         and latest(after.revisions, number) is some(current) {
       old_earlier = outages_below(before.outages, number)
       earlier = outages_below(after.outages, number)
-      its_spans = if number > changed { spans } else { [] }
+      its_spans = if exposed.has(number) { spans } else { [] }
       prove every at: Moment {
         is_in_any(its_spans, at)
           or (has_likes_in(old_earlier, earlier, at) and has_likes_in(earlier, old_earlier, at))
