@@ -60,25 +60,9 @@ fn show(staff: Engineer, request: Request, id: Str) -> Response {
   database.read(request, state => draft_reply(200, id, state.drafts.get(staff, id)))
 }
 
-fn check_plants(proposal: Proposal) {
-  :bundle(bundle) = proposal else return
-  for index, item in bundle.items {
-    if item is :set_plant(era) and era.plant.flaw() is some(flaw) {
-      fail error.bad_request("item {index + 1}: {flaw.message}", code: "{flaw}")
-    }
-  }
-}
-
 // Just enough of a body to tell whether it's a bundle, even if the rest is wrong.
 data Heading is Json { action: Text }
 data RewriteHeading is Json { proposal: Heading }
-
-fn check_size(body: http.Body, heading_of: fn(Str) -> Heading?) {
-  if body.bytes.size <= bodies.usual_limit { return }
-  if not (body.bytes.utf8() is some(text) and heading_of(text)?.action == some("bundle")) {
-    fail error.new(413, "the request is too large", code: "too_large")
-  }
-}
 
 fn create(
   staff: Engineer,
@@ -86,18 +70,8 @@ fn create(
   body: http.Body,
   sent: http.Later<Proposal>,
 ) -> Response {
-  check_size(body, text => json.try_decode<Heading>(text))
-
-  // allow(mass-assignment): every field of a Proposal is for its author to set.
-  proposal = sent.read()
-  check_plants(proposal)
-  turns.between_releases(() => database.write(request, staff, (state, tx) => {
-    // This only spares the author a surprise. Publishing checks again, as the board may change.
-    state.board.check(proposal) catch rejection { return conflicts.rejected(rejection) }
-    id = tx.new_id()
-    state.drafts.add(staff, id, proposal)
-    draft_reply(201, id, state.drafts.get(staff, id))
-  }))
+  proposal = read_within_limit(body, sent, text => json.try_decode<Heading>(text))
+  save(staff, request, proposal, :new)
 }
 
 data Rewrite is Json { version: Int, proposal: Proposal }
@@ -109,17 +83,59 @@ fn rewrite(
   body: http.Body,
   sent: http.Later<Rewrite>,
 ) -> Response {
-  check_size(body, text => json.try_decode<RewriteHeading>(text)?.proposal)
+  new = read_within_limit(body, sent, text => json.try_decode<RewriteHeading>(text)?.proposal)
+  save(staff, request, new.proposal, :existing(id, new.version))
+}
+
+// The two routes let in a large body, but only a bundle may be one.
+fn read_within_limit<T: http.Input>(
+  body: http.Body,
+  sent: http.Later<T>,
+  heading_of: fn(Str) -> Heading?,
+) -> T {
+  if body.bytes.size > bodies.usual_limit
+      and not (body.bytes.utf8() is some(text) and heading_of(text)?.action == some("bundle")) {
+    fail error.new(413, "the request is too large", code: "too_large")
+  }
 
   // allow(mass-assignment): every field of a Proposal is for its author to set.
-  new = sent.read()
-  check_plants(new.proposal)
-  turns.between_releases(() => database.write(request, staff, (state, _) => {
-    state.drafts.check_version(staff, id, new.version)
-    state.board.check(new.proposal) catch rejection { return conflicts.rejected(rejection) }
-    state.drafts.rewrite(staff, id, new.version, new.proposal)
-    draft_reply(200, id, state.drafts.get(staff, id))
+  sent.read()
+}
+
+// The draft that a proposal is saved as. An existing one has the version that its author read.
+type Target = new | existing(id: Text, version: Int)
+
+// Refuses a flawed plant first, then a draft that's missing or has changed, then what the board
+// would refuse, and last a proposal that there's no room for.
+fn save(staff: Engineer, request: Request, proposal: Proposal, target: Target) -> Response {
+  check_plants(proposal)
+  turns.between_releases(() => database.write(request, staff, (state, tx) => {
+    if target is :existing(id, version) { state.drafts.check_version(staff, id, version) }
+
+    // This only spares the author a surprise. Publishing checks again, as the board may change.
+    state.board.check(proposal) catch rejection { return conflicts.rejected(rejection) }
+
+    match target {
+      :new => {
+        id = tx.new_id()
+        state.drafts.add(staff, id, proposal)
+        draft_reply(201, id, state.drafts.get(staff, id))
+      }
+      :existing(id, version) => {
+        state.drafts.rewrite(staff, id, version, proposal)
+        draft_reply(200, id, state.drafts.get(staff, id))
+      }
+    }
   }))
+}
+
+fn check_plants(proposal: Proposal) {
+  :bundle(bundle) = proposal else return
+  for index, item in bundle.items {
+    if item is :set_plant(era) and era.plant.flaw() is some(flaw) {
+      fail error.bad_request("item {index + 1}: {flaw.message}", code: "{flaw}")
+    }
+  }
 }
 
 fn discard(staff: Engineer, request: Request, id: Str) -> Response {
