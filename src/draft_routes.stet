@@ -10,13 +10,13 @@ import ./bodies
 import ./bulletin { Proposal, Signature }
 import ./conflicts
 import ./drafts { Draft }
-import ./figures { PlantChange }
+import ./figures
 import ./paging { Paging }
 import ./plant { deep_json }
 import ./roles { DutyOfficer, Engineer }
 import ./state { State, database, releasing }
 import ./turns
-import ./views { CapacityView, RevisionView }
+import ./views
 
 pub fn add_routes(edit router: http.Router<Text>) {
   // Writing, discarding and reading drafts leave the board alone. A preview only has a copy of it.
@@ -145,47 +145,25 @@ fn discard(staff: Engineer, request: Request, id: Str) -> Response {
   }))
 }
 
-data Preview is Json {
-  version: Int,
-  figures: Text,
-  revisions: List<RevisionView>,
-  capacity: CapacityView,
-  plant_changes: List<PlantChange>?,  // Only a bundle has these.
-}
-
-// Publishes the draft on a copy of the board, which is then dropped.
 fn preview(staff: Engineer, request: Request, id: Str) -> Response {
   signature = Signature { officer_id: staff.id, at: Clock.now() }
   shown = database.read(request, state => {
     draft = state.drafts.get(staff, id)
-    var board = copy state.board
-
-    // allow(lost-edit): this is a dry run.
-    release = board.publish(draft.proposal, signature)
-
-    revisions = board.revisions_in(release).map(each_id => views.revision(board, each_id))
-    capacity = figures.previewed_span(board, release)
-        .map(span => views.capacity_during(board, span))
-      else CapacityView { full: [], available: [], unavailable: [] }
-    plant_changes = if draft.proposal is :bundle(bundle) {
-      starts = bundle.items.filter_map(item => item.plant_change())
-      some(starts.map(from => figures.plant_change(state.board, board, from)))
-    } else {
-      none
-    }
-
-    Preview {
-      version: draft.version,
-      figures: figures.digest(state.board, board, release),
-      revisions,
-      capacity,
-      plant_changes,
-    }
+    (after, release) = dry_run(state.board, draft.proposal, signature)
+    figures.preview(state.board, after, release, draft)
   }) catch Rejection(rejection) {
     return conflicts.rejected(rejection)
   }
 
   http.json_of(200, shown)
+}
+
+// Publishes on a copy of the board, and returns the copy and its new release. A preview drops the
+// copy, and publishing keeps it unless its figures aren't the approved ones.
+fn dry_run(board: Board, proposal: Proposal, signature: Signature) -> (Board, Int) {
+  var after = copy board
+  release = after.publish(proposal, signature)
+  (after, release)
 }
 
 data Approval { version: Int, figures: Text? }
@@ -223,13 +201,12 @@ fn publish_draft(
   }
 
   proposal = state.drafts.take_to_publish(officer, id, approval.version)
-  var board = copy state.board
-  release = board.publish(proposal, signature)
+  (after, release) = dry_run(state.board, proposal, signature)
   if approval.figures is some(approved)
-      and approved != figures.digest(state.board, board, release) {
+      and approved != figures.digest(state.board, after, release) {
     fail error.conflict("the figures have changed since that preview", code: "figures_changed")
   }
 
-  state.board = board
+  state.board = after
   release
 }
