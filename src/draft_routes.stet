@@ -70,6 +70,7 @@ fn create(
   body: http.Body,
   sent: http.Later<Proposal>,
 ) -> Response {
+  // allow(mass-assignment): every field of a Proposal is for its author to set.
   proposal = read_within_limit(body, sent, text => json.try_decode<Heading>(text))
   save(staff, request, proposal, :new)
 }
@@ -83,6 +84,7 @@ fn rewrite(
   body: http.Body,
   sent: http.Later<Rewrite>,
 ) -> Response {
+  // allow(mass-assignment): every field of a Proposal is for its author to set.
   new = read_within_limit(body, sent, text => json.try_decode<RewriteHeading>(text)?.proposal)
   save(staff, request, new.proposal, :existing(id, new.version))
 }
@@ -98,7 +100,6 @@ fn read_within_limit<T: http.Input>(
     fail error.new(413, "the request is too large", code: "too_large")
   }
 
-  // allow(mass-assignment): every field of a Proposal is for its author to set.
   sent.read()
 }
 
