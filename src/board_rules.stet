@@ -59,8 +59,7 @@ pub fn Board.adds_up_after(self, before: Board) -> Bool {
     if @outages.get(number) is some(outage) { spans.push(outage.span()) }
   }
 
-  var reach = spans.first() else return true
-  for span in spans { reach = reach.joined(span) }
+  reach = timeline.covering(spans) else return true
   @adds_up_during(reach)
 }
 
@@ -96,10 +95,10 @@ fn add_steps(edit steps: Steps, periods: Timeline, sign: Int, within: Span) {
     (from, to) = (max(period.from, within.from), min(period.to, within.to))
     if from >= to { continue }
 
-    for (at, direction) in [(from, sign), (to, -sign)] {
+    for (at, step_sign) in [(from, sign), (to, -sign)] {
       edit step = steps.get_or_insert(at, Step {})
-      step.injection += direction * period.injection
-      step.withdrawal += direction * period.withdrawal
+      step.injection += step_sign * period.injection
+      step.withdrawal += step_sign * period.withdrawal
     }
   }
 }

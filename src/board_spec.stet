@@ -174,10 +174,11 @@ pub spec fn Board.stated_loss(self, number: Int, direction: Direction, at: Momen
 
 // Whether, at every moment, `losses` is what the outage takes away beyond the lower-numbered ones.
 spec fn Board.are_losses_of(self, number: Int, outage: Outage, losses: [Period]) -> Bool {
-  is_charge(@plants, outages_below(@outages, number), outage, losses)
+  is_extra_loss(@plants, outages_below(@outages, number), outage, losses)
 }
 
-spec fn is_charge(plants: Plants, earlier: [Outage], outage: Outage, losses: [Period]) -> Bool {
+// The same, beyond the outages in `earlier`.
+spec fn is_extra_loss(plants: Plants, earlier: [Outage], outage: Outage, losses: [Period]) -> Bool {
   opaque
   every direction: Direction, at: Moment {
     rate_at(losses, direction, at) == loss_at(plant_in(plants, at), earlier, outage, direction, at)
@@ -185,7 +186,7 @@ spec fn is_charge(plants: Plants, earlier: [Outage], outage: Outage, losses: [Pe
 }
 
 // The same, but for the part of the outage that's in one of the spans.
-spec fn is_charge_outside(
+spec fn is_extra_loss_outside(
   plants: Plants,
   earlier: [Outage],
   outage: Outage,
@@ -236,7 +237,13 @@ spec fn Board.awaits_link(self, number: Int, exposed: Exposed, spans: [Span]) ->
   exposed.has(number)
     and (any span in spans { is_during(outage, span) })
     and latest(@revisions, number) is some(current)
-    and is_charge_outside(@plants, outages_below(@outages, number), outage, current.losses, spans)
+    and is_extra_loss_outside(
+      @plants,
+      outages_below(@outages, number),
+      outage,
+      current.losses,
+      spans,
+    )
 }
 
 // Whether the board is sound, but for the losses that a change could alter.

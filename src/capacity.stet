@@ -33,7 +33,7 @@ pub fn Outage.changes_from(self, was: Outage) -> List<Span> {
 
   if not @span().overlaps(was.span()) { return [was.span(), @span()] }
   if @unit != was.unit or @available_percent != was.available_percent {
-    return [@span().joined(was.span())]
+    return [@span().widened_to(was.span())]
   }
 
   var spans = List<Span>()
@@ -232,5 +232,5 @@ fn with_one_plant(eras: [Era], by_unit: OutagesByUnit, span: Span) -> Timeline {
   plant = eras[index].plant
   injection = flow_through(plant.injection, by_unit, span).periods(span)
   withdrawal = flow_through(plant.withdrawal, by_unit, span).periods(span)
-  timeline.joined(:paired, injection, withdrawal, span)
+  timeline.joined_rates(:paired, injection, withdrawal, span)
 }

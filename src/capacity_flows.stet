@@ -118,7 +118,7 @@ fn combined(join: Join, flows: [Flow], span: Span) -> Flow {
   }
 
   if first is :steady(a) and second is :steady(b) { return :steady(join.of(a, b, :injection)) }
-  :varying(timeline.joined(join, first.periods(span), second.periods(span), span))
+  :varying(timeline.joined_rates(join, first.periods(span), second.periods(span), span))
 }
 
 // A plant's largest group is usually its wells, in parallel, and halving that is slow.

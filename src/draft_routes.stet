@@ -173,7 +173,7 @@ data Approval { version: Int, figures: Text? }
 Approval is Json { null_is_none = false }
 
 fn publish(officer: DutyOfficer, request: Request, id: Str, approval: Approval) -> Response {
-  turns.release(() => database.write(request, officer.caller, (state, tx) => {
+  turns.as_release(() => database.write(request, officer.caller, (state, tx) => {
     signature = Signature { officer_id: tx.user_id, at: tx.now }
     release = publish_draft(
       edit state,

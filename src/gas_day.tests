@@ -23,7 +23,7 @@ test "only a real date of the years 2000 to 2999, written in full, is a gas day"
   }
 }
 
-// The library works the ticket's rule out in its own way, from a POSIX description of it.
+// The library works German time out in its own way, from a POSIX description of README.md's rule.
 test "every gas day begins at 06:00 German time, just as the one before it ends" {
   germany = zone.parse_posix("CET-1CEST,M3.5.0,M10.5.0/3") else panic("it's a zone")
   var reached = span(day("2000-01-01")).from

@@ -20,7 +20,7 @@ import ./state { State, database }
 import ./turns
 
 // A write that waited in the store could make it throw a slow release away.
-claim before saved_state.Store<State>.take_step inside turns.release,
+claim before saved_state.Store<State>.take_step inside turns.as_release,
     turns.between_releases,
     members.add_admin_from_env,
     saved_state.run_maintenance {

@@ -430,7 +430,7 @@ pub fn april_gas_day(date: Int) -> (GasDay, Span) {
   (GasDay(time.date(april(date))), Span { from: april(date) + 4h, to: april(date + 1) + 4h })
 }
 
-// The ticket lets a fraction go either way, so this checks a reply and doesn't predict it.
+// Rule 9 of NOTES.md lets a fraction go either way, so this checks a reply and doesn't predict it.
 pub fn Model.expect_gas_day(self, shown: GasDayView, date: Int) {
   (day, span) = april_gas_day(date)
   expect shown.as_of_release == @releases.size and shown.date == day

@@ -35,7 +35,7 @@ fn list_plants(_: Engineer, request: Request, paging: Paging) -> Response {
 fn set_plant(officer: DutyOfficer, request: Request, new: Era) -> Response {
   if new.plant.flaw() is some(flaw) { fail error.bad_request("{flaw.message}", code: "{flaw}") }
 
-  turns.release(() => database.write(request, officer.caller, (state, tx) => {
+  turns.as_release(() => database.write(request, officer.caller, (state, tx) => {
     signature = Signature { officer_id: tx.user_id, at: tx.now }
     release = state.board.change_plant(new.from, new.plant, signature) catch rejection {
       return conflicts.rejected(rejection)
@@ -49,7 +49,7 @@ fn set_plant(officer: DutyOfficer, request: Request, new: Era) -> Response {
 fn take_back_plant(officer: DutyOfficer, request: Request, from: Str) -> Response {
   start = parse_time(from)
     else fail error.bad_request("`from` must be an RFC 3339 time, in the years 0 to 9999")
-  turns.release(() => database.write(request, officer.caller, (state, tx) => {
+  turns.as_release(() => database.write(request, officer.caller, (state, tx) => {
     signature = Signature { officer_id: tx.user_id, at: tx.now }
     release = state.board.change_plant(start, none, signature) catch rejection {
       if rejection is :single(:unknown_plant) { fail error.not_found() }

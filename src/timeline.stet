@@ -22,7 +22,7 @@ pub spec fn is_in_any(spans: [Span], at: Moment) -> Bool {
 }
 
 // The shortest span that covers both.
-pub fn Span.joined(self, other: Span) -> Span {
+pub fn Span.widened_to(self, other: Span) -> Span {
   Span { from: min(@from, other.from), to: max(@to, other.to) }
 }
 
@@ -33,7 +33,7 @@ pub fn covering(spans: [Span]) -> Span? {
   }
 
   var reach = try spans.first()
-  for span in spans { reach = reach.joined(span) }
+  for span in spans { reach = reach.widened_to(span) }
   reach
 }
 
@@ -47,7 +47,7 @@ pub fn merged(spans: [Span]) -> List<Span> {
     invariant every at: Moment { is_in_any(apart, at) == is_in_any(by_start[..done], at) }
 
     if edit apart.last() is some(last) and span.from <= last.to {
-      last = last.joined(span)
+      last = last.widened_to(span)
     } else {
       apart.push(span)
     }
@@ -210,8 +210,8 @@ pub fn Join.of(self, first: Int, second: Int, direction: Direction) -> Int {
   }
 }
 
-// Makes one timeline of two that cover the same span.
-pub fn joined(join: Join, first: [Period], second: [Period], span: Span) -> Timeline {
+// Joins the rates of two timelines, moment by moment. Both cover the same span.
+pub fn joined_rates(join: Join, first: [Period], second: [Period], span: Span) -> Timeline {
   proved require runs(first, span.from, span.to) and runs(second, span.from, span.to)
   claim runs(result, span.from, span.to)
   claim every direction: Direction, at: Moment {
@@ -266,5 +266,5 @@ pub fn difference(larger: [Period], smaller: [Period], span: Span) -> Timeline {
       == rate_at(larger, direction, at) - rate_at(smaller, direction, at)
   }
 
-  joined(:difference, larger, smaller, span)
+  joined_rates(:difference, larger, smaller, span)
 }

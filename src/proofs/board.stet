@@ -60,7 +60,7 @@ proof fn span_is_enough(
     rate_at(losses, direction, at) == loss_at(plant_at(eras, at), earlier, outage, direction, at)
   }
 
-  claim is_charge(plants, all_earlier, outage, losses)
+  claim is_extra_loss(plants, all_earlier, outage, losses)
 
   prove every direction: Direction, at: Moment {
     rate_at(losses, direction, at)
@@ -81,7 +81,7 @@ proof fn losses_stay_right(
   losses: [Period],
   spans: [Span],
 ) {
-  require is_charge(old_plants, old_earlier, outage, losses)
+  require is_extra_loss(old_plants, old_earlier, outage, losses)
   require every at: Moment {
     if outage.covers(at) and not is_in_any(spans, at) {
       identical(plant_in(plants, at), plant_in(old_plants, at))
@@ -90,8 +90,9 @@ proof fn losses_stay_right(
     }
   }
 
-  claim is_charge_outside(plants, earlier, outage, losses, spans)
-  claim is_charge(plants, earlier, outage, losses) or any span in spans { is_during(outage, span) }
+  claim is_extra_loss_outside(plants, earlier, outage, losses, spans)
+  claim is_extra_loss(plants, earlier, outage, losses)
+    or any span in spans { is_during(outage, span) }
 
   prove every direction: Direction, at: Moment {
     (outage.covers(at) and is_in_any(spans, at))
@@ -238,8 +239,8 @@ proof fn reworking_is_enough(
   losses: [Period],
   spans: [Span],
 ) {
-  require is_charge(plants, all_earlier, outage, old_losses)
-    or is_charge_outside(plants, all_earlier, outage, old_losses, spans)
+  require is_extra_loss(plants, all_earlier, outage, old_losses)
+    or is_extra_loss_outside(plants, all_earlier, outage, old_losses, spans)
   require every at: Moment {
     if is_in_any(spans, at) {
       identical(plant_at(eras, at), plant_in(plants, at))
@@ -257,7 +258,7 @@ proof fn reworking_is_enough(
       }
   }
 
-  claim is_charge(plants, all_earlier, outage, losses)
+  claim is_extra_loss(plants, all_earlier, outage, losses)
 
   prove every direction: Direction, at: Moment {
     rate_at(losses, direction, at)

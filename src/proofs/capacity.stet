@@ -134,7 +134,7 @@ pub proof fn only_overlaps_count(
   }
 }
 
-// If each outage is charged with its loss after the ones before it, nothing is left over.
+// If each outage has the loss that it adds to the ones before it, nothing is left over.
 pub proof fn losses_add_up(
   losses: [Int],
   plant: Plant?,
