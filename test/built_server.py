@@ -1,6 +1,7 @@
 """Starts and calls the built server, for the scripts in this folder."""
 import copy, datetime, http.client, json, os, subprocess, time
 from concurrent.futures import ThreadPoolExecutor
+from samples import announcement, era, hour, wells
 
 ADMIN = {"name": "ada", "password": "a long password"}
 COMPACT = {"ensure_ascii": False, "separators": (",", ":")}
@@ -54,14 +55,16 @@ class Server:
 
     def open_site(self):
         self.sign_in()
-        self.call("POST", "/plants", era(["W0"], lambda unit: unit))
+        self.set_plant(hour(0), wells(["W0"]))
+
+    def set_plant(self, start, plant):
+        return self.call("POST", "/plants", era(start, plant))
 
     def draft(self, **proposal):
         return self.call("POST", "/drafts", proposal)["id"]
 
     def announce(self, first, length, percent=0, wording="Overhaul"):
-        outage = {"unit": "W0", "from": hour(first), "to": hour(first + length), "available_percent": percent}
-        draft = self.draft(action="announce", outage=outage, wording=wording)
+        draft = self.draft(**announcement("W0", hour(first), hour(first + length), percent, wording))
         return self.call("POST", f"/drafts/{draft}/publish", {"version": 1})
 
     def everything(self):
@@ -143,37 +146,3 @@ def check_gas_day(date):
         lost = sum(bulletin[direction] for bulletin in day["bulletins"])
         assert lost == day["unavailable"][direction] == day["full"][direction] - day["available"][direction]
     return day
-
-
-def hour(n):
-    moment = datetime.datetime(2030, 1, 1) + datetime.timedelta(hours=n)
-    return moment.strftime("%Y-%m-%dT%H:%M:%S.000Z")
-
-
-def era(names, wrap, rate=1000):
-    wells = {"parallel": [wrap({"unit": {"name": name, "rate": rate}}) for name in names]}
-    units = [{"name": name, "kind": "well"} for name in names]
-    return {"from": hour(0), "plant": {"units": units, "injection": wells, "withdrawal": wells}}
-
-
-def day(n):
-    moment = datetime.datetime(2027, 1, 1, 5) + datetime.timedelta(days=n)
-    return moment.strftime("%Y-%m-%dT%H:%M:%S.000Z")
-
-
-def wells_from(start, rate=1000, wrap=lambda unit: unit):
-    return era([f"W{n}" for n in range(500)], wrap, rate) | {"from": start}
-
-
-def well_outage(well, start, end):
-    return {"action": "announce", "outage": {"unit": f"W{well}", "from": start, "to": end}, "wording": "Overhaul"}
-
-
-def period(start, end, rate):
-    return {"from": start, "to": end, "injection": rate, "withdrawal": rate}
-
-
-def deeply_nested(network, group="series", depth=16):
-    for _ in range(depth):
-        network = {group: [network]}
-    return network

@@ -5,20 +5,14 @@ The first argument is the number of years that the short outages are spread over
 hardest, as each long outage then overlaps nearly all the others.
 """
 import random, sys, time
-from built_server import Server, check_gas_day, hour
+from built_server import Server, check_gas_day
+from samples import UNITS, announcement, hour, whole_site
 
 HOURS = 8760 * (int(sys.argv[1]) if len(sys.argv) > 1 else 1)
-counts = {"compressor": 10, "dryer": 10, "well": 480}
-units = [{"name": f"{kind} {n}", "kind": kind} for kind, count in counts.items() for n in range(count)]
-
-
-def group(kind, rate):
-    return {"parallel": [{"unit": {"name": u["name"], "rate": rate}} for u in units if u["kind"] == kind]}
 
 
 def item(unit, first, length, percent, **more):
-    outage = {"unit": unit["name"], "from": hour(first), "to": hour(first + length), "available_percent": percent}
-    return {"action": "announce", "outage": outage, "wording": "Überholung " * 20, **more}
+    return announcement(unit["name"], hour(first), hour(first + length), percent, "Überholung " * 20) | more
 
 
 def timed(method, path, body=None):
@@ -37,17 +31,14 @@ def announce(items):
 random.seed(1)
 with Server("data") as server:
     server.open_site()
-    wells = group("well", 100_000)
-    injection = {"series": [group("compressor", 4_800_000), wells]}
-    withdrawal = {"series": [wells, group("dryer", 4_790_000)]}
-    server.call("POST", "/plants", {"from": hour(0), "plant": {"units": units, "injection": injection, "withdrawal": withdrawal}})
+    server.set_plant(hour(0), whole_site())
 
     # Half the long outages come first, so that the short ones depend on them, and half come last.
     # Times have fractions of an hour, so that hardly any two are the same.
-    long_ones = [(unit, random.uniform(0, 500)) for unit in random.sample(units[20:], 200)]
+    long_ones = [(unit, random.uniform(0, 500)) for unit in random.sample(UNITS[20:], 200)]
     long_items = [item(unit, first, 8760, 0) for unit, first in long_ones]
     short_items = [
-        item(random.choice(units), random.uniform(0, HOURS), random.uniform(4, 200), random.choice([0, 0, 50]))
+        item(random.choice(UNITS), random.uniform(0, HOURS), random.uniform(4, 200), random.choice([0, 0, 50]))
         for _ in range(9800)
     ]
     announce(long_items[:100] + short_items + long_items[100:])

@@ -5,7 +5,8 @@ The first argument is the number of outages.
 """
 import random, sys, time
 from concurrent.futures import ThreadPoolExecutor
-from built_server import Server, check_gas_day, era, read_as_trader
+from built_server import Server, check_gas_day, read_as_trader
+from samples import WELLS, announcement, hour, wells
 
 OUTAGES = int(sys.argv[1]) if len(sys.argv) > 1 else 10_000
 DATE = "2030-10-26"
@@ -16,17 +17,15 @@ def item(name):
     first = random.uniform(3 * 3600, 30 * 3600)
     times = [first, first + random.uniform(1, 1800)]
     start, end = [f"2030-10-{26 + t // 86400:.0f}T{t // 3600 % 24:02.0f}:{t // 60 % 60:02.0f}:{t % 60:09.6f}Z" for t in times]
-    outage = {"unit": name, "from": start, "to": end, "available_percent": random.choice([0, 33])}
-    return {"action": "announce", "outage": outage, "wording": "Überholung " * 20}
+    return announcement(name, start, end, random.choice([0, 33]), "Überholung " * 20)
 
 
 random.seed(1)
-names = [f"W{n}" for n in range(500)]
 with Server("data") as server:
     server.open_site()
-    server.call("POST", "/plants", era(names, lambda unit: unit, rate=1_000_000_000))
+    server.set_plant(hour(0), wells(rate=1_000_000_000))
     for _ in range(OUTAGES // 200):
-        draft = server.draft(action="bundle", items=[item(random.choice(names)) for _ in range(200)])
+        draft = server.draft(action="bundle", items=[item(random.choice(WELLS)) for _ in range(200)])
         server.call("POST", f"/drafts/{draft}/publish", {"version": 1})
 
     day = check_gas_day(DATE)

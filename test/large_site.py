@@ -3,7 +3,8 @@
 
 The first argument is the number of short outages, of which there are 1,000 a year.
 """
-import collections, datetime, http.client, json, os, random, subprocess, sys, time
+import collections, http.client, json, os, random, subprocess, sys, time
+from samples import UNITS, era, hour, outage, whole_site
 
 SHORT_OUTAGES = int(sys.argv[1]) if len(sys.argv) > 1 else 2000
 HOURS = SHORT_OUTAGES * 8760 // 1000
@@ -37,27 +38,6 @@ def publish(label, **proposal):
     return call(label, "POST", f"/drafts/{draft['id']}/publish", {"version": 1, "figures": preview["figures"]})
 
 
-def hour(n):
-    moment = datetime.datetime(2030, 1, 1) + datetime.timedelta(hours=n)
-    return moment.strftime("%Y-%m-%dT%H:%M:%S.000Z")
-
-
-def outage(unit, first, length, percent=0):
-    return {"unit": unit, "from": hour(first), "to": hour(first + length), "available_percent": percent}
-
-
-def plant(well_rate):
-    def group(kind, rate):
-        return {"parallel": [{"unit": {"name": u["name"], "rate": rate}} for u in units if u["kind"] == kind]}
-
-    wells = group("well", well_rate)
-    return {
-        "units": units,
-        "injection": {"series": [group("compressor", 4_800_000), wells]},
-        "withdrawal": {"series": [wells, group("dryer", 4_790_000)]},
-    }
-
-
 def check_losses_add_up():
     """Adds the public figures up as a trader would, and returns them."""
     span = f"from={hour(0)}&to={hour(2 * HOURS)}"
@@ -81,27 +61,25 @@ def check_losses_add_up():
 
 
 random.seed(1)
-counts = {"compressor": 10, "dryer": 10, "well": 480}
-units = [{"name": f"{kind} {n}", "kind": kind} for kind, count in counts.items() for n in range(count)]
 token = None
 log = open("server.log", "w")
 server, connection = start()
 try:
     token = call("login", "POST", "/login", ADMIN)["token"]
-    call("plant", "POST", "/plants", {"from": hour(0), "plant": plant(100_000)})
+    call("plant", "POST", "/plants", era(hour(0), whole_site()))
 
     # The first bulletin lasts throughout, so that every other one depends on it.
-    publish("announce", action="announce", outage=outage("compressor 0", 0, HOURS))
+    publish("announce", action="announce", outage=outage("compressor 0", hour(0), hour(HOURS), 0))
     for n in range(SHORT_OUTAGES):
-        unit = random.choice(units[:40] if n % 2 else units)["name"]
+        unit = random.choice(UNITS[:40] if n % 2 else UNITS)["name"]
         first = n * HOURS // SHORT_OUTAGES + random.randrange(2000)
         length = 8760 if n % 200 == 199 else random.randint(4, 200)
-        publish("announce", action="announce", outage=outage(unit, first, length, random.choice([0, 0, 50])))
+        publish("announce", action="announce", outage=outage(unit, hour(first), hour(first + length), random.choice([0, 0, 50])))
 
     first_bulletin = {"number": 1, "revision": 1}
-    release = publish("revise", action="revise", supersedes=first_bulletin, outage=outage("dryer 0", 0, HOURS))
+    release = publish("revise", action="revise", supersedes=first_bulletin, outage=outage("dryer 0", hour(0), hour(HOURS), 0))
     assert len(release["revisions"]) > SHORT_OUTAGES // 4
-    call("plant", "POST", "/plants", {"from": hour(24), "plant": plant(90_000)})
+    call("plant", "POST", "/plants", era(hour(24), whole_site(well_rate=90_000)))
     check_losses_add_up()
     release = call("take back", "DELETE", f"/plants/{hour(24)}")
     assert len(release["revisions"]) > SHORT_OUTAGES // 4

@@ -1,7 +1,8 @@
 #!/usr/bin/env python3
 """Sends the built server bundles of the sizes that NOTES.md allows. Each has to go out."""
 import gc, json
-from built_server import COMPACT, Server, deeply_nested, era, hour
+from built_server import COMPACT, Server
+from samples import announcement, hour, plant_item, wells
 
 LIMIT = 16 << 20
 gc.disable()  # It would take most of the time, on replies with millions of parts.
@@ -31,21 +32,20 @@ with Server("data") as server:
     server.open_site()
 
     # JSON may spell each of these characters in 12 bytes, and Python does.
-    outage = {"unit": "W0", "from": hour(0), "to": hour(1), "available_percent": 99}
-    item = {"action": "announce", "outage": outage, "wording": "\N{WRENCH}" * 4000}
+    item = announcement("W0", hour(0), hour(1), 99, "\N{WRENCH}" * 4000)
     assert draft_and_publish([item] * 200, {})["bulletins"] == list(range(1, 201))
 
     # These plants have about as many parts as can be written in that many bytes.
-    plant = era([f"W{n}" for n in range(500)], lambda unit: deeply_nested(unit, depth=19))["plant"]
-    items = [{"action": "set_plant", "from": hour(24 * day), "plant": plant} for day in range(200)]
+    plant = wells(depth=19)
+    items = [plant_item(hour(24 * day), plant) for day in range(200)]
     fitting = LIMIT // len(json.dumps(items[0], **COMPACT))
     starts = [item["from"] for item in items[:fitting]]
     assert draft_and_publish(items[:fitting], COMPACT)["plant_changes"] == starts
 
     # Each of these outages lasts through all of those plants.
-    long_item = {"action": "announce", "outage": dict(outage, to=hour(8760)), "wording": "Overhaul"}
+    long_item = announcement("W0", hour(0), hour(8760), 99)
     server.call("DELETE", "/drafts/" + server.draft(action="bundle", items=[long_item] * 200))
 
     # The most plants that a bundle can hold.
-    plant = era([f"W{n}" for n in range(500)], lambda unit: deeply_nested(unit, depth=2))["plant"]
+    plant = wells(depth=2)
     assert len(draft_and_publish([dict(item, plant=plant) for item in items], COMPACT)["plant_changes"]) == 200

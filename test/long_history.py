@@ -1,6 +1,7 @@
 #!/usr/bin/env python3
 """Reads the capacity and changes the plant on the built server, after years of daily plants."""
-from built_server import Server, day, deeply_nested, period, read_as_trader, well_outage, wells_from
+from built_server import Server, read_as_trader
+from samples import announcement, day, period, wells
 
 
 def check_steady(start, end):
@@ -22,24 +23,24 @@ def check_linked(release, revision, losses):
 with Server("five_years") as server:
     server.sign_in()
     for n in range(1826):
-        server.call("POST", "/plants", wells_from(day(n)))
+        server.set_plant(day(n), wells())
 
-    server.call("POST", "/plants", wells_from(day(1), 999))
+    server.set_plant(day(1), wells(rate=999))
     assert full_on("2027-01-02") == {"injection": 11_988, "withdrawal": 11_988}
     server.call("DELETE", f"/plants/{day(1)}")
     assert full_on("2027-01-02") == {"injection": 12_000, "withdrawal": 12_000}
     check_steady(day(0), day(1825))
 
-    draft = server.draft(**well_outage(0, day(0), day(4000)))
+    draft = server.draft(**announcement("W0", day(0), day(4000)))
     server.call("POST", f"/drafts/{draft}/publish", {"version": 1})
-    release = server.call("POST", "/plants", wells_from(day(1826), 999))
+    release = server.set_plant(day(1826), wells(rate=999))
     check_linked(release, 2, [period(day(0), day(1826), 1000), period(day(1826), day(4000), 999)])
     check_linked(server.call("DELETE", f"/plants/{day(1826)}"), 3, [period(day(0), day(4000), 1000)])
 
 with Server("nested") as server:
     server.sign_in()
     for n in range(200):
-        server.call("POST", "/plants", wells_from(day(n), wrap=deeply_nested))
+        server.set_plant(day(n), wells(depth=16))
 
     check_steady(day(0), day(365))
-    server.call("POST", "/plants", wells_from(day(1), 999, deeply_nested))
+    server.set_plant(day(1), wells(rate=999, depth=16))

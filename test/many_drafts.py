@@ -1,12 +1,12 @@
 #!/usr/bin/env python3
 """Drafts bundles on the built server until they take all of their 64 MiB, and then goes on at random."""
 import json, os, random
-from built_server import COMPACT, Server, hour, read_as_trader, well_outage
+from built_server import COMPACT, Server, read_as_trader
+from samples import announcement, hour
 
 os.environ["STET_MEMORY"] = "1G"
 LIMIT = 64 << 20
-single = well_outage(0, hour(0), hour(1))
-single["outage"]["available_percent"] = 0
+single = announcement("W0", hour(0), hour(1), percent=0)
 large = {"action": "bundle", "items": [single | {"wording": "x" * 4000}] * 200}
 
 
@@ -87,7 +87,7 @@ with Server("data") as server:
     check_full()
 
     # The other refusals come first.
-    unknown = {"action": "bundle", "items": large["items"][1:] + [well_outage(1, hour(0), hour(1))]}
+    unknown = {"action": "bundle", "items": large["items"][1:] + [announcement("W1", hour(0), hour(1))]}
     assert server.send("POST", "/drafts", unknown)[0] == 409
     assert server.send("PUT", f"/drafts/{server.draft(**single)}", {"version": 1, "proposal": unknown})[0] == 409
 

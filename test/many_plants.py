@@ -1,13 +1,14 @@
 #!/usr/bin/env python3
 """Publishes a long history of large plants, and reads all of it back from the built server."""
-from built_server import Server, deeply_nested, era, hour
+from built_server import Server
+from samples import hour, wells
 
 with Server("data") as server:
     server.open_site()
-    plant = era([f"W{n}" for n in range(500)], deeply_nested)["plant"]
+    plant = wells(depth=16)
     starts = [hour(24 * day) for day in range(150)]
     for start in starts:
-        server.call("POST", "/plants", {"from": start, "plant": plant})
+        server.set_plant(start, plant)
 
     seen, page = [], {"next": ""}
     while "next" in page:

@@ -6,15 +6,16 @@ that, but under 25 s. Its length in days is fitted to the machine, unless it's t
 """
 import sys, threading, time
 from concurrent.futures import ThreadPoolExecutor
-from built_server import ADMIN, Server, day, read_as_trader, well_outage, wells_from
+from built_server import ADMIN, Server, read_as_trader
+from samples import WELLS, announcement, day, era, wells
 
 SHORTEST, AIM = 13, 16
 
 
 def draft_shutdown(days):
     for n in range(len(plants), days):
-        plants.append(server.call("POST", "/plants", wells_from(day(n), 1000 + n % 2)))
-    return server.draft(action="bundle", items=[well_outage(n, day(0), day(days)) for n in range(200)])
+        plants.append(server.set_plant(day(n), wells(rate=1000 + n % 2)))
+    return server.draft(action="bundle", items=[announcement(well, day(0), day(days)) for well in WELLS[:200]])
 
 
 def fitting_days():
@@ -41,8 +42,8 @@ def signed_in(name):
 
 def every_write():
     """Each has its caller, the status that it has to end with, and its request."""
-    small = well_outage(499, day(0), day(1))
-    server.call("POST", "/plants", wells_from(day(-1)))
+    small = announcement("W499", day(0), day(1))
+    server.set_plant(day(-1), wells())
     return [
         (server.caller(), 200, "POST", "/login", ADMIN),
         (signed_in("lena"), 204, "POST", "/logout"),
@@ -54,7 +55,7 @@ def every_write():
         (server.caller(), 200, "PUT", f"/drafts/{server.draft(**small)}", {"version": 1, "proposal": small}),
         (server.caller(), 204, "DELETE", f"/drafts/{server.draft(**small)}"),
         (server.caller(), 201, "POST", f"/drafts/{server.draft(**small)}/publish", {"version": 1}),
-        (server.caller(), 201, "POST", "/plants", wells_from(day(-2))),
+        (server.caller(), 201, "POST", "/plants", era(day(-2), wells())),
         (server.caller(), 200, "DELETE", f"/plants/{day(-1)}"),
     ]
 

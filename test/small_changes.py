@@ -5,7 +5,8 @@ None may take anything like as long as working all of those out again. If it did
 refused for its time on a site with a few more of them.
 """
 import time
-from built_server import Server, deeply_nested, era, hour
+from built_server import Server
+from samples import hour, outage, wells
 
 HOURS = 200
 
@@ -23,13 +24,11 @@ def supersede(number, **proposal):
 
 
 def revise_first(start, end, percent=90):
-    outage = {"unit": "W0", "from": hour(start), "to": hour(end), "available_percent": percent}
-    supersede(1, action="revise", outage=outage)
+    supersede(1, action="revise", outage=outage("W0", hour(start), hour(end), percent))
 
 
 with Server("data") as server:
     server.open_site()
-    names = [f"W{n}" for n in range(500)]
     server.announce(0, HOURS, percent=80)
     for start in range(0, HOURS, 2):
         server.announce(start, 1)
@@ -37,18 +36,18 @@ with Server("data") as server:
         server.announce(0, HOURS, percent=50)
 
     # What makes a long bulletin slow to work out is the many large plants that it lasts through.
-    plant = era(names, lambda unit: deeply_nested(unit, depth=8))["plant"]
+    plant = wells(depth=8)
     for start in range(0, HOURS, 4):
-        server.call("POST", "/plants", {"from": hour(start), "plant": plant})
+        server.set_plant(hour(start), plant)
     long_ones = timed(lambda: revise_first(0, HOURS))
 
-    last_plant = dict(era(names, deeply_nested, rate=900), **{"from": hour(HOURS - 1)})
+    last_plant = wells(rate=900, depth=16)
     seconds = {
         "a new wording": timed(lambda: revise_first(0, HOURS)),
         "an earlier end": timed(lambda: revise_first(0, HOURS - 1)),
         "a later start and end": timed(lambda: revise_first(2, HOURS)),
         "a short outage's withdrawal": timed(lambda: supersede(50, action="withdraw")),
-        "a plant for the last hour": timed(lambda: server.call("POST", "/plants", last_plant)),
+        "a plant for the last hour": timed(lambda: server.set_plant(hour(HOURS - 1), last_plant)),
         "taking that plant back": timed(lambda: server.call("DELETE", f"/plants/{hour(HOURS - 1)}")),
     }
     for change, taken in seconds.items():

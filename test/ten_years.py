@@ -5,7 +5,8 @@ One outage lasts through them all. Each change of plant is previewed as a bundle
 same figures by its own route. The first argument is the number of groups around each well.
 """
 import random, sys, time
-from built_server import Server, check_gas_day, day, deeply_nested, period, read_as_trader, well_outage, wells_from
+from built_server import Server, check_gas_day, read_as_trader
+from samples import announcement, day, era, period, plant_item, wells
 
 DAYS, END = 3653, 4000
 DEPTH = int(sys.argv[1]) if len(sys.argv) > 1 else 0
@@ -14,18 +15,18 @@ rates = {n: random.choice([1000, 1001]) for n in range(DAYS)}
 
 
 def plant(n):
-    return wells_from(day(n), rates[n], lambda unit: deeply_nested(unit, depth=DEPTH))
+    return wells(rate=rates[n], depth=DEPTH)
 
 
-def carried_by(wells):
+def carried_by(count):
     """What that many wells carry through time, going by `rates`."""
     periods, rate = [], 0
     for n in range(END):
         rate = rates.get(n, rate)
-        if periods and periods[-1]["injection"] == wells * rate:
+        if periods and periods[-1]["injection"] == count * rate:
             periods[-1]["to"] = day(n + 1)
         else:
-            periods.append(period(day(n), day(n + 1), wells * rate))
+            periods.append(period(day(n), day(n + 1), count * rate))
     return periods
 
 
@@ -38,8 +39,8 @@ def timed(method, path, body=None):
 
 def check_figures(wells_out):
     capacity = timed("GET", f"/capacity?from={day(0)}&to={day(END)}")
-    for name, wells in [("full", 500), ("available", 500 - wells_out), ("unavailable", wells_out)]:
-        assert capacity[name] == carried_by(wells)
+    for name, count in [("full", 500), ("available", 500 - wells_out), ("unavailable", wells_out)]:
+        assert capacity[name] == carried_by(count)
 
 
 def publish(**proposal):
@@ -59,24 +60,24 @@ def change_plant(item, *request):
 with Server("data") as server:
     server.sign_in()
     for n in range(DAYS):
-        server.call("POST", "/plants", plant(n))
-    publish(**well_outage(0, day(0), day(END)))
+        server.set_plant(day(n), plant(n))
+    publish(**announcement("W0", day(0), day(END)))
 
     for n in [1, random.randrange(2, DAYS - 1), DAYS - 1, DAYS]:
         rates[n] = 999
-        change_plant({"action": "set_plant", **plant(n)}, "POST", "/plants", plant(n))
+        change_plant(plant_item(day(n), plant(n)), "POST", "/plants", era(day(n), plant(n)))
         del rates[n]
         change_plant({"action": "take_back_plant", "from": day(n)}, "DELETE", f"/plants/{day(n)}")
     check_figures(1)
 
     # This bundle's items are as far apart as they can be.
     rates[0] = rates[DAYS] = 998
-    items = [{"action": "set_plant", **plant(n)} for n in [0, DAYS]]
-    publish(action="bundle", items=items + [well_outage(1, day(0), day(END))])
+    items = [plant_item(day(n), plant(n)) for n in [0, DAYS]]
+    publish(action="bundle", items=items + [announcement("W1", day(0), day(END))])
     server.restart()
     check_figures(2)
     check_gas_day("2036-12-31")
-    assert server.call("GET", "/plants?limit=200")["plants"][0] == plant(0)
+    assert server.call("GET", "/plants?limit=200")["plants"][0] == era(day(0), plant(0))
 
     publish(action="withdraw", supersedes={"number": 1, "revision": 1}, wording="Called off")
     check_figures(1)
