@@ -1,14 +1,18 @@
 """Starts and calls the built server, for the scripts in this folder."""
-import copy, datetime, http.client, json, os, subprocess, time
+import collections, copy, datetime, http.client, json, os, re, subprocess, time
 from concurrent.futures import ThreadPoolExecutor
 from samples import announcement, era, hour, wells
 
 ADMIN = {"name": "ada", "password": "a long password"}
 COMPACT = {"ensure_ascii": False, "separators": (",", ":")}
 
+# The seconds that each route's slowest call has taken, since they were last printed.
+slowest = collections.defaultdict(float)
+
 
 class Server:
-    def __init__(self, data):
+    def __init__(self, data=None):
+        """`data` names its folder. With none, the server uses its default."""
         self.data, self.token = data, None
 
     def __enter__(self):
@@ -16,12 +20,14 @@ class Server:
         return self
 
     def __exit__(self, *_):
-        self.process.kill()
-        self.process.wait()
+        self.kill()
+        print_slowest("at the end")
 
     def start(self):
-        env = dict(os.environ, DATA=self.data, ADMIN_NAME=ADMIN["name"], ADMIN_PASSWORD=ADMIN["password"])
-        with open(f"{self.data}.log", "a") as log:
+        env = dict(os.environ, ADMIN_NAME=ADMIN["name"], ADMIN_PASSWORD=ADMIN["password"])
+        if self.data:
+            env["DATA"] = self.data
+        with open("server.log", "a") as log:
             self.process = subprocess.Popen([env["PROGRAM"]], env=env, stdout=subprocess.PIPE, stderr=log)
         assert self.process.stdout.readline(), "the server didn't start"
         self.connection = connect()
@@ -32,23 +38,35 @@ class Server:
         other.connection = connect()
         return other
 
+    def kill(self):
+        self.process.kill()
+        self.process.wait()
+
     def restart(self):
-        self.__exit__()
+        self.kill()
         self.start()
+
+    def shut_down(self):
+        self.process.terminate()
+        assert self.process.wait() == 0
 
     def send(self, method, path, body=None, style=COMPACT):
         headers = {"content-type": "application/json"}
         if self.token:
             headers["authorization"] = "Bearer " + self.token
-        text = body and json.dumps(body, **style).encode()
-        self.connection.request(method, path, text, headers)
-        reply = self.connection.getresponse()
-        return reply.status, json.loads(reply.read() or "null")
+        return exchange(self.connection, method, path, body and json.dumps(body, **style).encode(), headers)
 
     def call(self, method, path, body=None, style=COMPACT):
         status, reply = self.send(method, path, body, style)
         assert status < 300, (method, path, status, reply)
         return reply
+
+    def pages(self, path):
+        """Each page of the drafts or the plants. The path has a query already."""
+        page = {"next": ""}
+        while "next" in page:
+            page = self.call("GET", f"{path}&cursor={page['next']}")
+            yield page
 
     def sign_in(self):
         self.token = self.call("POST", "/login", ADMIN)["token"]
@@ -63,19 +81,23 @@ class Server:
     def draft(self, **proposal):
         return self.call("POST", "/drafts", proposal)["id"]
 
+    def publish(self, draft, version=1, **figures):
+        return self.call("POST", f"/drafts/{draft}/publish", {"version": version, **figures})
+
+    def approve(self, draft, version=1):
+        """Previews a draft, and publishes it with those figures."""
+        return self.publish(draft, version, figures=self.call("GET", f"/drafts/{draft}/preview")["figures"])
+
     def announce(self, first, length, percent=0, wording="Overhaul"):
-        draft = self.draft(**announcement("W0", hour(first), hour(first + length), percent, wording))
-        return self.call("POST", f"/drafts/{draft}/publish", {"version": 1})
+        return self.publish(self.draft(**announcement("W0", hour(first), hour(first + length), percent, wording)))
 
     def everything(self):
         """All that's stored, as staff and traders read it."""
-        seen = [self.call("GET", path) for path in ["/plants", "/drafts", f"/capacity?from={hour(0)}"]]
-        for path, items, key in [(f"/bulletins?from={hour(0)}&", "bulletins", "number"), ("/releases?", "releases", "release")]:
-            page = {items: [{key: 0}], "has_more": True}
-            while page["has_more"]:
-                page = self.call("GET", f"{path}limit=200&after={page[items][-1][key]}")
-                seen.append(page)
-        return seen
+        return [
+            *(self.call("GET", path) for path in ["/plants", "/drafts", f"/capacity?from={hour(0)}"]),
+            *public_pages(f"/bulletins?from={hour(0)}&limit=200", "bulletins", "number"),
+            *public_pages("/releases?limit=200", "releases", "release"),
+        ]
 
     def check_refused_whole(self, status, path, body):
         before = self.everything()
@@ -88,7 +110,7 @@ class Server:
                 assert read_as_trader("/releases?limit=1")["as_of_release"] == last_release
                 longest_wait = max(longest_wait, time.monotonic() - began)
                 time.sleep(0.05)
-        print(f"{self.data}: {asked.result()}, and a trader waited at most {longest_wait:.2f} s")
+        print(f"{asked.result()}, and a trader waited at most {longest_wait:.2f} s")
         assert asked.result()[0] == status
         assert self.everything() == before
 
@@ -106,17 +128,42 @@ def connect():
     return http.client.HTTPConnection("127.0.0.1", int(os.environ["PORT"]), timeout=120)
 
 
+def exchange(connection, method, path, text, headers):
+    began = time.monotonic()
+    connection.request(method, path, text, headers)
+    reply = connection.getresponse()
+    answer = reply.read()
+    route = method + " " + re.sub(r"/[^/]*\d[^/]*", "/…", path.split("?")[0])
+    slowest[route] = max(slowest[route], time.monotonic() - began)
+    return reply.status, json.loads(answer or "null")
+
+
+def print_slowest(stage):
+    print(f"slowest calls {stage}:", ", ".join(f"{route} {seconds * 1000:.0f} ms" for route, seconds in slowest.items()))
+    slowest.clear()
+
+
 def read_as_trader(path):
-    connection = connect()
-    connection.request("GET", path)
-    return json.loads(connection.getresponse().read())
+    status, reply = exchange(connect(), "GET", path, None, {})
+    assert status == 200, (path, status, reply)
+    return reply
+
+
+def public_pages(path, items, key):
+    """Each page of the bulletins or the releases. The path has a query already."""
+    page = {items: [{key: 0}], "has_more": True}
+    while page["has_more"]:
+        page = read_as_trader(f"{path}&after={page[items][-1][key]}")
+        yield page
+
+
+def list_bulletins(query):
+    return [each for page in public_pages(f"/bulletins?{query}", "bulletins", "number") for each in page["bulletins"]]
 
 
 def check_gas_day(date):
     """Compares a gas day with what a trader would work out from the other routes, and returns it."""
-    began = time.monotonic()
     day = read_as_trader(f"/gas-days/{date}")
-    print(f"gas day {date}: {len(day['bulletins'])} bulletins in {time.monotonic() - began:.2f} s")
     parse, microsecond, mwh = datetime.datetime.fromisoformat, datetime.timedelta(microseconds=1), 3_600_000_000_000
     start, end = parse(day["from"]), parse(day["to"])
 
@@ -131,17 +178,10 @@ def check_gas_day(date):
     for name in ["full", "available", "unavailable"]:
         check(day[name], capacity[name])
 
-    listed, more = [], True
-    while more:
-        page = read_as_trader(f"/bulletins?{span}&after={listed[-1] if listed else 0}")
-        for bulletin in page["bulletins"]:
-            shown = day["bulletins"][len(listed)]
-            assert (shown["number"], shown["revision"]) == (bulletin["number"], bulletin["revision"])
-            check(shown, bulletin["losses"])
-            listed.append(bulletin["number"])
-        more = page["has_more"]
+    for shown, bulletin in zip(day["bulletins"], list_bulletins(span), strict=True):
+        assert (shown["number"], shown["revision"]) == (bulletin["number"], bulletin["revision"])
+        check(shown, bulletin["losses"])
 
-    assert len(listed) == len(day["bulletins"])
     for direction in ["injection", "withdrawal"]:
         lost = sum(bulletin[direction] for bulletin in day["bulletins"])
         assert lost == day["unavailable"][direction] == day["full"][direction] - day["available"][direction]

@@ -4,8 +4,8 @@
 The first argument is the number of years that the short outages are spread over. One is the
 hardest, as each long outage then overlaps nearly all the others.
 """
-import random, sys, time
-from built_server import Server, check_gas_day
+import random, sys
+from built_server import Server, check_gas_day, print_slowest
 from samples import UNITS, announcement, hour, whole_site
 
 HOURS = 8760 * (int(sys.argv[1]) if len(sys.argv) > 1 else 1)
@@ -15,21 +15,14 @@ def item(unit, first, length, percent, **more):
     return announcement(unit["name"], hour(first), hour(first + length), percent, "Überholung " * 20) | more
 
 
-def timed(method, path, body=None):
-    began = time.monotonic()
-    reply = server.call(method, path, body)
-    print(f"{method} {path.split('/')[-1]}: {time.monotonic() - began:.1f} s")
-    return reply
-
-
 def announce(items):
     for start in range(0, len(items), 200):
         draft = server.draft(action="bundle", items=items[start:start + 200])
-        server.call("POST", f"/drafts/{draft}/publish", {"version": 1})
+        server.publish(draft)
 
 
 random.seed(1)
-with Server("data") as server:
+with Server() as server:
     server.open_site()
     server.set_plant(hour(0), whole_site())
 
@@ -42,6 +35,7 @@ with Server("data") as server:
         for _ in range(9800)
     ]
     announce(long_items[:100] + short_items + long_items[100:])
+    print_slowest("while announcing")
 
     # Each is moved by a week and only slowed, so that it changes throughout.
     numbers = [*range(1, 101), *range(9901, 10_001)]
@@ -49,8 +43,8 @@ with Server("data") as server:
         item(unit, first + 168, 8760, 50, action="revise", supersedes={"number": number, "revision": 1})
         for number, (unit, first) in zip(numbers, long_ones)
     ])
-    preview = timed("GET", f"/drafts/{draft}/preview")
-    release = timed("POST", f"/drafts/{draft}/publish", {"version": 1, "figures": preview["figures"]})
+    preview = server.call("GET", f"/drafts/{draft}/preview")
+    release = server.publish(draft, figures=preview["figures"])
     print(len(release["revisions"]), "revisions, with", sum(len(each["losses"]) for each in preview["revisions"]), "periods")
     assert release["cause"]["bundle"]["bulletins"] == numbers
     assert all(each["revision"] == 2 for each in release["revisions"])

@@ -21,12 +21,12 @@ def item(name):
 
 
 random.seed(1)
-with Server("data") as server:
+with Server() as server:
     server.open_site()
     server.set_plant(hour(0), wells(rate=1_000_000_000))
     for _ in range(OUTAGES // 200):
         draft = server.draft(action="bundle", items=[item(random.choice(WELLS)) for _ in range(200)])
-        server.call("POST", f"/drafts/{draft}/publish", {"version": 1})
+        server.publish(draft)
 
     day = check_gas_day(DATE)
     assert day["full"] == {"injection": 12_500_000_000, "withdrawal": 12_500_000_000}

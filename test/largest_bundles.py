@@ -16,19 +16,15 @@ def draft_and_publish(items, style):
     server.restart()
     assert server.call("GET", f"/drafts/{drafts[0]}")["proposal"] == proposal
 
-    listed, page = [], {"next": ""}
-    while "next" in page:
-        page = server.call("GET", f"/drafts?limit=200&cursor={page['next']}")
-        listed += [draft["id"] for draft in page["drafts"] if draft["proposal"] == proposal]
+    pages = server.pages("/drafts?limit=200")
+    listed = [draft["id"] for page in pages for draft in page["drafts"] if draft["proposal"] == proposal]
     assert listed == drafts
     server.call("DELETE", f"/drafts/{drafts[1]}")
 
-    figures = server.call("GET", f"/drafts/{drafts[0]}/preview")["figures"]
-    release = server.call("POST", f"/drafts/{drafts[0]}/publish", {"version": 2, "figures": figures})
-    return release["cause"]["bundle"]
+    return server.approve(drafts[0], version=2)["cause"]["bundle"]
 
 
-with Server("data") as server:
+with Server() as server:
     server.open_site()
 
     # JSON may spell each of these characters in 12 bytes, and Python does.

@@ -5,7 +5,7 @@ from samples import announcement, era, hour, wells
 
 INDENTED = {"indent": 4}
 
-with Server("data") as server:
+with Server() as server:
     server.open_site()
 
     # An ordinary site of 500 wells, each on its own line, as an editor would lay its file out.

@@ -32,7 +32,7 @@ with Server("five_years") as server:
     check_steady(day(0), day(1825))
 
     draft = server.draft(**announcement("W0", day(0), day(4000)))
-    server.call("POST", f"/drafts/{draft}/publish", {"version": 1})
+    server.publish(draft)
     release = server.set_plant(day(1826), wells(rate=999))
     check_linked(release, 2, [period(day(0), day(1826), 1000), period(day(1826), day(4000), 999)])
     check_linked(server.call("DELETE", f"/plants/{day(1826)}"), 3, [period(day(0), day(4000), 1000)])

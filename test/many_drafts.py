@@ -34,11 +34,11 @@ def bundle_of(wanted):
 
 
 def stored():
-    drafts, page = {}, {"next": ""}
-    while "next" in page:
-        page = server.call("GET", f"/drafts?cursor={page['next']}")
-        drafts |= {draft["id"]: (draft["version"], size(draft["proposal"]), counted(draft["proposal"])) for draft in page["drafts"]}
-    return drafts
+    return {
+        draft["id"]: (draft["version"], size(draft["proposal"]), counted(draft["proposal"]))
+        for page in server.pages("/drafts?limit=50")
+        for draft in page["drafts"]
+    }
 
 
 def take_step(drafts):
@@ -79,7 +79,7 @@ with Server("drawn") as server:
         server.restart()
         assert stored() == expected
 
-with Server("data") as server:
+with Server() as server:
     server.open_site()
     drafts = [server.draft(**large) for _ in range(80)]
     check_full()

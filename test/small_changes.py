@@ -11,7 +11,7 @@ from samples import hour, outage, wells
 HOURS = 200
 
 
-def timed(work):
+def seconds_for(work):
     began = time.monotonic()
     work()
     return time.monotonic() - began
@@ -20,14 +20,14 @@ def timed(work):
 def supersede(number, **proposal):
     current = {"number": number, "revision": server.call("GET", f"/bulletins/{number}")["revision"]}
     draft = server.draft(supersedes=current, wording="Corrected", **proposal)
-    server.call("POST", f"/drafts/{draft}/publish", {"version": 1})
+    server.publish(draft)
 
 
 def revise_first(start, end, percent=90):
     supersede(1, action="revise", outage=outage("W0", hour(start), hour(end), percent))
 
 
-with Server("data") as server:
+with Server() as server:
     server.open_site()
     server.announce(0, HOURS, percent=80)
     for start in range(0, HOURS, 2):
@@ -39,16 +39,16 @@ with Server("data") as server:
     plant = wells(depth=8)
     for start in range(0, HOURS, 4):
         server.set_plant(hour(start), plant)
-    long_ones = timed(lambda: revise_first(0, HOURS))
+    long_ones = seconds_for(lambda: revise_first(0, HOURS))
 
     last_plant = wells(rate=900, depth=16)
     seconds = {
-        "a new wording": timed(lambda: revise_first(0, HOURS)),
-        "an earlier end": timed(lambda: revise_first(0, HOURS - 1)),
-        "a later start and end": timed(lambda: revise_first(2, HOURS)),
-        "a short outage's withdrawal": timed(lambda: supersede(50, action="withdraw")),
-        "a plant for the last hour": timed(lambda: server.set_plant(hour(HOURS - 1), last_plant)),
-        "taking that plant back": timed(lambda: server.call("DELETE", f"/plants/{hour(HOURS - 1)}")),
+        "a new wording": seconds_for(lambda: revise_first(0, HOURS)),
+        "an earlier end": seconds_for(lambda: revise_first(0, HOURS - 1)),
+        "a later start and end": seconds_for(lambda: revise_first(2, HOURS)),
+        "a short outage's withdrawal": seconds_for(lambda: supersede(50, action="withdraw")),
+        "a plant for the last hour": seconds_for(lambda: server.set_plant(hour(HOURS - 1), last_plant)),
+        "taking that plant back": seconds_for(lambda: server.call("DELETE", f"/plants/{hour(HOURS - 1)}")),
     }
     for change, taken in seconds.items():
         print(f"{change}: {taken:.2f} s, and a change throughout took {long_ones:.2f} s")

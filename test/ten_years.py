@@ -4,7 +4,7 @@
 One outage lasts through them all. Each change of plant is previewed as a bundle, and has to give the
 same figures by its own route. The first argument is the number of groups around each well.
 """
-import random, sys, time
+import random, sys
 from built_server import Server, check_gas_day, read_as_trader
 from samples import announcement, day, era, period, plant_item, wells
 
@@ -30,38 +30,25 @@ def carried_by(count):
     return periods
 
 
-def timed(method, path, body=None):
-    began = time.monotonic()
-    reply = server.call(method, path, body)
-    print(f"{method} {path[:18]}: {time.monotonic() - began:.1f} s")
-    return reply
-
-
 def check_figures(wells_out):
-    capacity = timed("GET", f"/capacity?from={day(0)}&to={day(END)}")
+    capacity = server.call("GET", f"/capacity?from={day(0)}&to={day(END)}")
     for name, count in [("full", 500), ("available", 500 - wells_out), ("unavailable", wells_out)]:
         assert capacity[name] == carried_by(count)
-
-
-def publish(**proposal):
-    draft = timed("POST", "/drafts", proposal)["id"]
-    figures = timed("GET", f"/drafts/{draft}/preview")["figures"]
-    timed("POST", f"/drafts/{draft}/publish", {"version": 1, "figures": figures})
 
 
 def change_plant(item, *request):
     draft = server.draft(action="bundle", items=[item])
     previewed = server.call("GET", f"/drafts/{draft}/preview")["revisions"]
     server.call("DELETE", f"/drafts/{draft}")
-    timed(*request)
+    server.call(*request)
     assert read_as_trader("/bulletins/1")["losses"] == previewed[0]["losses"] == carried_by(1)
 
 
-with Server("data") as server:
+with Server() as server:
     server.sign_in()
     for n in range(DAYS):
         server.set_plant(day(n), plant(n))
-    publish(**announcement("W0", day(0), day(END)))
+    server.approve(server.draft(**announcement("W0", day(0), day(END))))
 
     for n in [1, random.randrange(2, DAYS - 1), DAYS - 1, DAYS]:
         rates[n] = 999
@@ -73,11 +60,11 @@ with Server("data") as server:
     # This bundle's items are as far apart as they can be.
     rates[0] = rates[DAYS] = 998
     items = [plant_item(day(n), plant(n)) for n in [0, DAYS]]
-    publish(action="bundle", items=items + [announcement("W1", day(0), day(END))])
+    server.approve(server.draft(action="bundle", items=items + [announcement("W1", day(0), day(END))]))
     server.restart()
     check_figures(2)
     check_gas_day("2036-12-31")
     assert server.call("GET", "/plants?limit=200")["plants"][0] == era(day(0), plant(0))
 
-    publish(action="withdraw", supersedes={"number": 1, "revision": 1}, wording="Called off")
+    server.approve(server.draft(action="withdraw", supersedes={"number": 1, "revision": 1}, wording="Called off"))
     check_figures(1)

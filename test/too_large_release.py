@@ -6,7 +6,7 @@ It has to be refused whole, and leave the server able to publish the next one.
 from built_server import Server
 
 # The first outage hides the others. Withdrawing it would copy 4,300 wordings of 16,000 bytes.
-with Server("too_large") as server:
+with Server() as server:
     server.open_site()
     server.announce(0, 4300)
     for n in range(4300):

@@ -8,7 +8,7 @@ from samples import hour, plant_item, wells
 
 # Many long outages are quick to work out for one well, but would take minutes for 20 plants of
 # 20,000 parts each.
-with Server("too_slow") as server:
+with Server() as server:
     server.open_site()
     for n in range(3000):
         server.announce(0, 2000, percent=50)
