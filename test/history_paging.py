@@ -1,5 +1,5 @@
 #!/usr/bin/env python3
-"""Publishes a long history of large plants, and reads all of it back from the built server."""
+"""Pages through `GET /plants` on the built server, after a history of deeply nested plants."""
 from built_server import Server
 from samples import hour, wells
 

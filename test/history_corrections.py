@@ -1,5 +1,8 @@
 #!/usr/bin/env python3
-"""Reads the capacity and changes the plant on the built server, after years of daily plants."""
+"""Corrects and takes back single plants on the built server, after five years of daily ones.
+
+The figures that it expects are written out. A shorter history of deeply nested plants follows.
+"""
 from built_server import Server, read_as_trader
 from samples import announcement, day, period, wells
 
