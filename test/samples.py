@@ -44,6 +44,18 @@ def whole_site(well_rate=100_000):
     }
 
 
+def readme_plant():
+    def unit(name, rate):
+        return {"unit": {"name": name, "rate": rate}}
+
+    kinds = {"K1": "compressor", "K2": "compressor", "W1": "well", "D1": "dryer"}
+    return {
+        "units": [{"name": name, "kind": kind} for name, kind in kinds.items()],
+        "injection": {"series": [{"parallel": [unit("K1", 600_000), unit("K2", 600_000)]}, unit("W1", 1_000_000)]},
+        "withdrawal": {"series": [unit("W1", 1_400_000), unit("D1", 900_000)]},
+    }
+
+
 def era(start, plant):
     return {"from": start, "plant": plant}
 
