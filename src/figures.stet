@@ -1,7 +1,6 @@
-// What a preview shows, and the short text by which an officer approves its figures. Both are
-// worked out from the board before and after a release, and find its revisions, its changes of
-// plant and its span by the same functions. So the text covers the figures that the officer is
-// shown.
+// What a preview shows, and the short text by which an officer approves its figures. Both come from
+// the board before and after a release, and use the same functions to find its revisions, its
+// changes of plant and its span. So the text covers the figures that the officer is shown.
 import codec
 import json { Json }
 import sha256 { Sha256 }
@@ -75,7 +74,7 @@ fn plant_changes(before: Board, after: Board, release: Int) -> List<PlantChange>
 fn in_order_of_items(changes: [PlantChange], proposal: Proposal) -> List<PlantChange>? {
   :bundle(bundle) = proposal else return none
   starts = bundle.items.filter_map(item => item.plant_change())
-  changes.sorted_by(change => starts.find(change.from) else panic("each change has its item"))
+  starts.map(from => changes.first_where(it => it.from == from) else panic("it's in the release"))
 }
 
 // The time for which the preview of a release shows capacity. That's its own outages, and for a
