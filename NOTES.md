@@ -35,11 +35,8 @@ taken back. Comments in src/ cite them by number.
 These are the ones that neither SPEC.md nor README.md gives.
 
 ### Plants and outages
-- A series carries the least of its parts, and a parallel group their sum.
 - Injection and withdrawal are separate networks, and a unit is in each at most once.
-- A plant lasts until the next one's `from`, and replaces one with the same `from`.
 - Before the first plant there's no capacity.
-- Outside a bundle a plant has no draft, so it shows in the public figures at once.
 - An outage is of one unit and has an end, which is revised if it was only an estimate.
 - A slowed unit keeps 1 to 99 percent of its rate in both directions, rounded down to a whole kWh/h.
   If a unit has several outages at once, the worst one counts.
