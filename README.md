@@ -235,108 +235,73 @@ There's no limit on the number of plants, but these remain:
   200 outages through four years of the simpler plants take about 15 s. A change of plant beneath one
   ten-year outage takes 0.3 s, or 3 s with the groups.
 
-## What makes sure of it
+### Many outages
 
-The proofs have these limits:
-- They trust the store, and take it that the stored figures were right when the server started.
-  Nothing checks those figures then.
-- They don't show that a valid request is accepted, which is tested. They say nothing of one that
-  panics, or runs out of time or memory.
-- Those about replies cover what src/views.stet works out. Reading a request's date, times or number,
-  and sending the answer as JSON, are only tested.
+These times are from the scripts in test/, on a plant of 500 units:
+- With 20,000 outages, a new bulletin took at most 15 ms, and a revision that had to work all of them
+  out again took 1.5 s.
+- A bundle that revises 200 year-long outages among 10,000 took 1 s with the others spread over ten
+  years, and 5 s with all of them in one.
+- A gas day with over 9,000 bulletins took 50 ms to read.
 
-**Proved, of the figures,** for injection and withdrawal:
-- At every moment, available capacity is what the series and parallel connections leave, with the
-  plant that's in service and the outages of the current bulletins. It's never below zero or above
-  full capacity.
-- At every moment, a current bulletin's loss is what its outage takes away beyond the lower-numbered
-  ones, whatever has been changed since. It's never negative, and a withdrawn bulletin has none.
-- List the bulletins for a span. At every moment within that span, their losses add up exactly to the
-  full minus the available capacity of the same release. For a list of several pages, that's only
-  tested.
+## What is proved, and what is only tested
 
-**Proved, of a gas day,** for injection and withdrawal:
-- Each amount is less than 1 MWh from the exact one.
-- It lists just the current bulletins whose outages overlap the day, in order of number.
-- Their amounts add up exactly to `unavailable`, which is `full` minus `available`, and no amount is
-  negative.
-- Each day's amounts are counted from the moment when the day before ends. That this is 06:00 German
-  time, and that the reply's `from` and `to` show the same moments, is only tested.
+`stet prove` checks the proofs, and `stet test --scripts` runs the tests.
 
-**Proved, of what's published:**
-- No route changes or removes a revision or a release. Each reads the same ever after, but for a
-  revision's `superseded_by`.
-- All that a change publishes is in one release, and no bulletin gets two revisions in it. So a
-  bundle's revisions show only the losses that it ends with.
-- No route takes a unit out of the plant at any moment of a current bulletin's outage of it. For
-  a bundle, that's the outages which stand after it.
-- An outage that's new, or whose unit, times or percent change, has its unit in the plant at every
-  moment of it. For a revision that changes only the wording, that's only tested.
+### Proved
 
-In the last two, a unit is in the plant if it's among the plant's `units`. That each of those has to
-be connected is only tested.
+Each rule about amounts is proved for both injection and withdrawal.
 
-**Proved, of drafts,** partly by the compiler and the limits in package.stet:
-- The routes for capacity, gas days, bulletins and releases are handed only what's published, so no
-  reply or refusal of theirs can depend on a draft.
-- Adding, rewriting, previewing or discarding a draft changes nothing that's published, and nor does
-  a refusal to publish one. What publishing a draft does is the same whatever other drafts there are.
+- **Capacity.** At every moment, available capacity is what the connections of the plant in service
+  leave, given the current bulletins' outages. It's never below zero or above full capacity.
+- **Losses.** At every moment, a current bulletin's loss is what its outage takes away beyond the
+  lower-numbered ones. It's never negative, and a withdrawn bulletin has none. Throughout a span, the
+  bulletins listed for it add up exactly to the same release's full minus available capacity. For a
+  list of several pages, that sum is only tested.
+- **Gas days.** A gas day lists just the current bulletins that overlap it, in order. They add up
+  exactly to `unavailable`, which is `full` minus `available`. Each amount is less than 1 MWh from the
+  exact one, and none is negative. Each day is counted from the end of the day before. That this is
+  06:00 German time, and is what `from` and `to` show, is only tested.
+- **Releases.** Every revision and release reads the same ever after, but for `superseded_by`. A change
+  is one release, which revises no bulletin twice. Outside a bundle, revising a bulletin works the later
+  ones out again only for the times at which its outage has changed.
+- **Units.** No change takes a unit out of the plant's `units` during an outage that stands after that
+  change. A new or changed outage has its unit there throughout. That's only tested for a revision of
+  the wording alone, and so is the rule that each of the `units` has to be connected.
+- **Drafts.** No reply of the routes for capacity, gas days, bulletins and releases can depend on a
+  draft. Saving, rewriting, previewing or discarding one changes nothing that's published, and nor does
+  a refusal to publish it. Publishing one does the same whatever other drafts there are. This rests
+  partly on the compiler and package.stet. It doesn't cover a reply's speed, `/login`, `/healthz`, or
+  the server library's own refusals, as when it's too busy.
+- **Slow releases.** All the routes that write go through src/turns.stet. That this keeps them from
+  spoiling a release is only tested. The server library's own upkeep doesn't wait for a release, and
+  no test covers that.
 
-Those don't cover how long a reply takes, the server library's own refusals (as when it's too busy),
-`/login` or `/healthz`.
+The proofs trust the store, and assume that the stored figures were right when the server started,
+which nothing checks. They don't show that a valid request is accepted, and say nothing of one that
+panics or runs out of time or memory. For a reply, they cover what src/views.stet works out, but not
+reading the request or sending the JSON.
 
-**Proved, of the work:** outside a bundle, revising a bulletin works out the later ones' losses again
-only for the times at which its outage has changed. So a new wording works out none of them.
+### Checked as the server runs
 
-**Proved, of slow releases:** no route writes to the store but through src/turns.stet. That this keeps
-the other writes from spoiling a release is only tested.
+- A change to what's published is refused unless a duty officer or an admin makes it.
+- As a second guard, it's refused if a new loss is negative, or if the losses that it could affect
+  don't add up. That check doesn't look at which bulletin has a loss.
+- A draft that's published with `figures` is refused unless its release has that same SHA-256 hash, and
+  it's proved that no release which fails this check is kept. That the check is given what the officer
+  sent, and that the hash covers what the preview showed, is only tested.
 
-**Checked at every change,** which is refused if it fails (src/state.stet):
-- Only a duty officer or an admin changes what's published.
-- No new loss is negative, and the stored losses add up wherever the change could have affected
-  them. This is a second guard for what's proved, and doesn't look at which bulletin has a loss.
+### Only tested
 
-**Checked whenever a draft is published with `figures`:** the release that's about to go out has that
-same `figures`, which is a SHA-256 hash. `publish_draft` is proved to keep no release that fails the
-check. That it's given what the officer sent, and that the hash covers what the preview showed, is
-only tested.
-
-**Only tested:**
-- Each proposal is published with its own outage, wording, reason and unit kind, or refused for the
-  right reason, and each plant takes effect as it was sent, until it's replaced or taken back. A
-  linked revision keeps the wording, and a bulletin whose figures don't change gets none. A slow
-  model predicts every revision and release, through changes of layout, and is compared with the
-  board and with the server's replies, amid drafts and restarts. That covers reading a query, paging
-  and the JSON too.
-- The model predicts bundles too: their numbering, each item's own revision, which others are linked,
-  the `cause`, and which item is refused. The 400s and the preview's span are tested by examples.
-- A gas day shows the right release, date, times and revisions, which the model checks along with its
-  amounts. It reads the same after a restart, and a bad date gets 400. Its 06:00 start is checked for
-  every date from 2000 to 2999.
-- A change of plant gets `unit_in_outage` only if it would take a unit away, and the lowest bulletin
-  is named. The model predicts that too.
-- Every route gives a trader the same bytes with and without drafts that are new, revise a bulletin,
-  are bundles, or are rewritten, discarded or refused. How long they take isn't compared.
-- Each route refuses the wrong roles, and an officer publishes the version that they read.
-- A draft with a preview's `figures` goes out with those losses, and a plant item with that full
-  capacity, in place of the same plant and until the same time, if those still stand. It's otherwise
-  refused and kept, whatever is published in between. A restart makes no difference.
-- A release, even a bundle, is seen and saved whole or not at all, despite races, crashes and disk
-  faults.
-- A release that takes over 10 s goes out while colleagues sign in and call every other route that
-  writes, and traders' reads go on meanwhile.
-- A release that's too large gets 413, and one that's too slow gets 422, and nothing of it is seen
-  or saved. Scripts in test/ drive the built server past both limits.
-- A bundle gets 507 `full` just when it would take the drafted ones past 64 MiB, to the byte.
-- The largest plant, draft and bundle that NOTES.md allows are accepted, and `GET /plants` reads a long
-  history back.
-- Ten years of daily plants of 500 wells can be read and changed, and each change goes out by its own
-  route with the figures that it has as a bundle.
-- Withdrawing a short outage, or changing the plant for the last hour of long ones, is quick. So is
-  taking that plant back.
-
-test/large_site.py runs the built server with 500 units. With 20,000 outages, a new bulletin took at
-most 15 ms, and a revision that had to work all of them out again took 1.5 s. In test/large_bundle.py,
-a bundle revises 200 year-long outages among 10,000. That took 1 s with the others spread over ten
-years, and 5 s with all of them in one. In test/large_gas_day.py, a gas day with over 9,000 bulletins
-took 50 ms to read.
+- **Against a slow model.** The model predicts every revision, release and refusal, for single drafts,
+  bundles and changes of plant. That covers wordings, unit kinds, numbering, which bulletins are linked,
+  and which item or bulletin a refusal names. It checks gas days too. It's compared with the server's
+  replies amid drafts and restarts, which also tests queries, paging and the JSON.
+- **On a simulated server.** Each route refuses the wrong roles and bad requests, and an officer
+  publishes the version that they read. Approved figures go out or nothing does, whatever is published
+  in between. Traders get the same bytes with and without drafts. A release is seen and saved whole or
+  not at all, despite races, crashes and disk faults.
+- **On the built server.** The largest plant, draft and bundle are accepted, and the limits on drafts
+  are exact. A release that's too large or too slow is refused whole. One that takes over 10 s goes out
+  while colleagues write and traders read. Ten years of daily plants can be read and changed, with the
+  same figures by their own routes as in bundles. Small changes beneath long outages are quick.
